@@ -1,0 +1,43 @@
+// Which files are read.
+pub module
+
+// The one decision on whether a file is read. README.md lists these rules for astronomers.
+pub fn should_read(name: Str) -> Bool {
+  claim if name.starts_with(".") or name.ends_with(".part") { not result }
+  claim if name.ends_with("~") or name.ends_with(".tmp") or name.ends_with(".swp") { not result }
+
+  lower = name.lower_ascii()
+  is_hidden = name.starts_with(".")
+  is_partial = lower.ends_with(".part")
+    or lower.ends_with(".partial")
+    or lower.ends_with(".filepart")
+    or lower.ends_with(".crdownload")
+  is_temporary = name.starts_with("#")  // Emacs
+    or name.starts_with("~")  // Word
+    or name.ends_with("~")
+    or lower.starts_with("tmp.")  // mktemp
+    or lower.contains(".tmp.")
+    or lower.ends_with(".tmp")
+    or lower.ends_with(".temp")
+    or lower.ends_with(".bak")
+    or lower.ends_with(".swp")
+    or lower.ends_with(".swo")
+    or lower.ends_with("___")  // JetBrains, as in m31.txt___jb_tmp___
+    or name == "4913"  // Vim makes this to see whether it may write in the folder.
+    or (name.starts_with("sed") and name.size == 9 and not name.contains("."))  // sed -i
+  not (is_hidden or is_partial or is_temporary)
+}
+
+test "hidden, partial and temporary names aren't read" {
+  expect not should_read(each(".m31.txt", ".m31.txt.swp", ".#m31.txt", ".goutputstream-X1Y2Z3"))
+  expect not should_read(each("a.part", "a.PART", "a.partial", "a.filepart", "a.crdownload"))
+  expect not should_read(each("#a#", "~$a.txt", "a~", "tmp.Xk3f9Qa1Zb", "a.txt.tmp.4021", "a.TMP"))
+  expect not should_read(each("a.temp", "a.bak", "a.swp", "a.swo", "a___jb_tmp___", "4913"))
+  expect not should_read("sedXk3f9Q")
+}
+
+test "names that only look like those are read" {
+  expect should_read(each("m31", "m31.txt", "M 31.block", "a.part.txt", "rampart", "part", "tmp"))
+  expect should_read(each("a#1", "a~b", "a.tmpl", "49130", "sedna", "sedna.txt", "sedna2003.txt"))
+  expect should_read("η-car.txt")
+}
