@@ -1,0 +1,140 @@
+// Tonight's plan, and the rules that every plan keeps. The scheduler only proposes a Draft, and
+// `Plan.followed_by` is the one way to turn that into a Plan.
+pub module
+
+import model/blocks { Block }
+import model/times { Second }
+
+// A block, followed through renames and edits.
+pub data Entry {
+  id: Size,  // Blocks are numbered in the order that they arrive.
+  name: Text,
+  digest: Text,  // Of the file's contents when they were last read.
+  block: Block,
+  start: Second? = none,  // None if it's unscheduled.
+  reason: Reason = :submitted,
+  is_withdrawn: Bool = false,  // Only a block that has started stays after its file is gone.
+}
+
+// Why a block has the start that it has, or has none.
+pub type Reason =
+  | submitted
+  | edited
+  | twilight_changed
+  | room_opened
+  | gave_way_to(name: Text)
+  | no_room
+  | window_closed
+  | too_near_twilight
+
+// A file that couldn't be taken as a block.
+pub data Rejected { name: Text, problem: Text }
+
+pub data Draft {
+  twilight: Second,
+  as_of: Second,
+  entries: List<Entry>,
+  rejected: List<Rejected> = [],
+}
+
+// The blocks that start before `as_of` have started.
+pub type Plan {
+  pub readonly twilight: Second,
+  pub readonly as_of: Second,
+  pub readonly entries: List<Entry>,
+  pub readonly rejected: List<Rejected>,
+}
+  // Each block starts within its own window, and ends before twilight.
+  claim every entry in @entries {
+    if entry.start is some(start) {
+      entry.block.earliest <= start <= entry.block.latest and start + entry.block.length < @twilight
+    }
+  }
+
+  // No two blocks overlap.
+  claim every i in 0..@entries.size {
+    every j in 0..i {
+      if @entries[i].start is some(a) and @entries[j].start is some(b) {
+        a + @entries[i].block.length <= b or b + @entries[j].block.length <= a
+      }
+    }
+  }
+
+pub type BrokenRule = outside_limits | overlap | past_changed
+
+pub fn Plan.empty(twilight: Second) -> Plan {
+  Plan { twilight, as_of: 0, entries: [], rejected: [] }
+}
+
+pub fn Entry.starts_before(self, moment: Second) -> Bool {
+  @start is some(start) and start < moment
+}
+
+pub fn Plan.followed_by(self, draft: Draft) -> Plan fails BrokenRule {
+  claim if succeeds {
+    result.entries == draft.entries and result.rejected == draft.rejected
+  }
+
+  claim if succeeds {
+    result.twilight == draft.twilight and result.as_of == draft.as_of
+  }
+
+  claim if succeeds { keeps_the_past(self, result) }
+
+  Draft { twilight, as_of, entries, rejected } = draft
+  if not entries.all(entry => is_within_limits(entry, twilight)) { fail BrokenRule.outside_limits }
+  if has_overlap(entries) { fail BrokenRule.overlap }
+  if as_of < @as_of
+      or not has_every_started(entries, @entries, as_of)
+      or not has_every_started(@entries, entries, as_of) {
+    fail BrokenRule.past_changed
+  }
+
+  Plan { twilight, as_of, entries, rejected }
+}
+
+// Time doesn't run backward, a block that has started keeps its start and all that it asked for,
+// and no other block is given a start that has already gone by.
+pub spec fn keeps_the_past(before: Plan, after: Plan) -> Bool {
+  before.as_of <= after.as_of
+    and (every was in before.entries {
+      if was.start is some(start) and start < after.as_of {
+        any now in after.entries {
+          now.id == was.id and now.start == start and now.block == was.block
+        }
+      }
+    })
+    and every now in after.entries {
+      if now.start is some(start) and start < after.as_of {
+        any was in before.entries { was.id == now.id and was.start == start }
+      }
+    }
+}
+
+fn is_within_limits(entry: Entry, twilight: Second) -> Bool {
+  start = entry.start else return true
+  entry.block.earliest <= start <= entry.block.latest and start + entry.block.length < twilight
+}
+
+fn has_overlap(entries: [Entry]) -> Bool {
+  for i, entry in entries {
+    start = entry.start else continue
+    end = start + entry.block.length
+    if entries[..i].any(
+      other => other.start is some(at) and at < end and start < at + other.block.length
+    ) {
+      return true
+    }
+  }
+
+  false
+}
+
+// Whether `entries` has each of `others` that has started, unchanged.
+fn has_every_started(entries: [Entry], others: [Entry], as_of: Second) -> Bool {
+  others.all(
+    other => not other.starts_before(as_of) or entries.any(entry => {
+      entry.id == other.id and entry.start == other.start and entry.block == other.block
+    })
+  )
+}

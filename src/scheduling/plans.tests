@@ -1,0 +1,49 @@
+// A block of ten seconds, which may start from 10 to 95.
+fn entry_at(id: Size, start: Second?) -> Entry {
+  block = Block { target: "M31", length: 10, earliest: 10, latest: 95, priority: 1 }
+  Entry { id, name: "{id}", digest: "", block, start }
+}
+
+fn first_plan(entries: List<Entry>, twilight: Second = 200) -> Plan {
+  Plan.empty(twilight).followed_by(Draft { twilight, as_of: 0, entries })
+}
+
+test "blocks may touch, and start at either end of their windows" {
+  entries = [entry_at(1, 20), entry_at(2, 10), entry_at(3, none), entry_at(4, 95)]
+  expect first_plan(entries, 106).entries == entries
+}
+
+test "a start outside the window is refused, and so is an end at twilight" {
+  expect first_plan([entry_at(1, each(9, 96))]) fails :outside_limits
+  expect first_plan([entry_at(1, 90)], 100) fails :outside_limits
+}
+
+test "an overlap is refused" {
+  expect first_plan([
+    entry_at(1, 20),
+    entry_at(2, 50),
+    entry_at(3, each(11, 20, 29)),
+  ]) fails :overlap
+}
+
+fn after_a_block_at_20(as_of: Second, entries: List<Entry>) -> Plan {
+  first_plan([entry_at(1, 20)]).followed_by(Draft { twilight: 200, as_of, entries })
+}
+
+test "a block may move until it has started, and then only be renamed or withdrawn" {
+  expect after_a_block_at_20(20, [entry_at(1, 40)]).as_of == 20
+  renamed = Entry { ..entry_at(1, 20), name: "new", is_withdrawn: true }
+  expect after_a_block_at_20(21, [renamed]).as_of == 21
+
+  var shorter = entry_at(1, 20)
+  shorter.block.length = 5
+  changed = each(entry_at(1, 40), entry_at(1, none), entry_at(2, 20), shorter)
+  expect after_a_block_at_20(21, [changed]) fails :past_changed
+  expect after_a_block_at_20(21, []) fails :past_changed
+}
+
+test "nothing is added to the past, and time doesn't run backward" {
+  expect after_a_block_at_20(50, [entry_at(1, 20), entry_at(2, 49)]) fails :past_changed
+  later = after_a_block_at_20(50, [entry_at(1, 20)])
+  expect later.followed_by(Draft { twilight: 200, as_of: 15, entries: [] }) fails :past_changed
+}
