@@ -1,0 +1,63 @@
+fn job(id: Size, length: Length, earliest: Second, latest: Second, home: Second? = none) -> Job {
+  Job { id, length, earliest, latest, home }
+}
+
+// Puts each of `planned` at its old start, adds the newcomer, and lists the result as "id@start".
+fn after_adding(planned: [Job], newcomer: Job) -> Text {
+  var timeline = Timeline()
+  for one in planned { expect timeline.add_at_home(one) }
+  if not timeline.add(newcomer) { return "no room" }
+  timeline.slots.map(slot => "{slot.job.id}@{slot.start}").join(" ")
+}
+
+test "a new block takes the first gap that holds it, and nothing moves" {
+  planned = [job(1, 10, 0, 99, 5), job(2, 10, 0, 99, 25)]
+  expect after_adding(planned, job(3, 10, 0, 99)) == "1@5 3@15 2@25"
+  expect after_adding(planned, job(3, 11, 0, 99)) == "1@5 2@25 3@35"
+}
+
+test "neighbors slide both ways, and no further than they must" {
+  planned = [job(1, 10, 0, 10, 10), job(2, 10, 20, 30, 20)]
+  expect after_adding(planned, job(3, 6, 17, 17)) == "1@7 3@17 2@23"
+}
+
+test "moving one block to the end is better than sliding three" {
+  planned = [job(1, 10, 0, 99, 0), job(2, 10, 0, 99, 10), job(3, 10, 0, 99, 20)]
+  expect after_adding(planned, job(4, 5, 0, 0)) == "4@0 2@10 3@20 1@30"
+}
+
+test "a block jumps over one that can't move" {
+  planned = [job(1, 10, 0, 99, 0), job(2, 10, 10, 10, 10)]
+  expect after_adding(planned, job(3, 10, 0, 0)) == "3@0 2@10 1@20"
+}
+
+test "a block that has grown moves itself, if that saves moving two others" {
+  planned = [job(2, 10, 10, 15, 10), job(3, 10, 20, 25, 20)]
+  expect after_adding(planned, job(1, 15, 0, 99, 0)) == "2@10 3@20 1@30"
+}
+
+test "there's no room if the others' windows don't allow it" {
+  expect after_adding([job(1, 10, 0, 9, 0)], job(2, 10, 0, 9)) == "no room"
+}
+
+type Small = Int where 0 <= it <= 30
+data Sketch { length: Small, earliest: Small, slack: Small, home: Small? }
+
+test "adding keeps every job, in its window and clear of the others" (sketches: List<Sketch>) {
+  var timeline = Timeline(), added = List<Int>()
+  for id, sketch in sketches {
+    before = copy timeline
+    latest = sketch.earliest + sketch.slack
+    if timeline.add(job(id, sketch.length % 8 + 1, sketch.earliest, latest, sketch.home)) {
+      added.push(id)
+    } else {
+      expect timeline == before
+    }
+
+    expect timeline.slots.map(slot => Int(slot.job.id)).sorted() == added
+    for index, slot in timeline.slots {
+      expect slot.job.earliest <= slot.start <= slot.job.latest
+      expect index == 0 or timeline.slots[index - 1].end() <= slot.start
+    }
+  }
+}
