@@ -1,0 +1,91 @@
+// Decides which blocks get the rest of the night, when they don't all fit.
+import ./timelines { Job, Timeline }
+
+internal data Request { job: Job, priority: Int, is_edited: Bool = false }
+
+// Both Maps are keyed by a job's id. `gave_way_to` has the id of the job that moved or displaced
+// it.
+internal data Arrangement { starts: Map<Size, Int>, gave_way_to: Map<Size, Size> }
+
+// Starts from the old plan, and lets in the other requests from the highest priority down. Among
+// equals, one that had a place goes first, and then the one that arrived first.
+internal fn arrange(requests: [Request]) -> Arrangement {
+  ranked = requests.sorted_by(one => (-i128(one.priority), one.job.home is none, one.job.id))
+  var timeline = old_plan(ranked), gave_way_to = Map<Size, Size>()
+  var starts = starts_in(timeline)
+
+  // One change can open the way for another. Each raises the priorities that are scheduled, or
+  // else puts a block back where it was, so this ends.
+  loop {
+    var has_changed = false
+    for request in ranked {
+      if starts.has(request.job.id) { continue }
+      timeline = admit(timeline, request, ranked, starts) else continue
+      before = replace(edit starts, starts_in(timeline))
+      for id in disturbed(ranked, before, starts) { gave_way_to[id] = request.job.id }
+      has_changed = true
+    }
+
+    if send_home(edit timeline) {
+      starts = starts_in(timeline)
+    } else if not has_changed {
+      return Arrangement { starts, gave_way_to }
+    }
+  }
+}
+
+// An edit may have made a block longer, so the others get their places first.
+fn old_plan(ranked: [Request]) -> Timeline {
+  var timeline = Timeline()
+  for request in ranked.sorted_by(one => one.is_edited) { _ = timeline.add_at_home(request.job) }
+  timeline
+}
+
+fn starts_in(timeline: Timeline) -> Map<Size, Int> {
+  Map.of(timeline.slots, slot => (slot.job.id, slot.start))
+}
+
+// Returns the timeline with the newcomer in it. If there's no other way, it takes out every lower
+// priority, and then puts back as many of them as fit.
+fn admit(
+  timeline: Timeline,
+  newcomer: Request,
+  ranked: [Request],
+  starts: Map<Size, Int>,
+) -> Timeline? {
+  var with_all = copy timeline
+  if with_all.add(newcomer.job) { return with_all }
+
+  lower = ranked[ranked.partition_point(one => one.priority >= newcomer.priority)..].filter(
+    one => starts.has(one.job.id)
+  )
+  if lower.is_empty() { return none }
+  lower_ids = Set.of(lower.map(one => one.job.id))
+  var rebuilt = timeline.keeping(job => not lower_ids.has(job.id))
+  if not rebuilt.add(newcomer.job) { return none }
+  for request in lower { _ = rebuilt.add(request.job) }
+  rebuilt
+}
+
+// The jobs that have just left their old starts, or lost their places altogether.
+fn disturbed(ranked: [Request], before: Map<Size, Int>, after: Map<Size, Int>) -> List<Size> {
+  ranked.filter_map(one => {
+    was = try before.get(one.job.id)
+    now = after.get(one.job.id)
+    if now is none or (one.job.home == was and now != was) { one.job.id } else { none }
+  })
+}
+
+// Undoes each move that's no longer needed, and returns whether there were any.
+fn send_home(edit timeline: Timeline) -> Bool {
+  var has_changed = false
+  for slot in timeline.slots.filter(one => one.job.home is some(home) and home != one.start) {
+    var without = timeline.keeping(job => job.id != slot.job.id)
+    if without.add_at_home(slot.job) {
+      timeline = without
+      has_changed = true
+    }
+  }
+
+  has_changed
+}

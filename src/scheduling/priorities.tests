@@ -1,0 +1,66 @@
+import model/times { Second }
+
+// A request for ten seconds.
+fn request(
+  id: Size,
+  priority: Int,
+  earliest: Second,
+  latest: Second,
+  home: Second? = none,
+) -> Request {
+  Request { job: Job { id, length: 10, earliest, latest, home }, priority }
+}
+
+// Lists the result as "id@start", in order of time.
+fn night(requests: [Request]) -> Text {
+  arrange(requests).starts.map((id, start) => "{id}@{start}").join(" ")
+}
+
+test "the higher priority wins, then the one that had a place, and then the first to arrive" {
+  expect night([request(1, Int.min_value(), 0, 0, 0), request(2, Int.max_value(), 0, 0)]) == "2@0"
+  expect night([request(1, 5, 0, 0), request(2, 5, 0, 0, 0)]) == "2@0"
+  expect night([request(2, 5, 0, 0), request(1, 5, 0, 0)]) == "1@0"
+}
+
+test "a high priority moves for a low one, if both then fit" {
+  requests = [request(1, 9, 0, 50, 0), request(2, 1, 0, 0)]
+  expect night(requests) == "2@0 1@10"
+  expect arrange(requests).gave_way_to == Map.of_pairs([(1, 2)])
+}
+
+test "on a full night the lowest priority goes, and the others stay put" {
+  requests = [
+    request(1, 3, 0, 20, 0),
+    request(2, 1, 0, 20, 10),
+    request(3, 2, 0, 20, 20),
+    request(4, 5, 0, 20),
+  ]
+  expect night(requests) == "1@0 4@10 3@20"
+  expect arrange(requests).gave_way_to == Map.of_pairs([(2, 4)])
+}
+
+test "a block that's in the way takes the place of a lower one elsewhere" {
+  requests = [
+    request(1, 9, 0, 20, 0),
+    request(2, 9, 10, 10, 10),
+    request(3, 1, 20, 20, 20),
+    request(4, 5, 0, 0),
+  ]
+  expect night(requests) == "4@0 2@10 1@20"
+  expect arrange(requests).gave_way_to == Map.of_pairs([(1, 4), (3, 4)])
+}
+
+test "nothing is dropped for a block that wouldn't fit anyway" {
+  expect night([request(1, 1, 0, 0, 0), request(2, 9, 10, 10, 10), request(3, 5, 5, 5)])
+    == "1@0 2@10"
+}
+
+test "a block that has grown doesn't push out its equal" {
+  grown = Request {
+    job: Job { id: 1, length: 15, earliest: 0, latest: 0, home: 0 },
+    priority: 1,
+    is_edited: true,
+  }
+
+  expect night([grown, request(2, 1, 10, 10, 10)]) == "2@10"
+}
