@@ -1,0 +1,168 @@
+// Makes the next plan from the last one and the files that are in the folder now.
+pub module
+
+import model/times { Second }
+import ./identity { Submission }
+import ./plans { Draft, Entry, Plan, Reason, Rejected }
+import ./priorities { Request }
+import ./timelines { Job }
+
+// No block is added at, or brought forward to, less than `notice` seconds from now.
+pub data Night { twilight: Second, notice: Second }
+
+// The operator has moved twilight to before the end of a block that has started.
+pub data TwilightTooEarly { name: Text }
+
+// A block's entry as the folder now has it, still with its start in the old plan.
+data Tracked { entry: Entry, status: Status }
+type Status = new | edited | unchanged
+
+pub fn replan(previous: Plan, submissions: [Submission], night: Night, now: Second) -> Plan
+    fails TwilightTooEarly {
+  claim if succeeds { plans.keeps_the_past(previous, result) }
+  claim if succeeds { result.twilight == night.twilight and result.as_of >= now }
+
+  as_of = max(now, previous.as_of)  // The clock may have been set back.
+  (entries, rejected) = propose(previous, submissions, night, as_of)
+  previous.followed_by(Draft { twilight: night.twilight, as_of, entries, rejected }) catch rule {
+    panic("the scheduler broke a rule: {rule}")
+  }
+}
+
+fn propose(
+  previous: Plan,
+  submissions: [Submission],
+  night: Night,
+  as_of: Second,
+) -> (List<Entry>, List<Rejected>) {
+  (tracked, rejected) = track(previous.entries, submissions, as_of)
+  var busy_until = as_of
+  for one in tracked {
+    if one.entry.start is some(start) and start < as_of {
+      end = start + one.entry.block.length
+      if end >= night.twilight { fail TwilightTooEarly { name: one.entry.name } }
+      busy_until = max(busy_until, end)
+    }
+  }
+
+  limits = Limits { as_of, busy_until, opening: as_of + night.notice, twilight: night.twilight }
+  arrangement = priorities.arrange(tracked.filter_map(one => limits.request_for(one)))
+  names = Map.of(tracked, one => (one.entry.id, copy one.entry.name))
+  entries = tracked.map(one => {
+    if one.entry.starts_before(as_of) { return copy one.entry }
+    start = arrangement.starts.get(one.entry.id).map(second => Second(second))
+    rival = arrangement.gave_way_to.get(one.entry.id).map(id => copy names[id])
+    reason = limits.obstacle(one.entry)
+      else reason_for(one, start, rival, night.twilight != previous.twilight)
+    Entry { ..one.entry, start, reason }
+  })
+
+  (entries, rejected)
+}
+
+// Brings the entries up to date with the folder. They stay in order of arrival.
+fn track(
+  entries: [Entry],
+  submissions: [Submission],
+  as_of: Second,
+) -> (List<Tracked>, List<Rejected>) {
+  var tracked = entries.map(entry => Tracked {
+    entry: Entry { ..entry, is_withdrawn: true },
+    status: :unchanged,
+  })
+
+  var rejected = List<Rejected>()
+  var last_id = entries.map(entry => entry.id).max() else 0
+  for position, found in identity.match_files(entries, submissions) {
+    Submission { name, digest, reading } = submissions[position]
+    if found is some(index) {
+      if tracked[index].update(submissions[position], as_of) is some(problem) {
+        rejected.push(Rejected { name, problem })
+      }
+    } else {
+      match reading {
+        :block(block) => {
+          last_id += 1
+          entry = Entry {
+            id: last_id,
+            name,
+            digest: digest else panic("a block has been read"),
+            block,
+          }
+
+          tracked.push(Tracked { entry, status: :new })
+        }
+        :problem(problem) => rejected.push(Rejected { name, problem })
+      }
+    }
+  }
+
+  tracked.retain(one => not one.entry.is_withdrawn or one.entry.starts_before(as_of))
+  (tracked, rejected)
+}
+
+// Takes in what the block's file says now, or returns why that's being ignored.
+fn Tracked.update(edit self, submission: Submission, as_of: Second) -> Text? {
+  @entry.is_withdrawn = false
+  @entry.name = submission.name
+  if submission.digest is some(digest) { @entry.digest = digest }
+  match submission.reading {
+    :problem(problem) => "{problem}; its last good version stands"
+    :block(block) if block == @entry.block => none
+    :block(_) if @entry.starts_before(as_of) => "it has already started, so the edit is ignored"
+    :block(block) => {
+      @entry.block = block
+      @status = :edited
+      none
+    }
+  }
+}
+
+// What's left of the night. A block that's running holds the telescope until `busy_until`.
+data Limits { as_of: Second, busy_until: Second, opening: Int, twilight: Second }
+
+// The first and last starts that a block could still have, with no other blocks in its way. One
+// that's already due before the opening may stay there.
+fn Limits.window(self, entry: Entry) -> (Int, Int) {
+  soonest = min(@opening, entry.start else @opening)
+  (max(soonest, entry.block.earliest), min(entry.block.latest, @twilight - 1 - entry.block.length))
+}
+
+fn Limits.obstacle(self, entry: Entry) -> Reason? {
+  (first, last) = @window(entry)
+  if first > entry.block.latest { return :window_closed }
+  if first > last { return :too_near_twilight }
+  if @busy_until > last { return :no_room }
+  none
+}
+
+fn Limits.request_for(self, tracked: Tracked) -> Request? {
+  Entry { id, block, start, .. } = tracked.entry
+  if tracked.entry.starts_before(@as_of) or @obstacle(tracked.entry) is not none { return none }
+  (first, last) = @window(tracked.entry)
+  job = Job {
+    id,
+    length: block.length,
+    earliest: Second(max(first, @busy_until)),
+    latest: Second(last),
+    home: start,
+  }
+
+  Request { job, priority: block.priority, is_edited: tracked.status is :edited }
+}
+
+fn reason_for(tracked: Tracked, start: Second?, rival: Text?, is_twilight_new: Bool) -> Reason {
+  was = tracked.entry
+  if start == was.start and (start is not none or was.reason is :gave_way_to(_)) {
+    return was.reason
+  }
+
+  if was.start is not none and rival is some(name) { return :gave_way_to(name) }
+  if start is none { return :no_room }
+  match tracked.status {
+    :new => :submitted
+    :edited => :edited
+    :unchanged if is_twilight_new => :twilight_changed
+    :unchanged => :room_opened
+  }
+}
