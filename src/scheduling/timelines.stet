@@ -2,6 +2,7 @@
 // can. It knows nothing of priorities, and never drops a block.
 import model/blocks { Length }
 import model/times { Second }
+import ./orders
 
 // A block that hasn't started. Its window is what's left tonight, and `home` is its start in the
 // old plan.
@@ -52,6 +53,15 @@ internal fn Timeline.add(edit self, job: Job) -> Bool {
 
   for start in @edges(job) {
     if @with_others_lifted(job, start) is some(lifted) { keep_calmer(edit best, lifted) }
+  }
+
+  if best is none {
+    run_size = min(@slots.size, orders.most_slots - 1)
+    for first in 0..=@slots.size - run_size {
+      if @with_run_reordered(job, first, first + run_size) is some(reordered) {
+        keep_calmer(edit best, reordered)
+      }
+    }
   }
 
   self = best else return false
@@ -189,4 +199,16 @@ fn Timeline.with_others_lifted(self, job: Job, start: Int) -> Timeline? {
   }
 
   rest
+}
+
+// Fits the job among the slots from `first` up to `after`, in any order. The others stay put.
+fn Timeline.with_run_reordered(self, job: Job, first: Size, after: Size) -> Timeline? {
+  from = if first == 0 { 0 } else { @slots[first - 1].end() }
+  until = if after == @slots.size { Int.max_value() } else { @slots[after].start }
+  if job.latest < from or job.earliest + job.length > until { return none }
+
+  var run = copy @slots[first..after]
+  run.push(Slot { job, start: job.preferred_start() })
+  reordered = try orders.reorder(run.sorted_by(slot => slot.start), from, until)
+  Timeline { slots: copy @slots[..first] + reordered + @slots[after..] }
 }

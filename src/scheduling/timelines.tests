@@ -61,3 +61,39 @@ test "adding keeps every job, in its window and clear of the others" (sketches: 
     }
   }
 }
+
+test "three blocks that fit in only one order" {
+  planned = [job(1, 1, 2, 11, 2), job(2, 5, 0, 7, 3)]
+  expect after_adding(planned, job(3, 5, 2, 5)) == "2@0 3@5 1@10"
+}
+
+test "a few blocks are reordered in the middle of a long night, and the rest stay put" {
+  var planned = List.filled_by(30, id => job(id, 1, id, id, id))
+  planned.extend([job(41, 1, 32, 41, 32), job(42, 5, 30, 37, 33)])
+  planned.extend(List.filled_by(30, id => job(50 + id, 1, 50 + id, 50 + id, 50 + id)))
+  expect after_adding(planned, job(43, 5, 32, 35)).contains(" 29@29 42@30 43@35 41@40 50@50 ")
+}
+
+fn fits_in_some_order(jobs: [Job], from: Int) -> Bool {
+  jobs.is_empty() or jobs.any(first => {
+    start = max(from, first.earliest)
+    start <= first.latest
+      and fits_in_some_order(jobs.filter(one => one != first), start + first.length)
+  })
+}
+
+test "among nine blocks, one is refused only if no order would hold it" (sketches: [Sketch; 9]) {
+  var timeline = Timeline(), added = List<Job>()
+  for id, sketch in sketches {
+    one = job(
+      id,
+      sketch.length % 8 + 1,
+      sketch.earliest,
+      sketch.earliest + sketch.slack,
+      sketch.home,
+    )
+    fits = fits_in_some_order(added + [one], 0)
+    expect timeline.add(one) == fits
+    if fits { added.push(one) }
+  }
+}
