@@ -1,0 +1,62 @@
+import system { FakeLog }
+import scheduling/identity { Submission }
+import ./samples { file, first_plan, next_plan }
+
+test "a replan that changes nothing has nothing to say" {
+  files = [
+    file("A", 60, 60),
+    file("B", 60, 60),
+    Submission { name: "c", digest: "?", reading: :problem("no") },
+  ]
+  plan = first_plan(files)
+  expect between(plan, next_plan(plan, files, 10)).is_empty()
+}
+
+test "each change to the night has its line and its reason" {
+  (a, b, c) = (file("A", 0, 0), file("B", 60, 200), file("C", 120, 120))
+  before = first_plan([a, b, c, file("D", 200, 200), file("E", 200, 200), file("F", 300, 300)])
+  files = [
+    Submission { ..b, name: "bee.txt" },
+    c,
+    file("E", 200, 200),
+    file("F", 300, 300, 2),
+    file("X", 60, 60),
+    file("Y", 120, 120, 9),
+    Submission { name: "z.txt", digest: "?", reading: :problem("length is missing") },
+  ]
+
+  expect text(between(before, next_plan(before, files, 10))) == """
+    withdrawn    d.txt    was at 03:20:00       its file is gone
+    withdrawn    a.txt                          it has started, so it keeps its time
+    started      a.txt    at 00:00:00           its time has come
+    renamed      bee.txt                        it was b.txt
+    moved        bee.txt  01:00:00 -> 01:30:00  to make room for x.txt
+    unscheduled  c.txt    was at 02:00:00       to make room for y.txt
+    scheduled    e.txt    at 03:20:00           room opened up
+    edited       f.txt                          it keeps its start
+    scheduled    x.txt    at 01:00:00           newly submitted
+    scheduled    y.txt    at 02:00:00           newly submitted
+    ignored      z.txt                          length is missing
+
+    """
+}
+
+test "a started block that's put back isn't observed again" {
+  a = file("A", 0, 200)
+  without = next_plan(first_plan([a]), [], 10)
+  expect between(without, next_plan(without, [a], 40))
+    == [Change { action: :restored, name: "a.txt", reason: "it has started, so it isn't repeated" }]
+}
+
+test "the log has each block that moved, and the reason" with Log = FakeLog.new() {
+  a = file("A", 60, 200)
+  before = first_plan([a])
+  after = next_plan(before, [a, file("B", 60, 60)], 0)
+  log(after, between(before, after))
+  expect Log.lines[0]
+    == `info: replanned as_of="1970-01-01 00:00:00" scheduled=2 unscheduled=0 moved=1`
+  expect Log.lines[1]
+    == `info: moved as_of="1970-01-01 00:00:00" file="a.txt" from="1970-01-01 01:00:00" `
+      + `to="1970-01-01 01:30:00" reason="to make room for b.txt"`
+  expect Log.lines.size == 3
+}

@@ -1,0 +1,80 @@
+// The plan in the operator's words.
+import unicode
+import model/times { Second }
+import scheduling/plans { Entry, Plan, Reason, Rejected }
+
+pub fn reason(why: Reason) -> Text {
+  match why {
+    :submitted => "newly submitted"
+    :edited => "its file was edited"
+    :twilight_changed => "twilight was changed"
+    :room_opened => "room opened up"
+    :gave_way_to(name) => "to make room for {name}"
+    :no_room => "no room in its window"
+    :window_closed => "too late for its latest start"
+    :too_near_twilight => "it wouldn't end before twilight"
+  }
+}
+
+// Tables show control characters as U+FFFD, so a file's name or target can't forge a line.
+pub fn columns(rows: [List<Text>]) -> Text { unicode.format_table(rows, []) }
+
+pub fn plan_text(plan: Plan) -> Text {
+  var text = "Plan as of {times.date_and_clock(plan.as_of)} UTC\n"
+  text.add("Twilight at {times.date_and_clock(plan.twilight)} UTC\n")
+
+  scheduled = plan.entries
+    .sorted_by(entry => entry.start else 0)
+    .filter_map(entry => scheduled_row(entry, plan.as_of))
+  text.add(section("Scheduled", ["START", "END", "FILE", "TARGET", "PRIORITY", "NOTE"], scheduled))
+
+  unscheduled = plan.entries.filter(entry => entry.start is none).map(unscheduled_row)
+  text.add(section("Unscheduled", ["FILE", "TARGET", "PRIORITY", "WHY"], unscheduled))
+
+  if not plan.rejected.is_empty() {
+    rejected = plan.rejected.map(rejected_row)
+    text.add(section("Not taken", ["FILE", "WHY"], rejected))
+  }
+
+  text
+}
+
+fn section(title: Str, header: List<Text>, rows: List<List<Text>>) -> Text {
+  if rows.is_empty() { "\n{title}: none\n" } else { "\n{title}:\n{columns([header] + rows)}" }
+}
+
+fn scheduled_row(entry: Entry, as_of: Second) -> List<Text>? {
+  start = try entry.start
+  end = Second(start + entry.block.length)
+  progress = if start >= as_of {
+    upcoming_note(entry.reason)
+  } else if end > as_of {
+    "running"
+  } else {
+    "over"
+  }
+
+  note = if entry.is_withdrawn { "{progress}, withdrawn after it started" } else { progress }
+  [
+    times.clock(start),
+    times.clock(end),
+    entry.name,
+    entry.block.target,
+    "{entry.block.priority}",
+    note,
+  ]
+}
+
+fn upcoming_note(why: Reason) -> Text {
+  match why {
+    :submitted => ""
+    :gave_way_to(_) => "moved {reason(why)}"
+    else => reason(why)
+  }
+}
+
+fn unscheduled_row(entry: Entry) -> List<Text> {
+  [entry.name, entry.block.target, "{entry.block.priority}", reason(entry.reason)]
+}
+
+fn rejected_row(file: Rejected) -> List<Text> { [file.name, file.problem] }
