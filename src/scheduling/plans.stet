@@ -2,6 +2,7 @@
 // `Plan.followed_by` is the one way to turn that into a Plan.
 pub module
 
+import json { Json }
 import model/blocks { Block }
 import model/times { Second }
 
@@ -59,6 +60,9 @@ pub type Plan {
       }
     }
   }
+
+// Reading a saved plan tests those claims.
+pub Plan is Json { is_saved = true }
 
 pub type BrokenRule = outside_limits | overlap | past_changed
 

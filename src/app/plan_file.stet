@@ -1,0 +1,39 @@
+// The plan on disk. One file has both the operator's tables and the record that a restart reads, so
+// no crash can leave the two disagreeing about what has started.
+import io
+import json
+import model/times { Second }
+import scheduling/plans { Plan }
+import ./wording
+
+const record_heading =
+  "\nThe scheduler reads the next line when it restarts. Please leave it as it is.\n"
+
+// Two twilights that are this far apart belong to different nights.
+const half_a_day = 12 * 3600
+
+pub data Damaged {}
+
+pub fn path(folder: Path) -> Path { "{folder}/plan.txt" }
+
+fn staged_path(folder: Path) -> Path { "{folder}/.plan.next" }
+
+// Does the slow part of a save, without changing the plan that the operator sees.
+pub fn stage(folder: Path, plan: Plan) {
+  io.save(staged_path(folder), "{wording.plan_text(plan)}{record_heading}{json.encode(plan)}\n")
+}
+
+pub fn publish_staged(folder: Path) { io.rename(staged_path(folder), path(folder)) }
+
+// Returns the saved plan if it's tonight's, though the operator may have corrected its twilight,
+// and otherwise an empty one.
+pub fn resume(folder: Path, twilight: Second, now: Second) -> Plan {
+  contents = io.read(path(folder)) catch io.Error { reason: :missing, .. } {
+    return Plan.empty(twilight)
+  }
+
+  (_, record) = contents.trim_end().cut_last('\n')
+  saved = json.decode_saved<Plan>(record else []) catch _ { fail Damaged {} }
+  is_tonight = now < saved.twilight or (twilight - saved.twilight).abs() < half_a_day
+  if is_tonight { saved } else { Plan.empty(twilight) }
+}

@@ -1,0 +1,39 @@
+import system { FakeDisk }
+import ./samples { file, first_plan }
+
+with Fs, Disk, FileInfo, FileControl = FakeDisk.new()
+
+const hour = 3600
+
+fn save_a_plan() -> Plan {
+  plan = first_plan([file("A\nB", 60, 60), file("C", 60, 60), file("D", 90, 200)])
+  io.make_folders("out")
+  stage("out", plan)
+  publish_staged("out")
+  plan
+}
+
+test "with no file, the plan is empty" { expect resume("out", 6 * hour, 0) == Plan.empty(6 * hour) }
+
+test "a plan reads back, and a staged one doesn't replace it" {
+  plan = save_a_plan()
+  stage("out", first_plan([]))
+  expect resume("out", 6 * hour, 0) == plan
+  expect io.read_text("out/plan.txt").starts_with(wording.plan_text(plan))
+}
+
+test "a corrected twilight keeps the plan, and the next night starts afresh" {
+  plan = save_a_plan()
+  expect resume("out", 30 * hour, 5 * hour) == plan
+  expect resume("out", 7 * hour, 6 * hour) == plan
+  expect resume("out", 30 * hour, 18 * hour) == Plan.empty(30 * hour)
+}
+
+test "a damaged file is refused, and so is a plan that breaks a rule" {
+  _ = save_a_plan()
+  text = io.read_text("out/plan.txt")
+  overlapping =
+    text.replace(`"start":5400`, `"start":3601`).replace(`"earliest":5400`, `"earliest":0`)
+  io.save("out/plan.txt", each("", "notes\n", text.first_bytes(text.size - 5), overlapping))
+  expect resume("out", 6 * hour, 0) fails Damaged {}
+}
