@@ -1,0 +1,84 @@
+import clock
+import system { Disks, FakeDisk }
+import unix { FakeWatch }
+
+with Fs, Disk, Disks, FileInfo, FileControl = FakeDisk.new(), Watch = FakeWatch.new()
+
+fn inbox_with_a() -> Inbox {
+  io.make_folders("in")
+  io.save("in/a", "old")
+  Inbox.open("in")
+}
+
+// Returns the next listing as "name=contents", while another program does `meanwhile`.
+fn next_listing(edit inbox: Inbox, meanwhile: concurrent fn() fails io.Error) -> Text {
+  files = tasks.cancel_when(
+    () => {
+      inbox.wait_for_change()
+      inbox.read_at_rest()
+    },
+    () => {
+      meanwhile() catch e {
+        if not tasks.is_canceled() { panic("{e}") }
+      }
+
+      _ = tasks.sleep(forever)
+    },
+  )
+
+  files
+    .map(file => {
+      :bytes(bytes) = file.contents else panic("{file.name} wasn't read")
+      "{file.name}={bytes.utf8_lossy()}"
+    })
+    .join(" ")
+}
+
+test "adding, renaming and removing a file are each noticed" {
+  var inbox = inbox_with_a()
+  expect next_listing(edit inbox, () => io.save("in/b", "new")) == "a=old b=new"
+  expect next_listing(edit inbox, () => io.rename("in/b", "in/c")) == "a=old c=new"
+  expect next_listing(edit inbox, () => io.rename("in/c", "in/c.part")) == "a=old"
+  expect next_listing(edit inbox, () => io.remove("in/a")) == ""
+}
+
+test "an editor that moves the old file away first doesn't withdraw it" {
+  var inbox = inbox_with_a()
+  listed = next_listing(edit inbox, () => {
+    io.rename("in/a", "in/a~")
+    _ = tasks.sleep(200ms)
+    io.save("in/a", "new")
+    io.remove("in/a~")
+  })
+
+  expect listed == "a=new"
+}
+
+test "temporary files and subfolders wake nothing" {
+  var inbox = inbox_with_a()
+  io.save("in/.a.swp", "x")
+  io.make_folders("in/old")
+  io.save("in/old/b", "x")
+  start = Clock.monotonic()
+  tasks.limit_waits(1m, () => inbox.wait_for_change())
+  expect clock.since(start) >= 1m
+}
+
+test "a file that keeps changing doesn't hold up the rest" {
+  var inbox = inbox_with_a()
+  start = Clock.monotonic()
+  listed = next_listing(edit inbox, () => {
+    io.save("in/b", "new")
+    while tasks.sleep(5ms) is :woke { io.save("in/log", "x") }
+  })
+
+  expect listed == "a=old b=new log=x" and clock.since(start) < 3s
+}
+
+test "a folder that's moved away is a failure, and not a withdrawal of everything" {
+  var inbox = inbox_with_a()
+  expect next_listing(edit inbox, () => io.rename("in", "gone")) fails io.Error {
+    reason: :missing,
+    ..,
+  }
+}
