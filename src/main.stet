@@ -1,11 +1,72 @@
+// dropsched SUBMISSIONS OUTPUT --twilight TIME [--notice DURATION]
 import cli
+import io
+import logging
+import model/times { Second }
+import scheduling/replanning
+import ./app/plan_file
+import ./app/service { Config }
 
-// Keeps tonight's observing plan in step with a folder of submitted blocks.
-data Options {}
+// Keeps tonight's observing plan in step with a folder of submitted blocks, until twilight.
+data Options {
+  submissions: cli.File,  // the folder that astronomers drop their blocks into
+  output: cli.File,       // the folder to keep plan.txt in
+  twilight: Text,         // when morning twilight begins, in UTC, as in "2027-01-08 05:40"
+  notice: Notice = 1m,    // how long the operator gets before a newly planned start
+}
 
-Options is cli.Cli
+Options is cli.Cli {
+  submissions as "SUBMISSIONS"
+  output as "OUTPUT"
+  twilight as "--twilight TIME"
+  notice as "--notice DURATION"
+}
+
+type Notice = Duration
+  where 0s <= it <= 24h and it.micros() % 1_000_000 == 0, "must be whole seconds, from 0s to 24h"
+
+fn read_config() -> Config {
+  options = cli.read<Options>("dropsched")
+  twilight = times.parse(options.twilight)
+    else fail cli.invalid("dropsched", "--twilight needs a date and a time, as in 2027-01-08T05:40")
+  if Moment.from_seconds(twilight) <= Clock.now() {
+    fail cli.invalid("dropsched", "--twilight has already passed")
+  }
+
+  Config {
+    submissions: options.submissions.path(),
+    output: options.output.path(),
+    twilight,
+    notice: Second(options.notice.seconds()),
+  }
+}
+
+fn serve(config: Config) -> u8 {
+  io.make_folders(config.output)
+  if io.is_same_file(config.submissions, config.output) {
+    return cli.report(cli.invalid("dropsched", "OUTPUT can't be the submission folder"))
+  }
+
+  _lock = io.lock("{config.output}/", 0s) catch io.Error { reason: :busy, .. } {
+    return io.report(1, "dropsched: another scheduler is using {config.output.display()}")
+  }
+
+  with Log = logging.JsonLogger.new() { service.run(config) }
+  0
+}
 
 fn main() -> u8 {
-  _ = cli.read<Options>("dropsched") catch e { return cli.report(e) }
-  0
+  config = read_config() catch e { return cli.report(e) }
+  serve(config) catch failure {
+    match failure {
+      io.Error(e) => io.report(1, "dropsched: {e}")
+      service.NotSaved(e) => io.report(1, "dropsched: the plan wasn't saved: {e.cause}")
+      plan_file.Damaged(_) => io.report(
+        1,
+        "dropsched: {plan_file.path(config.output).display()} is damaged, or isn't a plan. Move it away to start afresh, which forgets what has started",
+      )
+      replanning.TwilightTooEarly(e) =>
+        io.report(2, "dropsched: {e.name} has started, and wouldn't end before that --twilight")
+    }
+  }
 }

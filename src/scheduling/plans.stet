@@ -53,6 +53,7 @@ pub type Plan {
   }
 
   // No two blocks overlap.
+  // allow(slow-guard): Only our own plan is read, once, and it has a single night's blocks.
   claim every i in 0..@entries.size {
     every j in 0..i {
       if @entries[i].start is some(a) and @entries[j].start is some(b) {

@@ -1,0 +1,107 @@
+// Joins the layers: reads the folder, replans, saves and reports, until twilight.
+import clock
+import codec
+import io
+import logging
+import sha256
+import tasks
+import model/times { Second }
+import parsing/block_file
+import scheduling/identity { Submission }
+import scheduling/plans { Plan }
+import scheduling/replanning { Night }
+import watching/inbox { Inbox }
+import watching/listing
+import ./changes
+import ./plan_file
+import ./wording
+
+pub data Config { submissions: Path, output: Path, twilight: Second, notice: Second }
+
+// The new plan couldn't be written, and the old one is still in place.
+pub data NotSaved { cause: io.Error }
+
+const retry_time = 5s
+
+pub fn run(config: Config) {
+  var folder = Inbox.open(config.submissions)
+  var plan = plan_file.resume(config.output, config.twilight, second_at(Clock.now()))
+  plan = update(plan, folder.read_at_rest(), config)
+  Console.print(wording.plan_text(plan))
+  while Clock.now() < Moment.from_seconds(config.twilight) {
+    wake_at = Moment.from_seconds(next_event(plan))
+    tasks.cancel_when(() => folder.wait_for_change(), () => { _ = clock.sleep_until(wake_at, 5s) })
+    plan = update_patiently(plan, edit folder, config)
+  }
+
+  logging.info("the night is over")
+}
+
+// The next start or end of a block, or else twilight. Saving the plan at each start is what keeps
+// the block started if the clock is later set back.
+fn next_event(plan: Plan) -> Second {
+  var soonest = plan.twilight
+  for entry in plan.entries {
+    start = entry.start else continue
+    for moment in [start, Second(start + entry.block.length)] {
+      if moment >= plan.as_of { soonest = min(soonest, moment) }
+    }
+  }
+
+  soonest
+}
+
+// A full disk in the middle of the night leaves the old plan in force until there's room.
+fn update_patiently(plan: Plan, edit folder: Inbox, config: Config) -> Plan {
+  loop {
+    return update(plan, folder.read_at_rest(), config) catch NotSaved(e) {
+      if Clock.now() >= Moment.from_seconds(config.twilight) { fail e }
+      logging.error("the plan wasn't saved, so the old one stands", [("cause", "{e.cause}")])
+      _ = tasks.sleep(retry_time)
+      continue
+    }
+  }
+}
+
+fn update(previous: Plan, files: [listing.File], config: Config) -> Plan {
+  plan = publish_next(previous, files.map(submission), config)
+  found = changes.between(previous, plan)
+  if not found.is_empty() {
+    changes.log(plan, found)
+    Console.print("Replanned at {times.clock(plan.as_of)} UTC\n{changes.text(found)}")
+  }
+
+  plan
+}
+
+// The operator follows the old plan until the new one is in place, and a block could start in
+// between. So each plan is made for a moment just ahead, and made again if it's not ready by then.
+fn publish_next(previous: Plan, submissions: [Submission], config: Config) -> Plan {
+  night = Night { twilight: config.twilight, notice: config.notice }
+  var lead = 1s
+  loop {
+    plan =
+      replanning.replan(previous, submissions, night, second_at((Clock.now() + lead).round_up(1s)))
+    plan_file.stage(config.output, plan) catch cause { fail NotSaved { cause } }
+    if Clock.now() + 250ms < Moment.from_seconds(plan.as_of) {
+      plan_file.publish_staged(config.output)
+      return plan
+    }
+
+    lead = lead * 2
+  }
+}
+
+fn second_at(moment: Moment) -> Second {
+  Second.of(moment.seconds()) else panic("the clock is outside the years 1970 to 9999")
+}
+
+fn submission(file: listing.File) -> Submission {
+  match file.contents {
+    :unreadable(reason) => Submission { name: file.name, digest: none, reading: :problem(reason) }
+    :bytes(bytes) => {
+      reading: identity.Reading = :block(block_file.parse(bytes)) catch e { :problem(e.message()) }
+      Submission { name: file.name, digest: codec.hex(sha256.sha256(bytes)), reading }
+    }
+  }
+}

@@ -1,0 +1,136 @@
+// These tests run the real main on a simulated machine.
+import server/scenarios {
+  CommandResult, HostProcess, main_host, read_file, remove_file, run_command, start_command, wait,
+  write_file,
+}
+
+fn at_observatory(scene: fn()) {
+  scenarios.run(main, autostart: false, files: [("in/.keep", "")], scene)
+}
+
+fn now() -> Second { Second(Clock.now().seconds()) }
+
+fn written(second: Int) -> Text { times.date_and_clock(Second(second)).replace(" ", "T") }
+
+fn arguments(twilight: Int) -> Text { "in out --twilight {written(twilight)}" }
+
+fn start_scheduler(twilight: Int) -> HostProcess {
+  process = start_command(arguments(twilight))
+  wait(1s)
+  process
+}
+
+// A block of ten minutes.
+fn block_text(earliest: Int, latest: Int, priority: Int = 1) -> Text {
+  "target: star\nlength: 10m\nearliest: {written(earliest)}\nlatest: {written(latest)}\npriority: {priority}\n"
+}
+
+fn submit(name: Str, earliest: Int, latest: Int, priority: Int = 1) {
+  write_file("in/{name}", block_text(earliest, latest, priority))
+  wait(1s)
+}
+
+fn plan_text() -> Text { read_file("out/plan.txt") else "" }
+
+// The scheduled rows of plan.txt, each as "name@seconds after `dusk`".
+fn schedule(dusk: Int) -> Text {
+  plan_text()
+    .lines()
+    .filter_map(line => {
+      [start, _, name, ..] = line.words().list() else return none
+      offset = try List
+        .filled_by(121, n => n * 60)
+        .first_where(n => times.clock(Second(dusk + n)) == start)
+      "{name}@{offset}"
+    })
+    .join(" ")
+}
+
+test "a night, from the first block to twilight" with scenarios {
+  at_observatory(() => {
+    t = now()
+    submit("a", t + 600, t + 3000)
+    scheduler = start_scheduler(t + 7200)
+    expect schedule(t) == "a@600" and scheduler.stdout().contains("Scheduled:")
+
+    submit("b", t + 600, t + 600)
+    expect schedule(t) == "b@600 a@1200"
+    expect scheduler.stdout().contains("to make room for b")
+    expect scheduler.stderr()
+      .lines()
+      .any(
+        line => line.contains(`"msg":"moved"`)
+          and line.contains(`"file":"a"`)
+          and line.contains(`"reason":"to make room for b"`)
+      )
+
+    main_host().run_function(() => io.rename("in/a", "in/c"))
+    submit("d.part", t + 1200, t + 1200, 9)
+    expect schedule(t) == "b@600 c@1200"
+
+    wait(10m)
+    remove_file("in/b")
+    submit("urgent", t + 900, t + 900, 9)
+    expect schedule(t) == "b@600 c@1200"
+    expect plan_text().contains("running, withdrawn")
+      and plan_text().contains("urgent  star    9         no room")
+
+    expect scheduler.wait_for_exit(100m) is none
+    expect scheduler.wait_for_exit(11m) == 0
+    expect schedule(t) == "b@600 c@1200" and not plan_text().contains("running")
+  })
+}
+
+test "a block keeps its place while its file is half-written" with scenarios {
+  at_observatory(() => {
+    t = now()
+    submit("a", t + 600, t + 600)
+    _ = start_scheduler(t + 7200)
+    edited = block_text(t + 900, t + 900, 15)
+    write_file("in/a", edited.trim_suffix("5\n"))
+    wait(1m)
+    expect schedule(t) == "a@600" and plan_text().contains("half-written")
+    write_file("in/a", edited)
+    wait(1s)
+    expect schedule(t) == "a@900" and not plan_text().contains("half-written")
+  })
+}
+
+test "a block that started while the scheduler was down stays, and twilight can't cut it short"
+    with scenarios {
+  at_observatory(() => {
+    t = now()
+    submit("a", t + 600, t + 3000)
+    start_scheduler(t + 7200).signal(:kill)
+    wait(11m)
+    remove_file("in/a")
+    submit("b", t + 600, t + 3000, 9)
+    expect run_command(arguments(t + 1200)) == CommandResult {
+      exit_code: 2,
+      stderr: "dropsched: a has started, and wouldn't end before that --twilight\n",
+    }
+
+    _ = start_scheduler(t + 7200)
+    expect schedule(t) == "a@600 b@1200"
+  })
+}
+
+test "each way that it refuses to start" with scenarios {
+  at_observatory(() => {
+    t = now()
+    dawn = written(t + 7200)
+    expect run_command("in out --twilight dawn").exit_code == 2
+    expect run_command(arguments(t)).stderr.contains("has already passed")
+    expect run_command("in out --twilight {dawn} --notice 1.5s").exit_code == 2
+    expect run_command("in in --twilight {dawn}").stderr.contains("can't be the submission folder")
+    expect run_command("nowhere out --twilight {dawn}")
+      == CommandResult { exit_code: 1, stderr: "dropsched: \"nowhere\": no such file or folder\n" }
+
+    write_file("out/plan.txt", "my notes\n")
+    expect run_command(arguments(t + 7200)).stderr.contains("is damaged")
+      and plan_text() == "my notes\n"
+    remove_file("out/plan.txt")
+    _ = start_scheduler(t + 7200)
+    expect run_command(arguments(t + 7200)).stderr.contains("another scheduler")
+  })
+}
