@@ -1,7 +1,8 @@
 // These tests run the real main on a simulated machine.
+import tasks
 import server/scenarios {
-  CommandResult, HostProcess, main_host, read_file, remove_file, run_command, start_command, wait,
-  write_file,
+  CommandResult, HostProcess, main_host, move_clock, set_disk_fault, read_file, remove_file,
+  run_command, start_command, wait, write_file,
 }
 
 fn at_observatory(scene: fn()) {
@@ -132,5 +133,88 @@ test "each way that it refuses to start" with scenarios {
     remove_file("out/plan.txt")
     _ = start_scheduler(t + 7200)
     expect run_command(arguments(t + 7200)).stderr.contains("another scheduler")
+  })
+}
+
+test "astronomers who submit at the same time each get a slot" with scenarios {
+  at_observatory(() => {
+    t = now()
+    _ = start_scheduler(t + 7200)
+    simulate(only: [], () => {
+      _ = tasks.map_index(4, n => {
+        _ = tasks.sleep(130ms * n)
+        write_file("in/{n}.part", block_text(t + 600, t + 2400))
+        main_host().run_function(() => io.rename("in/{n}.part", "in/{n}"))
+      })
+
+      wait(10s)
+    })
+
+    expect schedule(t).words().map(word => word.cut('@').0).sorted() == ["0", "1", "2", "3"]
+    expect schedule(t).words().map(word => word.cut('@').1 else "")
+      == ["600", "1200", "1800", "2400"]
+  })
+}
+
+test "a block that starts while a slow disk is saving its replacement isn't moved" with scenarios {
+  at_observatory(() => {
+    t = now()
+    submit("a", t + 600, t + 3000)
+    _ = start_scheduler(t + 7200)
+    wait(Moment.from_seconds(t + 595) - Clock.now())
+    set_disk_fault(:slow(3s))
+    submit("b", t + 900, t + 900, 9)
+    wait(10s)
+    set_disk_fault(:ok)
+    wait(1m)
+    expect schedule(t) == "a@600" and plan_text().contains("no room")
+  })
+}
+
+test "a block stays started when the clock is set back" with scenarios {
+  at_observatory(() => {
+    t = now()
+    submit("a", t + 600, t + 3000)
+    _ = start_scheduler(t + 7200)
+    wait(11m)
+    move_clock(-10m)
+    remove_file("in/a")
+    wait(1s)
+    expect schedule(t) == "a@600" and plan_text().contains("withdrawn")
+  })
+}
+
+test "the old plan stands while the disk is full, and catches up afterward" with scenarios {
+  at_observatory(() => {
+    t = now()
+    submit("a", t + 600, t + 3000)
+    scheduler = start_scheduler(t + 7200)
+    write_file("in/b", block_text(t + 900, t + 1200, 9))
+    set_disk_fault(:full)
+    wait(11m)
+    expect schedule(t) == "a@600" and scheduler.stderr().contains("the plan wasn't saved")
+    set_disk_fault(:ok)
+    wait(10s)
+    expect schedule(t) == "a@600 b@1200"
+  })
+}
+
+test "whatever fails during a replan, a restart keeps the block that has started" with scenarios {
+  at_observatory(() => {
+    t = now()
+    submit("a", t + 600, t + 3000)
+    first = start_scheduler(t + 7200)
+    wait(11m)
+    remove_file("in/a")
+    write_file("in/b", block_text(t + 600, t + 3000, 9))
+
+    // A date that jumps may rightly put b later, or end the night.
+    simulate(except: [:clock_jump], () => wait(2s))
+
+    first.signal(:kill)
+    _ = first.wait_for_exit(1m)
+    write_file("in/b", block_text(t + 600, t + 3000, 9))
+    _ = start_scheduler(t + 7200)
+    expect schedule(t) == "a@600 b@1200"
   })
 }
