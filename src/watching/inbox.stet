@@ -3,6 +3,7 @@ pub module
 
 import file_watch
 import io
+import system
 import tasks
 import unix
 import ./listing
@@ -23,7 +24,7 @@ pub fn Inbox.open(path: Path) -> Inbox {
 }
 
 fn is_skipped(name: [u8], is_folder: Bool) -> Bool {
-  is_folder or not names.should_read(name.utf8_lossy())
+  is_folder or not names.should_read(system.decode_file_name(name))
 }
 
 // Also returns if the task is canceled, and then no change is lost.
