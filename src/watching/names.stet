@@ -6,6 +6,11 @@ pub fn should_read(name: Str) -> Bool {
   claim if name.starts_with(".") or name.ends_with(".part") { not result }
   claim if name.ends_with("~") or name.ends_with(".tmp") or name.ends_with(".swp") { not result }
 
+  // An ordinary text file is never passed over.
+  claim if name.ends_with(".txt") and name[0] is not '.' | '#' | '~' {
+    result or name.lower_ascii().starts_with("tmp.") or name.lower_ascii().contains(".tmp.")
+  }
+
   lower = name.lower_ascii()
   is_hidden = name.starts_with(".")
   is_partial = lower.ends_with(".part")
