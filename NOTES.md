@@ -14,3 +14,30 @@
 5. A file with a temporary name, a dot prefix or a part suffix is never read, and half a file is never taken for a block.
 6. Renaming a file, with its contents unchanged, changes nothing but the block's name.
 7. A planned block moves only when it has to, loses its place only to a higher priority, and the operator is told why.
+
+## Other rules
+Scheduling:
+- A new block takes the earliest free gap. If there's none, others move within their windows, whatever their priority, and the way that's found to move the fewest is taken. Only then are lower priorities dropped, the lowest first.
+- One block outranks any number of lower ones. Among equals, one that has a place keeps it, and then the first to arrive wins, or the first by name if they arrive together.
+- With up to nine blocks still to start, a fit is always found if there is one. With more, one that needs a wide reshuffle can be missed, but a free gap never is.
+- A withdrawal doesn't pull later blocks forward, but unscheduled blocks are tried again at every replan.
+- A block can also lose its place through its own edit, or an earlier twilight.
+- A block that's already due within the notice may stay there.
+- Times are whole seconds, and there's no time for slewing between blocks.
+- A plan takes effect a second or two after it's made, or later if the disk is slow. A block that's due by then counts as started.
+
+Files:
+- An edit to a block that has started is ignored, and listed under "Not taken", even once the block is over. To observe again, copy the file to a new name. A copy is always another block.
+- If a block's file becomes invalid or unreadable, its last good version stays in the plan.
+- A file that's renamed and edited at once is a withdrawal and a new block. So is one that's gone for more than a quarter of a second and then comes back, unless the block has started and its contents are the same.
+- Subfolders are ignored. Links, pipes and files over 1 MiB are listed under "Not taken".
+- Lines that are blank or begin with # are skipped, and a field's name may have capitals. An unknown or repeated field is a mistake.
+- The folder is read after a quarter of a second of quiet, or after two seconds if it stays busy. A change that Linux doesn't report, as from another machine over NFS, is only seen at the next replan, which each block's start and end also cause.
+
+Restarts and failures:
+- A restart keeps the saved plan if its twilight is still ahead, or is within 12 hours of the new one. Otherwise it's a new night: plan.txt is replaced, and every file still in the folder is a new block.
+- It refuses to start with a twilight that has passed or would cut short a started block, with a damaged plan.txt, with the plan in the submission folder itself, or while another copy uses the same plan folder.
+- Setting the clock back doesn't undo a start. Nothing new is planned before the latest time that a plan was made for.
+- If a new plan can't be written, the old one stands, and it tries again every five seconds. At startup, it exits.
+- If the submission folder is moved or removed, it exits and leaves the plan.
+- Editing the tables in plan.txt changes nothing.
