@@ -1,5 +1,7 @@
 // These tests run the real main on a simulated machine.
+import json
 import tasks
+import scheduling/plans { Plan }
 import server/scenarios {
   CommandResult, HostProcess, main_host, move_clock, set_disk_fault, read_file, remove_file,
   run_command, start_command, wait, write_file,
@@ -216,5 +218,152 @@ test "whatever fails during a replan, a restart keeps the block that has started
     write_file("in/b", block_text(t + 600, t + 3000, 9))
     _ = start_scheduler(t + 7200)
     expect schedule(t) == "a@600 b@1200"
+  })
+}
+
+// A block of half an hour, which may start from `t` to two hours later.
+fn half_hour(target: Str, t: Int) -> Text {
+  "target: {target}\nlength: 30m\nearliest: {written(t)}\nlatest: {written(t + 7200)}\npriority: 5\n"
+}
+
+// Writes the files at once, and then lets the folder rest.
+fn save(files: [(Str, Str)]) {
+  for (name, contents) in files { write_file("in/{name}", contents) }
+  wait(1s)
+}
+
+fn rename(from: Str, to: Str) {
+  main_host().run_function(() => io.rename("in/{from}", "in/{to}"))
+}
+
+// The blocks in plan.txt, each as "name=target@minutes after `t`", and then the names that are
+// under "Not taken", each with a question mark.
+fn outline(t: Int) -> Text {
+  record = plan_text().lines().last() else panic("there's no plan")
+  plan = json.decode_saved<Plan>(record) catch e { panic("{e}") }
+  blocks = plan.entries.map(entry => {
+    "{entry.name}={entry.block.target}@{entry.start.map(start => "{(start - t) / 60}") else "none"}"
+  })
+
+  (blocks + plan.rejected.map(file => "{file.name}?")).join(" ")
+}
+
+// The renames and withdrawals that the operator has been shown.
+fn reports(scheduler: HostProcess) -> List<Text> {
+  scheduler.stdout()
+    .lines()
+    .filter(line => line.starts_with("renamed") or line.starts_with("withdrawn"))
+    .map(line => line.words().list().join(" "))
+}
+
+// Starts a night on which a.txt holds A, and passes the scene A's start, which is an hour ahead.
+fn with_a_planned(scene: fn(Int, HostProcess)) {
+  at_observatory(() => {
+    t = now() + 3600
+    save([("a.txt", half_hour("A", t))])
+    scene(t, start_scheduler(t + 14400))
+  })
+}
+
+test "two files that are saved slowly in turn keep their blocks, started or not" with scenarios {
+  with_a_planned((t, scheduler) => {
+    save([("b.txt", half_hour("B", t))])
+    if each(false, true) {
+      wait(61m)
+      expect plan_text().contains("running")
+    }
+
+    save([("a.txt", "")])
+    expect outline(t) == "a.txt=A@0 b.txt=B@30 a.txt?"
+    save([("a.txt", half_hour("A", t)), ("b.txt", "")])
+    expect outline(t) == "a.txt=A@0 b.txt=B@30 b.txt?"
+    save([("b.txt", half_hour("B", t))])
+    expect outline(t) == "a.txt=A@0 b.txt=B@30" and reports(scheduler).is_empty()
+  })
+}
+
+test "a stray empty file doesn't take a block that's saved slowly" with scenarios {
+  with_a_planned((t, scheduler) => {
+    save([("notes.txt", "")])
+    save([("a.txt", "")])
+    save([("a.txt", half_hour("A", t))])
+    expect outline(t) == "a.txt=A@0 notes.txt?" and reports(scheduler).is_empty()
+  })
+}
+
+test "a file that's made as a slow save ends is a new block" with scenarios {
+  with_a_planned((t, scheduler) => {
+    save([("a.txt", "")])
+    save([("a.txt", half_hour("A", t)), ("b.txt", "")])
+    expect outline(t) == "a.txt=A@0 b.txt?"
+    save([("b.txt", half_hour("B", t))])
+    expect outline(t) == "a.txt=A@0 b.txt=B@30" and reports(scheduler).is_empty()
+    expect scheduler.stdout()
+      .lines()
+      .any(line => line.contains("b.txt") and line.contains("newly submitted"))
+  })
+}
+
+test "a block whose empty file is removed doesn't live on in a stray one" with scenarios {
+  with_a_planned((t, scheduler) => {
+    save([("notes.txt", "")])
+    save([("a.txt", "")])
+    remove_file("in/a.txt")
+    wait(1s)
+    expect outline(t) == "notes.txt?"
+    expect reports(scheduler)
+      == ["withdrawn a.txt was at {times.clock(Second(t))} its file is gone"]
+  })
+}
+
+test "a block follows its empty file through a rename" with scenarios {
+  with_a_planned((t, scheduler) => {
+    save([("notes.txt", "")])
+    save([("a.txt", "")])
+    rename("a.txt", "z.txt")
+    wait(1s)
+    save([("z.txt", half_hour("A", t))])
+    expect outline(t) == "z.txt=A@0 notes.txt?"
+    expect reports(scheduler) == ["renamed z.txt it was a.txt"]
+  })
+}
+
+test "valid files that swap names keep their blocks" with scenarios {
+  with_a_planned((t, scheduler) => {
+    save([("b.txt", half_hour("B", t))])
+    rename("a.txt", "swap.tmp")
+    rename("b.txt", "a.txt")
+    rename("swap.tmp", "b.txt")
+    wait(1s)
+    expect outline(t) == "b.txt=A@0 a.txt=B@30"
+    expect reports(scheduler) == ["renamed b.txt it was a.txt", "renamed a.txt it was b.txt"]
+  })
+}
+
+test "a slow save that ends while the scheduler is down keeps its block" with scenarios {
+  with_a_planned((t, first) => {
+    save([("notes.txt", "")])
+    save([("a.txt", "")])
+    first.signal(:kill)
+    save([("a.txt", half_hour("A", t))])
+    second = start_scheduler(t + 14400)
+    expect outline(t) == "a.txt=A@0 notes.txt?" and reports(second).is_empty()
+  })
+}
+
+test "a started block whose empty file is removed doesn't take the next slow save" with scenarios {
+  with_a_planned((t, _) => {
+    wait(61m)
+    save([("a.txt", "")])
+    remove_file("in/a.txt")
+    wait(1s)
+    save([("b.txt", "")])
+    save([("b.txt", half_hour("B", t))])
+    expect outline(t) == "a.txt=A@0 b.txt=B@30"
+
+    // Nor is it observed again if its file comes back.
+    save([("a.txt", "")])
+    save([("a.txt", half_hour("A", t))])
+    expect outline(t) == "a.txt=A@0 b.txt=B@30"
   })
 }
