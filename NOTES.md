@@ -14,6 +14,8 @@
 5. A file with a temporary name, a dot prefix or a part suffix is never read, and half a file is never taken for a block.
 6. Renaming a file, with its contents unchanged, changes nothing but the block's name.
 7. A planned block moves only when it has to, loses its place only to a higher priority, and the operator is told why.
+8. Saving a file, however slowly, never hands its block to another file, takes another's, or puts a block in the plan twice. A block whose file is removed doesn't live on in another. README.md gives the changes that can't be told from a rename.
+9. A file that has sat in the folder with the same name and contents takes over no block.
 
 ## Other rules
 Scheduling:
@@ -29,7 +31,7 @@ Scheduling:
 Files:
 - An edit to a block that has started is ignored, and listed under "Not taken", even once the block is over. To observe again, copy the file to a new name. A copy is always another block.
 - If a block's file becomes invalid or unreadable, its last good version stays in the plan.
-- A file that's renamed and edited at once is a withdrawal and a new block. So is one that's gone for more than a quarter of a second and then comes back, unless the block has started and its contents are the same.
+- A file that's renamed and edited at once is a withdrawal and a new block. So is one that's gone for more than a quarter of a second and then comes back, unless the block has started and the file has the last valid contents that it had.
 - Subfolders are ignored. Links, pipes and files over 1 MiB are listed under "Not taken".
 - Lines that are blank or begin with # are skipped, and a field's name may have capitals. An unknown or repeated field is a mistake.
 - The folder is read after a quarter of a second of quiet, or after two seconds if it stays busy. A change that Linux doesn't report, as from another machine over NFS, is only seen at the next replan, which each block's start and end also cause.

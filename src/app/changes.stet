@@ -55,9 +55,9 @@ pub fn between(before: Plan, after: Plan) -> List<Change> {
     }
   }
 
-  known = Set.of(before.rejected)
+  known = Map.of(before.rejected, file => (copy file.name, copy file.problem))
   for file in after.rejected {
-    if not known.has(file) {
+    if known.get(file.name) != file.problem {
       found.push(Change { action: :ignored, name: file.name, reason: file.problem })
     }
   }

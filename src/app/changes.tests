@@ -12,6 +12,15 @@ test "a replan that changes nothing has nothing to say" {
   expect between(plan, next_plan(plan, files, 10)).is_empty()
 }
 
+test "a file that's written slowly is reported once for each problem" {
+  begun = Submission { name: "c", digest: "1", reading: :problem("no") }
+  plan = first_plan([begun])
+  expect between(plan, next_plan(plan, [Submission { ..begun, digest: "2" }], 0)).is_empty()
+  further = Submission { name: "c", digest: "2", reading: :problem("not yet") }
+  expect between(plan, next_plan(plan, [further], 0))
+    == [Change { action: :ignored, name: "c", reason: "not yet" }]
+}
+
 test "each change to the night has its line and its reason" {
   (a, b, c) = (file("A", 0, 0), file("B", 60, 200), file("C", 120, 120))
   before = first_plan([a, b, c, file("D", 200, 200), file("E", 200, 200), file("F", 300, 300)])

@@ -1,5 +1,6 @@
 import system { FakeDisk }
-import ./samples { file, first_plan }
+import scheduling/identity { Submission }
+import ./samples { file, first_plan, next_plan }
 
 with Fs, Disk, FileInfo, FileControl = FakeDisk.new()
 
@@ -36,4 +37,22 @@ test "a damaged file is refused, and so is a plan that breaks a rule" {
     text.replace(`"start":5400`, `"start":3601`).replace(`"earliest":5400`, `"earliest":0`)
   io.save("out/plan.txt", each("", "notes\n", text.first_bytes(text.size - 5), overlapping))
   expect resume("out", 6 * hour, 0) fails Damaged {}
+}
+
+test "a plan that was saved with no digests for its stray files is resumed" {
+  block = `{"target":"A","length":1800,"earliest":3600,"latest":3600,"priority":1}`
+  entry = `{"id":1,"name":"a.txt","digest":"empty","block":BLOCK,"start":3600}`
+  rejected = `[{"name":"a.txt","problem":"no"},{"name":"notes.txt","problem":"no"}]`
+  record = `{"twilight":21600,"as_of":0,"entries":[ENTRY],"rejected":REJECTED}`
+    .replace("ENTRY", entry.replace("BLOCK", block))
+    .replace("REJECTED", rejected)
+  io.make_folders("out")
+  io.save("out/plan.txt", "{record_heading}{record}\n")
+  plan = resume("out", 6 * hour, 0)
+  notes = Submission { name: "notes.txt", digest: "empty", reading: :problem("no") }
+  expect next_plan(plan, [notes], 0).entries.is_empty()
+
+  kept = each(file("A", 60, 60), Submission { ..notes, name: "z.txt" })
+  expect next_plan(plan, [notes, kept], 0).entries.map(one => (one.id, copy one.name))
+    == [(1, kept.name)]
 }

@@ -10,7 +10,8 @@ import model/times { Second }
 pub data Entry {
   id: Size,  // Blocks are numbered in the order that they arrive.
   name: Text,
-  digest: Text,  // Of the file's contents when they were last read.
+  digest: Text,                    // Of the file's contents when they were last read.
+  last_good_digest: Text? = none,  // Only while the file is invalid or can't be read.
   block: Block,
   start: Second? = none,  // None if it's unscheduled.
   reason: Reason = :submitted,
@@ -28,8 +29,8 @@ pub type Reason =
   | window_closed
   | too_near_twilight
 
-// A file that couldn't be taken as a block.
-pub data Rejected { name: Text, problem: Text }
+// A file that couldn't be taken as a block. It has a digest if it was read and has no entry.
+pub data Rejected { name: Text, problem: Text, digest: Text? = none }
 
 pub data Draft {
   twilight: Second,
@@ -74,6 +75,9 @@ pub fn Plan.empty(twilight: Second) -> Plan {
 pub fn Entry.starts_before(self, moment: Second) -> Bool {
   @start is some(start) and start < moment
 }
+
+// The digest of the last valid contents that the block's file had.
+pub fn Entry.good_digest(self) -> Text { @last_good_digest else @digest }
 
 pub fn Plan.followed_by(self, draft: Draft) -> Plan fails BrokenRule {
   claim if succeeds {

@@ -35,7 +35,7 @@ fn propose(
   night: Night,
   as_of: Second,
 ) -> (List<Entry>, List<Rejected>) {
-  (tracked, rejected) = track(previous.entries, submissions, as_of)
+  (tracked, rejected) = track(previous, submissions, as_of)
   var busy_until = as_of
   for one in tracked {
     if one.entry.start is some(start) and start < as_of {
@@ -62,10 +62,11 @@ fn propose(
 
 // Brings the entries up to date with the folder. They stay in order of arrival.
 fn track(
-  entries: [Entry],
+  previous: Plan,
   submissions: [Submission],
   as_of: Second,
 ) -> (List<Tracked>, List<Rejected>) {
+  entries = previous.entries
   var tracked = entries.map(entry => Tracked {
     entry: Entry { ..entry, is_withdrawn: true },
     status: :unchanged,
@@ -73,7 +74,7 @@ fn track(
 
   var rejected = List<Rejected>()
   var last_id = entries.map(entry => entry.id).max() else 0
-  for position, found in identity.match_files(entries, submissions) {
+  for position, found in identity.match_files(entries, previous.rejected, submissions, as_of) {
     Submission { name, digest, reading } = submissions[position]
     if found is some(index) {
       if tracked[index].update(submissions[position], as_of) is some(problem) {
@@ -92,7 +93,7 @@ fn track(
 
           tracked.push(Tracked { entry, status: :new })
         }
-        :problem(problem) => rejected.push(Rejected { name, problem })
+        :problem(problem) => rejected.push(Rejected { name, problem, digest })
       }
     }
   }
@@ -105,6 +106,12 @@ fn track(
 fn Tracked.update(edit self, submission: Submission, as_of: Second) -> Text? {
   @entry.is_withdrawn = false
   @entry.name = submission.name
+  @entry.last_good_digest = if submission.reading is :block(_) {
+    none
+  } else {
+    @entry.good_digest()
+  }
+
   if submission.digest is some(digest) { @entry.digest = digest }
   match submission.reading {
     :problem(problem) => "{problem}; its last good version stands"

@@ -73,7 +73,8 @@ test "an edit moves a block, unless it has started" {
 
 test "a broken file is listed, and a block keeps its place while its file is broken" {
   broken = Submission { name: "a", digest: each(none, "half"), reading: :problem("oops") }
-  expect first_plan([broken]).rejected == [Rejected { name: "a", problem: "oops" }]
+  expect first_plan([broken]).rejected
+    == [Rejected { name: "a", problem: "oops", digest: broken.digest }]
   plan = replan(first_plan([file("a", 10, 10)]), [broken], night, 0)
   expect outline(plan) == "a@10"
   expect plan.rejected == [Rejected { name: "a", problem: "oops; its last good version stands" }]
