@@ -1,10 +1,6 @@
 # Notes
 ## Open questions
-- **Which way does priority run?** The spec doesn't say. Here the larger number wins.
-- **May a block end exactly at twilight?** The spec says "before", so it may not.
-- **Where does twilight come from?** The operator gives it. There's no evening twilight, so only a block's own earliest start keeps it out of the afternoon.
-- **When has a block started?** Nothing reports back from the telescope, so it has started once the clock reaches its start in the plan file, even if the program isn't running then.
-- **How soon may a new block start?** A start can't be taken back, so the operator gets a minute's notice by default. A block whose latest start is sooner than that is unscheduled.
+- **Is copying a valid file and at once saving over it a rename?** After `cp a.txt c.txt; gen > a.txt` the folder looks just as it does after `mv a.txt c.txt; gen > a.txt`, so rules 6 and 8 can't both be kept. It's taken for a rename: c.txt keeps the block, and a.txt is new. The other choice would observe a renamed block again if it had started.
 
 ## Rules that always hold
 1. A block that has started keeps its start time and length, whatever arrives. It runs to its end even if it's withdrawn or the program is restarted.
@@ -19,6 +15,10 @@
 
 ## Other rules
 Scheduling:
+- A block may not end exactly at twilight.
+- There's no evening twilight, so only a block's own earliest start keeps it out of the afternoon.
+- A block has started once the clock reaches its start in the plan file, even if the program isn't running then.
+- A block whose latest start is sooner than the operator's notice is unscheduled.
 - A new block takes the earliest free gap. If there's none, others move within their windows, whatever their priority, and the way that's found to move the fewest is taken. Only then are lower priorities dropped, the lowest first.
 - One block outranks any number of lower ones. Among equals, one that has a place keeps it, and then the first to arrive wins, or the first by name if they arrive together.
 - With up to nine blocks still to start, a fit is always found if there is one. With more, one that needs a wide reshuffle can be missed, but a free gap never is.
