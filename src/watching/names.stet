@@ -1,14 +1,34 @@
 // Which files are read.
 pub module
 
-// The one decision on whether a file is read. README.md lists these rules for astronomers.
+// The names that aren't read, in the words that README.md gives to astronomers.
+spec fn is_passed_over(name: Str) -> Bool {
+  lower = name.lower_ascii()
+  (any prefix in [".", "#", "~", "tmp."] { lower.starts_with(prefix) })
+    or lower.contains(".tmp.")
+    or (any suffix in [".part", ".partial", ".filepart", ".crdownload"] { lower.ends_with(suffix) })
+    or (any suffix in [".tmp", ".temp", ".bak", ".swp", ".swo", "~", "___"] {
+      lower.ends_with(suffix)
+    })
+    or name == "4913"
+    or (name.size == 9 and name.starts_with("sed") and every i in 3..9 { name[i] != '.' })
+}
+
+// The one decision on whether a file is read.
 pub fn should_read(name: Str) -> Bool {
+  claim result == not is_passed_over(name)
+
   claim if name.starts_with(".") or name.ends_with(".part") { not result }
   claim if name.ends_with("~") or name.ends_with(".tmp") or name.ends_with(".swp") { not result }
 
   // An ordinary text file is never passed over.
   claim if name.ends_with(".txt") and name[0] is not '.' | '#' | '~' {
     result or name.lower_ascii().starts_with("tmp.") or name.lower_ascii().contains(".tmp.")
+  }
+
+  // Nor is a name of letters and digits, such as m31, unless it could be Vim's or sed's.
+  claim if every byte in name.bytes { byte.is_letter() or byte.is_digit() } {
+    result or name == "4913" or (name.size == 9 and name.starts_with("sed"))
   }
 
   lower = name.lower_ascii()
