@@ -1,9 +1,10 @@
 // Plays generated nights, and checks each plan against the spec's words, a second at a time.
+import json
 import model/blocks { Block }
 import model/times { Second }
 import ./identity { Submission }
 import ./plans { Entry, Plan }
-import ./replanning { Night, replan }
+import ./replanning { Night, TwilightTooEarly, replan }
 
 const twilight = 40
 
@@ -13,9 +14,13 @@ data Wish { length: u8, earliest: u8, slack: u8, priority: u8 }
 type Step =
   | save(Name, Wish)
   | save_several(List<Wish>)
+  | spoil(Name, is_readable: Bool)
+  | duplicate(Name, Name)
   | withdraw(Name)
   | rename(Name, Name)
   | wait(u8)
+  | set_clock_back(u8)
+  | restart(twilight: u8, notice: u8)
 
 fn file_for(name: Str, wish: Wish, serial: Int) -> Submission {
   earliest = Int(wish.earliest) % twilight
@@ -37,9 +42,9 @@ fn covers(entry: Entry, second: Int) -> Bool {
 fn has_started(entry: Entry, now: Second) -> Bool { entry.start is some(start) and start < now }
 
 // Whether the block could be at `start`, with only `others` to keep clear of.
-fn could_start(block: Block, start: Int, now: Second, others: [Entry]) -> Bool {
-  if start < now or start < block.earliest or start > block.latest { return false }
-  if start + block.length >= twilight { return false }
+fn could_start(block: Block, start: Int, night: Night, others: [Entry]) -> Bool {
+  if start < block.earliest or start > block.latest { return false }
+  if start + block.length >= night.twilight { return false }
   for second in start..start + block.length {
     if others.any(other => covers(other, second)) { return false }
   }
@@ -47,28 +52,64 @@ fn could_start(block: Block, start: Int, now: Second, others: [Entry]) -> Bool {
   true
 }
 
-fn check_plan(plan: Plan, files: [Submission], now: Second) {
-  expect plan.entries.filter(entry => not entry.is_withdrawn).map(entry => copy entry.name).sorted()
-    == files.map(file => copy file.name).sorted()
-  for entry in plan.entries {
-    others = plan.entries.filter(other => other.id != entry.id)
-    expect others.size == plan.entries.size - 1
-    if entry.start is some(start) {
-      expect could_start(entry.block, start, 0, others)
-    } else {
-      // No gap would hold it, even if every lower priority that hasn't started were dropped.
-      firm =
-        others.filter(one => has_started(one, now) or one.block.priority >= entry.block.priority)
-      for start in 0..twilight { expect not could_start(entry.block, start, now, firm) }
-    }
+fn live_entry(plan: Plan, name: Str) -> Entry? {
+  plan.entries.first_where(entry => entry.name == name and not entry.is_withdrawn)
+}
 
-    if not has_started(entry, now) {
-      expect files.any(file => file.name == entry.name and file.reading == :block(entry.block))
+// Each valid file is in the plan once, each other file is under "Not taken", and that's all.
+fn check_files(plan: Plan, files: [Submission], now: Second) {
+  for file in files {
+    found = plan.entries.filter(entry => entry.name == file.name and not entry.is_withdrawn)
+    is_taken = found.any(entry => file.reading == :block(entry.block))
+    expect plan.rejected.count(one => one.name == file.name) == if is_taken { 0 } else { 1 }
+    expect found.size <= 1
+    if file.reading is :block(_) {
+      expect is_taken or found.any(entry => has_started(entry, now))
+    }
+  }
+
+  expect plan.rejected.all(one => files.any(file => file.name == one.name))
+  for entry in plan.entries {
+    expect plan.entries.count(other => other.id == entry.id) == 1
+    if entry.is_withdrawn {
+      expect has_started(entry, now)
+    } else {
+      expect files.any(file => file.name == entry.name)
     }
   }
 }
 
-fn check_change(before: Plan, after: Plan, now: Second) {
+fn check_places(plan: Plan, night: Night, now: Second) {
+  opening = now + night.notice
+  for entry in plan.entries {
+    others = plan.entries.filter(other => other.id != entry.id)
+    if entry.start is some(start) {
+      expect could_start(entry.block, start, night, others)
+      continue
+    }
+
+    // No gap would hold it, even if every lower priority that hasn't started were dropped.
+    firm = others.filter(one => has_started(one, now) or one.block.priority >= entry.block.priority)
+    for start in opening..night.twilight { expect not could_start(entry.block, start, night, firm) }
+
+    first = max(opening, entry.block.earliest)
+    match entry.reason {
+      :window_closed => expect entry.block.latest < opening
+      :too_near_twilight => expect first + entry.block.length >= night.twilight
+      :no_room | :gave_way_to(_) => {}
+      else => panic("{entry.name} has no place, and the reason is {entry.reason}")
+    }
+  }
+}
+
+fn check_change(before: Plan, after: Plan, night: Night, now: Second) {
+  // No block is added or brought forward without notice.
+  for entry in after.entries {
+    start = entry.start else continue
+    was = before.entries.first_where(one => one.id == entry.id)
+    expect start >= now + night.notice or (was?.start is some(old_start) and old_start <= start)
+  }
+
   for was in before.entries {
     found = after.entries.first_where(entry => entry.id == was.id)
     if has_started(was, now) {
@@ -79,12 +120,17 @@ fn check_change(before: Plan, after: Plan, now: Second) {
     entry = found else continue
     if entry.start == old_start or entry.block != was.block { continue }
 
-    // It only left its start because that's taken, and it says by whom.
+    // It only left its start because that's taken, and it says by whom, unless twilight took it.
     others = after.entries.filter(other => other.id != entry.id)
-    expect not could_start(entry.block, old_start, now, others)
+    expect not could_start(entry.block, old_start, night, others)
+    if old_start + entry.block.length >= night.twilight {
+      expect entry.start is none or entry.reason is :twilight_changed
+      continue
+    }
+
     :gave_way_to(name) = entry.reason else panic("{entry.name} moved for no reason")
-    rival = others.first_where(other => other.name == name and not other.is_withdrawn)
-      else panic("no {name}")
+    rival = live_entry(after, name) else panic("no {name}")
+    expect rival.id != entry.id
     if entry.start is none { expect rival.block.priority > entry.block.priority }
   }
 }
@@ -93,39 +139,124 @@ fn starts(plan: Plan) -> List<(Size, Second?)> {
   plan.entries.map(entry => (entry.id, entry.start))
 }
 
-test "every plan of a night keeps the rules" (steps: List<Step>) {
-  night = Night { twilight, notice: 0 }
-  var plan = Plan.empty(twilight), files = List<Submission>(), now: Second = 0
+// Reading the same folder again changes nothing, except that a block which has just lost a start
+// within the notice may be found too late for another.
+fn check_repeat(before: Plan, after: Plan, again: Plan, night: Night) {
+  expect again.as_of == after.as_of and again.rejected == after.rejected
+  expect again.entries.size == after.entries.size
+  for index, entry in after.entries {
+    repeated = again.entries[index]
+    was = before.entries.first_where(one => one.id == entry.id)
+    was_due = was?.start is some(start) and start < after.as_of + night.notice
+    is_late = was_due and repeated.reason is :window_closed | :too_near_twilight
+    expect repeated
+      == Entry { ..entry, reason: if is_late { repeated.reason } else { entry.reason } }
+  }
+
+  check_places(again, night, again.as_of)
+}
+
+// What the step itself may do to the blocks. `files` is the folder as it was before.
+fn check_step(step: Step, files: [Submission], before: Plan, after: Plan) {
+  match step {
+    :rename(from, to) => {
+      moving = files.first_where(file => file.name == from.name) else return
+      if moving.digest is none or files.any(file => file.name == to.name) { return }
+      expect after.entries == before.entries.map(entry => {
+        is_moving = entry.name == from.name and not entry.is_withdrawn
+        Entry { ..entry, name: if is_moving { to.name } else { entry.name } }
+      })
+    }
+    :spoil(_, _) => {
+      expect starts(after) == starts(before)
+      expect after.entries.map(one => copy one.block) == before.entries.map(one => copy one.block)
+    }
+    :wait(_) | :set_clock_back(_) => expect starts(after) == starts(before)
+    :save(_, _) | :save_several(_) | :duplicate(_, _) | :restart(_, _) | :withdraw(_) => {}
+  }
+
+  // Only a rename or a withdrawal parts a block from its file's name.
+  for was in before.entries {
+    if was.is_withdrawn { continue }
+    if step is :rename(from, to) and (was.name == from.name or was.name == to.name) { continue }
+    if step is :withdraw(name) and was.name == name.name {
+      expect after.entries.all(entry => entry.id != was.id or entry.is_withdrawn)
+    } else {
+      expect live_entry(after, was.name)?.id == was.id
+    }
+  }
+}
+
+fn put(edit files: List<Submission>, take file: Submission) {
+  files.retain(other => other.name != file.name)
+  files.push(file)
+}
+
+fn play(first_notice: Second, steps: [Step]) {
+  var night = Night { twilight, notice: first_notice }
+  var plan = Plan.empty(twilight), files = List<Submission>(), clock: Second = 0
+  var settled = copy plan  // What the plan would be after a step that did nothing.
   for serial, step in steps {
-    var is_only_a_rename = false
+    old_files = copy files
     match step {
-      :save(name, wish) => {
-        files.retain(file => file.name != name.name)
-        files.push(file_for(name.name, wish, serial))
-      }
+      :save(name, wish) => put(edit files, file_for(name.name, wish, serial))
       :save_several(wishes) => if files.size < 20 {
         for index, wish in wishes.first_items(6) {
           files.push(file_for("{serial}-{index}", wish, serial))
         }
       }
+      :spoil(name, is_readable) => {
+        digest: Text? = if is_readable { "half of {serial}" } else { none }
+        put(edit files, Submission { name: name.name, digest, reading: :problem("not yet") })
+      }
+      :duplicate(from, to) => if old_files.first_where(one => one.name == from.name) is some(file) {
+        put(edit files, Submission { ..file, name: to.name })
+      }
       :withdraw(name) => files.retain(file => file.name != name.name)
       :rename(from, to) => {
-        is_only_a_rename = not files.any(file => file.name == to.name)
         files.retain(file => file.name != to.name)
         for edit file in files {
           if file.name == from.name { file.name = to.name }
         }
       }
-      :wait(seconds) => now += seconds % 6
+      :wait(seconds) => clock += seconds % 6
+      :set_clock_back(seconds) => clock = max(clock - seconds % 6, 0)
+      :restart(dawn, notice) => {
+        asked = Night { twilight: twilight / 2 + dawn % twilight, notice: notice % 8 }
+        if plan.entries.any(entry => {
+          entry.start is some(start)
+            and start < plan.as_of
+            and start + entry.block.length >= asked.twilight
+        }) {
+          expect replan(plan, files, asked, clock) fails TwilightTooEarly { .. }
+          continue
+        }
+
+        night = asked
+        plan = json.decode_saved<Plan>(json.encode(plan))
+      }
     }
 
-    next = replan(plan, files, night, now)
-    check_plan(next, files, now)
-    check_change(plan, next, now)
-    if is_only_a_rename { expect starts(next) == starts(plan) }
-    expect replan(next, files, night, now) == next
-    plan = next
+    next = replan(plan, files, night, clock)
+    now = max(clock, plan.as_of)
+    expect next.as_of == now
+    check_files(next, files, now)
+    check_places(next, night, now)
+    check_change(plan, next, night, now)
+    check_step(step, old_files, settled, next)
+    again = replan(next, files, night, clock)
+    check_repeat(plan, next, again, night)
+    (plan, settled) = (next, again)
   }
+}
+
+test "every plan of a night keeps the rules" (steps: List<Step>) { play(each(0, 5), steps) }
+
+test "so does every plan of a night that's full from the start" (
+  wishes: [Wish; 8],
+  steps: List<Step>,
+) {
+  play(each(0, 5), List.filled_by(8, n => Step.save(Name.all[n], wishes[n])) + steps)
 }
 
 test "a block that has a free gap moves nothing" (wishes: List<Wish>, wish: Wish) {
@@ -137,7 +268,7 @@ test "a block that has a free gap moves nothing" (wishes: List<Wish>, wish: Wish
   :block(block) = newcomer.reading else panic("it's a block")
   gap = List
     .filled_by(twilight, start => start)
-    .first_where(start => could_start(block, start, 0, before.entries))
+    .first_where(start => could_start(block, start, night, before.entries))
   if gap is none { return }
 
   after = replan(before, files + [newcomer], night, 0)
