@@ -23,6 +23,12 @@ internal fn arrange(requests: [Request]) -> Arrangement {
       timeline = admit(timeline, request, ranked, starts) else continue
       before = replace(edit starts, starts_in(timeline))
       for id in disturbed(ranked, before, starts) { gave_way_to[id] = request.job.id }
+
+      // Whatever made room for a job that's now dropped has made room for this one.
+      for _, edit rival in gave_way_to {
+        if not starts.has(rival) { rival = request.job.id }
+      }
+
       has_changed = true
     }
 

@@ -1,3 +1,4 @@
+import model/blocks { Length }
 import model/times { Second }
 
 // A request for ten seconds.
@@ -63,4 +64,28 @@ test "a block that has grown doesn't push out its equal" {
   }
 
   expect night([grown, request(2, 1, 10, 10, 10)]) == "2@10"
+}
+
+// Among so many, no room is found for 15 until 23 has been let in and has moved 12. Then 15 takes
+// the place of 23.
+test "a block isn't said to have moved for one that ends up with no place" {
+  rows: List<(Size, Int, Length, Second, Second, Second?)> = [
+    (3, 2, 2, 26, 26, 26),
+    (4, 3, 1, 51, 56, 55),
+    (9, 2, 4, 28, 33, 30),
+    (11, 3, 8, 6, 46, 7),
+    (12, 2, 4, 33, 73, 51),
+    (13, 4, 6, 20, 40, 34),
+    (14, 2, 1, 13, 18, 16),
+    (15, 2, 4, 9, 14, none),
+    (19, 3, 9, 12, 17, 17),
+    (21, 4, 7, 36, 41, 40),
+    (23, 0, 7, 44, 49, none),
+  ]
+  arrangement = arrange(rows.map(((id, priority, length, earliest, latest, home)) => {
+    Request { job: Job { id, length, earliest, latest, home }, priority }
+  }))
+
+  expect arrangement.starts.has(15) and not arrangement.starts.has(23)
+  expect arrangement.starts.get(12) == 56 and arrangement.gave_way_to.get(12) == 15
 }

@@ -1,5 +1,6 @@
 // Plays generated nights, and checks each plan against the spec's words, a second at a time.
 import json
+import random
 import model/blocks { Block }
 import model/times { Second }
 import ./identity { Submission }
@@ -130,7 +131,7 @@ fn check_change(before: Plan, after: Plan, night: Night, now: Second) {
 
     :gave_way_to(name) = entry.reason else panic("{entry.name} moved for no reason")
     rival = live_entry(after, name) else panic("no {name}")
-    expect rival.id != entry.id
+    expect rival.id != entry.id and rival.start is not none
     if entry.start is none { expect rival.block.priority > entry.block.priority }
   }
 }
@@ -257,6 +258,31 @@ test "so does every plan of a night that's full from the start" (
   steps: List<Step>,
 ) {
   play(each(0, 5), List.filled_by(8, n => Step.save(Name.all[n], wishes[n])) + steps)
+}
+
+// Generated values lean small, so these are drawn evenly. With more than nine blocks in the plan,
+// the scheduler no longer tries every order.
+test "so does every plan of a crowded night" (seed: u64) {
+  night = Night { twilight: 70, notice: 0 }
+  var rng = random.new(seed), plan = Plan.empty(night.twilight), files = List<Submission>()
+  for serial in 0..30 {
+    earliest = Second(rng.below(night.twilight))
+    block = Block {
+      target: "star {serial}",
+      length: Second(rng.below(9)) + 1,
+      earliest,
+      latest: earliest + [0, 5, 20, 40][rng.below(4)],
+      priority: rng.below(5),
+    }
+
+    files.push(Submission { name: "{serial}", digest: "{block}", reading: :block(block) })
+    if rng.below(2) == 0 { continue }  // It arrives with the next one.
+    next = replan(plan, files, night, 0)
+    check_files(next, files, 0)
+    check_places(next, night, 0)
+    check_change(plan, next, night, 0)
+    plan = next
+  }
 }
 
 test "a block that has a free gap moves nothing" (wishes: List<Wish>, wish: Wish) {
