@@ -1,11 +1,26 @@
 // dropsched SUBMISSIONS OUTPUT --twilight TIME [--notice DURATION]
 import cli
+import file_watch
 import io
 import logging
 import model/times { Second }
 import scheduling/replanning
+import watching/listing
 import ./app/plan_file
 import ./app/service { Config }
+
+// The whole program reads no file but those that pass the name check, and its own plan.
+claim never uses files except [
+  listing.read_folder,
+  plan_file.resume,
+  io.save,
+  io.rename,
+  io.make_folders,
+  io.is_same_file,
+  io.lock,
+  file_watch.watch_tree_filtered,
+  file_watch.TreeWatch.next_skipping,
+]
 
 // Keeps tonight's observing plan in step with a folder of submitted blocks, until twilight.
 data Options {

@@ -33,6 +33,9 @@ pub fn Inbox.wait_for_change(edit self) {
 }
 
 pub fn Inbox.read_at_rest(edit self) -> List<listing.File> {
+  claim if succeeds { last listing.read_folder returned files and result == files }
+  claim if succeeds { result.all_distinct(file => file.name) }
+
   give_up_at = Clock.monotonic() + longest_wait
   loop {
     is_overdue = Clock.monotonic() >= give_up_at
