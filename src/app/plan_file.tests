@@ -35,7 +35,11 @@ test "a damaged file is refused, and so is a plan that breaks a rule" {
   text = io.read_text("out/plan.txt")
   overlapping =
     text.replace(`"start":5400`, `"start":3601`).replace(`"earliest":5400`, `"earliest":0`)
-  io.save("out/plan.txt", each("", "notes\n", text.first_bytes(text.size - 5), overlapping))
+  repeated = text.replace(`"id":3`, `"id":1`)
+  io.save(
+    "out/plan.txt",
+    each("", "notes\n", text.first_bytes(text.size - 5), overlapping, repeated),
+  )
   expect resume("out", 6 * hour, 0) fails Damaged {}
 }
 

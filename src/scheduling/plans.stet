@@ -5,6 +5,7 @@ pub module
 import json { Json }
 import model/blocks { Block }
 import model/times { Second }
+import ./identity { Submission }
 
 // A block, followed through renames and edits.
 pub data Entry {
@@ -63,10 +64,21 @@ pub type Plan {
     }
   }
 
+  // No block is listed twice, and no file has two blocks.
+  // allow(slow-guard): As above.
+  claim every i in 0..@entries.size {
+    every j in 0..i {
+      @entries[j].id < @entries[i].id
+        and (@entries[j].is_withdrawn
+          or @entries[i].is_withdrawn
+          or @entries[j].name != @entries[i].name)
+    }
+  }
+
 // Reading a saved plan tests those claims.
 pub Plan is Json { is_saved = true }
 
-pub type BrokenRule = outside_limits | overlap | past_changed
+pub type BrokenRule = outside_limits | overlap | past_changed | listed_twice | file_mismatch
 
 pub fn Plan.empty(twilight: Second) -> Plan {
   Plan { twilight, as_of: 0, entries: [], rejected: [] }
@@ -79,7 +91,8 @@ pub fn Entry.starts_before(self, moment: Second) -> Bool {
 // The digest of the last valid contents that the block's file had.
 pub fn Entry.good_digest(self) -> Text { @last_good_digest else @digest }
 
-pub fn Plan.followed_by(self, draft: Draft) -> Plan fails BrokenRule {
+// `files` is what the folder holds now.
+pub fn Plan.followed_by(self, draft: Draft, files: [Submission]) -> Plan fails BrokenRule {
   claim if succeeds {
     result.entries == draft.entries and result.rejected == draft.rejected
   }
@@ -89,6 +102,9 @@ pub fn Plan.followed_by(self, draft: Draft) -> Plan fails BrokenRule {
   }
 
   claim if succeeds { keeps_the_past(self, result) }
+  claim if succeeds {
+    lists_the_folder(result.entries, result.rejected, files, result.as_of)
+  }
 
   Draft { twilight, as_of, entries, rejected } = draft
   if not entries.all(entry => is_within_limits(entry, twilight)) { fail BrokenRule.outside_limits }
@@ -98,6 +114,9 @@ pub fn Plan.followed_by(self, draft: Draft) -> Plan fails BrokenRule {
       or not has_every_started(@entries, entries, as_of) {
     fail BrokenRule.past_changed
   }
+
+  if has_repeat(entries) { fail BrokenRule.listed_twice }
+  if not agrees_with(draft, files) { fail BrokenRule.file_mismatch }
 
   Plan { twilight, as_of, entries, rejected }
 }
@@ -120,12 +139,54 @@ pub spec fn keeps_the_past(before: Plan, after: Plan) -> Bool {
     }
 }
 
+// Each valid file has a block, which is what the file asks for unless it has started. Each other
+// file is listed as not taken. A block with no file is marked as withdrawn, and has started.
+pub spec fn lists_the_folder(
+  entries: [Entry],
+  rejected: [Rejected],
+  files: [Submission],
+  as_of: Second,
+) -> Bool {
+  (every file in files {
+    if file.reading is :block(block) {
+      any entry in entries {
+        is_block_of(entry, file.name) and (entry.block == block or has_started(entry, as_of))
+      }
+    } else {
+      any listed in rejected { listed.name == file.name }
+    }
+  })
+    and every entry in entries {
+      if entry.is_withdrawn {
+        has_started(entry, as_of)
+      } else {
+        any file in files { file.name == entry.name }
+      }
+    }
+}
+
+pub spec fn is_block_of(entry: Entry, name: Text) -> Bool {
+  entry.name == name and not entry.is_withdrawn
+}
+
+pub spec fn has_started(entry: Entry, as_of: Second) -> Bool {
+  entry.start is some(start) and start < as_of
+}
+
 fn is_within_limits(entry: Entry, twilight: Second) -> Bool {
   start = entry.start else return true
   entry.block.earliest <= start <= entry.block.latest and start + entry.block.length < twilight
 }
 
 fn has_overlap(entries: [Entry]) -> Bool {
+  claim result or every i in 0..entries.size {
+    every j in 0..i {
+      if entries[i].start is some(a) and entries[j].start is some(b) {
+        a + entries[i].block.length <= b or b + entries[j].block.length <= a
+      }
+    }
+  }
+
   for i, entry in entries {
     start = entry.start else continue
     end = start + entry.block.length
@@ -146,4 +207,48 @@ fn has_every_started(entries: [Entry], others: [Entry], as_of: Second) -> Bool {
       entry.id == other.id and entry.start == other.start and entry.block == other.block
     })
   )
+}
+
+// Entries are in order of arrival, so their ids rise.
+fn has_repeat(entries: [Entry]) -> Bool {
+  claim result or every i in 0..entries.size {
+    every j in 0..i {
+      entries[j].id < entries[i].id
+        and (entries[j].is_withdrawn
+          or entries[i].is_withdrawn
+          or entries[j].name != entries[i].name)
+    }
+  }
+
+  var names = Set<Text>()
+  for i, entry in entries {
+    if i > 0 and entry.id <= entries[i - 1].id { return true }
+    if entry.is_withdrawn { continue }
+    if names.has(entry.name) { return true }
+    names.add(entry.name)
+  }
+
+  false
+}
+
+fn agrees_with(draft: Draft, files: [Submission]) -> Bool {
+  claim if result {
+    lists_the_folder(draft.entries, draft.rejected, files, draft.as_of)
+  }
+
+  present = Map.of(
+    draft.entries.filter(entry => not entry.is_withdrawn),
+    entry => (copy entry.name, copy entry),
+  )
+  not_taken = Set.of(draft.rejected.map(file => copy file.name))
+  names = Set.of(files.map(file => copy file.name))
+  has_every_file = files.all(file => match file.reading {
+    :block(block) => present.get(file.name) is some(entry)
+      and (entry.block == block or entry.starts_before(draft.as_of))
+    :problem(_) => not_taken.has(file.name)
+  })
+
+  has_every_file and draft.entries.all(entry => {
+    if entry.is_withdrawn { entry.starts_before(draft.as_of) } else { names.has(entry.name) }
+  })
 }

@@ -21,10 +21,14 @@ pub fn replan(previous: Plan, submissions: [Submission], night: Night, now: Seco
     fails TwilightTooEarly {
   claim if succeeds { plans.keeps_the_past(previous, result) }
   claim if succeeds { result.twilight == night.twilight and result.as_of >= now }
+  claim if succeeds {
+    plans.lists_the_folder(result.entries, result.rejected, submissions, result.as_of)
+  }
 
   as_of = max(now, previous.as_of)  // The clock may have been set back.
   (entries, rejected) = propose(previous, submissions, night, as_of)
-  previous.followed_by(Draft { twilight: night.twilight, as_of, entries, rejected }) catch rule {
+  draft = Draft { twilight: night.twilight, as_of, entries, rejected }
+  previous.followed_by(draft, submissions) catch rule {
     panic("the scheduler broke a rule: {rule}")
   }
 }
