@@ -64,6 +64,8 @@ fn update_patiently(plan: Plan, edit folder: Inbox, config: Config) -> Plan {
 }
 
 fn update(previous: Plan, files: [listing.File], config: Config) -> Plan {
+  proved require files.all_distinct(file => file.name)
+
   plan = publish_next(previous, files.map(submission), config)
   found = changes.between(previous, plan)
   if not found.is_empty() {
@@ -77,6 +79,8 @@ fn update(previous: Plan, files: [listing.File], config: Config) -> Plan {
 // The operator follows the old plan until the new one is in place, and a block could start in
 // between. So each plan is made for a moment just ahead, and made again if it's not ready by then.
 fn publish_next(previous: Plan, submissions: [Submission], config: Config) -> Plan {
+  proved require submissions.all_distinct(file => file.name)
+
   night = Night { twilight: config.twilight, notice: config.notice }
   var lead = 1s
   loop {
@@ -97,6 +101,8 @@ fn second_at(moment: Moment) -> Second {
 }
 
 fn submission(file: listing.File) -> Submission {
+  claim result.name == file.name
+
   match file.contents {
     :unreadable(reason) => Submission { name: file.name, digest: none, reading: :problem(reason) }
     :bytes(bytes) => {

@@ -1,8 +1,11 @@
 // Works out which file is which block, after any number of renames, edits and withdrawals.
 pub module
 
+part proofs/identity
+
 import model/blocks { Block }
 import model/times { Second }
+import ./ownership { Folder }
 import ./plans { Entry, Rejected }
 
 // A file in the submission folder. It has no digest if it couldn't be read.
@@ -57,6 +60,16 @@ fn Clue.digest_of(self, entry: Entry) -> Text {
 
 // The names of valid files that are now gone, or hold contents that another has just given up.
 fn vacated_names(entries: [Entry], submissions: [Submission]) -> Set<Text> {
+  claim every name in result {
+    any entry in entries { entry.name == name and entry.last_good_digest is none }
+  }
+
+  claim every entry in entries {
+    if entry.last_good_digest is none and every file in submissions { file.name != entry.name } {
+      result.has(entry.name)
+    }
+  }
+
   digests = Map.of(submissions, file => (copy file.name, copy file.digest))
   changed = entries.filter(entry => {
     is_unchanged = digests.get(entry.name) is some(digest) and digest == entry.digest
@@ -77,6 +90,139 @@ fn vacated_names(entries: [Entry], submissions: [Submission]) -> Set<Text> {
   vacated
 }
 
+// What the last plan and the folder show, beyond any one file and any one entry.
+data Traces { vacated: Set<Text>, strays: Map<Text, Text?>, as_of: Second }
+
+spec fn Clue.fits(self, entry: Entry, file: Submission, traces: Traces) -> Bool {
+  @is_for_entry(entry, traces.vacated, traces.as_of)
+    and @is_for_file(file, traces.strays)
+    and @key(entry.name, @digest_of(entry)) == @key(file.name, file.digest)
+}
+
+// For each file, the position of the entry that it has been given so far.
+type Matching { matches: List<Size?>, is_taken: List<Bool> }
+  claim every found in @matches {
+    if found is some(index) { index < @is_taken.size and @is_taken[index] }
+  }
+  claim every index in 0..@is_taken.size {
+    if @is_taken[index] {
+      any found in @matches { found == index }
+    }
+  }
+  claim is_one_to_one(@matches)
+
+internal spec fn is_one_to_one(matches: [Size?]) -> Bool {
+  every p in 0..matches.size {
+    every q in 0..p { matches[p] is none or matches[p] != matches[q] }
+  }
+}
+
+// Pairs off the files and entries that are still free, for as long as the clue fits any two.
+fn Matching.pair_by(
+  edit self,
+  clue: Clue,
+  entries: [Entry],
+  submissions: [Submission],
+  traces: Traces,
+) {
+  proved require @matches.size == submissions.size and @is_taken.size == entries.size
+  claim @matches.size == submissions.size and @is_taken.size == entries.size
+  claim every p in 0..submissions.size {
+    if (old @matches)[p] is not none {
+      @matches[p] == (old @matches)[p]
+    } else if @matches[p] is some(i) {
+      clue.fits(entries[i], submissions[p], traces)
+    }
+  }
+
+  claim every p in 0..submissions.size {
+    every i in 0..entries.size {
+      if clue.fits(entries[i], submissions[p], traces) { @matches[p] is not none or @is_taken[i] }
+    }
+  }
+
+  var candidates = Map<(Text, Text?), List<Size>>()
+  for index, entry in reverse entries {
+    invariant holds_only_free(candidates, clue, entries, @is_taken, traces, index)
+    invariant holds_every_free(candidates, clue, entries, @is_taken, traces, index)
+
+    if @is_taken[index] or not clue.is_for_entry(entry, traces.vacated, traces.as_of) { continue }
+    candidates.get_or_insert(clue.key(entry.name, clue.digest_of(entry)), []).push(index)
+  }
+
+  for position, submission in submissions {
+    invariant @matches.size == submissions.size and @is_taken.size == entries.size
+    invariant holds_only_free(candidates, clue, entries, @is_taken, traces, 0)
+    invariant holds_every_free(candidates, clue, entries, @is_taken, traces, 0)
+    invariant every found in @matches {
+      if found is some(index) { index < @is_taken.size and @is_taken[index] }
+    }
+
+    invariant every index in 0..@is_taken.size {
+      if @is_taken[index] {
+        any found in @matches { found == index }
+      }
+    }
+
+    invariant is_one_to_one(@matches)
+    invariant every p in 0..submissions.size {
+      if (old @matches)[p] is not none {
+        @matches[p] == (old @matches)[p]
+      } else if @matches[p] is some(i) {
+        clue.fits(entries[i], submissions[p], traces)
+      }
+    }
+
+    invariant every p in 0..position {
+      every i in 0..entries.size {
+        if clue.fits(entries[i], submissions[p], traces) { @matches[p] is not none or @is_taken[i] }
+      }
+    }
+
+    if @matches[position] is not none or not clue.is_for_file(submission, traces.strays) {
+      continue
+    }
+
+    edit alike = candidates.get(clue.key(submission.name, submission.digest)) else continue
+    index = alike.pop() else continue
+    @matches[position] = index
+    @is_taken[index] = true
+  }
+}
+
+fn surest_matches(entries: [Entry], submissions: [Submission], traces: Traces) -> List<Size?> {
+  claim is_one_to_one(result) and is_surest(result, entries, submissions, traces, Clue.all.size)
+
+  var matching = Matching {
+    matches: List.filled(submissions.size, none),
+    is_taken: List.filled(entries.size, false),
+  }
+
+  for count, clue in Clue.all {
+    invariant matching.is_taken.size == entries.size
+    invariant is_surest(matching.matches, entries, submissions, traces, count)
+
+    matching.pair_by(clue, entries, submissions, traces)
+  }
+
+  matching.matches
+}
+
+fn find_traces(
+  entries: [Entry],
+  rejected: [Rejected],
+  submissions: [Submission],
+  as_of: Second,
+) -> Traces {
+  claim are_traces_of(result, Folder { entries, rejected, files: submissions })
+    and result.as_of == as_of
+
+  present = entries.filter(entry => not entry.is_withdrawn)
+  var strays = Map.of(rejected, file => (copy file.name, copy file.digest))
+  for entry in present { _ = strays.swap_remove(entry.name) }
+  Traces { vacated: vacated_names(present, submissions), strays, as_of }
+}
+
 // Returns, for each file, the position of its entry, or none if it's new. No two files share one.
 // `entries` and `rejected` are the last plan's.
 internal fn match_files(
@@ -85,27 +231,42 @@ internal fn match_files(
   submissions: [Submission],
   as_of: Second,
 ) -> List<Size?> {
-  present = entries.filter(entry => not entry.is_withdrawn)
-  vacated = vacated_names(present, submissions)
-  var strays = Map.of(rejected, file => (copy file.name, copy file.digest))
-  for entry in present { _ = strays.swap_remove(entry.name) }
-
-  var matches = List<Size?>.filled(submissions.size, none)
-  var is_taken = List.filled(entries.size, false)
-  for clue in Clue.all {
-    var candidates = Map<(Text, Text?), List<Size>>()
-    for index, entry in reverse entries {
-      if is_taken[index] or not clue.is_for_entry(entry, vacated, as_of) { continue }
-      candidates.get_or_insert(clue.key(entry.name, clue.digest_of(entry)), []).push(index)
+  proved require plans.has_no_repeats(entries), submissions.all_distinct(file => file.name)
+  claim result.size == submissions.size and is_one_to_one(result)
+  claim every p in 0..submissions.size {
+    if result[p] is some(i) {
+      i < entries.size
+        and Folder { entries, rejected, files: submissions }.may_keep(
+          submissions[p],
+          entries[i],
+          as_of,
+        )
     }
+  }
 
-    for position, submission in submissions {
-      if matches[position] is not none or not clue.is_for_file(submission, strays) { continue }
-      edit alike = candidates.get(clue.key(submission.name, submission.digest)) else continue
-      index = alike.pop() else continue
-      matches[position] = index
-      is_taken[index] = true
+  claim every p in 0..submissions.size {
+    every i in 0..entries.size {
+      if Folder { entries, rejected, files: submissions }.must_keep(submissions[p], entries[i]) {
+        result[p] == i
+      }
     }
+  }
+
+  traces = find_traces(entries, rejected, submissions, as_of)
+  matches = surest_matches(entries, submissions, traces)
+  spec folder = Folder { entries, rejected, files: submissions }
+  prove every p in 0..submissions.size {
+    every i in 0..entries.size {
+      if folder.must_keep(submissions[p], entries[i]) { matches[p] == i }
+    }
+  } by {
+    keeps_what_it_must(matches, folder, traces, p, i)
+  }
+
+  prove every p in 0..submissions.size {
+    if matches[p] is some(i) { folder.may_keep(submissions[p], entries[i], as_of) }
+  } by {
+    keeps_only_what_it_may(matches, folder, traces, p)
   }
 
   matches

@@ -66,14 +66,7 @@ pub type Plan {
 
   // No block is listed twice, and no file has two blocks.
   // allow(slow-guard): As above.
-  claim every i in 0..@entries.size {
-    every j in 0..i {
-      @entries[j].id < @entries[i].id
-        and (@entries[j].is_withdrawn
-          or @entries[i].is_withdrawn
-          or @entries[j].name != @entries[i].name)
-    }
-  }
+  claim has_no_repeats(@entries)
 
 // Reading a saved plan tests those claims.
 pub Plan is Json { is_saved = true }
@@ -165,6 +158,16 @@ pub spec fn lists_the_folder(
     }
 }
 
+// Entries are in order of arrival, so their ids rise.
+pub spec fn has_no_repeats(entries: [Entry]) -> Bool {
+  every i in 0..entries.size {
+    every j in 0..i {
+      entries[j].id < entries[i].id
+        and (entries[i].is_withdrawn or not is_block_of(entries[j], entries[i].name))
+    }
+  }
+}
+
 pub spec fn is_block_of(entry: Entry, name: Text) -> Bool {
   entry.name == name and not entry.is_withdrawn
 }
@@ -209,16 +212,8 @@ fn has_every_started(entries: [Entry], others: [Entry], as_of: Second) -> Bool {
   )
 }
 
-// Entries are in order of arrival, so their ids rise.
 fn has_repeat(entries: [Entry]) -> Bool {
-  claim result or every i in 0..entries.size {
-    every j in 0..i {
-      entries[j].id < entries[i].id
-        and (entries[j].is_withdrawn
-          or entries[i].is_withdrawn
-          or entries[j].name != entries[i].name)
-    }
-  }
+  claim result or has_no_repeats(entries)
 
   var names = Set<Text>()
   for i, entry in entries {

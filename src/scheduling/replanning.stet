@@ -19,6 +19,7 @@ type Status = new | edited | unchanged
 
 pub fn replan(previous: Plan, submissions: [Submission], night: Night, now: Second) -> Plan
     fails TwilightTooEarly {
+  proved require submissions.all_distinct(file => file.name)
   claim if succeeds { plans.keeps_the_past(previous, result) }
   claim if succeeds { result.twilight == night.twilight and result.as_of >= now }
   claim if succeeds {
@@ -39,6 +40,8 @@ fn propose(
   night: Night,
   as_of: Second,
 ) -> (List<Entry>, List<Rejected>) {
+  proved require submissions.all_distinct(file => file.name)
+
   (tracked, rejected) = track(previous, submissions, as_of)
   var busy_until = as_of
   for one in tracked {
@@ -70,6 +73,8 @@ fn track(
   submissions: [Submission],
   as_of: Second,
 ) -> (List<Tracked>, List<Rejected>) {
+  proved require submissions.all_distinct(file => file.name)
+
   entries = previous.entries
   var tracked = entries.map(entry => Tracked {
     entry: Entry { ..entry, is_withdrawn: true },

@@ -1,0 +1,84 @@
+// Whose block is whose, in the words of NOTES.md. Only claims use these, and they share no code
+// with identity.stet, which has to keep them.
+pub module
+
+import model/times { Second }
+import ./identity { Submission }
+import ./plans { Entry, Rejected, has_started, is_block_of }
+
+// The last plan's lists, and what the folder holds now.
+pub spec data Folder { entries: [Entry], rejected: [Rejected], files: [Submission] }
+
+// Whether the file has to be given the block.
+pub spec fn Folder.must_keep(self, file: Submission, was: Entry) -> Bool {
+  is_untouched(file, was) or @is_save(file, was) or @is_rename(file, was)
+}
+
+// Whether the file may be given the block. One that didn't have it already has to be a change to
+// the folder, and to hold what the block's own file held.
+pub spec fn Folder.may_keep(self, file: Submission, was: Entry, as_of: Second) -> Bool {
+  is_moved = not was.is_withdrawn and file.digest == was.digest
+  is_put_back = has_started(was, as_of) and is_valid(file) and file.digest == last_good(was)
+  is_block_of(was, file.name) or (not @has_sat(file) and (is_moved or is_put_back))
+}
+
+// The block's name is still there. It can only be parted from that by valid contents that have
+// left one name and turned up under another, since that's how a rename looks.
+pub spec fn Folder.is_save(self, file: Submission, was: Entry) -> Bool {
+  is_restored = is_valid(file) and file.digest == last_good(was)
+  is_overwritten = is_valid(file) and any other in @entries {
+    other.name != was.name and file.digest == other.digest and @is_disturbed(other)
+  }
+
+  is_moved_away = was.last_good_digest is none and any other in @files {
+    other.name != file.name
+      and is_valid(other)
+      and other.digest == was.digest
+      and not @has_sat(other)
+  }
+
+  is_block_of(was, file.name) and (is_restored or not (is_overwritten or is_moved_away))
+}
+
+// The block's name is gone, and its contents are under a new one. Any copies have been left alone.
+pub spec fn Folder.is_rename(self, file: Submission, was: Entry) -> Bool {
+  not was.is_withdrawn
+    and has_contents(file, was)
+    and (every other in @files {
+      other.name != was.name
+        and (other.name == file.name or other.digest != file.digest or @has_sat(other))
+    })
+    and (every other in @entries {
+      not is_block_of(other, file.name)
+        and (other.name == was.name or other.digest != was.digest or not @is_disturbed(other))
+    })
+    and every listed in @rejected { listed.name != file.name }
+}
+
+// Whether the file was there at the last replan, with the same name and contents.
+pub spec fn Folder.has_sat(self, file: Submission) -> Bool {
+  is_stray = not is_valid(file)
+    and (every entry in @entries { not is_block_of(entry, file.name) })
+    and (any listed in @rejected { listed.name == file.name })
+    and every listed in @rejected { listed.name != file.name or listed.digest == file.digest }
+  is_stray or any entry in @entries { is_untouched(file, entry) }
+}
+
+pub spec fn Folder.is_disturbed(self, was: Entry) -> Bool {
+  not was.is_withdrawn and every file in @files { not is_untouched(file, was) }
+}
+
+// A file that can't be read is known by its name alone.
+pub spec fn is_untouched(file: Submission, was: Entry) -> Bool {
+  is_still_unreadable =
+    file.digest is none and not is_valid(file) and was.last_good_digest is not none
+  is_block_of(was, file.name) and (has_contents(file, was) or is_still_unreadable)
+}
+
+pub spec fn has_contents(file: Submission, was: Entry) -> Bool {
+  file.digest == was.digest and is_valid(file) == (was.last_good_digest is none)
+}
+
+pub spec fn is_valid(file: Submission) -> Bool { file.reading is :block(_) }
+
+pub spec fn last_good(was: Entry) -> Text { was.last_good_digest else was.digest }
