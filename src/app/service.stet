@@ -8,6 +8,7 @@ import tasks
 import model/times { Second }
 import parsing/block_file
 import scheduling/identity { Submission }
+import scheduling/ownership
 import scheduling/plans { Plan }
 import scheduling/replanning { Night }
 import watching/inbox { Inbox }
@@ -79,7 +80,7 @@ fn update(previous: Plan, files: [listing.File], config: Config) -> Plan {
 // The operator follows the old plan until the new one is in place, and a block could start in
 // between. So each plan is made for a moment just ahead, and made again if it's not ready by then.
 fn publish_next(previous: Plan, submissions: [Submission], config: Config) -> Plan {
-  proved require submissions.all_distinct(file => file.name)
+  proved require ownership.is_listing(submissions)
 
   night = Night { twilight: config.twilight, notice: config.notice }
   var lead = 1s
@@ -101,7 +102,7 @@ fn second_at(moment: Moment) -> Second {
 }
 
 fn submission(file: listing.File) -> Submission {
-  claim result.name == file.name
+  claim result.name == file.name and (result.digest is not none or not ownership.is_valid(result))
 
   match file.contents {
     :unreadable(reason) => Submission { name: file.name, digest: none, reading: :problem(reason) }

@@ -82,3 +82,45 @@ pub spec fn has_contents(file: Submission, was: Entry) -> Bool {
 pub spec fn is_valid(file: Submission) -> Bool { file.reading is :block(_) }
 
 pub spec fn last_good(was: Entry) -> Text { was.last_good_digest else was.digest }
+
+// What a listing of a folder is like.
+pub spec fn is_listing(files: [Submission]) -> Bool {
+  files.all_distinct(file => file.name)
+    and every file in files { file.digest is not none or not is_valid(file) }
+}
+
+// In the next plan, every file has the block that it must, and no block that it mayn't.
+pub spec fn Folder.keeps_owners(self, after: [Entry], as_of: Second) -> Bool {
+  (every was in @entries {
+    every file in @files {
+      if @must_keep(file, was) {
+        any now in after { now.id == was.id and is_block_of(now, file.name) }
+      }
+    }
+  })
+    and every was in @entries {
+      every now in after {
+        if now.id == was.id and not now.is_withdrawn {
+          any file in @files {
+            file.name == now.name
+              and @may_keep(file, was, as_of)
+              and (is_valid(file) or last_good(now) == last_good(was))
+          }
+        }
+      }
+    }
+}
+
+// A block is only made or changed by its own file, while that's valid.
+pub spec fn Folder.invents_no_block(self, after: [Entry]) -> Bool {
+  every now in after {
+    (any was in @entries { was.id == now.id and was.block == now.block }) or any file in @files {
+      is_block_of(now, file.name) and file.reading == :block(now.block)
+    }
+  }
+}
+
+// The lists record every file as it is, so the next replan can tell which have changed.
+pub spec fn Folder.is_recorded(self) -> Bool {
+  every file in @files { @has_sat(file) }
+}

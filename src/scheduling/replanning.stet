@@ -1,8 +1,11 @@
 // Makes the next plan from the last one and the files that are in the folder now.
 pub module
 
+part proofs/replanning
+
 import model/times { Second }
 import ./identity { Submission }
+import ./ownership { Folder }
 import ./plans { Draft, Entry, Plan, Reason, Rejected }
 import ./priorities { Request }
 import ./timelines { Job }
@@ -17,32 +20,49 @@ pub data TwilightTooEarly { name: Text }
 data Tracked { entry: Entry, status: Status }
 type Status = new | edited | unchanged
 
+spec fn folder_after(plan: Plan, files: [Submission]) -> Folder {
+  Folder { entries: plan.entries, rejected: plan.rejected, files }
+}
+
 pub fn replan(previous: Plan, submissions: [Submission], night: Night, now: Second) -> Plan
     fails TwilightTooEarly {
-  proved require submissions.all_distinct(file => file.name)
+  proved require ownership.is_listing(submissions)
   claim if succeeds { plans.keeps_the_past(previous, result) }
   claim if succeeds { result.twilight == night.twilight and result.as_of >= now }
   claim if succeeds {
     plans.lists_the_folder(result.entries, result.rejected, submissions, result.as_of)
   }
 
+  claim if succeeds {
+    folder_after(previous, submissions).keeps_owners(result.entries, result.as_of)
+  }
+
+  claim if succeeds {
+    folder_after(previous, submissions).invents_no_block(result.entries)
+  }
+
+  claim if succeeds { folder_after(result, submissions).is_recorded() }
+
   as_of = max(now, previous.as_of)  // The clock may have been set back.
-  (entries, rejected) = propose(previous, submissions, night, as_of)
+  (tracked, rejected) = track(previous, submissions, as_of)
+  entries = place(tracked, night, as_of, night.twilight != previous.twilight)
+  proof placing_keeps_track(
+    folder_after(previous, submissions),
+    entries_of(tracked),
+    entries,
+    rejected,
+    as_of,
+  )
   draft = Draft { twilight: night.twilight, as_of, entries, rejected }
   previous.followed_by(draft, submissions) catch rule {
     panic("the scheduler broke a rule: {rule}")
   }
 }
 
-fn propose(
-  previous: Plan,
-  submissions: [Submission],
-  night: Night,
-  as_of: Second,
-) -> (List<Entry>, List<Rejected>) {
-  proved require submissions.all_distinct(file => file.name)
+// Gives each block that hasn't started its new start, or none, and the reason.
+fn place(tracked: [Tracked], night: Night, as_of: Second, is_twilight_new: Bool) -> List<Entry> {
+  claim if succeeds { is_placing_of(result, entries_of(tracked), as_of) }
 
-  (tracked, rejected) = track(previous, submissions, as_of)
   var busy_until = as_of
   for one in tracked {
     if one.entry.start is some(start) and start < as_of {
@@ -55,16 +75,13 @@ fn propose(
   limits = Limits { as_of, busy_until, opening: as_of + night.notice, twilight: night.twilight }
   arrangement = priorities.arrange(tracked.filter_map(one => limits.request_for(one)))
   names = Map.of(tracked, one => (one.entry.id, copy one.entry.name))
-  entries = tracked.map(one => {
+  tracked.map(one => {
     if one.entry.starts_before(as_of) { return copy one.entry }
     start = arrangement.starts.get(one.entry.id).map(second => Second(second))
     rival = arrangement.gave_way_to.get(one.entry.id).map(id => copy names[id])
-    reason = limits.obstacle(one.entry)
-      else reason_for(one, start, rival, night.twilight != previous.twilight)
+    reason = limits.obstacle(one.entry) else reason_for(one, start, rival, is_twilight_new)
     Entry { ..one.entry, start, reason }
   })
-
-  (entries, rejected)
 }
 
 // Brings the entries up to date with the folder. They stay in order of arrival.
@@ -73,7 +90,8 @@ fn track(
   submissions: [Submission],
   as_of: Second,
 ) -> (List<Tracked>, List<Rejected>) {
-  proved require submissions.all_distinct(file => file.name)
+  proved require ownership.is_listing(submissions)
+  claim keeps_track(folder_after(previous, submissions), entries_of(result.0), result.1, as_of)
 
   entries = previous.entries
   var tracked = entries.map(entry => Tracked {
@@ -83,7 +101,13 @@ fn track(
 
   var rejected = List<Rejected>()
   var last_id = entries.map(entry => entry.id).max() else 0
-  for position, found in identity.match_files(entries, previous.rejected, submissions, as_of) {
+  matches = identity.match_files(entries, previous.rejected, submissions, as_of)
+  for position, found in matches {
+    invariant has_old_blocks(tracked, entries, submissions, matches, position, as_of)
+    invariant has_new_blocks(tracked, entries.size, submissions, matches, position)
+    invariant has_rejected(rejected, submissions, matches, position)
+    invariant has_rising_ids(tracked), every one in tracked { one.entry.id <= last_id }
+
     Submission { name, digest, reading } = submissions[position]
     if found is some(index) {
       if tracked[index].update(submissions[position], as_of) is some(problem) {
@@ -107,12 +131,25 @@ fn track(
     }
   }
 
+  spec all = tracked
+  proof matching_keeps_track(folder_after(previous, submissions), matches, tracked, rejected, as_of)
   tracked.retain(one => not one.entry.is_withdrawn or one.entry.starts_before(as_of))
+  proof dropping_keeps_track(
+    folder_after(previous, submissions),
+    entries_of(all),
+    entries_of(tracked),
+    rejected,
+    as_of,
+  )
   (tracked, rejected)
 }
 
 // Takes in what the block's file says now, or returns why that's being ignored.
 fn Tracked.update(edit self, submission: Submission, as_of: Second) -> Text? {
+  claim is_update(@entry, old @entry, submission, as_of)
+  claim @status == if @entry.block == old @entry.block { old @status } else { :edited }
+  claim result is not none or ownership.is_valid(submission)
+
   @entry.is_withdrawn = false
   @entry.name = submission.name
   @entry.last_good_digest = if submission.reading is :block(_) {
