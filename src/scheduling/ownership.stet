@@ -4,7 +4,7 @@ pub module
 
 import model/times { Second }
 import ./identity { Submission }
-import ./plans { Entry, Rejected, has_started, is_block_of }
+import ./plans { Entry, Reason, Rejected, has_started, is_block_of }
 
 // The last plan's lists, and what the folder holds now.
 pub spec data Folder { entries: [Entry], rejected: [Rejected], files: [Submission] }
@@ -123,4 +123,37 @@ pub spec fn Folder.invents_no_block(self, after: [Entry]) -> Bool {
 // The lists record every file as it is, so the next replan can tell which have changed.
 pub spec fn Folder.is_recorded(self) -> Bool {
   every file in @files { @has_sat(file) }
+}
+
+// Whether `after` has the files of `before`, in any order, with `from` now called `to`.
+pub spec fn is_renaming(before: [Submission], after: [Submission], from: Text, to: Text) -> Bool {
+  (every file in before {
+    file.name != to and (file.name != from or file.digest is not none)
+  })
+    and (every file in before {
+      after.has(Submission { ..file, name: new_name(file.name, from, to) })
+    })
+    and every file in after {
+      any was in before {
+        file == Submission { ..was, name: new_name(was.name, from, to) }
+      }
+    }
+}
+
+pub spec fn new_name(name: Text, from: Text, to: Text) -> Text {
+  if name == from { to } else { name }
+}
+
+// The same blocks with the same starts, where the one in `from` is now in `to`.
+pub spec fn differ_by_rename(before: [Entry], after: [Entry], from: Text, to: Text) -> Bool {
+  after.size == before.size and every i in 0..before.size {
+    after[i] == Entry { ..before[i], name: after[i].name, reason: after[i].reason }
+      and after[i].name == (if is_block_of(before[i], from) { to } else { before[i].name })
+      and is_same_reason(after[i].reason, before[i].reason)
+  }
+}
+
+// Apart from the name of the file that a block gave way to.
+pub spec fn is_same_reason(a: Reason, b: Reason) -> Bool {
+  a == b or (a is :gave_way_to(_) and b is :gave_way_to(_))
 }

@@ -7,7 +7,7 @@ import model/times { Second }
 import ./identity { Submission }
 import ./ownership { Folder }
 import ./plans { Draft, Entry, Plan, Reason, Rejected }
-import ./priorities { Request }
+import ./priorities { Arrangement, Request }
 import ./timelines { Job }
 
 // No block is added at, or brought forward to, less than `notice` seconds from now.
@@ -42,6 +42,11 @@ pub fn replan(previous: Plan, submissions: [Submission], night: Night, now: Seco
   }
 
   claim if succeeds { folder_after(result, submissions).is_recorded() }
+  claim if succeeds {
+    every listed in result.rejected {
+      any file in submissions { file.name == listed.name }
+    }
+  }
 
   as_of = max(now, previous.as_of)  // The clock may have been set back.
   (tracked, rejected) = track(previous, submissions, as_of)
@@ -59,21 +64,51 @@ pub fn replan(previous: Plan, submissions: [Submission], night: Night, now: Seco
   }
 }
 
+// A rename makes no difference to the next plan, apart from the name. That may be in a reason too.
+pub proof fn renaming_changes_only_the_name(
+  earlier: Plan,
+  first_night: Night,
+  first_now: Second,
+  files: [Submission],
+  renamed: [Submission],
+  from: Text,
+  to: Text,
+  night: Night,
+  now: Second,
+) {
+  require ownership.is_listing(files), ownership.is_listing(renamed)
+  require ownership.is_renaming(files, renamed, from, to)
+  claim if replan(earlier, files, first_night, first_now) returns plan
+      and replan(plan, files, night, now) returns without
+      and replan(plan, renamed, night, now) returns after {
+    ownership.differ_by_rename(without.entries, after.entries, from, to)
+  }
+
+  if replan(earlier, files, first_night, first_now) returns plan {
+    replanning_ignores_names(plan, files, renamed, from, to, night, now)
+  }
+}
+
 // Gives each block that hasn't started its new start, or none, and the reason.
 fn place(tracked: [Tracked], night: Night, as_of: Second, is_twilight_new: Bool) -> List<Entry> {
   claim if succeeds { is_placing_of(result, entries_of(tracked), as_of) }
-
-  var busy_until = as_of
-  for one in tracked {
-    if one.entry.start is some(start) and start < as_of {
-      end = start + one.entry.block.length
-      if end >= night.twilight { fail TwilightTooEarly { name: one.entry.name } }
-      busy_until = max(busy_until, end)
-    }
+  claim if succeeds {
+    Limits(tracked, night, as_of) returns limits
+      and limits.requests(tracked) returns _
+      and priorities.arrange(limits.requests(tracked)) returns _
+      and every i in 0..tracked.size {
+        is_placed(
+          result[i],
+          tracked[i],
+          limits,
+          priorities.arrange(limits.requests(tracked)),
+          is_twilight_new,
+        )
+      }
   }
 
-  limits = Limits { as_of, busy_until, opening: as_of + night.notice, twilight: night.twilight }
-  arrangement = priorities.arrange(tracked.filter_map(one => limits.request_for(one)))
+  limits = Limits(tracked, night, as_of)
+  arrangement = priorities.arrange(limits.requests(tracked))
   names = Map.of(tracked, one => (one.entry.id, copy one.entry.name))
   tracked.map(one => {
     if one.entry.starts_before(as_of) { return copy one.entry }
@@ -92,6 +127,13 @@ fn track(
 ) -> (List<Tracked>, List<Rejected>) {
   proved require ownership.is_listing(submissions)
   claim keeps_track(folder_after(previous, submissions), entries_of(result.0), result.1, as_of)
+  claim every listed in result.1 {
+    any file in submissions { file.name == listed.name }
+  }
+
+  claim if is_only_renamed(folder_after(previous, submissions), as_of) {
+    has_only_new_names(result.0, folder_after(previous, submissions), as_of)
+  }
 
   entries = previous.entries
   var tracked = entries.map(entry => Tracked {
@@ -133,6 +175,7 @@ fn track(
 
   spec all = tracked
   proof matching_keeps_track(folder_after(previous, submissions), matches, tracked, rejected, as_of)
+  proof matching_follows_renames(folder_after(previous, submissions), matches, tracked, as_of)
   tracked.retain(one => not one.entry.is_withdrawn or one.entry.starts_before(as_of))
   proof dropping_keeps_track(
     folder_after(previous, submissions),
@@ -174,6 +217,21 @@ fn Tracked.update(edit self, submission: Submission, as_of: Second) -> Text? {
 // What's left of the night. A block that's running holds the telescope until `busy_until`.
 data Limits { as_of: Second, busy_until: Second, opening: Int, twilight: Second }
 
+fn Limits.new(tracked: [Tracked], night: Night, as_of: Second) -> Limits fails TwilightTooEarly {
+  claim if succeeds { are_limits_of(result, tracked, night, as_of) }
+
+  var busy_until = as_of
+  for one in tracked {
+    if one.entry.start is some(start) and start < as_of {
+      end = start + one.entry.block.length
+      if end >= night.twilight { fail TwilightTooEarly { name: one.entry.name } }
+      busy_until = max(busy_until, end)
+    }
+  }
+
+  Limits { as_of, busy_until, opening: as_of + night.notice, twilight: night.twilight }
+}
+
 // The first and last starts that a block could still have, with no other blocks in its way. One
 // that's already due before the opening may stay there.
 fn Limits.window(self, entry: Entry) -> (Int, Int) {
@@ -187,6 +245,10 @@ fn Limits.obstacle(self, entry: Entry) -> Reason? {
   if first > last { return :too_near_twilight }
   if @busy_until > last { return :no_room }
   none
+}
+
+fn Limits.requests(self, tracked: [Tracked]) -> List<Request> {
+  tracked.filter_map(one => @request_for(one))
 }
 
 fn Limits.request_for(self, tracked: Tracked) -> Request? {

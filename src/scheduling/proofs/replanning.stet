@@ -161,3 +161,266 @@ proof fn placing_keeps_track(
   require keeps_track(folder, entries, rejected, as_of), is_placing_of(placed, entries, as_of)
   claim keeps_track(folder, placed, rejected, as_of)
 }
+
+spec fn has_same_file(folder: Folder, file: Submission, was: Entry, as_of: Second) -> Bool {
+  (ownership.is_untouched(file, was) or folder.is_rename(file, was))
+    and if file.reading is :block(block) { block == was.block or plans.has_started(was, as_of) }
+}
+
+// No block has been submitted, edited or withdrawn.
+spec fn is_only_renamed(folder: Folder, as_of: Second) -> Bool {
+  (every was in folder.entries {
+    if was.is_withdrawn {
+      plans.has_started(was, as_of)
+    } else {
+      any file in folder.files { has_same_file(folder, file, was, as_of) }
+    }
+  })
+    and every file in folder.files {
+      if ownership.is_valid(file) {
+        any was in folder.entries { has_same_file(folder, file, was, as_of) }
+      }
+    }
+}
+
+spec fn has_only_new_names(tracked: [Tracked], folder: Folder, as_of: Second) -> Bool {
+  tracked.size == folder.entries.size and every i in 0..tracked.size {
+    was = folder.entries[i]
+    name = if was.is_withdrawn { was.name } else { tracked[i].entry.name }
+    tracked[i] == Tracked { entry: Entry { ..was, name }, status: :unchanged }
+      and every file in folder.files {
+        if has_same_file(folder, file, was, as_of) { name == file.name }
+      }
+  }
+}
+
+proof fn matching_follows_renames(
+  folder: Folder,
+  matches: [Size?],
+  tracked: [Tracked],
+  as_of: Second,
+) {
+  require has_old_blocks(tracked, folder.entries, folder.files, matches, matches.size, as_of)
+  require has_new_blocks(tracked, folder.entries.size, folder.files, matches, matches.size)
+  require every p in 0..matches.size {
+    every i in 0..folder.entries.size {
+      if folder.must_keep(folder.files[p], folder.entries[i]) { matches[p] == i }
+    }
+  }
+
+  require every p in 0..matches.size {
+    if matches[p] is some(i) { folder.may_keep(folder.files[p], folder.entries[i], as_of) }
+  }
+
+  claim if is_only_renamed(folder, as_of) {
+    has_only_new_names(tracked, folder, as_of)
+      and every one in tracked { not one.entry.is_withdrawn or one.entry.starts_before(as_of) }
+  }
+
+  if is_only_renamed(folder, as_of) {
+    prove every p in 0..matches.size {
+      if ownership.is_valid(folder.files[p]) {
+        matches[p] is some(i) and not folder.entries[i].is_withdrawn
+      }
+    }
+
+    prove tracked.size == folder.entries.size
+    prove every p in 0..matches.size {
+      if matches[p] is some(i) { not folder.entries[i].is_withdrawn }
+    }
+  }
+}
+
+// The plan was made from `files`, and then one of them was renamed.
+spec fn is_renamed_since(
+  plan: Plan,
+  files: [Submission],
+  renamed: [Submission],
+  from: Text,
+  to: Text,
+) -> Bool {
+  ownership.is_listing(files)
+    and ownership.is_listing(renamed)
+    and ownership.is_renaming(files, renamed, from, to)
+    and plans.lists_the_folder(plan.entries, plan.rejected, files, plan.as_of)
+    and folder_after(plan, files).is_recorded()
+    and every listed in plan.rejected {
+      any file in files { file.name == listed.name }
+    }
+}
+
+proof fn is_only_renamed_after(
+  plan: Plan,
+  files: [Submission],
+  renamed: [Submission],
+  from: Text,
+  to: Text,
+  as_of: Second,
+) {
+  require is_renamed_since(plan, files, renamed, from, to), plan.as_of <= as_of
+  claim every was in plan.entries {
+    was.is_withdrawn or any file in files {
+      file.name == was.name and has_same_file(folder_after(plan, files), file, was, as_of)
+    }
+  }
+
+  claim is_only_renamed(folder_after(plan, files), as_of)
+  claim every was in plan.entries {
+    was.is_withdrawn or any file in renamed {
+      file.name == ownership.new_name(was.name, from, to)
+        and has_same_file(folder_after(plan, renamed), file, was, as_of)
+    }
+  }
+
+  claim is_only_renamed(folder_after(plan, renamed), as_of)
+
+  prove every file in renamed { file.name == to or folder_after(plan, renamed).has_sat(file) }
+  prove every was in plan.entries {
+    was.name == from or not folder_after(plan, renamed).is_disturbed(was)
+  }
+
+  prove every was in plan.entries { not plans.is_block_of(was, to) }
+  prove every file in renamed { file.name != from }
+  prove every was in plan.entries {
+    if plans.is_block_of(was, from) {
+      any file in renamed {
+        file.name == to
+          and ownership.has_contents(file, was)
+          and if file.reading is :block(block) {
+            block == was.block or plans.has_started(was, as_of)
+          }
+      }
+    }
+  }
+
+  prove every was in plan.entries {
+    every file in renamed {
+      if plans.is_block_of(was, from) and file.name == to {
+        folder_after(plan, renamed).is_rename(file, was)
+      }
+    }
+  }
+}
+
+spec fn differ_only_in_names(a: [Tracked], b: [Tracked]) -> Bool {
+  a.size == b.size and every i in 0..a.size {
+    b[i] == Tracked { ..a[i], entry: Entry { ..a[i].entry, name: b[i].entry.name } }
+  }
+}
+
+spec fn are_limits_of(limits: Limits, tracked: [Tracked], night: Night, as_of: Second) -> Bool {
+  limits.as_of == as_of
+    and limits.opening == as_of + night.notice
+    and limits.twilight == night.twilight
+    and limits.busy_until >= as_of
+    and (every one in tracked {
+      if one.entry.start is some(start) and start < as_of {
+        start + one.entry.block.length <= limits.busy_until
+      }
+    })
+    and (limits.busy_until == as_of or any one in tracked {
+      one.entry.start is some(start)
+        and start < as_of
+        and start + one.entry.block.length == limits.busy_until
+    })
+}
+
+spec fn is_placed(
+  entry: Entry,
+  one: Tracked,
+  limits: Limits,
+  arrangement: Arrangement,
+  is_twilight_new: Bool,
+) -> Bool {
+  rival: Text? = if arrangement.gave_way_to.has(one.entry.id) { "" } else { none }
+  plans.has_started(one.entry, limits.as_of)
+    or (arrangement.starts.get(one.entry.id) == entry.start
+      and ownership.is_same_reason(
+        entry.reason,
+        limits.obstacle(one.entry) else reason_for(one, entry.start, rival, is_twilight_new),
+      ))
+}
+
+proof fn requests_ignore_names(a: [Tracked], b: [Tracked], limits: Limits) {
+  require differ_only_in_names(a, b)
+  claim if limits.requests(a) returns x and limits.requests(b) returns y { x == y }
+}
+
+proof fn placing_ignores_names(
+  a: [Tracked],
+  b: [Tracked],
+  night: Night,
+  as_of: Second,
+  is_twilight_new: Bool,
+) {
+  require differ_only_in_names(a, b)
+  claim if place(a, night, as_of, is_twilight_new) returns x
+      and place(b, night, as_of, is_twilight_new) returns y {
+    every i in 0..a.size {
+      x[i].start == y[i].start and ownership.is_same_reason(x[i].reason, y[i].reason)
+    }
+  }
+
+  if Limits(a, night, as_of) returns limits {
+    prove if Limits(b, night, as_of) returns other { other == limits }
+    requests_ignore_names(a, b, limits)
+  }
+}
+
+proof fn tracking_follows_renames(
+  plan: Plan,
+  files: [Submission],
+  renamed: [Submission],
+  from: Text,
+  to: Text,
+  as_of: Second,
+) {
+  require is_renamed_since(plan, files, renamed, from, to), plan.as_of <= as_of
+  claim if track(plan, files, as_of) returns a and track(plan, renamed, as_of) returns b {
+    differ_only_in_names(a.0, b.0) and every i in 0..a.0.size {
+      b.0[i].entry.name
+        == if plans.is_block_of(a.0[i].entry, from) { to } else { a.0[i].entry.name }
+    }
+  }
+
+  is_only_renamed_after(plan, files, renamed, from, to, as_of)
+}
+
+proof fn replan_tracks_and_places(plan: Plan, files: [Submission], night: Night, now: Second) {
+  require ownership.is_listing(files)
+  claim if replan(plan, files, night, now) returns next {
+    as_of = max(now, plan.as_of)
+    track(plan, files, as_of) returns _
+      and place(
+        track(plan, files, as_of).0,
+        night,
+        as_of,
+        night.twilight != plan.twilight,
+      ) returns entries
+      and entries == next.entries
+  }
+}
+
+proof fn replanning_ignores_names(
+  plan: Plan,
+  files: [Submission],
+  renamed: [Submission],
+  from: Text,
+  to: Text,
+  night: Night,
+  now: Second,
+) {
+  require is_renamed_since(plan, files, renamed, from, to)
+  claim if replan(plan, files, night, now) returns without
+      and replan(plan, renamed, night, now) returns after {
+    ownership.differ_by_rename(without.entries, after.entries, from, to)
+  }
+
+  as_of = max(now, plan.as_of)
+  replan_tracks_and_places(plan, files, night, now)
+  replan_tracks_and_places(plan, renamed, night, now)
+  tracking_follows_renames(plan, files, renamed, from, to, as_of)
+  if track(plan, files, as_of) returns a and track(plan, renamed, as_of) returns b {
+    placing_ignores_names(a.0, b.0, night, as_of, night.twilight != plan.twilight)
+  }
+}
