@@ -15,6 +15,7 @@ claim never uses files except [
   plan_file.resume,
   io.save,
   io.rename,
+  io.sync_parent,
   io.make_folders,
   io.is_same_file,
   io.lock,

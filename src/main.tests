@@ -173,6 +173,22 @@ test "a block that starts while a slow disk is saving its replacement isn't move
   })
 }
 
+test "a start that the operator has seen go by stands, whenever a slow disk gets a rival"
+    with scenarios {
+  at_observatory(() => {
+    t = now()
+    submit("a", t + 600, t + 3000)
+    _ = start_scheduler(t + 7200)
+    wait(Moment.from_seconds(t + 600 - each(0..40)) - Clock.now())
+    write_file("in/b", block_text(t + 900, t + 900, 9))
+    set_disk_fault(:slow(each(1s, 3s)))
+    wait(Moment.from_seconds(t + 600) + 100ms - Clock.now())
+    was_started = schedule(t) == "a@600"
+    wait(5m)
+    expect schedule(t) == if was_started { "a@600" } else { "b@900 a@1500" }
+  })
+}
+
 test "a block stays started when the clock is set back" with scenarios {
   at_observatory(() => {
     t = now()

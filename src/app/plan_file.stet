@@ -23,7 +23,12 @@ pub fn stage(folder: Path, plan: Plan) {
   io.save(staged_path(folder), "{wording.plan_text(plan)}{record_heading}{json.encode(plan)}\n")
 }
 
-pub fn publish_staged(folder: Path) { io.rename(staged_path(folder), path(folder)) }
+// A block could start while the disk is syncing, so no sync comes before the rename. `stage` has
+// already made the contents durable.
+pub fn publish_staged(folder: Path) {
+  io.rename(staged_path(folder), path(folder), durable: false)
+  io.sync_parent(path(folder))
+}
 
 // Returns the saved plan if it's tonight's, though the operator may have corrected its twilight,
 // and otherwise an empty one.
