@@ -4,6 +4,7 @@ import file_watch
 import io
 import logging
 import model/times { Second }
+import scheduling/plans { Plan }
 import scheduling/replanning
 import watching/listing
 import ./app/plan_file
@@ -22,6 +23,11 @@ claim never uses files except [
   file_watch.watch_tree_filtered,
   file_watch.TreeWatch.next_skipping,
 ]
+
+// Only one function puts a plan in place, and only one begins a night with nothing started.
+claim never uses io.rename except [plan_file.publish_staged]
+claim never uses plan_file.publish_staged except [service.publish_next]
+claim never uses Plan.empty except [plan_file.resume]
 
 // Keeps tonight's observing plan in step with a folder of submitted blocks, until twilight.
 data Options {

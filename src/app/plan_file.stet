@@ -33,6 +33,15 @@ pub fn publish_staged(folder: Path) {
 // Returns the saved plan if it's tonight's, though the operator may have corrected its twilight,
 // and otherwise an empty one.
 pub fn resume(folder: Path, twilight: Second, now: Second) -> Plan {
+  // A plan is never forgotten while its night lasts, or because it can't be read.
+  claim every json.decode_saved<Plan>(_) returned saved {
+    if now < saved.twilight { succeeds and result == saved }
+  }
+
+  claim if succeeds {
+    json.decode_saved<Plan> returned _ or any io.read failed e { e.reason is :missing }
+  }
+
   contents = io.read(path(folder)) catch io.Error { reason: :missing, .. } {
     return Plan.empty(twilight)
   }

@@ -25,6 +25,13 @@ pub data NotSaved { cause: io.Error }
 const retry_time = 5s
 
 pub fn run(config: Config) {
+  // The first plan follows the saved one, and each of the others follows the one before.
+  claim before update(previous, _, _) {
+    update called or (last plan_file.resume returned saved and previous == saved)
+  }
+
+  claim before update_patiently(previous, _, _) { last update returned plan and previous == plan }
+
   var folder = Inbox.open(config.submissions)
   var plan = plan_file.resume(config.output, config.twilight, second_at(Clock.now()))
   plan = update(plan, folder.read_at_rest(), config)
@@ -54,6 +61,12 @@ fn next_event(plan: Plan) -> Second {
 
 // A full disk in the middle of the night leaves the old plan in force until there's room.
 fn update_patiently(plan: Plan, edit folder: Inbox, config: Config) -> Plan {
+  claim before update(previous, files, _) {
+    previous == plan and last Inbox.read_at_rest returned listed and files == listed
+  }
+
+  claim if succeeds { last update returned next and result == next }
+
   loop {
     return update(plan, folder.read_at_rest(), config) catch NotSaved(e) {
       if Clock.now() >= Moment.from_seconds(config.twilight) { fail e }
@@ -66,6 +79,14 @@ fn update_patiently(plan: Plan, edit folder: Inbox, config: Config) -> Plan {
 
 fn update(previous: Plan, files: [listing.File], config: Config) -> Plan {
   proved require files.all_distinct(file => file.name)
+  claim before publish_next(before, submissions, _) {
+    before == previous
+      and submissions.size == files.size
+      and every i in 0..files.size { is_read_from(submissions[i], files[i]) }
+  }
+
+  claim if succeeds { last publish_next returned plan and result == plan }
+  claim if fails NotSaved(_) { plan_file.publish_staged never called }
 
   plan = publish_next(previous, files.map(submission), config)
   found = changes.between(previous, plan)
@@ -81,6 +102,29 @@ fn update(previous: Plan, files: [listing.File], config: Config) -> Plan {
 // between. So each plan is made for a moment just ahead, and made again if it's not ready by then.
 fn publish_next(previous: Plan, submissions: [Submission], config: Config) -> Plan {
   proved require ownership.is_listing(submissions)
+  claim before replanning.replan(before, files, night, _) {
+    before == previous
+      and files == submissions
+      and night.twilight == config.twilight
+      and night.notice == config.notice
+  }
+
+  claim before plan_file.stage(_, plan) { last replanning.replan returned made and plan == made }
+
+  // A plan is only put in place once it's safely written, and while its moment is still ahead.
+  claim before plan_file.publish_staged(_) {
+    last plan_file.stage(_, plan) returned _
+      and last Clock.now returned now
+      and now < Moment.from_seconds(plan.as_of)
+  }
+
+  claim if succeeds {
+    plan_file.publish_staged returned _
+      and last plan_file.stage(_, plan) returned _
+      and result == plan
+  }
+
+  claim if fails NotSaved(_) { plan_file.publish_staged never called }
 
   night = Night { twilight: config.twilight, notice: config.notice }
   var lead = 1s
@@ -101,8 +145,23 @@ fn second_at(moment: Moment) -> Second {
   Second.of(moment.seconds()) else panic("the clock is outside the years 1970 to 9999")
 }
 
+// A file counts as a block exactly if it parses as one.
+spec fn is_read_from(read: Submission, file: listing.File) -> Bool {
+  read.name == file.name
+    and if file.contents is :bytes(bytes) {
+      read.digest is not none
+        and if block_file.parse(bytes) returns block {
+          read.reading == :block(block)
+        } else {
+          not ownership.is_valid(read)
+        }
+    } else {
+      read.digest is none and not ownership.is_valid(read)
+    }
+}
+
 fn submission(file: listing.File) -> Submission {
-  claim result.name == file.name and (result.digest is not none or not ownership.is_valid(result))
+  claim is_read_from(result, file)
 
   match file.contents {
     :unreadable(reason) => Submission { name: file.name, digest: none, reading: :problem(reason) }
