@@ -138,6 +138,38 @@ test "each way that it refuses to start" with scenarios {
   })
 }
 
+test "a new block waits for the notice, which is a minute unless it's given" with scenarios {
+  at_observatory(() => {
+    t = now()
+    write_file("in/a", block_text(t, t + 3000))
+    (option, minutes) = each(("", 1), (" --notice 5m", 5), (" --notice 0s", 0))
+    _ = start_command("{arguments(t + 7200)}{option}")
+    wait(1s)
+    expect outline(t) == "a=star@{minutes}"
+  })
+}
+
+test "a restart with another twilight moves what it has to, and says why" with scenarios {
+  at_observatory(() => {
+    t = now()
+    save([("a", block_text(t + 600, t + 600)), ("b", block_text(t + 600, t + 3000))])
+    start_scheduler(t + 7200).signal(:kill)
+    remove_file("in/a")
+    scheduler = start_scheduler(t + 1501)
+    expect schedule(t) == "b@900" and scheduler.stdout().contains("twilight was changed")
+  })
+}
+
+test "it exits if the first plan can't be written" with scenarios {
+  at_observatory(() => {
+    write_file("out/.keep", "")
+    set_disk_fault(:full)
+    ended = run_command(arguments(now() + 7200))
+    expect ended.exit_code == 1 and ended.stderr.contains("the plan wasn't saved")
+    expect read_file("out/plan.txt") is none
+  })
+}
+
 test "astronomers who submit at the same time each get a slot" with scenarios {
   at_observatory(() => {
     t = now()

@@ -24,22 +24,59 @@ pub data Change {
   reason: Text,
 }
 
+spec fn reports(all: [Change], from: Second?, entry: Entry) -> Bool {
+  any change in all {
+    change.name == entry.name
+      and change.from == from
+      and change.to == entry.start
+      and change.reason == wording.reason(entry.reason)
+  }
+}
+
+// If the block is new, or has gained, changed or lost its start, both starts are given with why.
+spec fn reports_start(all: [Change], before: Plan, entry: Entry) -> Bool {
+  (every was in before.entries {
+    was.id != entry.id or was.start == entry.start or reports(all, was.start, entry)
+  }) and ((any was in before.entries { was.id == entry.id }) or reports(all, none, entry))
+}
+
 pub fn between(before: Plan, after: Plan) -> List<Change> {
-  var found = List<Change>()
-  kept = Set.of(after.entries.map(entry => entry.id))
-  for was in before.entries {
-    if kept.has(was.id) { continue }
-    found.push(Change {
-      action: :withdrawn,
-      name: was.name,
-      from: was.start,
-      reason: "its file is gone",
-    })
+  claim every entry in after.entries { reports_start(result, before, entry) }
+
+  // Nor does a block leave the plan without a word.
+  claim every was in before.entries {
+    (any entry in after.entries { entry.id == was.id })
+      or any change in result { change.action is :withdrawn and change.name == was.name }
   }
 
+  removals(before, after) + block_changes(before, after) + new_problems(before, after)
+}
+
+fn removals(before: Plan, after: Plan) -> List<Change> {
+  claim every was in before.entries {
+    (any entry in after.entries { entry.id == was.id })
+      or any change in result { change.action is :withdrawn and change.name == was.name }
+  }
+
+  kept = Set.of(after.entries.map(entry => entry.id))
+  before.entries.filter(was => not kept.has(was.id)).map(was => Change {
+    action: :withdrawn,
+    name: was.name,
+    from: was.start,
+    reason: "its file is gone",
+  })
+}
+
+fn block_changes(before: Plan, after: Plan) -> List<Change> {
+  claim every entry in after.entries { reports_start(result, before, entry) }
+
+  var found = List<Change>()
   earlier = Map.of(before.entries, entry => (entry.id, copy entry))
-  for entry in after.entries {
+  for done, entry in after.entries {
+    invariant every i in 0..done { reports_start(found, before, after.entries[i]) }
+
     if earlier.get(entry.id) is some(was) {
+      prove every other in before.entries { other.id != entry.id or other == was }
       found.append(file_changes(was, entry))
       if entry.start != was.start { found.push(placement(was.start, entry)) }
       if entry.starts_before(after.as_of) and not was.starts_before(before.as_of) {
@@ -55,14 +92,14 @@ pub fn between(before: Plan, after: Plan) -> List<Change> {
     }
   }
 
-  known = Map.of(before.rejected, file => (copy file.name, copy file.problem))
-  for file in after.rejected {
-    if known.get(file.name) != file.problem {
-      found.push(Change { action: :ignored, name: file.name, reason: file.problem })
-    }
-  }
-
   found
+}
+
+fn new_problems(before: Plan, after: Plan) -> List<Change> {
+  known = Map.of(before.rejected, file => (copy file.name, copy file.problem))
+  after.rejected
+    .filter(file => known.get(file.name) != file.problem)
+    .map(file => Change { action: :ignored, name: file.name, reason: file.problem })
 }
 
 fn placement(from: Second?, entry: Entry) -> Change {

@@ -50,6 +50,16 @@ test "each change to the night has its line and its reason" {
     """
 }
 
+test "an edit that still doesn't fit is reported" {
+  a = file("A", 60, 60, 9)
+  before = first_plan([a, file("B", 60, 60)])
+  expect text(between(before, next_plan(before, [a, file("B", 60, 70)], 0)))
+      .words()
+      .list()
+      .join(" ")
+    == "edited b.txt still unscheduled: no room in its window"
+}
+
 test "a started block that's put back isn't observed again" {
   a = file("A", 0, 200)
   without = next_plan(first_plan([a]), [], 10)

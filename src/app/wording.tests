@@ -36,3 +36,42 @@ test "a name can't add a line or an escape sequence" {
   expect text.lines().size == plan_text(first_plan([file("a", 0, 0)])).lines().size
   expect not text.contains("\u{1b}")
 }
+
+// The first words of each row in one of the plan's tables.
+fn rows_under(text: Str, title: Str, count: Size) -> List<Text> {
+  table_text =
+    text.split_text("\n\n").first_where(part => part.starts_with(title)) else panic("no {title}")
+  table_text.lines()
+    .filter(line => not line.starts_with(title) and not line.contains("FILE"))
+    .map(line => line.words().list().first_items(count).join(" "))
+}
+
+test "every block of a plan has one row, in the right table" (
+  wishes: List<(u8, u8, u8)>,
+  kept: u8,
+  minute: u8,
+) {
+  files = List.filled_by(min(wishes.size, 16), n => {
+    (earliest, slack, priority) = wishes[n]
+    file("B{n}", u16(earliest) * 2, u16(earliest) * 2 + slack, priority)
+  })
+
+  plan = next_plan(first_plan(files), files.last_items(kept), minute)
+  text = plan_text(plan)
+  expect rows_under(text, "Scheduled:", 3)
+    == plan.entries
+      .filter_map(entry => {
+        start = try entry.start
+        "{times.clock(start)} {times.clock(Second(start + 1800))} {entry.name}"
+      })
+      .sorted()
+  expect rows_under(text, "Unscheduled:", 1)
+    == plan.entries.filter(entry => entry.start is none).map(entry => copy entry.name)
+}
+
+test reason {
+  :submitted        => "newly submitted"
+  :edited           => "its file was edited"
+  :twilight_changed => "twilight was changed"
+  :window_closed    => "too late for its latest start"
+}
