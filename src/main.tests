@@ -138,6 +138,18 @@ test "each way that it refuses to start" with scenarios {
   })
 }
 
+test "the plan is brought up to date when a block starts, and when it ends" with scenarios {
+  at_observatory(() => {
+    t = now()
+    submit("a", t + 600, t + 600)
+    _ = start_scheduler(t + 7200)
+    wait(Moment.from_seconds(t + 601) - Clock.now())
+    expect plan_text().contains("running")
+    wait(10m)
+    expect plan_text().contains("over")
+  })
+}
+
 test "a new block waits for the notice, which is a minute unless it's given" with scenarios {
   at_observatory(() => {
     t = now()

@@ -23,10 +23,18 @@ test "a plan reads back, and a staged one doesn't replace it" {
   expect io.read_text("out/plan.txt").starts_with(wording.plan_text(plan))
 }
 
+test "a published plan outlasts a power cut" {
+  plan = save_a_plan()
+  Disk.restart(each(0..9))
+  expect resume("out", 6 * hour, 0) == plan
+}
+
 test "a corrected twilight keeps the plan, and the next night starts afresh" {
   plan = save_a_plan()
   expect resume("out", 30 * hour, 5 * hour) == plan
   expect resume("out", 7 * hour, 6 * hour) == plan
+  expect resume("out", 18 * hour - 1, 6 * hour) == plan
+  expect resume("out", 18 * hour, 6 * hour) == Plan.empty(18 * hour)
   expect resume("out", 30 * hour, 18 * hour) == Plan.empty(30 * hour)
 }
 

@@ -21,6 +21,14 @@ test "neighbors slide both ways, and no further than they must" {
   expect after_adding(planned, job(3, 6, 17, 17)) == "1@7 3@17 2@23"
 }
 
+test "a block that has to move goes the shorter way" {
+  planned = [job(1, 10, 0, 99, 20)]
+  expect after_adding(planned, job(2, 10, 27, 27)) == "1@17 2@27"
+  expect after_adding(planned, job(2, 10, 13, 13)) == "2@13 1@23"
+  expect after_adding(planned, job(2, 10, 12, 29)) == "1@19 2@29"
+  expect after_adding(planned, job(2, 10, 11, 28)) == "2@11 1@21"
+}
+
 test "moving one block to the end is better than sliding three" {
   planned = [job(1, 10, 0, 99, 0), job(2, 10, 0, 99, 10), job(3, 10, 0, 99, 20)]
   expect after_adding(planned, job(4, 5, 0, 0)) == "4@0 2@10 3@20 1@30"

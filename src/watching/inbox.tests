@@ -75,6 +75,47 @@ test "a file that keeps changing doesn't hold up the rest" {
   expect listed == "a=old b=new log=x" and clock.since(start) < 3s
 }
 
+// Rewrites in/log every millisecond, for that long.
+fn keep_busy(time: Duration) {
+  start = Clock.monotonic()
+  while clock.since(start) < time {
+    io.save("in/log", "x", durable: false)
+    _ = tasks.sleep(1ms)
+  }
+}
+
+// The folder is first listed after 250 ms of quiet, or after two seconds with none. These changes
+// come just as it's listed, and skip the syncs that would delay them.
+test "a listing is made again if a file may have been renamed or removed during it" {
+  var inbox = inbox_with_a()
+  (busy_time, pause) = each((1ms, 255ms), (2005ms, 0ms))
+  is_rename = each(true, false)
+  listed = next_listing(edit inbox, () => {
+    keep_busy(busy_time)
+    _ = tasks.sleep(pause)
+    if is_rename {
+      io.rename("in/a", "in/b", durable: false)
+    } else {
+      io.remove("in/a", durable: false)
+    }
+  })
+
+  expect listed == if is_rename { "b=old log=x" } else { "log=x" }
+}
+
+test "a save that a busy folder's listing just missed is in the next one" {
+  var inbox = inbox_with_a()
+  listed = next_listing(edit inbox, () => {
+    keep_busy(2005ms)
+    io.save("in/a", "new", durable: false)
+  })
+
+  expect listed == "a=old log=x"
+  start = Clock.monotonic()
+  expect tasks.limit_waits(1m, () => next_listing(edit inbox, () => {})) == "a=new log=x"
+  expect clock.since(start) < 1s
+}
+
 test "a folder that's moved away is a failure, and not a withdrawal of everything" {
   var inbox = inbox_with_a()
   expect next_listing(edit inbox, () => io.rename("in", "gone")) fails io.Error {
