@@ -24,11 +24,22 @@ spec fn folder_after(plan: Plan, files: [Submission]) -> Folder {
   Folder { entries: plan.entries, rejected: plan.rejected, files }
 }
 
+spec fn is_cut_short(entry: Entry, night: Night, as_of: Second) -> Bool {
+  entry.start is some(start) and start < as_of and start + entry.block.length >= night.twilight
+}
+
 pub fn replan(previous: Plan, submissions: [Submission], night: Night, now: Second) -> Plan
     fails TwilightTooEarly {
   proved require ownership.is_listing(submissions)
   claim if succeeds { plans.keeps_the_past(previous, result) }
   claim if succeeds { result.twilight == night.twilight and result.as_of >= now }
+
+  // Nothing in the folder can make it fail.
+  claim if fails {
+    any was in previous.entries { is_cut_short(was, night, max(now, previous.as_of)) }
+  }
+
+  // No block goes missing, or changes hands.
   claim if succeeds {
     plans.lists_the_folder(result.entries, result.rejected, submissions, result.as_of)
   }
@@ -41,6 +52,7 @@ pub fn replan(previous: Plan, submissions: [Submission], night: Night, now: Seco
     folder_after(previous, submissions).invents_no_block(result.entries)
   }
 
+  // The next replan can tell which files have changed since this one.
   claim if succeeds { folder_after(result, submissions).is_recorded() }
   claim if succeeds {
     every listed in result.rejected {
@@ -91,6 +103,10 @@ pub proof fn renaming_changes_only_the_name(
 
 // Gives each block that hasn't started its new start, or none, and the reason.
 fn place(tracked: [Tracked], night: Night, as_of: Second, is_twilight_new: Bool) -> List<Entry> {
+  claim if fails {
+    any one in tracked { is_cut_short(one.entry, night, as_of) }
+  }
+
   claim if succeeds { is_placing_of(result, entries_of(tracked), as_of) }
   claim if succeeds {
     Limits(tracked, night, as_of) returns limits
@@ -127,6 +143,7 @@ fn track(
 ) -> (List<Tracked>, List<Rejected>) {
   proved require ownership.is_listing(submissions)
   claim keeps_track(folder_after(previous, submissions), entries_of(result.0), result.1, as_of)
+  claim has_only_old_starts(result.0, previous.entries, as_of)
   claim every listed in result.1 {
     any file in submissions { file.name == listed.name }
   }
@@ -148,6 +165,7 @@ fn track(
     invariant has_old_blocks(tracked, entries, submissions, matches, position, as_of)
     invariant has_new_blocks(tracked, entries.size, submissions, matches, position)
     invariant has_rejected(rejected, submissions, matches, position)
+    invariant has_only_old_starts(tracked, entries, as_of)
     invariant has_rising_ids(tracked), every one in tracked { one.entry.id <= last_id }
 
     Submission { name, digest, reading } = submissions[position]
@@ -218,6 +236,10 @@ fn Tracked.update(edit self, submission: Submission, as_of: Second) -> Text? {
 data Limits { as_of: Second, busy_until: Second, opening: Int, twilight: Second }
 
 fn Limits.new(tracked: [Tracked], night: Night, as_of: Second) -> Limits fails TwilightTooEarly {
+  claim if fails {
+    any one in tracked { is_cut_short(one.entry, night, as_of) }
+  }
+
   claim if succeeds { are_limits_of(result, tracked, night, as_of) }
 
   var busy_until = as_of

@@ -98,6 +98,16 @@ spec fn has_rejected(
     }
 }
 
+spec fn has_only_old_starts(tracked: [Tracked], entries: [Entry], as_of: Second) -> Bool {
+  every one in tracked {
+    if plans.has_started(one.entry, as_of) {
+      any was in entries {
+        was.start == one.entry.start and was.block == one.entry.block
+      }
+    }
+  }
+}
+
 spec fn has_rising_ids(tracked: [Tracked]) -> Bool {
   every i in 0..tracked.size {
     every j in 0..i { tracked[j].entry.id < tracked[i].entry.id }
