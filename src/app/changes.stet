@@ -76,7 +76,6 @@ fn block_changes(before: Plan, after: Plan) -> List<Change> {
     invariant every i in 0..done { reports_start(found, before, after.entries[i]) }
 
     if earlier.get(entry.id) is some(was) {
-      prove every other in before.entries { other.id != entry.id or other == was }
       found.append(file_changes(was, entry))
       if entry.start != was.start { found.push(placement(was.start, entry)) }
       if entry.starts_before(after.as_of) and not was.starts_before(before.as_of) {

@@ -377,6 +377,30 @@ proof fn placing_ignores_names(
   }
 }
 
+spec fn differ_by_name(a: [Tracked], b: [Tracked], from: Text, to: Text) -> Bool {
+  differ_only_in_names(a, b) and every i in 0..a.size {
+    b[i].entry.name == if plans.is_block_of(a[i].entry, from) { to } else { a[i].entry.name }
+  }
+}
+
+proof fn placing_follows_renames(
+  a: [Tracked],
+  b: [Tracked],
+  from: Text,
+  to: Text,
+  night: Night,
+  as_of: Second,
+  is_twilight_new: Bool,
+) {
+  require differ_by_name(a, b, from, to)
+  claim if place(a, night, as_of, is_twilight_new) returns x
+      and place(b, night, as_of, is_twilight_new) returns y {
+    ownership.differ_by_rename(x, y, from, to)
+  }
+
+  placing_ignores_names(a, b, night, as_of, is_twilight_new)
+}
+
 proof fn tracking_follows_renames(
   plan: Plan,
   files: [Submission],
@@ -387,10 +411,7 @@ proof fn tracking_follows_renames(
 ) {
   require is_renamed_since(plan, files, renamed, from, to), plan.as_of <= as_of
   claim if track(plan, files, as_of) returns a and track(plan, renamed, as_of) returns b {
-    differ_only_in_names(a.0, b.0) and every i in 0..a.0.size {
-      b.0[i].entry.name
-        == if plans.is_block_of(a.0[i].entry, from) { to } else { a.0[i].entry.name }
-    }
+    differ_by_name(a.0, b.0, from, to)
   }
 
   is_only_renamed_after(plan, files, renamed, from, to, as_of)
@@ -431,6 +452,6 @@ proof fn replanning_ignores_names(
   replan_tracks_and_places(plan, renamed, night, now)
   tracking_follows_renames(plan, files, renamed, from, to, as_of)
   if track(plan, files, as_of) returns a and track(plan, renamed, as_of) returns b {
-    placing_ignores_names(a.0, b.0, night, as_of, night.twilight != plan.twilight)
+    placing_follows_renames(a.0, b.0, from, to, night, as_of, night.twilight != plan.twilight)
   }
 }
