@@ -26,15 +26,12 @@ const retry_time = 5s
 
 pub fn run(config: Config) {
   // The first plan follows the saved one, and each of the others follows the one before.
-  claim before update(previous, _, _) {
-    update called or (last plan_file.resume returned saved and previous == saved)
-  }
-
+  claim never uses update except [update_saved, update_patiently]
+  claim update_saved.calls.size <= 1
   claim before update_patiently(previous, _, _) { last update returned plan and previous == plan }
 
   var folder = Inbox.open(config.submissions)
-  var plan = plan_file.resume(config.output, config.twilight, second_at(Clock.now()))
-  plan = update(plan, folder.read_at_rest(), config)
+  var plan = update_saved(edit folder, config)
   Console.print(wording.plan_text(plan))
   while Clock.now() < Moment.from_seconds(config.twilight) {
     wake_at = Moment.from_seconds(next_event(plan))
@@ -57,6 +54,21 @@ fn next_event(plan: Plan) -> Second {
   }
 
   soonest
+}
+
+fn update_saved(edit folder: Inbox, config: Config) -> Plan {
+  claim before update(previous, files, _) {
+    last plan_file.resume returned saved
+      and previous == saved
+      and last Inbox.read_at_rest returned listed
+      and files == listed
+  }
+
+  claim update.calls.size <= 1
+  claim if succeeds { last update returned plan and result == plan }
+
+  saved = plan_file.resume(config.output, config.twilight, second_at(Clock.now()))
+  update(saved, folder.read_at_rest(), config)
 }
 
 // A full disk in the middle of the night leaves the old plan in force until there's room.
