@@ -1,6 +1,7 @@
 # Notes
 ## Open questions
 - **Is copying a valid file and at once saving over it a rename?** After `cp a.txt c.txt; gen > a.txt` the folder looks just as it does after `mv a.txt c.txt; gen > a.txt`, so rules 6 and 8 can't both be kept. It's taken for a rename: c.txt keeps the block, and a.txt is new. The other choice would observe a renamed block again if it had started.
+- **Should a rename be a reason to try the unscheduled blocks again?** They're tried at every replan, and a rename causes one. With more than nine blocks still to start, that try can find a fit that the last one missed, so blocks move just after a rename, against the letter of rule 6. It happened in about one in a million generated crowded replans, and the same moves would have come at the next replan of any kind. They're still tried, since the other choice leaves out a block that fits.
 
 ## Rules that always hold
 1. A block that has started keeps its start time and length, whatever arrives. It runs to its end even if it's withdrawn or the program is restarted.
@@ -24,14 +25,16 @@ Scheduling:
 - With up to nine blocks still to start, a fit is always found if there is one. With more, one that needs a wide reshuffle can be missed, but a free gap never is.
 - A withdrawal doesn't pull later blocks forward, but unscheduled blocks are tried again at every replan.
 - A block can also lose its place through its own edit, or an earlier twilight.
-- A block that's already due within the notice may stay there.
+- A block that's already due within the notice may stay there or be put later, but is never brought forward.
+- A block is never said to give way to one that the same replan leaves unscheduled. Its reason keeps the name that the other file had then.
+- Why a block is unscheduled can change at any replan, as when it becomes too late for its latest start.
 - Times are whole seconds, and there's no time for slewing between blocks.
 - A plan takes effect a second or two after it's made, or later if the disk is slow. A block that's due by then counts as started.
 
 Files:
 - An edit to a block that has started is ignored, and listed under "Not taken", even once the block is over. To observe again, copy the file to a new name. A copy is always another block.
 - If a block's file becomes invalid or unreadable, its last good version stays in the plan.
-- A file that's renamed and edited at once is a withdrawal and a new block. So is one that's gone for more than a quarter of a second and then comes back, unless the block has started and the file has the last valid contents that it had.
+- A file that's renamed and edited at once is a withdrawal and a new block. So is one that's renamed while it can't be read, and one that's gone for more than a quarter of a second and then comes back, unless the block has started and the file has the last valid contents that it had.
 - Subfolders are ignored. Links, pipes and files over 1 MiB are listed under "Not taken".
 - Lines that are blank or begin with # are skipped, and a field's name may have capitals. An unknown or repeated field is a mistake.
 - The folder is read after a quarter of a second of quiet, or after two seconds if it stays busy. A change that Linux doesn't report, as from another machine over NFS, is only seen at the next replan, which each block's start and end also cause.
@@ -40,6 +43,6 @@ Restarts and failures:
 - A restart keeps the saved plan if its twilight is still ahead, or is within 12 hours of the new one. Otherwise it's a new night: plan.txt is replaced, and every file still in the folder is a new block.
 - It refuses to start with a twilight that has passed or would cut short a started block, with a damaged plan.txt, with the plan in the submission folder itself, or while another copy uses the same plan folder.
 - Setting the clock back doesn't undo a start. Nothing new is planned before the latest time that a plan was made for.
-- If a new plan can't be written, the old one stands, and it tries again every five seconds. At startup, it exits.
+- If a new plan can't be written, the old one stands, and it tries again every five seconds. At startup, it exits. It also exits if it has written the plan and then can't put it in place, since either plan may be there.
 - If the submission folder is moved or removed, it exits and leaves the plan.
 - Editing the tables in plan.txt changes nothing.
