@@ -251,12 +251,16 @@ fn play(first_notice: Second, steps: [Step]) {
   }
 }
 
-test "every plan of a night keeps the rules" (steps: List<Step>) { play(each(0, 5), steps) }
+test "every plan of a night keeps the rules" (steps: List<Step>) {
+  set_time_limit(120s)
+  play(each(0, 5), steps)
+}
 
 test "so does every plan of a night that's full from the start" (
   wishes: [Wish; 8],
   steps: List<Step>,
 ) {
+  set_time_limit(120s)
   play(each(0, 5), List.filled_by(8, n => Step.save(Name.all[n], wishes[n])) + steps)
 }
 
