@@ -427,3 +427,27 @@ test "a started block whose empty file is removed doesn't take the next slow sav
     expect outline(t) == "a.txt=A@0 b.txt=B@30"
   })
 }
+
+// Runs the scene while another program writes in/log ten times a second.
+fn in_a_busy_folder(scene: fn()) {
+  tasks.cancel_when(scene, () => {
+    while tasks.sleep(100ms) is :woke { write_file("in/log", "x") }
+  })
+}
+
+test "a running block that an editor saves in a busy folder isn't observed again" with scenarios {
+  with_a_planned((t, scheduler) => {
+    wait(61m)
+    in_a_busy_folder(() => {
+      for _ in 0..20 {
+        rename("a.txt", "a.txt~")
+        _ = tasks.sleep(200ms)
+        write_file("in/a.txt", half_hour("A2", t))
+        _ = tasks.sleep(130ms)
+      }
+    })
+
+    wait(1s)
+    expect reports(scheduler).is_empty() and outline(t) == "a.txt=A@0 a.txt? log?"
+  })
+}
