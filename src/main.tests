@@ -451,3 +451,46 @@ test "a running block that an editor saves in a busy folder isn't observed again
     expect reports(scheduler).is_empty() and outline(t) == "a.txt=A@0 a.txt? log?"
   })
 }
+
+type Editor = in_place | through_a_copy | moving_away_first | removing_first
+
+// A save takes up to 240 ms, and the next one begins up to 255 ms later.
+data Save { editor: Editor, is_of_a: Bool, hurry: u8, pause: u8 }
+
+fn Save.make(self, t: Int) {
+  (name, target) = if @is_of_a { ("a.txt", "A") } else { ("b.txt", "B") }
+  match @editor {
+    :in_place => write_file("in/{name}", "")
+    :through_a_copy => write_file("in/{name}.tmp", half_hour(target, t))
+    :moving_away_first => rename(name, "{name}~")
+    :removing_first => remove_file("in/{name}")
+  }
+
+  _ = tasks.sleep(Duration.from_ms(240 - @hurry % 240))
+  if @editor is :through_a_copy {
+    rename("{name}.tmp", name)
+  } else {
+    write_file("in/{name}", half_hour(target, t))
+  }
+
+  _ = tasks.sleep(Duration.from_ms(@pause))
+}
+
+test "no run of saves withdraws a block, in a quiet folder or a busy one" (
+  saves: [Save; 16],
+  is_busy: Bool,
+) with scenarios {
+  set_time_limit(120s)
+  with_a_planned((t, scheduler) => {
+    save([("b.txt", half_hour("B", t))])
+    if is_busy {
+      in_a_busy_folder(() => for one in saves { one.make(t) })
+    } else {
+      for one in saves { one.make(t) }
+    }
+
+    remove_file("in/log")
+    wait(1s)
+    expect reports(scheduler).is_empty() and outline(t) == "a.txt=A@0 b.txt=B@30"
+  })
+}
