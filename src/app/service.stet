@@ -68,7 +68,7 @@ fn update_saved(edit folder: Inbox, config: Config) -> Plan {
   claim if succeeds { last update returned plan and result == plan }
 
   saved = plan_file.resume(config.output, config.twilight, second_at(Clock.now()))
-  update(saved, folder.read_at_rest(), config)
+  update(saved, folder.read_at_rest(saved.file_names()), config)
 }
 
 // A full disk in the middle of the night leaves the old plan in force until there's room.
@@ -80,7 +80,7 @@ fn update_patiently(plan: Plan, edit folder: Inbox, config: Config) -> Plan {
   claim if succeeds { last update returned next and result == next }
 
   loop {
-    return update(plan, folder.read_at_rest(), config) catch NotSaved(e) {
+    return update(plan, folder.read_at_rest(plan.file_names()), config) catch NotSaved(e) {
       if Clock.now() >= Moment.from_seconds(config.twilight) { fail e }
       logging.error("the plan wasn't saved, so the old one stands", [("cause", "{e.cause}")])
       _ = tasks.sleep(retry_time)

@@ -77,6 +77,11 @@ pub fn Plan.empty(twilight: Second) -> Plan {
   Plan { twilight, as_of: 0, entries: [], rejected: [] }
 }
 
+// The names of the blocks' files.
+pub fn Plan.file_names(self) -> Set<Text> {
+  Set.of(@entries.filter(entry => not entry.is_withdrawn).map(entry => copy entry.name))
+}
+
 pub fn Entry.starts_before(self, moment: Second) -> Bool {
   @start is some(start) and start < moment
 }

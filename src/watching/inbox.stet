@@ -32,20 +32,41 @@ pub fn Inbox.wait_for_change(edit self) {
   if not @is_stale { _ = @next_changes() }
 }
 
-pub fn Inbox.read_at_rest(edit self) -> List<listing.File> {
+// `expected` has the names of the files that are blocks. Even in a busy folder, one of those is
+// only left out once it has been gone for the quiet time.
+pub fn Inbox.read_at_rest(edit self, expected: Set<Text>) -> List<listing.File> {
   claim if succeeds { last listing.read_folder returned files and result == files }
   claim if succeeds { result.all_distinct(file => file.name) }
 
   give_up_at = Clock.monotonic() + longest_wait
+  var gone_since = Map<Text, MonotonicTime>()
   loop {
-    is_overdue = Clock.monotonic() >= give_up_at
+    began = Clock.monotonic()
+    is_overdue = began >= give_up_at
     if not is_overdue and not @changes_within(quiet_time).is_empty() { continue }
 
     files = listing.read_folder(@path)
     meanwhile = @changes_within(10ms)
     @is_stale = not meanwhile.is_empty()
-    if not @is_stale or (is_overdue and not meanwhile.any(may_hide_a_file)) { return files }
+    if not is_overdue {
+      if @is_stale { continue }
+      return files
+    }
+
+    gone = expected.difference(Set.of(files.map(file => copy file.name)))
+    gone_since = Map.of(gone.keys(), name => {
+      may_have_been_back = meanwhile.any(change => may_concern(change, name))
+      since = if may_have_been_back { none } else { gone_since.get(name) }
+      (copy name, since else Clock.monotonic())
+    })
+
+    is_settled = gone_since.all((_, since) => since + quiet_time <= began)
+    if is_settled and not meanwhile.any(may_hide_a_file) { return files }
   }
+}
+
+fn may_concern(change: unix.Change, name: Str) -> Bool {
+  change.kind is :events_lost or system.decode_file_name(change.name) == name
 }
 
 // A file that's renamed during a listing may be missed under both of its names.

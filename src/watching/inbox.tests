@@ -15,7 +15,7 @@ fn next_listing(edit inbox: Inbox, meanwhile: concurrent fn() fails io.Error) ->
   files = tasks.cancel_when(
     () => {
       inbox.wait_for_change()
-      inbox.read_at_rest()
+      inbox.read_at_rest(Set.of(["a"]))
     },
     () => {
       meanwhile() catch e {
@@ -101,6 +101,17 @@ test "a listing is made again if a file may have been renamed or removed during 
   })
 
   expect listed == if is_rename { "b=old log=x" } else { "log=x" }
+}
+
+test "a withdrawal from a busy folder is listed, a quarter of a second later" {
+  var inbox = inbox_with_a()
+  start = Clock.monotonic()
+  listed = next_listing(edit inbox, () => {
+    io.remove("in/a")
+    keep_busy(1m)
+  })
+
+  expect listed == "log=x" and 2250ms <= clock.since(start) < 2400ms
 }
 
 test "a save that a busy folder's listing just missed is in the next one" {
