@@ -75,6 +75,20 @@ test "a file that keeps changing doesn't hold up the rest" {
   expect listed == "a=old b=new log=x" and clock.since(start) < 3s
 }
 
+test "a lock file that keeps coming and going doesn't hold up the rest" {
+  var inbox = inbox_with_a()
+  start = Clock.monotonic()
+  listed = next_listing(edit inbox, () => {
+    io.save("in/b", "new")
+    while clock.since(start) < 10s and tasks.sleep(5ms) is :woke {
+      io.remove("in/lock", durable: false)
+      io.save("in/lock", "", durable: false)
+    }
+  })
+
+  expect listed == "a=old b=new lock=" and clock.since(start) < 3s
+}
+
 // Rewrites in/log every millisecond, for that long.
 fn keep_busy(time: Duration) {
   start = Clock.monotonic()
