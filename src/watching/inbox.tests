@@ -89,6 +89,38 @@ test "a lock file that keeps coming and going doesn't hold up the rest" {
   expect listed == "a=old b=new lock=" and clock.since(start) < 3s
 }
 
+// What another program may do with its own files.
+type Chore = write(Spare) | remove(Spare) | rename(from: Spare, to: Spare)
+type Spare = x | y | z
+
+fn Chore.make(self) {
+  match self {
+    :write(spare) => io.save("in/{spare.name}", "", durable: false)
+    :remove(spare) => io.remove("in/{spare.name}", durable: false)
+    :rename(from, to) => {
+      io.save("in/{from.name}", "", durable: false)
+      io.rename("in/{from.name}", "in/{to.name}", durable: false)
+    }
+  }
+}
+
+test "whatever is done with other files, a block's save is listed in time" (chores: [Chore; 3]) {
+  set_time_limit(120s)
+  var inbox = inbox_with_a()
+  start = Clock.monotonic()
+  listed = next_listing(edit inbox, () => {
+    io.save("in/a", "new")
+    while clock.since(start) < 3s {
+      for chore in chores { chore.make() }
+
+      // Until it's overdue, the folder only has to be kept from resting.
+      _ = tasks.sleep(if clock.since(start) < 1900ms { 100ms } else { 5ms })
+    }
+  })
+
+  expect listed.starts_with("a=new") and clock.since(start) < 2100ms
+}
+
 // Rewrites in/log every millisecond, for that long.
 fn keep_busy(time: Duration) {
   start = Clock.monotonic()
