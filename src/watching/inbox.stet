@@ -16,8 +16,12 @@ const quiet_time = 250ms
 // A file that never stops changing only holds up the others for this long.
 const longest_wait = 2s
 
-// `is_stale` is set if the folder has changed since the last listing began.
-pub type Inbox { path: Path, watch: file_watch.TreeWatch, is_stale: Bool = false }
+pub type Inbox {
+  path: Path,
+  watch: file_watch.TreeWatch,
+  is_stale: Bool = false,         // The folder has changed since the last listing began.
+  moves: List<unix.Change> = [],  // The halves of each rename since a listing was last returned.
+}
 
 pub fn Inbox.open(path: Path) -> Inbox {
   Inbox { path, watch: file_watch.watch_tree_filtered(path, [], is_skipped) }
@@ -48,31 +52,56 @@ pub fn Inbox.read_at_rest(edit self, expected: Set<Text>) -> List<listing.File> 
     files = listing.read_folder(@path)
     meanwhile = @changes_within(10ms)
     @is_stale = not meanwhile.is_empty()
-    if not is_overdue {
-      if @is_stale { continue }
-      return files
+    is_good = if is_overdue {
+      gone_since = absences(expected, files, meanwhile, gone_since)
+      followed = @names_taken_by(expected)
+      gone_since.all((_, since) => since + quiet_time <= began)
+        and not meanwhile.any(change => may_hide(change, followed))
+    } else {
+      not @is_stale
     }
 
-    gone = expected.difference(Set.of(files.map(file => copy file.name)))
-    gone_since = Map.of(gone.keys(), name => {
-      may_have_been_back = meanwhile.any(change => may_concern(change, name))
-      since = if may_have_been_back { none } else { gone_since.get(name) }
-      (copy name, since else Clock.monotonic())
-    })
-
-    is_settled = gone_since.all((_, since) => since + quiet_time <= began)
-    if is_settled and not meanwhile.any(may_hide_a_file) { return files }
+    if is_good {
+      @moves.clear()
+      return files
+    }
   }
 }
 
-fn may_concern(change: unix.Change, name: Str) -> Bool {
-  change.kind is :events_lost or system.decode_file_name(change.name) == name
+// Since when each expected file that isn't in the listing has been gone without a break.
+fn absences(
+  expected: Set<Text>,
+  files: [listing.File],
+  meanwhile: [unix.Change],
+  earlier: Map<Text, MonotonicTime>,
+) -> Map<Text, MonotonicTime> {
+  gone = expected.difference(Set.of(files.map(file => copy file.name)))
+  Map.of(gone.keys(), name => {
+    was_back = meanwhile.any(change => change.kind is :events_lost or name_in(change) == name)
+    since = if was_back { none } else { earlier.get(name) }
+    (copy name, since else Clock.monotonic())
+  })
 }
 
-// A file that's renamed during a listing may be missed under both of its names.
-fn may_hide_a_file(change: unix.Change) -> Bool {
-  change.kind is :moved_away | :removed | :events_lost
+// These names, and all that their files have since been renamed to.
+fn Inbox.names_taken_by(self, expected: Set<Text>) -> Set<Text> {
+  var followed = copy expected, move_ids = Set<Int>()
+  for move in @moves {
+    if move.kind is :moved_away and followed.has(name_in(move)) { move_ids.add(move.move_id) }
+    if move.kind is :moved_here and move_ids.has(move.move_id) { followed.add(name_in(move)) }
+  }
+
+  followed
 }
+
+// A file that's renamed during a listing may be missed under both of its names. If it isn't a
+// block's, the next listing is soon enough for it.
+fn may_hide(change: unix.Change, followed: Set<Text>) -> Bool {
+  change.kind is :events_lost
+    or (change.kind is :moved_away | :removed and followed.has(name_in(change)))
+}
+
+fn name_in(change: unix.Change) -> Text { system.decode_file_name(change.name) }
 
 fn Inbox.changes_within(edit self, time: Duration) -> List<unix.Change> {
   tasks.limit_waits(time, () => @next_changes())
@@ -81,5 +110,6 @@ fn Inbox.changes_within(edit self, time: Duration) -> List<unix.Change> {
 fn Inbox.next_changes(edit self) -> List<unix.Change> {
   changes = @watch.next_skipping(is_skipped) else []
   if changes.any(change => change.kind is :watch_ended) { fail io.error(@path, :missing) }
+  @moves.append(changes.filter(change => change.kind is :moved_away | :moved_here))
   changes
 }

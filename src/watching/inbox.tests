@@ -149,6 +149,21 @@ test "a listing is made again if a file may have been renamed or removed during 
   expect listed == if is_rename { "b=old log=x" } else { "log=x" }
 }
 
+test "a busy folder's listing is made again if a block's file is renamed a second time during it" {
+  var inbox = inbox_with_a()
+  listed = next_listing(edit inbox, () => {
+    io.rename("in/a", "in/b", durable: false)
+    io.save("in/a", "new", durable: false)
+    keep_busy(1900ms)
+    _ = tasks.sleep(200ms)
+    io.save("in/log", "x", durable: false)  // The folder is overdue, so this starts a listing.
+    _ = tasks.sleep(7ms)
+    io.rename("in/b", "in/c", durable: false)
+  })
+
+  expect listed == "a=new c=old log=x"
+}
+
 test "a withdrawal from a busy folder is listed, a quarter of a second later" {
   var inbox = inbox_with_a()
   start = Clock.monotonic()
