@@ -1,4 +1,4 @@
-import model/blocks { Block }
+import model/blocks { Block, Length }
 
 const night = Night { twilight: 100, notice: 0 }
 
@@ -69,6 +69,19 @@ test "an edit moves a block, unless it has started" {
 
   // A rename of the edited file is still the same block.
   expect outline(replan(kept, [Submission { ..file("a", 40, 40), name: "z" }], night, 12)) == "z@10"
+}
+
+fn with_length(submission: Submission, length: Length) -> Submission {
+  :block(was) = submission.reading else panic("it's a block")
+  block = Block { ..was, length }
+  Submission { ..submission, digest: "{block}", reading: :block(block) }
+}
+
+test "a block that has grown only pushes out a lower priority, even one that's edited too" {
+  (priority, expected) = each((1, "a:no_room b@10"), (2, "a@0 b:gave_way_to(\"a\")"))
+  (a, b) = (file("a", 0, 0, priority), file("b", 10, 10))
+  edited = [with_length(a, 15), with_length(b, each(9, 11))]
+  expect outline(replan(first_plan([a, b]), edited, night, 0)) == expected
 }
 
 test "a broken file is listed, and a block keeps its place while its file is broken" {
