@@ -15,6 +15,7 @@ data Wish { length: u8, earliest: u8, slack: u8, priority: u8 }
 type Step =
   | save(Name, Wish)
   | save_several(List<Wish>)
+  | resize_all(seed: u8)
   | spoil(Name, is_readable: Bool)
   | duplicate(Name, Name)
   | withdraw(Name)
@@ -119,7 +120,13 @@ fn check_change(before: Plan, after: Plan, night: Night, now: Second) {
 
     old_start = was.start else continue
     entry = found else continue
-    if entry.start == old_start or entry.block != was.block { continue }
+    if entry.start == old_start { continue }
+
+    // Its own edit may have ruled out its old start, even with the others as they were.
+    neighbors = before.entries.filter(other => other.id != was.id)
+    if entry.block != was.block and not could_start(entry.block, old_start, night, neighbors) {
+      continue
+    }
 
     // It only left its start because that's taken, and it says by whom, unless twilight took it.
     others = after.entries.filter(other => other.id != entry.id)
@@ -173,7 +180,8 @@ fn check_step(step: Step, files: [Submission], before: Plan, after: Plan) {
       expect after.entries.map(one => copy one.block) == before.entries.map(one => copy one.block)
     }
     :wait(_) | :set_clock_back(_) => expect starts(after) == starts(before)
-    :save(_, _) | :save_several(_) | :duplicate(_, _) | :restart(_, _) | :withdraw(_) => {}
+    :save(_, _) | :save_several(_) | :resize_all(_) => {}
+    :duplicate(_, _) | :restart(_, _) | :withdraw(_) => {}
   }
 
   // Only a rename or a withdrawal parts a block from its file's name.
@@ -204,6 +212,14 @@ fn play(first_notice: Second, steps: [Step]) {
       :save_several(wishes) => if files.size < 20 {
         for index, wish in wishes.first_items(6) {
           files.push(file_for("{serial}-{index}", wish, serial))
+        }
+      }
+      :resize_all(seed) => {
+        var rng = random.new(seed)
+        for edit file in files {
+          :block(was) = file.reading else continue
+          block = Block { ..was, target: "{file.name} {serial}", length: Second(rng.below(9)) + 1 }
+          file = Submission { name: file.name, digest: "{block}", reading: :block(block) }
         }
       }
       :spoil(name, is_readable) => {
