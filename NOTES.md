@@ -24,7 +24,7 @@ Scheduling:
 - One block outranks any number of lower ones. Among equals, one that has a place keeps it, and then the first to arrive wins, or the first by name if they arrive together.
 - With up to nine blocks still to start, a fit is always found if there is one. With more, one that needs a wide reshuffle can be missed, but a free gap never is.
 - A withdrawal doesn't pull later blocks forward, but unscheduled blocks are tried again at every replan.
-- A block can also lose its place through its own edit, or an earlier twilight.
+- A block can also lose its place through an earlier twilight, or an edit of its own that rules out its old start. One that grows into the next block only pushes it out if it has the higher priority.
 - A block that's already due within the notice may stay there or be put later, but is never brought forward.
 - A block is never said to give way to one that the same replan leaves unscheduled. Its reason keeps the name that the other file had then.
 - Why a block is unscheduled can change at any replan, as when it becomes too late for its latest start.

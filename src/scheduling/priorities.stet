@@ -1,7 +1,7 @@
 // Decides which blocks get the rest of the night, when they don't all fit.
 import ./timelines { Job, Timeline }
 
-internal data Request { job: Job, priority: Int, is_edited: Bool = false }
+internal data Request { job: Job, priority: Int }
 
 // Both Maps are keyed by a job's id. `gave_way_to` has the id of the job that moved or displaced
 // it.
@@ -40,10 +40,13 @@ internal fn arrange(requests: [Request]) -> Arrangement {
   }
 }
 
-// An edit may have made a block longer, so the others get their places first.
+// An edit may have made a block run into the next, so the later ones get their places first.
 fn old_plan(ranked: [Request]) -> Timeline {
   var timeline = Timeline()
-  for request in ranked.sorted_by(one => one.is_edited) { _ = timeline.add_at_home(request.job) }
+  for request in reverse ranked.sorted_by(one => one.job.home else 0) {
+    _ = timeline.add_at_home(request.job)
+  }
+
   timeline
 }
 

@@ -57,12 +57,7 @@ test "nothing is dropped for a block that wouldn't fit anyway" {
 }
 
 test "a block that has grown doesn't push out its equal" {
-  grown = Request {
-    job: Job { id: 1, length: 15, earliest: 0, latest: 0, home: 0 },
-    priority: 1,
-    is_edited: true,
-  }
-
+  grown = Request { job: Job { id: 1, length: 15, earliest: 0, latest: 0, home: 0 }, priority: 1 }
   expect night([grown, request(2, 1, 10, 10, 10)]) == "2@10"
 }
 

@@ -285,7 +285,7 @@ fn Limits.request_for(self, tracked: Tracked) -> Request? {
     home: start,
   }
 
-  Request { job, priority: block.priority, is_edited: tracked.status is :edited }
+  Request { job, priority: block.priority }
 }
 
 fn reason_for(tracked: Tracked, start: Second?, rival: Text?, is_twilight_new: Bool) -> Reason {
