@@ -84,6 +84,13 @@ test "a block that has grown only pushes out a lower priority, even one that's e
   expect outline(replan(first_plan([a, b]), edited, night, 0)) == expected
 }
 
+test "a block that gave way, and is edited for another time, isn't still said to give way" {
+  (urgent, late) = (file("urgent", 0, 0, 9), file("late", 50, 50))
+  displaced = replan(first_plan([file("a", 0, 0), late]), [file("a", 0, 0), late, urgent], night, 0)
+  expect outline(replan(displaced, [file("a", 50, 50), late, urgent], night, 0))
+    == "a:no_room late@50 urgent@0"
+}
+
 test "a broken file is listed, and a block keeps its place while its file is broken" {
   broken = Submission { name: "a", digest: each(none, "half"), reading: :problem("oops") }
   expect first_plan([broken]).rejected
