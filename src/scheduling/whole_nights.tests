@@ -112,6 +112,13 @@ fn check_change(before: Plan, after: Plan, night: Night, now: Second) {
     expect start >= now + night.notice or (was?.start is some(old_start) and old_start <= start)
   }
 
+  // A block is only said to have given way if it has just lost its place, or hasn't changed since.
+  for entry in after.entries {
+    if entry.start is not none or entry.reason is not :gave_way_to(_) { continue }
+    was = before.entries.first_where(one => one.id == entry.id) else panic("it never had a place")
+    expect was.start is not none or (was.block == entry.block and was.reason == entry.reason)
+  }
+
   for was in before.entries {
     found = after.entries.first_where(entry => entry.id == was.id)
     if has_started(was, now) {
