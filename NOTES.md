@@ -26,7 +26,7 @@ Scheduling:
 - A withdrawal doesn't pull later blocks forward, but unscheduled blocks are tried again at every replan.
 - A block can also lose its place through an earlier twilight, or an edit of its own that rules out its old start. One that grows into the next block only pushes it out if it has the higher priority.
 - A block that's already due within the notice may stay there or be put later, but is never brought forward.
-- A block is never said to give way to one that the same replan leaves unscheduled. Its reason keeps the name that the other file had then.
+- A block is never said to give way to one that the same replan leaves unscheduled. Its reason keeps the name that the other file had then, even if that's later withdrawn. An unscheduled block's own edit clears that reason.
 - Why a block is unscheduled can change at any replan, as when it becomes too late for its latest start.
 - Times are whole seconds, and there's no time for slewing between blocks.
 - A plan takes effect a second or two after it's made, or later if the disk is slow. A block that's due by then counts as started.

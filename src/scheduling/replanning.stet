@@ -290,9 +290,8 @@ fn Limits.request_for(self, tracked: Tracked) -> Request? {
 
 fn reason_for(tracked: Tracked, start: Second?, rival: Text?, is_twilight_new: Bool) -> Reason {
   was = tracked.entry
-  if start == was.start and (start is not none or was.reason is :gave_way_to(_)) {
-    return was.reason
-  }
+  is_still_displaced = was.reason is :gave_way_to(_) and tracked.status is :unchanged
+  if start == was.start and (start is not none or is_still_displaced) { return was.reason }
 
   if was.start is not none and rival is some(name) { return :gave_way_to(name) }
   if start is none { return :no_room }
