@@ -61,6 +61,37 @@ test "a block that has grown doesn't push out its equal" {
   expect night([grown, request(2, 1, 10, 10, 10)]) == "2@10"
 }
 
+// Each row has an id, a priority, a length, a window and an old start.
+fn arrange_rows(rows: [(Size, Int, Length, Second, Second, Second?)]) -> Arrangement {
+  arrange(rows.map(((id, priority, length, earliest, latest, home)) => {
+    Request { job: Job { id, length, earliest, latest, home }, priority }
+  }))
+}
+
+test "a block doesn't move for newcomers that could both have gone after it" {
+  arrangement = arrange_rows([
+    (1, 0, 8, 16, 21, 16),
+    (2, 0, 5, 5, 10, 5),
+    (3, 1, 1, 14, 28, 14),
+    (4, 3, 7, 8, 22, none),
+    (5, 1, 7, 13, 22, none),
+  ])
+
+  expect arrangement.starts == Map.of_pairs([(2, 5), (3, 14), (4, 15), (5, 22)])
+}
+
+test "nor does it move for one that could have gone where the others have left room" {
+  arrangement = arrange_rows([
+    (1, 0, 5, 11, 11, 11),
+    (2, 3, 6, 6, 23, 21),
+    (3, 1, 5, 11, 16, 16),
+    (4, 2, 1, 23, 28, 27),
+    (5, 2, 8, 12, 21, none),
+  ])
+
+  expect arrangement.starts.keys().sorted() == [2, 3, 4, 5] and arrangement.starts.get(4) == 27
+}
+
 // Among so many, no room is found for 15 until 23 has been let in and has moved 12. Then 15 takes
 // the place of 23.
 test "a block isn't said to have moved for one that ends up with no place" {
@@ -77,10 +108,7 @@ test "a block isn't said to have moved for one that ends up with no place" {
     (21, 4, 7, 36, 41, 40),
     (23, 0, 7, 44, 49, none),
   ]
-  arrangement = arrange(rows.map(((id, priority, length, earliest, latest, home)) => {
-    Request { job: Job { id, length, earliest, latest, home }, priority }
-  }))
-
+  arrangement = arrange_rows(rows)
   expect arrangement.starts.has(15) and not arrangement.starts.has(23)
   expect arrangement.starts.get(12) == 56 and arrangement.gave_way_to.get(12) == 15
 }
