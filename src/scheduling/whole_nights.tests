@@ -150,6 +150,50 @@ fn check_change(before: Plan, after: Plan, night: Night, now: Second) {
   }
 }
 
+// A block's length, and the first and last starts that it's allowed.
+data Span { id: Size, length: Int, first: Int, last: Int }
+
+fn span_at(entry: Entry, start: Int) -> Span {
+  Span { id: entry.id, length: entry.block.length, first: start, last: start }
+}
+
+fn free_span(entry: Entry, old_start: Second?, night: Night, now: Second) -> Span {
+  if old_start is some(start) and start < now { return span_at(entry, start) }
+  Block { length, earliest, latest, .. } = entry.block
+  opening = now + night.notice
+  first = max(earliest, min(opening, old_start else opening))
+  Span { id: entry.id, length, first, last: min(latest, night.twilight - 1 - length) }
+}
+
+fn fits_in_some_order(spans: [Span], from: Int = 0) -> Bool {
+  if spans.any(span => span.last < max(from, span.first)) { return false }
+  spans.is_empty() or spans.any(next => {
+    fits_in_some_order(spans.filter(one => one.id != next.id), max(from, next.first) + next.length)
+  })
+}
+
+fn old_start_of(entry: Entry, before: Plan) -> Second? {
+  before.entries.first_where(one => one.id == entry.id)?.start
+}
+
+// With up to nine blocks to come, none has moved that could have stayed along with those that did.
+fn check_moves(before: Plan, after: Plan, night: Night, now: Second) {
+  placed = after.entries.filter(entry => entry.start is not none)
+  if placed.count(entry => not has_started(entry, now)) > 9 { return }
+  for moved in placed {
+    home = old_start_of(moved, before) else continue
+    if moved.start == home or not could_start(moved.block, home, night, []) { continue }
+    expect not fits_in_some_order(placed.map(entry => {
+      old_start = old_start_of(entry, before)
+      if old_start is some(start) and (entry.start == start or entry.id == moved.id) {
+        span_at(entry, start)
+      } else {
+        free_span(entry, old_start, night, now)
+      }
+    }))
+  }
+}
+
 fn starts(plan: Plan) -> List<(Size, Second?)> {
   plan.entries.map(entry => (entry.id, entry.start))
 }
@@ -267,6 +311,7 @@ fn play(first_notice: Second, steps: [Step]) {
     check_files(next, files, now)
     check_places(next, night, now)
     check_change(plan, next, night, now)
+    check_moves(plan, next, night, now)
     check_step(step, old_files, settled, next)
     again = replan(next, files, night, clock)
     check_repeat(plan, next, again, night)
@@ -287,12 +332,13 @@ test "so does every plan of a night that's full from the start" (
   play(each(0, 5), List.filled_by(8, n => Step.save(Name.all[n], wishes[n])) + steps)
 }
 
-// Generated values lean small, so these are drawn evenly. With more than nine blocks in the plan,
-// the scheduler no longer tries every order.
-test "so does every plan of a crowded night" (seed: u64) {
-  night = Night { twilight: 70, notice: 0 }
+// Generated values lean small, so these blocks are drawn evenly.
+fn play_evenly(seed: u64, dawn: Second, count: Size) {
+  require dawn > 0
+
+  night = Night { twilight: dawn, notice: 0 }
   var rng = random.new(seed), plan = Plan.empty(night.twilight), files = List<Submission>()
-  for serial in 0..30 {
+  for serial in 0..count {
     earliest = Second(rng.below(night.twilight))
     block = Block {
       target: "star {serial}",
@@ -308,8 +354,20 @@ test "so does every plan of a crowded night" (seed: u64) {
     check_files(next, files, 0)
     check_places(next, night, 0)
     check_change(plan, next, night, 0)
+    check_moves(plan, next, night, 0)
     plan = next
   }
+}
+
+test "so does every plan of a short night" (seed: u64) {
+  set_time_limit(120s)
+  for offset in 0..8 { play_evenly(seed +% u64(offset), 30, 9) }
+}
+
+// With more than nine blocks in the plan, the scheduler no longer tries every order.
+test "so does every plan of a crowded night" (seed: u64) {
+  set_time_limit(120s)
+  play_evenly(seed, 70, 30)
 }
 
 test "a block that has a free gap moves nothing" (wishes: List<Wish>, wish: Wish) {
