@@ -21,6 +21,7 @@ Scheduling:
 - A block has started once the clock reaches its start in the plan file, even if the program isn't running then.
 - A block whose latest start is sooner than the operator's notice is unscheduled.
 - A new block takes the earliest free gap. If there's none, others move within their windows, whatever their priority, and the way that's found to move the fewest is taken. Only then are lower priorities dropped, the lowest first.
+- With up to nine blocks still to start, no block moves if it could have stayed along with all those that did. Another choice might still have moved fewer.
 - One block outranks any number of lower ones. Among equals, one that has a place keeps it, and then the first to arrive wins, or the first by name if they arrive together.
 - With up to nine blocks still to start, a fit is always found if there is one. With more, one that needs a wide reshuffle can be missed, but a free gap never is.
 - A withdrawal doesn't pull later blocks forward, but unscheduled blocks are tried again at every replan.

@@ -32,7 +32,7 @@ internal fn arrange(requests: [Request]) -> Arrangement {
       has_changed = true
     }
 
-    if send_home(edit timeline) {
+    if timeline.undo_needless_moves() {
       starts = starts_in(timeline)
     } else if not has_changed {
       return Arrangement { starts, gave_way_to }
@@ -83,18 +83,4 @@ fn disturbed(ranked: [Request], before: Map<Size, Int>, after: Map<Size, Int>) -
     now = after.get(one.job.id)
     if now is none or (one.job.home == was and now != was) { one.job.id } else { none }
   })
-}
-
-// Undoes each move that's no longer needed, and returns whether there were any.
-fn send_home(edit timeline: Timeline) -> Bool {
-  var has_changed = false
-  for slot in timeline.slots.filter(one => one.job.home is some(home) and home != one.start) {
-    var without = timeline.keeping(job => job.id != slot.job.id)
-    if without.add_at_home(slot.job) {
-      timeline = without
-      has_changed = true
-    }
-  }
-
-  has_changed
 }

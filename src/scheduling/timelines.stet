@@ -68,6 +68,38 @@ internal fn Timeline.add(edit self, job: Job) -> Bool {
   true
 }
 
+// Puts back each job that can have its old start without taking another from its own. Returns
+// whether there were any.
+internal fn Timeline.undo_needless_moves(edit self) -> Bool {
+  var has_changed = false
+  for slot in @slots.filter(one => one.job.home is some(home) and home != one.start) {
+    self = @with_job_at_home(slot.job) else continue
+    has_changed = true
+  }
+
+  has_changed
+}
+
+// Only the jobs that are new, or have moved already, may make way.
+fn Timeline.with_job_at_home(self, job: Job) -> Timeline? {
+  var rest = @keeping(other => other.id != job.id)
+  for edit slot in rest.slots {
+    if slot.job.home == slot.start { slot.job = try slot.job.held_at_home() }
+  }
+
+  if not rest.add(try job.held_at_home()) { return none }
+  jobs = Map.of(@slots, slot => (slot.job.id, slot.job))
+  for edit slot in rest.slots { slot.job = jobs[slot.job.id] }
+  rest
+}
+
+// The job with no choice but its old start, if that's still in its window.
+fn Job.held_at_home(self) -> Job? {
+  home = try @home
+  if not (@earliest <= home <= @latest) { return none }
+  Job { ..self, earliest: home, latest: home }
+}
+
 fn keep_calmer(edit best: Timeline?, take candidate: Timeline) {
   if best is some(so_far) and so_far.disturbance() <= candidate.disturbance() { return }
   best = candidate
