@@ -92,6 +92,20 @@ test "nor does it move for one that could have gone where the others have left r
   expect arrangement.starts.keys().sorted() == [2, 3, 4, 5] and arrangement.starts.get(4) == 27
 }
 
+// Block 6 drops 2 to keep 1. Then 5 drops 1, and there's room for either 2 or 4.
+test "of two equals that had places, the first to arrive keeps one" {
+  arrangement = arrange_rows([
+    (1, 0, 7, 11, 16, 15),
+    (2, 0, 5, 10, 15, 10),
+    (3, 2, 2, 17, 22, 22),
+    (4, 0, 6, 4, 4, 4),
+    (5, 2, 7, 20, 22, none),
+    (6, 3, 6, 9, 23, none),
+  ])
+
+  expect arrangement.starts.keys().sorted() == [2, 3, 5, 6]
+}
+
 // Among so many, no room is found for 15 until 23 has been let in and has moved 12. Then 15 takes
 // the place of 23.
 test "a block isn't said to have moved for one that ends up with no place" {
