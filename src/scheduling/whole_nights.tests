@@ -194,6 +194,27 @@ fn check_moves(before: Plan, after: Plan, night: Night, now: Second) {
   }
 }
 
+// With up to nine blocks to come, each has a place exactly if it fits with those that outrank it.
+fn check_choice(before: Plan, after: Plan, night: Night, now: Second) {
+  if after.entries.count(entry => not has_started(entry, now)) > 9 { return }
+
+  // One that has to look for a new place, after an edit or an earlier twilight, may lose a tie.
+  has_lost_a_start = after.entries.any(entry => {
+    home = old_start_of(entry, before) else return false
+    not could_start(entry.block, home, night, before.entries.filter(one => one.id != entry.id))
+  })
+
+  if has_lost_a_start { return }
+  var kept = List<Span>()
+  for entry in after.entries.sorted_by(one => {
+    (not has_started(one, now), -one.block.priority, old_start_of(one, before) is none, one.id)
+  }) {
+    span = free_span(entry, old_start_of(entry, before), night, now)
+    expect (entry.start is not none) == fits_in_some_order(kept + [span])
+    if entry.start is not none { kept.push(span) }
+  }
+}
+
 fn starts(plan: Plan) -> List<(Size, Second?)> {
   plan.entries.map(entry => (entry.id, entry.start))
 }
@@ -312,6 +333,7 @@ fn play(first_notice: Second, steps: [Step]) {
     check_places(next, night, now)
     check_change(plan, next, night, now)
     check_moves(plan, next, night, now)
+    check_choice(plan, next, night, now)
     check_step(step, old_files, settled, next)
     again = replan(next, files, night, clock)
     check_repeat(plan, next, again, night)
@@ -355,13 +377,22 @@ fn play_evenly(seed: u64, dawn: Second, count: Size) {
     check_places(next, night, 0)
     check_change(plan, next, night, 0)
     check_moves(plan, next, night, 0)
+    check_choice(plan, next, night, 0)
     plan = next
   }
 }
 
+fn play_short_nights(seed: u64) {
+  for offset in 0..8 { play_evenly(seed +% u64(offset), 30, 9) }
+}
+
 test "so does every plan of a short night" (seed: u64) {
   set_time_limit(120s)
-  for offset in 0..8 { play_evenly(seed +% u64(offset), 30, 9) }
+  play_short_nights(seed)
+}
+
+test "and of one with a rare tie between displaced blocks" {
+  play_short_nights(8230454757806334749)
 }
 
 // With more than nine blocks in the plan, the scheduler no longer tries every order.
