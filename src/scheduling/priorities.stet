@@ -13,6 +13,7 @@ internal fn arrange(requests: [Request]) -> Arrangement {
   ranked = requests.sorted_by(one => (-i128(one.priority), one.job.home is none, one.job.id))
   var timeline = old_plan(ranked), gave_way_to = Map<Size, Size>()
   var starts = starts_in(timeline)
+  had_places = Set.of(starts.keys())
 
   // One change can open the way for another. Each raises the priorities that are scheduled, or
   // else puts a block back where it was, so this ends.
@@ -20,7 +21,7 @@ internal fn arrange(requests: [Request]) -> Arrangement {
     var has_changed = false
     for request in ranked {
       if starts.has(request.job.id) { continue }
-      timeline = admit(timeline, request, ranked, starts) else continue
+      timeline = admit(timeline, request, ranked, starts, had_places) else continue
       before = replace(edit starts, starts_in(timeline))
       for id in disturbed(ranked, before, starts) { gave_way_to[id] = request.job.id }
 
@@ -55,20 +56,22 @@ fn starts_in(timeline: Timeline) -> Map<Size, Int> {
 }
 
 // Returns the timeline with the newcomer in it. If there's no other way, it takes out every lower
-// priority, and then puts back as many of them as fit.
+// priority, and then puts back as many of them as fit, including any that an earlier newcomer
+// displaced.
 fn admit(
   timeline: Timeline,
   newcomer: Request,
   ranked: [Request],
   starts: Map<Size, Int>,
+  had_places: Set<Size>,
 ) -> Timeline? {
   var with_all = copy timeline
   if with_all.add(newcomer.job) { return with_all }
 
   lower = ranked[ranked.partition_point(one => one.priority >= newcomer.priority)..].filter(
-    one => starts.has(one.job.id)
+    one => starts.has(one.job.id) or had_places.has(one.job.id)
   )
-  if lower.is_empty() { return none }
+  if not lower.any(one => starts.has(one.job.id)) { return none }
   lower_ids = Set.of(lower.map(one => one.job.id))
   var rebuilt = timeline.keeping(job => not lower_ids.has(job.id))
   if not rebuilt.add(newcomer.job) { return none }
