@@ -494,3 +494,14 @@ test "no run of saves withdraws a block, in a quiet folder or a busy one" (
     expect reports(scheduler).is_empty() and outline(t) == "a.txt=A@0 b.txt=B@30"
   })
 }
+
+test "the night goes on when standard output is closed" with scenarios {
+  with_a_planned((t, scheduler) => {
+    scheduler.close_output()
+    save([("b.txt", half_hour("B", t))])
+    remove_file("in/a.txt")
+    wait(1s)
+    expect outline(t) == "b.txt=B@30" and scheduler.stderr().contains("its file is gone")
+    expect scheduler.wait_for_exit(6h) == 0
+  })
+}
