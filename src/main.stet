@@ -29,6 +29,9 @@ claim never uses io.rename except [plan_file.publish_staged]
 claim never uses plan_file.publish_staged except [service.publish_next]
 claim never uses Plan.empty except [plan_file.resume]
 
+// An ordinary print waits for its reader, and ends the program if there's none.
+claim never uses Console except [cli.read, cli.report]
+
 // Keeps tonight's observing plan in step with a folder of submitted blocks, until twilight.
 data Options {
   submissions: cli.File,  // the folder that astronomers drop their blocks into
