@@ -3,11 +3,13 @@ import cli
 import file_watch
 import io
 import logging
+import tasks
 import model/times { Second }
 import scheduling/plans { Plan }
 import scheduling/replanning
 import watching/listing
 import ./app/plan_file
+import ./app/screen { Screen }
 import ./app/service { Config }
 
 // The whole program reads no file but those that pass the name check, and its own plan.
@@ -30,7 +32,8 @@ claim never uses plan_file.publish_staged except [service.publish_next]
 claim never uses Plan.empty except [plan_file.resume]
 
 // An ordinary print waits for its reader, and ends the program if there's none.
-claim never uses Console except [cli.read, cli.report]
+claim never uses Console except [cli.read, cli.report, io.write_stdout]
+claim never uses io.write_stdout except [screen.write_until_closed]
 
 // Keeps tonight's observing plan in step with a folder of submitted blocks, until twilight.
 data Options {
@@ -76,7 +79,17 @@ fn serve(config: Config) -> u8 {
     return io.report(1, "dropsched: another scheduler is using {config.output.display()}")
   }
 
-  with Log = logging.JsonLogger.new() { service.run(config) }
+  with Log = logging.JsonLogger.new(), Screen = screen.new() {
+    tasks.cancel_when(
+      () => {
+        service.run(config)
+        screen.close()
+        _ = tasks.sleep(5s)  // A reader that has fallen behind gets this long to catch up.
+      },
+      () => screen.write_until_closed(),
+    )
+  }
+
   0
 }
 

@@ -15,6 +15,7 @@ import watching/inbox { Inbox }
 import watching/listing
 import ./changes
 import ./plan_file
+import ./screen
 import ./wording
 
 pub data Config { submissions: Path, output: Path, twilight: Second, notice: Second }
@@ -32,7 +33,7 @@ pub fn run(config: Config) {
 
   var folder = Inbox.open(config.submissions)
   var plan = update_saved(edit folder, config)
-  Console.print(wording.plan_text(plan))
+  screen.show(wording.plan_text(plan))
   while Clock.now() < Moment.from_seconds(config.twilight) {
     wake_at = Moment.from_seconds(next_event(plan))
     tasks.cancel_when(() => folder.wait_for_change(), () => { _ = clock.sleep_until(wake_at, 5s) })
@@ -104,7 +105,7 @@ fn update(previous: Plan, files: [listing.File], config: Config) -> Plan {
   found = changes.between(previous, plan)
   if not found.is_empty() {
     changes.log(plan, found)
-    Console.print("Replanned at {times.clock(plan.as_of)} UTC\n{changes.text(found)}")
+    screen.show("Replanned at {times.clock(plan.as_of)} UTC\n{changes.text(found)}")
   }
 
   plan
