@@ -37,6 +37,12 @@ test "a name can't add a line or an escape sequence" {
   expect not text.contains("\u{1b}")
 }
 
+test "one huge target doesn't widen every row" {
+  others = List.filled_by(20, n => file("B{n}", 0, 300))
+  huge = Submission { ..file("x".repeat(100_000), 0, 300), name: "huge.txt" }
+  expect plan_text(first_plan(each(others + [huge], [huge] + others))).size < 10_000
+}
+
 // The first words of each row in one of the plan's tables.
 fn rows_under(text: Str, title: Str, count: Size) -> List<Text> {
   table_text =
