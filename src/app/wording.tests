@@ -43,6 +43,13 @@ test "one huge target doesn't widen every row" {
   expect plan_text(first_plan(each(others + [huge], [huge] + others))).size < 10_000
 }
 
+test "whatever its cells hold, a table takes under 1,100 bytes for each" (cells: [(Text, u8); 6]) {
+  texts = cells.map(((text, copies)) => text.first_bytes(20).repeat(copies))
+  rows = texts.chunks(3).map(row => copy row)
+  lines = columns(rows).lines()
+  expect lines.size == rows.size and lines.all(line => line.size < 3 * 1100)
+}
+
 // The first words of each row in one of the plan's tables.
 fn rows_under(text: Str, title: Str, count: Size) -> List<Text> {
   table_text =
