@@ -17,7 +17,16 @@ pub fn reason(why: Reason) -> Text {
 }
 
 // Tables show control characters as U+FFFD, so a file's name or target can't forge a line.
-pub fn columns(rows: [List<Text>]) -> Text { unicode.format_table(rows, []) }
+pub fn columns(rows: [List<Text>]) -> Text {
+  unicode.format_table(rows.map(row => row.map(shortened)), [])
+}
+
+// Every row is padded to the widest cell. This has room for a reason with the longest file name.
+const max_cell_bytes = 300
+
+fn shortened(cell: Text) -> Text {
+  if cell.size <= max_cell_bytes { cell } else { "{cell.first_bytes(max_cell_bytes)}…" }
+}
 
 pub fn plan_text(plan: Plan) -> Text {
   var text = "Plan as of {times.date_and_clock(plan.as_of)} UTC\n"

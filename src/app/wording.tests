@@ -40,7 +40,8 @@ test "a name can't add a line or an escape sequence" {
 test "one huge target doesn't widen every row" {
   others = List.filled_by(20, n => file("B{n}", 0, 300))
   huge = Submission { ..file("x".repeat(100_000), 0, 300), name: "huge.txt" }
-  expect plan_text(first_plan(each(others + [huge], [huge] + others))).size < 10_000
+  text = plan_text(first_plan(each(others + [huge], [huge] + others)))
+  expect text.size < 10_000 and text.contains(" {"x".repeat(300)}… ")
 }
 
 test "whatever its cells hold, a table takes under 1,100 bytes for each" (cells: [(Text, u8); 6]) {
