@@ -505,3 +505,13 @@ test "the night goes on when standard output is closed" with scenarios {
     expect scheduler.wait_for_exit(6h) == 0
   })
 }
+
+test "a scheduler whose plan folder is replaced doesn't share the new one" with scenarios {
+  with_a_planned((t, first) => {
+    main_host().run_function(() => io.rename("out", "earlier"))
+    second = start_scheduler(t + 14400)
+    save([("b.txt", half_hour("B", t))])
+    expect first.exit_code() == 1 and first.stderr().contains("another scheduler")
+    expect second.exit_code() is none and outline(t) == "a.txt=A@0 b.txt=B@30"
+  })
+}
