@@ -515,3 +515,30 @@ test "a scheduler whose plan folder is replaced doesn't share the new one" with 
     expect second.exit_code() is none and outline(t) == "a.txt=A@0 b.txt=B@30"
   })
 }
+
+test "however the plan folder is replaced, the first to use the new one keeps it" with scenarios {
+  with_a_planned((t, first) => {
+    wait(61m)
+    remove_file("in/a.txt")
+    wait(1s)
+    is_moved = each(true, false)
+    main_host()
+      .run_function(() => if is_moved { io.rename("out", "x") } else { io.remove_tree("out") })
+    if each(false, true) { save([("b.txt", half_hour("B", t))]) }  // It finds no folder.
+    main_host().run_function(() => io.make_folders("out"))
+
+    is_first_sooner = each(true, false)
+    if is_first_sooner {
+      save([("b.txt", half_hour("B", t))])
+      wait(10s)
+    }
+
+    second = start_scheduler(t + 14400)
+    save([("b.txt", half_hour("B", t))])
+    wait(10s)
+    (kept, refused) = if is_first_sooner { (first, second) } else { (second, first) }
+    expect kept.exit_code() is none
+    expect refused.exit_code() == 1 and refused.stderr().contains("another scheduler")
+    expect outline(t) == if is_first_sooner { "a.txt=A@0 b.txt=B@30" } else { "b.txt=B@2" }
+  })
+}
