@@ -46,6 +46,7 @@ Restarts and failures:
 - It refuses to start with a twilight that has passed or would cut short a started block, with a damaged plan.txt, with the plan in the submission folder itself, or while another copy uses the same plan folder.
 - Setting the clock back doesn't undo a start. Nothing new is planned before the latest time that a plan was made for.
 - If a new plan can't be written, the old one stands, and it tries again every five seconds. At startup, it exits. It also exits if it has written the plan and then can't put it in place, since either plan may be there.
+- If the plan folder is moved or removed, it keeps trying, and writes its plan in a new one with that name. If another copy has started there by then, it exits. A copy that finds no plan.txt doesn't know what has started.
 - If the submission folder is moved or removed, it exits and leaves the plan.
 - If standard output is paused, the changes wait for it, until five seconds after twilight. If it's closed or full, the log says that they were lost. The plan is kept up to date either way. But a paused standard error does hold up the plan, so send that to a file.
 - Editing the tables in plan.txt changes nothing.

@@ -21,7 +21,8 @@ claim never uses files except [
   io.sync_parent,
   io.make_folders,
   io.is_same_file,
-  io.lock,
+  plan_file.Hold.new,
+  io.stat,
   file_watch.watch_tree_filtered,
   file_watch.TreeWatch.next_skipping,
 ]
@@ -75,10 +76,6 @@ fn serve(config: Config) -> u8 {
     return cli.report(cli.invalid("dropsched", "OUTPUT can't be the submission folder"))
   }
 
-  _lock = io.lock("{config.output}/", 0s) catch io.Error { reason: :busy, .. } {
-    return io.report(1, "dropsched: another scheduler is using {config.output.display()}")
-  }
-
   with Log = logging.JsonLogger.new(), Screen = screen.new() {
     tasks.cancel_when(
       () => {
@@ -99,6 +96,8 @@ fn main() -> u8 {
     match failure {
       io.Error(e) => io.report(1, "dropsched: {e}")
       service.NotSaved(e) => io.report(1, "dropsched: the plan wasn't saved: {e.cause}")
+      plan_file.InUse(_) =>
+        io.report(1, "dropsched: another scheduler is using {config.output.display()}")
       plan_file.Damaged(_) => io.report(
         1,
         "dropsched: {plan_file.path(config.output).display()} is damaged, or isn't a plan. Move it away to start afresh, which forgets what has started",

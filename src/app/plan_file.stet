@@ -14,6 +14,26 @@ const half_a_day = 12 * 3600
 
 pub data Damaged {}
 
+// Another scheduler has the folder.
+pub data InUse {}
+
+// Keeps other schedulers out of the plan's folder, until it's dropped.
+pub type Hold { _lock: io.Lock, folder: io.Stat }
+
+pub fn Hold.new(folder: Path) -> Hold {
+  claim never uses files except [io.Folder.open_to_edit, io.Folder.lock, io.Folder.stat]
+
+  opened = io.Folder.open_to_edit(folder)
+  lock = opened.lock(0s) catch io.Error { reason: :busy, .. } { fail InUse {} }
+  Hold { _lock: lock, folder: opened.stat() else fail io.error(folder, :missing) }
+}
+
+// A lock stays with a folder that's moved or removed, so a new one under its name is locked afresh.
+pub fn Hold.renew(edit self, folder: Path) {
+  if io.stat(folder) is some(now) and now.is_same_file(@folder) { return }
+  self = Hold(folder)
+}
+
 pub fn path(folder: Path) -> Path { "{folder}/plan.txt" }
 
 fn staged_path(folder: Path) -> Path { "{folder}/.plan.next" }

@@ -14,7 +14,7 @@ import scheduling/replanning { Night }
 import watching/inbox { Inbox }
 import watching/listing
 import ./changes
-import ./plan_file
+import ./plan_file { Hold }
 import ./screen
 import ./wording
 
@@ -29,15 +29,18 @@ pub fn run(config: Config) {
   // The first plan follows the saved one, and each of the others follows the one before.
   claim never uses update except [update_saved, update_patiently]
   claim update_saved.calls.size <= 1
-  claim before update_patiently(previous, _, _) { last update returned plan and previous == plan }
+  claim before update_patiently(previous, _, _, _) {
+    last update returned plan and previous == plan
+  }
 
+  var hold = Hold(config.output)
   var folder = Inbox.open(config.submissions)
   var plan = update_saved(edit folder, config)
   screen.show(wording.plan_text(plan))
   while Clock.now() < Moment.from_seconds(config.twilight) {
     wake_at = Moment.from_seconds(next_event(plan))
     tasks.cancel_when(() => folder.wait_for_change(), () => { _ = clock.sleep_until(wake_at, 5s) })
-    plan = update_patiently(plan, edit folder, config)
+    plan = update_patiently(plan, edit folder, edit hold, config)
   }
 
   logging.info("the night is over")
@@ -73,15 +76,19 @@ fn update_saved(edit folder: Inbox, config: Config) -> Plan {
 }
 
 // A full disk in the middle of the night leaves the old plan in force until there's room.
-fn update_patiently(plan: Plan, edit folder: Inbox, config: Config) -> Plan {
-  claim before update(previous, files, _) {
-    previous == plan and last Inbox.read_at_rest returned listed and files == listed
+fn update_patiently(plan: Plan, edit folder: Inbox, edit hold: Hold, config: Config) -> Plan {
+  claim before update(previous, given, _) {
+    previous == plan and last Inbox.read_at_rest returned listed and given == listed
   }
 
   claim if succeeds { last update returned next and result == next }
 
   loop {
-    return update(plan, folder.read_at_rest(plan.file_names()), config) catch NotSaved(e) {
+    files = folder.read_at_rest(plan.file_names())
+    return ({
+      hold.renew(config.output) catch io.Error(cause) { fail NotSaved { cause } }
+      update(plan, files, config)
+    }) catch NotSaved(e) {
       if Clock.now() >= Moment.from_seconds(config.twilight) { fail e }
       logging.error("the plan wasn't saved, so the old one stands", [("cause", "{e.cause}")])
       _ = tasks.sleep(retry_time)
