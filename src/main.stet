@@ -29,6 +29,7 @@ claim never uses files except [
 
 // Only one function puts a plan in place, and only one begins a night with nothing started.
 claim never uses io.rename except [plan_file.publish_staged]
+claim never uses io.save except [plan_file.stage]
 claim never uses plan_file.publish_staged except [service.publish_next]
 claim never uses Plan.empty except [plan_file.resume]
 

@@ -118,6 +118,17 @@ test "a block that started while the scheduler was down stays, and twilight can'
   })
 }
 
+test "a restart whose twilight is a day late still keeps what has started" with scenarios {
+  at_observatory(() => {
+    t = now()
+    submit("a", t + 600, t + 3000)
+    start_scheduler(t + 7200).signal(:kill)
+    wait(11m)
+    _ = start_scheduler(t + 7200 + 86400)
+    expect schedule(t) == "a@600"
+  })
+}
+
 test "each way that it refuses to start" with scenarios {
   at_observatory(() => {
     t = now()

@@ -165,11 +165,11 @@ fn second_at(moment: Moment) -> Second {
   Second.of(moment.seconds()) else panic("the clock is outside the years 1970 to 9999")
 }
 
-// A file counts as a block exactly if it parses as one.
+// A file counts as a block exactly if it parses as one, and is known by all of its bytes.
 spec fn is_read_from(read: Submission, file: listing.File) -> Bool {
   read.name == file.name
     and if file.contents is :bytes(bytes) {
-      read.digest is not none
+      read.digest == codec.hex(sha256.sha256(bytes))
         and if block_file.parse(bytes) returns block {
           read.reading == :block(block)
         } else {
