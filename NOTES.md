@@ -2,6 +2,8 @@
 ## Open questions
 - **Is copying a valid file and at once saving over it a rename?** After `cp a.txt c.txt; gen > a.txt` the folder looks just as it does after `mv a.txt c.txt; gen > a.txt`, so rules 6 and 8 can't both be kept. It's taken for a rename: c.txt keeps the block, and a.txt is new. The other choice would observe a renamed block again if it had started.
 - **Should a rename be a reason to try the unscheduled blocks again?** They're tried at every replan, and a rename causes one. With more than nine blocks still to start, that try can find a fit that the last one missed, so blocks move just after a rename, against the letter of rule 6. It happened in about one in a million generated crowded replans, and the same moves would have come at the next replan of any kind. They're still tried, since the other choice leaves out a block that fits.
+- **Should more names count as temporary, or fewer?** The spec doesn't list them. With README.md's list, a block called `sedna2003` is passed over without a word, since it could be `sed -i`'s. But `m31.txt.orig` from `patch`, or Python's `tmpk3x9a_b2`, is a second block if it stays. Reading only names that end in `.txt` would settle all three, and would refuse a plain `m31`.
+- **Should files be followed while the plan can't be saved?** They're only compared with the last saved plan. So a file that's renamed and later edited while the disk is full is a new block, and is observed again if it had started. Following it would mean remembering names that the operator hasn't seen, and that a restart would lose.
 
 ## Rules that always hold
 1. A block that has started keeps its start time and length, whatever arrives. It runs to its end even if it's withdrawn or the program is restarted.
@@ -48,5 +50,5 @@ Restarts and failures:
 - If a new plan can't be written, the old one stands, and it tries again every five seconds. At startup, it exits. It also exits if it has written the plan and then can't put it in place, since either plan may be there.
 - If the plan folder is moved or removed, it keeps trying, and writes its plan in a new one with that name. If another copy has started there by then, it exits. A copy that finds no plan.txt doesn't know what has started.
 - If the submission folder is moved or removed, it exits and leaves the plan.
-- If standard output is paused, the changes wait for it, until five seconds after twilight. If it's closed or full, the log says that they were lost. The plan is kept up to date either way. But a paused standard error does hold up the plan, so send that to a file.
-- Editing the tables in plan.txt changes nothing.
+- If standard output is paused, the changes wait for it, until five seconds after twilight, and the exit code is 101 if one is then cut off partway. If it's closed or full, the log says that they were lost. The plan is kept up to date either way. But a paused standard error does hold up the plan, so send that to a file.
+- Editing the tables in plan.txt changes nothing. Each plan is a new file, so a `chmod` of plan.txt only lasts until the next replan.
