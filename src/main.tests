@@ -553,3 +553,60 @@ test "however the plan folder is replaced, the first to use the new one keeps it
     expect outline(t) == if is_first_sooner { "a.txt=A@0 b.txt=B@30" } else { "b.txt=B@2" }
   })
 }
+
+// A block of twenty minutes, which may start from `t` to two hours later.
+fn m31(t: Int, priority: Int = 5) -> Text {
+  "target: M31\nlength: 20m\nearliest: {written(t)}\nlatest: {written(t + 7200)}\npriority: {priority}\n"
+}
+
+fn start_without_notice() -> HostProcess {
+  process = start_command("{arguments(now() + 8 * 3600)} --notice 0s")
+  wait(1s)
+  process
+}
+
+// Starts a night with m31.txt, and passes the scene its start, which is an hour ahead.
+fn with_m31_planned(scene: fn(Int, HostProcess)) {
+  at_observatory(() => {
+    t = now() + 3600
+    save([("m31.txt", m31(t))])
+    scene(t, start_without_notice())
+  })
+}
+
+test "the backup that patch leaves doesn't take the block" with scenarios {
+  with_m31_planned((t, scheduler) => {
+    rename("m31.txt", "m31.txt.orig")
+    save([("m31.txt", m31(t, 6))])
+    expect outline(t) == "m31.txt=M31@0" and reports(scheduler).is_empty()
+    expect plan_text().contains("m31.txt  M31     6")
+  })
+}
+
+test "a running block that a script saves through a temporary file isn't observed again"
+    with scenarios {
+  with_m31_planned((t, scheduler) => {
+    wait(1h)
+    save([("tmpwm7mg4z1", m31(t, 6))])
+    wait(1s)
+    expect outline(t) == "m31.txt=M31@0"
+    rename("tmpwm7mg4z1", "m31.txt")
+    wait(1s)
+    expect outline(t) == "m31.txt=M31@0 m31.txt?" and reports(scheduler).is_empty()
+    expect plan_text().contains("running") and plan_text().contains("the edit is ignored")
+  })
+}
+
+test "a saved block whose file has a temporary name is withdrawn" with scenarios {
+  with_m31_planned((t, first) => {
+    has_started = each(false, true)
+    if has_started { wait(1h) }
+    first.signal(:kill)
+    name = each("m31.txt.orig", "tmpwm7mg4z1")
+    rename("m31.txt", name)
+    write_file("out/plan.txt", plan_text().replace("m31.txt", name))
+    second = start_without_notice()
+    expect reports(second).size == 1 and reports(second)[0].starts_with("withdrawn {name}")
+    expect outline(t) == if has_started { "{name}=M31@0" } else { "" }
+  })
+}
