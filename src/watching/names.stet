@@ -1,6 +1,8 @@
 // Which files are read.
 pub module
 
+import system
+
 // The names that aren't read, in the words that README.md gives to astronomers.
 spec fn is_passed_over(name: Str) -> Bool {
   lower = name.lower_ascii()
@@ -10,8 +12,17 @@ spec fn is_passed_over(name: Str) -> Bool {
     or (any suffix in [".tmp", ".temp", ".bak", ".swp", ".swo", "~", "___"] {
       lower.ends_with(suffix)
     })
+    or (any suffix in [".orig", ".rej"] { lower.ends_with(suffix) })
     or name == "4913"
-    or (name.size == 9 and name.starts_with("sed") and every i in 3..9 { name[i] != '.' })
+    or is_generated(name, "sed", 6)
+    or is_generated(name, "tmp", 8)
+}
+
+// The prefix and that many more bytes, with no dot. They're counted as the disk has them.
+spec fn is_generated(name: Str, prefix: Str, more: Int) -> Bool {
+  name.starts_with(prefix)
+    and system.raw_name_bytes(name).size == prefix.size + more
+    and every byte in name.bytes { byte != '.' }
 }
 
 // The one decision on whether a file is read.
@@ -65,4 +76,14 @@ test "names that only look like those are read" {
   expect should_read(each("m31", "m31.txt", "M 31.block", "a.part.txt", "rampart", "part", "tmp"))
   expect should_read(each("a#1", "a~b", "a.tmpl", "49130", "sedna", "sedna.txt", "sedna2003.txt"))
   expect should_read("η-car.txt")
+}
+
+test "no name that sed or Python could draw is read, whatever its bytes" (drawn: [u8; 8]) {
+  tail = drawn.map(byte => if byte == '.' { u8('_') } else { byte })
+  expect not should_read(system.decode_file_name(concat(["sed", tail[..6]])))
+  expect not should_read(system.decode_file_name(concat(["tmp", tail])))
+}
+
+test "nothing that patch leaves beside a file is read" (name: Text) {
+  expect not should_read(name + each(".orig", ".ORIG", ".rej", ".Rej"))
 }
