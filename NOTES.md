@@ -46,6 +46,7 @@ Files:
 Restarts and failures:
 - A restart keeps the saved plan if its twilight is still ahead, or is within 12 hours of the new one. Otherwise it's a new night: plan.txt is replaced, and every file still in the folder is a new block.
 - It refuses to start with a twilight that has passed or would cut short a started block, with a damaged plan.txt, with the plan in the submission folder itself, or while another copy uses the same plan folder.
+- If the saved plan has a block under a name that isn't read, its file counts as removed.
 - Setting the clock back doesn't undo a start. Nothing new is planned before the latest time that a plan was made for.
 - If a new plan can't be written, the old one stands, and it tries again every five seconds. At startup, it exits. It also exits if it has written the plan and then can't put it in place, since either plan may be there.
 - If the plan folder is moved or removed, it keeps trying, and writes its plan in a new one with that name. If another copy has started there by then, it exits. A copy that finds no plan.txt doesn't know what has started.

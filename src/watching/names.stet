@@ -37,12 +37,13 @@ pub fn should_read(name: Str) -> Bool {
     result or name.lower_ascii().starts_with("tmp.") or name.lower_ascii().contains(".tmp.")
   }
 
-  // Nor is a name of letters and digits, such as m31, unless it could be Vim's or sed's.
+  // Nor is a name of letters and digits, such as m31, unless it could be Vim's, sed's or Python's.
   claim if every byte in name.bytes { byte.is_letter() or byte.is_digit() } {
-    result or name == "4913" or (name.size == 9 and name.starts_with("sed"))
+    result or name == "4913" or is_generated(name, "sed", 6) or is_generated(name, "tmp", 8)
   }
 
   lower = name.lower_ascii()
+  size = system.raw_name_bytes(name).size
   is_hidden = name.starts_with(".")
   is_partial = lower.ends_with(".part")
     or lower.ends_with(".partial")
@@ -58,9 +59,12 @@ pub fn should_read(name: Str) -> Bool {
     or lower.ends_with(".bak")
     or lower.ends_with(".swp")
     or lower.ends_with(".swo")
-    or lower.ends_with("___")  // JetBrains, as in m31.txt___jb_tmp___
+    or lower.ends_with("___")    // JetBrains, as in m31.txt___jb_tmp___
+    or lower.ends_with(".orig")  // patch
+    or lower.ends_with(".rej")
     or name == "4913"  // Vim makes this to see whether it may write in the folder.
-    or (name.starts_with("sed") and name.size == 9 and not name.contains("."))  // sed -i
+    or (name.starts_with("sed") and size == 9 and not name.contains("."))  // sed -i
+    or (name.starts_with("tmp") and size == 11 and not name.contains("."))  // Python
   not (is_hidden or is_partial or is_temporary)
 }
 
@@ -69,12 +73,13 @@ test "hidden, partial and temporary names aren't read" {
   expect not should_read(each("a.part", "a.PART", "a.partial", "a.filepart", "a.crdownload"))
   expect not should_read(each("#a#", "~$a.txt", "a~", "tmp.Xk3f9Qa1Zb", "a.txt.tmp.4021", "a.TMP"))
   expect not should_read(each("a.temp", "a.bak", "a.swp", "a.swo", "a___jb_tmp___", "4913"))
-  expect not should_read("sedXk3f9Q")
+  expect not should_read(each("sedXk3f9Q", "tmpk3x9a_b2", "m31.ORIG", "m31.txt.rej"))
 }
 
 test "names that only look like those are read" {
   expect should_read(each("m31", "m31.txt", "M 31.block", "a.part.txt", "rampart", "part", "tmp"))
   expect should_read(each("a#1", "a~b", "a.tmpl", "49130", "sedna", "sedna.txt", "sedna2003.txt"))
+  expect should_read(each("tmpk3x9a_b", "tmpk3x9a_b22", "tmpk3x9.txt", "TMPK3X9A_B2", "original"))
   expect should_read("η-car.txt")
 }
 
