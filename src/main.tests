@@ -589,7 +589,7 @@ test "a running block that a script saves through a temporary file isn't observe
     wait(1h)
     save([("tmpwm7mg4z1", m31(t, 6))])
     wait(1s)
-    expect outline(t) == "m31.txt=M31@0"
+    expect outline(t) == "m31.txt=M31@0 tmpwm7mg4z1?"
     rename("tmpwm7mg4z1", "m31.txt")
     wait(1s)
     expect outline(t) == "m31.txt=M31@0 m31.txt?" and reports(scheduler).is_empty()
@@ -607,6 +607,62 @@ test "a saved block whose file has a temporary name is withdrawn" with scenarios
     write_file("out/plan.txt", plan_text().replace("m31.txt", name))
     second = start_without_notice()
     expect reports(second).size == 1 and reports(second)[0].starts_with("withdrawn {name}")
-    expect outline(t) == if has_started { "{name}=M31@0" } else { "" }
+    block = if has_started { "{name}=M31@0" } else { "" }
+    row = if name == "tmpwm7mg4z1" { "{name}?" } else { "" }
+    expect outline(t) == "{block} {row}".trim()
+  })
+}
+
+const looks_temporary = "its name looks temporary, so it wasn't read: rename it"
+
+// The rows under "Not taken", with single spaces.
+fn not_taken() -> List<Text> {
+  text = plan_text()
+  rows = text.cut_text("Not taken:\n").1 else return []
+  rows.cut_text("\n\n").0.lines()[1..].map(row => row.words().list().join(" "))
+}
+
+test "a file whose name may be a block's isn't passed over without a word" with scenarios {
+  at_observatory(() => {
+    t = now() + 3600
+    listed = ["4913", "sedna2003", "tmpk3x9a_b2"]
+    for name in listed { write_file("in/{name}", m31(t)) }
+    for name in ["m31.ORIG", "m31.txt.rej", ".m31.txt.swp", "sedna200~", "sedna2004/m31.txt"] {
+      write_file("in/{name}", m31(t))
+    }
+
+    save([("tmpk3x9a_b2.txt", m31(t)), ("tmpk3x9a_b", m31(t)), ("original", m31(t))])
+    for is_restart in [false, true] {
+      scheduler = start_without_notice()
+      expect outline(t)
+        == "original=M31@0 tmpk3x9a_b=M31@20 tmpk3x9a_b2.txt=M31@40 4913? sedna2003? tmpk3x9a_b2?"
+      expect not_taken() == listed.map(name => "{name} {looks_temporary}")
+      expect scheduler.stderr().count(looks_temporary) == if is_restart { 0 } else { 3 }
+      scheduler.signal(:kill)
+    }
+  })
+}
+
+test "the row for a temporary name comes and goes with its file" with scenarios {
+  at_observatory(() => {
+    t = now() + 3600
+    scheduler = start_without_notice()
+    save([("sedna2003", m31(t))])
+    expect outline(t) == "sedna2003?"
+    expect scheduler.stdout().contains("ignored  sedna2003    {looks_temporary}")
+
+    rename("sedna2003", "sedna2003.txt")
+    wait(1s)
+    expect outline(t) == "sedna2003.txt=M31@0" and scheduler.stdout().contains("newly submitted")
+
+    rename("sedna2003.txt", "sedna2003")
+    wait(1s)
+    expect outline(t) == "sedna2003?"
+    expect reports(scheduler)
+      == ["withdrawn sedna2003.txt was at {times.clock(Second(t))} its file is gone"]
+
+    remove_file("in/sedna2003")
+    wait(1s)
+    expect outline(t) == "" and not_taken().is_empty()
   })
 }
