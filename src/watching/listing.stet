@@ -26,10 +26,10 @@ pub fn read_folder(path: Path) -> List<File> {
     }
   }
 
-  // No name that passes the check is left out, unless it has gone or is a folder.
+  // No name that could be a block's is left out, unless it has gone or is a folder.
   claim if succeeds {
     last io.Folder.list_names returned listed and every name in listed {
-      not names.should_read(name)
+      names.is_passed_over(name)
         or result.any(file => file.name == name)
         or any io.Folder.read(_, tried, _) failed e {
           tried == name and e.reason is :missing | :is_folder

@@ -3,8 +3,8 @@ pub module
 
 import system
 
-// The names that aren't read, in the words that README.md gives to astronomers.
-spec fn is_passed_over(name: Str) -> Bool {
+// The names that aren't read or mentioned, in the words that README.md gives to astronomers.
+pub spec fn is_passed_over(name: Str) -> Bool {
   lower = name.lower_ascii()
   (any prefix in [".", "#", "~", "tmp."] { lower.starts_with(prefix) })
     or lower.contains(".tmp.")
@@ -13,9 +13,11 @@ spec fn is_passed_over(name: Str) -> Bool {
       lower.ends_with(suffix)
     })
     or (any suffix in [".orig", ".rej"] { lower.ends_with(suffix) })
-    or name == "4913"
-    or is_generated(name, "sed", 6)
-    or is_generated(name, "tmp", 8)
+}
+
+// The names that aren't read, but could as well be a block's as a tool's.
+pub spec fn looks_temporary(name: Str) -> Bool {
+  name == "4913" or is_generated(name, "sed", 6) or is_generated(name, "tmp", 8)
 }
 
 // The prefix and that many more bytes, with no dot. They're counted as the disk has them.
@@ -27,7 +29,7 @@ spec fn is_generated(name: Str, prefix: Str, more: Int) -> Bool {
 
 // The one decision on whether a file is read.
 pub fn should_read(name: Str) -> Bool {
-  claim result == not is_passed_over(name)
+  claim result == not (is_passed_over(name) or looks_temporary(name))
 
   claim if name.starts_with(".") or name.ends_with(".part") { not result }
   claim if name.ends_with("~") or name.ends_with(".tmp") or name.ends_with(".swp") { not result }
@@ -39,7 +41,7 @@ pub fn should_read(name: Str) -> Bool {
 
   // Nor is a name of letters and digits, such as m31, unless it could be Vim's, sed's or Python's.
   claim if every byte in name.bytes { byte.is_letter() or byte.is_digit() } {
-    result or name == "4913" or is_generated(name, "sed", 6) or is_generated(name, "tmp", 8)
+    result or looks_temporary(name)
   }
 
   lower = name.lower_ascii()
