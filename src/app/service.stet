@@ -12,7 +12,7 @@ import scheduling/ownership
 import scheduling/plans { Plan }
 import scheduling/replanning { Night }
 import watching/inbox { Inbox }
-import watching/listing
+import watching/listing { Listing }
 import ./changes
 import ./plan_file { Hold }
 import ./screen
@@ -61,11 +61,11 @@ fn next_event(plan: Plan) -> Second {
 }
 
 fn update_saved(edit folder: Inbox, config: Config) -> Plan {
-  claim before update(previous, files, _) {
+  claim before update(previous, given, _) {
     last plan_file.resume returned saved
       and previous == saved
       and last Inbox.read_at_rest returned listed
-      and files == listed
+      and given == listed
   }
 
   claim update.calls.size <= 1
@@ -84,10 +84,10 @@ fn update_patiently(plan: Plan, edit folder: Inbox, edit hold: Hold, config: Con
   claim if succeeds { last update returned next and result == next }
 
   loop {
-    files = folder.read_at_rest(plan.file_names())
+    listed = folder.read_at_rest(plan.file_names())
     return ({
       hold.renew(config.output) catch io.Error(cause) { fail NotSaved { cause } }
-      update(plan, files, config)
+      update(plan, listed, config)
     }) catch NotSaved(e) {
       if Clock.now() >= Moment.from_seconds(config.twilight) { fail e }
       logging.error("the plan wasn't saved, so the old one stands", [("cause", "{e.cause}")])
@@ -97,18 +97,19 @@ fn update_patiently(plan: Plan, edit folder: Inbox, edit hold: Hold, config: Con
   }
 }
 
-fn update(previous: Plan, files: [listing.File], config: Config) -> Plan {
-  proved require files.all_distinct(file => file.name)
-  claim before publish_next(before, submissions, _) {
+fn update(previous: Plan, listed: Listing, config: Config) -> Plan {
+  proved require listed.has_no_repeats()
+  claim before publish_next(before, submissions, unread, _) {
     before == previous
-      and submissions.size == files.size
-      and every i in 0..files.size { is_read_from(submissions[i], files[i]) }
+      and unread == listed.unread
+      and submissions.size == listed.files.size
+      and every i in 0..submissions.size { is_read_from(submissions[i], listed.files[i]) }
   }
 
   claim if succeeds { last publish_next returned plan and result == plan }
   claim if fails NotSaved(_) { plan_file.publish_staged never called }
 
-  plan = publish_next(previous, files.map(submission), config)
+  plan = publish_next(previous, listed.files.map(submission), listed.unread, config)
   found = changes.between(previous, plan)
   if not found.is_empty() {
     changes.log(plan, found)
@@ -120,11 +121,12 @@ fn update(previous: Plan, files: [listing.File], config: Config) -> Plan {
 
 // The operator follows the old plan until the new one is in place, and a block could start in
 // between. So each plan is made for a moment just ahead, and made again if it's not ready by then.
-fn publish_next(previous: Plan, submissions: [Submission], config: Config) -> Plan {
-  proved require ownership.is_listing(submissions)
-  claim before replanning.replan(before, files, night, _) {
+fn publish_next(previous: Plan, submissions: [Submission], unread: [Text], config: Config) -> Plan {
+  proved require ownership.is_listing(submissions), ownership.are_apart(submissions, unread)
+  claim before replanning.replan(before, files, night, _, names) {
     before == previous
       and files == submissions
+      and names == unread
       and night.twilight == config.twilight
       and night.notice == config.notice
   }
@@ -149,8 +151,8 @@ fn publish_next(previous: Plan, submissions: [Submission], config: Config) -> Pl
   night = Night { twilight: config.twilight, notice: config.notice }
   var lead = 1s
   loop {
-    plan =
-      replanning.replan(previous, submissions, night, second_at((Clock.now() + lead).round_up(1s)))
+    as_of = second_at((Clock.now() + lead).round_up(1s))
+    plan = replanning.replan(previous, submissions, night, as_of, unread)
     plan_file.stage(config.output, plan) catch cause { fail NotSaved { cause } }
     if Clock.now() + 250ms < Moment.from_seconds(plan.as_of) {
       plan_file.publish_staged(config.output)

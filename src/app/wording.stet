@@ -41,7 +41,7 @@ pub fn plan_text(plan: Plan) -> Text {
   text.add(section("Unscheduled", ["FILE", "TARGET", "PRIORITY", "WHY"], unscheduled))
 
   if not plan.rejected.is_empty() {
-    rejected = plan.rejected.map(rejected_row)
+    rejected = plan.rejected.sorted_by(file => file.name[..]).map(rejected_row)
     text.add(section("Not taken", ["FILE", "WHY"], rejected))
   }
 

@@ -89,6 +89,11 @@ pub spec fn is_listing(files: [Submission]) -> Bool {
     and every file in files { file.digest is not none or not is_valid(file) }
 }
 
+// No name is both read and unread.
+pub spec fn are_apart(files: [Submission], unread: [Text]) -> Bool {
+  every file in files { not unread.has(file.name) }
+}
+
 // In the next plan, every file has the block that it must, and no block that it mayn't.
 pub spec fn Folder.keeps_owners(self, after: [Entry], as_of: Second) -> Bool {
   (every was in @entries {

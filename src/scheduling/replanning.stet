@@ -28,9 +28,15 @@ spec fn is_cut_short(entry: Entry, night: Night, as_of: Second) -> Bool {
   entry.start is some(start) and start < as_of and start + entry.block.length >= night.twilight
 }
 
-pub fn replan(previous: Plan, submissions: [Submission], night: Night, now: Second) -> Plan
-    fails TwilightTooEarly {
-  proved require ownership.is_listing(submissions)
+// `unread` has the files whose names look temporary.
+pub fn replan(
+  previous: Plan,
+  submissions: [Submission],
+  night: Night,
+  now: Second,
+  unread: [Text] = [],
+) -> Plan fails TwilightTooEarly {
+  proved require ownership.is_listing(submissions), ownership.are_apart(submissions, unread)
   claim if succeeds { plans.keeps_the_past(previous, result) }
   claim if succeeds { result.twilight == night.twilight and result.as_of >= now }
 
@@ -52,11 +58,19 @@ pub fn replan(previous: Plan, submissions: [Submission], night: Night, now: Seco
     folder_after(previous, submissions).invents_no_block(result.entries)
   }
 
+  // A file that wasn't read is listed as not taken, and neither gets a block nor keeps one.
+  claim if succeeds {
+    every name in unread {
+      result.rejected.any(listed => listed.name == name)
+        and every entry in result.entries { not plans.is_block_of(entry, name) }
+    }
+  }
+
   // The next replan can tell which files have changed since this one.
   claim if succeeds { folder_after(result, submissions).is_recorded() }
   claim if succeeds {
     every listed in result.rejected {
-      any file in submissions { file.name == listed.name }
+      unread.has(listed.name) or any file in submissions { file.name == listed.name }
     }
   }
 
@@ -70,10 +84,25 @@ pub fn replan(previous: Plan, submissions: [Submission], night: Night, now: Seco
     rejected,
     as_of,
   )
-  draft = Draft { twilight: night.twilight, as_of, entries, rejected }
+  draft = Draft {
+    twilight: night.twilight,
+    as_of,
+    entries,
+    rejected: with_unread(rejected, unread),
+  }
+
   previous.followed_by(draft, submissions) catch rule {
     panic("the scheduler broke a rule: {rule}")
   }
+}
+
+fn with_unread(rejected: [Rejected], unread: [Text]) -> List<Rejected> {
+  claim every listed in rejected { result.has(listed) }
+  claim every name in unread { result.any(listed => listed.name == name) }
+  claim every listed in result { rejected.has(listed) or unread.has(listed.name) }
+
+  problem = "its name looks temporary, so it wasn't read: rename it"
+  rejected + unread.map(name => Rejected { name, problem })
 }
 
 // A rename makes no difference to the next plan, apart from the name. That may be in a reason too.
@@ -87,17 +116,19 @@ pub proof fn renaming_changes_only_the_name(
   to: Text,
   night: Night,
   now: Second,
+  unread: [Text],
 ) {
   require ownership.is_listing(files), ownership.is_listing(renamed)
+  require ownership.are_apart(files, unread), ownership.are_apart(renamed, unread)
   require ownership.is_renaming(files, renamed, from, to)
-  claim if replan(earlier, files, first_night, first_now) returns plan
-      and replan(plan, files, night, now) returns without
-      and replan(plan, renamed, night, now) returns after {
+  claim if replan(earlier, files, first_night, first_now, unread) returns plan
+      and replan(plan, files, night, now, unread) returns without
+      and replan(plan, renamed, night, now, unread) returns after {
     ownership.differ_by_rename(without.entries, after.entries, from, to)
   }
 
-  if replan(earlier, files, first_night, first_now) returns plan {
-    replanning_ignores_names(plan, files, renamed, from, to, night, now)
+  if replan(earlier, files, first_night, first_now, unread) returns plan {
+    replanning_ignores_names(plan, files, renamed, from, to, night, now, unread)
   }
 }
 

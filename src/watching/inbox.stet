@@ -6,7 +6,7 @@ import io
 import system
 import tasks
 import unix
-import ./listing
+import ./listing { Listing }
 import ./names
 
 // Some editors move the old file away before they write the new one. Waiting for this much quiet
@@ -28,7 +28,7 @@ pub fn Inbox.open(path: Path) -> Inbox {
 }
 
 fn is_skipped(name: [u8], is_folder: Bool) -> Bool {
-  is_folder or not names.should_read(system.decode_file_name(name))
+  is_folder or names.treatment(system.decode_file_name(name)) is :pass_over
 }
 
 // Also returns if the task is canceled, and then no change is lost.
@@ -38,9 +38,12 @@ pub fn Inbox.wait_for_change(edit self) {
 
 // `expected` has the names of the files that are blocks. Even in a busy folder, one of those is
 // only left out once it has been gone for the quiet time.
-pub fn Inbox.read_at_rest(edit self, expected: Set<Text>) -> List<listing.File> {
-  claim if succeeds { last listing.read_folder returned files and result == files }
-  claim if succeeds { result.all_distinct(file => file.name) }
+pub fn Inbox.read_at_rest(edit self, expected: Set<Text>) -> Listing {
+  claim if succeeds {
+    last listing.read_folder returned listed and result == listed
+  }
+
+  claim if succeeds { result.has_no_repeats() }
 
   give_up_at = Clock.monotonic() + longest_wait
   var gone_since = Map<Text, MonotonicTime>()
@@ -49,11 +52,11 @@ pub fn Inbox.read_at_rest(edit self, expected: Set<Text>) -> List<listing.File> 
     is_overdue = began >= give_up_at
     if not is_overdue and not @changes_within(quiet_time).is_empty() { continue }
 
-    files = listing.read_folder(@path)
+    listed = listing.read_folder(@path)
     meanwhile = @changes_within(10ms)
     @is_stale = not meanwhile.is_empty()
     is_good = if is_overdue {
-      gone_since = absences(expected, files, meanwhile, gone_since)
+      gone_since = absences(expected, listed.files, meanwhile, gone_since)
       followed = @names_taken_by(expected)
       gone_since.all((_, since) => since + quiet_time <= began)
         and not meanwhile.any(change => may_hide(change, followed))
@@ -63,7 +66,7 @@ pub fn Inbox.read_at_rest(edit self, expected: Set<Text>) -> List<listing.File> 
 
     if is_good {
       @moves.clear()
-      return files
+      return listed
     }
   }
 }

@@ -12,7 +12,7 @@ fn inbox_with_a() -> Inbox {
 
 // Returns the next listing as "name=contents", while another program does `meanwhile`.
 fn next_listing(edit inbox: Inbox, meanwhile: concurrent fn() fails io.Error) -> Text {
-  files = tasks.cancel_when(
+  listed = tasks.cancel_when(
     () => {
       inbox.wait_for_change()
       inbox.read_at_rest(Set.of(["a"]))
@@ -26,7 +26,7 @@ fn next_listing(edit inbox: Inbox, meanwhile: concurrent fn() fails io.Error) ->
     },
   )
 
-  files
+  listed.files
     .map(file => {
       :bytes(bytes) = file.contents else panic("{file.name} wasn't read")
       "{file.name}={bytes.utf8_lossy()}"

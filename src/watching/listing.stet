@@ -10,15 +10,29 @@ const max_file_bytes = 1 << 20
 pub data File { name: Text, contents: Contents }
 pub type Contents = bytes(List<u8>) | unreadable(reason: Text)
 
-// Returns the files in order of name. Other people fill the folder, so links aren't followed.
-pub fn read_folder(path: Path) -> List<File> {
+// `unread` has the files whose names look temporary. Both lists are in order of name.
+pub data Listing { files: List<File>, unread: List<Text> }
+
+pub spec fn Listing.has_no_repeats(self) -> Bool {
+  @files.all_distinct(file => file.name) and every file in @files { not @unread.has(file.name) }
+}
+
+spec fn is_file(stat: io.Stat?) -> Bool { stat is some(known) and known.kind is not :folder }
+
+// Other people fill the folder, so links aren't followed.
+pub fn read_folder(path: Path) -> Listing {
   claim before io.Folder.read(_, name, _) { names.should_read(name) }
-  claim never uses files except [io.Folder.open_to_read, io.Folder.list_names, io.Folder.read]
+  claim never uses files except [
+    io.Folder.open_to_read,
+    io.Folder.list_names,
+    io.Folder.read,
+    io.Folder.stat,
+  ]
 
   // Each file is returned once, with what was read under its own name.
-  claim if succeeds { result.all_distinct(file => file.name) }
+  claim if succeeds { result.has_no_repeats() }
   claim if succeeds {
-    every file in result {
+    every file in result.files {
       names.should_read(file.name)
         and if file.contents is :bytes(bytes) {
           any io.Folder.read(_, name, _) returned read { name == file.name and read == bytes }
@@ -26,11 +40,17 @@ pub fn read_folder(path: Path) -> List<File> {
     }
   }
 
+  claim if succeeds {
+    every name in result.unread { names.treatment(name) is :only_list }
+  }
+
   // No name that could be a block's is left out, unless it has gone or is a folder.
   claim if succeeds {
     last io.Folder.list_names returned listed and every name in listed {
       names.is_passed_over(name)
-        or result.any(file => file.name == name)
+        or result.files.any(file => file.name == name)
+        or result.unread.has(name)
+        or (any io.Folder.stat(_, tried) returned stat { tried == name and not is_file(stat) })
         or any io.Folder.read(_, tried, _) failed e {
           tried == name and e.reason is :missing | :is_folder
         }
@@ -38,23 +58,46 @@ pub fn read_folder(path: Path) -> List<File> {
   }
 
   folder = io.Folder.open_to_read(path)
-  var found = List<File>()
+  var found = List<File>(), unread = List<Text>()
 
   // A file that's replaced while the folder is being listed may be listed twice.
   listed = Set.of(folder.list_names())
   for name in listed {
+    invariant every done in listed {
+      _rest.has(done)
+        or names.is_passed_over(done)
+        or found.any(file => file.name == done)
+        or unread.has(done)
+        or (any io.Folder.stat(_, tried) returned stat { tried == done and not is_file(stat) })
+        or any io.Folder.read(_, tried, _) failed e {
+          tried == done and e.reason is :missing | :is_folder
+        }
+    }
+
     invariant found.all_distinct(file => file.name),
       every file in found { not _rest.has(file.name) }
 
-    if not names.should_read(name) { continue }
-    bytes = folder.read(name, max_file_bytes) catch e {
-      if e.reason is :missing | :is_folder { continue }
-      found.push(File { name, contents: :unreadable("{e.reason}") })
-      continue
-    }
+    match names.treatment(name) {
+      :pass_over => {}
+      :only_list => {
+        stat = folder.stat(name) catch _ {
+          unread.push(name)  // It's there, though there's no telling what it is.
+          continue
+        }
 
-    found.push(File { name, contents: :bytes(bytes) })
+        if stat is some(known) and known.kind is not :folder { unread.push(name) }
+      }
+      :read => {
+        bytes = folder.read(name, max_file_bytes) catch e {
+          if e.reason is :missing | :is_folder { continue }
+          found.push(File { name, contents: :unreadable("{e.reason}") })
+          continue
+        }
+
+        found.push(File { name, contents: :bytes(bytes) })
+      }
+    }
   }
 
-  found
+  Listing { files: found, unread }
 }

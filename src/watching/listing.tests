@@ -8,7 +8,7 @@ test "only files with ordinary names are read, and not those in subfolders" {
     Fs.files["in/{name}"] = name.bytes
   }
 
-  expect read_folder("in") == [
+  expect read_folder("in").files == [
     File { name: "a.txt", contents: :bytes("a.txt".bytes) },
     File { name: "b", contents: :bytes("b".bytes) },
   ]
@@ -20,11 +20,18 @@ test "a link, a huge file and a forbidden one are listed with the reason" {
   Fs.files["in/image"] = List.filled(max_file_bytes + 1, u8(0))
   file_details.make_symlink("../secret", "in/link")
   Fs.denied = ["in/forbidden"]
-  expect read_folder("in") == [
+  expect read_folder("in").files == [
     File { name: "forbidden", contents: :unreadable("access is denied") },
     File { name: "image", contents: :unreadable("it's too large") },
     File { name: "link", contents: :unreadable("it's a symbolic link, which isn't followed") },
   ]
+}
+
+test "a name that looks temporary is listed unread, unless it's a subfolder's" {
+  for name in ["sedna2003", "4913", "sedna200~", "sedna2004/a"] { Fs.files["in/{name}"] = [] }
+  file_details.make_symlink("sedna2004", "in/sedna2005")
+  Fs.denied = ["in/4913"]
+  expect read_folder("in") == Listing { files: [], unread: ["4913", "sedna2003", "sedna2005"] }
 }
 
 test "a missing folder isn't taken for an empty one" {

@@ -27,25 +27,34 @@ spec fn is_generated(name: Str, prefix: Str, more: Int) -> Bool {
     and every byte in name.bytes { byte != '.' }
 }
 
+// A file that's only listed is never opened, but its owner is told so.
+pub type Treatment = read | only_list | pass_over
+
+pub fn should_read(name: Str) -> Bool { treatment(name) is :read }
+
 // The one decision on whether a file is read.
-pub fn should_read(name: Str) -> Bool {
-  claim result == not (is_passed_over(name) or looks_temporary(name))
+pub fn treatment(name: Str) -> Treatment {
+  claim (result is :read) == not (is_passed_over(name) or looks_temporary(name))
+  claim (result is :pass_over) == is_passed_over(name)
 
-  claim if name.starts_with(".") or name.ends_with(".part") { not result }
-  claim if name.ends_with("~") or name.ends_with(".tmp") or name.ends_with(".swp") { not result }
-
-  // An ordinary text file is never passed over.
-  claim if name.ends_with(".txt") and name[0] is not '.' | '#' | '~' {
-    result or name.lower_ascii().starts_with("tmp.") or name.lower_ascii().contains(".tmp.")
+  claim if name.starts_with(".") or name.ends_with(".part") { result is :pass_over }
+  claim if name.ends_with("~") or name.ends_with(".tmp") or name.ends_with(".swp") {
+    result is :pass_over
   }
 
-  // Nor is a name of letters and digits, such as m31, unless it could be Vim's, sed's or Python's.
+  // An ordinary text file is always read.
+  claim if name.ends_with(".txt") and name[0] is not '.' | '#' | '~' {
+    result is :read
+      or name.lower_ascii().starts_with("tmp.")
+      or name.lower_ascii().contains(".tmp.")
+  }
+
+  // So is a name of letters and digits, such as m31, unless it could be Vim's, sed's or Python's.
   claim if every byte in name.bytes { byte.is_letter() or byte.is_digit() } {
-    result or looks_temporary(name)
+    result is :read or (result is :only_list and looks_temporary(name))
   }
 
   lower = name.lower_ascii()
-  size = system.raw_name_bytes(name).size
   is_hidden = name.starts_with(".")
   is_partial = lower.ends_with(".part")
     or lower.ends_with(".partial")
@@ -64,10 +73,13 @@ pub fn should_read(name: Str) -> Bool {
     or lower.ends_with("___")    // JetBrains, as in m31.txt___jb_tmp___
     or lower.ends_with(".orig")  // patch
     or lower.ends_with(".rej")
-    or name == "4913"  // Vim makes this to see whether it may write in the folder.
-    or (name.starts_with("sed") and size == 9 and not name.contains("."))  // sed -i
+  if is_hidden or is_partial or is_temporary { return :pass_over }
+
+  size = system.raw_name_bytes(name).size
+  may_be_temporary = name == "4913"  // Vim makes this to see whether it may write in the folder.
+    or (name.starts_with("sed") and size == 9 and not name.contains("."))   // sed -i
     or (name.starts_with("tmp") and size == 11 and not name.contains("."))  // Python
-  not (is_hidden or is_partial or is_temporary)
+  if may_be_temporary { :only_list } else { :read }
 }
 
 test "hidden, partial and temporary names aren't read" {
@@ -76,6 +88,11 @@ test "hidden, partial and temporary names aren't read" {
   expect not should_read(each("#a#", "~$a.txt", "a~", "tmp.Xk3f9Qa1Zb", "a.txt.tmp.4021", "a.TMP"))
   expect not should_read(each("a.temp", "a.bak", "a.swp", "a.swo", "a___jb_tmp___", "4913"))
   expect not should_read(each("sedXk3f9Q", "tmpk3x9a_b2", "m31.ORIG", "m31.txt.rej"))
+}
+
+test "a name that could be a block's is listed, unless another rule passes over it" {
+  expect treatment(each("4913", "sedna2003", "tmpk3x9a_b2")) is :only_list
+  expect treatment(each("sedna200~", "tmpk3x9a___", "sedna.rej", ".sedna2003")) is :pass_over
 }
 
 test "names that only look like those are read" {

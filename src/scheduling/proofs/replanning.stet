@@ -255,7 +255,8 @@ spec fn is_renamed_since(
     and plans.lists_the_folder(plan.entries, plan.rejected, files, plan.as_of)
     and folder_after(plan, files).is_recorded()
     and every listed in plan.rejected {
-      any file in files { file.name == listed.name }
+      (any file in files { file.name == listed.name })
+        or every file in renamed { file.name != listed.name }
     }
 }
 
@@ -417,9 +418,15 @@ proof fn tracking_follows_renames(
   is_only_renamed_after(plan, files, renamed, from, to, as_of)
 }
 
-proof fn replan_tracks_and_places(plan: Plan, files: [Submission], night: Night, now: Second) {
-  require ownership.is_listing(files)
-  claim if replan(plan, files, night, now) returns next {
+proof fn replan_tracks_and_places(
+  plan: Plan,
+  files: [Submission],
+  night: Night,
+  now: Second,
+  unread: [Text],
+) {
+  require ownership.is_listing(files), ownership.are_apart(files, unread)
+  claim if replan(plan, files, night, now, unread) returns next {
     as_of = max(now, plan.as_of)
     track(plan, files, as_of) returns _
       and place(
@@ -440,16 +447,18 @@ proof fn replanning_ignores_names(
   to: Text,
   night: Night,
   now: Second,
+  unread: [Text],
 ) {
   require is_renamed_since(plan, files, renamed, from, to)
-  claim if replan(plan, files, night, now) returns without
-      and replan(plan, renamed, night, now) returns after {
+  require ownership.are_apart(files, unread), ownership.are_apart(renamed, unread)
+  claim if replan(plan, files, night, now, unread) returns without
+      and replan(plan, renamed, night, now, unread) returns after {
     ownership.differ_by_rename(without.entries, after.entries, from, to)
   }
 
   as_of = max(now, plan.as_of)
-  replan_tracks_and_places(plan, files, night, now)
-  replan_tracks_and_places(plan, renamed, night, now)
+  replan_tracks_and_places(plan, files, night, now, unread)
+  replan_tracks_and_places(plan, renamed, night, now, unread)
   tracking_follows_renames(plan, files, renamed, from, to, as_of)
   if track(plan, files, as_of) returns a and track(plan, renamed, as_of) returns b {
     placing_follows_renames(a.0, b.0, from, to, night, as_of, night.twilight != plan.twilight)
