@@ -77,6 +77,11 @@ fn serve(config: Config) -> u8 {
     return cli.report(cli.invalid("dropsched", "OUTPUT can't be the submission folder"))
   }
 
+  run_with_streams(config)
+}
+
+// An ordinary log line waits for its reader too, so Log must stay out of this list.
+fn run_with_streams(config: Config) -> u8 uses files, tasks, Clock, Timer, Random, Stdout {
   with Log = logging.JsonLogger.new(), Screen = screen.new() {
     tasks.cancel_when(
       () => {
