@@ -14,6 +14,7 @@
 7. A planned block moves only when it has to, loses its place only to a higher priority, and the operator is told why.
 8. Saving a file, however slowly, never hands its block to another file, takes another's, or puts a block in the plan twice. A block whose file is removed doesn't live on in another. README.md gives the changes that can't be told from a rename.
 9. A file that has sat in the folder with the same name and contents takes over no block.
+10. Nothing that happens to standard output or standard error holds up the plan.
 
 ## Other rules
 Scheduling:
@@ -50,5 +51,6 @@ Restarts and failures:
 - If a new plan can't be written, the old one stands, and it tries again every five seconds. At startup, it exits. It also exits if it has written the plan and then can't put it in place, since either plan may be there.
 - If the plan folder is moved or removed, it keeps trying, and writes its plan in a new one with that name. If another copy has started there by then, it exits. A copy that finds no plan.txt doesn't know what has started.
 - If the submission folder is moved or removed, it exits and leaves the plan.
-- If standard output is paused, the changes wait for it, until five seconds after twilight, and the exit code is 101 if one is then cut off partway. If it's closed or full, the log says that they were lost. The plan is kept up to date either way. But a paused standard error does hold up the plan, so send that to a file.
+- If standard output or standard error is paused, its lines wait for it, and come out whole and in order. They get five seconds after twilight, or after a failure that ends the program, and are lost if it's killed. Standard output that's cut off partway gets two seconds more, and then the exit code is 101, unless it shares the log's terminal, pipe or file.
+- If standard output is closed or full, the log says that the changes were lost. If standard error is, its lines are lost in silence, and it's tried again for each new one.
 - Editing the tables in plan.txt changes nothing. Each plan is a new file, so a `chmod` of plan.txt only lasts until the next replan.

@@ -8,6 +8,7 @@ import model/times { Second }
 import scheduling/plans { Plan }
 import scheduling/replanning
 import watching/listing
+import ./app/log_stream { Backlog }
 import ./app/plan_file
 import ./app/screen { Screen }
 import ./app/service { Config }
@@ -36,6 +37,7 @@ claim never uses Plan.empty except [plan_file.resume]
 // An ordinary print waits for its reader, and ends the program if there's none.
 claim never uses Console except [cli.read, cli.report, io.write_stdout]
 claim never uses io.write_stdout except [screen.write_until_closed]
+claim never uses Stderr except [log_stream.Stream.write_until_closed]
 
 // Keeps tonight's observing plan in step with a folder of submitted blocks, until twilight.
 data Options {
@@ -81,25 +83,38 @@ fn serve(config: Config) -> u8 {
 }
 
 // An ordinary log line waits for its reader too, so Log must stay out of this list.
-fn run_with_streams(config: Config) -> u8 uses files, tasks, Clock, Timer, Random, Stdout {
-  with Log = logging.JsonLogger.new(), Screen = screen.new() {
-    tasks.cancel_when(
-      () => {
-        service.run(config)
-        screen.close()
-        _ = tasks.sleep(5s)  // A reader that has fallen behind gets this long to catch up.
-      },
-      () => screen.write_until_closed(),
-    )
+fn run_with_streams(config: Config) -> u8
+    uses files, tasks, Clock, Timer, Random, Stdout, Stderr, programs, Log.implement {
+  log = log_stream.open()
+  with Backlog = log_stream.new_backlog(), Screen = screen.new(), Log = log_stream.QueuedLog {} {
+    with Log = logging.JsonLogger.new() {
+      tasks.cancel_when(
+        () => {
+          code = run_night(config)
+          screen.close()
+          _ = tasks.sleep(5s)  // A reader that has fallen behind gets this long to catch up.
+          code
+        },
+        () => write_streams(log),
+      )
+    }
   }
-
-  0
 }
 
-fn main() -> u8 {
-  config = read_config() catch e { return cli.report(e) }
-  serve(config) catch failure {
-    match failure {
+// The log is closed last, since the screen may add to it.
+fn write_streams(log: log_stream.Stream) {
+  _ = tasks.all(
+    () => {
+      screen.write_until_closed(log)
+      log_stream.close()
+    },
+    () => log.write_until_closed(),
+  )
+}
+
+fn run_night(config: Config) -> u8 {
+  service.run(config) catch failure {
+    return match failure {
       io.Error(e) => io.report(1, "dropsched: {e}")
       service.NotSaved(e) => io.report(1, "dropsched: the plan wasn't saved: {e.cause}")
       plan_file.InUse(_) =>
@@ -112,4 +127,11 @@ fn main() -> u8 {
         io.report(2, "dropsched: {e.name} has started, and wouldn't end before that --twilight")
     }
   }
+
+  0
+}
+
+fn main() -> u8 {
+  config = read_config() catch e { return cli.report(e) }
+  serve(config) catch e { io.report(1, "dropsched: {e}") }
 }

@@ -49,6 +49,17 @@ fn schedule(dusk: Int) -> Text {
     .join(" ")
 }
 
+data Record { msg: Text }
+
+Record is json.Json
+
+// In the result, each of the log's records is replaced by its message.
+fn run_and_read_log(arguments: Str) -> CommandResult {
+  ended = run_command(arguments)
+  records = ended.stderr.lines().map(line => json.decode<Record>(line) catch e { panic("{e}") })
+  CommandResult { ..ended, stderr: records.map(record => "{record.msg}\n").join("") }
+}
+
 test "a night, from the first block to twilight" with scenarios {
   at_observatory(() => {
     t = now()
@@ -108,7 +119,7 @@ test "a block that started while the scheduler was down stays, and twilight can'
     wait(11m)
     remove_file("in/a")
     submit("b", t + 600, t + 3000, 9)
-    expect run_command(arguments(t + 1200)) == CommandResult {
+    expect run_and_read_log(arguments(t + 1200)) == CommandResult {
       exit_code: 2,
       stderr: "dropsched: a has started, and wouldn't end before that --twilight\n",
     }
@@ -137,7 +148,7 @@ test "each way that it refuses to start" with scenarios {
     expect run_command(arguments(t)).stderr.contains("has already passed")
     expect run_command("in out --twilight {dawn} --notice 1.5s").exit_code == 2
     expect run_command("in in --twilight {dawn}").stderr.contains("can't be the submission folder")
-    expect run_command("nowhere out --twilight {dawn}")
+    expect run_and_read_log("nowhere out --twilight {dawn}")
       == CommandResult { exit_code: 1, stderr: "dropsched: \"nowhere\": no such file or folder\n" }
 
     write_file("out/plan.txt", "my notes\n")

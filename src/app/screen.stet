@@ -3,6 +3,7 @@ import io
 import logging
 import queue
 import system
+import ./log_stream
 
 pub shared port Screen = queue.Queue<Text> { handle }
 
@@ -14,9 +15,14 @@ pub fn show(text: Str) { _ = queue.put(waiting, "{text}\n") }
 
 pub fn close() { queue.close(waiting) }
 
-// Writes all that's shown, in order, and returns once the screen is closed.
-pub fn write_until_closed() {
+// Writes all that's shown, in order, and returns once the screen is closed. If the log goes to
+// the same place, its writer takes both, since two writers could cut each other's lines.
+pub fn write_until_closed(log: log_stream.Stream) {
   while queue.pop(waiting) is :ok(text) {
-    io.write_stdout(text) catch e { logging.warn("output was lost", [("cause", "{e}")]) }
+    if log.is_also_output {
+      log_stream.add(text)
+    } else {
+      io.write_stdout(text) catch e { logging.warn("output was lost", [("cause", "{e}")]) }
+    }
   }
 }
