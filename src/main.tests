@@ -677,3 +677,34 @@ test "the row for a temporary name comes and goes with its file" with scenarios 
     expect outline(t) == "" and not_taken().is_empty()
   })
 }
+
+// These change the folder as another machine would, with no report from the watch.
+fn write_unreported(name: Str, contents: Str) {
+  main_host().edit_disk(disk => { disk.files["in/{name}"] = contents.bytes })
+}
+
+test "an edit that isn't reported moves its block before the old start" with scenarios {
+  at_observatory(() => {
+    t = now() + 31
+    save([("m31.txt", m31(t))])
+    scheduler = start_without_notice()
+    expect outline(t) == "m31.txt=M31@0"
+    write_unreported("m31.txt", m31(t + 7200).replace(written(t + 14400), written(t + 7200)))
+    wait(15s)
+    expect outline(t) == "m31.txt=M31@120"
+    wait(1m)
+    expect outline(t) == "m31.txt=M31@120" and not scheduler.stdout().contains("started")
+  })
+}
+
+test "while nothing changes, nothing is printed, logged or saved" with scenarios {
+  with_m31_planned((t, scheduler) => {
+    save([("mistake", "target: M31\n"), ("sedna2003", m31(t))])
+    expect outline(t) == "m31.txt=M31@0 mistake? sedna2003?"
+    before = (scheduler.stdout(), scheduler.stderr(), plan_text(), plan_stat())
+    wait(40s)
+    expect (scheduler.stdout(), scheduler.stderr(), plan_text(), plan_stat()) == before
+  })
+}
+
+fn plan_stat() -> io.Stat? { main_host().run_function(() => io.stat("out/plan.txt")) }

@@ -58,6 +58,15 @@ wait_for in_plan "^$(clock 2400) .* andromeda "
 sed -i 's/M31/NGC224/' in/andromeda
 wait_for in_plan "^$(clock 2400) .* andromeda +NGC224"
 
+# Linux doesn't report an edit through a link that's outside the folder.
+block Linked 4000 4000 1 > linked
+ln linked in/linked
+wait_for in_plan "^$(clock 4000) .* linked "
+edited=$(date +%s)
+block Linked 4600 4600 1 > linked
+wait_for in_plan "^$(clock 4600) .* linked "
+test $(($(date +%s) - edited)) -le 15
+
 # A pipe doesn't hang it, and a name needn't be UTF-8.
 mkfifo in/pipe
 block Odd 5400 5400 1 > "in/$(printf 'odd\377')"
