@@ -683,6 +683,16 @@ fn write_unreported(name: Str, contents: Str) {
   main_host().edit_disk(disk => { disk.files["in/{name}"] = contents.bytes })
 }
 
+fn remove_unreported(name: Str) {
+  main_host().edit_disk(disk => { _ = disk.files.swap_remove("in/{name}") })
+}
+
+fn rename_unreported(from: Str, to: Str) {
+  main_host().edit_disk(disk => {
+    if disk.files.swap_remove("in/{from}") is some(contents) { disk.files["in/{to}"] = contents }
+  })
+}
+
 test "an edit that isn't reported moves its block before the old start" with scenarios {
   at_observatory(() => {
     t = now() + 31
@@ -708,3 +718,76 @@ test "while nothing changes, nothing is printed, logged or saved" with scenarios
 }
 
 fn plan_stat() -> io.Stat? { main_host().run_function(() => io.stat("out/plan.txt")) }
+
+type Name = a | b | sedna2003
+type Star = vega | rigel | deneb
+type Act = write(Name, Star) | empty(Name) | remove(Name) | rename(Name, Name)
+
+fn Act.make_unreported(self, t: Int) {
+  match self {
+    :write(name, star) => write_unreported(name.name, half_hour(star.name, t))
+    :empty(name) => write_unreported(name.name, "")
+    :remove(name) => remove_unreported(name.name)
+    :rename(from, to) => rename_unreported(from.name, to.name)
+  }
+}
+
+test "whatever changes unreported, the plan agrees with the folder within 15 seconds" (
+  rounds: [[Act; 2]; 4],
+) with scenarios {
+  set_time_limit(120s)
+  at_observatory(() => {
+    t = now() + 3600
+    _ = start_scheduler(t + 14400)
+    for acts in rounds {
+      for act in acts { act.make_unreported(t) }
+      wait(15s)
+      rows = outline(t).words().list()
+      for name in Name.all {
+        contents = read_file("in/{name.name}") else {
+          expect not rows.any(row => row.starts_with(name.name))
+          continue
+        }
+
+        star = Star.all.first_where(star => contents == half_hour(star.name, t))
+        if star is some(valid) and name is not :sedna2003 {
+          expect rows.any(row => row.starts_with("{name.name}={valid.name}@"))
+          expect not rows.has("{name.name}?")
+        } else {
+          expect rows.has("{name.name}?")
+        }
+      }
+    }
+  })
+}
+
+// The file is missing for up to 240 ms. It's then back for long enough that a look can find it.
+data UnreportedSave { is_of_a: Bool, hurry: u8, pause: u8 }
+
+fn UnreportedSave.make(self, t: Int) {
+  (name, target) = if @is_of_a { ("a.txt", "A") } else { ("b.txt", "B") }
+  remove_unreported(name)
+  _ = tasks.sleep(Duration.from_ms(240 - @hurry % 240))
+  write_unreported(name, half_hour(target, t))
+  _ = tasks.sleep(20ms + Duration.from_ms(@pause))
+}
+
+test "no run of unreported saves withdraws a block, whatever else is reported" (
+  saves: [UnreportedSave; 8],
+  is_busy: Bool,
+) with scenarios {
+  set_time_limit(120s)
+  with_a_planned((t, scheduler) => {
+    save([("b.txt", half_hour("B", t))])
+    wait(3s)  // The saves then take in a look at the folder.
+    if is_busy {
+      in_a_busy_folder(() => for one in saves { one.make(t) })
+    } else {
+      for one in saves { one.make(t) }
+    }
+
+    remove_file("in/log")
+    wait(15s)
+    expect reports(scheduler).is_empty() and outline(t) == "a.txt=A@0 b.txt=B@30"
+  })
+}

@@ -195,3 +195,20 @@ test "a folder that's moved away is a failure, and not a withdrawal of everythin
     ..,
   }
 }
+
+test "a listing is made again if it may have missed an unreported rename" {
+  var inbox = inbox_with_a()
+  is_busy = each(false, true)
+  listed = next_listing(edit inbox, () => {
+    io.save("in/log", "x", durable: false)
+    if is_busy { keep_busy(1990ms) }
+
+    // The next listing has the names from before the rename, and the contents from after it.
+    Fs.files["in/b"] = "old".bytes
+    Fs.files["in/a"] = "new".bytes
+    Fs.list.answer_next(:ok(["a", "log"]))
+    if is_busy { keep_busy(1m) }
+  })
+
+  expect listed == "a=new b=old log=x"
+}
