@@ -15,6 +15,7 @@
 8. Saving a file, however slowly, never hands its block to another file, takes another's, or puts a block in the plan twice. A block whose file is removed doesn't live on in another. README.md gives the changes that can't be told from a rename.
 9. A file that has sat in the folder with the same name and contents takes over no block.
 10. Nothing that happens to standard output or standard error holds up the plan.
+11. Every change to the folder reaches the plan, reported or not. It's noticed within 15 seconds.
 
 ## Other rules
 Scheduling:
@@ -41,7 +42,8 @@ Files:
 - Subfolders are ignored, whatever their names. Links, pipes and files over 1 MiB are listed under "Not taken".
 - Lines that are blank or begin with # are skipped, and a field's name may have capitals. An unknown or repeated field is a mistake.
 - The tables cut a target short at 300 bytes. The last line of plan.txt has it in full.
-- The folder is read after a quarter of a second of quiet, or after two seconds if it stays busy. Even then, it waits until any block's file that's missing has been gone for a quarter of a second. A change that Linux doesn't report, as from another machine over NFS, is only seen at the next replan, which each block's start and end also cause.
+- The folder is read after a quarter of a second of quiet, or after two seconds if it stays busy. Even then, it waits until any block's file that's missing has been gone for a quarter of a second.
+- For changes that Linux doesn't report, the files are also read and compared every five seconds. What that finds gets the same wait, in which a block's missing file is looked for about every 10 ms. A look that finds nothing changed prints nothing, logs nothing and leaves plan.txt untouched.
 
 Restarts and failures:
 - A restart keeps the saved plan if its twilight is still ahead, or is within 12 hours of the new one. Otherwise it's a new night: plan.txt is replaced, and every file still in the folder is a new block.
@@ -50,7 +52,7 @@ Restarts and failures:
 - Setting the clock back doesn't undo a start. Nothing new is planned before the latest time that a plan was made for.
 - If a new plan can't be written, the old one stands, and it tries again every five seconds. At startup, it exits. It also exits if it has written the plan and then can't put it in place, since either plan may be there.
 - If the plan folder is moved or removed, it keeps trying, and writes its plan in a new one with that name. If another copy has started there by then, it exits. A copy that finds no plan.txt doesn't know what has started.
-- If the submission folder is moved or removed, it exits and leaves the plan.
+- If the submission folder is moved or removed, or can't be listed, it exits and leaves the plan.
 - If standard output or standard error is paused, its lines wait for it, and come out whole and in order. They get five seconds after twilight, or after a failure that ends the program, and are lost if it's killed. Standard output that's cut off partway gets two seconds more, and then the exit code is 101, unless it shares the log's terminal, pipe or file.
 - If standard output is closed or full, the log says that the changes were lost. If standard error is, its lines are lost in silence, and it's tried again for each new one.
 - Editing the tables in plan.txt changes nothing. Each plan is a new file, so a `chmod` of plan.txt only lasts until the next replan.

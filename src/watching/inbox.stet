@@ -7,6 +7,7 @@ import system
 import tasks
 import unix
 import ./listing { Listing }
+import ./looks { Look }
 import ./names
 
 // Some editors move the old file away before they write the new one. Waiting for this much quiet
@@ -16,15 +17,21 @@ const quiet_time = 250ms
 // A file that never stops changing only holds up the others for this long.
 const longest_wait = 2s
 
+// Linux doesn't report a change from another machine, or through a link outside the folder. Each
+// has to be in the plan within 15 seconds, and this leaves time for the rest and a slow replan.
+const time_between_looks = 5s
+
 pub type Inbox {
   path: Path,
   watch: file_watch.TreeWatch,
-  is_stale: Bool = false,         // The folder has changed since the last listing began.
-  moves: List<unix.Change> = [],  // The halves of each rename since a listing was last returned.
+  last_look: Look,
+  is_stale: Bool = false,           // The folder may have changed since the last look began.
+  reports: List<unix.Change> = [],  // Since the listing that was last returned.
 }
 
 pub fn Inbox.open(path: Path) -> Inbox {
-  Inbox { path, watch: file_watch.watch_tree_filtered(path, [], is_skipped) }
+  watch = file_watch.watch_tree_filtered(path, [], is_skipped)
+  Inbox { path, watch, last_look: Look(listing.read_folder(path)) }
 }
 
 fn is_skipped(name: [u8], is_folder: Bool) -> Bool {
@@ -33,7 +40,13 @@ fn is_skipped(name: [u8], is_folder: Bool) -> Bool {
 
 // Also returns if the task is canceled, and then no change is lost.
 pub fn Inbox.wait_for_change(edit self) {
-  if not @is_stale { _ = @next_changes() }
+  while not @is_stale and @changes_within(time_between_looks).is_empty() {
+    if tasks.is_canceled() { return }
+
+    // A canceled read would pass for a file that has become unreadable.
+    listed = tasks.uncanceled(forever, () => listing.read_folder(@path))
+    @is_stale = Look(listed) != @last_look
+  }
 }
 
 // `expected` has the names of the files that are blocks. Even in a busy folder, one of those is
@@ -46,26 +59,41 @@ pub fn Inbox.read_at_rest(edit self, expected: Set<Text>) -> Listing {
   claim if succeeds { result.has_no_repeats() }
 
   give_up_at = Clock.monotonic() + longest_wait
-  var gone_since = Map<Text, MonotonicTime>()
+  blocks = @last_look.marks_of(expected)
+  var gone_since = Map<Text, MonotonicTime>(), may_come_back = false
   loop {
     began = Clock.monotonic()
     is_overdue = began >= give_up_at
-    if not is_overdue and not @changes_within(quiet_time).is_empty() { continue }
+
+    // A missing file is looked for again and again, since its return may not be reported.
+    should_rest = not is_overdue and not may_come_back
+    if should_rest and not @changes_within(quiet_time).is_empty() { continue }
 
     listed = listing.read_folder(@path)
     meanwhile = @changes_within(10ms)
-    @is_stale = not meanwhile.is_empty()
-    is_good = if is_overdue {
-      gone_since = absences(expected, listed.files, meanwhile, gone_since)
-      followed = @names_taken_by(expected)
-      gone_since.all((_, since) => since + quiet_time <= began)
-        and not meanwhile.any(change => may_hide(change, followed))
-    } else {
-      not @is_stale
+    earlier = replace(edit @last_look, Look(listed))
+    reported = Map.of(@reports, change => (name_in(change), change.kind))
+    was_all_reported = @last_look.changes_since(earlier).all(name => reported.has(name))
+    @is_stale = not (meanwhile.is_empty() and was_all_reported)
+
+    gone_since = absences(expected, listed.files, meanwhile, gone_since)
+    if should_rest {
+      // These were reported gone before the rest began.
+      gone_since.retain((name, _) => reported.get(name) is not some(:moved_away | :removed))
     }
 
-    if is_good {
-      @moves.clear()
+    may_come_back = gone_since.any((_, since) => began < since + quiet_time)
+    is_good = if is_overdue {
+      // An unreported rename can hide a block's contents from one listing, or show them twice.
+      followed = @names_taken_by(expected)
+      not meanwhile.any(change => may_hide(change, followed))
+        and (was_all_reported or @last_look.count(blocks) == earlier.count(blocks))
+    } else {
+      should_rest and not @is_stale
+    }
+
+    if is_good and not may_come_back {
+      @reports = meanwhile
       return listed
     }
   }
@@ -89,7 +117,7 @@ fn absences(
 // These names, and all that their files have since been renamed to.
 fn Inbox.names_taken_by(self, expected: Set<Text>) -> Set<Text> {
   var followed = copy expected, move_ids = Set<Int>()
-  for move in @moves {
+  for move in @reports {
     if move.kind is :moved_away and followed.has(name_in(move)) { move_ids.add(move.move_id) }
     if move.kind is :moved_here and move_ids.has(move.move_id) { followed.add(name_in(move)) }
   }
@@ -113,6 +141,6 @@ fn Inbox.changes_within(edit self, time: Duration) -> List<unix.Change> {
 fn Inbox.next_changes(edit self) -> List<unix.Change> {
   changes = @watch.next_skipping(is_skipped) else []
   if changes.any(change => change.kind is :watch_ended) { fail io.error(@path, :missing) }
-  @moves.append(changes.filter(change => change.kind is :moved_away | :moved_here))
+  @reports.extend(changes)
   changes
 }

@@ -1,0 +1,39 @@
+// What a look at the folder found, kept so that the next can tell what has changed. A file's time
+// of change can be put back, or be too coarse, so it's the contents that are compared.
+import sha256
+import ./listing { Listing }
+
+internal type Look { marks: Map<Text, Mark> }
+internal type Mark = digest([u8; 32]) | unreadable(reason: Text) | unread
+
+internal fn Look.new(listed: Listing) -> Look {
+  var marks = Map.of(listed.unread, name => (copy name, Mark.unread))
+  for file in listed.files {
+    marks[file.name] = match file.contents {
+      :bytes(bytes) => :digest(sha256.sha256(bytes))
+      :unreadable(reason) => :unreadable(reason)
+    }
+  }
+
+  Look { marks }
+}
+
+// The names of the files that have come, gone or changed.
+internal fn Look.changes_since(self, earlier: Look) -> List<Text> {
+  names = Set.of(@marks.keys() + earlier.marks.keys())
+  names.keys().filter(name => @marks.get(name) != earlier.marks.get(name))
+}
+
+internal fn Look.marks_of(self, names: Set<Text>) -> Set<Mark> {
+  Set.of(names.keys().filter_map(name => copy @marks.get(name)))
+}
+
+// How many files have each of these marks, under whatever names.
+internal fn Look.count(self, wanted: Set<Mark>) -> Map<Mark, Int> {
+  var counts = Map<Mark, Int>()
+  for _, mark in @marks {
+    if wanted.has(mark) { counts.increment(mark) }
+  }
+
+  counts
+}
