@@ -1,8 +1,6 @@
 # Notes
 ## Open questions
-- **Is copying a valid file and at once saving over it a rename?** After `cp a.txt c.txt; gen > a.txt` the folder looks just as it does after `mv a.txt c.txt; gen > a.txt`, so rules 6 and 8 can't both be kept. It's taken for a rename: c.txt keeps the block, and a.txt is new. The other choice would observe a renamed block again if it had started.
-- **Should a rename be a reason to try the unscheduled blocks again?** They're tried at every replan, and a rename causes one. With more than nine blocks still to start, that try can find a fit that the last one missed, so blocks move just after a rename, against the letter of rule 6. It happened in about one in a million generated crowded replans, and the same moves would have come at the next replan of any kind. They're still tried, since the other choice leaves out a block that fits.
-- **Should files be followed while the plan can't be saved?** They're only compared with the last saved plan. So a file that's renamed and later edited while the disk is full is a new block, and is observed again if it had started. Following it would mean remembering names that the operator hasn't seen, and that a restart would lose.
+None.
 
 ## Rules that always hold
 1. A block that has started keeps its start time and length, whatever arrives. It runs to its end even if it's withdrawn or the program is restarted.
@@ -10,7 +8,7 @@
 3. Every block starts within its own window, and ends before morning twilight.
 4. No block goes missing: one that can't fit is listed as unscheduled.
 5. A file with a temporary name, a dot prefix or a part suffix is never opened, not even to list it, and never gets or takes a block. Half a file is never taken for a block.
-6. Renaming a file, with its contents unchanged, changes nothing but the block's name.
+6. Renaming a file, with its contents unchanged, changes nothing but the block's name. But its replan tries the unscheduled blocks, as any does. With more than nine blocks still to start, that can find a fit that the last try missed, and move blocks for it.
 7. A planned block moves only when it has to, loses its place only to a higher priority, and the operator is told why.
 8. Saving a file, however slowly, never hands its block to another file, takes another's, or puts a block in the plan twice. A block whose file is removed doesn't live on in another. README.md gives the changes that can't be told from a rename.
 9. A file that has sat in the folder with the same name and contents takes over no block.
@@ -38,6 +36,8 @@ Scheduling:
 Files:
 - An edit to a block that has started is ignored, and listed under "Not taken", even once the block is over. To observe again, copy the file to a new name. A copy is always another block.
 - If a block's file becomes invalid or unreadable, its last good version stays in the plan.
+- Copying a valid file and at once saving over the original is a rename: the copy keeps the block, and the original is new.
+- Files aren't followed while the plan can't be saved, but only compared with the last saved plan. So one that's renamed and later edited in that time is a new block, and is observed again if it had started.
 - A file that's renamed and edited at once is a withdrawal and a new block. So is one that's renamed while it can't be read, and one that's gone for more than a quarter of a second and then comes back, unless the block has started and the file has the last valid contents that it had.
 - Subfolders are ignored, whatever their names. Links, pipes and files over 1 MiB are listed under "Not taken".
 - Lines that are blank or begin with # are skipped, and a field's name may have capitals. An unknown or repeated field is a mistake.
