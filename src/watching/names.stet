@@ -30,7 +30,11 @@ spec fn is_generated(name: Str, prefix: Str, more: Int) -> Bool {
 // A file that's only listed is never opened, but its owner is told so.
 pub type Treatment = read | only_list | pass_over
 
-pub fn should_read(name: Str) -> Bool { treatment(name) is :read }
+pub fn should_read(name: Str) -> Bool {
+  claim result == not (is_passed_over(name) or looks_temporary(name))
+
+  treatment(name) is :read
+}
 
 // The one decision on whether a file is read.
 pub fn treatment(name: Str) -> Treatment {
