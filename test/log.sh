@@ -1,6 +1,6 @@
 #!/bin/sh
-# Checks that the built program, $PROGRAM, keeps its plan up to date whatever becomes of its log, and
-# that a paused log catches up. It runs in an empty folder.
+# Checks that the built program, $PROGRAM, keeps its plan up to date whatever becomes of its log,
+# and that a paused log catches up. It runs in an empty folder.
 set -eu
 
 python3 - <<'END'
@@ -104,7 +104,7 @@ def the_night_goes_on(stream, output):
     shown = {"same": log, "alike": stream()[1], "file": open(f"{folder}.shown", "w")}[output]
     with night(folder, twilight, shown, log) as scheduler:
         for name in "ab":
-            submit(folder, name, "1s", after=7)
+            submit(folder, name, "1s", after=0)
             wait_for(f"{name} is planned ({folder})", lambda: name in planned(folder))
         if output == "file":
             wait_for("b is shown", lambda: "scheduled  b" in open(f"{folder}.shown").read())
