@@ -1,6 +1,7 @@
 # Notes
 ## Open questions
-None.
+1. Should closed.txt's last good version outlast the night? The ticket says "a restart that night", so a new night that begins with an empty or mistaken file has no closures, and plan.txt says so.
+2. Is a closed.txt of blank lines "empty"? Blank lines are skipped, so it's taken as a good file with no closures. Only a file of no bytes is empty.
 
 ## Rules that always hold
 1. A block that has started keeps its start time and length, whatever arrives. It runs to its end even if it's withdrawn or the program is restarted.
@@ -13,7 +14,10 @@ None.
 8. Saving a file, however slowly, never hands its block to another file, takes another's, or puts a block in the plan twice. A block whose file is removed doesn't live on in another. README.md gives the changes that can't be told from a rename.
 9. A file that has sat in the folder with the same name and contents takes over no block.
 10. Nothing that happens to standard output or standard error holds up the plan.
-11. Every change to the folder reaches the plan, reported or not. It's noticed within 15 seconds.
+11. Every change to the folder reaches the plan, reported or not. It's noticed within 15 seconds, if the folder can be listed. So is every change to closed.txt.
+12. No block is planned to run while the dome is closed, unless it had started before that closure was noticed, which is when the first plan that has it takes effect.
+13. A closure never changes the start or length of a block that has started.
+14. An empty or mistaken closed.txt never opens the dome.
 
 ## Other rules
 Scheduling:
@@ -24,9 +28,9 @@ Scheduling:
 - A new block takes the earliest free gap. If there's none, others move within their windows, whatever their priority, and the way that's found to move the fewest is taken. Only then are lower priorities dropped, the lowest first.
 - With up to nine blocks still to start, no block moves if it could have stayed along with all those that did. Another choice might still have moved fewer.
 - One block outranks any number of lower ones. Among equals, one that has a place keeps it, and then the first to arrive wins, or the first by name if they arrive together.
-- With up to nine blocks still to start, a fit is always found if there is one. With more, one that needs a wide reshuffle can be missed, but a free gap never is.
+- With up to nine blocks still to start, a fit is always found if there is one, however many closures there are. With more, one that needs a wide reshuffle can be missed, but a free gap never is.
 - A withdrawal doesn't pull later blocks forward, but unscheduled blocks are tried again at every replan.
-- A block can also lose its place through an earlier twilight, or an edit of its own that rules out its old start. One that grows into the next block only pushes it out if it has the higher priority.
+- A block can also lose its place through a closure, an earlier twilight, or an edit of its own that rules out its old start. One that grows into the next block only pushes it out if it has the higher priority.
 - A block that's already due within the notice may stay there or be put later, but is never brought forward.
 - A block is never said to give way to one that the same replan leaves unscheduled. Its reason keeps the name that the other file had then, even if that's later withdrawn. An unscheduled block's own edit clears that reason.
 - Why a block is unscheduled can change at any replan, as when it becomes too late for its latest start.
@@ -45,6 +49,16 @@ Files:
 - The folder is read after a quarter of a second of quiet, or after two seconds if it stays busy. Even then, it waits until any block's file that's missing has been gone for a quarter of a second.
 - For changes that Linux doesn't report, the files are also read and compared every five seconds. What that finds gets the same wait, in which a block's missing file is looked for about every 10 ms. A look that finds nothing changed prints nothing, logs nothing and leaves plan.txt untouched.
 
+Closures:
+- A block is in a closure's way if that overlaps its place, and neither its own edit nor twilight has ruled that place out. It doesn't push out an equal that has a place.
+- Closures alone keep a block out if they'd leave it no start even with no other blocks. If it takes other blocks too, the reason is "no room in its window".
+- A block that's unscheduled for being in the way keeps that reason while its old place is closed, unless it's edited. One that moved keeps its note after the closure is lifted.
+- Closures that begin together are listed by until, and then by why. A repeated line is two closures. Those that are over stay in the table while they're in the file.
+- `further notice` is in lower case. The tables cut why short at 300 bytes.
+- A closed.txt that's a link, a pipe or a folder can't be read. Only the first mistake is named, and it's printed and logged as `ignored`, again only if the complaint changes.
+- A changed closed.txt is read after a quarter of a second of quiet, or after two seconds if it keeps changing.
+- A new plan folder with no closed.txt has no closures.
+
 Restarts and failures:
 - A restart keeps the saved plan if its twilight is still ahead, or is within 12 hours of the new one. Otherwise it's a new night: plan.txt is replaced, and every file still in the folder is a new block.
 - It refuses to start with a twilight that has passed or would cut short a started block, with a damaged plan.txt, with the plan in the submission folder itself, or while another copy uses the same plan folder.
@@ -52,7 +66,8 @@ Restarts and failures:
 - Setting the clock back doesn't undo a start. Nothing new is planned before the latest time that a plan was made for.
 - If a new plan can't be written, the old one stands, and it tries again every five seconds. At startup, it exits. It also exits if it has written the plan and then can't put it in place, since either plan may be there.
 - If the plan folder is moved or removed, it keeps trying, and writes its plan in a new one with that name. If another copy has started there by then, it exits. A copy that finds no plan.txt doesn't know what has started.
-- If the submission folder is moved or removed, or can't be listed, it exits and leaves the plan.
+- If Linux reports that the submission folder is moved or removed, or a replan can't list it, it exits and leaves the plan. A block's start or end brings a replan, and so does a change to closed.txt.
+- A look that can't list the submission folder is logged, once for each outage, and the looks go on.
 - If standard output or standard error is paused, its lines wait for it, and come out whole and in order. They get five seconds after twilight, or after a failure that ends the program, and are lost if it's killed. Standard output that's cut off partway gets two seconds more, and then the exit code is 101, unless it shares the log's terminal, pipe or file.
 - If standard output is closed or full, the log says that the changes were lost. If standard error is, its lines are lost in silence, and it's tried again for each new one.
 - Editing the tables in plan.txt changes nothing. Each plan is a new file, so a `chmod` of plan.txt only lasts until the next replan.
