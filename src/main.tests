@@ -791,3 +791,50 @@ test "no run of unreported saves withdraws a block, whatever else is reported" (
     expect reports(scheduler).is_empty() and outline(t) == "a.txt=A@0 b.txt=B@30"
   })
 }
+
+const outage = "the submission folder can't be listed"
+
+// Linux reports nothing, as when the folder above loses its permissions.
+fn deny(paths: List<Text>) {
+  main_host().edit_disk(disk => { disk.denied = paths })
+}
+
+test "the night goes on through each outage of the submission folder, which is logged once"
+    with scenarios {
+  with_m31_planned((t, scheduler) => {
+    for count in 1..=2 {
+      before = (scheduler.stdout(), plan_text(), plan_stat())
+      deny(["in"])
+      wait(12s)
+      deny([])
+      expect scheduler.exit_code() is none and scheduler.stderr().count(outage) == count
+      expect (scheduler.stdout(), plan_text(), plan_stat()) == before
+
+      // Either a look or a replan finds that it's over.
+      if each(true, false) { wait(6s) } else { save([("m31.txt", m31(t))]) }
+    }
+
+    save([("b.txt", half_hour("B", t))])
+    expect outline(t) == "m31.txt=M31@0 b.txt=B@20"
+  })
+}
+
+test "what changed during an outage reaches the plan after it" with scenarios {
+  with_m31_planned((t, _) => {
+    deny(["in"])
+    write_unreported("b.txt", half_hour("B", t))
+    wait(1m)
+    deny([])
+    wait(6s)
+    expect outline(t) == "m31.txt=M31@0 b.txt=B@20"
+  })
+}
+
+test "a replan that can't list the submission folder exits, and leaves the plan" with scenarios {
+  with_m31_planned((_, scheduler) => {
+    before = plan_text()
+    deny(["in"])
+    expect scheduler.wait_for_exit(59m) is none
+    expect scheduler.wait_for_exit(2m) == 1 and plan_text() == before
+  })
+}

@@ -3,6 +3,7 @@ pub module
 
 import file_watch
 import io
+import logging
 import system
 import tasks
 import unix
@@ -26,6 +27,7 @@ pub type Inbox {
   watch: file_watch.TreeWatch,
   last_look: Look,
   is_stale: Bool = false,           // The folder may have changed since the last look began.
+  is_out_of_reach: Bool = false,    // The last look couldn't list the folder.
   reports: List<unix.Change> = [],  // Since the listing that was last returned.
 }
 
@@ -44,7 +46,16 @@ pub fn Inbox.wait_for_change(edit self) {
     if tasks.is_canceled() { return }
 
     // A canceled read would pass for a file that has become unreadable.
-    listed = tasks.uncanceled(forever, () => listing.read_folder(@path))
+    listed = tasks.uncanceled(forever, () => listing.read_folder(@path)) catch e {
+      if not @is_out_of_reach {
+        logging.warn("the submission folder can't be listed", [("cause", "{e}")])
+      }
+
+      @is_out_of_reach = true
+      continue
+    }
+
+    @is_out_of_reach = false
     @is_stale = Look(listed) != @last_look
   }
 }
@@ -70,6 +81,7 @@ pub fn Inbox.read_at_rest(edit self, expected: Set<Text>) -> Listing {
     if should_rest and not @changes_within(quiet_time).is_empty() { continue }
 
     listed = listing.read_folder(@path)
+    @is_out_of_reach = false
     meanwhile = @changes_within(10ms)
     earlier = replace(edit @last_look, Look(listed))
     reported = Map.of(@reports, change => (name_in(change), change.kind))
