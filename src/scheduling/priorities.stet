@@ -1,4 +1,5 @@
 // Decides which blocks get the rest of the night, when they don't all fit.
+import model/closures { ClosedTime }
 import ./timelines { Job, Timeline }
 
 internal data Request { job: Job, priority: Int }
@@ -9,9 +10,9 @@ internal data Arrangement { starts: Map<Size, Int>, gave_way_to: Map<Size, Size>
 
 // Starts from the old plan, and lets in the other requests from the highest priority down. Among
 // equals, one that had a place goes first, and then the one that arrived first.
-internal fn arrange(requests: [Request]) -> Arrangement {
+internal fn arrange(requests: [Request], closed: ClosedTime = ClosedTime([])) -> Arrangement {
   ranked = requests.sorted_by(one => (-i128(one.priority), one.job.home is none, one.job.id))
-  var timeline = old_plan(ranked), gave_way_to = Map<Size, Size>()
+  var timeline = old_plan(ranked, closed), gave_way_to = Map<Size, Size>()
   var starts = starts_in(timeline)
   had_places = Set.of(starts.keys())
 
@@ -42,8 +43,8 @@ internal fn arrange(requests: [Request]) -> Arrangement {
 }
 
 // An edit may have made a block run into the next, so the later ones get their places first.
-fn old_plan(ranked: [Request]) -> Timeline {
-  var timeline = Timeline()
+fn old_plan(ranked: [Request], closed: ClosedTime) -> Timeline {
+  var timeline = Timeline(closed)
   for request in reverse ranked.sorted_by(one => one.job.home else 0) {
     _ = timeline.add_at_home(request.job)
   }

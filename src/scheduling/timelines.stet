@@ -1,6 +1,7 @@
 // Finds room for one more block in the rest of the night, disturbing the old plan as little as it
 // can. It knows nothing of priorities, and never drops a block.
 import model/blocks { Length }
+import model/closures { ClosedTime }
 import model/times { Second }
 import ./orders
 
@@ -12,17 +13,17 @@ internal data Slot { job: Job, start: Int }
 
 fn Slot.end(self) -> Int { @start + @job.length }
 
-// The slots are in order of time.
-internal type Timeline { internal readonly slots: List<Slot> = [] }
+// The slots are in order of time, and clear of the closures.
+internal type Timeline { internal readonly slots: List<Slot> = [], closed: Frozen<ClosedTime> }
 
 // A job can go before the slot at `index`, with any start from `low` to `high`, if the others slide
-// within their windows.
+// within their windows. Those two are clear of the closures, but not all between them need be.
 data Opening { index: Size, low: Int, high: Int }
 
-internal fn Timeline.new() -> Timeline { Timeline {} }
+internal fn Timeline.new(closed: ClosedTime) -> Timeline { Timeline { closed: Frozen.of(closed) } }
 
 internal fn Timeline.keeping(self, keep: fn(Job) -> Bool) -> Timeline {
-  Timeline { slots: @slots.filter(slot => keep(slot.job)) }
+  Timeline { slots: @slots.filter(slot => keep(slot.job)), closed: @closed }
 }
 
 // Gives the job its old start, if that's free and still in its window.
@@ -120,6 +121,26 @@ fn Timeline.disturbance(self) -> (Int, Int) {
 
 fn Job.preferred_start(self) -> Second { @home else @earliest }
 
+fn Timeline.first_clear(self, job: Job, soonest: Int) -> Int {
+  @closed.first_clear_start(soonest, job.length)
+}
+
+fn Timeline.last_clear(self, job: Job, latest: Int) -> Int {
+  @closed.last_clear_start(latest, job.length)
+}
+
+// The start from `low` to `high` that's nearest to `wanted`, of those that no closure rules out.
+fn Timeline.nearest_clear(self, job: Job, wanted: Int, low: Int, high: Int) -> Int? {
+  if low > high { return none }
+  start = wanted.clamp(low, high)
+  (before, after) = (@last_clear(job, start), @first_clear(job, start))
+  if after > high {
+    return if before >= low { before } else { none }
+  }
+
+  if before >= low and start - before <= after - start { before } else { after }
+}
+
 fn Timeline.index_at(self, start: Int) -> Size {
   @slots.partition_point(slot => slot.start < start)
 }
@@ -138,8 +159,7 @@ fn Timeline.nearest_free_start(self, job: Job) -> Int? {
   for index in 0..=@slots.size {
     (first, last) = @gap(job, index)
     (low, high) = (max(first, job.earliest), min(last, job.latest))
-    if low > high { continue }
-    start = preferred.clamp(low, high)
+    start = @nearest_clear(job, preferred, low, high) else continue
     if nearest is some(found) and (found - preferred).abs() <= (start - preferred).abs() { break }
     nearest = start
   }
@@ -157,25 +177,28 @@ fn Timeline.has_time_for(self, job: Job) -> Bool {
     needed += slot.job.length
   }
 
-  needed <= closes - opens
+  needed <= closes - opens - @closed.seconds_within(opens, closes)
 }
 
 fn Timeline.openings(self, job: Job) -> List<Opening> {
   // The soonest that all the slots before each index could be over.
   var soonest_ends = List.filled(@slots.size + 1, 0)
   for index, slot in @slots {
-    soonest_ends[index + 1] = max(soonest_ends[index], slot.job.earliest) + slot.job.length
+    soonest = @first_clear(slot.job, max(soonest_ends[index], slot.job.earliest))
+    soonest_ends[index + 1] = soonest + slot.job.length
   }
 
   // `deadline` is the latest that the slots from each index on could begin.
   var found = List<Opening>(), deadline = Int.max_value()
   for index in reverse 0..=@slots.size {
     if @slots.get(index) is some(next) {
-      deadline = min(deadline - next.job.length, next.job.latest)
+      deadline = @last_clear(next.job, min(deadline - next.job.length, next.job.latest))
     }
 
     (low, high) = (max(soonest_ends[index], job.earliest), min(deadline - job.length, job.latest))
-    if low <= high { found.push(Opening { index, low, high }) }
+    if low <= high and @first_clear(job, low) <= high {
+      found.push(Opening { index, low: @first_clear(job, low), high: @last_clear(job, high) })
+    }
   }
 
   found.reversed()
@@ -184,7 +207,9 @@ fn Timeline.openings(self, job: Job) -> List<Opening> {
 // One of these leaves the job in place, one the slots before it, and one the slots after it.
 fn Timeline.starts_to_try(self, job: Job, opening: Opening) -> List<Int> {
   (first, last) = @gap(job, opening.index)
-  [job.preferred_start(), first, last].map(start => start.clamp(opening.low, opening.high))
+  [job.preferred_start(), @first_clear(job, first), @last_clear(job, last)].filter_map(
+    start => @nearest_clear(job, start, opening.low, opening.high)
+  )
 }
 
 // Puts the job before the slot at `index`, and slides the others just far enough to clear it.
@@ -192,19 +217,27 @@ fn Timeline.push_in(edit self, job: Job, index: Size, start: Int) {
   @slots.insert(index, Slot { job, start })
   for i in reverse 0..index {
     if @slots[i].end() <= @slots[i + 1].start { break }
-    @slots[i].start = @slots[i + 1].start - @slots[i].job.length
+    @slots[i].start = @last_clear(@slots[i].job, @slots[i + 1].start - @slots[i].job.length)
   }
 
   for i in index + 1..@slots.size {
     if @slots[i - 1].end() <= @slots[i].start { break }
-    @slots[i].start = @slots[i - 1].end()
+    @slots[i].start = @first_clear(@slots[i].job, @slots[i - 1].end())
   }
 }
 
-// The starts in the job's window at which it would touch a slot or an end of that window.
+// The starts in the job's window at which it would touch a slot or an end of that window, or come
+// as near to that as the closures allow.
 fn Timeline.edges(self, job: Job) -> List<Int> {
-  var starts: List<Int> = [job.preferred_start(), job.earliest, job.latest]
-  for slot in @slots { starts.extend([slot.start - job.length, slot.end()]) }
+  var starts = List<Int>()
+  for start in [job.preferred_start(), job.earliest, job.latest] {
+    starts.extend([@last_clear(job, start), @first_clear(job, start)])
+  }
+
+  for slot in @slots {
+    starts.extend([@last_clear(job, slot.start - job.length), @first_clear(job, slot.end())])
+  }
+
   starts.retain(start => job.earliest <= start <= job.latest)
   starts.sort()
   starts.dedup()
@@ -241,6 +274,6 @@ fn Timeline.with_run_reordered(self, job: Job, first: Size, after: Size) -> Time
 
   var run = copy @slots[first..after]
   run.push(Slot { job, start: job.preferred_start() })
-  reordered = try orders.reorder(run.sorted_by(slot => slot.start), from, until)
-  Timeline { slots: copy @slots[..first] + reordered + @slots[after..] }
+  reordered = try orders.reorder(run.sorted_by(slot => slot.start), from, until, @closed)
+  Timeline { slots: copy @slots[..first] + reordered + @slots[after..], closed: @closed }
 }

@@ -1,10 +1,18 @@
+import random
+import model/closures { Closure }
+
 fn job(id: Size, length: Length, earliest: Second, latest: Second, home: Second? = none) -> Job {
   Job { id, length, earliest, latest, home }
 }
 
+// An empty timeline, with the dome closed between each pair of times.
+fn around(closed: [(Second, Second)]) -> Timeline {
+  Timeline(ClosedTime(closed.map(((from, until)) => Closure { from, until, why: "rain" })))
+}
+
 // Puts each of `planned` at its old start, adds the newcomer, and lists the result as "id@start".
-fn after_adding(planned: [Job], newcomer: Job) -> Text {
-  var timeline = Timeline()
+fn after_adding(planned: [Job], newcomer: Job, closed: [(Second, Second)] = []) -> Text {
+  var timeline = around(closed)
   for one in planned { expect timeline.add_at_home(one) }
   if not timeline.add(newcomer) { return "no room" }
   timeline.slots.map(slot => "{slot.job.id}@{slot.start}").join(" ")
@@ -52,7 +60,7 @@ type Small = Int where 0 <= it <= 30
 data Sketch { length: Small, earliest: Small, slack: Small, home: Small? }
 
 test "adding keeps every job, in its window and clear of the others" (sketches: List<Sketch>) {
-  var timeline = Timeline(), added = List<Int>()
+  var timeline = around([]), added = List<Int>()
   for id, sketch in sketches {
     before = copy timeline
     latest = sketch.earliest + sketch.slack
@@ -82,16 +90,21 @@ test "a few blocks are reordered in the middle of a long night, and the rest sta
   expect after_adding(planned, job(43, 5, 32, 35)).contains(" 29@29 42@30 43@35 41@40 50@50 ")
 }
 
-fn fits_in_some_order(jobs: [Job], from: Int) -> Bool {
+fn is_clear(job: Job, start: Int, closed: [(Second, Second)]) -> Bool {
+  closed.all(((from, until)) => start + job.length <= from or until <= start)
+}
+
+fn fits_in_some_order(jobs: [Job], from: Int, closed: [(Second, Second)] = []) -> Bool {
   jobs.is_empty() or jobs.any(first => {
-    start = max(from, first.earliest)
+    var start = max(from, first.earliest)
+    while not is_clear(first, start, closed) { start += 1 }
     start <= first.latest
-      and fits_in_some_order(jobs.filter(one => one != first), start + first.length)
+      and fits_in_some_order(jobs.filter(one => one != first), start + first.length, closed)
   })
 }
 
 test "among nine blocks, one is refused only if no order would hold it" (sketches: [Sketch; 9]) {
-  var timeline = Timeline(), added = List<Job>()
+  var timeline = around([]), added = List<Job>()
   for id, sketch in sketches {
     one = job(
       id,
@@ -103,5 +116,56 @@ test "among nine blocks, one is refused only if no order would hold it" (sketche
     fits = fits_in_some_order(added + [one], 0)
     expect timeline.add(one) == fits
     if fits { added.push(one) }
+  }
+}
+
+test "a block may touch a closure at either end, and skips a gap that's too short" {
+  expect after_adding([], job(1, 10, 0, 99), [(10, 20)]) == "1@0"
+  expect after_adding([], job(1, 10, 1, 99), [(10, 20), (29, 40)]) == "1@40"
+  expect after_adding([], job(1, 10, 1, 39), [(10, 20), (29, 40)]) == "no room"
+}
+
+test "a block that's in a closure's way goes to its nearer side" {
+  expect after_adding([], job(1, 10, 0, 99, 25), [(30, 60)]) == "1@20"
+  expect after_adding([], job(1, 10, 0, 99, 45), [(30, 60)]) == "1@60"
+}
+
+test "a block that slides toward a closure goes over it" {
+  expect after_adding([job(1, 10, 0, 99, 0)], job(2, 5, 0, 0), [(12, 20)]) == "2@0 1@20"
+  expect after_adding([job(1, 10, 0, 20, 20)], job(2, 5, 25, 25), [(12, 20)]) == "1@2 2@25"
+}
+
+test "nine blocks fill three gaps exactly, in whatever order they come" (seed: u64) {
+  var lengths: List<Length> = [5, 6, 8, 10, 14, 15, 17, 20, 25], rng = random.new(seed)
+  rng.shuffle(edit lengths)
+  var timeline = around([(30, 60), (100, 120), (170, 999)])
+  for id, length in lengths { expect timeline.add(job(id, length, 0, 170)) }
+}
+
+test "around any closures, one of nine blocks is refused only if no order would hold it" (
+  seed: u64,
+) {
+  set_time_limit(120s)
+  var rng = random.new(seed)
+  closed = List.filled_by(rng.below(12), _ => {
+    from = Second(rng.below(60))
+    (from, Second(from + 1 + rng.below(4)))
+  })
+
+  var timeline = around(closed), added = List<Job>()
+  for id in 0..9 {
+    earliest = Second(rng.below(30))
+    home: Second? = if rng.below(2) == 0 { Second(rng.below(60)) } else { none }
+    one = job(id, Second(rng.below(8)) + 1, earliest, Second(earliest + rng.below(30)), home)
+    fits = fits_in_some_order(added + [one], 0, closed)
+    expect timeline.add(one) == fits
+    if fits { added.push(one) }
+
+    expect timeline.slots.size == added.size
+    for index, slot in timeline.slots {
+      expect slot.job.earliest <= slot.start <= slot.job.latest
+      expect is_clear(slot.job, slot.start, closed)
+      expect index == 0 or timeline.slots[index - 1].end() <= slot.start
+    }
   }
 }
