@@ -13,6 +13,7 @@ pub fn reason(why: Reason) -> Text {
     :no_room => "no room in its window"
     :window_closed => "too late for its latest start"
     :too_near_twilight => "it wouldn't end before twilight"
+    :dome_closed(_) => "the dome is closed"
   }
 }
 

@@ -6,6 +6,9 @@ import ./times { Second }
 // The dome is open again at `until`. With none, it's closed until further notice.
 pub data Closure { from: Second, until: Second?, why: Text }
 
+// The closures in the last good version of closed.txt, and what's wrong with the file now.
+pub data Dome { closures: List<Closure> = [], problem: Text? = none }
+
 // No block can run past this.
 const end_of_time = times.last_second + 1
 

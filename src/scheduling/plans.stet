@@ -4,6 +4,7 @@ pub module
 
 import json { Json }
 import model/blocks { Block }
+import model/closures { Closure, Dome }
 import model/times { Second }
 import ./identity { Submission }
 
@@ -29,6 +30,7 @@ pub type Reason =
   | no_room
   | window_closed
   | too_near_twilight
+  | dome_closed(lost_start: Second?)  // None if it had no place that a closure now covers.
 
 // A file that couldn't be taken as a block. It has a digest if it was read and has no entry.
 pub data Rejected { name: Text, problem: Text, digest: Text? = none }
@@ -38,6 +40,7 @@ pub data Draft {
   as_of: Second,
   entries: List<Entry>,
   rejected: List<Rejected> = [],
+  dome: Dome = Dome {},
 }
 
 // The blocks that start before `as_of` have started.
@@ -46,6 +49,7 @@ pub type Plan {
   pub readonly as_of: Second,
   pub readonly entries: List<Entry>,
   pub readonly rejected: List<Rejected>,
+  pub readonly dome: Dome = Dome {},
 }
   // Each block starts within its own window, and ends before twilight.
   claim every entry in @entries {
@@ -68,10 +72,26 @@ pub type Plan {
   // allow(slow-guard): As above.
   claim has_no_repeats(@entries)
 
+  // No block that has yet to start would run during a closure.
+  // allow(slow-guard): As above.
+  claim every entry in @entries {
+    every closure in @dome.closures {
+      if entry.start is some(start) and start >= @as_of {
+        start + entry.block.length <= closure.from or (closure.until is some(end) and end <= start)
+      }
+    }
+  }
+
 // Reading a saved plan tests those claims.
 pub Plan is Json { is_saved = true }
 
-pub type BrokenRule = outside_limits | overlap | past_changed | listed_twice | file_mismatch
+pub type BrokenRule =
+  | outside_limits
+  | overlap
+  | during_closure
+  | past_changed
+  | listed_twice
+  | file_mismatch
 
 pub fn Plan.empty(twilight: Second) -> Plan {
   Plan { twilight, as_of: 0, entries: [], rejected: [] }
@@ -96,7 +116,7 @@ pub fn Plan.followed_by(self, draft: Draft, files: [Submission]) -> Plan fails B
   }
 
   claim if succeeds {
-    result.twilight == draft.twilight and result.as_of == draft.as_of
+    result.twilight == draft.twilight and result.as_of == draft.as_of and result.dome == draft.dome
   }
 
   claim if succeeds { keeps_the_past(self, result) }
@@ -104,9 +124,13 @@ pub fn Plan.followed_by(self, draft: Draft, files: [Submission]) -> Plan fails B
     lists_the_folder(result.entries, result.rejected, files, result.as_of)
   }
 
-  Draft { twilight, as_of, entries, rejected } = draft
+  Draft { twilight, as_of, entries, rejected, dome } = draft
   if not entries.all(entry => is_within_limits(entry, twilight)) { fail BrokenRule.outside_limits }
   if has_overlap(entries) { fail BrokenRule.overlap }
+  if not entries.all(entry => entry.starts_before(as_of) or is_clear_of(entry, dome.closures)) {
+    fail BrokenRule.during_closure
+  }
+
   if as_of < @as_of
       or not has_every_started(entries, @entries, as_of)
       or not has_every_started(@entries, entries, as_of) {
@@ -116,7 +140,7 @@ pub fn Plan.followed_by(self, draft: Draft, files: [Submission]) -> Plan fails B
   if has_repeat(entries) { fail BrokenRule.listed_twice }
   if not agrees_with(draft, files) { fail BrokenRule.file_mismatch }
 
-  Plan { twilight, as_of, entries, rejected }
+  Plan { twilight, as_of, entries, rejected, dome }
 }
 
 // Time doesn't run backward, a block that has started keeps its start and all that it asked for,
@@ -184,6 +208,13 @@ pub spec fn has_started(entry: Entry, as_of: Second) -> Bool {
 fn is_within_limits(entry: Entry, twilight: Second) -> Bool {
   start = entry.start else return true
   entry.block.earliest <= start <= entry.block.latest and start + entry.block.length < twilight
+}
+
+fn is_clear_of(entry: Entry, all: [Closure]) -> Bool {
+  start = entry.start else return true
+  all.all(
+    one => start + entry.block.length <= one.from or (one.until is some(end) and end <= start)
+  )
 }
 
 fn has_overlap(entries: [Entry]) -> Bool {

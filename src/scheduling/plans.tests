@@ -93,3 +93,22 @@ test "a draft that leaves out a file, or has a block that no file asks for, is r
   expect before.followed_by(Draft { ..draft, entries: wrong }, files) fails :file_mismatch
   expect before.followed_by(Draft { ..draft, rejected: [] }, files) fails :file_mismatch
 }
+
+test "a block may touch a closure, but only run during one if it has started" {
+  entries = [entry_at(1, 20)]
+  (from, until, is_clear): (Second, Second?, Bool) = each(
+    (10, 20, true),
+    (30, none, true),
+    (10, 21, false),
+    (29, 40, false),
+    (22, 23, false),
+    (0, none, false),
+  )
+  dome = Dome { closures: [Closure { from, until, why: "rain" }] }
+  draft = Draft { twilight: 200, as_of: each(20, 21), entries, dome }
+  if is_clear or draft.as_of == 21 {
+    expect first_plan(entries).followed_by(draft, files_for(entries)).dome == dome
+  } else {
+    expect first_plan(entries).followed_by(draft, files_for(entries)) fails :during_closure
+  }
+}

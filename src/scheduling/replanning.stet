@@ -3,6 +3,7 @@ pub module
 
 part proofs/replanning
 
+import model/closures { ClosedTime, Dome }
 import model/times { Second }
 import ./identity { Submission }
 import ./ownership { Folder }
@@ -11,7 +12,7 @@ import ./priorities { Arrangement, Request }
 import ./timelines { Job }
 
 // No block is added at, or brought forward to, less than `notice` seconds from now.
-pub data Night { twilight: Second, notice: Second }
+pub data Night { twilight: Second, notice: Second, dome: Dome = Dome {} }
 
 // The operator has moved twilight to before the end of a block that has started.
 pub data TwilightTooEarly { name: Text }
@@ -39,6 +40,7 @@ pub fn replan(
   proved require ownership.is_listing(submissions), ownership.are_apart(submissions, unread)
   claim if succeeds { plans.keeps_the_past(previous, result) }
   claim if succeeds { result.twilight == night.twilight and result.as_of >= now }
+  claim if succeeds { result.dome == night.dome }
 
   // Nothing in the folder can make it fail.
   claim if fails {
@@ -89,6 +91,7 @@ pub fn replan(
     as_of,
     entries,
     rejected: with_unread(rejected, unread),
+    dome: night.dome,
   }
 
   previous.followed_by(draft, submissions) catch rule {
@@ -142,26 +145,26 @@ fn place(tracked: [Tracked], night: Night, as_of: Second, is_twilight_new: Bool)
   claim if succeeds {
     Limits(tracked, night, as_of) returns limits
       and limits.requests(tracked) returns _
-      and priorities.arrange(limits.requests(tracked)) returns _
+      and priorities.arrange(limits.requests(tracked), limits.closed) returns _
       and every i in 0..tracked.size {
         is_placed(
           result[i],
           tracked[i],
           limits,
-          priorities.arrange(limits.requests(tracked)),
+          priorities.arrange(limits.requests(tracked), limits.closed),
           is_twilight_new,
         )
       }
   }
 
   limits = Limits(tracked, night, as_of)
-  arrangement = priorities.arrange(limits.requests(tracked))
+  arrangement = priorities.arrange(limits.requests(tracked), limits.closed)
   names = Map.of(tracked, one => (one.entry.id, copy one.entry.name))
   tracked.map(one => {
     if one.entry.starts_before(as_of) { return copy one.entry }
     start = arrangement.starts.get(one.entry.id).map(second => Second(second))
     rival = arrangement.gave_way_to.get(one.entry.id).map(id => copy names[id])
-    reason = limits.obstacle(one.entry) else reason_for(one, start, rival, is_twilight_new)
+    reason = limits.reason(one, start, rival, is_twilight_new)
     Entry { ..one.entry, start, reason }
   })
 }
@@ -264,7 +267,13 @@ fn Tracked.update(edit self, submission: Submission, as_of: Second) -> Text? {
 }
 
 // What's left of the night. A block that's running holds the telescope until `busy_until`.
-data Limits { as_of: Second, busy_until: Second, opening: Int, twilight: Second }
+data Limits {
+  as_of: Second,
+  busy_until: Second,
+  opening: Int,
+  twilight: Second,
+  closed: ClosedTime,
+}
 
 fn Limits.new(tracked: [Tracked], night: Night, as_of: Second) -> Limits fails TwilightTooEarly {
   claim if fails {
@@ -282,7 +291,8 @@ fn Limits.new(tracked: [Tracked], night: Night, as_of: Second) -> Limits fails T
     }
   }
 
-  Limits { as_of, busy_until, opening: as_of + night.notice, twilight: night.twilight }
+  closed = ClosedTime(night.dome.closures)
+  Limits { as_of, busy_until, opening: as_of + night.notice, twilight: night.twilight, closed }
 }
 
 // The first and last starts that a block could still have, with no other blocks in its way. One
@@ -296,6 +306,7 @@ fn Limits.obstacle(self, entry: Entry) -> Reason? {
   (first, last) = @window(entry)
   if first > entry.block.latest { return :window_closed }
   if first > last { return :too_near_twilight }
+  if @closed.first_clear_start(first, entry.block.length) > last { return :dome_closed(none) }
   if @busy_until > last { return :no_room }
   none
 }
@@ -317,6 +328,35 @@ fn Limits.request_for(self, tracked: Tracked) -> Request? {
   }
 
   Request { job, priority: block.priority }
+}
+
+fn Limits.reason(
+  self,
+  tracked: Tracked,
+  start: Second?,
+  rival: Text?,
+  is_twilight_new: Bool,
+) -> Reason {
+  obstacle = @obstacle(tracked.entry)
+  if obstacle is none | some(:dome_closed(_))
+      and @lost_start(tracked, start) is some(lost)
+      and @closed.seconds_within(lost, lost + tracked.entry.block.length) > 0 {
+    return :dome_closed(lost)
+  }
+
+  obstacle else reason_for(tracked, start, rival, is_twilight_new)
+}
+
+// The start that a closure may have cost the block: the one that it had, if that's still in its
+// window, or else the one that it lost to a closure earlier, if it's still waiting for another.
+fn Limits.lost_start(self, tracked: Tracked, start: Second?) -> Second? {
+  if tracked.entry.start is some(old_start) {
+    (first, last) = @window(tracked.entry)
+    return if first <= old_start <= last { old_start } else { none }
+  }
+
+  :dome_closed(lost) = tracked.entry.reason else return none
+  if start is none and tracked.status is :unchanged { lost } else { none }
 }
 
 fn reason_for(tracked: Tracked, start: Second?, rival: Text?, is_twilight_new: Bool) -> Reason {

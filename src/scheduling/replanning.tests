@@ -1,4 +1,5 @@
 import model/blocks { Block, Length }
+import model/closures { Closure }
 
 const night = Night { twilight: 100, notice: 0 }
 
@@ -114,4 +115,61 @@ test "an earlier twilight moves a block, but can't cut short one that has starte
   expect replan(before, [a, b], Night { twilight: 20, notice: 0 }, 11) fails TwilightTooEarly {
     name: "b",
   }
+}
+
+fn closed_for(spans: [(Second, Second?)], notice: Second = 0) -> Night {
+  all = spans.map(((from, until)) => Closure { from, until, why: "rain" })
+  Night { twilight: 100, notice, dome: Dome { closures: all } }
+}
+
+test "a block in a closure's way moves, and doesn't go back when that's lifted" {
+  files = [file("a", 10, 70), file("b", 80, 80)]
+  moved = replan(first_plan(files), files, closed_for([(15, 40)]), 0)
+  expect outline(moved) == "a@40 b@80" and moved.entries[0].reason == :dome_closed(10)
+  expect replan(moved, files, night, 0).entries == moved.entries
+}
+
+test "it pushes out a lower priority, but not an equal" {
+  (priority, expected) = each((0, `a@40 b:gave_way_to("a")`), (1, "a:dome_closed(some(10)) b@40"))
+  files = [file("a", 10, 40), file("b", 40, 40, priority)]
+  expect outline(replan(first_plan(files), files, closed_for([(10, 40)]), 0)) == expected
+}
+
+test "it goes on blaming the dome while its old place is closed, unless it's edited" {
+  (a, b) = (file("a", 10, 40), file("b", 35, 35))
+  out = replan(first_plan([a, b]), [a, b], closed_for([(10, 35)]), 0)
+  expect replan(out, [a, b], closed_for([(10, each(35, 30))]), 5).entries == out.entries
+  expect outline(replan(out, [a, b], closed_for([(20, 35)]), 15)) == "a:no_room b@35"
+  expect outline(replan(out, [file("a", 10, 41), b], closed_for([(10, 35)]), 0)) == "a:no_room b@35"
+}
+
+test "the dome is the reason if closures alone keep a block out, after the latest start and twilight" {
+  files = [
+    file("late", 0, 4),
+    file("dawn", 90, 95),
+    file("shut", 11, 49, 99),
+    file("first", 50, 50, 9),
+    file("crowded", 11, 55),
+  ]
+  plan = replan(Plan.empty(100), files, closed_for([(0, 10), (20, 40), (30, 50), (80, none)]), 5)
+  expect outline(plan)
+    == "late:window_closed dawn:too_near_twilight shut:dome_closed(none) first@50 crowded:no_room"
+}
+
+test "a block that's edited away from a place that's closed moved for its edit" {
+  plan = replan(first_plan([file("a", 10, 10)]), [file("a", 50, 50)], closed_for([(10, 20)]), 0)
+  expect outline(plan) == "a@50" and plan.entries[0].reason == :edited
+}
+
+test "a block that's due within the notice gives way to a closure, and then needs notice again" {
+  files = [file("a", 5, 80)]
+  out = replan(first_plan(files), files, closed_for([(0, none)], 30), 5)
+  expect outline(out) == "a:dome_closed(some(5))"
+  back = replan(out, files, closed_for([], 30), 6)
+  expect outline(back) == "a@36" and back.entries[0].reason == :room_opened
+}
+
+test "a block that has started holds the telescope through a closure" {
+  files = [file("a", 10, 10), file("b", 10, 80)]
+  expect outline(replan(first_plan(files), files, closed_for([(0, 15)]), 11)) == "a@10 b@20"
 }

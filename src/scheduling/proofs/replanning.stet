@@ -323,6 +323,8 @@ spec fn are_limits_of(limits: Limits, tracked: [Tracked], night: Night, as_of: S
   limits.as_of == as_of
     and limits.opening == as_of + night.notice
     and limits.twilight == night.twilight
+    and ClosedTime(night.dome.closures) returns _
+    and limits.closed == ClosedTime(night.dome.closures)
     and limits.busy_until >= as_of
     and (every one in tracked {
       if one.entry.start is some(start) and start < as_of {
@@ -348,7 +350,7 @@ spec fn is_placed(
     or (arrangement.starts.get(one.entry.id) == entry.start
       and ownership.is_same_reason(
         entry.reason,
-        limits.obstacle(one.entry) else reason_for(one, entry.start, rival, is_twilight_new),
+        limits.reason(one, entry.start, rival, is_twilight_new),
       ))
 }
 
