@@ -2,6 +2,7 @@
 import json
 import random
 import model/blocks { Block }
+import model/closures { Closure, Dome }
 import model/times { Second }
 import ./identity { Submission }
 import ./plans { Entry, Plan }
@@ -23,6 +24,8 @@ type Step =
   | wait(u8)
   | set_clock_back(u8)
   | restart(twilight: u8, notice: u8)
+  | close(from: u8, length: u8)
+  | lift(index: u8)
 
 fn file_for(name: Str, wish: Wish, serial: Int) -> Submission {
   earliest = Int(wish.earliest) % twilight
@@ -43,10 +46,24 @@ fn covers(entry: Entry, second: Int) -> Bool {
 
 fn has_started(entry: Entry, now: Second) -> Bool { entry.start is some(start) and start < now }
 
-// Whether the block could be at `start`, with only `others` to keep clear of.
+fn meets_closure(start: Int, length: Int, night: Night) -> Bool {
+  for second in start..start + length {
+    if night.dome.closures.any(one => one.from <= second < (one.until else second + 1)) {
+      return true
+    }
+  }
+
+  false
+}
+
+fn is_in_window(block: Block, start: Int, night: Night) -> Bool {
+  block.earliest <= start <= block.latest and start + block.length < night.twilight
+}
+
+// Whether the block could be at `start`, with only the closures and `others` to keep clear of.
 fn could_start(block: Block, start: Int, night: Night, others: [Entry]) -> Bool {
-  if start < block.earliest or start > block.latest { return false }
-  if start + block.length >= night.twilight { return false }
+  if not is_in_window(block, start, night) { return false }
+  if meets_closure(start, block.length, night) { return false }
   for second in start..start + block.length {
     if others.any(other => covers(other, second)) { return false }
   }
@@ -86,7 +103,8 @@ fn check_places(plan: Plan, night: Night, now: Second) {
   for entry in plan.entries {
     others = plan.entries.filter(other => other.id != entry.id)
     if entry.start is some(start) {
-      expect could_start(entry.block, start, night, others)
+      heeded = if start < now { Night { ..night, dome: Dome {} } } else { copy night }
+      expect could_start(entry.block, start, heeded, others)
       continue
     }
 
@@ -98,7 +116,7 @@ fn check_places(plan: Plan, night: Night, now: Second) {
     match entry.reason {
       :window_closed => expect entry.block.latest < opening
       :too_near_twilight => expect first + entry.block.length >= night.twilight
-      :no_room | :gave_way_to(_) => {}
+      :no_room | :gave_way_to(_) | :dome_closed(_) => {}
       else => panic("{entry.name} has no place, and the reason is {entry.reason}")
     }
   }
@@ -129,6 +147,9 @@ fn check_change(before: Plan, after: Plan, night: Night, now: Second) {
     entry = found else continue
     if entry.start == old_start { continue }
 
+    // `check_dome_reasons` has the blocks that are in a closure's way.
+    if is_in_the_way(entry, old_start, night) { continue }
+
     // Its own edit may have ruled out its old start, even with the others as they were.
     neighbors = before.entries.filter(other => other.id != was.id)
     if entry.block != was.block and not could_start(entry.block, old_start, night, neighbors) {
@@ -150,25 +171,59 @@ fn check_change(before: Plan, after: Plan, night: Night, now: Second) {
   }
 }
 
+fn is_in_the_way(entry: Entry, start: Int, night: Night) -> Bool {
+  is_in_window(entry.block, start, night) and meets_closure(start, entry.block.length, night)
+}
+
+// The dome is the reason for each block that's in a closure's way, or that closures alone keep out.
+// Any other that has that reason had it already, and if it's still waiting, its old place is
+// closed.
+fn check_dome_reasons(before: Plan, after: Plan, night: Night, now: Second) {
+  for entry in after.entries {
+    if has_started(entry, now) { continue }
+    was = before.entries.first_where(one => one.id == entry.id)
+    span = free_span(entry, was?.start, night, now)
+    if span.first > span.last {
+      expect entry.reason is :window_closed | :too_near_twilight
+    } else if (was?.start is some(start) and is_in_the_way(entry, start, night))
+        or not fits_in_some_order([span], night) {
+      expect entry.reason is :dome_closed(_)
+    } else if entry.reason is :dome_closed(lost) {
+      expect was?.reason == entry.reason and was?.start == entry.start
+      expect entry.start is not none
+        or (lost is some(start) and meets_closure(start, entry.block.length, night))
+    }
+  }
+}
+
 // A block's length, and the first and last starts that it's allowed.
-data Span { id: Size, length: Int, first: Int, last: Int }
+data Span { id: Size, length: Int, first: Int, last: Int, has_started: Bool = false }
 
 fn span_at(entry: Entry, start: Int) -> Span {
   Span { id: entry.id, length: entry.block.length, first: start, last: start }
 }
 
 fn free_span(entry: Entry, old_start: Second?, night: Night, now: Second) -> Span {
-  if old_start is some(start) and start < now { return span_at(entry, start) }
+  if old_start is some(start) and start < now {
+    return Span { ..span_at(entry, start), has_started: true }
+  }
+
   Block { length, earliest, latest, .. } = entry.block
   opening = now + night.notice
   first = max(earliest, min(opening, old_start else opening))
   Span { id: entry.id, length, first, last: min(latest, night.twilight - 1 - length) }
 }
 
-fn fits_in_some_order(spans: [Span], from: Int = 0) -> Bool {
+fn fits_in_some_order(spans: [Span], night: Night, from: Int = 0) -> Bool {
   if spans.any(span => span.last < max(from, span.first)) { return false }
   spans.is_empty() or spans.any(next => {
-    fits_in_some_order(spans.filter(one => one.id != next.id), max(from, next.first) + next.length)
+    var start = max(from, next.first)
+    while start <= next.last and not next.has_started and meets_closure(start, next.length, night) {
+      start += 1
+    }
+
+    start <= next.last
+      and fits_in_some_order(spans.filter(one => one.id != next.id), night, start + next.length)
   })
 }
 
@@ -183,14 +238,18 @@ fn check_moves(before: Plan, after: Plan, night: Night, now: Second) {
   for moved in placed {
     home = old_start_of(moved, before) else continue
     if moved.start == home or not could_start(moved.block, home, night, []) { continue }
-    expect not fits_in_some_order(placed.map(entry => {
+    spans = placed.map(entry => {
       old_start = old_start_of(entry, before)
-      if old_start is some(start) and (entry.start == start or entry.id == moved.id) {
+      if old_start is some(start)
+          and start >= now
+          and (entry.start == start or entry.id == moved.id) {
         span_at(entry, start)
       } else {
         free_span(entry, old_start, night, now)
       }
-    }))
+    })
+
+    expect not fits_in_some_order(spans, night)
   }
 }
 
@@ -198,9 +257,22 @@ fn check_moves(before: Plan, after: Plan, night: Night, now: Second) {
 fn check_choice(before: Plan, after: Plan, night: Night, now: Second) {
   if after.entries.count(entry => not has_started(entry, now)) > 9 { return }
 
-  // One that has to look for a new place, after an edit or an earlier twilight, may lose a tie.
+  // Whoever wins a tie, none is left out that fits with all those that it couldn't push out.
+  for entry in after.entries.filter(one => one.start is none) {
+    firm = after.entries.filter(one => {
+      has_started(one, now)
+        or (one.start is not none and one.block.priority >= entry.block.priority)
+    })
+
+    spans = (firm + [entry]).map(one => free_span(one, old_start_of(one, before), night, now))
+    expect not fits_in_some_order(spans, night)
+  }
+
+  // One that has to look for a new place, after an edit, a closure or an earlier twilight, may lose
+  // a tie.
   has_lost_a_start = after.entries.any(entry => {
     home = old_start_of(entry, before) else return false
+    if home < now { return false }
     not could_start(entry.block, home, night, before.entries.filter(one => one.id != entry.id))
   })
 
@@ -210,7 +282,7 @@ fn check_choice(before: Plan, after: Plan, night: Night, now: Second) {
     (not has_started(one, now), -one.block.priority, old_start_of(one, before) is none, one.id)
   }) {
     span = free_span(entry, old_start_of(entry, before), night, now)
-    expect (entry.start is not none) == fits_in_some_order(kept + [span])
+    expect (entry.start is not none) == fits_in_some_order(kept + [span], night)
     if entry.start is not none { kept.push(span) }
   }
 }
@@ -220,7 +292,7 @@ fn starts(plan: Plan) -> List<(Size, Second?)> {
 }
 
 // Reading the same folder again changes nothing, except that a block which has just lost a start
-// within the notice may be found too late for another.
+// within the notice may be found too late for another, or for any that the dome is open for.
 fn check_repeat(before: Plan, after: Plan, again: Plan, night: Night) {
   expect again.as_of == after.as_of and again.rejected == after.rejected
   expect again.entries.size == after.entries.size
@@ -228,7 +300,8 @@ fn check_repeat(before: Plan, after: Plan, again: Plan, night: Night) {
     repeated = again.entries[index]
     was = before.entries.first_where(one => one.id == entry.id)
     was_due = was?.start is some(start) and start < after.as_of + night.notice
-    is_late = was_due and repeated.reason is :window_closed | :too_near_twilight
+    is_late =
+      was_due and repeated.reason is :window_closed | :too_near_twilight | :dome_closed(none)
     expect repeated
       == Entry { ..entry, reason: if is_late { repeated.reason } else { entry.reason } }
   }
@@ -253,7 +326,7 @@ fn check_step(step: Step, files: [Submission], before: Plan, after: Plan) {
     }
     :wait(_) | :set_clock_back(_) => expect starts(after) == starts(before)
     :save(_, _) | :save_several(_) | :resize_all(_) => {}
-    :duplicate(_, _) | :restart(_, _) | :withdraw(_) => {}
+    :duplicate(_, _) | :restart(_, _) | :withdraw(_) | :close(_, _) | :lift(_) => {}
   }
 
   // Only a rename or a withdrawal parts a block from its file's name.
@@ -311,7 +384,7 @@ fn play(first_notice: Second, steps: [Step]) {
       :wait(seconds) => clock += seconds % 6
       :set_clock_back(seconds) => clock = max(clock - seconds % 6, 0)
       :restart(dawn, notice) => {
-        asked = Night { twilight: twilight / 2 + dawn % twilight, notice: notice % 8 }
+        asked = Night { ..night, twilight: twilight / 2 + dawn % twilight, notice: notice % 8 }
         if plan.entries.any(entry => {
           entry.start is some(start)
             and start < plan.as_of
@@ -324,6 +397,14 @@ fn play(first_notice: Second, steps: [Step]) {
         night = asked
         plan = json.decode_saved<Plan>(json.encode(plan))
       }
+      :close(from, length) => {
+        start = from % twilight
+        until: Second? = if length % 12 == 11 { none } else { start + length % 12 + 1 }
+        night.dome.closures.push(Closure { from: start, until, why: "rain" })
+      }
+      :lift(index) => if night.dome.closures.size > 0 {
+        _ = night.dome.closures.remove(index % night.dome.closures.size)
+      }
     }
 
     next = replan(plan, files, night, clock)
@@ -332,6 +413,7 @@ fn play(first_notice: Second, steps: [Step]) {
     check_files(next, files, now)
     check_places(next, night, now)
     check_change(plan, next, night, now)
+    check_dome_reasons(plan, next, night, now)
     check_moves(plan, next, night, now)
     check_choice(plan, next, night, now)
     check_step(step, old_files, settled, next)
@@ -355,10 +437,10 @@ test "so does every plan of a night that's full from the start" (
 }
 
 // Generated values lean small, so these blocks are drawn evenly.
-fn play_evenly(seed: u64, dawn: Second, count: Size) {
+fn play_evenly(seed: u64, dawn: Second, count: Size, is_cloudy: Bool = false) {
   require dawn > 0
 
-  night = Night { twilight: dawn, notice: 0 }
+  var night = Night { twilight: dawn, notice: 0 }
   var rng = random.new(seed), plan = Plan.empty(night.twilight), files = List<Submission>()
   for serial in 0..count {
     earliest = Second(rng.below(night.twilight))
@@ -372,13 +454,23 @@ fn play_evenly(seed: u64, dawn: Second, count: Size) {
 
     files.push(Submission { name: "{serial}", digest: "{block}", reading: :block(block) })
     if rng.below(2) == 0 { continue }  // It arrives with the next one.
+    if is_cloudy { change_weather(edit night, edit rng) }
     next = replan(plan, files, night, 0)
     check_files(next, files, 0)
     check_places(next, night, 0)
     check_change(plan, next, night, 0)
+    check_dome_reasons(plan, next, night, 0)
     check_moves(plan, next, night, 0)
     check_choice(plan, next, night, 0)
     plan = next
+  }
+}
+
+fn change_weather(edit night: Night, edit rng: random.Rng) {
+  night.dome.closures.retain(_ => rng.below(4) > 0)
+  for _ in 0..rng.below(3) {
+    from = Second(rng.below(night.twilight))
+    night.dome.closures.push(Closure { from, until: Second(from + 1 + rng.below(5)), why: "cloud" })
   }
 }
 
@@ -399,6 +491,12 @@ test "and of one with a rare tie between displaced blocks" {
 test "so does every plan of a crowded night" (seed: u64) {
   set_time_limit(120s)
   play_evenly(seed, 70, 30)
+}
+
+test "and of nights on which closures come and go" (seed: u64) {
+  set_time_limit(120s)
+  for offset in 0..8 { play_evenly(seed +% u64(offset), 36, 9, is_cloudy: true) }
+  play_evenly(seed, 70, 30, is_cloudy: true)
 }
 
 test "a block that has a free gap moves nothing" (wishes: List<Wish>, wish: Wish) {
