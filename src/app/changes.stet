@@ -1,5 +1,6 @@
 // What's different between two plans, and why.
 import logging
+import model/closures { ClosedTime, Closure }
 import model/times { Second }
 import scheduling/plans { Entry, Plan }
 import ./wording
@@ -14,6 +15,9 @@ pub type Action =
   | withdrawn
   | restored
   | ignored
+  | closed
+  | lifted
+  | interrupted
 
 // `from` and `to` are the block's starts, where the action changes them.
 pub data Change {
@@ -22,6 +26,7 @@ pub data Change {
   from: Second? = none,
   to: Second? = none,
   reason: Text,
+  closure: Closure? = none,  // The one that has come or gone.
 }
 
 spec fn reports(all: [Change], from: Second?, entry: Entry) -> Bool {
@@ -49,7 +54,46 @@ pub fn between(before: Plan, after: Plan) -> List<Change> {
       or any change in result { change.action is :withdrawn and change.name == was.name }
   }
 
-  removals(before, after) + block_changes(before, after) + new_problems(before, after)
+  of_blocks = removals(before, after) + block_changes(before, after)
+  dome_changes(before, after)
+    + of_blocks
+    + interruptions(before, after)
+    + new_problems(before, after)
+}
+
+fn dome_changes(before: Plan, after: Plan) -> List<Change> {
+  (earlier, now) = (before.dome.closures, after.dome.closures)
+  var found = only_in(earlier, now, :lifted) + only_in(now, earlier, :closed)
+  if after.dome.problem != before.dome.problem and wording.complaint(after.dome) is some(reason) {
+    found.push(Change { action: :ignored, name: closures.file_name, reason })
+  }
+
+  found
+}
+
+// A change for each of `all` that has no match of its own in `others`.
+fn only_in(all: [Closure], others: [Closure], action: Action) -> List<Change> {
+  var unmatched = Map<Closure, Int>(), found = List<Change>()
+  for closure in others { unmatched.increment(closure) }
+  for closure in all {
+    if edit unmatched.get(closure) is some(count) and count > 0 {
+      count -= 1
+    } else {
+      found.push(Change { action, name: closures.file_name, reason: closure.why, closure })
+    }
+  }
+
+  found
+}
+
+fn interruptions(before: Plan, after: Plan) -> List<Change> {
+  (earlier, now) = (ClosedTime(before.dome.closures), ClosedTime(after.dome.closures))
+  known = Map.of(before.entries, was => (was.id, was.seconds_closed(earlier)))
+  after.entries.filter_map(entry => {
+    seconds = entry.seconds_closed(now)
+    if seconds == 0 or known.get(entry.id) == seconds { return none }
+    Change { action: :interrupted, name: entry.name, reason: wording.interruption(seconds) }
+  })
 }
 
 fn removals(before: Plan, after: Plan) -> List<Change> {
@@ -149,6 +193,8 @@ fn row(change: Change) -> List<Text> {
     (some(from), some(to)) => "{times.clock(from)} -> {times.clock(to)}"
     (some(from), none) => "was at {times.clock(from)}"
     (none, some(to)) => "at {times.clock(to)}"
+    (none, none) if change.closure is some(closure) =>
+      "{times.date_and_clock(closure.from)} until {wording.until(closure)}"
     (none, none) => ""
   }
 
@@ -174,8 +220,14 @@ pub fn log(plan: Plan, all: [Change]) {
     var fields: List<(LogLine, LogLine)> = [("as_of", "{as_of}"), ("file", "{change.name}")]
     if change.from is some(from) { fields.push(("from", "{times.date_and_clock(from)}")) }
     if change.to is some(to) { fields.push(("to", "{times.date_and_clock(to)}")) }
+    if change.closure is some(closure) {
+      fields.push(("from", "{times.date_and_clock(closure.from)}"))
+      fields.push(("until", "{wording.until(closure)}"))
+    }
+
     fields.push(("reason", "{change.reason}"))
-    level: logging.Level = if change.action is :unscheduled | :ignored { :warn } else { :info }
+    is_trouble = change.action is :unscheduled | :ignored | :interrupted
+    level: logging.Level = if is_trouble { :warn } else { :info }
     logging.log(level, "{change.action}", fields)
   }
 }

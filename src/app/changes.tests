@@ -1,6 +1,7 @@
 import system { FakeLog }
+import model/closures { Dome }
 import scheduling/identity { Submission }
-import ./samples { file, first_plan, next_plan }
+import ./samples { closure, file, first_plan, next_plan }
 
 test "a replan that changes nothing has nothing to say" {
   files = [
@@ -78,4 +79,63 @@ test "the log has each block that moved, and the reason" with Log = FakeLog.new(
     == `info: moved as_of="1970-01-01 00:00:00" file="a.txt" from="1970-01-01 01:00:00" `
       + `to="1970-01-01 01:30:00" reason="to make room for b.txt"`
   expect Log.lines.size == 3
+}
+
+test "each closure that comes or goes has its line, and an edited one has two" {
+  files = [file("A", 0, 0), file("B", 60, 200)]
+  earlier = Dome { closures: [closure(200, 210), closure(300, none, "ice")] }
+  before = next_plan(first_plan(files), files, 0, earlier)
+  now = Dome { closures: [closure(20, 70), closure(200, 210), closure(300, none, "snow")] }
+  expect text(between(before, next_plan(before, files, 10, now))) == """
+    lifted       closed.txt  1970-01-01 05:00:00 until further notice       ice
+    closed       closed.txt  1970-01-01 00:20:00 until 1970-01-01 01:10:00  rain
+    closed       closed.txt  1970-01-01 05:00:00 until further notice       snow
+    started      a.txt       at 00:00:00                                    its time has come
+    moved        b.txt       01:00:00 -> 01:10:00                           the dome is closed
+    interrupted  a.txt                                                      dome closed for 00:10:00 of it
+
+    """
+}
+
+// What's said as the dome changes from each state to the next, after a block from 0 to 30 is over.
+fn said(states: [Dome]) -> List<Text> {
+  files = [file("A", 0, 0)]
+  var plan = next_plan(first_plan(files), files, 40)
+  states.map(dome => {
+    before = replace(edit plan, next_plan(plan, files, 40, dome))
+    between(before, plan).map(change => change.action.name).join(" ")
+  })
+}
+
+test "an interruption is reported for each new figure above zero" {
+  states: List<List<Closure>> = [
+    [closure(8, none)],
+    [closure(8, none), closure(10, 15)],
+    [closure(10, 15)],
+    [],
+    [closure(10, 15)],
+    [closure(10, 15), closure(10, 15)],
+  ]
+  expect said(states.map(all => Dome { closures: all })) == [
+    "closed interrupted",
+    "closed",
+    "lifted interrupted",
+    "lifted",
+    "closed interrupted",
+    "closed",
+  ]
+}
+
+test "trouble with closed.txt is reported once" {
+  problems: List<Text?> = ["empty", "empty", "cut short", none, "cut short"]
+  expect said(problems.map(problem => Dome { problem }))
+    == ["ignored", "", "ignored", "", "ignored"]
+}
+
+test "the log has a closure's times" with Log = FakeLog.new() {
+  after = next_plan(first_plan([]), [], 0, Dome { closures: [closure(60, none)] })
+  log(after, between(first_plan([]), after))
+  expect Log.lines[1]
+    == `info: closed as_of="1970-01-01 00:00:00" file="closed.txt" from="1970-01-01 01:00:00" `
+      + `until="further notice" reason="rain"`
 }

@@ -1,5 +1,6 @@
 // Plans for this folder's tests, on a night from 00:00 to 06:00. Times are in minutes.
 import model/blocks { Block }
+import model/closures { Closure, Dome }
 import scheduling/identity { Submission }
 import scheduling/plans { Plan }
 import scheduling/replanning { Night }
@@ -19,8 +20,12 @@ pub fn file(target: Str, earliest: u16, latest: u16, priority: Int = 1) -> Submi
   Submission { name: "{target.lower_ascii()}.txt", digest: "{block}", reading: :block(block) }
 }
 
-pub fn next_plan(previous: Plan, files: [Submission], minute: u16) -> Plan {
-  replanning.replan(previous, files, Night { twilight, notice: 0 }, Int(minute) * 60)
+pub fn closure(from: u16, until: u16?, why: Str = "rain") -> Closure {
+  Closure { from: Int(from) * 60, until: until.map(minute => Int(minute) * 60), why }
+}
+
+pub fn next_plan(previous: Plan, files: [Submission], minute: u16, dome: Dome = Dome {}) -> Plan {
+  replanning.replan(previous, files, Night { twilight, notice: 0, dome }, Int(minute) * 60)
 }
 
 pub fn first_plan(files: [Submission]) -> Plan { next_plan(Plan.empty(twilight), files, 0) }

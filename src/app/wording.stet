@@ -1,5 +1,6 @@
 // The plan in the operator's words.
 import unicode
+import model/closures { ClosedTime, Closure, Dome }
 import model/times { Second }
 import scheduling/plans { Entry, Plan, Reason, Rejected }
 
@@ -14,6 +15,25 @@ pub fn reason(why: Reason) -> Text {
     :window_closed => "too late for its latest start"
     :too_near_twilight => "it wouldn't end before twilight"
     :dome_closed(_) => "the dome is closed"
+  }
+}
+
+pub fn interruption(seconds: Int) -> Text {
+  (hours, minutes) = (seconds / 3600, seconds / 60 % 60)
+  "dome closed for {hours.zero_pad(2)}:{minutes.zero_pad(2)}:{(seconds % 60).zero_pad(2)} of it"
+}
+
+pub fn until(closure: Closure) -> Text {
+  closure.until.map(times.date_and_clock) else "further notice"
+}
+
+// What's wrong with closed.txt, and what's being followed meanwhile.
+pub fn complaint(dome: Dome) -> Text? {
+  problem = try dome.problem
+  if dome.closures.is_empty() {
+    "{problem}; no closure is in force"
+  } else {
+    "{problem}; its last good version stands"
   }
 }
 
@@ -33,9 +53,18 @@ pub fn plan_text(plan: Plan) -> Text {
   var text = "Plan as of {times.date_and_clock(plan.as_of)} UTC\n"
   text.add("Twilight at {times.date_and_clock(plan.twilight)} UTC\n")
 
+  if complaint(plan.dome) is some(words) {
+    text.add("\nTrouble with {closures.file_name}: {words}\n")
+  }
+
+  if not plan.dome.closures.is_empty() {
+    text.add(section("Dome closed", ["FROM", "UNTIL", "WHY"], plan.dome.closures.map(closure_row)))
+  }
+
+  closed = ClosedTime(plan.dome.closures)
   scheduled = plan.entries
     .sorted_by(entry => entry.start else 0)
-    .filter_map(entry => scheduled_row(entry, plan.as_of))
+    .filter_map(entry => scheduled_row(entry, plan.as_of, closed))
   text.add(section("Scheduled", ["START", "END", "FILE", "TARGET", "PRIORITY", "NOTE"], scheduled))
 
   unscheduled = plan.entries.filter(entry => entry.start is none).map(unscheduled_row)
@@ -53,7 +82,11 @@ fn section(title: Str, header: List<Text>, rows: List<List<Text>>) -> Text {
   if rows.is_empty() { "\n{title}: none\n" } else { "\n{title}:\n{columns([header] + rows)}" }
 }
 
-fn scheduled_row(entry: Entry, as_of: Second) -> List<Text>? {
+fn closure_row(closure: Closure) -> List<Text> {
+  [times.date_and_clock(closure.from), until(closure), closure.why]
+}
+
+fn scheduled_row(entry: Entry, as_of: Second, closed: ClosedTime) -> List<Text>? {
   start = try entry.start
   end = Second(start + entry.block.length)
   progress = if start >= as_of {
@@ -64,7 +97,9 @@ fn scheduled_row(entry: Entry, as_of: Second) -> List<Text>? {
     "over"
   }
 
-  note = if entry.is_withdrawn { "{progress}, withdrawn after it started" } else { progress }
+  var note = if entry.is_withdrawn { "{progress}, withdrawn after it started" } else { progress }
+  lost = entry.seconds_closed(closed)
+  if lost > 0 { note.add(", {interruption(lost)}") }
   [
     times.clock(start),
     times.clock(end),

@@ -1,5 +1,5 @@
 import scheduling/identity { Submission }
-import ./samples { file, first_plan, next_plan }
+import ./samples { closure, file, first_plan, next_plan }
 
 test "a plan with every kind of line" {
   (m1, m2, m3) = (file("M1", 0, 0), file("M2", 30, 30), file("M3", 60, 200))
@@ -88,4 +88,51 @@ test reason {
   :edited           => "its file was edited"
   :twilight_changed => "twilight was changed"
   :window_closed    => "too late for its latest start"
+}
+
+test "a plan with closures, and a mistake in their file" {
+  (m1, m2, m3, m4) =
+    (file("M1", 0, 0), file("M2", 30, 30), file("M3", 60, 200), file("M4", 300, 310))
+  all = [
+    closure(25, 42, "fog"),
+    closure(40, 45),
+    closure(70, 100),
+    closure(290, none, "rain, then ice"),
+  ]
+  dome = Dome { closures: all, problem: "it's empty" }
+  expect plan_text(next_plan(first_plan([m1, m2, m3, m4]), [m1, m3, m4], 40, dome)) == """
+    Plan as of 1970-01-01 00:40:00 UTC
+    Twilight at 1970-01-01 06:00:00 UTC
+
+    Trouble with closed.txt: it's empty; its last good version stands
+
+    Dome closed:
+    FROM                 UNTIL                WHY
+    1970-01-01 00:25:00  1970-01-01 00:42:00  fog
+    1970-01-01 00:40:00  1970-01-01 00:45:00  rain
+    1970-01-01 01:10:00  1970-01-01 01:40:00  rain
+    1970-01-01 04:50:00  further notice       rain, then ice
+
+    Scheduled:
+    START     END       FILE    TARGET  PRIORITY  NOTE
+    00:00:00  00:30:00  m1.txt  M1      1         over, dome closed for 00:05:00 of it
+    00:30:00  01:00:00  m2.txt  M2      1         running, withdrawn after it started, dome closed for 00:15:00 of it
+    01:40:00  02:10:00  m3.txt  M3      1         the dome is closed
+
+    Unscheduled:
+    FILE    TARGET  PRIORITY  WHY
+    m4.txt  M4      1         the dome is closed
+
+    """
+}
+
+test "a mistake with no closures to fall back on says so" {
+  text = plan_text(next_plan(first_plan([]), [], 0, Dome { problem: "it's empty" }))
+  expect text.contains("it's empty; no closure is in force\n\nScheduled: none\n")
+}
+
+test interruption {
+  1      => "dome closed for 00:00:01 of it"
+  3_723  => "dome closed for 01:02:03 of it"
+  90_000 => "dome closed for 25:00:00 of it"
 }

@@ -3,6 +3,9 @@ pub module
 
 import ./times { Second }
 
+// The operator keeps this in the plan folder.
+pub const file_name = "closed.txt"
+
 // The dome is open again at `until`. With none, it's closed until further notice.
 pub data Closure { from: Second, until: Second?, why: Text }
 

@@ -4,7 +4,7 @@ pub module
 
 import json { Json }
 import model/blocks { Block }
-import model/closures { Closure, Dome }
+import model/closures { ClosedTime, Closure, Dome }
 import model/times { Second }
 import ./identity { Submission }
 
@@ -104,6 +104,12 @@ pub fn Plan.file_names(self) -> Set<Text> {
 
 pub fn Entry.starts_before(self, moment: Second) -> Bool {
   @start is some(start) and start < moment
+}
+
+// How much of the block the dome is closed for. That's only ever some of one that has started.
+pub fn Entry.seconds_closed(self, closed: ClosedTime) -> Int {
+  start = @start else return 0
+  closed.seconds_within(start, start + @block.length)
 }
 
 // The digest of the last valid contents that the block's file had.
