@@ -13,14 +13,14 @@ import ./names
 
 // Some editors move the old file away before they write the new one. Waiting for this much quiet
 // keeps that from looking like a withdrawal.
-const quiet_time = 250ms
+pub const quiet_time = 250ms
 
 // A file that never stops changing only holds up the others for this long.
-const longest_wait = 2s
+pub const longest_wait = 2s
 
 // Linux doesn't report a change from another machine, or through a link outside the folder. Each
 // has to be in the plan within 15 seconds, and this leaves time for the rest and a slow replan.
-const time_between_looks = 5s
+internal const time_between_looks = 5s
 
 pub type Inbox {
   path: Path,
