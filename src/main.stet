@@ -7,15 +7,17 @@ import tasks
 import model/times { Second }
 import scheduling/plans { Plan }
 import scheduling/replanning
+import watching/closure_watch
 import watching/listing
 import ./app/log_stream { Backlog }
 import ./app/plan_file
 import ./app/screen { Screen }
 import ./app/service { Config }
 
-// The whole program reads no file but those that pass the name check, and its own plan.
+// The whole program reads no file but those that pass the name check, closed.txt and its own plan.
 claim never uses files except [
   listing.read_folder,
+  closure_watch.read,
   plan_file.resume,
   io.save,
   io.rename,
@@ -42,7 +44,7 @@ claim never uses Stderr except [log_stream.Stream.write_until_closed]
 // Keeps tonight's observing plan in step with a folder of submitted blocks, until twilight.
 data Options {
   submissions: cli.File,  // the folder that astronomers drop their blocks into
-  output: cli.File,       // the folder to keep plan.txt in
+  output: cli.File,       // the folder to keep plan.txt in, where closed.txt closes the dome
   twilight: Text,         // when morning twilight begins, in UTC, as in "2027-01-08 05:40"
   notice: Notice = 1m,    // how long the operator gets before a newly planned start
 }

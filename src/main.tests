@@ -838,3 +838,190 @@ test "a replan that can't list the submission folder exits, and leaves the plan"
     expect scheduler.wait_for_exit(2m) == 1 and plan_text() == before
   })
 }
+
+// From here on, times are in minutes after `t`, unless they're added to it.
+fn observation(t: Int, earliest: Int, latest: Int, priority: Int = 5, minutes: Int = 20) -> Text {
+  window = "earliest: {written(t + earliest * 60)}\nlatest: {written(t + latest * 60)}"
+  "target: X\nlength: {minutes}m\n{window}\npriority: {priority}\n"
+}
+
+fn closure(t: Int, from: Int, until: Int?) -> Text {
+  end = until.map(minute => written(t + minute * 60)) else "further notice"
+  "{written(t + from * 60)}, {end}, rain\n"
+}
+
+fn save_closed(contents: Str) {
+  write_file("out/closed.txt", contents)
+  wait(1s)
+}
+
+// The rows of one of the plan's tables, with single spaces.
+fn rows(title: Str) -> List<Text> {
+  text = plan_text()
+  rest = text.cut_text("\n{title}:\n").1 else return []
+  rest.cut_text("\n\n").0.lines()[1..].map(row => row.words().list().join(" "))
+}
+
+// The lines of closed.txt that the plan's table stands for.
+fn closures_shown() -> Text {
+  rows("Dome closed")
+    .map(row => {
+      [day, hour, a, b, why] = row.words().list() else panic("{row}")
+      "{day}T{hour}, {a}{if a == "further" { " " } else { "T" }}{b}, {why}\n"
+    })
+    .join("")
+}
+
+// A block's note, or why it's unscheduled.
+fn note(name: Str) -> Text {
+  row = (rows("Scheduled") + rows("Unscheduled")).first_where(one => one.contains("{name} X "))
+  (row else panic("no {name}")).cut_text("{name} X ").1?.cut(' ').1 else ""
+}
+
+// How often the action has been printed, which has to be as often as it's been logged.
+fn told(scheduler: HostProcess, action: Str) -> Int {
+  printed = scheduler.stdout().lines().count(line => line.starts_with("{action} "))
+  expect scheduler.stderr().count(`"msg":"ACTION"`.replace("ACTION", action)) == printed
+  printed
+}
+
+// Passes the scene a time that's an hour ahead.
+fn before_the_night(scene: fn(Int)) { at_observatory(() => scene(now() + 3600)) }
+
+test "a closure moves the block in its way, which stays there when it's lifted" with scenarios {
+  before_the_night(t => {
+    save([("a.txt", observation(t, 0, 120)), ("b.txt", observation(t, 180, 180))])
+    scheduler = start_without_notice()
+    expect outline(t) == "a.txt=X@0 b.txt=X@180" and read_file("out/closed.txt") is none
+
+    save_closed(closure(t, 10, 60))
+    expect closures_shown() == closure(t, 10, 60) and told(scheduler, "closed") == 1
+    expect outline(t) == "a.txt=X@60 b.txt=X@180" and note("a.txt") == "the dome is closed"
+
+    remove_file("out/closed.txt")
+    wait(1s)
+    expect told(scheduler, "lifted") == 1 and not plan_text().contains("Dome closed")
+    expect outline(t) == "a.txt=X@60 b.txt=X@180"
+  })
+}
+
+test "closures are there from the first plan, and reordering them prints nothing" with scenarios {
+  before_the_night(t => {
+    lines: List<Text> = [closure(t, 60, 70), closure(t, 30, 60), closure(t, 20, 40)]
+    save_closed(lines.join(""))
+    save([("a.txt", observation(t, 0, 0)), ("b.txt", observation(t, 70, 70))])
+    save([("c.txt", observation(t, 1, 69, 99))])
+    scheduler = start_without_notice()
+    expect closures_shown() == lines.reversed().join("") and told(scheduler, "closed") == 3
+    expect outline(t) == "a.txt=X@0 b.txt=X@70 c.txt=X@none"
+    expect note("c.txt") == "the dome is closed"
+
+    before = (scheduler.stdout(), scheduler.stderr())
+    save_closed(lines.reversed().join(""))
+    expect (scheduler.stdout(), scheduler.stderr()) == before
+  })
+}
+
+test "a block in a closure's way only pushes out a lower priority" with scenarios {
+  before_the_night(t => {
+    priority = each(4, 5)
+    save([("a.txt", observation(t, 0, 60)), ("b.txt", observation(t, 60, 60, priority))])
+    _ = start_without_notice()
+    save_closed(closure(t, 0, 60))
+    if priority == 4 {
+      expect outline(t) == "a.txt=X@60 b.txt=X@none" and note("b.txt") == "to make room for a.txt"
+    } else {
+      expect outline(t) == "a.txt=X@none b.txt=X@60"
+    }
+
+    expect note("a.txt") == "the dome is closed"
+  })
+}
+
+test "a running block keeps its times, and says how much of it is lost" with scenarios {
+  before_the_night(s => {
+    save([("m31.txt", observation(s, 0, 0)), ("m42.txt", observation(s, 0, 180))])
+    scheduler = start_without_notice()
+    wait(1h)
+    expect outline(s) == "m31.txt=X@0 m42.txt=X@20" and note("m31.txt") == "running"
+
+    for lines in [closure(s, 8, none), closure(s, 8, none) + closure(s, 10, 15)] {
+      save_closed(lines)
+      expect outline(s) == "m31.txt=X@0 m42.txt=X@none" and told(scheduler, "interrupted") == 1
+      expect note("m31.txt") == "running, dome closed for 00:12:00 of it"
+    }
+
+    save_closed(closure(s, 8, 12) + closure(s, 10, 15))
+    expect note("m31.txt") == "running, dome closed for 00:07:00 of it"
+    expect outline(s) == "m31.txt=X@0 m42.txt=X@20" and note("m42.txt") == "room opened up"
+    expect told(scheduler, "interrupted") == 2
+
+    wait(21m)
+    save_closed(closure(s, -5, 1))
+    expect note("m31.txt") == "over, dome closed for 00:01:00 of it"
+    save([("again.txt", observation(s, 0, 180))])
+    expect outline(s) == "m31.txt=X@0 m42.txt=X@20 again.txt=X@40"
+  })
+}
+
+test "a closure that isn't reported moves a block that's due within the notice" with scenarios {
+  at_observatory(() => {
+    t = now() + 90
+    save_closed("# Open\n")
+    save([("a.txt", observation(t, 0, 60))])
+    scheduler = start_scheduler(t + 8 * 3600)
+    wait(58s)
+    expect outline(t) == "a.txt=X@0"
+    main_host().edit_disk(disk => { disk.files["out/closed.txt"] = closure(t, -5, 10).bytes })
+    wait(15s)
+    expect outline(t) == "a.txt=X@10"
+    wait(1m)
+    expect outline(t) == "a.txt=X@10" and told(scheduler, "started") == 0
+  })
+}
+
+fn trouble() -> Text? {
+  plan_text()
+    .lines()
+    .filter_map(line => copy line.strip_prefix("Trouble with closed.txt: "))
+    .first()
+}
+
+test "an empty or mistaken closed.txt leaves the dome closed, even after a restart" with scenarios {
+  before_the_night(t => {
+    save_closed(closure(t, 0, 60))
+    save([("b.txt", observation(t, 30, 30))])
+    first = start_without_notice()
+    for index, (contents, start) in [
+      ("", "it's empty"),
+      (closure(t, 100, 110).trim_end(), "line 1: it has no line break"),
+      ("# Fog\n{closure(t, 100, 100)}"[..], "line 2: until should be later"),
+    ] {
+      save_closed(contents)
+      save([("b.txt", observation(t, 30, 30))])
+      expect trouble()?.starts_with(start) == true and told(first, "ignored") == index + 1
+      expect closures_shown() == closure(t, 0, 60) and outline(t) == "b.txt=X@none"
+    }
+
+    first.signal(:kill)
+    second = start_without_notice()
+    expect trouble() == "line 2: until should be later than from; its last good version stands"
+    expect closures_shown() == closure(t, 0, 60) and outline(t) == "b.txt=X@none"
+    expect told(second, "ignored") == 0 and told(second, "closed") == 0
+
+    save_closed("# Fog\n")
+    expect trouble() is none and outline(t) == "b.txt=X@30"
+  })
+}
+
+test "nine blocks that arrive one at a time fill three gaps exactly" with scenarios {
+  before_the_night(t => {
+    save_closed(closure(t, 30, 60) + closure(t, 100, 120) + closure(t, 170, none))
+    _ = start_without_notice()
+    for minutes in [5, 6, 8, 10, 14, 15, 17, 20, 25] {
+      save([("{minutes}.txt", observation(t, 0, 170, 5, minutes))])
+    }
+
+    expect rows("Scheduled").size == 9 and rows("Unscheduled").is_empty()
+  })
+}

@@ -5,12 +5,15 @@ import io
 import logging
 import sha256
 import tasks
+import model/closures { Dome }
 import model/times { Second }
 import parsing/block_file
+import parsing/closure_file
 import scheduling/identity { Submission }
 import scheduling/ownership
 import scheduling/plans { Plan }
 import scheduling/replanning { Night }
+import watching/closure_watch { Contents }
 import watching/inbox { Inbox }
 import watching/listing { Listing }
 import ./changes
@@ -29,18 +32,28 @@ pub fn run(config: Config) {
   // The first plan follows the saved one, and each of the others follows the one before.
   claim never uses update except [update_saved, update_patiently]
   claim update_saved.calls.size <= 1
-  claim before update_patiently(previous, _, _, _) {
+  claim before update_patiently(previous, _, _, _, _) {
     last update returned plan and previous == plan
   }
 
   var hold = Hold(config.output)
   var folder = Inbox.open(config.submissions)
-  var plan = update_saved(edit folder, config)
+  var closed_txt: Contents? = none  // As it was last read.
+  var plan = update_saved(edit folder, edit closed_txt, config)
   screen.show(wording.plan_text(plan))
   while Clock.now() < Moment.from_seconds(config.twilight) {
     wake_at = Moment.from_seconds(next_event(plan))
-    tasks.cancel_when(() => folder.wait_for_change(), () => { _ = clock.sleep_until(wake_at, 5s) })
-    plan = update_patiently(plan, edit folder, edit hold, config)
+    tasks.cancel_when(
+      () => folder.wait_for_change(),
+      () => {
+        tasks.cancel_when(
+          () => closure_watch.wait_for_change(config.output, closed_txt),
+          () => { _ = clock.sleep_until(wake_at, 5s) },
+        )
+      },
+    )
+
+    plan = update_patiently(plan, edit folder, edit closed_txt, edit hold, config)
   }
 
   logging.info("the night is over")
@@ -60,8 +73,8 @@ fn next_event(plan: Plan) -> Second {
   soonest
 }
 
-fn update_saved(edit folder: Inbox, config: Config) -> Plan {
-  claim before update(previous, given, _) {
+fn update_saved(edit folder: Inbox, edit closed_txt: Contents?, config: Config) -> Plan {
+  claim before update(previous, given, _, _) {
     last plan_file.resume returned saved
       and previous == saved
       and last Inbox.read_at_rest returned listed
@@ -72,22 +85,31 @@ fn update_saved(edit folder: Inbox, config: Config) -> Plan {
   claim if succeeds { last update returned plan and result == plan }
 
   saved = plan_file.resume(config.output, config.twilight, second_at(Clock.now()))
-  update(saved, folder.read_at_rest(saved.file_names()), config)
+  (listed, dome) = read_at_rest(saved, saved.dome, edit folder, edit closed_txt, config)
+  update(saved, listed, dome, config)
 }
 
 // A full disk in the middle of the night leaves the old plan in force until there's room.
-fn update_patiently(plan: Plan, edit folder: Inbox, edit hold: Hold, config: Config) -> Plan {
-  claim before update(previous, given, _) {
+fn update_patiently(
+  plan: Plan,
+  edit folder: Inbox,
+  edit closed_txt: Contents?,
+  edit hold: Hold,
+  config: Config,
+) -> Plan {
+  claim before update(previous, given, _, _) {
     previous == plan and last Inbox.read_at_rest returned listed and given == listed
   }
 
   claim if succeeds { last update returned next and result == next }
 
+  var dome = copy plan.dome
   loop {
-    listed = folder.read_at_rest(plan.file_names())
+    (listed, latest) = read_at_rest(plan, dome, edit folder, edit closed_txt, config)
+    dome = latest
     return ({
       hold.renew(config.output) catch io.Error(cause) { fail NotSaved { cause } }
-      update(plan, listed, config)
+      update(plan, listed, dome, config)
     }) catch NotSaved(e) {
       if Clock.now() >= Moment.from_seconds(config.twilight) { fail e }
       logging.error("the plan wasn't saved, so the old one stands", [("cause", "{e.cause}")])
@@ -97,10 +119,39 @@ fn update_patiently(plan: Plan, edit folder: Inbox, edit hold: Hold, config: Con
   }
 }
 
-fn update(previous: Plan, listed: Listing, config: Config) -> Plan {
+// The folder and closed.txt rest at the same time. A busy folder takes longer, so closed.txt is
+// then read again, in case it has changed meanwhile.
+fn read_at_rest(
+  plan: Plan,
+  dome: Dome,
+  edit folder: Inbox,
+  edit closed_txt: Contents?,
+  config: Config,
+) -> (Listing, Dome) {
+  (listed, first) = tasks.all(
+    () => folder.read_at_rest(plan.file_names()),
+    () => closure_watch.read_at_rest(config.output, closed_txt, inbox.longest_wait),
+  )
+  second = closure_watch.read_at_rest(config.output, first, inbox.quiet_time)
+  closed_txt = second
+  (listed, dome_after(dome_after(dome, first), second))
+}
+
+fn dome_after(dome: Dome, contents: Contents) -> Dome {
+  match contents {
+    :absent => Dome {}
+    :unreadable(reason) => Dome { ..dome, problem: "it can't be read: {reason}" }
+    :bytes(bytes) => Dome { closures: closure_file.parse(bytes) } catch e {
+      Dome { ..dome, problem: e.message() }
+    }
+  }
+}
+
+fn update(previous: Plan, listed: Listing, dome: Dome, config: Config) -> Plan {
   proved require listed.has_no_repeats()
-  claim before publish_next(before, submissions, unread, _) {
+  claim before publish_next(before, submissions, unread, given, _) {
     before == previous
+      and given == dome
       and unread == listed.unread
       and submissions.size == listed.files.size
       and every i in 0..submissions.size { is_read_from(submissions[i], listed.files[i]) }
@@ -109,7 +160,7 @@ fn update(previous: Plan, listed: Listing, config: Config) -> Plan {
   claim if succeeds { last publish_next returned plan and result == plan }
   claim if fails NotSaved(_) { plan_file.publish_staged never called }
 
-  plan = publish_next(previous, listed.files.map(submission), listed.unread, config)
+  plan = publish_next(previous, listed.files.map(submission), listed.unread, dome, config)
   found = changes.between(previous, plan)
   if not found.is_empty() {
     changes.log(plan, found)
@@ -121,7 +172,13 @@ fn update(previous: Plan, listed: Listing, config: Config) -> Plan {
 
 // The operator follows the old plan until the new one is in place, and a block could start in
 // between. So each plan is made for a moment just ahead, and made again if it's not ready by then.
-fn publish_next(previous: Plan, submissions: [Submission], unread: [Text], config: Config) -> Plan {
+fn publish_next(
+  previous: Plan,
+  submissions: [Submission],
+  unread: [Text],
+  dome: Dome,
+  config: Config,
+) -> Plan {
   proved require ownership.is_listing(submissions), ownership.are_apart(submissions, unread)
   claim before replanning.replan(before, files, night, _, names) {
     before == previous
@@ -129,6 +186,7 @@ fn publish_next(previous: Plan, submissions: [Submission], unread: [Text], confi
       and names == unread
       and night.twilight == config.twilight
       and night.notice == config.notice
+      and night.dome == dome
   }
 
   claim before plan_file.stage(_, plan) { last replanning.replan returned made and plan == made }
@@ -148,7 +206,7 @@ fn publish_next(previous: Plan, submissions: [Submission], unread: [Text], confi
 
   claim if fails NotSaved(_) { plan_file.publish_staged never called }
 
-  night = Night { twilight: config.twilight, notice: config.notice }
+  night = Night { twilight: config.twilight, notice: config.notice, dome }
   var lead = 1s
   loop {
     as_of = second_at((Clock.now() + lead).round_up(1s))
