@@ -20,20 +20,21 @@ pub fn wait_for_change(folder: Path, known: Contents?) {
   }
 }
 
-// A file that keeps changing is returned as it is after `longest_wait`. Even then, one that was
+// A file that keeps changing is returned as it was last seen, after `longest_wait`. So one that was
 // there is only absent once it has been gone for the quiet time.
 pub fn read_at_rest(folder: Path, known: Contents?, longest_wait: Duration) -> Contents {
   var contents = look(folder)
   if contents == known { return contents }
 
-  var reports = Reports(folder), changed_at = Clock.monotonic()
+  var reports = Reports(folder), changed_at = Clock.monotonic(), last_seen = known
   give_up_at = changed_at + longest_wait
   loop {
     began = Clock.monotonic()
     earlier = replace(edit contents, look(folder))
     if reports.any_within(10ms) or contents != earlier { changed_at = Clock.monotonic() }
-    is_overdue = began >= give_up_at and (contents is not :absent or contents == known)
-    if is_overdue or began >= changed_at + quiet_time { return contents }
+    if began >= changed_at + quiet_time { return contents }
+    if contents is not :absent { last_seen = contents }
+    if began >= give_up_at and last_seen is some(seen) { return seen }
     if tasks.is_canceled() { return :unreadable("the read was canceled") }
   }
 }

@@ -70,10 +70,11 @@ test "a file that keeps changing is read after two seconds" {
   expect 2s <= time < 2100ms
 }
 
-test "a file that's never gone for a quarter of a second isn't absent" {
+test "a file that's never gone for a quarter of a second isn't absent, and holds nothing up" {
   is_reported = each(true, false)
-  (contents, _) = next_reading(() => {
+  (contents, time) = next_reading(() => {
     write("new")
+    _ = tasks.sleep(50ms)
     for _ in 0..20 {
       if is_reported { io.remove(path, durable: false) } else { _ = Fs.files.swap_remove(path) }
       _ = tasks.sleep(240ms)
@@ -86,7 +87,7 @@ test "a file that's never gone for a quarter of a second isn't absent" {
     }
   })
 
-  expect contents == holding("new")
+  expect contents == holding("new") and time < 2100ms
 }
 
 test "other files wake nothing, and a folder that has gone isn't a removal" {
