@@ -1025,3 +1025,179 @@ test "nine blocks that arrive one at a time fill three gaps exactly" with scenar
     expect rows("Scheduled").size == 9 and rows("Unscheduled").is_empty()
   })
 }
+
+// Starts a night on which a closure keeps out b.txt.
+fn with_b_kept_out(scene: fn(Int, HostProcess)) {
+  before_the_night(t => {
+    save_closed(closure(t, 0, 60))
+    save([("b.txt", observation(t, 30, 30))])
+    scene(t, start_without_notice())
+  })
+}
+
+// What may become of closed.txt.
+type Version = closed_for(from: u8, length: u8) | comment | removed | emptied | cut_short | mistaken
+
+test "whatever becomes of closed.txt, its last good version stands, and is never written to" (
+  steps: [(Version, Bool, Bool); 5],
+) with scenarios {
+  set_time_limit(120s)
+  with_b_kept_out((t, first) => {
+    var good = closure(t, 0, 60), is_clear = false, scheduler = copy first
+    for (version, is_reported, is_stopped) in steps {
+      contents: Text? = match version {
+        :closed_for(from, length) => {
+          (start, end) = (Int(from % 60), Int(from % 60) + length + 1)
+          (good, is_clear) = (closure(t, start, end), end <= 30 or start >= 50)
+          good
+        }
+        :comment | :removed => {
+          (good, is_clear) = ("", true)
+          if version is :comment { "# Open\n" } else { none }
+        }
+        :emptied => ""
+        :cut_short => closure(t, 100, 110).trim_end()
+        :mistaken => closure(t, 100, 110) + closure(t, 100, 90)
+      }
+
+      if is_stopped { scheduler.signal(:kill) }
+      change_closed(contents, is_reported)
+      if is_stopped { scheduler = start_without_notice() }
+      wait(if is_reported { 1s } else { 15s })
+      expect closures_shown() == good and read_file("out/closed.txt") == contents
+      expect outline(t) == if is_clear { "b.txt=X@30" } else { "b.txt=X@none" }
+      expect (trouble() is not none) == (version is :emptied | :cut_short | :mistaken)
+    }
+  })
+}
+
+fn change_closed(contents: Text?, is_reported: Bool) {
+  path = "out/closed.txt"
+  match (contents, is_reported) {
+    (some(text), true) => write_file(path, text)
+    (none, true) => if read_file(path) is not none { remove_file(path) }
+    (some(text), false) => main_host().edit_disk(disk => { disk.files[path] = text.bytes })
+    (none, false) => main_host().edit_disk(disk => { _ = disk.files.swap_remove(path) })
+  }
+}
+
+test "a closed.txt that can't be read leaves the dome closed" with scenarios {
+  with_b_kept_out((t, _) => {
+    deny(["out/closed.txt"])
+    wait(15s)
+    expect trouble() == "it can't be read: access is denied; its last good version stands"
+    expect outline(t) == "b.txt=X@none"
+    deny([])
+    wait(15s)
+    expect trouble() is none and outline(t) == "b.txt=X@none"
+  })
+}
+
+test "an editor that moves closed.txt away to save it lifts nothing" with scenarios {
+  with_b_kept_out((t, scheduler) => {
+    is_reported = each(true, false)
+    in_a_busy_folder(
+      () => for _ in 0..30 {
+        change_closed(none, is_reported)
+        _ = tasks.sleep(230ms)
+        change_closed(closure(t, 0, 60), is_reported)
+        _ = tasks.sleep(if is_reported { 0ms } else { 20ms })
+      }
+    )
+
+    wait(15s)
+    expect told(scheduler, "lifted") == 0 and closures_shown() == closure(t, 0, 60)
+  })
+}
+
+test "a busy folder holds up a closure no longer than it would a block" with scenarios {
+  with_m31_planned((t, _) => {
+    in_a_busy_folder(() => {
+      _ = tasks.sleep(500ms * each(1..6))
+      write_file("out/closed.txt", closure(t, 0, 60))
+      _ = tasks.sleep(2500ms)
+      expect outline(t) == "m31.txt=M31@60 log?"
+    })
+  })
+}
+
+test "a good version that's read while the disk is full is the one that stands" with scenarios {
+  with_m31_planned((t, _) => {
+    write_file("out/closed.txt", closure(t, 0, 60))
+    set_disk_fault(:full)
+    wait(10s)
+    change_closed("", false)
+    wait(10s)
+    set_disk_fault(:ok)
+    wait(10s)
+    expect outline(t) == "m31.txt=M31@60" and trouble() is not none
+  })
+}
+
+test "a plan folder that's away for a while doesn't open the dome" with scenarios {
+  with_b_kept_out((t, scheduler) => {
+    save_closed("")
+    main_host().run_function(() => io.rename("out", "away"))
+    save([("c.txt", observation(t, 90, 90))])
+    wait(10s)
+    main_host().run_function(() => io.rename("away", "out"))
+    wait(10s)
+    expect outline(t) == "b.txt=X@none c.txt=X@90" and told(scheduler, "lifted") == 0
+  })
+}
+
+test "whatever fails as closed.txt is emptied, a restart finds the dome closed" with scenarios {
+  with_b_kept_out((t, first) => {
+    write_file("out/closed.txt", "")
+    main_host().run_function(() => io.sync_tree("out"))
+
+    // A date that jumps may rightly end the night.
+    simulate(except: [:clock_jump], () => wait(2s))
+
+    first.signal(:kill)
+    _ = first.wait_for_exit(1m)
+    _ = start_without_notice()
+    expect closures_shown() == closure(t, 0, 60) and trouble() is not none
+  })
+}
+
+test "a new night has no last good version of closed.txt" with scenarios {
+  with_b_kept_out((_, first) => {
+    first.signal(:kill)
+    save_closed("")
+    wait(24h)
+    _ = start_without_notice()
+    expect closures_shown() == "" and trouble() == "it's empty; no closure is in force"
+  })
+}
+
+test "astronomers who submit as the operator closes the dome each get a slot after it"
+    with scenarios {
+  before_the_night(t => {
+    _ = start_without_notice()
+    simulate(only: [], () => {
+      _ = tasks.map_index(4, n => {
+        _ = tasks.sleep(170ms * n)
+        if n == 2 {
+          write_file("out/closed.txt", closure(t, 0, 60))
+        } else {
+          write_file("in/{n}", observation(t, 0, 100))
+        }
+      })
+
+      wait(10s)
+    })
+
+    expect outline(t).words().map(word => word.cut('@').1 else "").sorted() == ["100", "60", "80"]
+  })
+}
+
+test "while closed.txt doesn't change, nothing is printed, logged or saved" with scenarios {
+  with_b_kept_out((_, scheduler) => {
+    if each(false, true) { save_closed("rain\n") }
+    before = (scheduler.stdout(), scheduler.stderr(), plan_text(), plan_stat())
+    write_file("out/notes.txt", "x")
+    wait(40s)
+    expect (scheduler.stdout(), scheduler.stderr(), plan_text(), plan_stat()) == before
+  })
+}
