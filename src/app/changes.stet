@@ -54,11 +54,11 @@ pub fn between(before: Plan, after: Plan) -> List<Change> {
       or any change in result { change.action is :withdrawn and change.name == was.name }
   }
 
-  of_blocks = removals(before, after) + block_changes(before, after)
-  dome_changes(before, after)
-    + of_blocks
-    + interruptions(before, after)
-    + new_problems(before, after)
+  var found = dome_changes(before, after)
+  found.append(removals(before, after))
+  found.append(block_changes(before, after))
+  found.append(interruptions(before, after) + new_problems(before, after))
+  found
 }
 
 fn dome_changes(before: Plan, after: Plan) -> List<Change> {

@@ -81,6 +81,12 @@ fn update_saved(edit folder: Inbox, edit closed_txt: Contents?, config: Config) 
       and given == listed
   }
 
+  // The saved closures stand unless closed.txt was found gone, or good.
+  claim before update(previous, _, dome, _) {
+    dome.closures == previous.dome.closures
+      or any closure_watch.read_at_rest returned contents { is_good_or_gone(contents) }
+  }
+
   claim update.calls.size <= 1
   claim if succeeds { last update returned plan and result == plan }
 
@@ -99,6 +105,12 @@ fn update_patiently(
 ) -> Plan {
   claim before update(previous, given, _, _) {
     previous == plan and last Inbox.read_at_rest returned listed and given == listed
+  }
+
+  // The closures stand unless closed.txt was found gone, or good.
+  claim before update(_, _, dome, _) {
+    dome.closures == plan.dome.closures
+      or any closure_watch.read_at_rest returned contents { is_good_or_gone(contents) }
   }
 
   claim if succeeds { last update returned next and result == next }
@@ -137,7 +149,24 @@ fn read_at_rest(
   (listed, dome_after(dome_after(dome, first), second))
 }
 
+spec fn is_good_or_gone(contents: Contents) -> Bool {
+  contents is :absent
+    or (contents is :bytes(bytes)
+      and bytes.size > 0
+      and bytes.ends_with("\n")
+      and closure_file.parse(bytes) returns _)
+}
+
 fn dome_after(dome: Dome, contents: Contents) -> Dome {
+  claim if contents is :absent { result == Dome {} }
+  claim if contents is :bytes(bytes) and closure_file.parse(bytes) returns all {
+    result == Dome { closures: all }
+  }
+
+  // An empty or mistaken file never opens the dome, and the plan says that something is wrong.
+  claim is_good_or_gone(contents)
+    or (result.closures == dome.closures and result.problem is not none)
+
   match contents {
     :absent => Dome {}
     :unreadable(reason) => Dome { ..dome, problem: "it can't be read: {reason}" }
