@@ -39,6 +39,7 @@ fn Closure.span(self) -> Span { Span { from: @from, until: @until else end_of_ti
 
 // The first start, from `soonest` on, at which a block of this length has the dome open throughout.
 pub fn ClosedTime.first_clear_start(self, soonest: Int, length: Int) -> Int {
+  if @spans.is_empty() { return soonest }
   var start = soonest
   for span in @ending_after(soonest) {
     if start + length <= span.from { break }
@@ -50,6 +51,7 @@ pub fn ClosedTime.first_clear_start(self, soonest: Int, length: Int) -> Int {
 
 // The last such start, up to `latest`.
 pub fn ClosedTime.last_clear_start(self, latest: Int, length: Int) -> Int {
+  if @spans.is_empty() { return latest }
   var start = latest
   for _, span in reverse @spans[..@spans.partition_point(one => one.from < latest + length)] {
     if span.until <= start { break }

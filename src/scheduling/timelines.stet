@@ -131,7 +131,8 @@ fn Timeline.last_clear(self, job: Job, latest: Int) -> Int {
 
 // The start from `low` to `high` that's nearest to `wanted`, of those that no closure rules out.
 fn Timeline.nearest_clear(self, job: Job, wanted: Int, low: Int, high: Int) -> Int? {
-  if low > high { return none }
+  require low <= high
+
   start = wanted.clamp(low, high)
   (before, after) = (@last_clear(job, start), @first_clear(job, start))
   if after > high {
@@ -159,6 +160,7 @@ fn Timeline.nearest_free_start(self, job: Job) -> Int? {
   for index in 0..=@slots.size {
     (first, last) = @gap(job, index)
     (low, high) = (max(first, job.earliest), min(last, job.latest))
+    if low > high { continue }
     start = @nearest_clear(job, preferred, low, high) else continue
     if nearest is some(found) and (found - preferred).abs() <= (start - preferred).abs() { break }
     nearest = start
@@ -181,9 +183,12 @@ fn Timeline.has_time_for(self, job: Job) -> Bool {
 }
 
 fn Timeline.openings(self, job: Job) -> List<Opening> {
-  // The soonest that all the slots before each index could be over.
-  var soonest_ends = List.filled(@slots.size + 1, 0)
+  // The soonest that all the slots before each index could be over, until it's too late for
+  // the job.
+  var soonest_ends = List.filled(@slots.size + 1, Int.max_value())
+  soonest_ends[0] = 0
   for index, slot in @slots {
+    if soonest_ends[index] > job.latest { break }
     soonest = @first_clear(slot.job, max(soonest_ends[index], slot.job.earliest))
     soonest_ends[index + 1] = soonest + slot.job.length
   }
@@ -195,6 +200,7 @@ fn Timeline.openings(self, job: Job) -> List<Opening> {
       deadline = @last_clear(next.job, min(deadline - next.job.length, next.job.latest))
     }
 
+    if deadline - job.length < job.earliest { break }
     (low, high) = (max(soonest_ends[index], job.earliest), min(deadline - job.length, job.latest))
     if low <= high and @first_clear(job, low) <= high {
       found.push(Opening { index, low: @first_clear(job, low), high: @last_clear(job, high) })
