@@ -2,6 +2,7 @@
 ## Open questions
 1. Should closed.txt's last good version outlast the night? The ticket says "a restart that night", so a new night that begins with an empty or mistaken file has no closures, and plan.txt says so.
 2. Is a closed.txt of blank lines "empty"? Blank lines are skipped, so it's taken as a good file with no closures. Only a file of no bytes is empty.
+3. Should closing the dome during an outage of the submission folder end the program? It brings a replan, and the ticket says that a replan that can't list the folder exits, so it does, without the closure in plan.txt.
 
 ## Rules that always hold
 1. A block that has started keeps its start time and length, whatever arrives. It runs to its end even if it's withdrawn or the program is restarted.
@@ -57,7 +58,7 @@ Closures:
 - `further notice` is in lower case. The tables cut why short at 300 bytes.
 - A closed.txt that's a link, a pipe or a folder can't be read. Only the first mistake is named, and it's printed and logged as `ignored`, again only if the complaint changes.
 - A changed closed.txt is read after a quarter of a second of quiet, or after two seconds if it keeps changing.
-- A new plan folder with no closed.txt has no closures.
+- A plan folder that has gone doesn't count as removing closed.txt, but a new one that lacks the file does.
 
 Restarts and failures:
 - A restart keeps the saved plan if its twilight is still ahead, or is within 12 hours of the new one. Otherwise it's a new night: plan.txt is replaced, and every file still in the folder is a new block.
