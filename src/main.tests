@@ -1,5 +1,6 @@
 // These tests run the real main on a simulated machine.
 import json
+import sim
 import tasks
 import scheduling/plans { Plan }
 import server/scenarios {
@@ -208,6 +209,9 @@ test "astronomers who submit at the same time each get a slot" with scenarios {
   at_observatory(() => {
     t = now()
     _ = start_scheduler(t + 7200)
+
+    // Some orders stall each disk call for seconds, so that no save ends within the wait.
+    sim.set_max_delay(20ms)
     simulate(only: [], () => {
       _ = tasks.map_index(4, n => {
         _ = tasks.sleep(130ms * n)
@@ -1175,6 +1179,9 @@ test "astronomers who submit as the operator closes the dome each get a slot aft
     with scenarios {
   before_the_night(t => {
     _ = start_without_notice()
+
+    // Some orders stall each disk call for seconds, so that no save ends within the wait.
+    sim.set_max_delay(20ms)
     simulate(only: [], () => {
       _ = tasks.map_index(4, n => {
         _ = tasks.sleep(170ms * n)
