@@ -1,8 +1,7 @@
 # Notes
 ## Open questions
-1. Should closed.txt's last good version outlast the night? The ticket says "a restart that night", so a new night that begins with an empty or mistaken file has no closures, and plan.txt says so.
-2. Is a closed.txt of blank lines "empty"? Blank lines are skipped, so it's taken as a good file with no closures. Only a file of no bytes is empty.
-3. Should closing the dome during an outage of the submission folder end the program? It brings a replan, and the ticket says that a replan that can't list the folder exits, so it does, without the closure in plan.txt.
+1. Should a subfolder called ann.bak or ann.part be passed over? The ticket says "each subfolder", so it's read, and a copy of ann submits her blocks again. Only a subfolder that would give its files a temporary name or a dot prefix, such as .git or tmp.x, is passed over, by rule 5.
+2. If ann's block has started and its file is removed, is bob's later file with the very same contents a new block? It's taken for hers put back, as it would be at the top, so it isn't observed again.
 
 ## Rules that always hold
 1. A block that has started keeps its start time and length, whatever arrives. It runs to its end even if it's withdrawn or the program is restarted.
@@ -18,7 +17,9 @@
 11. Every change to the folder reaches the plan, reported or not. It's noticed within 15 seconds, if the folder can be listed. So is every change to closed.txt.
 12. No block is planned to run while the dome is closed, unless it had started before that closure was noticed, which is when the first plan that has it takes effect.
 13. A closure never changes the start or length of a block that has started.
-14. An empty or mistaken closed.txt never opens the dome.
+14. An empty or mistaken closed.txt never opens the dome, on any night. One of only blank lines is empty.
+15. Files in different subfolders never share a block, even with the same name and contents.
+16. Without `--subfolders`, no block is read from a subfolder.
 
 ## Other rules
 Scheduling:
@@ -44,11 +45,18 @@ Files:
 - Copying a valid file and at once saving over the original is a rename: the copy keeps the block, and the original is new.
 - Files aren't followed while the plan can't be saved, but only compared with the last saved plan. So one that's renamed and later edited in that time is a new block, and is observed again if it had started.
 - A file that's renamed and edited at once is a withdrawal and a new block. So is one that's renamed while it can't be read, and one that's gone for more than a quarter of a second and then comes back, unless the block has started and the file has the last valid contents that it had.
-- Subfolders are ignored, whatever their names. Links, pipes and files over 1 MiB are listed under "Not taken".
+- Links, pipes and files over 1 MiB are listed under "Not taken".
 - Lines that are blank or begin with # are skipped, and a field's name may have capitals. An unknown or repeated field is a mistake.
 - The tables cut a target short at 300 bytes. The last line of plan.txt has it in full.
 - The folder is read after a quarter of a second of quiet, or after two seconds if it stays busy. Even then, it waits until any block's file that's missing has been gone for a quarter of a second.
 - For changes that Linux doesn't report, the files are also read and compared every five seconds. What that finds gets the same wait, in which a block's missing file is looked for about every 10 ms. A look that finds nothing changed prints nothing, logs nothing and leaves plan.txt untouched.
+
+Subfolders, with `--subfolders`:
+- Ties by name go by the bytes of the whole path, so ann.txt comes before ann/a.txt.
+- If files with the same contents are renamed at once, a block goes to one in its own subfolder, or else to one with its own name, before any other.
+- The blocks of a subfolder that can't be listed still start, move and give way as any do. Its files' rows under "Not taken" stay too, and all of that outlasts a restart that night.
+- Renaming a subfolder that can't be listed withdraws its blocks, and so does moving a file into one.
+- If Linux can't watch every subfolder, that's logged, and from then on their changes are only found by the looks.
 
 Closures:
 - A block is in a closure's way if that overlaps its place, and neither its own edit nor twilight has ruled that place out. It doesn't push out an equal that has a place.
@@ -61,13 +69,13 @@ Closures:
 - A plan folder that has gone doesn't count as removing closed.txt, but a new one that lacks the file does.
 
 Restarts and failures:
-- A restart keeps the saved plan if its twilight is still ahead, or is within 12 hours of the new one. Otherwise it's a new night: plan.txt is replaced, and every file still in the folder is a new block.
+- A restart keeps the saved plan if its twilight is still ahead, or is within 12 hours of the new one. Otherwise it's a new night: plan.txt is replaced, and every file still in the folder is a new block. If closed.txt is then empty, unreadable or mistaken, the old plan's closures are kept, and printed and logged as `closed`.
 - It refuses to start with a twilight that has passed or would cut short a started block, with a damaged plan.txt, with the plan in the submission folder itself, or while another copy uses the same plan folder.
 - If the saved plan has a block under a name that isn't read, its file counts as removed.
 - Setting the clock back doesn't undo a start. Nothing new is planned before the latest time that a plan was made for.
 - If a new plan can't be written, the old one stands, and it tries again every five seconds. At startup, it exits. It also exits if it has written the plan and then can't put it in place, since either plan may be there.
 - If the plan folder is moved or removed, it keeps trying, and writes its plan in a new one with that name. If another copy has started there by then, it exits. A copy that finds no plan.txt doesn't know what has started.
-- If Linux reports that the submission folder is moved or removed, or a replan can't list it, it exits and leaves the plan. A block's start or end brings a replan, and so does a change to closed.txt.
+- If Linux reports that the submission folder is moved or removed, or a replan can't list that folder itself, it exits and leaves the plan. A block's start or end brings a replan, and so does a change to closed.txt.
 - A look that can't list the submission folder is logged, once for each outage, and the looks go on.
 - If standard output or standard error is paused, its lines wait for it, and come out whole and in order. They get five seconds after twilight, or after a failure that ends the program, and are lost if it's killed. Standard output that's cut off partway gets two seconds more, and then the exit code is 101, unless it shares the log's terminal, pipe or file.
 - If standard output is closed or full, the log says that the changes were lost. If standard error is, its lines are lost in silence, and it's tried again for each new one.
