@@ -1040,7 +1040,14 @@ fn with_b_kept_out(scene: fn(Int, HostProcess)) {
 }
 
 // What may become of closed.txt.
-type Version = closed_for(from: u8, length: u8) | comment | removed | emptied | cut_short | mistaken
+type Version =
+  | closed_for(from: u8, length: u8)
+  | comment
+  | removed
+  | emptied
+  | blank
+  | cut_short
+  | mistaken
 
 test "whatever becomes of closed.txt, its last good version stands, and is never written to" (
   steps: [(Version, Bool, Bool); 5],
@@ -1060,6 +1067,7 @@ test "whatever becomes of closed.txt, its last good version stands, and is never
           if version is :comment { "# Open\n" } else { none }
         }
         :emptied => ""
+        :blank => " \n\n"
         :cut_short => closure(t, 100, 110).trim_end()
         :mistaken => closure(t, 100, 110) + closure(t, 100, 90)
       }
@@ -1070,7 +1078,7 @@ test "whatever becomes of closed.txt, its last good version stands, and is never
       wait(if is_reported { 1s } else { 15s })
       expect closures_shown() == good and read_file("out/closed.txt") == contents
       expect outline(t) == if is_clear { "b.txt=X@30" } else { "b.txt=X@none" }
-      expect (trouble() is not none) == (version is :emptied | :cut_short | :mistaken)
+      expect (trouble() is not none) == (version is :emptied | :blank | :cut_short | :mistaken)
     }
   })
 }
@@ -1083,6 +1091,19 @@ fn change_closed(contents: Text?, is_reported: Bool) {
     (some(text), false) => main_host().edit_disk(disk => { disk.files[path] = text.bytes })
     (none, false) => main_host().edit_disk(disk => { _ = disk.files.swap_remove(path) })
   }
+}
+
+test "a closed.txt of only blank lines leaves the dome closed" with scenarios {
+  with_b_kept_out((t, _) => {
+    for contents in ["\n", "  \n  \n"] {
+      save_closed(contents)
+      expect closures_shown() == closure(t, 0, 60) and outline(t) == "b.txt=X@none"
+      expect trouble() == "it's empty; its last good version stands"
+    }
+
+    save_closed("# Open\n")
+    expect trouble() is none and outline(t) == "b.txt=X@30"
+  })
 }
 
 test "a closed.txt that can't be read leaves the dome closed" with scenarios {

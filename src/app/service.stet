@@ -152,7 +152,7 @@ fn read_at_rest(
 spec fn is_good_or_gone(contents: Contents) -> Bool {
   contents is :absent
     or (contents is :bytes(bytes)
-      and bytes.size > 0
+      and closure_file.has_text(bytes)
       and bytes.ends_with("\n")
       and closure_file.parse(bytes) returns _)
 }

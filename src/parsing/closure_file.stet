@@ -23,12 +23,20 @@ pub fn Problem.message(self) -> Text {
   }
 }
 
+// Whether there's more than blank lines, after any byte-order mark that an editor has put first.
+pub spec fn has_text(contents: [u8]) -> Bool {
+  any byte in contents.strip_prefix("\u{feff}") else contents {
+    byte is not ' ' | '\t' | '\r' | '\n'
+  }
+}
+
 // Returns the closures in order of from. The order of the lines makes no difference.
 pub fn parse(contents: [u8]) -> List<Closure> fails Problem {
-  claim if succeeds { contents.size > 0 and contents.ends_with("\n") }
+  claim if succeeds { has_text(contents) and contents.ends_with("\n") }
 
-  if contents.is_empty() { fail Problem.empty }
-  lines = (contents.strip_prefix("\u{feff}") else contents).split('\n').list()
+  text = contents.strip_prefix("\u{feff}") else contents
+  if text.trim().is_empty() { fail Problem.empty }
+  lines = text.split('\n').list()
   if not contents.ends_with("\n") { fail Problem.in_line(lines.size, :unfinished) }
 
   var found = List<Closure>()

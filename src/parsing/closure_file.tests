@@ -18,10 +18,14 @@ test "the ticket's example" {
 test "spaces, blank lines, comments and an editor's marks are skipped" {
   text = "\u{feff}# Tonight\r\n\r\n  # a, b\n\t2027-01-07T15:00:00-07:00 ,further notice\t,  #2  fan \r\n"
   expect parse(text) == [Closure { from: ten_pm, until: none, why: "#2  fan" }]
-  expect parse(each("# Open\n", "\n")).is_empty()
+  expect parse(each("# Open\n", "\n#\n\n")).is_empty()
 }
 
-test "an empty file isn't one with no closures" { expect parse("") fails :empty }
+test "a file that's empty, or has only blank lines, isn't one with no closures" {
+  expect parse(
+    each("", "\n", "  \n  \n", " ", "\t\r\n\r\n", "\u{feff}", "\u{feff}\r\n")
+  ) fails :empty
+}
 
 test "each mistake is named with its line" {
   (line, mistake) = each(
