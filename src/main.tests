@@ -1186,13 +1186,52 @@ test "whatever fails as closed.txt is emptied, a restart finds the dome closed" 
   })
 }
 
-test "a new night has no last good version of closed.txt" with scenarios {
-  with_b_kept_out((_, first) => {
-    first.signal(:kill)
-    save_closed("")
-    wait(24h)
-    _ = start_without_notice()
-    expect closures_shown() == "" and trouble() == "it's empty; no closure is in force"
+// Passes the scene a time from which an earlier night's plan has the dome closed.
+fn after_a_closed_night(scene: fn(Int)) {
+  before_the_night(t => {
+    save_closed(closure(t, 0, none))
+    expect run_command("{arguments(now() + 10)} --notice 0s").exit_code == 0
+    save([("a.txt", observation(t, 0, 120))])
+    scene(t)
+  })
+}
+
+fn start_new_night() -> HostProcess {
+  process = start_command("{arguments(now() + 20 * 3600)} --notice 0s")
+  wait(1s)
+  process
+}
+
+test "a new night that begins with a bad closed.txt keeps the old plan's closures" with scenarios {
+  after_a_closed_night(t => {
+    (contents, problem) = each(
+      (closure(t, 0, none) + "oops\n", "line 2: "),
+      ("", "it's empty"),
+      ("\n", "it's empty"),
+      ("# Open\n", "it can't be read"),
+    )
+    save_closed(contents)
+    if problem == "it can't be read" { deny(["out/closed.txt"]) }
+
+    // The second of these nights replaces a plan that had only kept its closures.
+    for _ in 0..2 {
+      scheduler = start_new_night()
+      expect closures_shown() == closure(t, 0, none) and trouble()?.starts_with(problem) == true
+      expect told(scheduler, "closed") == 1 and told(scheduler, "ignored") == 1
+      expect outline(t) == "a.txt=X@none" and note("a.txt") == "the dome is closed"
+      scheduler.signal(:kill)
+      wait(24h)
+      save([("a.txt", observation(t, 0, 72 * 60))])
+    }
+  })
+}
+
+test "a new night that begins with a good closed.txt, or none, forgets the old closures"
+    with scenarios {
+  after_a_closed_night(t => {
+    change_closed(each(none, "# Open\n"), true)
+    scheduler = start_new_night()
+    expect closures_shown() == "" and outline(t) == "a.txt=X@0" and told(scheduler, "lifted") == 0
   })
 }
 

@@ -2,6 +2,7 @@
 // no crash can leave the two disagreeing about what has started.
 import io
 import json
+import model/closures { Dome }
 import model/times { Second }
 import scheduling/plans { Plan }
 import ./wording
@@ -51,23 +52,26 @@ pub fn publish_staged(folder: Path) {
 }
 
 // Returns the saved plan if it's tonight's, though the operator may have corrected its twilight,
-// and otherwise an empty one.
-pub fn resume(folder: Path, twilight: Second, now: Second) -> Plan {
+// and otherwise an empty one. Either way it returns the saved closures, since a repair can take
+// days.
+pub fn resume(folder: Path, twilight: Second, now: Second) -> (Plan, Dome) {
   // A plan is never forgotten while its night lasts, or because it can't be read.
   claim every json.decode_saved<Plan>(_) returned saved {
-    if now < saved.twilight { succeeds and result == saved }
+    if now < saved.twilight { succeeds and result.0 == saved }
   }
+
+  claim every json.decode_saved<Plan>(_) returned saved { succeeds and result.1 == saved.dome }
 
   claim if succeeds {
     json.decode_saved<Plan> returned _ or any io.read failed e { e.reason is :missing }
   }
 
   contents = io.read(path(folder)) catch io.Error { reason: :missing, .. } {
-    return Plan.empty(twilight)
+    return (Plan.empty(twilight), Dome {})
   }
 
   (_, record) = contents.trim_end().cut_last('\n')
   saved = json.decode_saved<Plan>(record else []) catch _ { fail Damaged {} }
   is_tonight = now < saved.twilight or (twilight - saved.twilight).abs() < half_a_day
-  if is_tonight { saved } else { Plan.empty(twilight) }
+  (if is_tonight { saved } else { Plan.empty(twilight) }, saved.dome)
 }

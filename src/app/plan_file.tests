@@ -1,6 +1,6 @@
 import system { FakeDisk }
 import scheduling/identity { Submission }
-import ./samples { file, first_plan, next_plan }
+import ./samples { closure, file, first_plan, next_plan }
 
 with Fs, Disk, FileInfo, FileControl = FakeDisk.new()
 
@@ -14,28 +14,38 @@ fn save_a_plan() -> Plan {
   plan
 }
 
-test "with no file, the plan is empty" { expect resume("out", 6 * hour, 0) == Plan.empty(6 * hour) }
+test "with no file, the plan is empty" {
+  expect resume("out", 6 * hour, 0).0 == Plan.empty(6 * hour)
+}
 
 test "a plan reads back, and a staged one doesn't replace it" {
   plan = save_a_plan()
   stage("out", first_plan([]))
-  expect resume("out", 6 * hour, 0) == plan
+  expect resume("out", 6 * hour, 0).0 == plan
   expect io.read_text("out/plan.txt").starts_with(wording.plan_text(plan))
 }
 
 test "a published plan outlasts a power cut" {
   plan = save_a_plan()
   Disk.restart(each(0..9))
-  expect resume("out", 6 * hour, 0) == plan
+  expect resume("out", 6 * hour, 0).0 == plan
 }
 
 test "a corrected twilight keeps the plan, and the next night starts afresh" {
   plan = save_a_plan()
-  expect resume("out", 30 * hour, 5 * hour) == plan
-  expect resume("out", 7 * hour, 6 * hour) == plan
-  expect resume("out", 18 * hour - 1, 6 * hour) == plan
-  expect resume("out", 18 * hour, 6 * hour) == Plan.empty(18 * hour)
-  expect resume("out", 30 * hour, 18 * hour) == Plan.empty(30 * hour)
+  expect resume("out", 30 * hour, 5 * hour).0 == plan
+  expect resume("out", 7 * hour, 6 * hour).0 == plan
+  expect resume("out", 18 * hour - 1, 6 * hour).0 == plan
+  expect resume("out", 18 * hour, 6 * hour).0 == Plan.empty(18 * hour)
+  expect resume("out", 30 * hour, 18 * hour).0 == Plan.empty(30 * hour)
+}
+
+test "the saved closures are returned on any night" {
+  dome = Dome { closures: [closure(60, none)] }
+  io.make_folders("out")
+  stage("out", next_plan(first_plan([]), [], 0, dome))
+  publish_staged("out")
+  expect resume("out", 30 * hour, each(5, 18) * hour).1 == dome
 }
 
 test "a damaged file is refused, and so is a plan that breaks a rule" {
@@ -60,7 +70,7 @@ test "a plan that was saved with no digests for its stray files is resumed" {
     .replace("REJECTED", rejected)
   io.make_folders("out")
   io.save("out/plan.txt", "{record_heading}{record}\n")
-  plan = resume("out", 6 * hour, 0)
+  plan = resume("out", 6 * hour, 0).0
   notes = Submission { name: "notes.txt", digest: "empty", reading: :problem("no") }
   expect next_plan(plan, [notes], 0).entries.is_empty()
 

@@ -76,22 +76,22 @@ fn next_event(plan: Plan) -> Second {
 fn update_saved(edit folder: Inbox, edit closed_txt: Contents?, config: Config) -> Plan {
   claim before update(previous, given, _, _) {
     last plan_file.resume returned saved
-      and previous == saved
+      and previous == saved.0
       and last Inbox.read_at_rest returned listed
       and given == listed
   }
 
-  // The saved closures stand unless closed.txt was found gone, or good.
-  claim before update(previous, _, dome, _) {
-    dome.closures == previous.dome.closures
+  // The saved closures stand unless closed.txt was found gone, or good, even on a new night.
+  claim before update(_, _, dome, _) {
+    (last plan_file.resume returned saved and dome.closures == saved.1.closures)
       or any closure_watch.read_at_rest returned contents { is_good_or_gone(contents) }
   }
 
   claim update.calls.size <= 1
   claim if succeeds { last update returned plan and result == plan }
 
-  saved = plan_file.resume(config.output, config.twilight, second_at(Clock.now()))
-  (listed, dome) = read_at_rest(saved, saved.dome, edit folder, edit closed_txt, config)
+  (saved, saved_dome) = plan_file.resume(config.output, config.twilight, second_at(Clock.now()))
+  (listed, dome) = read_at_rest(saved, saved_dome, edit folder, edit closed_txt, config)
   update(saved, listed, dome, config)
 }
 
