@@ -2,9 +2,13 @@
 pub module
 
 import system
+import model/file_names { own_name }
 
-// The names that aren't read or mentioned, in the words that README.md gives to astronomers.
-pub spec fn is_passed_over(name: Str) -> Bool {
+// The files that aren't read or mentioned. One in a subfolder is judged by its path too.
+pub spec fn is_passed_over(path: Str) -> Bool { is_hidden(path) or is_hidden(own_name(path)) }
+
+// In the words that README.md gives to astronomers.
+spec fn is_hidden(name: Str) -> Bool {
   lower = name.lower_ascii()
   (any prefix in [".", "#", "~", "tmp."] { lower.starts_with(prefix) })
     or lower.contains(".tmp.")
@@ -16,7 +20,7 @@ pub spec fn is_passed_over(name: Str) -> Bool {
 }
 
 // The names that aren't read, but could as well be a block's as a tool's.
-pub spec fn looks_temporary(name: Str) -> Bool {
+spec fn looks_temporary(name: Str) -> Bool {
   name == "4913" or is_generated(name, "sed", 6) or is_generated(name, "tmp", 8)
 }
 
@@ -30,16 +34,24 @@ spec fn is_generated(name: Str, prefix: Str, more: Int) -> Bool {
 // A file that's only listed is never opened, but its owner is told so.
 pub type Treatment = read | only_list | pass_over
 
-pub fn should_read(name: Str) -> Bool {
-  claim result == not (is_passed_over(name) or looks_temporary(name))
+pub fn should_read(path: Str) -> Bool {
+  claim result == not (is_passed_over(path) or looks_temporary(own_name(path)))
 
-  treatment(name) is :read
+  treatment(path) is :read
 }
 
-// The one decision on whether a file is read.
-pub fn treatment(name: Str) -> Treatment {
-  claim (result is :read) == not (is_passed_over(name) or looks_temporary(name))
-  claim (result is :pass_over) == is_passed_over(name)
+// The one decision on whether a file is read. For a subfolder, as in ".git/", it says whether all
+// of its files are passed over.
+pub fn treatment(path: Str) -> Treatment {
+  claim (result is :read) == not (is_passed_over(path) or looks_temporary(own_name(path)))
+  claim (result is :pass_over) == is_passed_over(path)
+
+  if by_spelling(path) is :pass_over { :pass_over } else { by_spelling(own_name(path)) }
+}
+
+fn by_spelling(name: Str) -> Treatment {
+  claim (result is :read) == not (is_hidden(name) or looks_temporary(name))
+  claim (result is :pass_over) == is_hidden(name)
 
   claim if name.starts_with(".") or name.ends_with(".part") { result is :pass_over }
   claim if name.ends_with("~") or name.ends_with(".tmp") or name.ends_with(".swp") {
@@ -59,7 +71,7 @@ pub fn treatment(name: Str) -> Treatment {
   }
 
   lower = name.lower_ascii()
-  is_hidden = name.starts_with(".")
+  has_dot_prefix = name.starts_with(".")
   is_partial = lower.ends_with(".part")
     or lower.ends_with(".partial")
     or lower.ends_with(".filepart")
@@ -77,7 +89,7 @@ pub fn treatment(name: Str) -> Treatment {
     or lower.ends_with("___")    // JetBrains, as in m31.txt___jb_tmp___
     or lower.ends_with(".orig")  // patch
     or lower.ends_with(".rej")
-  if is_hidden or is_partial or is_temporary { return :pass_over }
+  if has_dot_prefix or is_partial or is_temporary { return :pass_over }
 
   size = system.raw_name_bytes(name).size
   may_be_temporary = name == "4913"  // Vim makes this to see whether it may write in the folder.
@@ -106,10 +118,22 @@ test "names that only look like those are read" {
   expect should_read("η-car.txt")
 }
 
+test "a file in a subfolder is treated as it would be at the top" {
+  name = each("m31", "m31.txt", ".m31.txt", "#a#", "tmp.x", "a.part", "a~", "4913", "sedna2003")
+  folder = each("ann", "sedna", "sedgewick", "4913", "tmp", "ann.bak")
+  expect treatment("{folder}/{name}") == treatment(name) and should_read("{folder}/")
+}
+
+test "a subfolder that gives its files a hidden or temporary name is passed over" {
+  folder = each(".git", "#ann", "~ann", "TMP.Xk3f9Q", "ann.tmp.1")
+  expect treatment("{folder}/{each("", "m31.txt", "4913")}") is :pass_over
+}
+
 test "no name that sed or Python could draw is read, whatever its bytes" (drawn: [u8; 8]) {
-  tail = drawn.map(byte => if byte == '.' { u8('_') } else { byte })
-  expect not should_read(system.decode_file_name(concat(["sed", tail[..6]])))
-  expect not should_read(system.decode_file_name(concat(["tmp", tail])))
+  tail = drawn.map(byte => if byte is '.' | '/' { u8('_') } else { byte })
+  folder = each("", "ann/")
+  expect not should_read(system.decode_file_name(concat([folder, "sed", tail[..6]])))
+  expect not should_read(system.decode_file_name(concat([folder, "tmp", tail])))
 }
 
 test "nothing that patch leaves beside a file is read" (name: Text) {
