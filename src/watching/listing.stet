@@ -2,6 +2,7 @@
 pub module
 
 import io
+import unix
 import ./names
 
 // Far more than any block needs. It keeps a stray image from being loaded at every change.
@@ -10,8 +11,16 @@ const max_file_bytes = 1 << 20
 pub data File { name: Text, contents: Contents }
 pub type Contents = bytes(List<u8>) | unreadable(reason: Text)
 
-// `unread` has the files whose names look temporary. Both lists are in order of name.
-pub data Listing { files: List<File>, unread: List<Text> }
+// `unread` has the files whose names look temporary. Both lists are in order of name. A subfolder
+// that can't be listed is among `files`, as an unreadable one with a name like "ann/".
+pub data Listing {
+  files: List<File>,
+  unread: List<Text>,
+  plan_folder: Text? = none,  // The subfolder that was left out for being that, as in "tonight/".
+}
+
+// Whether the files directly inside each subfolder are submissions too.
+pub type Reach = top_only | subfolders(plan_folder: Path)
 
 pub spec fn Listing.has_no_repeats(self) -> Bool {
   @files.all_distinct(file => file.name) and every file in @files { not @unread.has(file.name) }
@@ -20,13 +29,15 @@ pub spec fn Listing.has_no_repeats(self) -> Bool {
 spec fn is_file(stat: io.Stat?) -> Bool { stat is some(known) and known.kind is not :folder }
 
 // Other people fill the folder, so links aren't followed.
-pub fn read_folder(path: Path) -> Listing {
+pub fn read_folder(path: Path, reach: Reach = :top_only) -> Listing {
   claim before io.Folder.read(_, name, _) { names.should_read(name) }
   claim never uses files except [
     io.Folder.open_to_read,
     io.Folder.list_names,
     io.Folder.read,
     io.Folder.stat,
+    io.stat,
+    FileInfo.read_folder,
   ]
 
   // Each file is returned once, with what was read under its own name.
@@ -46,7 +57,7 @@ pub fn read_folder(path: Path) -> Listing {
 
   // No name that could be a block's is left out, unless it has gone or is a folder.
   claim if succeeds {
-    last io.Folder.list_names returned listed and every name in listed {
+    last survey returned listed and every name in listed.names {
       names.is_passed_over(name)
         or result.files.any(file => file.name == name)
         or result.unread.has(name)
@@ -61,7 +72,8 @@ pub fn read_folder(path: Path) -> Listing {
   var found = List<File>(), unread = List<Text>()
 
   // A file that's replaced while the folder is being listed may be listed twice.
-  listed = Set.of(folder.list_names())
+  surveyed = survey(folder, reach)
+  listed = Set.of(surveyed.names)
   for name in listed {
     invariant every done in listed {
       _rest.has(done)
@@ -87,6 +99,8 @@ pub fn read_folder(path: Path) -> Listing {
 
         if stat is some(known) and known.kind is not :folder { unread.push(name) }
       }
+      :read if surveyed.unlisted.get(name) is some(reason) =>
+        found.push(File { name, contents: :unreadable("it can't be listed: {reason}") })
       :read => {
         bytes = folder.read(name, max_file_bytes) catch e {
           if e.reason is :missing | :is_folder { continue }
@@ -99,5 +113,49 @@ pub fn read_folder(path: Path) -> Listing {
     }
   }
 
-  Listing { files: found, unread }
+  Listing { files: found, unread, plan_folder: surveyed.plan_folder }
+}
+
+// The names that may be submissions, in order. They include those in `unlisted`, which says why
+// each of those subfolders can't be listed.
+data Survey { names: List<Text> = [], unlisted: Map<Text, Text> = Map(), plan_folder: Text? = none }
+
+fn survey(folder: io.Folder, reach: Reach) -> Survey {
+  :subfolders(plan_path) = reach else return Survey { names: folder.list_names() }
+
+  // An entry gives its kind even if it can't be looked up, as when a subfolder's mount has failed.
+  entries = match FileInfo.read_folder(folder.handle) {
+    :ok(all) => all
+    :failed(reason) => fail folder.error("", reason)
+  }
+
+  // No plan can be saved while this fails.
+  plan_folder = io.stat(plan_path) catch _ { none }
+
+  var found = Survey {}
+  for entry in entries {
+    if entry.kind is not :folder { found.names.push(entry.text()) }
+    if entry.kind is :folder | :unknown { found.add_subfolder(folder, entry.text(), plan_folder) }
+  }
+
+  found.names.sort()
+  found
+}
+
+fn Survey.add_subfolder(edit self, top: io.Folder, name: Str, plan_folder: io.Stat?) {
+  prefix = "{name}/"
+  if names.treatment(prefix) is :pass_over { return }
+
+  {
+    stat = top.stat(name) else return
+    if plan_folder is some(plans) and plans.is_same_file(stat) {
+      @plan_folder = prefix
+    } else if stat.kind is :folder {
+      for inside in top.list_names(name) { @names.push(prefix + inside) }
+    }
+  } catch e {
+    if e.reason is :missing | :not_folder | :link { return }  // It has just gone, or been replaced.
+    @names.push(prefix)
+    @unlisted[prefix] = "{e.reason}"
+  }
 }

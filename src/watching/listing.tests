@@ -35,5 +35,69 @@ test "a name that looks temporary is listed unread, unless it's a subfolder's" {
 }
 
 test "a missing folder isn't taken for an empty one" {
-  expect read_folder("in") fails io.Error { reason: :missing, .. }
+  expect read_folder("in", each(Reach.top_only, with_subfolders)) fails io.Error {
+    reason: :missing,
+    ..,
+  }
+}
+
+const with_subfolders = Reach.subfolders("out")
+
+fn make_files(paths: [Str]) {
+  for path in paths { Fs.files["in/{path}"] = path.bytes }
+}
+
+fn names_in(listed: Listing) -> Text { listed.files.map(file => copy file.name).join(" ") }
+
+test "the files directly inside subfolders are read, in order of path" {
+  make_files(["m31", "bob/m31", "ann/m31", "ann/a", "ann.txt", "ann-b/z", "anna", "ann/old/a"])
+  listed = read_folder("in", with_subfolders)
+  expect names_in(listed) == "ann-b/z ann.txt ann/a ann/m31 anna bob/m31 m31"
+  expect listed.files.all(file => file.contents == :bytes(file.name.bytes))
+}
+
+test "temporary names in a subfolder aren't read, and nor is a hidden subfolder" {
+  make_files(["ann/.a.swp", "ann/a.part", "ann/4913", "ann/sedna2003/a", ".git/HEAD", "4913/a"])
+  listed = read_folder("in", with_subfolders)
+  expect names_in(listed) == "4913/a" and listed.unread == ["ann/4913"]
+}
+
+test "no link is followed, to a folder or from a subfolder" {
+  make_files(["ann/a"])
+  Fs.files["elsewhere/b"] = []
+  file_details.make_symlink("../elsewhere", "in/bob")
+  file_details.make_symlink("ann", "in/cy")
+  file_details.make_symlink("a", "in/ann/link")
+  listed = read_folder("in", with_subfolders)
+  expect names_in(listed) == "ann/a ann/link bob cy"
+  expect listed.files[1..].all(
+    file => file.contents == :unreadable("it's a symbolic link, which isn't followed")
+  )
+}
+
+test "the plan folder is left out, however it's named" {
+  make_files(["ann/a", "tonight/plan.txt"])
+  file_details.make_symlink("in/tonight", "out")
+  plan_folder: Path = if each(true, false) { "out" } else { "in/ann/../tonight/" }
+  listed = read_folder("in", :subfolders(plan_folder))
+  expect names_in(listed) == "ann/a" and listed.plan_folder == "tonight/"
+}
+
+test "a subfolder that can't be listed, or even looked up, is named with the reason" {
+  make_files(["ann/a", "bob/b", ".git/HEAD", "forbidden"])
+  Fs.denied = ["in/.git", "in/forbidden"]
+  if each(true, false) { file_details.chmod("in/ann", 0) } else { Fs.denied.push("in/ann") }
+  listed = read_folder("in", with_subfolders)
+  expect names_in(listed) == "ann/ bob/b forbidden"
+  expect listed.files[0].contents == :unreadable("it can't be listed: access is denied")
+}
+
+test "subfolders are found on a disk whose listings don't give kinds" {
+  make_files(["ann/a", "b"])
+  FileInfo.read_folder.answer_next(:ok(["ann", "b"].map(name => unix.Entry {
+    name: name.bytes,
+    kind: :unknown,
+  })))
+
+  expect names_in(read_folder("in", with_subfolders)) == "ann/a b"
 }
