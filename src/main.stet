@@ -1,4 +1,4 @@
-// dropsched SUBMISSIONS OUTPUT --twilight TIME [--notice DURATION]
+// dropsched SUBMISSIONS OUTPUT --twilight TIME [--notice DURATION] [--subfolders]
 import cli
 import file_watch
 import io
@@ -47,6 +47,7 @@ data Options {
   output: cli.File,       // the folder to keep plan.txt in, where closed.txt closes the dome
   twilight: Text,         // when morning twilight begins, in UTC, as in "2027-01-08 05:40"
   notice: Notice = 1m,    // how long the operator gets before a newly planned start
+  subfolders: Bool,       // also take the files directly inside each subfolder of SUBMISSIONS
 }
 
 Options is cli.Cli {
@@ -69,6 +70,7 @@ fn read_config() -> Config {
 
   Config {
     submissions: options.submissions.path(),
+    reach: if options.subfolders { :subfolders(options.output.path()) } else { :top_only },
     output: options.output.path(),
     twilight,
     notice: Second(options.notice.seconds()),

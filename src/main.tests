@@ -1,4 +1,5 @@
 // These tests run the real main on a simulated machine.
+import file_details
 import json
 import sim
 import tasks
@@ -319,7 +320,7 @@ fn save(files: [(Str, Str)]) {
 }
 
 fn rename(from: Str, to: Str) {
-  main_host().run_function(() => io.rename("in/{from}", "in/{to}"))
+  main_host().run_function(() => io.Folder.open_to_edit("in").rename(from, to))
 }
 
 // The blocks in plan.txt, each as "name=target@minutes after `t`", and then the names that are
@@ -1266,5 +1267,98 @@ test "while closed.txt doesn't change, nothing is printed, logged or saved" with
     write_file("out/notes.txt", "x")
     wait(40s)
     expect (scheduler.stdout(), scheduler.stderr(), plan_text(), plan_stat()) == before
+  })
+}
+
+fn start_with_subfolders(plan_folder: Str = "out") -> HostProcess {
+  process = start_command(
+    "--subfolders in {plan_folder} --twilight {written(now() + 8 * 3600)} --notice 0s"
+  )
+  wait(1s)
+  process
+}
+
+fn remove_subfolder(name: Str) { main_host().run_function(() => io.remove_tree("in/{name}")) }
+
+test "--help gives --subfolders" with scenarios {
+  at_observatory(() => { expect run_command("--help").stdout.contains("--subfolders") })
+}
+
+test "files that are alike in different subfolders are different blocks, given the option"
+    with scenarios {
+  before_the_night(t => {
+    save([("m31.txt", m31(t)), ("bob/m31.txt", m31(t)), ("ann/m31.txt", m31(t))])
+    if each(true, false) {
+      _ = start_with_subfolders()
+      expect schedule(t) == "ann/m31.txt@0 bob/m31.txt@1200 m31.txt@2400"
+    } else {
+      _ = start_without_notice()
+      expect outline(t) == "m31.txt=M31@0"
+    }
+  })
+}
+
+test "a subfolder may come and go during the night" with scenarios {
+  before_the_night(t => {
+    scheduler = start_with_subfolders()
+    main_host().run_function(() => io.make_folders("in/cy"))
+    save([("cy/a.txt", m31(t))])
+    expect schedule(t) == "cy/a.txt@0" and scheduler.stdout().contains("scheduled  cy/a.txt")
+    expect scheduler.stderr().contains(`"file":"cy/a.txt"`)
+
+    write_unreported("cy/a.txt", m31(t, 6))
+    wait(15s)
+    expect plan_text().contains("cy/a.txt  M31     6")
+
+    remove_subfolder("cy")
+    wait(1s)
+    expect told(scheduler, "withdrawn") == 1 and outline(t) == "" and scheduler.exit_code() is none
+  })
+}
+
+test "moving a file into a subfolder is a rename, and so is renaming the subfolder" with scenarios {
+  before_the_night(t => {
+    save([("a.txt", m31(t)), ("ann/b.txt", observation(t, 0, 120))])
+    scheduler = start_with_subfolders()
+    rename("a.txt", "ann/a.txt")
+    wait(3s)
+    rename("ann", "anna")
+    wait(1s)
+    expect outline(t) == "anna/a.txt=M31@0 anna/b.txt=X@20" and told(scheduler, "renamed") == 3
+    expect told(scheduler, "withdrawn") == 0 and told(scheduler, "scheduled") == 2
+  })
+}
+
+test "deeper folders, links and the plan folder give no blocks, and bring no replans"
+    with scenarios {
+  before_the_night(t => {
+    save([("ann/old/a.txt", m31(t)), ("tonight/closed.txt", "# Open\n")])
+    write_file("elsewhere/b.txt", m31(t))
+    main_host().run_function(() => {
+      file_details.make_symlink("../elsewhere", "in/bob")
+      file_details.make_symlink("in/tonight", "out")  // The helpers look for the plan there.
+    })
+
+    _ = start_with_subfolders(each("in/tonight", "out"))
+    before = plan_stat()
+    expect (read_file("in/tonight/plan.txt") else "").contains(
+      "Scheduled: none\n\nUnscheduled: none\n\nNot taken:\nFILE  WHY\nbob   it's a symbolic link, which isn't followed\n\n"
+    )
+    wait(15s)
+    expect plan_stat() == before and before is not none
+  })
+}
+
+test "after a restart without the option, the files in subfolders count as removed" with scenarios {
+  at_observatory(() => {
+    t = now()
+    save([("ann/a.txt", observation(t, 0, 120)), ("ann/b.txt", observation(t, 60, 180))])
+    first = start_with_subfolders()
+    wait(5s)
+    times_of_a = rows("Scheduled")[0].first_bytes(17)
+    first.signal(:kill)
+    _ = start_without_notice()
+    expect outline(t) == "ann/a.txt=X@0"
+    expect rows("Scheduled") == ["{times_of_a} ann/a.txt X 5 running, withdrawn after it started"]
   })
 }

@@ -15,13 +15,13 @@ import scheduling/plans { Plan }
 import scheduling/replanning { Night }
 import watching/closure_watch { Contents }
 import watching/inbox { Inbox }
-import watching/listing { Listing }
+import watching/listing { Listing, Reach }
 import ./changes
 import ./plan_file { Hold }
 import ./screen
 import ./wording
 
-pub data Config { submissions: Path, output: Path, twilight: Second, notice: Second }
+pub data Config { submissions: Path, reach: Reach, output: Path, twilight: Second, notice: Second }
 
 // The new plan couldn't be written, and the old one is still in place.
 pub data NotSaved { cause: io.Error }
@@ -37,7 +37,7 @@ pub fn run(config: Config) {
   }
 
   var hold = Hold(config.output)
-  var folder = Inbox.open(config.submissions)
+  var folder = Inbox.open(config.submissions, config.reach)
   var closed_txt: Contents? = none  // As it was last read.
   var plan = update_saved(edit folder, edit closed_txt, config)
   screen.show(wording.plan_text(plan))

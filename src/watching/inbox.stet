@@ -7,7 +7,8 @@ import logging
 import system
 import tasks
 import unix
-import ./listing { Listing }
+import model/file_names { subfolder }
+import ./listing { Listing, Reach }
 import ./looks { Look }
 import ./names
 
@@ -24,6 +25,7 @@ internal const time_between_looks = 5s
 
 pub type Inbox {
   path: Path,
+  reach: Reach,
   watch: file_watch.TreeWatch,
   last_look: Look,
   is_stale: Bool = false,           // The folder may have changed since the last look began.
@@ -31,13 +33,19 @@ pub type Inbox {
   reports: List<unix.Change> = [],  // Since the listing that was last returned.
 }
 
-pub fn Inbox.open(path: Path) -> Inbox {
-  watch = file_watch.watch_tree_filtered(path, [], is_skipped)
-  Inbox { path, watch, last_look: Look(listing.read_folder(path)) }
+pub fn Inbox.open(path: Path, reach: Reach = :top_only) -> Inbox {
+  watch = file_watch.watch_tree_filtered(
+    path,
+    [],
+    (name, is_folder) => is_skipped(name, is_folder, reach),
+  )
+  Inbox { path, reach, watch, last_look: Look(listing.read_folder(path, reach)) }
 }
 
-fn is_skipped(name: [u8], is_folder: Bool) -> Bool {
-  is_folder or names.treatment(system.decode_file_name(name)) is :pass_over
+fn is_skipped(path: [u8], is_folder: Bool, reach: Reach) -> Bool {
+  name = system.decode_file_name(path)
+  if not is_folder { return names.treatment(name) is :pass_over }
+  reach is :top_only or name.has('/') or names.treatment("{name}/") is :pass_over
 }
 
 // Also returns if the task is canceled, and then no change is lost.
@@ -46,7 +54,7 @@ pub fn Inbox.wait_for_change(edit self) {
     if tasks.is_canceled() { return }
 
     // A canceled read would pass for a file that has become unreadable.
-    listed = tasks.uncanceled(forever, () => listing.read_folder(@path)) catch e {
+    listed = tasks.uncanceled(forever, () => listing.read_folder(@path, @reach)) catch e {
       if not @is_out_of_reach {
         logging.warn("the submission folder can't be listed", [("cause", "{e}")])
       }
@@ -80,7 +88,7 @@ pub fn Inbox.read_at_rest(edit self, expected: Set<Text>) -> Listing {
     should_rest = not is_overdue and not may_come_back
     if should_rest and not @changes_within(quiet_time).is_empty() { continue }
 
-    listed = listing.read_folder(@path)
+    listed = listing.read_folder(@path, @reach)
     @is_out_of_reach = false
     meanwhile = @changes_within(10ms)
     earlier = replace(edit @last_look, Look(listed))
@@ -151,8 +159,17 @@ fn Inbox.changes_within(edit self, time: Duration) -> List<unix.Change> {
 }
 
 fn Inbox.next_changes(edit self) -> List<unix.Change> {
-  changes = @watch.next_skipping(is_skipped) else []
-  if changes.any(change => change.kind is :watch_ended) { fail io.error(@path, :missing) }
-  @reports.extend(changes)
-  changes
+  loop {
+    var changes =
+      @watch.next_skipping((name, is_folder) => is_skipped(name, is_folder, @reach)) else return []
+    if changes.any(change => change.kind is :watch_ended) { fail io.error(@path, :missing) }
+
+    // Otherwise, saving one plan would bring another.
+    if @last_look.plan_folder is some(plans) {
+      changes.retain(change => subfolder(name_in(change)) != plans)
+    }
+
+    @reports.extend(changes)
+    if not changes.is_empty() { return changes }
+  }
 }

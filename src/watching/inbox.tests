@@ -212,3 +212,34 @@ test "a listing is made again if it may have missed an unreported rename" {
 
   expect listed == "a=new b=old log=x"
 }
+
+fn inbox_with_subfolders() -> Inbox {
+  io.make_folders("in/ann/old")
+  for folder in [".git", "tonight"] { io.make_folders("in/{folder}") }
+  io.save("in/ann/a", "old")
+  Inbox.open("in", :subfolders("in/tonight"))
+}
+
+test "changes in subfolders, and to them, are noticed as soon as any" {
+  var inbox = inbox_with_subfolders()
+  start = Clock.monotonic()
+  expect next_listing(edit inbox, () => io.save("in/ann/b", "new")) == "ann/a=old ann/b=new"
+  expect next_listing(edit inbox, () => io.rename("in/ann", "in/cy")) == "cy/a=old cy/b=new"
+  expect next_listing(edit inbox, () => io.remove("in/cy/b")) == "cy/a=old"
+  expect next_listing(edit inbox, () => io.rename("in/cy/old", "in/di")) == "cy/a=old"
+  expect next_listing(edit inbox, () => io.save("in/di/c", "new")) == "cy/a=old di/c=new"
+  expect next_listing(edit inbox, () => io.remove_tree("in/cy")) == "di/c=new"
+  expect clock.since(start) < time_between_looks
+}
+
+test "temporary files, deeper and hidden folders and the plan folder wake nothing" {
+  var inbox = inbox_with_subfolders()
+  io.save("in/ann/.a.swp", "x")
+  io.save("in/ann/old/b", "x")
+  io.save("in/.git/HEAD", "x")
+  io.save("in/tonight/plan.txt", "x")
+  io.make_folders("in/ann/new")
+  start = Clock.monotonic()
+  tasks.limit_waits(1m, () => inbox.wait_for_change())
+  expect clock.since(start) >= 1m
+}

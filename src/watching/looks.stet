@@ -3,7 +3,7 @@
 import sha256
 import ./listing { Listing }
 
-internal type Look { marks: Map<Text, Mark> }
+internal type Look { marks: Map<Text, Mark>, internal plan_folder: Text? }
 internal type Mark = digest([u8; 32]) | unreadable(reason: Text) | unread
 
 internal fn Look.new(listed: Listing) -> Look {
@@ -15,7 +15,7 @@ internal fn Look.new(listed: Listing) -> Look {
     }
   }
 
-  Look { marks }
+  Look { marks, plan_folder: listed.plan_folder }
 }
 
 // The names of the files that have come, gone or changed.
