@@ -1362,3 +1362,22 @@ test "after a restart without the option, the files in subfolders count as remov
     expect rows("Scheduled") == ["{times_of_a} ann/a.txt X 5 running, withdrawn after it started"]
   })
 }
+
+test "a subfolder that's never gone for a quarter of a second withdraws nothing" with scenarios {
+  before_the_night(t => {
+    save([("ann/a.txt", m31(t))])
+    scheduler = start_with_subfolders()
+    pause = each(0ms, 30ms)
+    in_a_busy_folder(
+      () => for _ in 0..20 {
+        rename("ann", ".away")
+        _ = tasks.sleep(230ms)
+        rename(".away", "ann")
+        _ = tasks.sleep(pause)
+      }
+    )
+
+    wait(1s)
+    expect reports(scheduler).is_empty() and outline(t) == "ann/a.txt=M31@0 log?"
+  })
+}

@@ -7,7 +7,7 @@ import logging
 import system
 import tasks
 import unix
-import model/file_names { subfolder }
+import model/file_names { own_name, subfolder }
 import ./listing { Listing, Reach }
 import ./looks { Look }
 import ./names
@@ -93,13 +93,14 @@ pub fn Inbox.read_at_rest(edit self, expected: Set<Text>) -> Listing {
     meanwhile = @changes_within(10ms)
     earlier = replace(edit @last_look, Look(listed))
     reported = Map.of(@reports, change => (name_in(change), change.kind))
-    was_all_reported = @last_look.changes_since(earlier).all(name => reported.has(name))
+    was_all_reported = @last_look.changes_since(earlier)
+      .all(name => reported.has(name) or was_reported_gone(name, reported))
     @is_stale = not (meanwhile.is_empty() and was_all_reported)
 
     gone_since = absences(expected, listed.files, meanwhile, gone_since)
     if should_rest {
       // These were reported gone before the rest began.
-      gone_since.retain((name, _) => reported.get(name) is not some(:moved_away | :removed))
+      gone_since.retain((name, _) => not was_reported_gone(name, reported))
     }
 
     may_come_back = gone_since.any((_, since) => began < since + quiet_time)
@@ -119,6 +120,11 @@ pub fn Inbox.read_at_rest(edit self, expected: Set<Text>) -> Listing {
   }
 }
 
+// When a subfolder goes, one report stands for all of its files.
+fn was_reported_gone(name: Str, reported: Map<Text, unix.ChangeKind>) -> Bool {
+  [name, subfolder(name)].any(path => reported.get(path) is some(:moved_away | :removed))
+}
+
 // Since when each expected file that isn't in the listing has been gone without a break.
 fn absences(
   expected: Set<Text>,
@@ -127,21 +133,32 @@ fn absences(
   earlier: Map<Text, MonotonicTime>,
 ) -> Map<Text, MonotonicTime> {
   gone = expected.difference(Set.of(files.map(file => copy file.name)))
+  changed = Set.of(meanwhile.map(name_in))
+  were_events_lost = meanwhile.any(change => change.kind is :events_lost)
   Map.of(gone.keys(), name => {
-    was_back = meanwhile.any(change => change.kind is :events_lost or name_in(change) == name)
+    was_back = were_events_lost or changed.has(name)
     since = if was_back { none } else { earlier.get(name) }
     (copy name, since else Clock.monotonic())
   })
 }
 
-// These names, and all that their files have since been renamed to.
+// These names, all that their files have since been renamed to, and the subfolders of both.
 fn Inbox.names_taken_by(self, expected: Set<Text>) -> Set<Text> {
   var followed = copy expected, move_ids = Set<Int>()
+  var own_names = Set.of(expected.keys().map(name => copy own_name(name)))
   for move in @reports {
-    if move.kind is :moved_away and followed.has(name_in(move)) { move_ids.add(move.move_id) }
-    if move.kind is :moved_here and move_ids.has(move.move_id) { followed.add(name_in(move)) }
+    name = name_in(move)
+    if move.kind is :moved_away and followed.has(name) { move_ids.add(move.move_id) }
+
+    // The files in a subfolder that has just arrived are reported with no word of their old names.
+    may_have_moved = move.was_listed and own_names.has(own_name(name))
+    if may_have_moved or (move.kind is :moved_here and move_ids.has(move.move_id)) {
+      followed.add(name)
+      own_names.add(own_name(name))
+    }
   }
 
+  followed.extend(followed.keys().map(name => copy subfolder(name)))
   followed
 }
 
@@ -152,7 +169,11 @@ fn may_hide(change: unix.Change, followed: Set<Text>) -> Bool {
     or (change.kind is :moved_away | :removed and followed.has(name_in(change)))
 }
 
-fn name_in(change: unix.Change) -> Text { system.decode_file_name(change.name) }
+// A subfolder's name ends with a slash.
+fn name_in(change: unix.Change) -> Text {
+  name = system.decode_file_name(change.name)
+  if change.is_folder { name + "/" } else { name }
+}
 
 fn Inbox.changes_within(edit self, time: Duration) -> List<unix.Change> {
   tasks.limit_waits(time, () => @next_changes())

@@ -15,7 +15,7 @@ fn next_listing(edit inbox: Inbox, meanwhile: concurrent fn() fails io.Error) ->
   listed = tasks.cancel_when(
     () => {
       inbox.wait_for_change()
-      inbox.read_at_rest(Set.of(["a"]))
+      inbox.read_at_rest(Set.of([if inbox.reach is :top_only { "a" } else { "ann/a" }]))
     },
     () => {
       meanwhile() catch e {
@@ -242,4 +242,64 @@ test "temporary files, deeper and hidden folders and the plan folder wake nothin
   start = Clock.monotonic()
   tasks.limit_waits(1m, () => inbox.wait_for_change())
   expect clock.since(start) >= 1m
+}
+
+test "a subfolder's rename or removal is listed after a quarter of a second" {
+  var inbox = inbox_with_subfolders()
+  is_rename = each(true, false)
+  start = Clock.monotonic()
+  listed = next_listing(edit inbox, () => {
+    io.rename("in/ann", if is_rename { "in/anna" } else { "gone" }, durable: false)
+  })
+
+  expect listed == (if is_rename { "anna/a=old" } else { "" }) and clock.since(start) < 300ms
+}
+
+// As above, the last change comes just as the folder is listed.
+test "a busy folder's listing is made again if a block's subfolder is renamed during it" {
+  var inbox = inbox_with_subfolders()
+  way = each(0..4)
+  listed = next_listing(edit inbox, () => {
+    // These take the block to bob/a, and leave another file under its old name.
+    if way == 1 or way == 2 { io.rename("in/ann", "in/bob", durable: false) }
+    if way == 3 {
+      io.make_folders("in/bob", durable: false)
+      io.rename("in/ann/a", "in/bob/a", durable: false)
+    }
+
+    io.make_folders("in/ann", durable: false)
+    if way > 0 { io.save("in/ann/a", "new", durable: false) }
+    keep_busy(1900ms)
+    _ = tasks.sleep(200ms)
+    io.save("in/log", "x", durable: false)
+    _ = tasks.sleep(7ms)
+    match way {
+      0 => io.rename("in/ann", "in/cy", durable: false)
+      1 => io.rename("in/bob/a", "in/bob/b", durable: false)
+      else => io.rename("in/bob", "in/cy", durable: false)
+    }
+  })
+
+  expect listed == match way {
+    0 => "cy/a=old log=x"
+    1 => "ann/a=new bob/b=old log=x"
+    else => "ann/a=new cy/a=old log=x"
+  }
+}
+
+test "a subfolder that keeps coming and going doesn't hold up the rest" {
+  var inbox = inbox_with_subfolders()
+  start = Clock.monotonic()
+  listed = next_listing(edit inbox, () => {
+    io.save("in/ann/a", "new")
+    while clock.since(start) < 10s {
+      io.make_folders("in/lock", durable: false)
+      io.save("in/lock/pid", "", durable: false)
+      _ = tasks.sleep(3ms)
+      io.remove_tree("in/lock", durable: false)
+      _ = tasks.sleep(3ms)
+    }
+  })
+
+  expect listed.starts_with("ann/a=new") and clock.since(start) < 2100ms
 }
