@@ -1381,3 +1381,80 @@ test "a subfolder that's never gone for a quarter of a second withdraws nothing"
     expect reports(scheduler).is_empty() and outline(t) == "ann/a.txt=M31@0 log?"
   })
 }
+
+fn set_mode(subfolder: Str, mode: Int) {
+  main_host().run_function(() => file_details.chmod("in/{subfolder}", mode))
+}
+
+const unlisted = "ann/ it can't be listed: access is denied"
+
+test "the blocks of a subfolder that can't be listed stand until it can be" with scenarios {
+  before_the_night(t => {
+    save([("ann/a.txt", m31(t))])
+    var scheduler = start_with_subfolders()
+    is_reported = each(true, false)
+    if is_reported { set_mode("ann", 0) } else { deny(["in/ann"]) }
+    wait(if is_reported { 1s } else { 15s })
+    expect not_taken() == [unlisted] and outline(t) == "ann/a.txt=M31@0 ann/?"
+    expect told(scheduler, "ignored") == 1
+
+    if each(false, true) {
+      scheduler.signal(:kill)
+      scheduler = start_with_subfolders()
+    }
+
+    // It has the same contents, and is in the plan as soon as ever.
+    write_file("in/bob/b.txt", m31(t))
+    wait(500ms)
+    expect outline(t) == "ann/a.txt=M31@0 bob/b.txt=M31@20 ann/?"
+
+    before = plan_stat()
+    wait(15s)
+    expect plan_stat() == before
+
+    if is_reported { set_mode("ann", 0o755) } else { deny([]) }
+    wait(if is_reported { 1s } else { 15s })
+    expect outline(t) == "ann/a.txt=M31@0 bob/b.txt=M31@20" and reports(scheduler).is_empty()
+
+    save([("ann/c.txt", m31(t))])
+    expect outline(t) == "ann/a.txt=M31@0 bob/b.txt=M31@20 ann/c.txt=M31@40"
+  })
+}
+
+test "the rows of a subfolder that can't be listed stand too, and its blocks start" with scenarios {
+  before_the_night(t => {
+    save([("ann/a", m31(t)), ("ann/b", m31(t)), ("ann/c", m31(t)), ("ann/d", ""), ("ann/4913", "")])
+    scheduler = start_with_subfolders()
+    wait(61m)
+    save([("ann/a", m31(t, 6)), ("ann/b", "")])
+    (before, complaints) = (not_taken(), told(scheduler, "ignored"))
+    set_mode("ann", 0)
+    wait(20m)
+    expect not_taken() == [unlisted] + before and before.size == 4
+    expect told(scheduler, "started") == 2 and told(scheduler, "ignored") == complaints + 1
+
+    set_mode("ann", 0o755)
+    wait(1s)
+    expect not_taken() == before and told(scheduler, "ignored") == complaints + 1
+    expect schedule(t) == "ann/a@0 ann/b@1200 ann/c@2400" and reports(scheduler).is_empty()
+  })
+}
+
+test "a subfolder that can't be listed keeps no blocks once it's gone, or the option is"
+    with scenarios {
+  before_the_night(t => {
+    save([("ann/a.txt", m31(t))])
+    first = start_with_subfolders()
+    set_mode("ann", 0)
+    wait(1s)
+    if each(true, false) {
+      rename("ann", ".gone")
+      wait(1s)
+    } else {
+      first.signal(:kill)
+      _ = start_without_notice()
+    }
+
+    expect outline(t) == ""
+  })
+}

@@ -13,6 +13,7 @@ import scheduling/identity { Submission }
 import scheduling/ownership
 import scheduling/plans { Plan }
 import scheduling/replanning { Night }
+import scheduling/standing
 import watching/closure_watch { Contents }
 import watching/inbox { Inbox }
 import watching/listing { Listing, Reach }
@@ -182,14 +183,16 @@ fn update(previous: Plan, listed: Listing, dome: Dome, config: Config) -> Plan {
     before == previous
       and given == dome
       and unread == listed.unread
-      and submissions.size == listed.files.size
-      and every i in 0..submissions.size { is_read_from(submissions[i], listed.files[i]) }
+      and submissions.size >= listed.files.size
+      and (every i in 0..listed.files.size { is_read_from(submissions[i], listed.files[i]) })
+      and submissions[listed.files.size..] == standing.files(previous, listed.names())
   }
 
   claim if succeeds { last publish_next returned plan and result == plan }
   claim if fails NotSaved(_) { plan_file.publish_staged never called }
 
-  plan = publish_next(previous, listed.files.map(submission), listed.unread, dome, config)
+  files = listed.files.map(submission) + standing.files(previous, listed.names())
+  plan = publish_next(previous, files, listed.unread, dome, config)
   found = changes.between(previous, plan)
   if not found.is_empty() {
     changes.log(plan, found)

@@ -9,7 +9,13 @@ import ./ownership { Folder }
 import ./plans { Entry, Rejected }
 
 // A file in the submission folder. It has no digest if it couldn't be read.
-pub data Submission { name: Text, digest: Text?, reading: Reading }
+pub data Submission {
+  name: Text,
+  digest: Text?,
+  reading: Reading,
+  old_problem: Text? = none,  // Its row under "Not taken", if it's out of reach and that stands.
+}
+
 pub type Reading = block(Block) | problem(Text)
 
 // The ways to recognize a block's file, surest first. Valid contents come before names, so a block

@@ -202,7 +202,7 @@ fn track(
     invariant has_only_old_starts(tracked, entries, as_of)
     invariant has_rising_ids(tracked), every one in tracked { one.entry.id <= last_id }
 
-    Submission { name, digest, reading } = submissions[position]
+    Submission { name, digest, reading, .. } = submissions[position]
     if found is some(index) {
       if tracked[index].update(submissions[position], as_of) is some(problem) {
         rejected.push(Rejected { name, problem })
@@ -255,8 +255,8 @@ fn Tracked.update(edit self, submission: Submission, as_of: Second) -> Text? {
 
   if submission.digest is some(digest) { @entry.digest = digest }
   match submission.reading {
-    :problem(problem) => "{problem}; its last good version stands"
-    :block(block) if block == @entry.block => none
+    :problem(problem) => submission.old_problem else "{problem}; its last good version stands"
+    :block(block) if block == @entry.block => submission.old_problem
     :block(_) if @entry.starts_before(as_of) => "it has already started, so the edit is ignored"
     :block(block) => {
       @entry.block = block

@@ -125,17 +125,19 @@ fn was_reported_gone(name: Str, reported: Map<Text, unix.ChangeKind>) -> Bool {
   [name, subfolder(name)].any(path => reported.get(path) is some(:moved_away | :removed))
 }
 
-// Since when each expected file that isn't in the listing has been gone without a break.
+// Since when each expected file that isn't in the listing has been gone without a break. One whose
+// subfolder can't be listed hasn't gone.
 fn absences(
   expected: Set<Text>,
   files: [listing.File],
   meanwhile: [unix.Change],
   earlier: Map<Text, MonotonicTime>,
 ) -> Map<Text, MonotonicTime> {
-  gone = expected.difference(Set.of(files.map(file => copy file.name)))
+  listed = Set.of(files.map(file => copy file.name))
+  gone = expected.keys().filter(name => not listed.has(name) and not listed.has(subfolder(name)))
   changed = Set.of(meanwhile.map(name_in))
   were_events_lost = meanwhile.any(change => change.kind is :events_lost)
-  Map.of(gone.keys(), name => {
+  Map.of(gone, name => {
     was_back = were_events_lost or changed.has(name)
     since = if was_back { none } else { earlier.get(name) }
     (copy name, since else Clock.monotonic())

@@ -22,6 +22,8 @@ pub data Listing {
 // Whether the files directly inside each subfolder are submissions too.
 pub type Reach = top_only | subfolders(plan_folder: Path)
 
+pub fn Listing.names(self) -> Set<Text> { Set.of(@files.map(file => copy file.name) + @unread) }
+
 pub spec fn Listing.has_no_repeats(self) -> Bool {
   @files.all_distinct(file => file.name) and every file in @files { not @unread.has(file.name) }
 }
