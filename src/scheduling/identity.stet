@@ -4,6 +4,7 @@ pub module
 part proofs/identity
 
 import model/blocks { Block }
+import model/file_names
 import model/times { Second }
 import ./ownership { Folder }
 import ./plans { Entry, Rejected }
@@ -32,8 +33,18 @@ table Clue    | uses_name: Bool | uses_digest: Bool {
   put_back    | false           | true   // It has started, and its last good contents are back.
 }
 
-fn Clue.key(self, name: Str, digest: Text?) -> (Text, Text?) {
-  (if @uses_name { copy name } else { "" }, if @uses_digest { digest } else { none })
+// What a rename has left of a file's name. It decides among files with the same contents.
+type Kept = subfolder | own_name | nothing
+
+fn Clue.key(self, name: Str, digest: Text?, kept: Kept) -> (Text, Text?) {
+  name_part = match kept {
+    _ if @uses_name => name
+    :subfolder => file_names.subfolder(name)
+    :own_name => file_names.own_name(name)
+    :nothing => ""
+  }
+
+  (copy name_part, if @uses_digest { digest } else { none })
 }
 
 fn Clue.is_for_entry(self, entry: Entry, vacated: Set<Text>, as_of: Second) -> Bool {
@@ -102,7 +113,7 @@ data Traces { vacated: Set<Text>, strays: Map<Text, Text?>, as_of: Second }
 spec fn Clue.fits(self, entry: Entry, file: Submission, traces: Traces) -> Bool {
   @is_for_entry(entry, traces.vacated, traces.as_of)
     and @is_for_file(file, traces.strays)
-    and @key(entry.name, @digest_of(entry)) == @key(file.name, file.digest)
+    and @key(entry.name, @digest_of(entry), :nothing) == @key(file.name, file.digest, :nothing)
 }
 
 // For each file, the position of the entry that it has been given so far.
@@ -123,10 +134,12 @@ internal spec fn is_one_to_one(matches: [Size?]) -> Bool {
   }
 }
 
-// Pairs off the files and entries that are still free, for as long as the clue fits any two.
+// Pairs off the files and entries that are still free, for as long as the clue fits any two whose
+// names have `kept` in common.
 fn Matching.pair_by(
   edit self,
   clue: Clue,
+  kept: Kept,
   entries: [Entry],
   submissions: [Submission],
   traces: Traces,
@@ -143,23 +156,25 @@ fn Matching.pair_by(
 
   claim every p in 0..submissions.size {
     every i in 0..entries.size {
-      if clue.fits(entries[i], submissions[p], traces) { @matches[p] is not none or @is_taken[i] }
+      if kept is :nothing and clue.fits(entries[i], submissions[p], traces) {
+        @matches[p] is not none or @is_taken[i]
+      }
     }
   }
 
   var candidates = Map<(Text, Text?), List<Size>>()
   for index, entry in reverse entries {
-    invariant holds_only_free(candidates, clue, entries, @is_taken, traces, index)
-    invariant holds_every_free(candidates, clue, entries, @is_taken, traces, index)
+    invariant holds_only_free(candidates, clue, kept, entries, @is_taken, traces, index)
+    invariant holds_every_free(candidates, clue, kept, entries, @is_taken, traces, index)
 
     if @is_taken[index] or not clue.is_for_entry(entry, traces.vacated, traces.as_of) { continue }
-    candidates.get_or_insert(clue.key(entry.name, clue.digest_of(entry)), []).push(index)
+    candidates.get_or_insert(clue.key(entry.name, clue.digest_of(entry), kept), []).push(index)
   }
 
   for position, submission in submissions {
     invariant @matches.size == submissions.size and @is_taken.size == entries.size
-    invariant holds_only_free(candidates, clue, entries, @is_taken, traces, 0)
-    invariant holds_every_free(candidates, clue, entries, @is_taken, traces, 0)
+    invariant holds_only_free(candidates, clue, kept, entries, @is_taken, traces, 0)
+    invariant holds_every_free(candidates, clue, kept, entries, @is_taken, traces, 0)
     invariant every found in @matches {
       if found is some(index) { index < @is_taken.size and @is_taken[index] }
     }
@@ -181,7 +196,9 @@ fn Matching.pair_by(
 
     invariant every p in 0..position {
       every i in 0..entries.size {
-        if clue.fits(entries[i], submissions[p], traces) { @matches[p] is not none or @is_taken[i] }
+        if kept is :nothing and clue.fits(entries[i], submissions[p], traces) {
+          @matches[p] is not none or @is_taken[i]
+        }
       }
     }
 
@@ -189,7 +206,7 @@ fn Matching.pair_by(
       continue
     }
 
-    edit alike = candidates.get(clue.key(submission.name, submission.digest)) else continue
+    edit alike = candidates.get(clue.key(submission.name, submission.digest, kept)) else continue
     index = alike.pop() else continue
     @matches[position] = index
     @is_taken[index] = true
@@ -208,7 +225,12 @@ fn surest_matches(entries: [Entry], submissions: [Submission], traces: Traces) -
     invariant matching.is_taken.size == entries.size
     invariant is_surest(matching.matches, entries, submissions, traces, count)
 
-    matching.pair_by(clue, entries, submissions, traces)
+    if not clue.uses_name {
+      matching.pair_by(clue, :subfolder, entries, submissions, traces)
+      matching.pair_by(clue, :own_name, entries, submissions, traces)
+    }
+
+    matching.pair_by(clue, :nothing, entries, submissions, traces)
   }
 
   matching.matches

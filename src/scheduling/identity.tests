@@ -100,3 +100,22 @@ test "a withdrawn block isn't known by unfinished contents" {
   expect old_names("a=1>x!", each("a=x", "b=x")) == "new"
   expect old_names("a=1>x! b=x", "b=1") == "a"
 }
+
+test "a file in another subfolder is another block, unless the first has gone" {
+  expect old_names("bob/a=1", "a=1 ann/a=1 bob/a=1") == "new new bob/a"
+  expect old_names("ann/a=1 bob/a=1", "bob/a=1") == "bob/a"
+  expect old_names("ann/a=1", each("a=1", "bob/a=1", "bob/b=1")) == "ann/a"
+  expect old_names("ann/a=1", "bob/a=2") == "new"
+}
+
+test "files that are alike keep their own blocks when their subfolder is renamed" {
+  expect old_names("ann/b=1 ann/a=1", "cy/a=1 cy/b=1") == "ann/a ann/b"
+  expect old_names("ann/b=1>x ann/a=2>x", "cy/a=x cy/b=x") == "ann/a ann/b"
+  expect old_names("ann/b=1", "cy/a=1 cy/b=1") == "new ann/b"
+}
+
+test "a rename inside a subfolder doesn't take the block of a file that's alike in another" {
+  expect old_names("bob/a=1 ann/a=1", "ann/b=1 bob/b=1") == "ann/a bob/a"
+  expect old_names("ann/a=1 bob/b=1", "bob/a=1") == "bob/b"
+  expect old_names("ann/a=1! bob/a=1!", "bob/a=1") == "bob/a"
+}

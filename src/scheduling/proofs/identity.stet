@@ -5,6 +5,7 @@ part of identity
 spec fn holds_only_free(
   candidates: Map<(Text, Text?), List<Size>>,
   clue: Clue,
+  kept: Kept,
   entries: [Entry],
   is_taken: [Bool],
   traces: Traces,
@@ -17,7 +18,7 @@ spec fn holds_only_free(
         and i < is_taken.size
         and not is_taken[i]
         and clue.is_for_entry(entries[i], traces.vacated, traces.as_of)
-        and clue.key(entries[i].name, clue.digest_of(entries[i])) == key
+        and clue.key(entries[i].name, clue.digest_of(entries[i]), kept) == key
         and every m in 0..n { alike[m] > i }
     }
   }
@@ -26,6 +27,7 @@ spec fn holds_only_free(
 spec fn holds_every_free(
   candidates: Map<(Text, Text?), List<Size>>,
   clue: Clue,
+  kept: Kept,
   entries: [Entry],
   is_taken: [Bool],
   traces: Traces,
@@ -35,7 +37,7 @@ spec fn holds_every_free(
     if from <= i < is_taken.size
         and not is_taken[i]
         and clue.is_for_entry(entries[i], traces.vacated, traces.as_of) {
-      candidates.get(clue.key(entries[i].name, clue.digest_of(entries[i]))) is some(alike)
+      candidates.get(clue.key(entries[i].name, clue.digest_of(entries[i]), kept)) is some(alike)
         and alike.has(i)
     }
   }
