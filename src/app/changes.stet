@@ -198,7 +198,8 @@ fn row(change: Change) -> List<Text> {
     (none, none) => ""
   }
 
-  [change.action.name, change.name, starts, change.reason]
+  reason = if change.closure is none { change.reason } else { wording.shortened(change.reason) }
+  [change.action.name, change.name, starts, reason]
 }
 
 // Logs one record for the replan, and one for each change. They share `as_of`.

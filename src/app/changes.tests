@@ -139,3 +139,12 @@ test "the log has a closure's times" with Log = FakeLog.new() {
     == `info: closed as_of="1970-01-01 00:00:00" file="closed.txt" from="1970-01-01 01:00:00" `
       + `until="further notice" reason="rain"`
 }
+
+test "a closure's why is cut short at 300 bytes, but not a file's path" {
+  (why, name) = ("x".repeat(400), "{"d".repeat(255)}/{"f".repeat(255)}")
+  before = first_plan([Submission { ..file("A", 0, 0), name }])
+  after = next_plan(before, [file("A", 0, 0)], 0, Dome { closures: [closure(200, 210, why)] })
+  printed = text(between(before, after))
+  expect printed.contains("it was {name}\n")
+  expect each(printed, wording.plan_text(after)).contains(" {why.first_bytes(300)}…\n")
+}

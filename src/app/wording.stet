@@ -39,14 +39,18 @@ pub fn complaint(dome: Dome) -> Text? {
 
 // Tables show control characters as U+FFFD, so a file's name or target can't forge a line.
 pub fn columns(rows: [List<Text>]) -> Text {
-  unicode.format_table(rows.map(row => row.map(shortened)), [])
+  unicode.format_table(rows.map(row => row.map(cell => cut_short(cell, max_cell_bytes))), [])
 }
 
-// Every row is padded to the widest cell. This has room for a reason with the longest file name.
-const max_cell_bytes = 300
+// Every row is padded to the widest cell. This has room for a reason with the longest file name, in
+// a subfolder with the longest name.
+const max_cell_bytes = 300 + 256
 
-fn shortened(cell: Text) -> Text {
-  if cell.size <= max_cell_bytes { cell } else { "{cell.first_bytes(max_cell_bytes)}…" }
+// For a target or a closure's why, which may be of any length.
+pub fn shortened(words: Str) -> Text { cut_short(words, 300) }
+
+fn cut_short(text: Str, max_bytes: Size) -> Text {
+  if text.size <= max_bytes { copy text } else { "{text.first_bytes(max_bytes)}…" }
 }
 
 pub fn plan_text(plan: Plan) -> Text {
@@ -83,7 +87,7 @@ fn section(title: Str, header: List<Text>, rows: List<List<Text>>) -> Text {
 }
 
 fn closure_row(closure: Closure) -> List<Text> {
-  [times.date_and_clock(closure.from), until(closure), closure.why]
+  [times.date_and_clock(closure.from), until(closure), shortened(closure.why)]
 }
 
 fn scheduled_row(entry: Entry, as_of: Second, closed: ClosedTime) -> List<Text>? {
@@ -104,7 +108,7 @@ fn scheduled_row(entry: Entry, as_of: Second, closed: ClosedTime) -> List<Text>?
     times.clock(start),
     times.clock(end),
     entry.name,
-    entry.block.target,
+    shortened(entry.block.target),
     "{entry.block.priority}",
     note,
   ]
@@ -119,7 +123,7 @@ fn upcoming_note(why: Reason) -> Text {
 }
 
 fn unscheduled_row(entry: Entry) -> List<Text> {
-  [entry.name, entry.block.target, "{entry.block.priority}", reason(entry.reason)]
+  [entry.name, shortened(entry.block.target), "{entry.block.priority}", reason(entry.reason)]
 }
 
 fn rejected_row(file: Rejected) -> List<Text> { [file.name, file.problem] }

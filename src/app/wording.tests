@@ -44,11 +44,23 @@ test "one huge target doesn't widen every row" {
   expect text.size < 10_000 and text.contains(" {"x".repeat(300)}… ")
 }
 
-test "whatever its cells hold, a table takes under 1,100 bytes for each" (cells: [(Text, u8); 6]) {
+test "the longest path is shown whole" {
+  name = "{"d".repeat(255)}/{"f".repeat(255)}"
+  rival = Submission { ..file("B", 60, 60), name }
+  text = plan_text(next_plan(first_plan([file("A", 60, 200)]), [file("A", 60, 200), rival], 0))
+  expect text.contains(" {name}  B ") and text.contains("to make room for {name}\n")
+}
+
+test "whatever its cells hold, a table takes under 1,900 bytes for each, or 1,100 for a target" (
+  cells: [(Text, u8); 6],
+  are_targets: Bool,
+) {
   texts = cells.map(((text, copies)) => text.first_bytes(20).repeat(copies))
-  rows = texts.chunks(3).map(row => copy row)
+  rows = texts.chunks(3)
+    .map(row => if are_targets { row.map(text => shortened(text)) } else { copy row })
   lines = columns(rows).lines()
-  expect lines.size == rows.size and lines.all(line => line.size < 3 * 1100)
+  expect lines.size == rows.size
+    and lines.all(line => line.size < 3 * if are_targets { 1100 } else { 1900 })
 }
 
 // The first words of each row in one of the plan's tables.
