@@ -1458,3 +1458,21 @@ test "a subfolder that can't be listed keeps no blocks once it's gone, or the op
     expect outline(t) == ""
   })
 }
+
+test "subfolders that Linux has no watches for are still looked at" with scenarios {
+  before_the_night(t => {
+    main_host().edit_disk(disk => { disk.max_watches = 3 })
+    files: List<(Str, Str)> = [("a/x", m31(t)), ("b/x", m31(t)), ("c/x", m31(t))]
+    is_at_startup = each(true, false)
+    if is_at_startup { save(files) }
+    scheduler = start_with_subfolders()
+    save(files)
+    save([("d/x", m31(t))])
+    wait(14s)
+    expect schedule(t) == "a/x@0 b/x@1200 c/x@2400 d/x@3600"
+    expect scheduler.stderr().count("the subfolders can't all be watched") == 1
+
+    save([("x", m31(t))])
+    expect schedule(t).ends_with(" x@4800")
+  })
+}

@@ -27,6 +27,7 @@ pub type Inbox {
   path: Path,
   reach: Reach,
   watch: file_watch.TreeWatch,
+  watched: Reach,
   last_look: Look,
   is_stale: Bool = false,           // The folder may have changed since the last look began.
   is_out_of_reach: Bool = false,    // The last look couldn't list the folder.
@@ -34,12 +35,23 @@ pub type Inbox {
 }
 
 pub fn Inbox.open(path: Path, reach: Reach = :top_only) -> Inbox {
-  watch = file_watch.watch_tree_filtered(
-    path,
-    [],
-    (name, is_folder) => is_skipped(name, is_folder, reach),
-  )
-  Inbox { path, reach, watch, last_look: Look(listing.read_folder(path, reach)) }
+  (watch, watched) = (start_watch(path, reach), copy reach) catch e {
+    narrower = give_up_subfolders(reach, e)
+    (start_watch(path, narrower), narrower)
+  }
+
+  Inbox { path, reach, watch, watched, last_look: Look(listing.read_folder(path, reach)) }
+}
+
+fn start_watch(path: Path, reach: Reach) -> file_watch.TreeWatch {
+  file_watch.watch_tree_filtered(path, [], (name, is_folder) => is_skipped(name, is_folder, reach))
+}
+
+// Anyone can make more subfolders than Linux has watches for. The looks still find their changes.
+fn give_up_subfolders(watched: Reach, cause: io.Error) -> Reach {
+  if watched is :top_only { fail cause }
+  logging.warn("the subfolders can't all be watched", [("cause", "{cause}")])
+  :top_only
 }
 
 fn is_skipped(path: [u8], is_folder: Bool, reach: Reach) -> Bool {
@@ -183,8 +195,15 @@ fn Inbox.changes_within(edit self, time: Duration) -> List<unix.Change> {
 
 fn Inbox.next_changes(edit self) -> List<unix.Change> {
   loop {
-    var changes =
-      @watch.next_skipping((name, is_folder) => is_skipped(name, is_folder, @reach)) else return []
+    next = @watch.next_skipping(
+      (name, is_folder) => is_skipped(name, is_folder, @watched)
+    ) catch e {
+      @watched = give_up_subfolders(@watched, e)
+      @watch.rescan()
+      continue
+    }
+
+    var changes = next else return []
     if changes.any(change => change.kind is :watch_ended) { fail io.error(@path, :missing) }
 
     // Otherwise, saving one plan would bring another.
