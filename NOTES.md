@@ -55,6 +55,7 @@ Subfolders, with `--subfolders`:
 - Ties by name go by the bytes of the whole path, so ann.txt comes before ann/a.txt.
 - If files with the same contents are renamed at once, a block goes to one in its own subfolder, or else to one with its own name, before any other.
 - The blocks of a subfolder that can't be listed still start, move and give way as any do. Its files' rows under "Not taken" stay too, and all of that outlasts a restart that night.
+- A subfolder that may be read but not searched, as after `chmod a-x`, counts as one that can't be listed.
 - Renaming a subfolder that can't be listed withdraws its blocks, and so does moving a file into one.
 - If Linux can't watch every subfolder, that's logged, and from then on their changes are only found by the looks.
 

@@ -153,6 +153,8 @@ fn Survey.add_subfolder(edit self, top: io.Folder, name: Str, plan_folder: io.St
     if plan_folder is some(plans) and plans.is_same_file(stat) {
       @plan_folder = prefix
     } else if stat.kind is :folder {
+      // Without the right to search it, any lookup fails, and its names alone are of no use.
+      _ = top.stat("{name}/.any")
       for inside in top.list_names(name) { @names.push(prefix + inside) }
     }
   } catch e {

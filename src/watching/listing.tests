@@ -86,7 +86,12 @@ test "the plan folder is left out, however it's named" {
 test "a subfolder that can't be listed, or even looked up, is named with the reason" {
   make_files(["ann/a", "bob/b", ".git/HEAD", "forbidden"])
   Fs.denied = ["in/.git", "in/forbidden"]
-  if each(true, false) { file_details.chmod("in/ann", 0) } else { Fs.denied.push("in/ann") }
+  if each(true, false) {
+    file_details.chmod("in/ann", each(0, 0o311, 0o644))
+  } else {
+    Fs.denied.push("in/ann")
+  }
+
   listed = read_folder("in", with_subfolders)
   expect names_in(listed) == "ann/ bob/b forbidden"
   expect listed.files[0].contents == :unreadable("it can't be listed: access is denied")
