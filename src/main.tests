@@ -1476,3 +1476,103 @@ test "subfolders that Linux has no watches for are still looked at" with scenari
     expect schedule(t).ends_with(" x@4800")
   })
 }
+
+test "astronomers who make their subfolders at the same time each get a slot" with scenarios {
+  before_the_night(t => {
+    scheduler = start_with_subfolders()
+
+    // Some orders stall each disk call for seconds, so that no save ends within the wait.
+    sim.set_max_delay(20ms)
+    simulate(only: [], () => {
+      _ = tasks.map_index(3, n => {
+        _ = tasks.sleep(130ms * n)
+        write_file("in/{n}/m31.txt.part", m31(t))
+        rename("{n}/m31.txt.part", "{n}/m31.txt")
+      })
+
+      wait(10s)
+    })
+
+    slots = schedule(t).words().list()
+    expect slots.map(slot => slot.cut('@').0).sorted() == ["0/m31.txt", "1/m31.txt", "2/m31.txt"]
+    expect slots.map(slot => slot.cut('@').1 else "") == ["0", "1200", "2400"]
+    expect reports(scheduler).is_empty()
+  })
+}
+
+// What astronomers may do with their subfolders. All of their files are alike.
+type Owner = ann | bob | cy
+type Own = x | y
+
+type Tidying =
+  | submit(Owner, Own)
+  | move(from: Owner, to: Owner, Own)
+  | rename(from: Owner, to: Owner)
+  | remove(Owner)
+  | lock_or_unlock(Owner)
+  | restart
+
+// Where the block that has a start should be.
+data Slot { owner: Owner, own: Own, minute: Int }
+
+test "whatever is done with subfolders, each block stays with its own file" (steps: [Tidying; 8])
+    with scenarios {
+  set_time_limit(120s)
+  before_the_night(t => {
+    var slots: List<Slot> = [
+      Slot { owner: :ann, own: :y, minute: 0 },
+      Slot { owner: :bob, own: :y, minute: 20 },
+    ]
+    var locked = Set<Owner>()
+    save([("ann/y", m31(t)), ("bob/y", m31(t)), ("cy/.keep", "")])
+    var scheduler = start_with_subfolders()
+    for step in steps {
+      match step {
+        :submit(owner, own) if not locked.has(owner) => {
+          write_file("in/{owner.name}/{own.name}", m31(t))
+          if not slots.any(slot => slot.owner == owner and slot.own == own) {
+            free = List
+              .filled_by(6, n => n)
+              .first_where(n => not slots.any(slot => slot.minute == 20 * n))
+            slots.push(Slot { owner, own, minute: 20 * (free else panic("there are six names")) })
+          }
+        }
+        :move(from, to, own) if not locked.has(from) and not locked.has(to) => {
+          if slots.any(slot => slot.owner == to and slot.own == own) { continue }
+          edit moving =
+            slots.first_where(slot => slot.owner == from and slot.own == own) else continue
+          rename("{from.name}/{own.name}", "{to.name}/{own.name}")
+          moving.owner = to
+        }
+        :rename(from, to) if not locked.has(from) and not locked.has(to) => {
+          if from == to or slots.any(slot => slot.owner == to) { continue }
+          remove_subfolder(to.name)
+          rename(from.name, to.name)
+          write_file("in/{from.name}/.keep", "")
+          for edit slot in slots {
+            if slot.owner == from { slot.owner = to }
+          }
+        }
+        :remove(owner) if not locked.has(owner) => {
+          remove_subfolder(owner.name)
+          write_file("in/{owner.name}/.keep", "")
+          slots.retain(slot => slot.owner != owner)
+        }
+        :lock_or_unlock(owner) => {
+          if locked.has(owner) { _ = locked.swap_remove(owner) } else { locked.add(owner) }
+          set_mode(owner.name, if locked.has(owner) { 0 } else { 0o755 })
+        }
+        :restart => {
+          scheduler.signal(:kill)
+          scheduler = start_with_subfolders()
+        }
+        else => continue
+      }
+
+      wait(1s)
+      blocks = slots.map(slot => "{slot.owner.name}/{slot.own.name}=M31@{slot.minute}")
+      unlistable = Owner.all.filter(owner => locked.has(owner)).map(owner => "{owner.name}/?")
+      expect outline(t) == (blocks + unlistable).join(" ")
+    }
+  })
+}
