@@ -42,6 +42,19 @@ pub fn read_folder(path: Path, reach: Reach = :top_only) -> Listing {
     FileInfo.read_folder,
   ]
 
+  // Unless subfolders are asked for, only names from the top's own listing are read or returned.
+  claim before io.Folder.read(_, name, _) {
+    if reach is :top_only {
+      last io.Folder.list_names(_, below) returned top and below == "" and top.has(name)
+    }
+  }
+
+  claim if succeeds and reach is :top_only {
+    last io.Folder.list_names(_, below) returned top
+      and below == ""
+      and every file in result.files { top.has(file.name) }
+  }
+
   // Each file is returned once, with what was read under its own name.
   claim if succeeds { result.has_no_repeats() }
   claim if succeeds {
@@ -123,6 +136,22 @@ pub fn read_folder(path: Path, reach: Reach = :top_only) -> Listing {
 data Survey { names: List<Text> = [], unlisted: Map<Text, Text> = Map(), plan_folder: Text? = none }
 
 fn survey(folder: io.Folder, reach: Reach) -> Survey {
+  claim if succeeds and reach is :top_only {
+    last io.Folder.list_names(_, below) returned listed and below == "" and result.names == listed
+  }
+
+  // No name is left out, at the top or in a subfolder that was listed.
+  claim if succeeds and reach is :subfolders(_) {
+    last FileInfo.read_folder returned :ok(entries)
+      and every entry in entries { entry.kind is :folder or result.names.has(entry.text()) }
+  }
+
+  claim if succeeds and reach is :subfolders(_) {
+    every io.Folder.list_names(_, below) returned listed {
+      every name in listed { result.names.has("{below}/" + name) }
+    }
+  }
+
   :subfolders(plan_path) = reach else return Survey { names: folder.list_names() }
 
   // An entry gives its kind even if it can't be looked up, as when a subfolder's mount has failed.
