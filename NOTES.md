@@ -47,7 +47,7 @@ Files:
 - A file that's renamed and edited at once is a withdrawal and a new block. So is one that's renamed while it can't be read, and one that's gone for more than a quarter of a second and then comes back, unless the block has started and the file has the last valid contents that it had.
 - Links, pipes and files over 1 MiB are listed under "Not taken".
 - Lines that are blank or begin with # are skipped, and a field's name may have capitals. An unknown or repeated field is a mistake.
-- The tables cut a target short at 300 bytes. The last line of plan.txt has it in full.
+- The tables cut a target short at 300 bytes, and a file's name at 556. The last line of plan.txt has it in full.
 - The folder is read after a quarter of a second of quiet, or after two seconds if it stays busy. Even then, it waits until any block's file that's missing has been gone for a quarter of a second.
 - For changes that Linux doesn't report, the files are also read and compared every five seconds. What that finds gets the same wait, in which a block's missing file is looked for about every 10 ms. A look that finds nothing changed prints nothing, logs nothing and leaves plan.txt untouched.
 
