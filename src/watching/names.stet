@@ -46,29 +46,35 @@ pub fn treatment(path: Str) -> Treatment {
   claim (result is :read) == not (is_passed_over(path) or looks_temporary(own_name(path)))
   claim (result is :pass_over) == is_passed_over(path)
 
+  spec name = own_name(path)
+  claim if path.starts_with(".") or name.starts_with(".") or path.ends_with(".part") {
+    result is :pass_over
+  }
+
+  claim if path.ends_with("~") or path.ends_with(".tmp") or path.ends_with(".swp") {
+    result is :pass_over
+  }
+
+  // An ordinary text file is always read.
+  claim if name.ends_with(".txt")
+      and path[0] is not '.' | '#' | '~'
+      and name[0] is not '.' | '#' | '~' {
+    result is :read or any spelling in [path, name] {
+      spelling.lower_ascii().starts_with("tmp.") or spelling.lower_ascii().contains(".tmp.")
+    }
+  }
+
+  // So is a name of letters and digits, such as m31, unless it could be Vim's, sed's or Python's.
+  claim if every byte in path.bytes { byte.is_letter() or byte.is_digit() } {
+    result is :read or (result is :only_list and looks_temporary(path))
+  }
+
   if by_spelling(path) is :pass_over { :pass_over } else { by_spelling(own_name(path)) }
 }
 
 fn by_spelling(name: Str) -> Treatment {
   claim (result is :read) == not (is_hidden(name) or looks_temporary(name))
   claim (result is :pass_over) == is_hidden(name)
-
-  claim if name.starts_with(".") or name.ends_with(".part") { result is :pass_over }
-  claim if name.ends_with("~") or name.ends_with(".tmp") or name.ends_with(".swp") {
-    result is :pass_over
-  }
-
-  // An ordinary text file is always read.
-  claim if name.ends_with(".txt") and name[0] is not '.' | '#' | '~' {
-    result is :read
-      or name.lower_ascii().starts_with("tmp.")
-      or name.lower_ascii().contains(".tmp.")
-  }
-
-  // So is a name of letters and digits, such as m31, unless it could be Vim's, sed's or Python's.
-  claim if every byte in name.bytes { byte.is_letter() or byte.is_digit() } {
-    result is :read or (result is :only_list and looks_temporary(name))
-  }
 
   lower = name.lower_ascii()
   has_dot_prefix = name.starts_with(".")
