@@ -1,4 +1,74 @@
 # Reviews
+## 2027-01-07, again, of 6cd25f1
+Four more bugs were seen, and none needs `--subfolders`. The first three keep a dome closure out of the plan for longer than the 15 seconds of rule 11 in NOTES.md. The code is the same as in the review below, whose bugs are still open.
+
+### Bugs
+**1. While blocks' files are removed or renamed one after another, nothing reaches the plan, so blocks start with the dome closed.**
+
+Input: run with `--notice 0s` and twilight 11 hours off. The folder `in` has s000.txt to s299.txt, each 60s long, which may start from one to nine hours from now. next.txt is 10m long, and is due in 30 seconds. pulled.txt is 3s long, and is due in 25. Withdraw the 300 at the pace of a slow remote link:
+
+    for f in in/s*.txt; do rm $f; sleep 0.2; done
+
+A second into that, close the dome from now until further notice, and remove pulled.txt.
+
+Right answer: within 15 seconds the plan has the closure, next.txt is unscheduled, and pulled.txt has left, by rule 11. NOTES.md has a busy folder wait for a missing file, but a quarter of a second for each shouldn't add up without end.
+
+What it did: the closure took 59 s to reach plan.txt, which is until the last file had gone. Both blocks had started by then, and can no longer be moved. next.txt was "running, dome closed for 00:10:00 of it", and pulled.txt was "over, withdrawn after it started", though it was withdrawn over 20 seconds before.
+
+Renaming the files at that pace also took 59 s, and removing one every 0.1 s took 30 s. With a removal every 0.4 s, or an edit every 0.2 s, the closure came within two seconds.
+
+**2. A batch of higher priorities on a full night of short blocks takes minutes to plan, and a closure waits for it.**
+
+Input: T is an hour from now, and twilight is ten hours after it. 480 blocks of 60s with priority 1 may each start from T to T+479m, so they fill eight hours. One of 10m with priority 5 may start from T+540m to T+550m. Once they're planned, submit at once 60 more like the 480, but with priority 9. Three seconds later, close the dome.
+
+Right answer: the 60 take the places of 60 others within seconds, and the closure is in the plan within 15, by rule 11. The first 481 took 0.3 s to plan.
+
+What it did: the new blocks and the closure took three minutes to reach plan.txt. Without the closure, for other sizes that fill the same eight hours:
+
+| Planned | Length | Submitted | Time to reach the plan |
+|-|-|-|-|
+| 120 | 4m | 60 | 1 s |
+| 240 | 2m | 60 | 18 s |
+| 240 | 2m | 120 | 48 s |
+| 480 | 1m | 60 | 183 s |
+| 480 | 1m | 120 | about 550 s |
+
+**3. A lease on one submitted file holds up every change for 45 seconds.**
+
+Input: in/a is planned. Run this, which holds the file as a file server might for a client that has stopped answering. No real file server was tried. A second later, close the dome.
+
+    import fcntl, os, signal, time
+    signal.signal(signal.SIGIO, signal.SIG_IGN)
+    fcntl.fcntl(os.open("in/a", os.O_RDWR), fcntl.F_SETLEASE, fcntl.F_WRLCK)
+    time.sleep(70)
+
+Right answer: the closure is in the plan within 15 seconds, by rule 11, since the folder can be listed. The last good version of a stands, as for any file that can't be read.
+
+What it did: the closure took 45 s, which is when Linux breaks a lease. With a lease of 30 seconds, another file's new block took 29 s.
+
+**4. A new plan folder gets no plan.txt, if there was no closed.txt.**
+
+Input: one block is planned an hour off, and the plan folder `out` has no closed.txt. Run `mv out out.old; mkdir out`.
+
+Right answer: out/plan.txt appears. NOTES.md says that if the plan folder is moved or removed, "it keeps trying, and writes its plan in a new one with that name".
+
+What it did: there was still no out/plan.txt after three minutes. It only came when another block was submitted. Removing the folder and making it again also gave no plan in the 40 s that it was watched, and nothing was logged. If the old folder had a closed.txt, the plan came in 0.3 s.
+
+### For the owner to decide
+Each of these was seen. README.md and NOTES.md don't rule it out, but it could hurt a user.
+1. **A plan.txt that's removed isn't written again until the next replan.** A restart in that time forgot a running block, and gave it a new start.
+2. **Reusing a finished block's file can lose the new request.** a is over, and is edited to ask for M42, which is ignored. Its owner removes a, and two seconds later submits the same text as m42. That's taken for the old block put back, so M42 is never observed. Its row says "it has already started, so the edit is ignored".
+3. **So can following the advice to copy it.** If the owner copies the edited a to m42, and at once puts a's old text back, M42 isn't observed, and the old target is observed twice.
+4. **Stray files under 1 MiB are all held in memory at once.** 2,000 images of 1 MB in one subfolder took 2 GB, and an unreported change then took 11 s.
+
+### Tried, with no bug found
+All of it was on the built program. NFS, a disk that's really full and a changed clock weren't tried.
+- The reasons in 40,000 replans of up to nine blocks, with up to three edits, arrivals, withdrawals or closures at once. No block was said to give way to itself, or to one that was unscheduled or hadn't changed, or to be dropped for an equal or a lower priority.
+- 34 odd block files, and a restart on their plan: the largest and smallest priorities, huge and odd lengths, the years 0, 1970 and 9999, a leap second, CRLF, UTF-16, control characters and an 800 KB target.
+- Saves that fail, by a limit on file size, while a block starts. A paused terminal. The output and the log written into the submission folder. A block that would end exactly at twilight.
+- SIGINT, SIGTERM and SIGHUP around a replan. A subfolder renamed and another made while the program was suspended, after 20,000 hidden files had come and gone. Nonstop writes to a .part file and in the plan folder.
+- 150 subfolders coming and going, with closed.txt saved each time. Descriptors and memory stayed level.
+
 ## 2027-01-07, of 5def74d
 Two bugs were seen, both with `--subfolders`. Neither is likely on an ordinary night.
 
