@@ -1576,3 +1576,80 @@ test "whatever is done with subfolders, each block stays with its own file" (ste
     }
   })
 }
+
+// A block with a target of its own. Its times are in seconds.
+fn request(target: Str, earliest: Int, latest: Int, seconds: Int = 1200) -> Text {
+  window = "earliest: {written(earliest)}\nlatest: {written(latest)}"
+  "target: {target}\nlength: {seconds}s\n{window}\npriority: 5\n"
+}
+
+fn numbered(prefix: Str, n: Int) -> Text { "{prefix}{n.zero_pad(3)}.txt" }
+
+// The simulated disk takes 0.6 seconds to list these.
+fn submit_300(t: Int) {
+  for n in 0..300 {
+    write_file("in/{numbered("s", n)}", request("S{n}", t, t + 390 * 60, 60))
+  }
+}
+
+// Takes a step every 0.2 seconds, and begins the scene a second in.
+fn during_300(step: concurrent fn(Int), scene: concurrent fn()) {
+  _ = tasks.all(
+    () => for n in 0..300 {
+      step(n)
+      _ = tasks.sleep(200ms)
+    },
+    () => {
+      _ = tasks.sleep(1s)
+      scene()
+    },
+  )
+}
+
+test "a closure and a withdrawal reach the plan while 300 files are removed" with scenarios {
+  set_time_limit(120s)
+  before_the_night(t => {
+    submit_300(t)
+    write_file("in/pulled.txt", request("P", now() + 25, now() + 25, 3))
+    write_file("in/next.txt", request("X", now() + 30, now() + 30))
+    scheduler = start_without_notice()
+    wait(2s)
+    during_300(
+      n => remove_file("in/{numbered("s", n)}"),
+      () => {
+        remove_file("in/pulled.txt")
+        closed = closure(now(), 0, none)
+        write_file("out/closed.txt", closed)
+        _ = tasks.sleep(15s)
+        expect closures_shown() == closed and not plan_text().contains("pulled.txt")
+        expect rows("Unscheduled").has("next.txt X 5 the dome is closed")
+      },
+    )
+
+    wait(15s)
+    expect outline(t) == "next.txt=X@none" and told(scheduler, "started") == 0
+  })
+}
+
+test "a closure reaches the plan while 300 files are renamed, and none is withdrawn"
+    with scenarios {
+  set_time_limit(120s)
+  before_the_night(t => {
+    submit_300(t)
+    scheduler = start_without_notice()
+    wait(2s)
+    before = outline(t)
+    during_300(
+      n => rename(numbered("s", n), numbered("r", n)),
+      () => {
+        write_file("out/closed.txt", closure(t, 400, 410))
+        _ = tasks.sleep(15s)
+        expect closures_shown() == closure(t, 400, 410)
+      },
+    )
+
+    wait(15s)
+    expect outline(t) == before.replace("s", "r")
+    expect told(scheduler, "renamed") == 300 and told(scheduler, "withdrawn") == 0
+  })
+}
