@@ -481,25 +481,31 @@ test "a running block that an editor saves in a busy folder isn't observed again
 
 type Editor = in_place | through_a_copy | moving_away_first | removing_first
 
+fn Editor.begin(self, name: Str, contents: Str) {
+  match self {
+    :in_place => write_file("in/{name}", "")
+    :through_a_copy => write_file("in/{name}.tmp", contents)
+    :moving_away_first => rename(name, "{name}~")
+    :removing_first => remove_file("in/{name}")
+  }
+}
+
+fn Editor.finish(self, name: Str, contents: Str) {
+  if self is :through_a_copy {
+    rename("{name}.tmp", name)
+  } else {
+    write_file("in/{name}", contents)
+  }
+}
+
 // A save takes up to 240 ms, and the next one begins up to 255 ms later.
 data Save { editor: Editor, is_of_a: Bool, hurry: u8, pause: u8 }
 
 fn Save.make(self, t: Int) {
   (name, target) = if @is_of_a { ("a.txt", "A") } else { ("b.txt", "B") }
-  match @editor {
-    :in_place => write_file("in/{name}", "")
-    :through_a_copy => write_file("in/{name}.tmp", half_hour(target, t))
-    :moving_away_first => rename(name, "{name}~")
-    :removing_first => remove_file("in/{name}")
-  }
-
+  @editor.begin(name, half_hour(target, t))
   _ = tasks.sleep(Duration.from_ms(240 - @hurry % 240))
-  if @editor is :through_a_copy {
-    rename("{name}.tmp", name)
-  } else {
-    write_file("in/{name}", half_hour(target, t))
-  }
-
+  @editor.finish(name, half_hour(target, t))
   _ = tasks.sleep(Duration.from_ms(@pause))
 }
 
@@ -1652,4 +1658,130 @@ test "a closure reaches the plan while 300 files are renamed, and none is withdr
     expect outline(t) == before.replace("s", "r")
     expect told(scheduler, "renamed") == 300 and told(scheduler, "withdrawn") == 0
   })
+}
+
+// What may be done to blocks' files, over and over. None of it but `remove` withdraws a block.
+type Shuffle =
+  | remove
+  | rename
+  | rename_again
+  | renumber
+  | rename_subfolder
+  | rename_in_two_steps
+  | swap
+  | save(Editor)
+  | save_with_a_backup
+
+// Six blocks take their turns. `paths` says where each one's file is.
+type Shuffler { t: Int, is_alike: Bool, paths: List<Text>, vacant: Text = "free", turn: Int = 0 }
+
+fn Shuffler.contents(self, block: Int) -> Text {
+  request(if @is_alike { "S" } else { "S{block}" }, @t, @t + 7200, 60)
+}
+
+fn Shuffler.move(edit self, block: Int, take to: Text) {
+  rename(@paths[block], to)
+  @vacant = replace(edit @paths[block], to)
+}
+
+fn Shuffler.make(edit self, shuffle: Shuffle) {
+  @turn += 1
+  (block, next) = (@turn % 4, (@turn + 1) % 4)
+  path = copy @paths[block]
+  match shuffle {
+    :remove => if read_file("in/z{@turn}") is not none { remove_file("in/z{@turn}") }
+    :rename => @move(block, "n{@turn}")
+    :rename_again => @move(4, "n{@turn}")
+    :renumber => @move(block, @vacant)
+    :rename_subfolder => {
+      rename(@paths[5].cut('/').0, "d{@turn}")
+      @paths[5] = "d{@turn}/a"
+    }
+    :rename_in_two_steps => {
+      rename(path, "moving.tmp")
+      after_a_moment(() => rename("moving.tmp", "n{@turn}"))
+      @paths[block] = "n{@turn}"
+    }
+    :swap => {
+      rename(path, "swap.tmp")
+      rename(@paths[next], path)
+      after_a_moment(() => rename("swap.tmp", @paths[next]))
+      @paths.swap(block, next)
+    }
+    :save(editor) => {
+      editor.begin(path, @contents(block))
+      after_a_moment(() => editor.finish(path, @contents(block)))
+    }
+    :save_with_a_backup => {
+      rename(path, "backup")
+      write_file("in/{path}", "")
+      after_a_moment(() => {
+        write_file("in/{path}", @contents(block))
+        remove_file("in/backup")
+      })
+    }
+  }
+}
+
+// The files are then left alone for long enough that a look can find them.
+fn after_a_moment(finish: fn()) {
+  _ = tasks.sleep(150ms)
+  finish()
+  _ = tasks.sleep(50ms)
+}
+
+fn shuffle_through_other_changes(shuffles: [Shuffle], pause: Duration, is_alike: Bool) {
+  before_the_night(t => {
+    var shuffler = Shuffler { t, is_alike, paths: ["a0", "a1", "a2", "a3", "a4", "d/a"] }
+    for block, path in shuffler.paths { write_file("in/{path}", shuffler.contents(block)) }
+    for name in ["edited", "pulled", "renamed", "z1", "z2", "z9", "z10", "z11", "z12"] {
+      write_file("in/{name}", request(name, t + 3600, t + 7200, 60))
+    }
+
+    scheduler = start_with_subfolders()
+    until = Clock.monotonic() + 16s
+    _ = tasks.all(
+      () => while Clock.monotonic() < until {
+        for shuffle in shuffles {
+          shuffler.make(shuffle)
+          _ = tasks.sleep(pause)
+        }
+      },
+      () => {
+        _ = tasks.sleep(1s)
+        write_file("out/closed.txt", closure(t, 200, 210))
+        write_file("in/edited", request("E", t + 3600, t + 7200, 60))
+        write_file("in/new", request("N", t + 1800, t + 1800))
+        remove_file("in/pulled")
+        rename("renamed", "kept")
+        _ = tasks.sleep(until - Clock.monotonic())
+        blocks = outline(t).words().list()
+        expect closures_shown() == closure(t, 200, 210) and not outline(t).contains("pulled")
+        expect ["edited=E@60", "kept=renamed@62", "new=N@30"].all(block => blocks.has(block))
+      },
+    )
+
+    wait(6s)
+    blocks = outline(t).words().filter(block => block.contains("=S"))
+    expect blocks.map(block => block.cut('@').1?.to_int()) == [0, 1, 2, 3, 4, 5]
+    paths = blocks.map(block => copy block.cut('=').0)
+    expect if is_alike {
+      paths.sorted() == shuffler.paths.sorted()
+    } else {
+      paths == shuffler.paths
+    }
+
+    for line in reports(scheduler) {
+      expect ["renamed", "withdrawn z", "withdrawn pulled"].any(start => line.starts_with(start))
+    }
+  })
+}
+
+test "however files go on being shuffled, they keep their blocks, and other changes get through" (
+  shuffles: [Shuffle; 3],
+  pause: u8,
+  is_alike: Bool,
+) with scenarios {
+  set_time_limit(120s)
+  shuffle_through_other_changes(shuffles, Duration.from_ms(pause % 200) + 10ms, is_alike)
 }
