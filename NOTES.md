@@ -14,7 +14,7 @@
 8. Saving a file, however slowly, never hands its block to another file, takes another's, or puts a block in the plan twice. A block whose file is removed doesn't live on in another. README.md gives the changes that can't be told from a rename.
 9. A file that has sat in the folder with the same name and contents takes over no block.
 10. Nothing that happens to standard output or standard error holds up the plan.
-11. Every change to the folder reaches the plan, reported or not. It's noticed within 15 seconds, if the folder can be listed. So is every change to closed.txt.
+11. Every change to the folder reaches the plan, reported or not. It's noticed within 15 seconds, if the folder can be listed. So is every change to closed.txt. A run of withdrawals or renames never keeps another change out of the plan for longer.
 12. No block is planned to run while the dome is closed, unless it had started before that closure was noticed, which is when the first plan that has it takes effect.
 13. A closure never changes the start or length of a block that has started.
 14. An empty or mistaken closed.txt never opens the dome, on any night. One of only blank lines is empty.
@@ -48,7 +48,7 @@ Files:
 - Links, pipes and files over 1 MiB are listed under "Not taken".
 - Lines that are blank or begin with # are skipped, and a field's name may have capitals. An unknown or repeated field is a mistake.
 - The tables cut a target short at 300 bytes, and a file's name at 556. The last line of plan.txt has it in full.
-- The folder is read after a quarter of a second of quiet, or after two seconds if it stays busy. Even then, it waits until any block's file that's missing has been gone for a quarter of a second.
+- The folder is read after a quarter of a second of quiet, or after two seconds if it stays busy. Even then, it waits until any block's file that's missing has been gone for a quarter of a second, but for only half a second in all. A block whose file has just gone or moved by then stands as it was until the next replan, and may start meanwhile.
 - For changes that Linux doesn't report, the files are also read and compared every five seconds. What that finds gets the same wait, in which a block's missing file is looked for about every 10 ms. A look that finds nothing changed prints nothing, logs nothing and leaves plan.txt untouched.
 
 Subfolders, with `--subfolders`:

@@ -1620,8 +1620,12 @@ test "a closure and a withdrawal reach the plan while 300 files are removed" wit
     write_file("in/next.txt", request("X", now() + 30, now() + 30))
     scheduler = start_without_notice()
     wait(2s)
+    is_reported = each(true, false)
     during_300(
-      n => remove_file("in/{numbered("s", n)}"),
+      n => {
+        name = numbered("s", n)
+        if is_reported { remove_file("in/{name}") } else { remove_unreported(name) }
+      },
       () => {
         remove_file("in/pulled.txt")
         closed = closure(now(), 0, none)
@@ -1645,8 +1649,12 @@ test "a closure reaches the plan while 300 files are renamed, and none is withdr
     scheduler = start_without_notice()
     wait(2s)
     before = outline(t)
+    is_reported = each(true, false)
     during_300(
-      n => rename(numbered("s", n), numbered("r", n)),
+      n => {
+        (from, to) = (numbered("s", n), numbered("r", n))
+        if is_reported { rename(from, to) } else { rename_unreported(from, to) }
+      },
       () => {
         write_file("out/closed.txt", closure(t, 400, 410))
         _ = tasks.sleep(15s)
@@ -1667,6 +1675,7 @@ type Shuffle =
   | rename_again
   | renumber
   | rename_subfolder
+  | move_to_new_subfolder
   | rename_in_two_steps
   | swap
   | save(Editor)
@@ -1697,6 +1706,10 @@ fn Shuffler.make(edit self, shuffle: Shuffle) {
       rename(@paths[5].cut('/').0, "d{@turn}")
       @paths[5] = "d{@turn}/a"
     }
+    :move_to_new_subfolder => after_a_moment(() => {
+      write_file("in/e{@turn}/.keep", "")
+      @move(block, "e{@turn}/n{@turn}")
+    })
     :rename_in_two_steps => {
       rename(path, "moving.tmp")
       after_a_moment(() => rename("moving.tmp", "n{@turn}"))
@@ -1723,11 +1736,11 @@ fn Shuffler.make(edit self, shuffle: Shuffle) {
   }
 }
 
-// The files are then left alone for long enough that a look can find them.
+// The files are then left alone for long enough that one whole listing finds them.
 fn after_a_moment(finish: fn()) {
   _ = tasks.sleep(150ms)
   finish()
-  _ = tasks.sleep(50ms)
+  _ = tasks.sleep(100ms)
 }
 
 fn shuffle_through_other_changes(shuffles: [Shuffle], pause: Duration, is_alike: Bool) {
@@ -1771,9 +1784,9 @@ fn shuffle_through_other_changes(shuffles: [Shuffle], pause: Duration, is_alike:
       paths == shuffler.paths
     }
 
-    for line in reports(scheduler) {
-      expect ["renamed", "withdrawn z", "withdrawn pulled"].any(start => line.starts_with(start))
-    }
+    allowed = ["renamed", "withdrawn z", "withdrawn pulled"]
+    expect reports(scheduler).filter(line => not allowed.any(start => line.starts_with(start)))
+      == []
   })
 }
 
@@ -1784,4 +1797,31 @@ test "however files go on being shuffled, they keep their blocks, and other chan
 ) with scenarios {
   set_time_limit(120s)
   shuffle_through_other_changes(shuffles, Duration.from_ms(pause % 200) + 10ms, is_alike)
+}
+
+test "so they do in shuffles that are hard to follow" with scenarios {
+  shuffles: [Shuffle; 3] = each(
+    [:remove, :save(:removing_first), :rename],
+    [:save(:in_place), :save(:moving_away_first), :rename_subfolder],
+    [:rename_subfolder, :move_to_new_subfolder, :move_to_new_subfolder],
+    [:save_with_a_backup, :rename, :renumber],
+    [:renumber, :remove, :save_with_a_backup],
+    [:rename_subfolder, :save_with_a_backup, :renumber],
+    [:move_to_new_subfolder, :rename_in_two_steps, :save(:in_place)],
+    [:save(:in_place), :save(:in_place), :rename_in_two_steps],
+  )
+  shuffle_through_other_changes(shuffles, each(10ms, 11ms, 12ms, 78ms, 116ms), each(false, true))
+}
+
+test "a file that's always being renamed doesn't keep a new one from its old name" with scenarios {
+  with_a_planned((t, scheduler) => {
+    rename("a.txt", "1")
+    write_file("in/a.txt", half_hour("B", t))
+    for n in 1..75 {
+      rename("{n}", "{n + 1}")
+      _ = tasks.sleep(190ms)
+    }
+
+    expect outline(t).ends_with("=A@0 a.txt=B@30") and told(scheduler, "withdrawn") == 0
+  })
 }

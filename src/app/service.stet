@@ -13,7 +13,7 @@ import scheduling/identity { Submission }
 import scheduling/ownership
 import scheduling/plans { Plan }
 import scheduling/replanning { Night }
-import scheduling/standing
+import scheduling/standing { Sight }
 import watching/closure_watch { Contents }
 import watching/inbox { Inbox }
 import watching/listing { Listing, Reach }
@@ -142,7 +142,7 @@ fn read_at_rest(
   config: Config,
 ) -> (Listing, Dome) {
   (listed, first) = tasks.all(
-    () => folder.read_at_rest(plan.file_names()),
+    () => folder.read_at_rest(plan.file_digests()),
     () => closure_watch.read_at_rest(config.output, closed_txt, inbox.longest_wait),
   )
   second = closure_watch.read_at_rest(config.output, first, inbox.quiet_time)
@@ -185,13 +185,13 @@ fn update(previous: Plan, listed: Listing, dome: Dome, config: Config) -> Plan {
       and unread == listed.unread
       and submissions.size >= listed.files.size
       and (every i in 0..listed.files.size { is_read_from(submissions[i], listed.files[i]) })
-      and submissions[listed.files.size..] == standing.files(previous, listed.names())
+      and submissions[listed.files.size..] == standing.files(previous, sight_of(listed))
   }
 
   claim if succeeds { last publish_next returned plan and result == plan }
   claim if fails NotSaved(_) { plan_file.publish_staged never called }
 
-  files = listed.files.map(submission) + standing.files(previous, listed.names())
+  files = listed.files.map(submission) + standing.files(previous, sight_of(listed))
   plan = publish_next(previous, files, listed.unread, dome, config)
   found = changes.between(previous, plan)
   if not found.is_empty() {
@@ -200,6 +200,10 @@ fn update(previous: Plan, listed: Listing, dome: Dome, config: Config) -> Plan {
   }
 
   plan
+}
+
+fn sight_of(listed: Listing) -> Sight {
+  Sight { listed: listed.names(), standing: listed.standing() }
 }
 
 // The operator follows the old plan until the new one is in place, and a block could start in

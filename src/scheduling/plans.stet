@@ -97,9 +97,10 @@ pub fn Plan.empty(twilight: Second) -> Plan {
   Plan { twilight, as_of: 0, entries: [], rejected: [] }
 }
 
-// The names of the blocks' files.
-pub fn Plan.file_names(self) -> Set<Text> {
-  Set.of(@entries.filter(entry => not entry.is_withdrawn).map(entry => copy entry.name))
+// The digests of the blocks' files, by name.
+pub fn Plan.file_digests(self) -> Map<Text, Text> {
+  present = @entries.filter(entry => not entry.is_withdrawn)
+  Map.of(present, entry => (copy entry.name, copy entry.digest))
 }
 
 pub fn Entry.starts_before(self, moment: Second) -> Bool {

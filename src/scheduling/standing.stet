@@ -1,4 +1,5 @@
-// While a subfolder can't be listed, its files are taken to be as the last plan found them.
+// While a file is on the move, or its subfolder can't be listed, it's taken to be as the last plan
+// found it.
 pub module
 
 import model/file_names { subfolder }
@@ -8,38 +9,40 @@ import ./ownership
 import ./plans { Entry, Plan }
 import ./replanning { Night }
 
-// `listed` has every name in the listing, where a subfolder that can't be listed is like "ann/".
-pub fn is_out_of_reach(name: Str, listed: Set<Text>) -> Bool {
-  listed.has(subfolder(name)) and not listed.has(name)
+// `listed` has every name in the listing. `standing` has files, and subfolders like "ann/".
+pub data Sight { listed: Set<Text>, standing: Set<Text> }
+
+pub fn is_out_of_reach(name: Str, sight: Sight) -> Bool {
+  (sight.standing.has(name) or sight.standing.has(subfolder(name))) and not sight.listed.has(name)
 }
 
 spec fn stands_for(file: Submission, was: Entry) -> Bool {
   ownership.is_untouched(file, was) and if file.reading is :block(block) { block == was.block }
 }
 
-spec fn are_out_of_reach(found: Map<Text, Submission>, listed: Set<Text>) -> Bool {
+spec fn are_out_of_reach(found: Map<Text, Submission>, sight: Sight) -> Bool {
   every name, file in found {
     file.name == name
-      and is_out_of_reach(name, listed)
+      and is_out_of_reach(name, sight)
       and (file.digest is not none or not ownership.is_valid(file))
   }
 }
 
 // The files that the plan knows of, and that are now out of reach.
-pub fn files(plan: Plan, listed: Set<Text>) -> List<Submission> {
+pub fn files(plan: Plan, sight: Sight) -> List<Submission> {
   claim ownership.is_listing(result)
-  claim every file in result { is_out_of_reach(file.name, listed) }
+  claim every file in result { is_out_of_reach(file.name, sight) }
   claim every was in plan.entries {
-    if not was.is_withdrawn and is_out_of_reach(was.name, listed) {
+    if not was.is_withdrawn and is_out_of_reach(was.name, sight) {
       any file in result { stands_for(file, was) }
     }
   }
 
   var found = Map<Text, Submission>()
   for row in plan.rejected {
-    invariant are_out_of_reach(found, listed)
+    invariant are_out_of_reach(found, sight)
 
-    if not is_out_of_reach(row.name, listed) { continue }
+    if not is_out_of_reach(row.name, sight) { continue }
     found[row.name] = Submission {
       name: row.name,
       digest: row.digest,
@@ -49,15 +52,15 @@ pub fn files(plan: Plan, listed: Set<Text>) -> List<Submission> {
   }
 
   for done, entry in plan.entries {
-    invariant are_out_of_reach(found, listed)
+    invariant are_out_of_reach(found, sight)
     invariant every i in 0..done {
       was = plan.entries[i]
-      if not was.is_withdrawn and is_out_of_reach(was.name, listed) {
+      if not was.is_withdrawn and is_out_of_reach(was.name, sight) {
         found.get(was.name) is some(file) and stands_for(file, was)
       }
     }
 
-    if entry.is_withdrawn or not is_out_of_reach(entry.name, listed) { continue }
+    if entry.is_withdrawn or not is_out_of_reach(entry.name, sight) { continue }
     was_valid = entry.last_good_digest is none
     found[entry.name] = Submission {
       name: entry.name,
@@ -77,15 +80,15 @@ pub proof fn blocks_stand(
   seen: [Submission],
   all: [Submission],
   unread: [Text],
-  listed: Set<Text>,
+  sight: Sight,
   night: Night,
   now: Second,
 ) {
   require ownership.is_listing(all), ownership.are_apart(all, unread)
-  require files(plan, listed) returns _ and all == seen + files(plan, listed)
+  require files(plan, sight) returns _ and all == seen + files(plan, sight)
   claim if replanning.replan(plan, all, night, now, unread) returns next {
     every was in plan.entries {
-      if not was.is_withdrawn and is_out_of_reach(was.name, listed) {
+      if not was.is_withdrawn and is_out_of_reach(was.name, sight) {
         any entry in next.entries {
           entry.id == was.id and plans.is_block_of(entry, was.name) and entry.block == was.block
         }

@@ -11,6 +11,7 @@ import model/file_names { own_name, subfolder }
 import ./listing { Listing, Reach }
 import ./looks { Look }
 import ./names
+import ./trails { Trails, name_in }
 
 // Some editors move the old file away before they write the new one. Waiting for this much quiet
 // keeps that from looking like a withdrawal.
@@ -18,6 +19,10 @@ pub const quiet_time = 250ms
 
 // A file that never stops changing only holds up the others for this long.
 pub const longest_wait = 2s
+
+// Blocks' files that keep moving then get this much longer. It's more than the quiet time, so that
+// each one that had gone by then is found to have gone.
+const overtime = quiet_time * 2
 
 // Linux doesn't report a change from another machine, or through a link outside the folder. Each
 // has to be in the plan within 15 seconds, and this leaves time for the rest and a slow replan.
@@ -32,6 +37,7 @@ pub type Inbox {
   is_stale: Bool = false,           // The folder may have changed since the last look began.
   is_out_of_reach: Bool = false,    // The last look couldn't list the folder.
   reports: List<unix.Change> = [],  // Since the listing that was last returned.
+  trails: Trails = Trails.new(),
 }
 
 pub fn Inbox.open(path: Path, reach: Reach = :top_only) -> Inbox {
@@ -80,21 +86,33 @@ pub fn Inbox.wait_for_change(edit self) {
   }
 }
 
-// `expected` has the names of the files that are blocks. Even in a busy folder, one of those is
-// only left out once it has been gone for the quiet time.
-pub fn Inbox.read_at_rest(edit self, expected: Set<Text>) -> Listing {
+// `expected` has the names and digests of the files that are blocks. Even in a busy folder, one of
+// those only counts as gone once it has been for the quiet time. If others have begun to move by
+// then, they're left for the next call.
+pub fn Inbox.read_at_rest(edit self, expected: Map<Text, Text>) -> Listing {
   claim if succeeds {
-    last listing.read_folder returned listed and result == listed
+    last listing.read_folder returned listed
+      and (result == listed
+        or (last Trails.put_off returned names
+          and result.unread == listed.unread
+          and result.unsettled == names.1
+          and (every file in result.files { listed.files.has(file) })
+          and every file in listed.files { result.files.has(file) or names.0.has(file.name) }))
   }
 
   claim if succeeds { result.has_no_repeats() }
 
   give_up_at = Clock.monotonic() + longest_wait
-  blocks = @last_look.marks_of(expected)
+  block_names = Set.of(expected.keys())
+  blocks = @last_look.marks_of(block_names)
+  @trails.begin(expected)
   var gone_since = Map<Text, MonotonicTime>(), may_come_back = false
+  var followed_count = 0, cut_off_at: MonotonicTime? = none
   loop {
     began = Clock.monotonic()
     is_overdue = began >= give_up_at
+    @trails.follow(@reports[followed_count..], began)
+    followed_count = @reports.size
 
     // A missing file is looked for again and again, since its return may not be reported.
     should_rest = not is_overdue and not may_come_back
@@ -109,18 +127,22 @@ pub fn Inbox.read_at_rest(edit self, expected: Set<Text>) -> Listing {
       .all(name => reported.has(name) or was_reported_gone(name, reported))
     @is_stale = not (meanwhile.is_empty() and was_all_reported)
 
-    gone_since = absences(expected, listed.files, meanwhile, gone_since)
+    gone_since = absences(block_names, listed.files, meanwhile, gone_since)
     if should_rest {
       // These were reported gone before the rest began.
       gone_since.retain((name, _) => not was_reported_gone(name, reported))
     }
 
-    may_come_back = gone_since.any((_, since) => began < since + quiet_time)
+    @trails.find_in(@last_look, Clock.monotonic())
+    lately = began - quiet_time
+    missing = Set.of(gone_since.filter((_, since) => since > lately).keys())
+    may_come_back = not missing.is_empty()
     is_good = if is_overdue {
       // An unreported rename can hide a block's contents from one listing, or show them twice.
-      followed = @names_taken_by(expected)
+      followed = @names_taken_by(block_names)
       not meanwhile.any(change => may_hide(change, followed))
         and (was_all_reported or @last_look.count(blocks) == earlier.count(blocks))
+        and not @trails.has_any_moved(lately, @last_look, meanwhile)
     } else {
       should_rest and not @is_stale
     }
@@ -128,6 +150,14 @@ pub fn Inbox.read_at_rest(edit self, expected: Set<Text>) -> Listing {
     if is_good and not may_come_back {
       @reports = meanwhile
       return listed
+    }
+
+    if is_overdue and cut_off_at is none { cut_off_at = Clock.monotonic() + overtime }
+    if cut_off_at is some(cut_off) and began >= cut_off {
+      (@reports, @is_stale) = (meanwhile, true)
+      (left_out, unsettled) = @trails.put_off(lately, @last_look, missing)
+      files = listed.files.filter(file => not left_out.has(file.name))
+      return Listing { ..listed, files, unsettled }
     }
   }
 }
@@ -148,10 +178,8 @@ fn absences(
   listed = Set.of(files.map(file => copy file.name))
   gone = expected.keys().filter(name => not listed.has(name) and not listed.has(subfolder(name)))
   changed = Set.of(meanwhile.map(name_in))
-  were_events_lost = meanwhile.any(change => change.kind is :events_lost)
   Map.of(gone, name => {
-    was_back = were_events_lost or changed.has(name)
-    since = if was_back { none } else { earlier.get(name) }
+    since = if changed.has(name) { none } else { earlier.get(name) }
     (copy name, since else Clock.monotonic())
   })
 }
@@ -181,12 +209,6 @@ fn Inbox.names_taken_by(self, expected: Set<Text>) -> Set<Text> {
 fn may_hide(change: unix.Change, followed: Set<Text>) -> Bool {
   change.kind is :events_lost
     or (change.kind is :moved_away | :removed and followed.has(name_in(change)))
-}
-
-// A subfolder's name ends with a slash.
-fn name_in(change: unix.Change) -> Text {
-  name = system.decode_file_name(change.name)
-  if change.is_folder { name + "/" } else { name }
 }
 
 fn Inbox.changes_within(edit self, time: Duration) -> List<unix.Change> {

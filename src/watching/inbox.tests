@@ -1,4 +1,6 @@
 import clock
+import codec
+import sha256
 import system { Disks, FakeDisk }
 import unix { FakeWatch }
 
@@ -15,7 +17,8 @@ fn next_listing(edit inbox: Inbox, meanwhile: concurrent fn() fails io.Error) ->
   listed = tasks.cancel_when(
     () => {
       inbox.wait_for_change()
-      inbox.read_at_rest(Set.of([if inbox.reach is :top_only { "a" } else { "ann/a" }]))
+      name: Text = if inbox.reach is :top_only { "a" } else { "ann/a" }
+      inbox.read_at_rest(Map.of_pairs([(name, codec.hex(sha256.sha256("old")))]))
     },
     () => {
       meanwhile() catch e {

@@ -17,12 +17,19 @@ pub data Listing {
   files: List<File>,
   unread: List<Text>,
   plan_folder: Text? = none,  // The subfolder that was left out for being that, as in "tonight/".
+  unsettled: Set<Text> = Set(),  // Files that are left out until they've settled, and haven't gone.
 }
 
 // Whether the files directly inside each subfolder are submissions too.
 pub type Reach = top_only | subfolders(plan_folder: Path)
 
 pub fn Listing.names(self) -> Set<Text> { Set.of(@files.map(file => copy file.name) + @unread) }
+
+// The files, and the subfolders that can't be listed, which stand as the last plan found them.
+pub fn Listing.standing(self) -> Set<Text> {
+  unlisted = @files.filter(file => file.name.ends_with("/"))
+  @unsettled.union(Set.of(unlisted.map(file => copy file.name)))
+}
 
 pub spec fn Listing.has_no_repeats(self) -> Bool {
   @files.all_distinct(file => file.name) and every file in @files { not @unread.has(file.name) }

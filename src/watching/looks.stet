@@ -1,16 +1,17 @@
 // What a look at the folder found, kept so that the next can tell what has changed. A file's time
 // of change can be put back, or be too coarse, so it's the contents that are compared.
+import codec
 import sha256
 import ./listing { Listing }
 
 internal type Look { marks: Map<Text, Mark>, internal plan_folder: Text? }
-internal type Mark = digest([u8; 32]) | unreadable(reason: Text) | unread
+internal type Mark = digest(Text) | unreadable(reason: Text) | unread
 
 internal fn Look.new(listed: Listing) -> Look {
   var marks = Map.of(listed.unread, name => (copy name, Mark.unread))
   for file in listed.files {
     marks[file.name] = match file.contents {
-      :bytes(bytes) => :digest(sha256.sha256(bytes))
+      :bytes(bytes) => :digest(codec.hex(sha256.sha256(bytes)))
       :unreadable(reason) => :unreadable(reason)
     }
   }
@@ -22,6 +23,18 @@ internal fn Look.new(listed: Listing) -> Look {
 internal fn Look.changes_since(self, earlier: Look) -> List<Text> {
   names = Set.of(@marks.keys() + earlier.marks.keys())
   names.keys().filter(name => @marks.get(name) != earlier.marks.get(name))
+}
+
+internal fn Look.mark_of(self, name: Str) -> Mark? { @marks.get(name) }
+
+// The names of the files that have each of these marks.
+internal fn Look.names_with(self, wanted: Set<Mark>) -> Map<Mark, Set<Text>> {
+  var found = Map.of(wanted.keys(), mark => (copy mark, Set<Text>()))
+  for name, mark in @marks {
+    if edit found.get(mark) is some(names) { names.add(name) }
+  }
+
+  found
 }
 
 internal fn Look.marks_of(self, names: Set<Text>) -> Set<Mark> {
