@@ -1825,3 +1825,52 @@ test "a file that's always being renamed doesn't keep a new one from its old nam
     expect outline(t).ends_with("=A@0 a.txt=B@30") and told(scheduler, "withdrawn") == 0
   })
 }
+
+test "a plan.txt that's removed is written again, so a restart knows what's running"
+    with scenarios {
+  before_the_night(t => {
+    save([("a.txt", request("X", now(), t + 7200)), ("b.txt", request("B", t, t + 7200))])
+    first = start_without_notice()
+    wait(5s)
+    before = rows("Scheduled")
+    expect before.size == 2 and note("a.txt") == "running"
+
+    remove_file("out/plan.txt")
+    wait(15s)
+    expect rows("Scheduled") == before
+    written_again = plan_stat()
+    wait(15s)
+    expect plan_stat() == written_again
+
+    first.signal(:kill)
+    _ = start_without_notice()
+    expect rows("Scheduled") == before
+  })
+}
+
+type Loss = plan_removed | plan_removed_unreported | plan_renamed | folder_moved | folder_removed
+
+// A folder that has gone is made again after the delay.
+fn Loss.make(self, delay: Duration = 0s) {
+  match self {
+    :plan_removed => remove_file("out/plan.txt")
+    :plan_removed_unreported =>
+      main_host().edit_disk(disk => { _ = disk.files.swap_remove("out/plan.txt") })
+    :plan_renamed => main_host().run_function(() => io.rename("out/plan.txt", "out/old.txt"))
+    :folder_moved => main_host().run_function(() => io.rename("out", "./out-{now()}"))
+    :folder_removed => main_host().run_function(() => io.remove_tree("out"))
+  }
+
+  wait(delay)
+  main_host().run_function(() => io.make_folders("out"))
+}
+
+test "a new plan folder gets the plan, though there's no closed.txt" with scenarios {
+  with_a_planned((t, _) => {
+    for loss in [Loss.folder_moved, :folder_removed] {
+      loss.make()
+      wait(15s)
+      expect schedule(t) == "a.txt@0"
+    }
+  })
+}
