@@ -1874,3 +1874,34 @@ test "a new plan folder gets the plan, though there's no closed.txt" with scenar
     }
   })
 }
+
+type Submissions = quiet | busy | out_of_reach
+
+test "however the plan is lost, it's back within 15 seconds, and keeps a second copy out" (
+  losses: [(Loss, u8, Submissions); 3],
+) with scenarios {
+  set_time_limit(120s)
+  before_the_night(t => {
+    save([("a.txt", request("A", now(), t)), ("b.txt", request("B", t, t))])
+    first = start_without_notice()
+    wait(5s)
+    remove_file("in/a.txt")  // Only the plan knows of it now.
+    wait(1s)
+    before = rows("Scheduled")
+    for (loss, seconds, submissions) in losses {
+      deny(if submissions is :out_of_reach { ["in"] } else { [] })
+      loss.make(1s * (seconds % 8))
+      if submissions is :busy {
+        in_a_busy_folder(() => { _ = tasks.sleep(15s) })
+      } else {
+        wait(15s)
+      }
+
+      expect rows("Scheduled") == before and first.exit_code() is none
+      wait(1s)
+    }
+
+    expect before.size == 2
+      and run_command(arguments(t + 7200)).stderr.contains("another scheduler")
+  })
+}
