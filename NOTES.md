@@ -20,6 +20,7 @@
 14. An empty or mistaken closed.txt never opens the dome, on any night. One of only blank lines is empty.
 15. Files in different subfolders never share a block, even with the same name and contents.
 16. Without `--subfolders`, no block is read from a subfolder.
+17. While the program runs, a plan folder that lacks plan.txt gets it within 15 seconds, if it can be written. One that's there stays untouched while nothing changes.
 
 ## Other rules
 Scheduling:
@@ -75,6 +76,7 @@ Restarts and failures:
 - If the saved plan has a block under a name that isn't read, its file counts as removed.
 - Setting the clock back doesn't undo a start. Nothing new is planned before the latest time that a plan was made for.
 - If a new plan can't be written, the old one stands, and it tries again every five seconds. At startup, it exits. It also exits if it has written the plan and then can't put it in place, since either plan may be there.
+- A missing plan.txt is looked for every five seconds, and written again just as it was, with no replan. That's logged, and so is each try that fails.
 - If the plan folder is moved or removed, it keeps trying, and writes its plan in a new one with that name. If another copy has started there by then, it exits. A copy that finds no plan.txt doesn't know what has started.
 - If Linux reports that the submission folder is moved or removed, or a replan can't list that folder itself, it exits and leaves the plan. A block's start or end brings a replan, and so does a change to closed.txt.
 - A look that can't list the submission folder is logged, once for each outage, and the looks go on.

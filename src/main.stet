@@ -20,6 +20,7 @@ claim never uses files except [
   closure_watch.read,
   plan_file.resume,
   io.save,
+  io.save_new,
   io.rename,
   io.sync_parent,
   io.make_folders,
@@ -30,10 +31,13 @@ claim never uses files except [
   file_watch.TreeWatch.next_skipping,
 ]
 
-// Only one function puts a plan in place, and only one begins a night with nothing started.
+// Only one function puts a new plan in place, only one writes a missing plan again, and only one
+// begins a night with nothing started.
 claim never uses io.rename except [plan_file.publish_staged]
 claim never uses io.save except [plan_file.stage]
 claim never uses plan_file.publish_staged except [service.publish_next]
+claim never uses io.save_new except [plan_file.restore]
+claim never uses plan_file.restore except [service.keep_in_place]
 claim never uses Plan.empty except [plan_file.resume]
 
 // An ordinary print waits for its reader, and ends the program if there's none.

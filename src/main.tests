@@ -1901,6 +1901,7 @@ test "however the plan is lost, it's back within 15 seconds, and keeps a second 
       wait(1s)
     }
 
+    deny([])
     expect before.size == 2
       and run_command(arguments(t + 7200)).stderr.contains("another scheduler")
   })

@@ -75,6 +75,13 @@ with night("weather"):
     submit("b", t, t)
     wait_for("b is planned", lambda: starts().get("b") == t)
 
+    # A new plan folder gets the plan, though nothing else has changed.
+    time.sleep(1)
+    os.rename("out", "earlier")
+    os.mkdir("out")
+    wait_for("the plan is back", lambda: os.path.exists("out/plan.txt"), 15)
+    assert open("out/plan.txt").read() == open("earlier/plan.txt").read()
+
 # Nine blocks fill three gaps exactly. For hours between those, every other second is closed.
 with night("flicker"):
     gaps = [(t, t + 1800), (t + 9000, t + 11400), (t + 18000, t + 21000)]

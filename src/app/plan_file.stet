@@ -40,8 +40,10 @@ pub fn path(folder: Path) -> Path { "{folder}/plan.txt" }
 fn staged_path(folder: Path) -> Path { "{folder}/.plan.next" }
 
 // Does the slow part of a save, without changing the plan that the operator sees.
-pub fn stage(folder: Path, plan: Plan) {
-  io.save(staged_path(folder), "{wording.plan_text(plan)}{record_heading}{json.encode(plan)}\n")
+pub fn stage(folder: Path, plan: Plan) { io.save(staged_path(folder), file_text(plan)) }
+
+fn file_text(plan: Plan) -> Text {
+  "{wording.plan_text(plan)}{record_heading}{json.encode(plan)}\n"
 }
 
 // A block could start while the disk is syncing, so no sync comes before the rename. `stage` has
@@ -50,6 +52,14 @@ pub fn publish_staged(folder: Path) {
   io.rename(staged_path(folder), path(folder), durable: false)
   io.sync_parent(path(folder))
 }
+
+// Whether the folder is known to be there, and to have no plan.
+pub fn is_missing(folder: Path) -> Bool {
+  (io.stat(path(folder)) is none and io.stat(folder) is not none) catch _ { false }
+}
+
+// This never replaces a file.
+pub fn restore(folder: Path, plan: Plan) { io.save_new(path(folder), file_text(plan)) }
 
 // Returns the saved plan if it's tonight's, though the operator may have corrected its twilight,
 // and otherwise an empty one. Either way it returns the saved closures, since a repair can take

@@ -37,6 +37,9 @@ pub fn run(config: Config) {
     last update returned plan and previous == plan
   }
 
+  // A plan that's written again is the latest.
+  claim before keep_in_place(kept, _, _) { last update returned plan and kept == plan }
+
   var hold = Hold(config.output)
   var folder = Inbox.open(config.submissions, config.reach)
   var closed_txt: Contents? = none  // As it was last read.
@@ -44,20 +47,43 @@ pub fn run(config: Config) {
   screen.show(wording.plan_text(plan))
   while Clock.now() < Moment.from_seconds(config.twilight) {
     wake_at = Moment.from_seconds(next_event(plan))
-    tasks.cancel_when(
+    tasks.cancel_when_with(
+      edit hold,
       () => folder.wait_for_change(),
-      () => {
-        tasks.cancel_when(
+      lent => tasks.cancel_when(
+        () => keep_in_place(plan, edit lent, config.output),
+        () => tasks.cancel_when(
           () => closure_watch.wait_for_change(config.output, closed_txt),
           () => { _ = clock.sleep_until(wake_at, 5s) },
-        )
-      },
+        ),
+      ),
     )
 
     plan = update_patiently(plan, edit folder, edit closed_txt, edit hold, config)
   }
 
   logging.info("the night is over")
+}
+
+// Writes the plan again whenever its folder lacks it. That takes no replan, which would end the
+// program in an outage of the submission folder. Returns if the task is canceled, or if another
+// scheduler has the folder, which the next replan then finds too.
+fn keep_in_place(plan: Plan, edit hold: Hold, folder: Path) {
+  claim before plan_file.restore(_, given) { given == plan and last Hold.renew returned _ }
+
+  while tasks.sleep(retry_time) is :woke {
+    if not plan_file.is_missing(folder) { continue }
+
+    {
+      hold.renew(folder) catch plan_file.InUse(_) { return }
+      plan_file.restore(folder, plan)
+      logging.warn("plan.txt was missing, and has been written again")
+    } catch e {
+      if not tasks.is_canceled() {
+        logging.error("plan.txt is missing, and can't be written", [("cause", "{e}")])
+      }
+    }
+  }
 }
 
 // The next start or end of a block, or else twilight. Saving the plan at each start is what keeps
