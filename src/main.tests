@@ -1906,3 +1906,42 @@ test "however the plan is lost, it's back within 15 seconds, and keeps a second 
       and run_command(arguments(t + 7200)).stderr.contains("another scheduler")
   })
 }
+
+test "a started block that's withdrawn only comes back in its own subfolder" with scenarios {
+  before_the_night(t => {
+    (began, contents) = (now(), request("X", now(), t + 7200))
+    save([("ann/m31.txt", contents)])
+    _ = start_with_subfolders()
+    wait(5s)
+    remove_file("in/ann/m31.txt")
+    wait(2s)
+    save([("bob/m31.txt", contents)])
+    expect outline(began) == "ann/m31.txt=X@0 bob/m31.txt=X@20"
+    expect note("ann/m31.txt") == "running, withdrawn after it started"
+
+    save([("ann/back.txt", contents)])
+    expect outline(began) == "ann/back.txt=X@0 bob/m31.txt=X@20"
+      and note("ann/back.txt") == "running"
+  })
+}
+
+test "it only comes back with the contents that it started with, even after a restart"
+    with scenarios {
+  before_the_night(t => {
+    (original, m42) = (request("X", now(), t + 7200, 2), request("M42", t, t + 7200))
+    save([("a.txt", original)])
+    first = start_without_notice()
+    wait(10s)
+    save([("a.txt", m42)])
+    wait(1s)
+    remove_file("in/a.txt")
+    wait(2s)
+    save([("m42.txt", m42)])
+    expect outline(t) == "a.txt=X@-59 m42.txt=M42@0"
+
+    first.signal(:kill)
+    _ = start_without_notice()
+    save([("a.txt", original)])
+    expect outline(t) == "a.txt=X@-59 m42.txt=M42@0" and note("a.txt") == "over"
+  })
+}
