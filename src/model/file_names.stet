@@ -3,6 +3,8 @@ pub module
 
 // Such as "ann/", or "" for a file at the top.
 pub fn subfolder(name: Str) -> Str {
+  claim name.starts_with(result) and result.size + own_name(name).size == name.size
+
   (before, some(_)) = name.cut_last('/') else return ""
   name[..before.size + 1]
 }

@@ -10,7 +10,13 @@ import ./replanning { Night, replan }
 const night = Night { twilight: 10_000, notice: 0 }
 
 // There are few of each, so that files are often alike.
-type Name = a | b | c | d
+table Name | path: Str | is_anns: Bool {
+  a        | "a"       | false
+  b        | "ann/b"   | true
+  c        | "ann/c"   | true
+  d        | "d"       | false
+}
+
 type Star = vega | rigel | deneb
 type Contents = good(Star) | empty | cut_short | unreadable
 
@@ -27,7 +33,7 @@ fn block_for(star: Star) -> Block {
 
 fn File.submission(self) -> Submission {
   Submission {
-    name: @name.name,
+    name: @name.path,
     digest: if @contents is :unreadable { none } else { "{@contents}" },
     reading: if @contents is :good(star) { :block(block_for(star)) } else { :problem("not yet") },
   }
@@ -127,15 +133,20 @@ fn play(steps: [Step]) {
 
     next = replan(plan, files.map(file => file.submission()), night, now)
     for edit file in files {
-      found = next.entries.filter(entry => entry.name == file.name.name and not entry.is_withdrawn)
+      found = next.entries.filter(entry => entry.name == file.name.path and not entry.is_withdrawn)
       expect found.size == if file.last_good is none { 0 } else { 1 }
       star = file.last_good else continue
       entry = found[0]
+      own = removed.filter(gone => {
+        asked = plan.entries.first_where(was => was.id == gone.id)?.block
+        gone.name.is_anns == file.name.is_anns and asked == block_for(star)
+      })
+
       if file.id is not none {
         expect entry.id == file.id
-      } else if removed.any(gone => gone.last_good == star) {
-        // A started block that comes back isn't observed again.
-        expect removed.any(gone => gone.last_good == star and gone.id == entry.id)
+      } else if not own.is_empty() {
+        // A block that comes back to its folder, as it was when it started, isn't observed again.
+        expect own.any(gone => gone.id == entry.id)
         removed.retain(gone => gone.id != entry.id)
       } else {
         expect not plan.entries.any(was => was.id == entry.id)

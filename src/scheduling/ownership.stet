@@ -2,6 +2,7 @@
 // with identity.stet, which has to keep them.
 pub module
 
+import model/file_names { subfolder }
 import model/times { Second }
 import ./identity { Submission }
 import ./plans { Entry, Reason, Rejected, has_started, is_block_of }
@@ -15,10 +16,14 @@ pub spec fn Folder.must_keep(self, file: Submission, was: Entry) -> Bool {
 }
 
 // Whether the file may be given the block. One that didn't have it already has to be a change to
-// the folder, and to hold what the block's own file held.
+// the folder, and to hold what the block's own file held. Once that has gone, it's only what the
+// block started with, in the folder that it left.
 pub spec fn Folder.may_keep(self, file: Submission, was: Entry, as_of: Second) -> Bool {
   is_moved = not was.is_withdrawn and file.digest == was.digest
-  is_put_back = has_started(was, as_of) and is_valid(file) and file.digest == last_good(was)
+  is_put_back = has_started(was, as_of)
+    and is_valid(file)
+    and file.digest == started_with(was)
+    and subfolder(file.name) == subfolder(was.name)
   is_block_of(was, file.name) or (not @has_sat(file) and (is_moved or is_put_back))
 }
 
@@ -82,6 +87,30 @@ pub spec fn has_contents(file: Submission, was: Entry) -> Bool {
 pub spec fn is_valid(file: Submission) -> Bool { file.reading is :block(_) }
 
 pub spec fn last_good(was: Entry) -> Text { was.last_good_digest else was.digest }
+
+pub spec fn started_with(was: Entry) -> Text { was.started_digest else last_good(was) }
+
+// A block starts with its file's last good version, and nothing that comes later changes that.
+pub spec fn Folder.remembers_starts(self, after: [Entry], as_of: Second) -> Bool {
+  (every was in @entries {
+    every now in after {
+      if now.id == was.id and has_started(was, as_of) { started_with(now) == started_with(was) }
+    }
+  })
+    and every now in after {
+      now.started_digest is none
+        or any was in @entries { was.id == now.id and has_started(was, as_of) }
+    }
+}
+
+// A withdrawn block keeps the name that its file last had, and so its folder.
+pub spec fn Folder.remembers_folders(self, after: [Entry]) -> Bool {
+  every was in @entries {
+    every now in after {
+      if now.id == was.id and now.is_withdrawn { now.name == was.name }
+    }
+  }
+}
 
 // What a listing of a folder is like.
 pub spec fn is_listing(files: [Submission]) -> Bool {

@@ -14,6 +14,7 @@ pub data Entry {
   name: Text,
   digest: Text,                    // Of the file's contents when they were last read.
   last_good_digest: Text? = none,  // Only while the file is invalid or can't be read.
+  started_digest: Text? = none,    // Only once it has started, and then had other valid contents.
   block: Block,
   start: Second? = none,  // None if it's unscheduled.
   reason: Reason = :submitted,

@@ -60,6 +60,12 @@ pub fn replan(
     folder_after(previous, submissions).invents_no_block(result.entries)
   }
 
+  // A block can only be put back as it started, and where it was.
+  claim if succeeds {
+    folder_after(previous, submissions).remembers_starts(result.entries, result.as_of)
+      and folder_after(previous, submissions).remembers_folders(result.entries)
+  }
+
   // A file that wasn't read is listed as not taken, and neither gets a block nor keeps one.
   claim if succeeds {
     every name in unread {

@@ -7,6 +7,8 @@ spec fn entries_of(tracked: [Tracked]) -> [Entry] { tracked.map(one => one.entry
 spec fn keeps_track(folder: Folder, after: [Entry], rejected: [Rejected], as_of: Second) -> Bool {
   folder.keeps_owners(after, as_of)
     and folder.invents_no_block(after)
+    and folder.remembers_starts(after, as_of)
+    and folder.remembers_folders(after)
     and Folder { entries: after, rejected, files: folder.files }.is_recorded()
 }
 
@@ -137,6 +139,8 @@ proof fn matching_keeps_track(
 
   claim folder.keeps_owners(entries_of(tracked), as_of)
   claim folder.invents_no_block(entries_of(tracked))
+  claim folder.remembers_starts(entries_of(tracked), as_of)
+  claim folder.remembers_folders(entries_of(tracked))
   claim Folder { entries: entries_of(tracked), rejected, files: folder.files }.is_recorded()
 }
 
