@@ -1,7 +1,6 @@
 # Notes
 ## Open questions
 1. Should a subfolder called ann.bak or ann.part be passed over? The ticket says "each subfolder", so it's read, and a copy of ann submits her blocks again. Only a subfolder that would give its files a temporary name or a dot prefix, such as .git or tmp.x, is passed over, by rule 5.
-2. If ann's block has started and its file is removed, is bob's later file with the very same contents a new block? It's taken for hers put back, as it would be at the top, so it isn't observed again.
 
 ## Rules that always hold
 1. A block that has started keeps its start time and length, whatever arrives. It runs to its end even if it's withdrawn or the program is restarted.
@@ -21,6 +20,7 @@
 15. Files in different subfolders never share a block, even with the same name and contents.
 16. Without `--subfolders`, no block is read from a subfolder.
 17. While the program runs, a plan folder that lacks plan.txt gets it within 15 seconds, if it can be written. One that's there stays untouched while nothing changes.
+18. A withdrawn block only comes back in its own folder, with the contents that it started with.
 
 ## Other rules
 Scheduling:
@@ -45,7 +45,7 @@ Files:
 - If a block's file becomes invalid or unreadable, its last good version stays in the plan.
 - Copying a valid file and at once saving over the original is a rename: the copy keeps the block, and the original is new.
 - Files aren't followed while the plan can't be saved, but only compared with the last saved plan. So one that's renamed and later edited in that time is a new block, and is observed again if it had started.
-- A file that's renamed and edited at once is a withdrawal and a new block. So is one that's renamed while it can't be read, and one that's gone for more than a quarter of a second and then comes back, unless the block has started and the file has the last valid contents that it had.
+- A file that's renamed and edited at once is a withdrawal and a new block. So is one that's renamed while it can't be read, and one that's gone for more than a quarter of a second and then comes back, unless the block has started and is put back, by rule 18.
 - Links, pipes and files over 1 MiB are listed under "Not taken".
 - Lines that are blank or begin with # are skipped, and a field's name may have capitals. An unknown or repeated field is a mistake.
 - The tables cut a target short at 300 bytes, and a file's name at 556. The last line of plan.txt has it in full.

@@ -78,3 +78,19 @@ test "a plan that was saved with no digests for its stray files is resumed" {
   expect next_plan(plan, [notes, kept], 0).entries.map(one => (one.id, copy one.name))
     == [(1, kept.name)]
 }
+
+test "where a plan doesn't record what a block started with, its last valid contents will do" {
+  (original, edited) = (file("A", 60, 60), file("A", 90, 90))
+  ignored = next_plan(first_plan([original]), [edited], 61)
+  text = file_text(next_plan(ignored, [], 62))
+  field = `"started_digest":` + json.encode(original.digest) + ","
+  expect text.contains(field)
+
+  is_older = each(true, false)
+  io.make_folders("out")
+  io.save("out/plan.txt", if is_older { text.replace(field, "") } else { text })
+  plan = resume("out", 6 * hour, 0).0
+  (same, other) = if is_older { (edited, original) } else { (original, edited) }
+  expect next_plan(plan, [same], 63).entries.map(entry => entry.is_withdrawn) == [false]
+  expect next_plan(plan, [other], 63).entries.map(entry => entry.is_withdrawn) == [true, false]
+}

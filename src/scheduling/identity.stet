@@ -22,7 +22,7 @@ pub type Reading = block(Block) | problem(Text)
 // The ways to recognize a block's file, surest first. Valid contents come before names, so a block
 // follows its file even if another file takes its old name. Unfinished contents come after names,
 // since every slow save passes through the same ones. A new file with a withdrawn block's name is a
-// new block, but one with its last good contents is that block again.
+// new block, but one in its folder with the contents that it started with is that block again.
 table Clue    | uses_name: Bool | uses_digest: Bool {
   unchanged   | true            | true   // It has its last good contents.
   renamed     | false           | true   // It's valid, and its old name was vacated.
@@ -30,7 +30,7 @@ table Clue    | uses_name: Bool | uses_digest: Bool {
   displaced   | false           | true   // It's valid, and a new file has its old name.
   edited      | true            | false  // It was valid.
   left_over   | false           | true   // It was renamed while unfinished.
-  put_back    | false           | true   // It has started, and its last good contents are back.
+  put_back    | false           | true   // What it started with is back in its folder.
 }
 
 // What a rename has left of a file's name. It decides among files with the same contents.
@@ -39,6 +39,7 @@ type Kept = subfolder | own_name | nothing
 fn Clue.key(self, name: Str, digest: Text?, kept: Kept) -> (Text, Text?) {
   name_part = match kept {
     _ if @uses_name => name
+    _ if self is :put_back => file_names.subfolder(name)
     :subfolder => file_names.subfolder(name)
     :own_name => file_names.own_name(name)
     :nothing => ""
@@ -72,7 +73,11 @@ fn Clue.is_for_file(self, submission: Submission, strays: Map<Text, Text?>) -> B
 }
 
 fn Clue.digest_of(self, entry: Entry) -> Text {
-  if self is :unchanged | :put_back { entry.good_digest() } else { entry.digest }
+  match self {
+    :unchanged => entry.good_digest()
+    :put_back => entry.digest_at_start()
+    else => entry.digest
+  }
 }
 
 // The names of valid files that are now gone, or hold contents that another has just given up.

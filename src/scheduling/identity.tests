@@ -58,7 +58,9 @@ test "a copy is another block" {
   expect old_names("a=1 b=1", "c=1 d=1 e=1") == "a b new"
 }
 
-test "a withdrawn block is known by its contents alone" {
+test "a withdrawn block is known by its contents and its folder" {
+  expect old_names("ann/a=1!", "a=1 ann/b=1 bob/a=1") == "new ann/a new"
+  expect old_names("a=1!", "ann/a=1") == "new"
   expect old_names("a=1!", each("a=1", "b=1")) == "a"
   expect old_names("a=1!", "a=2") == "new"
   expect old_names("a=1! b=1", "a=1") == "b"

@@ -98,8 +98,9 @@ pub spec fn Folder.remembers_starts(self, after: [Entry], as_of: Second) -> Bool
     }
   })
     and every now in after {
-      now.started_digest is none
-        or any was in @entries { was.id == now.id and has_started(was, as_of) }
+      now.started_digest is none or any was in @entries {
+        was.id == now.id and (has_started(was, as_of) or now.started_digest == was.started_digest)
+      }
     }
 }
 

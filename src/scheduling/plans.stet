@@ -117,6 +117,10 @@ pub fn Entry.seconds_closed(self, closed: ClosedTime) -> Int {
 // The digest of the last valid contents that the block's file had.
 pub fn Entry.good_digest(self) -> Text { @last_good_digest else @digest }
 
+// The digest of the contents that the block started with. Plans didn't always record those, and
+// then the last valid ones stand in.
+pub fn Entry.digest_at_start(self) -> Text { @started_digest else @good_digest() }
+
 // `files` is what the folder holds now.
 pub fn Plan.followed_by(self, draft: Draft, files: [Submission]) -> Plan fails BrokenRule {
   claim if succeeds {

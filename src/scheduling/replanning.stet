@@ -251,6 +251,7 @@ fn Tracked.update(edit self, submission: Submission, as_of: Second) -> Text? {
   claim @status == if @entry.block == old @entry.block { old @status } else { :edited }
   claim result is not none or ownership.is_valid(submission)
 
+  at_start = @entry.digest_at_start()
   @entry.is_withdrawn = false
   @entry.name = submission.name
   @entry.last_good_digest = if submission.reading is :block(_) {
@@ -260,6 +261,10 @@ fn Tracked.update(edit self, submission: Submission, as_of: Second) -> Text? {
   }
 
   if submission.digest is some(digest) { @entry.digest = digest }
+  if @entry.starts_before(as_of) and @entry.good_digest() != at_start {
+    @entry.started_digest = at_start
+  }
+
   match submission.reading {
     :problem(problem) => submission.old_problem else "{problem}; its last good version stands"
     :block(block) if block == @entry.block => submission.old_problem

@@ -18,6 +18,12 @@ spec fn is_update(now: Entry, was: Entry, file: Submission, as_of: Second) -> Bo
     name: file.name,
     digest: file.digest else was.digest,
     last_good_digest: if ownership.is_valid(file) { none } else { ownership.last_good(was) },
+    started_digest: if plans.has_started(was, as_of)
+        and ownership.last_good(now) != ownership.started_with(was) {
+      ownership.started_with(was)
+    } else {
+      was.started_digest
+    },
     block: if file.reading is :block(block) and not plans.has_started(was, as_of) {
       block
     } else {
@@ -57,6 +63,7 @@ spec fn is_new_block(entry: Entry, file: Submission) -> Bool {
   plans.is_block_of(entry, file.name)
     and file.reading == :block(entry.block)
     and ownership.has_contents(file, entry)
+    and entry.started_digest is none
 }
 
 spec fn has_new_blocks(
