@@ -1945,3 +1945,36 @@ test "it only comes back with the contents that it started with, even after a re
     expect outline(t) == "a.txt=X@-59 m42.txt=M42@0" and note("a.txt") == "over"
   })
 }
+
+test "a backup or an unfinished upload of a subfolder isn't observed" with scenarios {
+  before_the_night(t => {
+    save([("ann/a.txt", m31(t))])
+    scheduler = start_with_subfolders()
+    for name in ["ann.bak", "ann.PART", "ann~", "tmpk3x9a_b2"] {
+      write_file("in/{name}/a.txt", m31(t))
+    }
+
+    wait(6s)
+    expect outline(t) == "ann/a.txt=M31@0 tmpk3x9a_b2/?"
+    expect not_taken() == ["tmpk3x9a_b2/ {looks_temporary}"]
+
+    rename("ann.PART", "cy")
+    wait(2s)
+    expect schedule(t) == "ann/a.txt@0 cy/a.txt@1200"
+    rename("ann", each("ann.orig", "sedna2003"))
+    wait(1s)
+    expect schedule(t) == "cy/a.txt@1200" and told(scheduler, "withdrawn") == 1
+  })
+}
+
+test "a saved block in a subfolder that's now ruled out is withdrawn" with scenarios {
+  before_the_night(t => {
+    save([("ann/a.txt", m31(t)), ("ann/notes", "")])
+    start_with_subfolders().signal(:kill)
+    (name, row) = each(("ann.bak", ""), ("sedna2003", "sedna2003/?"))
+    rename("ann", name)
+    write_file("out/plan.txt", plan_text().replace("ann/", "{name}/"))
+    _ = start_with_subfolders()
+    expect outline(t) == row
+  })
+}
