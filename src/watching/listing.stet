@@ -40,6 +40,7 @@ spec fn is_file(stat: io.Stat?) -> Bool { stat is some(known) and known.kind is 
 // Other people fill the folder, so links aren't followed.
 pub fn read_folder(path: Path, reach: Reach = :top_only) -> Listing {
   claim before io.Folder.read(_, name, _) { names.should_read(name) }
+  claim before io.Folder.list_names(_, below) { below == "" or names.should_read("{below}/") }
   claim never uses files except [
     io.Folder.open_to_read,
     io.Folder.list_names,

@@ -2,10 +2,19 @@
 pub module
 
 import system
-import model/file_names { own_name }
+import model/file_names { folder_name, own_name }
 
-// The files that aren't read or mentioned. One in a subfolder is judged by its path too.
-pub spec fn is_passed_over(path: Str) -> Bool { is_hidden(path) or is_hidden(own_name(path)) }
+// The files that aren't read or mentioned. A path like "ann/" is a subfolder itself.
+pub spec fn is_passed_over(path: Str) -> Bool {
+  is_hidden(own_name(path))
+    or is_hidden(folder_name(path))
+    or (looks_temporary(folder_name(path)) and own_name(path) != "")
+}
+
+// Whether any of the three rules applies to the file's name, or to its subfolder's.
+pub spec fn is_ruled_out(path: Str) -> Bool {
+  any name in [folder_name(path), own_name(path)] { is_hidden(name) or looks_temporary(name) }
+}
 
 // In the words that README.md gives to astronomers.
 spec fn is_hidden(name: Str) -> Bool {
@@ -35,7 +44,7 @@ spec fn is_generated(name: Str, prefix: Str, more: Int) -> Bool {
 pub type Treatment = read | only_list | pass_over
 
 pub fn should_read(path: Str) -> Bool {
-  claim result == not (is_passed_over(path) or looks_temporary(own_name(path)))
+  claim result == not is_ruled_out(path)
 
   treatment(path) is :read
 }
@@ -43,7 +52,7 @@ pub fn should_read(path: Str) -> Bool {
 // The one decision on whether a file is read. For a subfolder, as in ".git/", it says whether all
 // of its files are passed over.
 pub fn treatment(path: Str) -> Treatment {
-  claim (result is :read) == not (is_passed_over(path) or looks_temporary(own_name(path)))
+  claim (result is :read) == not is_ruled_out(path)
   claim (result is :pass_over) == is_passed_over(path)
 
   spec name = own_name(path)
@@ -126,13 +135,25 @@ test "names that only look like those are read" {
 
 test "a file in a subfolder is treated as it would be at the top" {
   name = each("m31", "m31.txt", ".m31.txt", "#a#", "tmp.x", "a.part", "a~", "4913", "sedna2003")
-  folder = each("ann", "sedna", "sedgewick", "4913", "tmp", "ann.bak")
+  folder = each("ann", "sedna", "49130", "tmp", "ann.bak.2", "rampart")
   expect treatment("{folder}/{name}") == treatment(name) and should_read("{folder}/")
 }
 
-test "a subfolder that gives its files a hidden or temporary name is passed over" {
-  folder = each(".git", "#ann", "~ann", "TMP.Xk3f9Q", "ann.tmp.1")
-  expect treatment("{folder}/{each("", "m31.txt", "4913")}") is :pass_over
+test "a subfolder is treated as a file with its name would be, and then its files are passed over" {
+  folder = each(
+    ".git",
+    "#ann",
+    "~ann",
+    "TMP.Xk3f9Q",
+    "ann.tmp.1",
+    "ann.bak",
+    "ann.PART",
+    "ann~",
+    "sedgewick",
+    "4913",
+  )
+  expect treatment("{folder}/") == treatment(folder) and not should_read(folder)
+  expect treatment("{folder}/{each("m31.txt", "4913")}") is :pass_over
 }
 
 test "no name that sed or Python could draw is read, whatever its bytes" (drawn: [u8; 8]) {
