@@ -1,13 +1,13 @@
 # Notes
 ## Open questions
-1. Should a subfolder called ann.bak or ann.part be passed over? The ticket says "each subfolder", so it's read, and a copy of ann submits her blocks again. Only a subfolder that would give its files a temporary name or a dot prefix, such as .git or tmp.x, is passed over, by rule 5.
+None.
 
 ## Rules that always hold
 1. A block that has started keeps its start time and length, whatever arrives. It runs to its end even if it's withdrawn or the program is restarted.
 2. No two blocks overlap.
 3. Every block starts within its own window, and ends before morning twilight.
 4. No block goes missing: one that can't fit is listed as unscheduled.
-5. A file with a temporary name, a dot prefix or a part suffix is never opened, not even to list it, and never gets or takes a block. Half a file is never taken for a block.
+5. A file with a temporary name, a dot prefix or a part suffix is never opened, not even to list it, and never gets or takes a block. Nothing is read from a subfolder with such a name. Half a file is never taken for a block.
 6. Renaming a file, with its contents unchanged, changes nothing but the block's name. But its replan tries the unscheduled blocks, as any does. With more than nine blocks still to start, that can find a fit that the last try missed, and move blocks for it.
 7. A planned block moves only when it has to, loses its place only to a higher priority, and the operator is told why.
 8. Saving a file, however slowly, never hands its block to another file, takes another's, or puts a block in the plan twice. A block whose file is removed doesn't live on in another. README.md gives the changes that can't be told from a rename.
@@ -53,6 +53,7 @@ Files:
 - For changes that Linux doesn't report, the files are also read and compared every five seconds. What that finds gets the same wait, in which a block's missing file is looked for about every 10 ms. A look that finds nothing changed prints nothing, logs nothing and leaves plan.txt untouched.
 
 Subfolders, with `--subfolders`:
+- A subfolder whose name looks temporary isn't watched, so its row under "Not taken" comes and goes with the looks, every five seconds. It has one even if it's empty, unless it's the plan folder.
 - Ties by name go by the bytes of the whole path, so ann.txt comes before ann/a.txt.
 - If files with the same contents are renamed at once, a block goes to one in its own subfolder, or else to one with its own name, before any other.
 - The blocks of a subfolder that can't be listed still start, move and give way as any do. Its files' rows under "Not taken" stay too, and all of that outlasts a restart that night.

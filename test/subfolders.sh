@@ -4,7 +4,7 @@
 set -eu
 
 python3 - <<'END_OF_PYTHON'
-import contextlib, ctypes, json, os, shutil, subprocess, time
+import contextlib, ctypes, json, os, select, shutil, subprocess, time
 
 def at(moment): return time.strftime("%F %T", time.gmtime(moment))
 
@@ -89,6 +89,18 @@ with night():
         os.chmod("in/anna", 0o700)
         wait_for("anna can be listed", lambda: not_taken() == [])
     assert minutes() == planned and logged("withdrawn") == 1
+
+# Neither a copy with a name that's ruled out nor any file in it is opened.
+write("in/ann/a.txt")
+with night():
+    libc = ctypes.CDLL(None)
+    opens = libc.inotify_init()
+    for name in ["ann.bak", "ann.PART", "ann~", "tmpk3x9a_b2"]:
+        shutil.copytree("in/ann", name)
+        assert libc.inotify_add_watch(opens, name.encode(), 0x20) > 0  # IN_OPEN
+        os.rename(name, f"in/{name}")
+    wait_for("one copy is listed", lambda: not_taken() == ["tmpk3x9a_b2/"])
+    assert minutes() == {"ann/a.txt": 0} and not select.select([opens], [], [], 0)[0]
 
 # Every file is alike, and all of the subfolders are renamed at once.
 folders, files = int(os.environ.get("FOLDERS", 100)), int(os.environ.get("FILES", 10))

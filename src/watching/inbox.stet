@@ -60,10 +60,11 @@ fn give_up_subfolders(watched: Reach, cause: io.Error) -> Reach {
   :top_only
 }
 
+// A watch lists its subfolder, so one whose name looks temporary is only found by the looks.
 fn is_skipped(path: [u8], is_folder: Bool, reach: Reach) -> Bool {
   name = system.decode_file_name(path)
   if not is_folder { return names.treatment(name) is :pass_over }
-  reach is :top_only or name.has('/') or names.treatment("{name}/") is :pass_over
+  reach is :top_only or name.has('/') or not names.should_read("{name}/")
 }
 
 // Also returns if the task is canceled, and then no change is lost.

@@ -218,7 +218,7 @@ test "a listing is made again if it may have missed an unreported rename" {
 
 fn inbox_with_subfolders() -> Inbox {
   io.make_folders("in/ann/old")
-  for folder in [".git", "tonight"] { io.make_folders("in/{folder}") }
+  for folder in [".git", "ann.bak", "sedna2003", "tonight"] { io.make_folders("in/{folder}") }
   io.save("in/ann/a", "old")
   Inbox.open("in", :subfolders("in/tonight"))
 }
@@ -239,7 +239,7 @@ test "temporary files, deeper and hidden folders and the plan folder wake nothin
   var inbox = inbox_with_subfolders()
   io.save("in/ann/.a.swp", "x")
   io.save("in/ann/old/b", "x")
-  io.save("in/.git/HEAD", "x")
+  for folder in [".git", "ann.bak", "sedna2003"] { io.save("in/{folder}/HEAD", "x") }
   io.save("in/tonight/plan.txt", "x")
   io.make_folders("in/ann/new")
   start = Clock.monotonic()

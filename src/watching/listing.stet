@@ -11,8 +11,9 @@ const max_file_bytes = 1 << 20
 pub data File { name: Text, contents: Contents }
 pub type Contents = bytes(List<u8>) | unreadable(reason: Text)
 
-// `unread` has the files whose names look temporary. Both lists are in order of name. A subfolder
-// that can't be listed is among `files`, as an unreadable one with a name like "ann/".
+// `unread` has the files and subfolders whose names look temporary. Both lists are in order of
+// name, where a subfolder's is like "ann/". One that can't be listed is among `files`, as
+// unreadable.
 pub data Listing {
   files: List<File>,
   unread: List<Text>,
@@ -114,6 +115,7 @@ pub fn read_folder(path: Path, reach: Reach = :top_only) -> Listing {
 
     match names.treatment(name) {
       :pass_over => {}
+      :only_list if name.ends_with("/") => unread.push(name)
       :only_list => {
         stat = folder.stat(name) catch _ {
           unread.push(name)  // It's there, though there's no telling what it is.
@@ -189,6 +191,8 @@ fn Survey.add_subfolder(edit self, top: io.Folder, name: Str, plan_folder: io.St
     stat = top.stat(name) else return
     if plan_folder is some(plans) and plans.is_same_file(stat) {
       @plan_folder = prefix
+    } else if stat.kind is :folder and not names.should_read(prefix) {
+      @names.push(prefix)
     } else if stat.kind is :folder {
       // Without the right to search it, any lookup fails, and its names alone are of no use.
       _ = top.stat("{name}/.any")

@@ -56,10 +56,10 @@ test "the files directly inside subfolders are read, in order of path" {
   expect listed.files.all(file => file.contents == :bytes(file.name.bytes))
 }
 
-test "temporary names in a subfolder aren't read, and nor is a hidden subfolder" {
+test "temporary names in a subfolder aren't read, and nor is a hidden or temporary subfolder" {
   make_files(["ann/.a.swp", "ann/a.part", "ann/4913", "ann/sedna2003/a", ".git/HEAD", "4913/a"])
   listed = read_folder("in", with_subfolders)
-  expect names_in(listed) == "4913/a" and listed.unread == ["ann/4913"]
+  expect names_in(listed) == "" and listed.unread == ["4913/", "ann/4913"]
 }
 
 test "no link is followed, to a folder or from a subfolder" {

@@ -49,8 +49,8 @@ pub fn should_read(path: Str) -> Bool {
   treatment(path) is :read
 }
 
-// The one decision on whether a file is read. For a subfolder, as in ".git/", it says whether all
-// of its files are passed over.
+// The one decision on whether a file is read. For a subfolder, as in "ann/", it says whether its
+// files are listed.
 pub fn treatment(path: Str) -> Treatment {
   claim (result is :read) == not is_ruled_out(path)
   claim (result is :pass_over) == is_passed_over(path)
@@ -64,13 +64,17 @@ pub fn treatment(path: Str) -> Treatment {
     result is :pass_over
   }
 
-  // An ordinary text file is always read.
-  claim if name.ends_with(".txt")
-      and path[0] is not '.' | '#' | '~'
-      and name[0] is not '.' | '#' | '~' {
-    result is :read or any spelling in [path, name] {
-      spelling.lower_ascii().starts_with("tmp.") or spelling.lower_ascii().contains(".tmp.")
-    }
+  claim if folder_name(path).ends_with(".part") or folder_name(path).ends_with(".bak") {
+    result is :pass_over
+  }
+
+  // An ordinary text file is always read, unless its subfolder isn't.
+  claim if name.ends_with(".txt") and name[0] is not '.' | '#' | '~' {
+    result is :read
+      or name.lower_ascii().starts_with("tmp.")
+      or name.lower_ascii().contains(".tmp.")
+      or is_hidden(folder_name(path))
+      or looks_temporary(folder_name(path))
   }
 
   // So is a name of letters and digits, such as m31, unless it could be Vim's, sed's or Python's.
@@ -78,7 +82,11 @@ pub fn treatment(path: Str) -> Treatment {
     result is :read or (result is :only_list and looks_temporary(path))
   }
 
-  if by_spelling(path) is :pass_over { :pass_over } else { by_spelling(own_name(path)) }
+  match by_spelling(folder_name(path)) {
+    :read => by_spelling(own_name(path))
+    :only_list if own_name(path) == "" => :only_list
+    else => :pass_over
+  }
 }
 
 fn by_spelling(name: Str) -> Treatment {
