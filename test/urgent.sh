@@ -4,7 +4,7 @@
 set -eu
 
 python3 - <<'END_OF_PYTHON'
-import contextlib, json, os, shutil, subprocess, time
+import contextlib, itertools, json, os, random, shutil, subprocess, time
 
 def at(moment): return time.strftime("%F %T", time.gmtime(moment))
 
@@ -57,4 +57,26 @@ with night([(60, 0, 479 * 60, 1)] * 480):
     time.sleep(3)
     close(time.time(), "further notice")
     wait_for("601 are unscheduled", lambda: list(starts().values()) == [None] * 601)
+
+# Nights of every shape. Each is filled, gets a quarter as many again, and then loses 90 minutes.
+count = int(os.environ.get("COUNT", 480))
+mean = 8 * 3600 // count
+for shape in itertools.product([False, True], repeat=3):
+    mixes_lengths, mixes_windows, mixes_priorities = shape
+    random.seed(int(os.environ.get("SEED", 1)))
+
+    def block(priority):
+        seconds = random.randint(mean // 2, mean * 3 // 2) if mixes_lengths else mean
+        earliest, latest = 0, 8 * 3600 - seconds
+        if mixes_windows:
+            middle, reach = random.randint(0, latest), random.choice([0, 600, 3600, 14400, 28800])
+            earliest, latest = max(middle - reach, 0), min(middle + reach, latest)
+        return seconds, earliest, latest, priority + mixes_priorities * random.randrange(4)
+
+    print("mixed lengths, windows and priorities:", shape)
+    with night([block(1) for _ in range(count)]) as before:
+        for n in range(count // 4): submit(f"u{n}", *block(6))
+        wait_for("the batch is in", lambda: len(starts()) == len(before) + count // 4)
+        close(t + 7230, at(t + 12630))
+        wait_for("the closure is in", lambda: "Dome closed" in open("out/plan.txt").read())
 END_OF_PYTHON
