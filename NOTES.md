@@ -38,7 +38,7 @@ Scheduling:
 - A block is never said to give way to one that the same replan leaves unscheduled. Its reason keeps the name that the other file had then, even if that's later withdrawn. An unscheduled block's own edit clears that reason.
 - Why a block is unscheduled can change at any replan, as when it becomes too late for its latest start.
 - Times are whole seconds, and there's no time for slewing between blocks.
-- A plan takes effect a second or two after it's made, or later if the disk is slow. A block that's due by then counts as started.
+- A plan takes effect a second or two after it's made, or later if the disk or the replan is slow. A block that's due by then counts as started.
 
 Files:
 - An edit to a block that has started is ignored, and listed under "Not taken", even once the block is over. To observe again, copy the file to a new name. A copy is always another block.

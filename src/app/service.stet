@@ -272,14 +272,16 @@ fn publish_next(
   var lead = 1s
   loop {
     as_of = second_at((Clock.now() + lead).round_up(1s))
+    began = Clock.monotonic()
     plan = replanning.replan(previous, submissions, night, as_of, unread)
+    planning_time = clock.since(began)
     plan_file.stage(config.output, plan) catch cause { fail NotSaved { cause } }
     if Clock.now() + 250ms < Moment.from_seconds(plan.as_of) {
       plan_file.publish_staged(config.output)
       return plan
     }
 
-    lead = lead * 2
+    lead = lead * 2 + planning_time
   }
 }
 

@@ -1,3 +1,4 @@
+import random
 import model/blocks { Length }
 import model/times { Second }
 
@@ -125,4 +126,32 @@ test "a block isn't said to have moved for one that ends up with no place" {
   arrangement = arrange_rows(rows)
   expect arrangement.starts.has(15) and not arrangement.starts.has(23)
   expect arrangement.starts.get(12) == 56 and arrangement.gave_way_to.get(12) == 15
+}
+
+// Among nine, every fit is found, so whole_nights.tests shows that the usual choice is right.
+test "a long night's way to make room keeps the same blocks as the usual way" (seed: u64) {
+  var rng = random.new(seed), requests = List<Request>()
+  for id in 0..9 {
+    earliest = Second(rng.below(20))
+    latest = Second(earliest + [0, 5, 15][rng.below(3)])
+    job = Job { id, length: Second(rng.below(9)) + 1, earliest, latest, home: none }
+    requests.push(Request { job, priority: rng.below(3) + id / 4 })
+    if rng.below(2) == 0 { continue }  // It arrives with the next one.
+
+    starts = arrange(requests).starts
+    expect arrange(requests, long_night: 0).starts.keys().sorted() == starts.keys().sorted()
+    for edit one in requests {
+      one.job.home = starts.get(one.job.id).map(start => Second(start))
+    }
+  }
+}
+
+test "on a long night, urgent blocks take the places of the last to arrive, and nothing moves" {
+  planned = List.filled_by(480, id => request(id, 1, 0, 4790, Second(id * 10)))
+  urgent = List.filled_by(each(60, 120), n => request(480 + n, 9, 0, 4790))
+  starts = arrange(planned + urgent).starts
+  expect urgent.all(one => starts.has(one.job.id))
+  for id in 0..480 {
+    expect starts.get(id) == if id < 480 - urgent.size { id * 10 } else { none }
+  }
 }

@@ -169,11 +169,23 @@ fn Timeline.nearest_free_start(self, job: Job) -> Int? {
   nearest
 }
 
-// Whether the lengths fit at all between the first window's opening and the last one's end. On a
-// full night, this spares the search for most of the blocks that are waiting.
+// Whether the lengths fit at all in the job's window, widened by those of the slots in it, and of
+// the slots in theirs. On a full night, this spares the search for most of the blocks that are
+// waiting.
 fn Timeline.has_time_for(self, job: Job) -> Bool {
   var opens = job.earliest, closes = job.latest + job.length, needed: Int = job.length
-  for slot in @slots {
+  var first = @index_at(opens), after = first
+  loop {
+    slot = if first > 0 and @slots[first - 1].end() > opens {
+      first -= 1
+      @slots[first]
+    } else if after < @slots.size and @slots[after].start < closes {
+      after += 1
+      @slots[after - 1]
+    } else {
+      break
+    }
+
     opens = min(opens, slot.job.earliest)
     closes = max(closes, slot.job.latest + slot.job.length)
     needed += slot.job.length

@@ -514,3 +514,31 @@ test "a block that has a free gap moves nothing" (wishes: List<Wish>, wish: Wish
   after = replan(before, files + [newcomer], night, 0)
   expect starts(after)[..files.size] == starts(before) and after.entries[files.size].start == gap
 }
+
+// With over a hundred blocks in the plan, a newcomer no longer takes out every lower priority.
+test "batches of rising priority keep the rules on a long night" (seed: u64) {
+  set_time_limit(120s)
+  var night = Night { twilight: 220, notice: 0 }
+  var rng = random.new(seed), plan = Plan.empty(night.twilight), files = List<Submission>()
+  for batch, count in [125, 10, 10] {
+    for _ in 0..count {
+      earliest = Second(max(rng.below(night.twilight) - 20, 0))
+      block = Block {
+        target: "star {files.size}",
+        length: Second(rng.below(3)) + 1,
+        earliest,
+        latest: earliest + [5, 20, 40, 220][rng.below(4)],
+        priority: batch + rng.below(3),
+      }
+
+      files.push(Submission { name: "{files.size}", digest: "{block}", reading: :block(block) })
+    }
+
+    change_weather(edit night, edit rng)
+    next = replan(plan, files, night, 0)
+    check_places(next, night, 0)
+    check_change(plan, next, night, 0)
+    check_dome_reasons(plan, next, night, 0)
+    plan = next
+  }
+}
