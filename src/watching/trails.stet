@@ -20,6 +20,7 @@ data Trail {
   mark: Mark,
   place: Text,  // The last name that the file is known to have had.
   move_id: Int? = none,  // Of a rename whose new name hasn't been reported.
+  is_gone: Bool = false,  // It was reported to have left `place`, and hasn't turned up since.
   is_replaced: Bool = false,  // Another block's file has been renamed to `place`.
   is_untraced: Bool = false,  // Reports were lost while it was on the move.
   is_put_off: Bool = false,  // It stood in the last plan, and hasn't been back under its name.
@@ -56,8 +57,13 @@ internal fn Trails.follow(edit self, changes: [unix.Change], now: MonotonicTime)
     if trail.move_id is some(id) { moving.get_or_insert(id, []).push(name) }
   }
 
+  var carried = Set<Text>()  // The blocks whose subfolders have moved.
   for change in changes {
     path = name_in(change)
+    if holders.get(path) is some(name) {
+      @by_name[name].is_gone = change.kind is :moved_away | :removed
+    }
+
     if change.kind is :created and not change.was_listed { @created[path] = now }
     match change.kind {
       :moved_away => for name in blocks_at(path, holders) {
@@ -69,7 +75,12 @@ internal fn Trails.follow(edit self, changes: [unix.Change], now: MonotonicTime)
         _ = holders.swap_remove(trail.place)
         place = if change.is_folder { path + own_name(trail.place) } else { copy path }
         trail.move_to(place)
-        if not change.is_folder { trail.note_sign(now) }
+        if not change.is_folder { trail.is_gone = false }
+
+        // The watch lists a subfolder that has moved, unless it has moved again by then.
+        will_be_listed = change.is_folder and not carried.has(name)
+        if not trail.is_gone and not will_be_listed { trail.note_sign(now) }
+        if change.is_folder { carried.add(name) }
         if holders.get(place) is some(other) { @by_name[other].is_replaced = true }
         holders[place] = name
       }
@@ -138,7 +149,7 @@ internal fn Trails.find_in(edit self, look: Look, now: MonotonicTime) {
     if (copy found.get(name) else spare[trail.mark].keys().first()) is some(place) {
       _ = spare[trail.mark].swap_remove(place)
       trail.move_to(place)
-      (trail.misses, trail.lost_at, trail.is_untraced) = (0, none, false)
+      (trail.misses, trail.lost_at, trail.is_gone, trail.is_untraced) = (0, none, false, false)
       if place == name { trail.is_put_off = false }
     } else {
       trail.misses += 1
