@@ -1800,17 +1800,23 @@ test "however files go on being shuffled, they keep their blocks, and other chan
 }
 
 test "so they do in shuffles that are hard to follow" with scenarios {
+  set_time_limit(120s)
   shuffles: [Shuffle; 3] = each(
     [:remove, :save(:removing_first), :rename],
     [:save(:in_place), :save(:moving_away_first), :rename_subfolder],
     [:rename_subfolder, :move_to_new_subfolder, :move_to_new_subfolder],
     [:save_with_a_backup, :rename, :renumber],
+    [:remove, :swap, :save(:in_place)],
     [:renumber, :remove, :save_with_a_backup],
     [:rename_subfolder, :save_with_a_backup, :renumber],
     [:move_to_new_subfolder, :rename_in_two_steps, :save(:in_place)],
     [:save(:in_place), :save(:in_place), :rename_in_two_steps],
   )
-  shuffle_through_other_changes(shuffles, each(10ms, 11ms, 12ms, 78ms, 116ms), each(false, true))
+  shuffle_through_other_changes(
+    shuffles,
+    each(10ms, 11ms, 12ms, 14ms, 78ms, 116ms),
+    each(false, true),
+  )
 }
 
 test "a file that's always being renamed doesn't keep a new one from its old name" with scenarios {

@@ -26,7 +26,7 @@ data Trail {
   is_put_off: Bool = false,  // It stood in the last plan, and hasn't been back under its name.
   misses: Int = 0,  // How many listings in a row haven't had it.
   lost_at: MonotonicTime? = none,  // The last sign of it, while they haven't.
-  written_at: MonotonicTime? = none,  // When a save was last reported.
+  written_at: MonotonicTime? = none,  // When a save was last reported, if it hasn't moved since.
 }
 
 internal fn Trails.new() -> Trails { Trails {} }
@@ -67,7 +67,8 @@ internal fn Trails.follow(edit self, changes: [unix.Change], now: MonotonicTime)
     if change.kind is :created and not change.was_listed { @created[path] = now }
     match change.kind {
       :moved_away => for name in blocks_at(path, holders) {
-        @by_name[name].move_id = change.move_id
+        edit trail = @by_name[name]
+        (trail.move_id, trail.written_at) = (change.move_id, none)
         moving.get_or_insert(change.move_id, []).push(name)
       }
       :moved_here => for name in moving.swap_remove(change.move_id) else [] {
@@ -85,9 +86,12 @@ internal fn Trails.follow(edit self, changes: [unix.Change], now: MonotonicTime)
         holders[place] = name
       }
       :created | :written if holders.get(path) is some(name) => {
-        // A file that's listed in a subfolder that has just moved is still in it.
         edit trail = @by_name[name]
-        if change.was_listed { trail.note_sign(now) } else { trail.written_at = now }
+        if change.was_listed {
+          trail.note_sign(now)  // It's still in its subfolder, which has just moved.
+        } else if trail.move_id is none {
+          trail.written_at = now
+        }
       }
       else => {}
     }
