@@ -13,39 +13,49 @@ fn at_observatory(scene: fn()) {
   scenarios.run(main, autostart: false, files: [("in/.keep", "")], scene)
 }
 
-fn now() -> Second { Second(Clock.now().seconds()) }
+// A plan's times are whole seconds.
+fn now() -> Moment { Clock.now().round_down(1s) }
 
-fn written(second: Int) -> Text { times.date_and_clock(Second(second)).replace(" ", "T") }
+fn written(moment: Moment) -> Text {
+  times.date_and_clock(Second(moment.seconds())).replace(" ", "T")
+}
 
-fn arguments(twilight: Int) -> Text { "in out --twilight {written(twilight)}" }
+fn time_of_day(moment: Moment) -> Text { times.clock(Second(moment.seconds())) }
 
-fn start_scheduler(twilight: Int) -> HostProcess {
+fn arguments(twilight: Moment) -> Text { "in out --twilight {written(twilight)}" }
+
+fn start_scheduler(twilight: Moment) -> HostProcess {
   process = start_command(arguments(twilight))
   wait(1s)
   process
 }
 
-// A block of ten minutes.
-fn block_text(earliest: Int, latest: Int, priority: Int = 1) -> Text {
-  "target: star\nlength: 10m\nearliest: {written(earliest)}\nlatest: {written(latest)}\npriority: {priority}\n"
+// With no latest start, that's two hours after the earliest.
+fn block_text(
+  target: Str,
+  earliest: Moment,
+  latest: Moment? = none,
+  length: Duration = 20m,
+  priority: Int = 5,
+) -> Text {
+  window = "earliest: {written(earliest)}\nlatest: {written(latest else (earliest + 2h))}"
+  "target: {target}\nlength: {length}\n{window}\npriority: {priority}\n"
 }
 
-fn submit(name: Str, earliest: Int, latest: Int, priority: Int = 1) {
-  write_file("in/{name}", block_text(earliest, latest, priority))
-  wait(1s)
+fn submit_ten_minutes(name: Str, earliest: Moment, latest: Moment, priority: Int = 5) {
+  save([(name, block_text("star", earliest, latest, 10m, priority))])
 }
 
 fn plan_text() -> Text { read_file("out/plan.txt") else "" }
 
 // The scheduled rows of plan.txt, each as "name@seconds after `dusk`".
-fn schedule(dusk: Int) -> Text {
+fn schedule(dusk: Moment) -> Text {
   plan_text()
     .lines()
     .filter_map(line => {
       [start, _, name, ..] = line.words().list() else return none
-      offset = try List
-        .filled_by(121, n => n * 60)
-        .first_where(n => times.clock(Second(dusk + n)) == start)
+      offset =
+        try List.filled_by(121, n => n * 60).first_where(n => time_of_day(dusk + 1s * n) == start)
       "{name}@{offset}"
     })
     .join(" ")
@@ -65,11 +75,11 @@ fn run_and_read_log(arguments: Str) -> CommandResult {
 test "a night, from the first block to twilight" with scenarios {
   at_observatory(() => {
     t = now()
-    submit("a", t + 600, t + 3000)
-    scheduler = start_scheduler(t + 7200)
+    submit_ten_minutes("a", t + 10m, t + 50m)
+    scheduler = start_scheduler(t + 2h)
     expect schedule(t) == "a@600" and scheduler.stdout().contains("Scheduled:")
 
-    submit("b", t + 600, t + 600)
+    submit_ten_minutes("b", t + 10m, t + 10m)
     expect schedule(t) == "b@600 a@1200"
     expect scheduler.stdout().contains("to make room for b")
     expect scheduler.stderr()
@@ -81,12 +91,12 @@ test "a night, from the first block to twilight" with scenarios {
       )
 
     main_host().run_function(() => io.rename("in/a", "in/c"))
-    submit("d.part", t + 1200, t + 1200, 9)
+    submit_ten_minutes("d.part", t + 20m, t + 20m, priority: 9)
     expect schedule(t) == "b@600 c@1200"
 
     wait(10m)
     remove_file("in/b")
-    submit("urgent", t + 900, t + 900, 9)
+    submit_ten_minutes("urgent", t + 15m, t + 15m, priority: 9)
     expect schedule(t) == "b@600 c@1200"
     expect plan_text().contains("running, withdrawn")
       and plan_text().contains("urgent  star    9         no room")
@@ -100,9 +110,9 @@ test "a night, from the first block to twilight" with scenarios {
 test "a block keeps its place while its file is half-written" with scenarios {
   at_observatory(() => {
     t = now()
-    submit("a", t + 600, t + 600)
-    _ = start_scheduler(t + 7200)
-    edited = block_text(t + 900, t + 900, 15)
+    submit_ten_minutes("a", t + 10m, t + 10m)
+    _ = start_scheduler(t + 2h)
+    edited = block_text("star", t + 15m, t + 15m, length: 10m, priority: 15)
     write_file("in/a", edited.trim_suffix("5\n"))
     wait(1m)
     expect schedule(t) == "a@600" and plan_text().contains("half-written")
@@ -116,17 +126,17 @@ test "a block that started while the scheduler was down stays, and twilight can'
     with scenarios {
   at_observatory(() => {
     t = now()
-    submit("a", t + 600, t + 3000)
-    start_scheduler(t + 7200).signal(:kill)
+    submit_ten_minutes("a", t + 10m, t + 50m)
+    start_scheduler(t + 2h).signal(:kill)
     wait(11m)
     remove_file("in/a")
-    submit("b", t + 600, t + 3000, 9)
-    expect run_and_read_log(arguments(t + 1200)) == CommandResult {
+    submit_ten_minutes("b", t + 10m, t + 50m, priority: 9)
+    expect run_and_read_log(arguments(t + 20m)) == CommandResult {
       exit_code: 2,
       stderr: "dropsched: a has started, and wouldn't end before that --twilight\n",
     }
 
-    _ = start_scheduler(t + 7200)
+    _ = start_scheduler(t + 2h)
     expect schedule(t) == "a@600 b@1200"
   })
 }
@@ -134,10 +144,10 @@ test "a block that started while the scheduler was down stays, and twilight can'
 test "a restart whose twilight is a day late still keeps what has started" with scenarios {
   at_observatory(() => {
     t = now()
-    submit("a", t + 600, t + 3000)
-    start_scheduler(t + 7200).signal(:kill)
+    submit_ten_minutes("a", t + 10m, t + 50m)
+    start_scheduler(t + 2h).signal(:kill)
     wait(11m)
-    _ = start_scheduler(t + 7200 + 86400)
+    _ = start_scheduler(t + 26h)
     expect schedule(t) == "a@600"
   })
 }
@@ -145,7 +155,7 @@ test "a restart whose twilight is a day late still keeps what has started" with 
 test "each way that it refuses to start" with scenarios {
   at_observatory(() => {
     t = now()
-    dawn = written(t + 7200)
+    dawn = written(t + 2h)
     expect run_command("in out --twilight dawn").exit_code == 2
     expect run_command(arguments(t)).stderr.contains("has already passed")
     expect run_command("in out --twilight {dawn} --notice 1.5s").exit_code == 2
@@ -154,20 +164,20 @@ test "each way that it refuses to start" with scenarios {
       == CommandResult { exit_code: 1, stderr: "dropsched: \"nowhere\": no such file or folder\n" }
 
     write_file("out/plan.txt", "my notes\n")
-    expect run_command(arguments(t + 7200)).stderr.contains("is damaged")
+    expect run_command(arguments(t + 2h)).stderr.contains("is damaged")
       and plan_text() == "my notes\n"
     remove_file("out/plan.txt")
-    _ = start_scheduler(t + 7200)
-    expect run_command(arguments(t + 7200)).stderr.contains("another scheduler")
+    _ = start_scheduler(t + 2h)
+    expect run_command(arguments(t + 2h)).stderr.contains("another scheduler")
   })
 }
 
 test "the plan is brought up to date when a block starts, and when it ends" with scenarios {
   at_observatory(() => {
     t = now()
-    submit("a", t + 600, t + 600)
-    _ = start_scheduler(t + 7200)
-    wait(Moment.from_seconds(t + 601) - Clock.now())
+    submit_ten_minutes("a", t + 10m, t + 10m)
+    _ = start_scheduler(t + 2h)
+    wait(t + 601s - Clock.now())
     expect plan_text().contains("running")
     wait(10m)
     expect plan_text().contains("over")
@@ -177,9 +187,9 @@ test "the plan is brought up to date when a block starts, and when it ends" with
 test "a new block waits for the notice, which is a minute unless it's given" with scenarios {
   at_observatory(() => {
     t = now()
-    write_file("in/a", block_text(t, t + 3000))
+    write_file("in/a", block_text("star", t, t + 50m, length: 10m))
     (option, minutes) = each(("", 1), (" --notice 5m", 5), (" --notice 0s", 0))
-    _ = start_command("{arguments(t + 7200)}{option}")
+    _ = start_command("{arguments(t + 2h)}{option}")
     wait(1s)
     expect outline(t) == "a=star@{minutes}"
   })
@@ -188,10 +198,13 @@ test "a new block waits for the notice, which is a minute unless it's given" wit
 test "a restart with another twilight moves what it has to, and says why" with scenarios {
   at_observatory(() => {
     t = now()
-    save([("a", block_text(t + 600, t + 600)), ("b", block_text(t + 600, t + 3000))])
-    start_scheduler(t + 7200).signal(:kill)
+    save([
+      ("a", block_text("star", t + 10m, t + 10m, length: 10m)),
+      ("b", block_text("star", t + 10m, t + 50m, length: 10m)),
+    ])
+    start_scheduler(t + 2h).signal(:kill)
     remove_file("in/a")
-    scheduler = start_scheduler(t + 1501)
+    scheduler = start_scheduler(t + 1501s)
     expect schedule(t) == "b@900" and scheduler.stdout().contains("twilight was changed")
   })
 }
@@ -200,7 +213,7 @@ test "it exits if the first plan can't be written" with scenarios {
   at_observatory(() => {
     write_file("out/.keep", "")
     set_disk_fault(:full)
-    ended = run_command(arguments(now() + 7200))
+    ended = run_command(arguments(now() + 2h))
     expect ended.exit_code == 1 and ended.stderr.contains("the plan wasn't saved")
     expect read_file("out/plan.txt") is none
   })
@@ -209,14 +222,14 @@ test "it exits if the first plan can't be written" with scenarios {
 test "astronomers who submit at the same time each get a slot" with scenarios {
   at_observatory(() => {
     t = now()
-    _ = start_scheduler(t + 7200)
+    _ = start_scheduler(t + 2h)
 
     // Some orders stall each disk call for seconds, so that no save ends within the wait.
     sim.set_max_delay(20ms)
     simulate(only: [], () => {
       _ = tasks.map_index(4, n => {
         _ = tasks.sleep(130ms * n)
-        write_file("in/{n}.part", block_text(t + 600, t + 2400))
+        write_file("in/{n}.part", block_text("star", t + 10m, t + 40m, length: 10m))
         main_host().run_function(() => io.rename("in/{n}.part", "in/{n}"))
       })
 
@@ -232,11 +245,11 @@ test "astronomers who submit at the same time each get a slot" with scenarios {
 test "a block that starts while a slow disk is saving its replacement isn't moved" with scenarios {
   at_observatory(() => {
     t = now()
-    submit("a", t + 600, t + 3000)
-    _ = start_scheduler(t + 7200)
-    wait(Moment.from_seconds(t + 595) - Clock.now())
+    submit_ten_minutes("a", t + 10m, t + 50m)
+    _ = start_scheduler(t + 2h)
+    wait(t + 595s - Clock.now())
     set_disk_fault(:slow(3s))
-    submit("b", t + 900, t + 900, 9)
+    submit_ten_minutes("b", t + 15m, t + 15m, priority: 9)
     wait(10s)
     set_disk_fault(:ok)
     wait(1m)
@@ -248,12 +261,12 @@ test "a start that the operator has seen go by stands, whenever a slow disk gets
     with scenarios {
   at_observatory(() => {
     t = now()
-    submit("a", t + 600, t + 3000)
-    _ = start_scheduler(t + 7200)
-    wait(Moment.from_seconds(t + 600 - each(0..40)) - Clock.now())
-    write_file("in/b", block_text(t + 900, t + 900, 9))
+    submit_ten_minutes("a", t + 10m, t + 50m)
+    _ = start_scheduler(t + 2h)
+    wait(t + 10m - 1s * each(0..40) - Clock.now())
+    write_file("in/b", block_text("star", t + 15m, t + 15m, length: 10m, priority: 9))
     set_disk_fault(:slow(each(1s, 3s)))
-    wait(Moment.from_seconds(t + 600) + 100ms - Clock.now())
+    wait(t + 10m + 100ms - Clock.now())
     was_started = schedule(t) == "a@600"
     wait(5m)
     expect schedule(t) == if was_started { "a@600" } else { "b@900 a@1500" }
@@ -263,8 +276,8 @@ test "a start that the operator has seen go by stands, whenever a slow disk gets
 test "a block stays started when the clock is set back" with scenarios {
   at_observatory(() => {
     t = now()
-    submit("a", t + 600, t + 3000)
-    _ = start_scheduler(t + 7200)
+    submit_ten_minutes("a", t + 10m, t + 50m)
+    _ = start_scheduler(t + 2h)
     wait(11m)
     move_clock(-10m)
     remove_file("in/a")
@@ -276,9 +289,9 @@ test "a block stays started when the clock is set back" with scenarios {
 test "the old plan stands while the disk is full, and catches up afterward" with scenarios {
   at_observatory(() => {
     t = now()
-    submit("a", t + 600, t + 3000)
-    scheduler = start_scheduler(t + 7200)
-    write_file("in/b", block_text(t + 900, t + 1200, 9))
+    submit_ten_minutes("a", t + 10m, t + 50m)
+    scheduler = start_scheduler(t + 2h)
+    write_file("in/b", block_text("star", t + 15m, t + 20m, length: 10m, priority: 9))
     set_disk_fault(:full)
     wait(11m)
     expect schedule(t) == "a@600" and scheduler.stderr().contains("the plan wasn't saved")
@@ -291,26 +304,21 @@ test "the old plan stands while the disk is full, and catches up afterward" with
 test "whatever fails during a replan, a restart keeps the block that has started" with scenarios {
   at_observatory(() => {
     t = now()
-    submit("a", t + 600, t + 3000)
-    first = start_scheduler(t + 7200)
+    submit_ten_minutes("a", t + 10m, t + 50m)
+    first = start_scheduler(t + 2h)
     wait(11m)
     remove_file("in/a")
-    write_file("in/b", block_text(t + 600, t + 3000, 9))
+    write_file("in/b", block_text("star", t + 10m, t + 50m, length: 10m, priority: 9))
 
     // A date that jumps may rightly put b later, or end the night.
     simulate(except: [:clock_jump], () => wait(2s))
 
     first.signal(:kill)
     _ = first.wait_for_exit(1m)
-    write_file("in/b", block_text(t + 600, t + 3000, 9))
-    _ = start_scheduler(t + 7200)
+    write_file("in/b", block_text("star", t + 10m, t + 50m, length: 10m, priority: 9))
+    _ = start_scheduler(t + 2h)
     expect schedule(t) == "a@600 b@1200"
   })
-}
-
-// A block of half an hour, which may start from `t` to two hours later.
-fn half_hour(target: Str, t: Int) -> Text {
-  "target: {target}\nlength: 30m\nearliest: {written(t)}\nlatest: {written(t + 7200)}\npriority: 5\n"
 }
 
 // Writes the files at once, and then lets the folder rest.
@@ -325,11 +333,11 @@ fn rename(from: Str, to: Str) {
 
 // The blocks in plan.txt, each as "name=target@minutes after `t`", and then the names that are
 // under "Not taken", each with a question mark.
-fn outline(t: Int) -> Text {
+fn outline(t: Moment) -> Text {
   record = plan_text().lines().last() else panic("there's no plan")
   plan = json.decode_saved<Plan>(record) catch e { panic("{e}") }
   blocks = plan.entries.map(entry => {
-    "{entry.name}={entry.block.target}@{entry.start.map(start => "{(start - t) / 60}") else "none"}"
+    "{entry.name}={entry.block.target}@{entry.start.map(start => "{(start - t.seconds()) / 60}") else "none"}"
   })
 
   (blocks + plan.rejected.map(file => "{file.name}?")).join(" ")
@@ -344,28 +352,28 @@ fn reports(scheduler: HostProcess) -> List<Text> {
 }
 
 // Starts a night on which a.txt holds A, and passes the scene A's start, which is an hour ahead.
-fn with_a_planned(scene: fn(Int, HostProcess)) {
+fn with_a_planned(scene: fn(Moment, HostProcess)) {
   at_observatory(() => {
-    t = now() + 3600
-    save([("a.txt", half_hour("A", t))])
-    scene(t, start_scheduler(t + 14400))
+    t = now() + 1h
+    save([("a.txt", block_text("A", t))])
+    scene(t, start_scheduler(t + 4h))
   })
 }
 
 test "two files that are saved slowly in turn keep their blocks, started or not" with scenarios {
   with_a_planned((t, scheduler) => {
-    save([("b.txt", half_hour("B", t))])
+    save([("b.txt", block_text("B", t))])
     if each(false, true) {
       wait(61m)
       expect plan_text().contains("running")
     }
 
     save([("a.txt", "")])
-    expect outline(t) == "a.txt=A@0 b.txt=B@30 a.txt?"
-    save([("a.txt", half_hour("A", t)), ("b.txt", "")])
-    expect outline(t) == "a.txt=A@0 b.txt=B@30 b.txt?"
-    save([("b.txt", half_hour("B", t))])
-    expect outline(t) == "a.txt=A@0 b.txt=B@30" and reports(scheduler).is_empty()
+    expect outline(t) == "a.txt=A@0 b.txt=B@20 a.txt?"
+    save([("a.txt", block_text("A", t)), ("b.txt", "")])
+    expect outline(t) == "a.txt=A@0 b.txt=B@20 b.txt?"
+    save([("b.txt", block_text("B", t))])
+    expect outline(t) == "a.txt=A@0 b.txt=B@20" and reports(scheduler).is_empty()
   })
 }
 
@@ -373,7 +381,7 @@ test "a stray empty file doesn't take a block that's saved slowly" with scenario
   with_a_planned((t, scheduler) => {
     save([("notes.txt", "")])
     save([("a.txt", "")])
-    save([("a.txt", half_hour("A", t))])
+    save([("a.txt", block_text("A", t))])
     expect outline(t) == "a.txt=A@0 notes.txt?" and reports(scheduler).is_empty()
   })
 }
@@ -381,10 +389,10 @@ test "a stray empty file doesn't take a block that's saved slowly" with scenario
 test "a file that's made as a slow save ends is a new block" with scenarios {
   with_a_planned((t, scheduler) => {
     save([("a.txt", "")])
-    save([("a.txt", half_hour("A", t)), ("b.txt", "")])
+    save([("a.txt", block_text("A", t)), ("b.txt", "")])
     expect outline(t) == "a.txt=A@0 b.txt?"
-    save([("b.txt", half_hour("B", t))])
-    expect outline(t) == "a.txt=A@0 b.txt=B@30" and reports(scheduler).is_empty()
+    save([("b.txt", block_text("B", t))])
+    expect outline(t) == "a.txt=A@0 b.txt=B@20" and reports(scheduler).is_empty()
     expect scheduler.stdout()
       .lines()
       .any(line => line.contains("b.txt") and line.contains("newly submitted"))
@@ -398,8 +406,7 @@ test "a block whose empty file is removed doesn't live on in a stray one" with s
     remove_file("in/a.txt")
     wait(1s)
     expect outline(t) == "notes.txt?"
-    expect reports(scheduler)
-      == ["withdrawn a.txt was at {times.clock(Second(t))} its file is gone"]
+    expect reports(scheduler) == ["withdrawn a.txt was at {time_of_day(t)} its file is gone"]
   })
 }
 
@@ -409,7 +416,7 @@ test "a block follows its empty file through a rename" with scenarios {
     save([("a.txt", "")])
     rename("a.txt", "z.txt")
     wait(1s)
-    save([("z.txt", half_hour("A", t))])
+    save([("z.txt", block_text("A", t))])
     expect outline(t) == "z.txt=A@0 notes.txt?"
     expect reports(scheduler) == ["renamed z.txt it was a.txt"]
   })
@@ -417,12 +424,12 @@ test "a block follows its empty file through a rename" with scenarios {
 
 test "valid files that swap names keep their blocks" with scenarios {
   with_a_planned((t, scheduler) => {
-    save([("b.txt", half_hour("B", t))])
+    save([("b.txt", block_text("B", t))])
     rename("a.txt", "swap.tmp")
     rename("b.txt", "a.txt")
     rename("swap.tmp", "b.txt")
     wait(1s)
-    expect outline(t) == "b.txt=A@0 a.txt=B@30"
+    expect outline(t) == "b.txt=A@0 a.txt=B@20"
     expect reports(scheduler) == ["renamed b.txt it was a.txt", "renamed a.txt it was b.txt"]
   })
 }
@@ -432,8 +439,8 @@ test "a slow save that ends while the scheduler is down keeps its block" with sc
     save([("notes.txt", "")])
     save([("a.txt", "")])
     first.signal(:kill)
-    save([("a.txt", half_hour("A", t))])
-    second = start_scheduler(t + 14400)
+    save([("a.txt", block_text("A", t))])
+    second = start_scheduler(t + 4h)
     expect outline(t) == "a.txt=A@0 notes.txt?" and reports(second).is_empty()
   })
 }
@@ -445,13 +452,13 @@ test "a started block whose empty file is removed doesn't take the next slow sav
     remove_file("in/a.txt")
     wait(1s)
     save([("b.txt", "")])
-    save([("b.txt", half_hour("B", t))])
-    expect outline(t) == "a.txt=A@0 b.txt=B@30"
+    save([("b.txt", block_text("B", t))])
+    expect outline(t) == "a.txt=A@0 b.txt=B@20"
 
     // Nor is it observed again if its file comes back.
     save([("a.txt", "")])
-    save([("a.txt", half_hour("A", t))])
-    expect outline(t) == "a.txt=A@0 b.txt=B@30"
+    save([("a.txt", block_text("A", t))])
+    expect outline(t) == "a.txt=A@0 b.txt=B@20"
   })
 }
 
@@ -469,7 +476,7 @@ test "a running block that an editor saves in a busy folder isn't observed again
       for _ in 0..20 {
         rename("a.txt", "a.txt~")
         _ = tasks.sleep(200ms)
-        write_file("in/a.txt", half_hour("A2", t))
+        write_file("in/a.txt", block_text("A2", t))
         _ = tasks.sleep(130ms)
       }
     })
@@ -501,11 +508,11 @@ fn Editor.finish(self, name: Str, contents: Str) {
 // A save takes up to 240 ms, and the next one begins up to 255 ms later.
 data Save { editor: Editor, is_of_a: Bool, hurry: u8, pause: u8 }
 
-fn Save.make(self, t: Int) {
+fn Save.make(self, t: Moment) {
   (name, target) = if @is_of_a { ("a.txt", "A") } else { ("b.txt", "B") }
-  @editor.begin(name, half_hour(target, t))
+  @editor.begin(name, block_text(target, t))
   _ = tasks.sleep(Duration.from_ms(240 - @hurry % 240))
-  @editor.finish(name, half_hour(target, t))
+  @editor.finish(name, block_text(target, t))
   _ = tasks.sleep(Duration.from_ms(@pause))
 }
 
@@ -515,7 +522,7 @@ test "no run of saves withdraws a block, in a quiet folder or a busy one" (
 ) with scenarios {
   set_time_limit(120s)
   with_a_planned((t, scheduler) => {
-    save([("b.txt", half_hour("B", t))])
+    save([("b.txt", block_text("B", t))])
     if is_busy {
       in_a_busy_folder(() => for one in saves { one.make(t) })
     } else {
@@ -524,17 +531,17 @@ test "no run of saves withdraws a block, in a quiet folder or a busy one" (
 
     remove_file("in/log")
     wait(1s)
-    expect reports(scheduler).is_empty() and outline(t) == "a.txt=A@0 b.txt=B@30"
+    expect reports(scheduler).is_empty() and outline(t) == "a.txt=A@0 b.txt=B@20"
   })
 }
 
 test "the night goes on when standard output is closed" with scenarios {
   with_a_planned((t, scheduler) => {
     scheduler.close_output()
-    save([("b.txt", half_hour("B", t))])
+    save([("b.txt", block_text("B", t))])
     remove_file("in/a.txt")
     wait(1s)
-    expect outline(t) == "b.txt=B@30" and scheduler.stderr().contains("its file is gone")
+    expect outline(t) == "b.txt=B@20" and scheduler.stderr().contains("its file is gone")
     expect scheduler.wait_for_exit(6h) == 0
   })
 }
@@ -542,10 +549,10 @@ test "the night goes on when standard output is closed" with scenarios {
 test "a scheduler whose plan folder is replaced doesn't share the new one" with scenarios {
   with_a_planned((t, first) => {
     main_host().run_function(() => io.rename("out", "earlier"))
-    second = start_scheduler(t + 14400)
-    save([("b.txt", half_hour("B", t))])
+    second = start_scheduler(t + 4h)
+    save([("b.txt", block_text("B", t))])
     expect first.exit_code() == 1 and first.stderr().contains("another scheduler")
-    expect second.exit_code() is none and outline(t) == "a.txt=A@0 b.txt=B@30"
+    expect second.exit_code() is none and outline(t) == "a.txt=A@0 b.txt=B@20"
   })
 }
 
@@ -557,41 +564,36 @@ test "however the plan folder is replaced, the first to use the new one keeps it
     is_moved = each(true, false)
     main_host()
       .run_function(() => if is_moved { io.rename("out", "x") } else { io.remove_tree("out") })
-    if each(false, true) { save([("b.txt", half_hour("B", t))]) }  // It finds no folder.
+    if each(false, true) { save([("b.txt", block_text("B", t))]) }  // It finds no folder.
     main_host().run_function(() => io.make_folders("out"))
 
     is_first_sooner = each(true, false)
     if is_first_sooner {
-      save([("b.txt", half_hour("B", t))])
+      save([("b.txt", block_text("B", t))])
       wait(10s)
     }
 
-    second = start_scheduler(t + 14400)
-    save([("b.txt", half_hour("B", t))])
+    second = start_scheduler(t + 4h)
+    save([("b.txt", block_text("B", t))])
     wait(10s)
     (kept, refused) = if is_first_sooner { (first, second) } else { (second, first) }
     expect kept.exit_code() is none
     expect refused.exit_code() == 1 and refused.stderr().contains("another scheduler")
-    expect outline(t) == if is_first_sooner { "a.txt=A@0 b.txt=B@30" } else { "b.txt=B@2" }
+    expect outline(t) == if is_first_sooner { "a.txt=A@0 b.txt=B@20" } else { "b.txt=B@2" }
   })
 }
 
-// A block of twenty minutes, which may start from `t` to two hours later.
-fn m31(t: Int, priority: Int = 5) -> Text {
-  "target: M31\nlength: 20m\nearliest: {written(t)}\nlatest: {written(t + 7200)}\npriority: {priority}\n"
-}
-
 fn start_without_notice() -> HostProcess {
-  process = start_command("{arguments(now() + 8 * 3600)} --notice 0s")
+  process = start_command("{arguments(now() + 8h)} --notice 0s")
   wait(1s)
   process
 }
 
 // Starts a night with m31.txt, and passes the scene its start, which is an hour ahead.
-fn with_m31_planned(scene: fn(Int, HostProcess)) {
+fn with_m31_planned(scene: fn(Moment, HostProcess)) {
   at_observatory(() => {
-    t = now() + 3600
-    save([("m31.txt", m31(t))])
+    t = now() + 1h
+    save([("m31.txt", block_text("M31", t))])
     scene(t, start_without_notice())
   })
 }
@@ -599,7 +601,7 @@ fn with_m31_planned(scene: fn(Int, HostProcess)) {
 test "the backup that patch leaves doesn't take the block" with scenarios {
   with_m31_planned((t, scheduler) => {
     rename("m31.txt", "m31.txt.orig")
-    save([("m31.txt", m31(t, 6))])
+    save([("m31.txt", block_text("M31", t, priority: 6))])
     expect outline(t) == "m31.txt=M31@0" and reports(scheduler).is_empty()
     expect plan_text().contains("m31.txt  M31     6")
   })
@@ -609,7 +611,7 @@ test "a running block that a script saves through a temporary file isn't observe
     with scenarios {
   with_m31_planned((t, scheduler) => {
     wait(1h)
-    save([("tmpwm7mg4z1", m31(t, 6))])
+    save([("tmpwm7mg4z1", block_text("M31", t, priority: 6))])
     wait(1s)
     expect outline(t) == "m31.txt=M31@0 tmpwm7mg4z1?"
     rename("tmpwm7mg4z1", "m31.txt")
@@ -646,14 +648,18 @@ fn not_taken() -> List<Text> {
 
 test "a file whose name may be a block's isn't passed over without a word" with scenarios {
   at_observatory(() => {
-    t = now() + 3600
+    t = now() + 1h
     listed = ["4913", "sedna2003", "tmpk3x9a_b2"]
-    for name in listed { write_file("in/{name}", m31(t)) }
+    for name in listed { write_file("in/{name}", block_text("M31", t)) }
     for name in ["m31.ORIG", "m31.txt.rej", ".m31.txt.swp", "sedna200~", "sedna2004/m31.txt"] {
-      write_file("in/{name}", m31(t))
+      write_file("in/{name}", block_text("M31", t))
     }
 
-    save([("tmpk3x9a_b2.txt", m31(t)), ("tmpk3x9a_b", m31(t)), ("original", m31(t))])
+    save([
+      ("tmpk3x9a_b2.txt", block_text("M31", t)),
+      ("tmpk3x9a_b", block_text("M31", t)),
+      ("original", block_text("M31", t)),
+    ])
     for is_restart in [false, true] {
       scheduler = start_without_notice()
       expect outline(t)
@@ -667,9 +673,9 @@ test "a file whose name may be a block's isn't passed over without a word" with 
 
 test "the row for a temporary name comes and goes with its file" with scenarios {
   at_observatory(() => {
-    t = now() + 3600
+    t = now() + 1h
     scheduler = start_without_notice()
-    save([("sedna2003", m31(t))])
+    save([("sedna2003", block_text("M31", t))])
     expect outline(t) == "sedna2003?"
     expect scheduler.stdout().contains("ignored  sedna2003    {looks_temporary}")
 
@@ -681,7 +687,7 @@ test "the row for a temporary name comes and goes with its file" with scenarios 
     wait(1s)
     expect outline(t) == "sedna2003?"
     expect reports(scheduler)
-      == ["withdrawn sedna2003.txt was at {times.clock(Second(t))} its file is gone"]
+      == ["withdrawn sedna2003.txt was at {time_of_day(t)} its file is gone"]
 
     remove_file("in/sedna2003")
     wait(1s)
@@ -706,11 +712,11 @@ fn rename_unreported(from: Str, to: Str) {
 
 test "an edit that isn't reported moves its block before the old start" with scenarios {
   at_observatory(() => {
-    t = now() + 31
-    save([("m31.txt", m31(t))])
+    t = now() + 31s
+    save([("m31.txt", block_text("M31", t))])
     scheduler = start_without_notice()
     expect outline(t) == "m31.txt=M31@0"
-    write_unreported("m31.txt", m31(t + 7200).replace(written(t + 14400), written(t + 7200)))
+    write_unreported("m31.txt", block_text("M31", t + 2h, t + 2h))
     wait(15s)
     expect outline(t) == "m31.txt=M31@120"
     wait(1m)
@@ -720,7 +726,7 @@ test "an edit that isn't reported moves its block before the old start" with sce
 
 test "while nothing changes, nothing is printed, logged or saved" with scenarios {
   with_m31_planned((t, scheduler) => {
-    save([("mistake", "target: M31\n"), ("sedna2003", m31(t))])
+    save([("mistake", "target: M31\n"), ("sedna2003", block_text("M31", t))])
     expect outline(t) == "m31.txt=M31@0 mistake? sedna2003?"
     before = (scheduler.stdout(), scheduler.stderr(), plan_text(), plan_stat())
     wait(40s)
@@ -734,9 +740,9 @@ type Name = a | b | sedna2003
 type Star = vega | rigel | deneb
 type Act = write(Name, Star) | empty(Name) | remove(Name) | rename(Name, Name)
 
-fn Act.make_unreported(self, t: Int) {
+fn Act.make_unreported(self, t: Moment) {
   match self {
-    :write(name, star) => write_unreported(name.name, half_hour(star.name, t))
+    :write(name, star) => write_unreported(name.name, block_text(star.name, t))
     :empty(name) => write_unreported(name.name, "")
     :remove(name) => remove_unreported(name.name)
     :rename(from, to) => rename_unreported(from.name, to.name)
@@ -748,8 +754,8 @@ test "whatever changes unreported, the plan agrees with the folder within 15 sec
 ) with scenarios {
   set_time_limit(120s)
   at_observatory(() => {
-    t = now() + 3600
-    _ = start_scheduler(t + 14400)
+    t = now() + 1h
+    _ = start_scheduler(t + 4h)
     for acts in rounds {
       for act in acts { act.make_unreported(t) }
       wait(15s)
@@ -760,7 +766,7 @@ test "whatever changes unreported, the plan agrees with the folder within 15 sec
           continue
         }
 
-        star = Star.all.first_where(star => contents == half_hour(star.name, t))
+        star = Star.all.first_where(star => contents == block_text(star.name, t))
         if star is some(valid) and name is not :sedna2003 {
           expect rows.any(row => row.starts_with("{name.name}={valid.name}@"))
           expect not rows.has("{name.name}?")
@@ -775,11 +781,11 @@ test "whatever changes unreported, the plan agrees with the folder within 15 sec
 // The file is missing for up to 240 ms. It's then back for long enough that a look can find it.
 data UnreportedSave { is_of_a: Bool, hurry: u8, pause: u8 }
 
-fn UnreportedSave.make(self, t: Int) {
+fn UnreportedSave.make(self, t: Moment) {
   (name, target) = if @is_of_a { ("a.txt", "A") } else { ("b.txt", "B") }
   remove_unreported(name)
   _ = tasks.sleep(Duration.from_ms(240 - @hurry % 240))
-  write_unreported(name, half_hour(target, t))
+  write_unreported(name, block_text(target, t))
   _ = tasks.sleep(20ms + Duration.from_ms(@pause))
 }
 
@@ -789,7 +795,7 @@ test "no run of unreported saves withdraws a block, whatever else is reported" (
 ) with scenarios {
   set_time_limit(120s)
   with_a_planned((t, scheduler) => {
-    save([("b.txt", half_hour("B", t))])
+    save([("b.txt", block_text("B", t))])
     wait(3s)  // The saves then take in a look at the folder.
     if is_busy {
       in_a_busy_folder(() => for one in saves { one.make(t) })
@@ -799,7 +805,7 @@ test "no run of unreported saves withdraws a block, whatever else is reported" (
 
     remove_file("in/log")
     wait(15s)
-    expect reports(scheduler).is_empty() and outline(t) == "a.txt=A@0 b.txt=B@30"
+    expect reports(scheduler).is_empty() and outline(t) == "a.txt=A@0 b.txt=B@20"
   })
 }
 
@@ -822,10 +828,10 @@ test "the night goes on through each outage of the submission folder, which is l
       expect (scheduler.stdout(), plan_text(), plan_stat()) == before
 
       // Either a look or a replan finds that it's over.
-      if each(true, false) { wait(6s) } else { save([("m31.txt", m31(t))]) }
+      if each(true, false) { wait(6s) } else { save([("m31.txt", block_text("M31", t))]) }
     }
 
-    save([("b.txt", half_hour("B", t))])
+    save([("b.txt", block_text("B", t))])
     expect outline(t) == "m31.txt=M31@0 b.txt=B@20"
   })
 }
@@ -833,7 +839,7 @@ test "the night goes on through each outage of the submission folder, which is l
 test "what changed during an outage reaches the plan after it" with scenarios {
   with_m31_planned((t, _) => {
     deny(["in"])
-    write_unreported("b.txt", half_hour("B", t))
+    write_unreported("b.txt", block_text("B", t))
     wait(1m)
     deny([])
     wait(6s)
@@ -850,15 +856,9 @@ test "a replan that can't list the submission folder exits, and leaves the plan"
   })
 }
 
-// From here on, times are in minutes after `t`, unless they're added to it.
-fn observation(t: Int, earliest: Int, latest: Int, priority: Int = 5, minutes: Int = 20) -> Text {
-  window = "earliest: {written(t + earliest * 60)}\nlatest: {written(t + latest * 60)}"
-  "target: X\nlength: {minutes}m\n{window}\npriority: {priority}\n"
-}
-
-fn closure(t: Int, from: Int, until: Int?) -> Text {
-  end = until.map(minute => written(t + minute * 60)) else "further notice"
-  "{written(t + from * 60)}, {end}, rain\n"
+// A line of closed.txt.
+fn closure(from: Moment, until: Moment?) -> Text {
+  "{written(from)}, {until.map(written) else "further notice"}, rain\n"
 }
 
 fn save_closed(contents: Str) {
@@ -897,16 +897,16 @@ fn told(scheduler: HostProcess, action: Str) -> Int {
 }
 
 // Passes the scene a time that's an hour ahead.
-fn before_the_night(scene: fn(Int)) { at_observatory(() => scene(now() + 3600)) }
+fn before_the_night(scene: fn(Moment)) { at_observatory(() => scene(now() + 1h)) }
 
 test "a closure moves the block in its way, which stays there when it's lifted" with scenarios {
   before_the_night(t => {
-    save([("a.txt", observation(t, 0, 120)), ("b.txt", observation(t, 180, 180))])
+    save([("a.txt", block_text("X", t)), ("b.txt", block_text("X", t + 180m, t + 180m))])
     scheduler = start_without_notice()
     expect outline(t) == "a.txt=X@0 b.txt=X@180" and read_file("out/closed.txt") is none
 
-    save_closed(closure(t, 10, 60))
-    expect closures_shown() == closure(t, 10, 60) and told(scheduler, "closed") == 1
+    save_closed(closure(t + 10m, t + 60m))
+    expect closures_shown() == closure(t + 10m, t + 60m) and told(scheduler, "closed") == 1
     expect outline(t) == "a.txt=X@60 b.txt=X@180" and note("a.txt") == "the dome is closed"
 
     remove_file("out/closed.txt")
@@ -918,10 +918,14 @@ test "a closure moves the block in its way, which stays there when it's lifted" 
 
 test "closures are there from the first plan, and reordering them prints nothing" with scenarios {
   before_the_night(t => {
-    lines: List<Text> = [closure(t, 60, 70), closure(t, 30, 60), closure(t, 20, 40)]
+    lines: List<Text> = [
+      closure(t + 60m, t + 70m),
+      closure(t + 30m, t + 60m),
+      closure(t + 20m, t + 40m),
+    ]
     save_closed(lines.join(""))
-    save([("a.txt", observation(t, 0, 0)), ("b.txt", observation(t, 70, 70))])
-    save([("c.txt", observation(t, 1, 69, 99))])
+    save([("a.txt", block_text("X", t, t)), ("b.txt", block_text("X", t + 70m, t + 70m))])
+    save([("c.txt", block_text("X", t + 1m, t + 69m, priority: 99))])
     scheduler = start_without_notice()
     expect closures_shown() == lines.reversed().join("") and told(scheduler, "closed") == 3
     expect outline(t) == "a.txt=X@0 b.txt=X@70 c.txt=X@none"
@@ -936,9 +940,12 @@ test "closures are there from the first plan, and reordering them prints nothing
 test "a block in a closure's way only pushes out a lower priority" with scenarios {
   before_the_night(t => {
     priority = each(4, 5)
-    save([("a.txt", observation(t, 0, 60)), ("b.txt", observation(t, 60, 60, priority))])
+    save([
+      ("a.txt", block_text("X", t, t + 60m)),
+      ("b.txt", block_text("X", t + 60m, t + 60m, priority: priority)),
+    ])
     _ = start_without_notice()
-    save_closed(closure(t, 0, 60))
+    save_closed(closure(t, t + 60m))
     if priority == 4 {
       expect outline(t) == "a.txt=X@60 b.txt=X@none" and note("b.txt") == "to make room for a.txt"
     } else {
@@ -951,39 +958,42 @@ test "a block in a closure's way only pushes out a lower priority" with scenario
 
 test "a running block keeps its times, and says how much of it is lost" with scenarios {
   before_the_night(s => {
-    save([("m31.txt", observation(s, 0, 0)), ("m42.txt", observation(s, 0, 180))])
+    save([("m31.txt", block_text("X", s, s)), ("m42.txt", block_text("X", s, s + 180m))])
     scheduler = start_without_notice()
     wait(1h)
     expect outline(s) == "m31.txt=X@0 m42.txt=X@20" and note("m31.txt") == "running"
 
-    for lines in [closure(s, 8, none), closure(s, 8, none) + closure(s, 10, 15)] {
+    for lines in [closure(s + 8m, none), closure(s + 8m, none) + closure(s + 10m, s + 15m)] {
       save_closed(lines)
       expect outline(s) == "m31.txt=X@0 m42.txt=X@none" and told(scheduler, "interrupted") == 1
       expect note("m31.txt") == "running, dome closed for 00:12:00 of it"
     }
 
-    save_closed(closure(s, 8, 12) + closure(s, 10, 15))
+    save_closed(closure(s + 8m, s + 12m) + closure(s + 10m, s + 15m))
     expect note("m31.txt") == "running, dome closed for 00:07:00 of it"
     expect outline(s) == "m31.txt=X@0 m42.txt=X@20" and note("m42.txt") == "room opened up"
     expect told(scheduler, "interrupted") == 2
 
     wait(21m)
-    save_closed(closure(s, -5, 1))
+    save_closed(closure(s - 5m, s + 1m))
     expect note("m31.txt") == "over, dome closed for 00:01:00 of it"
-    save([("again.txt", observation(s, 0, 180))])
+    save([("again.txt", block_text("X", s, s + 180m))])
     expect outline(s) == "m31.txt=X@0 m42.txt=X@20 again.txt=X@40"
   })
 }
 
 test "a closure that isn't reported moves a block that's due within the notice" with scenarios {
   at_observatory(() => {
-    t = now() + 90
+    t = now() + 90s
     save_closed("# Open\n")
-    save([("a.txt", observation(t, 0, 60))])
-    scheduler = start_scheduler(t + 8 * 3600)
+    save([("a.txt", block_text("X", t, t + 60m))])
+    scheduler = start_scheduler(t + 8h)
     wait(58s)
     expect outline(t) == "a.txt=X@0"
-    main_host().edit_disk(disk => { disk.files["out/closed.txt"] = closure(t, -5, 10).bytes })
+    main_host().edit_disk(disk => {
+      disk.files["out/closed.txt"] = closure(t - 5m, t + 10m).bytes
+    })
+
     wait(15s)
     expect outline(t) == "a.txt=X@10"
     wait(1m)
@@ -1000,24 +1010,24 @@ fn trouble() -> Text? {
 
 test "an empty or mistaken closed.txt leaves the dome closed, even after a restart" with scenarios {
   before_the_night(t => {
-    save_closed(closure(t, 0, 60))
-    save([("b.txt", observation(t, 30, 30))])
+    save_closed(closure(t, t + 60m))
+    save([("b.txt", block_text("X", t + 30m, t + 30m))])
     first = start_without_notice()
     for index, (contents, start) in [
       ("", "it's empty"),
-      (closure(t, 100, 110).trim_end(), "line 1: it has no line break"),
-      ("# Fog\n{closure(t, 100, 100)}"[..], "line 2: until should be later"),
+      (closure(t + 100m, t + 110m).trim_end(), "line 1: it has no line break"),
+      ("# Fog\n{closure(t + 100m, t + 100m)}"[..], "line 2: until should be later"),
     ] {
       save_closed(contents)
-      save([("b.txt", observation(t, 30, 30))])
+      save([("b.txt", block_text("X", t + 30m, t + 30m))])
       expect trouble()?.starts_with(start) == true and told(first, "ignored") == index + 1
-      expect closures_shown() == closure(t, 0, 60) and outline(t) == "b.txt=X@none"
+      expect closures_shown() == closure(t, t + 60m) and outline(t) == "b.txt=X@none"
     }
 
     first.signal(:kill)
     second = start_without_notice()
     expect trouble() == "line 2: until should be later than from; its last good version stands"
-    expect closures_shown() == closure(t, 0, 60) and outline(t) == "b.txt=X@none"
+    expect closures_shown() == closure(t, t + 60m) and outline(t) == "b.txt=X@none"
     expect told(second, "ignored") == 0 and told(second, "closed") == 0
 
     save_closed("# Fog\n")
@@ -1027,10 +1037,10 @@ test "an empty or mistaken closed.txt leaves the dome closed, even after a resta
 
 test "nine blocks that arrive one at a time fill three gaps exactly" with scenarios {
   before_the_night(t => {
-    save_closed(closure(t, 30, 60) + closure(t, 100, 120) + closure(t, 170, none))
+    save_closed(closure(t + 30m, t + 60m) + closure(t + 100m, t + 120m) + closure(t + 170m, none))
     _ = start_without_notice()
     for minutes in [5, 6, 8, 10, 14, 15, 17, 20, 25] {
-      save([("{minutes}.txt", observation(t, 0, 170, 5, minutes))])
+      save([("{minutes}.txt", block_text("X", t, t + 170m, length: 1m * minutes))])
     }
 
     expect rows("Scheduled").size == 9 and rows("Unscheduled").is_empty()
@@ -1038,10 +1048,10 @@ test "nine blocks that arrive one at a time fill three gaps exactly" with scenar
 }
 
 // Starts a night on which a closure keeps out b.txt.
-fn with_b_kept_out(scene: fn(Int, HostProcess)) {
+fn with_b_kept_out(scene: fn(Moment, HostProcess)) {
   before_the_night(t => {
-    save_closed(closure(t, 0, 60))
-    save([("b.txt", observation(t, 30, 30))])
+    save_closed(closure(t, t + 60m))
+    save([("b.txt", block_text("X", t + 30m, t + 30m))])
     scene(t, start_without_notice())
   })
 }
@@ -1061,12 +1071,12 @@ test "whatever becomes of closed.txt, its last good version stands, and is never
 ) with scenarios {
   set_time_limit(120s)
   with_b_kept_out((t, first) => {
-    var good = closure(t, 0, 60), is_clear = false, scheduler = copy first
+    var good = closure(t, t + 60m), is_clear = false, scheduler = copy first
     for (version, is_reported, is_stopped) in steps {
       contents: Text? = match version {
         :closed_for(from, length) => {
           (start, end) = (Int(from % 60), Int(from % 60) + length + 1)
-          (good, is_clear) = (closure(t, start, end), end <= 30 or start >= 50)
+          (good, is_clear) = (closure(t + 1m * start, t + 1m * end), end <= 30 or start >= 50)
           good
         }
         :comment | :removed => {
@@ -1075,8 +1085,8 @@ test "whatever becomes of closed.txt, its last good version stands, and is never
         }
         :emptied => ""
         :blank => " \n\n"
-        :cut_short => closure(t, 100, 110).trim_end()
-        :mistaken => closure(t, 100, 110) + closure(t, 100, 90)
+        :cut_short => closure(t + 100m, t + 110m).trim_end()
+        :mistaken => closure(t + 100m, t + 110m) + closure(t + 100m, t + 90m)
       }
 
       if is_stopped { scheduler.signal(:kill) }
@@ -1104,7 +1114,7 @@ test "a closed.txt of only blank lines leaves the dome closed" with scenarios {
   with_b_kept_out((t, _) => {
     for contents in ["\n", "  \n  \n"] {
       save_closed(contents)
-      expect closures_shown() == closure(t, 0, 60) and outline(t) == "b.txt=X@none"
+      expect closures_shown() == closure(t, t + 60m) and outline(t) == "b.txt=X@none"
       expect trouble() == "it's empty; its last good version stands"
     }
 
@@ -1132,13 +1142,13 @@ test "an editor that moves closed.txt away to save it lifts nothing" with scenar
       () => for _ in 0..30 {
         change_closed(none, is_reported)
         _ = tasks.sleep(230ms)
-        change_closed(closure(t, 0, 60), is_reported)
+        change_closed(closure(t, t + 60m), is_reported)
         _ = tasks.sleep(if is_reported { 0ms } else { 20ms })
       }
     )
 
     wait(15s)
-    expect told(scheduler, "lifted") == 0 and closures_shown() == closure(t, 0, 60)
+    expect told(scheduler, "lifted") == 0 and closures_shown() == closure(t, t + 60m)
   })
 }
 
@@ -1146,7 +1156,7 @@ test "a busy folder holds up a closure no longer than it would a block" with sce
   with_m31_planned((t, _) => {
     in_a_busy_folder(() => {
       _ = tasks.sleep(500ms * each(1..6))
-      write_file("out/closed.txt", closure(t, 0, 60))
+      write_file("out/closed.txt", closure(t, t + 60m))
       _ = tasks.sleep(2500ms)
       expect outline(t) == "m31.txt=M31@60 log?"
     })
@@ -1155,7 +1165,7 @@ test "a busy folder holds up a closure no longer than it would a block" with sce
 
 test "a good version that's read while the disk is full is the one that stands" with scenarios {
   with_m31_planned((t, _) => {
-    write_file("out/closed.txt", closure(t, 0, 60))
+    write_file("out/closed.txt", closure(t, t + 60m))
     set_disk_fault(:full)
     wait(10s)
     change_closed("", false)
@@ -1170,7 +1180,7 @@ test "a plan folder that's away for a while doesn't open the dome" with scenario
   with_b_kept_out((t, scheduler) => {
     save_closed("")
     main_host().run_function(() => io.rename("out", "away"))
-    save([("c.txt", observation(t, 90, 90))])
+    save([("c.txt", block_text("X", t + 90m, t + 90m))])
     wait(10s)
     main_host().run_function(() => io.rename("away", "out"))
     wait(10s)
@@ -1189,22 +1199,22 @@ test "whatever fails as closed.txt is emptied, a restart finds the dome closed" 
     first.signal(:kill)
     _ = first.wait_for_exit(1m)
     _ = start_without_notice()
-    expect closures_shown() == closure(t, 0, 60) and trouble() is not none
+    expect closures_shown() == closure(t, t + 60m) and trouble() is not none
   })
 }
 
 // Passes the scene a time from which an earlier night's plan has the dome closed.
-fn after_a_closed_night(scene: fn(Int)) {
+fn after_a_closed_night(scene: fn(Moment)) {
   before_the_night(t => {
-    save_closed(closure(t, 0, none))
-    expect run_command("{arguments(now() + 10)} --notice 0s").exit_code == 0
-    save([("a.txt", observation(t, 0, 120))])
+    save_closed(closure(t, none))
+    expect run_command("{arguments(now() + 10s)} --notice 0s").exit_code == 0
+    save([("a.txt", block_text("X", t))])
     scene(t)
   })
 }
 
 fn start_new_night() -> HostProcess {
-  process = start_command("{arguments(now() + 20 * 3600)} --notice 0s")
+  process = start_command("{arguments(now() + 20h)} --notice 0s")
   wait(1s)
   process
 }
@@ -1212,7 +1222,7 @@ fn start_new_night() -> HostProcess {
 test "a new night that begins with a bad closed.txt keeps the old plan's closures" with scenarios {
   after_a_closed_night(t => {
     (contents, problem) = each(
-      (closure(t, 0, none) + "oops\n", "line 2: "),
+      (closure(t, none) + "oops\n", "line 2: "),
       ("", "it's empty"),
       ("\n", "it's empty"),
       ("# Open\n", "it can't be read"),
@@ -1223,12 +1233,12 @@ test "a new night that begins with a bad closed.txt keeps the old plan's closure
     // The second of these nights replaces a plan that had only kept its closures.
     for _ in 0..2 {
       scheduler = start_new_night()
-      expect closures_shown() == closure(t, 0, none) and trouble()?.starts_with(problem) == true
+      expect closures_shown() == closure(t, none) and trouble()?.starts_with(problem) == true
       expect told(scheduler, "closed") == 1 and told(scheduler, "ignored") == 1
       expect outline(t) == "a.txt=X@none" and note("a.txt") == "the dome is closed"
       scheduler.signal(:kill)
       wait(24h)
-      save([("a.txt", observation(t, 0, 72 * 60))])
+      save([("a.txt", block_text("X", t, t + 72h))])
     }
   })
 }
@@ -1253,9 +1263,9 @@ test "astronomers who submit as the operator closes the dome each get a slot aft
       _ = tasks.map_index(4, n => {
         _ = tasks.sleep(170ms * n)
         if n == 2 {
-          write_file("out/closed.txt", closure(t, 0, 60))
+          write_file("out/closed.txt", closure(t, t + 60m))
         } else {
-          write_file("in/{n}", observation(t, 0, 100))
+          write_file("in/{n}", block_text("X", t, t + 100m))
         }
       })
 
@@ -1277,9 +1287,8 @@ test "while closed.txt doesn't change, nothing is printed, logged or saved" with
 }
 
 fn start_with_subfolders(plan_folder: Str = "out") -> HostProcess {
-  process = start_command(
-    "--subfolders in {plan_folder} --twilight {written(now() + 8 * 3600)} --notice 0s"
-  )
+  process =
+    start_command("--subfolders in {plan_folder} --twilight {written(now() + 8h)} --notice 0s")
   wait(1s)
   process
 }
@@ -1293,7 +1302,11 @@ test "--help gives --subfolders" with scenarios {
 test "files that are alike in different subfolders are different blocks, given the option"
     with scenarios {
   before_the_night(t => {
-    save([("m31.txt", m31(t)), ("bob/m31.txt", m31(t)), ("ann/m31.txt", m31(t))])
+    save([
+      ("m31.txt", block_text("M31", t)),
+      ("bob/m31.txt", block_text("M31", t)),
+      ("ann/m31.txt", block_text("M31", t)),
+    ])
     if each(true, false) {
       _ = start_with_subfolders()
       expect schedule(t) == "ann/m31.txt@0 bob/m31.txt@1200 m31.txt@2400"
@@ -1308,11 +1321,11 @@ test "a subfolder may come and go during the night" with scenarios {
   before_the_night(t => {
     scheduler = start_with_subfolders()
     main_host().run_function(() => io.make_folders("in/cy"))
-    save([("cy/a.txt", m31(t))])
+    save([("cy/a.txt", block_text("M31", t))])
     expect schedule(t) == "cy/a.txt@0" and scheduler.stdout().contains("scheduled  cy/a.txt")
     expect scheduler.stderr().contains(`"file":"cy/a.txt"`)
 
-    write_unreported("cy/a.txt", m31(t, 6))
+    write_unreported("cy/a.txt", block_text("M31", t, priority: 6))
     wait(15s)
     expect plan_text().contains("cy/a.txt  M31     6")
 
@@ -1324,7 +1337,7 @@ test "a subfolder may come and go during the night" with scenarios {
 
 test "moving a file into a subfolder is a rename, and so is renaming the subfolder" with scenarios {
   before_the_night(t => {
-    save([("a.txt", m31(t)), ("ann/b.txt", observation(t, 0, 120))])
+    save([("a.txt", block_text("M31", t)), ("ann/b.txt", block_text("X", t))])
     scheduler = start_with_subfolders()
     rename("a.txt", "ann/a.txt")
     wait(3s)
@@ -1338,8 +1351,8 @@ test "moving a file into a subfolder is a rename, and so is renaming the subfold
 test "deeper folders, links and the plan folder give no blocks, and bring no replans"
     with scenarios {
   before_the_night(t => {
-    save([("ann/old/a.txt", m31(t)), ("tonight/closed.txt", "# Open\n")])
-    write_file("elsewhere/b.txt", m31(t))
+    save([("ann/old/a.txt", block_text("M31", t)), ("tonight/closed.txt", "# Open\n")])
+    write_file("elsewhere/b.txt", block_text("M31", t))
     main_host().run_function(() => {
       file_details.make_symlink("../elsewhere", "in/bob")
       file_details.make_symlink("in/tonight", "out")  // The helpers look for the plan there.
@@ -1358,7 +1371,7 @@ test "deeper folders, links and the plan folder give no blocks, and bring no rep
 test "after a restart without the option, the files in subfolders count as removed" with scenarios {
   at_observatory(() => {
     t = now()
-    save([("ann/a.txt", observation(t, 0, 120)), ("ann/b.txt", observation(t, 60, 180))])
+    save([("ann/a.txt", block_text("X", t)), ("ann/b.txt", block_text("X", t + 60m, t + 180m))])
     first = start_with_subfolders()
     wait(5s)
     times_of_a = rows("Scheduled")[0].first_bytes(17)
@@ -1371,7 +1384,7 @@ test "after a restart without the option, the files in subfolders count as remov
 
 test "a subfolder that's never gone for a quarter of a second withdraws nothing" with scenarios {
   before_the_night(t => {
-    save([("ann/a.txt", m31(t))])
+    save([("ann/a.txt", block_text("M31", t))])
     scheduler = start_with_subfolders()
     pause = each(0ms, 30ms)
     in_a_busy_folder(
@@ -1396,7 +1409,7 @@ const unlisted = "ann/ it can't be listed: access is denied"
 
 test "the blocks of a subfolder that can't be listed stand until it can be" with scenarios {
   before_the_night(t => {
-    save([("ann/a.txt", m31(t))])
+    save([("ann/a.txt", block_text("M31", t))])
     var scheduler = start_with_subfolders()
     is_reported = each(true, false)
     if is_reported { set_mode("ann", 0) } else { deny(["in/ann"]) }
@@ -1410,7 +1423,7 @@ test "the blocks of a subfolder that can't be listed stand until it can be" with
     }
 
     // It has the same contents, and is in the plan as soon as ever.
-    write_file("in/bob/b.txt", m31(t))
+    write_file("in/bob/b.txt", block_text("M31", t))
     wait(500ms)
     expect outline(t) == "ann/a.txt=M31@0 bob/b.txt=M31@20 ann/?"
 
@@ -1422,17 +1435,23 @@ test "the blocks of a subfolder that can't be listed stand until it can be" with
     wait(if is_reported { 1s } else { 15s })
     expect outline(t) == "ann/a.txt=M31@0 bob/b.txt=M31@20" and reports(scheduler).is_empty()
 
-    save([("ann/c.txt", m31(t))])
+    save([("ann/c.txt", block_text("M31", t))])
     expect outline(t) == "ann/a.txt=M31@0 bob/b.txt=M31@20 ann/c.txt=M31@40"
   })
 }
 
 test "the rows of a subfolder that can't be listed stand too, and its blocks start" with scenarios {
   before_the_night(t => {
-    save([("ann/a", m31(t)), ("ann/b", m31(t)), ("ann/c", m31(t)), ("ann/d", ""), ("ann/4913", "")])
+    save([
+      ("ann/a", block_text("M31", t)),
+      ("ann/b", block_text("M31", t)),
+      ("ann/c", block_text("M31", t)),
+      ("ann/d", ""),
+      ("ann/4913", ""),
+    ])
     scheduler = start_with_subfolders()
     wait(61m)
-    save([("ann/a", m31(t, 6)), ("ann/b", "")])
+    save([("ann/a", block_text("M31", t, priority: 6)), ("ann/b", "")])
     (before, complaints) = (not_taken(), told(scheduler, "ignored"))
     set_mode("ann", 0)
     wait(20m)
@@ -1449,7 +1468,7 @@ test "the rows of a subfolder that can't be listed stand too, and its blocks sta
 test "a subfolder that can't be listed keeps no blocks once it's gone, or the option is"
     with scenarios {
   before_the_night(t => {
-    save([("ann/a.txt", m31(t))])
+    save([("ann/a.txt", block_text("M31", t))])
     first = start_with_subfolders()
     set_mode("ann", 0)
     wait(1s)
@@ -1468,17 +1487,21 @@ test "a subfolder that can't be listed keeps no blocks once it's gone, or the op
 test "subfolders that Linux has no watches for are still looked at" with scenarios {
   before_the_night(t => {
     main_host().edit_disk(disk => { disk.max_watches = 3 })
-    files: List<(Str, Str)> = [("a/x", m31(t)), ("b/x", m31(t)), ("c/x", m31(t))]
+    files: List<(Str, Str)> = [
+      ("a/x", block_text("M31", t)),
+      ("b/x", block_text("M31", t)),
+      ("c/x", block_text("M31", t)),
+    ]
     is_at_startup = each(true, false)
     if is_at_startup { save(files) }
     scheduler = start_with_subfolders()
     save(files)
-    save([("d/x", m31(t))])
+    save([("d/x", block_text("M31", t))])
     wait(14s)
     expect schedule(t) == "a/x@0 b/x@1200 c/x@2400 d/x@3600"
     expect scheduler.stderr().count("the subfolders can't all be watched") == 1
 
-    save([("x", m31(t))])
+    save([("x", block_text("M31", t))])
     expect schedule(t).ends_with(" x@4800")
   })
 }
@@ -1492,7 +1515,7 @@ test "astronomers who make their subfolders at the same time each get a slot" wi
     simulate(only: [], () => {
       _ = tasks.map_index(3, n => {
         _ = tasks.sleep(130ms * n)
-        write_file("in/{n}/m31.txt.part", m31(t))
+        write_file("in/{n}/m31.txt.part", block_text("M31", t))
         rename("{n}/m31.txt.part", "{n}/m31.txt")
       })
 
@@ -1530,12 +1553,12 @@ test "whatever is done with subfolders, each block stays with its own file" (ste
       Slot { owner: :bob, own: :y, minute: 20 },
     ]
     var locked = Set<Owner>()
-    save([("ann/y", m31(t)), ("bob/y", m31(t)), ("cy/.keep", "")])
+    save([("ann/y", block_text("M31", t)), ("bob/y", block_text("M31", t)), ("cy/.keep", "")])
     var scheduler = start_with_subfolders()
     for step in steps {
       match step {
         :submit(owner, own) if not locked.has(owner) => {
-          write_file("in/{owner.name}/{own.name}", m31(t))
+          write_file("in/{owner.name}/{own.name}", block_text("M31", t))
           if not slots.any(slot => slot.owner == owner and slot.own == own) {
             free = List
               .filled_by(6, n => n)
@@ -1583,18 +1606,12 @@ test "whatever is done with subfolders, each block stays with its own file" (ste
   })
 }
 
-// A block with a target of its own. Its times are in seconds.
-fn request(target: Str, earliest: Int, latest: Int, seconds: Int = 1200) -> Text {
-  window = "earliest: {written(earliest)}\nlatest: {written(latest)}"
-  "target: {target}\nlength: {seconds}s\n{window}\npriority: 5\n"
-}
-
 fn numbered(prefix: Str, n: Int) -> Text { "{prefix}{n.zero_pad(3)}.txt" }
 
 // The simulated disk takes 0.6 seconds to list these.
-fn submit_300(t: Int) {
+fn submit_300(t: Moment) {
   for n in 0..300 {
-    write_file("in/{numbered("s", n)}", request("S{n}", t, t + 390 * 60, 60))
+    write_file("in/{numbered("s", n)}", block_text("S{n}", t, t + 390m, length: 1m))
   }
 }
 
@@ -1616,8 +1633,8 @@ test "a closure and a withdrawal reach the plan while 300 files are removed" wit
   set_time_limit(120s)
   before_the_night(t => {
     submit_300(t)
-    write_file("in/pulled.txt", request("P", now() + 25, now() + 25, 3))
-    write_file("in/next.txt", request("X", now() + 30, now() + 30))
+    write_file("in/pulled.txt", block_text("P", now() + 25s, now() + 25s, length: 3s))
+    write_file("in/next.txt", block_text("X", now() + 30s, now() + 30s))
     scheduler = start_without_notice()
     wait(2s)
     is_reported = each(true, false)
@@ -1628,7 +1645,7 @@ test "a closure and a withdrawal reach the plan while 300 files are removed" wit
       },
       () => {
         remove_file("in/pulled.txt")
-        closed = closure(now(), 0, none)
+        closed = closure(now(), none)
         write_file("out/closed.txt", closed)
         _ = tasks.sleep(15s)
         expect closures_shown() == closed and not plan_text().contains("pulled.txt")
@@ -1656,9 +1673,9 @@ test "a closure reaches the plan while 300 files are renamed, and none is withdr
         if is_reported { rename(from, to) } else { rename_unreported(from, to) }
       },
       () => {
-        write_file("out/closed.txt", closure(t, 400, 410))
+        write_file("out/closed.txt", closure(t + 400m, t + 410m))
         _ = tasks.sleep(15s)
-        expect closures_shown() == closure(t, 400, 410)
+        expect closures_shown() == closure(t + 400m, t + 410m)
       },
     )
 
@@ -1682,10 +1699,10 @@ type Shuffle =
   | save_with_a_backup
 
 // Six blocks take their turns. `paths` says where each one's file is.
-type Shuffler { t: Int, is_alike: Bool, paths: List<Text>, vacant: Text = "free", turn: Int = 0 }
+type Shuffler { t: Moment, is_alike: Bool, paths: List<Text>, vacant: Text = "free", turn: Int = 0 }
 
 fn Shuffler.contents(self, block: Int) -> Text {
-  request(if @is_alike { "S" } else { "S{block}" }, @t, @t + 7200, 60)
+  block_text(if @is_alike { "S" } else { "S{block}" }, @t, length: 1m)
 }
 
 fn Shuffler.move(edit self, block: Int, take to: Text) {
@@ -1748,7 +1765,7 @@ fn shuffle_through_other_changes(shuffles: [Shuffle], pause: Duration, is_alike:
     var shuffler = Shuffler { t, is_alike, paths: ["a0", "a1", "a2", "a3", "a4", "d/a"] }
     for block, path in shuffler.paths { write_file("in/{path}", shuffler.contents(block)) }
     for name in ["edited", "pulled", "renamed", "z1", "z2", "z9", "z10", "z11", "z12"] {
-      write_file("in/{name}", request(name, t + 3600, t + 7200, 60))
+      write_file("in/{name}", block_text(name, t + 1h, t + 2h, length: 1m))
     }
 
     scheduler = start_with_subfolders()
@@ -1762,14 +1779,14 @@ fn shuffle_through_other_changes(shuffles: [Shuffle], pause: Duration, is_alike:
       },
       () => {
         _ = tasks.sleep(1s)
-        write_file("out/closed.txt", closure(t, 200, 210))
-        write_file("in/edited", request("E", t + 3600, t + 7200, 60))
-        write_file("in/new", request("N", t + 1800, t + 1800))
+        write_file("out/closed.txt", closure(t + 200m, t + 210m))
+        write_file("in/edited", block_text("E", t + 1h, t + 2h, length: 1m))
+        write_file("in/new", block_text("N", t + 30m, t + 30m))
         remove_file("in/pulled")
         rename("renamed", "kept")
         _ = tasks.sleep(until - Clock.monotonic())
         blocks = outline(t).words().list()
-        expect closures_shown() == closure(t, 200, 210) and not outline(t).contains("pulled")
+        expect closures_shown() == closure(t + 200m, t + 210m) and not outline(t).contains("pulled")
         expect ["edited=E@60", "kept=renamed@62", "new=N@30"].all(block => blocks.has(block))
       },
     )
@@ -1822,20 +1839,20 @@ test "so they do in shuffles that are hard to follow" with scenarios {
 test "a file that's always being renamed doesn't keep a new one from its old name" with scenarios {
   with_a_planned((t, scheduler) => {
     rename("a.txt", "1")
-    write_file("in/a.txt", half_hour("B", t))
+    write_file("in/a.txt", block_text("B", t))
     for n in 1..75 {
       rename("{n}", "{n + 1}")
       _ = tasks.sleep(190ms)
     }
 
-    expect outline(t).ends_with("=A@0 a.txt=B@30") and told(scheduler, "withdrawn") == 0
+    expect outline(t).ends_with("=A@0 a.txt=B@20") and told(scheduler, "withdrawn") == 0
   })
 }
 
 test "a plan.txt that's removed is written again, so a restart knows what's running"
     with scenarios {
   before_the_night(t => {
-    save([("a.txt", request("X", now(), t + 7200)), ("b.txt", request("B", t, t + 7200))])
+    save([("a.txt", block_text("X", now(), t + 2h)), ("b.txt", block_text("B", t))])
     first = start_without_notice()
     wait(5s)
     before = rows("Scheduled")
@@ -1888,7 +1905,7 @@ test "however the plan is lost, it's back within 15 seconds, and keeps a second 
 ) with scenarios {
   set_time_limit(120s)
   before_the_night(t => {
-    save([("a.txt", request("A", now(), t)), ("b.txt", request("B", t, t))])
+    save([("a.txt", block_text("A", now(), t)), ("b.txt", block_text("B", t, t))])
     first = start_without_notice()
     wait(5s)
     remove_file("in/a.txt")  // Only the plan knows of it now.
@@ -1908,14 +1925,13 @@ test "however the plan is lost, it's back within 15 seconds, and keeps a second 
     }
 
     deny([])
-    expect before.size == 2
-      and run_command(arguments(t + 7200)).stderr.contains("another scheduler")
+    expect before.size == 2 and run_command(arguments(t + 2h)).stderr.contains("another scheduler")
   })
 }
 
 test "a started block that's withdrawn only comes back in its own subfolder" with scenarios {
   before_the_night(t => {
-    (began, contents) = (now(), request("X", now(), t + 7200))
+    (began, contents) = (now(), block_text("X", now(), t + 2h))
     save([("ann/m31.txt", contents)])
     _ = start_with_subfolders()
     wait(5s)
@@ -1934,7 +1950,7 @@ test "a started block that's withdrawn only comes back in its own subfolder" wit
 test "it only comes back with the contents that it started with, even after a restart"
     with scenarios {
   before_the_night(t => {
-    (original, m42) = (request("X", now(), t + 7200, 2), request("M42", t, t + 7200))
+    (original, m42) = (block_text("X", now(), t + 2h, length: 2s), block_text("M42", t))
     save([("a.txt", original)])
     first = start_without_notice()
     wait(10s)
@@ -1954,10 +1970,10 @@ test "it only comes back with the contents that it started with, even after a re
 
 test "a backup or an unfinished upload of a subfolder isn't observed" with scenarios {
   before_the_night(t => {
-    save([("ann/a.txt", m31(t))])
+    save([("ann/a.txt", block_text("M31", t))])
     scheduler = start_with_subfolders()
     for name in ["ann.bak", "ann.PART", "ann~", "tmpk3x9a_b2"] {
-      write_file("in/{name}/a.txt", m31(t))
+      write_file("in/{name}/a.txt", block_text("M31", t))
     }
 
     wait(6s)
@@ -1975,7 +1991,7 @@ test "a backup or an unfinished upload of a subfolder isn't observed" with scena
 
 test "a saved block in a subfolder that's now ruled out is withdrawn" with scenarios {
   before_the_night(t => {
-    save([("ann/a.txt", m31(t)), ("ann/notes", "")])
+    save([("ann/a.txt", block_text("M31", t)), ("ann/notes", "")])
     start_with_subfolders().signal(:kill)
     (name, row) = each(("ann.bak", ""), ("sedna2003", "sedna2003/?"))
     rename("ann", name)
