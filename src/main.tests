@@ -22,10 +22,18 @@ fn written(moment: Moment) -> Text {
 
 fn time_of_day(moment: Moment) -> Text { times.clock(Second(moment.seconds())) }
 
-fn arguments(twilight: Moment) -> Text { "in out --twilight {written(twilight)}" }
+// With no twilight, that's eight hours off.
+fn arguments(options: Str = "", twilight: Moment? = none, plan_folder: Str = "out") -> Text {
+  "{options} in {plan_folder} --twilight {written(twilight else (now() + 8h))}"
+}
 
-fn start_scheduler(twilight: Moment) -> HostProcess {
-  process = start_command(arguments(twilight))
+// Gives the program a second to write its first plan.
+fn start_scheduler(
+  options: Str = "",
+  twilight: Moment? = none,
+  plan_folder: Str = "out",
+) -> HostProcess {
+  process = start_command(arguments(options, twilight, plan_folder))
   wait(1s)
   process
 }
@@ -76,7 +84,7 @@ test "a night, from the first block to twilight" with scenarios {
   at_observatory(() => {
     t = now()
     submit_ten_minutes("a", t + 10m, t + 50m)
-    scheduler = start_scheduler(t + 2h)
+    scheduler = start_scheduler(twilight: t + 2h)
     expect schedule(t) == "a@600" and scheduler.stdout().contains("Scheduled:")
 
     submit_ten_minutes("b", t + 10m, t + 10m)
@@ -111,7 +119,7 @@ test "a block keeps its place while its file is half-written" with scenarios {
   at_observatory(() => {
     t = now()
     submit_ten_minutes("a", t + 10m, t + 10m)
-    _ = start_scheduler(t + 2h)
+    _ = start_scheduler(twilight: t + 2h)
     edited = block_text("star", t + 15m, t + 15m, length: 10m, priority: 15)
     write_file("in/a", edited.trim_suffix("5\n"))
     wait(1m)
@@ -127,16 +135,16 @@ test "a block that started while the scheduler was down stays, and twilight can'
   at_observatory(() => {
     t = now()
     submit_ten_minutes("a", t + 10m, t + 50m)
-    start_scheduler(t + 2h).signal(:kill)
+    start_scheduler(twilight: t + 2h).signal(:kill)
     wait(11m)
     remove_file("in/a")
     submit_ten_minutes("b", t + 10m, t + 50m, priority: 9)
-    expect run_and_read_log(arguments(t + 20m)) == CommandResult {
+    expect run_and_read_log(arguments(twilight: t + 20m)) == CommandResult {
       exit_code: 2,
       stderr: "dropsched: a has started, and wouldn't end before that --twilight\n",
     }
 
-    _ = start_scheduler(t + 2h)
+    _ = start_scheduler(twilight: t + 2h)
     expect schedule(t) == "a@600 b@1200"
   })
 }
@@ -145,9 +153,9 @@ test "a restart whose twilight is a day late still keeps what has started" with 
   at_observatory(() => {
     t = now()
     submit_ten_minutes("a", t + 10m, t + 50m)
-    start_scheduler(t + 2h).signal(:kill)
+    start_scheduler(twilight: t + 2h).signal(:kill)
     wait(11m)
-    _ = start_scheduler(t + 26h)
+    _ = start_scheduler(twilight: t + 26h)
     expect schedule(t) == "a@600"
   })
 }
@@ -157,18 +165,18 @@ test "each way that it refuses to start" with scenarios {
     t = now()
     dawn = written(t + 2h)
     expect run_command("in out --twilight dawn").exit_code == 2
-    expect run_command(arguments(t)).stderr.contains("has already passed")
+    expect run_command(arguments(twilight: t)).stderr.contains("has already passed")
     expect run_command("in out --twilight {dawn} --notice 1.5s").exit_code == 2
     expect run_command("in in --twilight {dawn}").stderr.contains("can't be the submission folder")
     expect run_and_read_log("nowhere out --twilight {dawn}")
       == CommandResult { exit_code: 1, stderr: "dropsched: \"nowhere\": no such file or folder\n" }
 
     write_file("out/plan.txt", "my notes\n")
-    expect run_command(arguments(t + 2h)).stderr.contains("is damaged")
+    expect run_command(arguments(twilight: t + 2h)).stderr.contains("is damaged")
       and plan_text() == "my notes\n"
     remove_file("out/plan.txt")
-    _ = start_scheduler(t + 2h)
-    expect run_command(arguments(t + 2h)).stderr.contains("another scheduler")
+    _ = start_scheduler(twilight: t + 2h)
+    expect run_command(arguments(twilight: t + 2h)).stderr.contains("another scheduler")
   })
 }
 
@@ -176,7 +184,7 @@ test "the plan is brought up to date when a block starts, and when it ends" with
   at_observatory(() => {
     t = now()
     submit_ten_minutes("a", t + 10m, t + 10m)
-    _ = start_scheduler(t + 2h)
+    _ = start_scheduler(twilight: t + 2h)
     wait(t + 601s - Clock.now())
     expect plan_text().contains("running")
     wait(10m)
@@ -188,9 +196,8 @@ test "a new block waits for the notice, which is a minute unless it's given" wit
   at_observatory(() => {
     t = now()
     write_file("in/a", block_text("star", t, t + 50m, length: 10m))
-    (option, minutes) = each(("", 1), (" --notice 5m", 5), (" --notice 0s", 0))
-    _ = start_command("{arguments(t + 2h)}{option}")
-    wait(1s)
+    (option, minutes) = each(("", 1), ("--notice 5m", 5), ("--notice 0s", 0))
+    _ = start_scheduler(option, t + 2h)
     expect outline(t) == "a=star@{minutes}"
   })
 }
@@ -202,9 +209,9 @@ test "a restart with another twilight moves what it has to, and says why" with s
       ("a", block_text("star", t + 10m, t + 10m, length: 10m)),
       ("b", block_text("star", t + 10m, t + 50m, length: 10m)),
     ])
-    start_scheduler(t + 2h).signal(:kill)
+    start_scheduler(twilight: t + 2h).signal(:kill)
     remove_file("in/a")
-    scheduler = start_scheduler(t + 1501s)
+    scheduler = start_scheduler(twilight: t + 1501s)
     expect schedule(t) == "b@900" and scheduler.stdout().contains("twilight was changed")
   })
 }
@@ -213,7 +220,7 @@ test "it exits if the first plan can't be written" with scenarios {
   at_observatory(() => {
     write_file("out/.keep", "")
     set_disk_fault(:full)
-    ended = run_command(arguments(now() + 2h))
+    ended = run_command(arguments(twilight: now() + 2h))
     expect ended.exit_code == 1 and ended.stderr.contains("the plan wasn't saved")
     expect read_file("out/plan.txt") is none
   })
@@ -222,7 +229,7 @@ test "it exits if the first plan can't be written" with scenarios {
 test "astronomers who submit at the same time each get a slot" with scenarios {
   at_observatory(() => {
     t = now()
-    _ = start_scheduler(t + 2h)
+    _ = start_scheduler(twilight: t + 2h)
 
     // Some orders stall each disk call for seconds, so that no save ends within the wait.
     sim.set_max_delay(20ms)
@@ -246,7 +253,7 @@ test "a block that starts while a slow disk is saving its replacement isn't move
   at_observatory(() => {
     t = now()
     submit_ten_minutes("a", t + 10m, t + 50m)
-    _ = start_scheduler(t + 2h)
+    _ = start_scheduler(twilight: t + 2h)
     wait(t + 595s - Clock.now())
     set_disk_fault(:slow(3s))
     submit_ten_minutes("b", t + 15m, t + 15m, priority: 9)
@@ -262,7 +269,7 @@ test "a start that the operator has seen go by stands, whenever a slow disk gets
   at_observatory(() => {
     t = now()
     submit_ten_minutes("a", t + 10m, t + 50m)
-    _ = start_scheduler(t + 2h)
+    _ = start_scheduler(twilight: t + 2h)
     wait(t + 10m - 1s * each(0..40) - Clock.now())
     write_file("in/b", block_text("star", t + 15m, t + 15m, length: 10m, priority: 9))
     set_disk_fault(:slow(each(1s, 3s)))
@@ -277,7 +284,7 @@ test "a block stays started when the clock is set back" with scenarios {
   at_observatory(() => {
     t = now()
     submit_ten_minutes("a", t + 10m, t + 50m)
-    _ = start_scheduler(t + 2h)
+    _ = start_scheduler(twilight: t + 2h)
     wait(11m)
     move_clock(-10m)
     remove_file("in/a")
@@ -290,7 +297,7 @@ test "the old plan stands while the disk is full, and catches up afterward" with
   at_observatory(() => {
     t = now()
     submit_ten_minutes("a", t + 10m, t + 50m)
-    scheduler = start_scheduler(t + 2h)
+    scheduler = start_scheduler(twilight: t + 2h)
     write_file("in/b", block_text("star", t + 15m, t + 20m, length: 10m, priority: 9))
     set_disk_fault(:full)
     wait(11m)
@@ -305,7 +312,7 @@ test "whatever fails during a replan, a restart keeps the block that has started
   at_observatory(() => {
     t = now()
     submit_ten_minutes("a", t + 10m, t + 50m)
-    first = start_scheduler(t + 2h)
+    first = start_scheduler(twilight: t + 2h)
     wait(11m)
     remove_file("in/a")
     write_file("in/b", block_text("star", t + 10m, t + 50m, length: 10m, priority: 9))
@@ -316,7 +323,7 @@ test "whatever fails during a replan, a restart keeps the block that has started
     first.signal(:kill)
     _ = first.wait_for_exit(1m)
     write_file("in/b", block_text("star", t + 10m, t + 50m, length: 10m, priority: 9))
-    _ = start_scheduler(t + 2h)
+    _ = start_scheduler(twilight: t + 2h)
     expect schedule(t) == "a@600 b@1200"
   })
 }
@@ -356,7 +363,7 @@ fn with_a_planned(scene: fn(Moment, HostProcess)) {
   at_observatory(() => {
     t = now() + 1h
     save([("a.txt", block_text("A", t))])
-    scene(t, start_scheduler(t + 4h))
+    scene(t, start_scheduler(twilight: t + 4h))
   })
 }
 
@@ -440,7 +447,7 @@ test "a slow save that ends while the scheduler is down keeps its block" with sc
     save([("a.txt", "")])
     first.signal(:kill)
     save([("a.txt", block_text("A", t))])
-    second = start_scheduler(t + 4h)
+    second = start_scheduler(twilight: t + 4h)
     expect outline(t) == "a.txt=A@0 notes.txt?" and reports(second).is_empty()
   })
 }
@@ -549,7 +556,7 @@ test "the night goes on when standard output is closed" with scenarios {
 test "a scheduler whose plan folder is replaced doesn't share the new one" with scenarios {
   with_a_planned((t, first) => {
     main_host().run_function(() => io.rename("out", "earlier"))
-    second = start_scheduler(t + 4h)
+    second = start_scheduler(twilight: t + 4h)
     save([("b.txt", block_text("B", t))])
     expect first.exit_code() == 1 and first.stderr().contains("another scheduler")
     expect second.exit_code() is none and outline(t) == "a.txt=A@0 b.txt=B@20"
@@ -573,7 +580,7 @@ test "however the plan folder is replaced, the first to use the new one keeps it
       wait(10s)
     }
 
-    second = start_scheduler(t + 4h)
+    second = start_scheduler(twilight: t + 4h)
     save([("b.txt", block_text("B", t))])
     wait(10s)
     (kept, refused) = if is_first_sooner { (first, second) } else { (second, first) }
@@ -583,18 +590,12 @@ test "however the plan folder is replaced, the first to use the new one keeps it
   })
 }
 
-fn start_without_notice() -> HostProcess {
-  process = start_command("{arguments(now() + 8h)} --notice 0s")
-  wait(1s)
-  process
-}
-
 // Starts a night with m31.txt, and passes the scene its start, which is an hour ahead.
 fn with_m31_planned(scene: fn(Moment, HostProcess)) {
   at_observatory(() => {
     t = now() + 1h
     save([("m31.txt", block_text("M31", t))])
-    scene(t, start_without_notice())
+    scene(t, start_scheduler("--notice 0s"))
   })
 }
 
@@ -629,7 +630,7 @@ test "a saved block whose file has a temporary name is withdrawn" with scenarios
     name = each("m31.txt.orig", "tmpwm7mg4z1")
     rename("m31.txt", name)
     write_file("out/plan.txt", plan_text().replace("m31.txt", name))
-    second = start_without_notice()
+    second = start_scheduler("--notice 0s")
     expect reports(second).size == 1 and reports(second)[0].starts_with("withdrawn {name}")
     block = if has_started { "{name}=M31@0" } else { "" }
     row = if name == "tmpwm7mg4z1" { "{name}?" } else { "" }
@@ -638,13 +639,6 @@ test "a saved block whose file has a temporary name is withdrawn" with scenarios
 }
 
 const looks_temporary = "its name looks temporary, so it wasn't read: rename it"
-
-// The rows under "Not taken", with single spaces.
-fn not_taken() -> List<Text> {
-  text = plan_text()
-  rows = text.cut_text("Not taken:\n").1 else return []
-  rows.cut_text("\n\n").0.lines()[1..].map(row => row.words().list().join(" "))
-}
 
 test "a file whose name may be a block's isn't passed over without a word" with scenarios {
   at_observatory(() => {
@@ -661,10 +655,10 @@ test "a file whose name may be a block's isn't passed over without a word" with 
       ("original", block_text("M31", t)),
     ])
     for is_restart in [false, true] {
-      scheduler = start_without_notice()
+      scheduler = start_scheduler("--notice 0s")
       expect outline(t)
         == "original=M31@0 tmpk3x9a_b=M31@20 tmpk3x9a_b2.txt=M31@40 4913? sedna2003? tmpk3x9a_b2?"
-      expect not_taken() == listed.map(name => "{name} {looks_temporary}")
+      expect rows("Not taken") == listed.map(name => "{name} {looks_temporary}")
       expect scheduler.stderr().count(looks_temporary) == if is_restart { 0 } else { 3 }
       scheduler.signal(:kill)
     }
@@ -674,7 +668,7 @@ test "a file whose name may be a block's isn't passed over without a word" with 
 test "the row for a temporary name comes and goes with its file" with scenarios {
   at_observatory(() => {
     t = now() + 1h
-    scheduler = start_without_notice()
+    scheduler = start_scheduler("--notice 0s")
     save([("sedna2003", block_text("M31", t))])
     expect outline(t) == "sedna2003?"
     expect scheduler.stdout().contains("ignored  sedna2003    {looks_temporary}")
@@ -691,7 +685,7 @@ test "the row for a temporary name comes and goes with its file" with scenarios 
 
     remove_file("in/sedna2003")
     wait(1s)
-    expect outline(t) == "" and not_taken().is_empty()
+    expect outline(t) == "" and rows("Not taken").is_empty()
   })
 }
 
@@ -714,7 +708,7 @@ test "an edit that isn't reported moves its block before the old start" with sce
   at_observatory(() => {
     t = now() + 31s
     save([("m31.txt", block_text("M31", t))])
-    scheduler = start_without_notice()
+    scheduler = start_scheduler("--notice 0s")
     expect outline(t) == "m31.txt=M31@0"
     write_unreported("m31.txt", block_text("M31", t + 2h, t + 2h))
     wait(15s)
@@ -755,7 +749,7 @@ test "whatever changes unreported, the plan agrees with the folder within 15 sec
   set_time_limit(120s)
   at_observatory(() => {
     t = now() + 1h
-    _ = start_scheduler(t + 4h)
+    _ = start_scheduler(twilight: t + 4h)
     for acts in rounds {
       for act in acts { act.make_unreported(t) }
       wait(15s)
@@ -902,7 +896,7 @@ fn before_the_night(scene: fn(Moment)) { at_observatory(() => scene(now() + 1h))
 test "a closure moves the block in its way, which stays there when it's lifted" with scenarios {
   before_the_night(t => {
     save([("a.txt", block_text("X", t)), ("b.txt", block_text("X", t + 180m, t + 180m))])
-    scheduler = start_without_notice()
+    scheduler = start_scheduler("--notice 0s")
     expect outline(t) == "a.txt=X@0 b.txt=X@180" and read_file("out/closed.txt") is none
 
     save_closed(closure(t + 10m, t + 60m))
@@ -926,7 +920,7 @@ test "closures are there from the first plan, and reordering them prints nothing
     save_closed(lines.join(""))
     save([("a.txt", block_text("X", t, t)), ("b.txt", block_text("X", t + 70m, t + 70m))])
     save([("c.txt", block_text("X", t + 1m, t + 69m, priority: 99))])
-    scheduler = start_without_notice()
+    scheduler = start_scheduler("--notice 0s")
     expect closures_shown() == lines.reversed().join("") and told(scheduler, "closed") == 3
     expect outline(t) == "a.txt=X@0 b.txt=X@70 c.txt=X@none"
     expect note("c.txt") == "the dome is closed"
@@ -944,7 +938,7 @@ test "a block in a closure's way only pushes out a lower priority" with scenario
       ("a.txt", block_text("X", t, t + 60m)),
       ("b.txt", block_text("X", t + 60m, t + 60m, priority: priority)),
     ])
-    _ = start_without_notice()
+    _ = start_scheduler("--notice 0s")
     save_closed(closure(t, t + 60m))
     if priority == 4 {
       expect outline(t) == "a.txt=X@60 b.txt=X@none" and note("b.txt") == "to make room for a.txt"
@@ -959,7 +953,7 @@ test "a block in a closure's way only pushes out a lower priority" with scenario
 test "a running block keeps its times, and says how much of it is lost" with scenarios {
   before_the_night(s => {
     save([("m31.txt", block_text("X", s, s)), ("m42.txt", block_text("X", s, s + 180m))])
-    scheduler = start_without_notice()
+    scheduler = start_scheduler("--notice 0s")
     wait(1h)
     expect outline(s) == "m31.txt=X@0 m42.txt=X@20" and note("m31.txt") == "running"
 
@@ -987,7 +981,7 @@ test "a closure that isn't reported moves a block that's due within the notice" 
     t = now() + 90s
     save_closed("# Open\n")
     save([("a.txt", block_text("X", t, t + 60m))])
-    scheduler = start_scheduler(t + 8h)
+    scheduler = start_scheduler(twilight: t + 8h)
     wait(58s)
     expect outline(t) == "a.txt=X@0"
     main_host().edit_disk(disk => {
@@ -1012,7 +1006,7 @@ test "an empty or mistaken closed.txt leaves the dome closed, even after a resta
   before_the_night(t => {
     save_closed(closure(t, t + 60m))
     save([("b.txt", block_text("X", t + 30m, t + 30m))])
-    first = start_without_notice()
+    first = start_scheduler("--notice 0s")
     for index, (contents, start) in [
       ("", "it's empty"),
       (closure(t + 100m, t + 110m).trim_end(), "line 1: it has no line break"),
@@ -1025,7 +1019,7 @@ test "an empty or mistaken closed.txt leaves the dome closed, even after a resta
     }
 
     first.signal(:kill)
-    second = start_without_notice()
+    second = start_scheduler("--notice 0s")
     expect trouble() == "line 2: until should be later than from; its last good version stands"
     expect closures_shown() == closure(t, t + 60m) and outline(t) == "b.txt=X@none"
     expect told(second, "ignored") == 0 and told(second, "closed") == 0
@@ -1038,7 +1032,7 @@ test "an empty or mistaken closed.txt leaves the dome closed, even after a resta
 test "nine blocks that arrive one at a time fill three gaps exactly" with scenarios {
   before_the_night(t => {
     save_closed(closure(t + 30m, t + 60m) + closure(t + 100m, t + 120m) + closure(t + 170m, none))
-    _ = start_without_notice()
+    _ = start_scheduler("--notice 0s")
     for minutes in [5, 6, 8, 10, 14, 15, 17, 20, 25] {
       save([("{minutes}.txt", block_text("X", t, t + 170m, length: 1m * minutes))])
     }
@@ -1052,7 +1046,7 @@ fn with_b_kept_out(scene: fn(Moment, HostProcess)) {
   before_the_night(t => {
     save_closed(closure(t, t + 60m))
     save([("b.txt", block_text("X", t + 30m, t + 30m))])
-    scene(t, start_without_notice())
+    scene(t, start_scheduler("--notice 0s"))
   })
 }
 
@@ -1091,7 +1085,7 @@ test "whatever becomes of closed.txt, its last good version stands, and is never
 
       if is_stopped { scheduler.signal(:kill) }
       change_closed(contents, is_reported)
-      if is_stopped { scheduler = start_without_notice() }
+      if is_stopped { scheduler = start_scheduler("--notice 0s") }
       wait(if is_reported { 1s } else { 15s })
       expect closures_shown() == good and read_file("out/closed.txt") == contents
       expect outline(t) == if is_clear { "b.txt=X@30" } else { "b.txt=X@none" }
@@ -1198,7 +1192,7 @@ test "whatever fails as closed.txt is emptied, a restart finds the dome closed" 
 
     first.signal(:kill)
     _ = first.wait_for_exit(1m)
-    _ = start_without_notice()
+    _ = start_scheduler("--notice 0s")
     expect closures_shown() == closure(t, t + 60m) and trouble() is not none
   })
 }
@@ -1207,16 +1201,10 @@ test "whatever fails as closed.txt is emptied, a restart finds the dome closed" 
 fn after_a_closed_night(scene: fn(Moment)) {
   before_the_night(t => {
     save_closed(closure(t, none))
-    expect run_command("{arguments(now() + 10s)} --notice 0s").exit_code == 0
+    expect run_command(arguments("--notice 0s", now() + 10s)).exit_code == 0
     save([("a.txt", block_text("X", t))])
     scene(t)
   })
-}
-
-fn start_new_night() -> HostProcess {
-  process = start_command("{arguments(now() + 20h)} --notice 0s")
-  wait(1s)
-  process
 }
 
 test "a new night that begins with a bad closed.txt keeps the old plan's closures" with scenarios {
@@ -1232,7 +1220,7 @@ test "a new night that begins with a bad closed.txt keeps the old plan's closure
 
     // The second of these nights replaces a plan that had only kept its closures.
     for _ in 0..2 {
-      scheduler = start_new_night()
+      scheduler = start_scheduler("--notice 0s", now() + 20h)
       expect closures_shown() == closure(t, none) and trouble()?.starts_with(problem) == true
       expect told(scheduler, "closed") == 1 and told(scheduler, "ignored") == 1
       expect outline(t) == "a.txt=X@none" and note("a.txt") == "the dome is closed"
@@ -1247,7 +1235,7 @@ test "a new night that begins with a good closed.txt, or none, forgets the old c
     with scenarios {
   after_a_closed_night(t => {
     change_closed(each(none, "# Open\n"), true)
-    scheduler = start_new_night()
+    scheduler = start_scheduler("--notice 0s", now() + 20h)
     expect closures_shown() == "" and outline(t) == "a.txt=X@0" and told(scheduler, "lifted") == 0
   })
 }
@@ -1255,7 +1243,7 @@ test "a new night that begins with a good closed.txt, or none, forgets the old c
 test "astronomers who submit as the operator closes the dome each get a slot after it"
     with scenarios {
   before_the_night(t => {
-    _ = start_without_notice()
+    _ = start_scheduler("--notice 0s")
 
     // Some orders stall each disk call for seconds, so that no save ends within the wait.
     sim.set_max_delay(20ms)
@@ -1286,13 +1274,6 @@ test "while closed.txt doesn't change, nothing is printed, logged or saved" with
   })
 }
 
-fn start_with_subfolders(plan_folder: Str = "out") -> HostProcess {
-  process =
-    start_command("--subfolders in {plan_folder} --twilight {written(now() + 8h)} --notice 0s")
-  wait(1s)
-  process
-}
-
 fn remove_subfolder(name: Str) { main_host().run_function(() => io.remove_tree("in/{name}")) }
 
 test "--help gives --subfolders" with scenarios {
@@ -1308,10 +1289,10 @@ test "files that are alike in different subfolders are different blocks, given t
       ("ann/m31.txt", block_text("M31", t)),
     ])
     if each(true, false) {
-      _ = start_with_subfolders()
+      _ = start_scheduler("--subfolders --notice 0s")
       expect schedule(t) == "ann/m31.txt@0 bob/m31.txt@1200 m31.txt@2400"
     } else {
-      _ = start_without_notice()
+      _ = start_scheduler("--notice 0s")
       expect outline(t) == "m31.txt=M31@0"
     }
   })
@@ -1319,7 +1300,7 @@ test "files that are alike in different subfolders are different blocks, given t
 
 test "a subfolder may come and go during the night" with scenarios {
   before_the_night(t => {
-    scheduler = start_with_subfolders()
+    scheduler = start_scheduler("--subfolders --notice 0s")
     main_host().run_function(() => io.make_folders("in/cy"))
     save([("cy/a.txt", block_text("M31", t))])
     expect schedule(t) == "cy/a.txt@0" and scheduler.stdout().contains("scheduled  cy/a.txt")
@@ -1338,7 +1319,7 @@ test "a subfolder may come and go during the night" with scenarios {
 test "moving a file into a subfolder is a rename, and so is renaming the subfolder" with scenarios {
   before_the_night(t => {
     save([("a.txt", block_text("M31", t)), ("ann/b.txt", block_text("X", t))])
-    scheduler = start_with_subfolders()
+    scheduler = start_scheduler("--subfolders --notice 0s")
     rename("a.txt", "ann/a.txt")
     wait(3s)
     rename("ann", "anna")
@@ -1358,7 +1339,7 @@ test "deeper folders, links and the plan folder give no blocks, and bring no rep
       file_details.make_symlink("in/tonight", "out")  // The helpers look for the plan there.
     })
 
-    _ = start_with_subfolders(each("in/tonight", "out"))
+    _ = start_scheduler("--subfolders --notice 0s", plan_folder: each("in/tonight", "out"))
     before = plan_stat()
     expect (read_file("in/tonight/plan.txt") else "").contains(
       "Scheduled: none\n\nUnscheduled: none\n\nNot taken:\nFILE  WHY\nbob   it's a symbolic link, which isn't followed\n\n"
@@ -1372,11 +1353,11 @@ test "after a restart without the option, the files in subfolders count as remov
   at_observatory(() => {
     t = now()
     save([("ann/a.txt", block_text("X", t)), ("ann/b.txt", block_text("X", t + 60m, t + 180m))])
-    first = start_with_subfolders()
+    first = start_scheduler("--subfolders --notice 0s")
     wait(5s)
     times_of_a = rows("Scheduled")[0].first_bytes(17)
     first.signal(:kill)
-    _ = start_without_notice()
+    _ = start_scheduler("--notice 0s")
     expect outline(t) == "ann/a.txt=X@0"
     expect rows("Scheduled") == ["{times_of_a} ann/a.txt X 5 running, withdrawn after it started"]
   })
@@ -1385,7 +1366,7 @@ test "after a restart without the option, the files in subfolders count as remov
 test "a subfolder that's never gone for a quarter of a second withdraws nothing" with scenarios {
   before_the_night(t => {
     save([("ann/a.txt", block_text("M31", t))])
-    scheduler = start_with_subfolders()
+    scheduler = start_scheduler("--subfolders --notice 0s")
     pause = each(0ms, 30ms)
     in_a_busy_folder(
       () => for _ in 0..20 {
@@ -1410,16 +1391,16 @@ const unlisted = "ann/ it can't be listed: access is denied"
 test "the blocks of a subfolder that can't be listed stand until it can be" with scenarios {
   before_the_night(t => {
     save([("ann/a.txt", block_text("M31", t))])
-    var scheduler = start_with_subfolders()
+    var scheduler = start_scheduler("--subfolders --notice 0s")
     is_reported = each(true, false)
     if is_reported { set_mode("ann", 0) } else { deny(["in/ann"]) }
     wait(if is_reported { 1s } else { 15s })
-    expect not_taken() == [unlisted] and outline(t) == "ann/a.txt=M31@0 ann/?"
+    expect rows("Not taken") == [unlisted] and outline(t) == "ann/a.txt=M31@0 ann/?"
     expect told(scheduler, "ignored") == 1
 
     if each(false, true) {
       scheduler.signal(:kill)
-      scheduler = start_with_subfolders()
+      scheduler = start_scheduler("--subfolders --notice 0s")
     }
 
     // It has the same contents, and is in the plan as soon as ever.
@@ -1449,18 +1430,18 @@ test "the rows of a subfolder that can't be listed stand too, and its blocks sta
       ("ann/d", ""),
       ("ann/4913", ""),
     ])
-    scheduler = start_with_subfolders()
+    scheduler = start_scheduler("--subfolders --notice 0s")
     wait(61m)
     save([("ann/a", block_text("M31", t, priority: 6)), ("ann/b", "")])
-    (before, complaints) = (not_taken(), told(scheduler, "ignored"))
+    (before, complaints) = (rows("Not taken"), told(scheduler, "ignored"))
     set_mode("ann", 0)
     wait(20m)
-    expect not_taken() == [unlisted] + before and before.size == 4
+    expect rows("Not taken") == [unlisted] + before and before.size == 4
     expect told(scheduler, "started") == 2 and told(scheduler, "ignored") == complaints + 1
 
     set_mode("ann", 0o755)
     wait(1s)
-    expect not_taken() == before and told(scheduler, "ignored") == complaints + 1
+    expect rows("Not taken") == before and told(scheduler, "ignored") == complaints + 1
     expect schedule(t) == "ann/a@0 ann/b@1200 ann/c@2400" and reports(scheduler).is_empty()
   })
 }
@@ -1469,7 +1450,7 @@ test "a subfolder that can't be listed keeps no blocks once it's gone, or the op
     with scenarios {
   before_the_night(t => {
     save([("ann/a.txt", block_text("M31", t))])
-    first = start_with_subfolders()
+    first = start_scheduler("--subfolders --notice 0s")
     set_mode("ann", 0)
     wait(1s)
     if each(true, false) {
@@ -1477,7 +1458,7 @@ test "a subfolder that can't be listed keeps no blocks once it's gone, or the op
       wait(1s)
     } else {
       first.signal(:kill)
-      _ = start_without_notice()
+      _ = start_scheduler("--notice 0s")
     }
 
     expect outline(t) == ""
@@ -1494,7 +1475,7 @@ test "subfolders that Linux has no watches for are still looked at" with scenari
     ]
     is_at_startup = each(true, false)
     if is_at_startup { save(files) }
-    scheduler = start_with_subfolders()
+    scheduler = start_scheduler("--subfolders --notice 0s")
     save(files)
     save([("d/x", block_text("M31", t))])
     wait(14s)
@@ -1508,7 +1489,7 @@ test "subfolders that Linux has no watches for are still looked at" with scenari
 
 test "astronomers who make their subfolders at the same time each get a slot" with scenarios {
   before_the_night(t => {
-    scheduler = start_with_subfolders()
+    scheduler = start_scheduler("--subfolders --notice 0s")
 
     // Some orders stall each disk call for seconds, so that no save ends within the wait.
     sim.set_max_delay(20ms)
@@ -1554,7 +1535,7 @@ test "whatever is done with subfolders, each block stays with its own file" (ste
     ]
     var locked = Set<Owner>()
     save([("ann/y", block_text("M31", t)), ("bob/y", block_text("M31", t)), ("cy/.keep", "")])
-    var scheduler = start_with_subfolders()
+    var scheduler = start_scheduler("--subfolders --notice 0s")
     for step in steps {
       match step {
         :submit(owner, own) if not locked.has(owner) => {
@@ -1593,7 +1574,7 @@ test "whatever is done with subfolders, each block stays with its own file" (ste
         }
         :restart => {
           scheduler.signal(:kill)
-          scheduler = start_with_subfolders()
+          scheduler = start_scheduler("--subfolders --notice 0s")
         }
         else => continue
       }
@@ -1635,7 +1616,7 @@ test "a closure and a withdrawal reach the plan while 300 files are removed" wit
     submit_300(t)
     write_file("in/pulled.txt", block_text("P", now() + 25s, now() + 25s, length: 3s))
     write_file("in/next.txt", block_text("X", now() + 30s, now() + 30s))
-    scheduler = start_without_notice()
+    scheduler = start_scheduler("--notice 0s")
     wait(2s)
     is_reported = each(true, false)
     during_300(
@@ -1663,7 +1644,7 @@ test "a closure reaches the plan while 300 files are renamed, and none is withdr
   set_time_limit(120s)
   before_the_night(t => {
     submit_300(t)
-    scheduler = start_without_notice()
+    scheduler = start_scheduler("--notice 0s")
     wait(2s)
     before = outline(t)
     is_reported = each(true, false)
@@ -1768,7 +1749,7 @@ fn shuffle_through_other_changes(shuffles: [Shuffle], pause: Duration, is_alike:
       write_file("in/{name}", block_text(name, t + 1h, t + 2h, length: 1m))
     }
 
-    scheduler = start_with_subfolders()
+    scheduler = start_scheduler("--subfolders --notice 0s")
     until = Clock.monotonic() + 16s
     _ = tasks.all(
       () => while Clock.monotonic() < until {
@@ -1853,7 +1834,7 @@ test "a plan.txt that's removed is written again, so a restart knows what's runn
     with scenarios {
   before_the_night(t => {
     save([("a.txt", block_text("X", now(), t + 2h)), ("b.txt", block_text("B", t))])
-    first = start_without_notice()
+    first = start_scheduler("--notice 0s")
     wait(5s)
     before = rows("Scheduled")
     expect before.size == 2 and note("a.txt") == "running"
@@ -1866,7 +1847,7 @@ test "a plan.txt that's removed is written again, so a restart knows what's runn
     expect plan_stat() == written_again
 
     first.signal(:kill)
-    _ = start_without_notice()
+    _ = start_scheduler("--notice 0s")
     expect rows("Scheduled") == before
   })
 }
@@ -1906,7 +1887,7 @@ test "however the plan is lost, it's back within 15 seconds, and keeps a second 
   set_time_limit(120s)
   before_the_night(t => {
     save([("a.txt", block_text("A", now(), t)), ("b.txt", block_text("B", t, t))])
-    first = start_without_notice()
+    first = start_scheduler("--notice 0s")
     wait(5s)
     remove_file("in/a.txt")  // Only the plan knows of it now.
     wait(1s)
@@ -1925,7 +1906,8 @@ test "however the plan is lost, it's back within 15 seconds, and keeps a second 
     }
 
     deny([])
-    expect before.size == 2 and run_command(arguments(t + 2h)).stderr.contains("another scheduler")
+    expect before.size == 2
+      and run_command(arguments(twilight: t + 2h)).stderr.contains("another scheduler")
   })
 }
 
@@ -1933,7 +1915,7 @@ test "a started block that's withdrawn only comes back in its own subfolder" wit
   before_the_night(t => {
     (began, contents) = (now(), block_text("X", now(), t + 2h))
     save([("ann/m31.txt", contents)])
-    _ = start_with_subfolders()
+    _ = start_scheduler("--subfolders --notice 0s")
     wait(5s)
     remove_file("in/ann/m31.txt")
     wait(2s)
@@ -1952,7 +1934,7 @@ test "it only comes back with the contents that it started with, even after a re
   before_the_night(t => {
     (original, m42) = (block_text("X", now(), t + 2h, length: 2s), block_text("M42", t))
     save([("a.txt", original)])
-    first = start_without_notice()
+    first = start_scheduler("--notice 0s")
     wait(10s)
     save([("a.txt", m42)])
     wait(1s)
@@ -1962,7 +1944,7 @@ test "it only comes back with the contents that it started with, even after a re
     expect outline(t) == "a.txt=X@-59 m42.txt=M42@0"
 
     first.signal(:kill)
-    _ = start_without_notice()
+    _ = start_scheduler("--notice 0s")
     save([("a.txt", original)])
     expect outline(t) == "a.txt=X@-59 m42.txt=M42@0" and note("a.txt") == "over"
   })
@@ -1971,14 +1953,14 @@ test "it only comes back with the contents that it started with, even after a re
 test "a backup or an unfinished upload of a subfolder isn't observed" with scenarios {
   before_the_night(t => {
     save([("ann/a.txt", block_text("M31", t))])
-    scheduler = start_with_subfolders()
+    scheduler = start_scheduler("--subfolders --notice 0s")
     for name in ["ann.bak", "ann.PART", "ann~", "tmpk3x9a_b2"] {
       write_file("in/{name}/a.txt", block_text("M31", t))
     }
 
     wait(6s)
     expect outline(t) == "ann/a.txt=M31@0 tmpk3x9a_b2/?"
-    expect not_taken() == ["tmpk3x9a_b2/ {looks_temporary}"]
+    expect rows("Not taken") == ["tmpk3x9a_b2/ {looks_temporary}"]
 
     rename("ann.PART", "cy")
     wait(2s)
@@ -1992,11 +1974,11 @@ test "a backup or an unfinished upload of a subfolder isn't observed" with scena
 test "a saved block in a subfolder that's now ruled out is withdrawn" with scenarios {
   before_the_night(t => {
     save([("ann/a.txt", block_text("M31", t)), ("ann/notes", "")])
-    start_with_subfolders().signal(:kill)
+    start_scheduler("--subfolders --notice 0s").signal(:kill)
     (name, row) = each(("ann.bak", ""), ("sedna2003", "sedna2003/?"))
     rename("ann", name)
     write_file("out/plan.txt", plan_text().replace("ann/", "{name}/"))
-    _ = start_with_subfolders()
+    _ = start_scheduler("--subfolders --notice 0s")
     expect outline(t) == row
   })
 }
