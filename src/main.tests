@@ -56,15 +56,14 @@ fn submit_ten_minutes(name: Str, earliest: Moment, latest: Moment, priority: Int
 
 fn plan_text() -> Text { read_file("out/plan.txt") else "" }
 
-// The scheduled rows of plan.txt, each as "name@seconds after `dusk`".
-fn schedule(dusk: Moment) -> Text {
-  plan_text()
-    .lines()
-    .filter_map(line => {
-      [start, _, name, ..] = line.words().list() else return none
-      offset =
-        try List.filled_by(121, n => n * 60).first_where(n => time_of_day(dusk + 1s * n) == start)
-      "{name}@{offset}"
+// The starts that the operator's table shows in the two hours from `t`, each as
+// "name@minutes after `t`".
+fn table_in_minutes(t: Moment) -> Text {
+  minutes = Map.of_pairs(List.filled_by(121, minute => (time_of_day(t + 1m * minute), minute)))
+  rows("Scheduled")
+    .filter_map(row => {
+      [start, _, name, ..] = row.words().list() else panic("{row}")
+      "{name}@{try minutes.get(start)}"
     })
     .join(" ")
 }
@@ -85,10 +84,10 @@ test "a night, from the first block to twilight" with scenarios {
     t = now()
     submit_ten_minutes("a", t + 10m, t + 50m)
     scheduler = start_scheduler(twilight: t + 2h)
-    expect schedule(t) == "a@600" and scheduler.stdout().contains("Scheduled:")
+    expect table_in_minutes(t) == "a@10" and scheduler.stdout().contains("Scheduled:")
 
     submit_ten_minutes("b", t + 10m, t + 10m)
-    expect schedule(t) == "b@600 a@1200"
+    expect table_in_minutes(t) == "b@10 a@20"
     expect scheduler.stdout().contains("to make room for b")
     expect scheduler.stderr()
       .lines()
@@ -100,18 +99,18 @@ test "a night, from the first block to twilight" with scenarios {
 
     main_host().run_function(() => io.rename("in/a", "in/c"))
     submit_ten_minutes("d.part", t + 20m, t + 20m, priority: 9)
-    expect schedule(t) == "b@600 c@1200"
+    expect table_in_minutes(t) == "b@10 c@20"
 
     wait(10m)
     remove_file("in/b")
     submit_ten_minutes("urgent", t + 15m, t + 15m, priority: 9)
-    expect schedule(t) == "b@600 c@1200"
+    expect table_in_minutes(t) == "b@10 c@20"
     expect plan_text().contains("running, withdrawn")
       and plan_text().contains("urgent  star    9         no room")
 
     expect scheduler.wait_for_exit(100m) is none
     expect scheduler.wait_for_exit(11m) == 0
-    expect schedule(t) == "b@600 c@1200" and not plan_text().contains("running")
+    expect table_in_minutes(t) == "b@10 c@20" and not plan_text().contains("running")
   })
 }
 
@@ -123,10 +122,10 @@ test "a block keeps its place while its file is half-written" with scenarios {
     edited = block_text("star", t + 15m, t + 15m, length: 10m, priority: 15)
     write_file("in/a", edited.trim_suffix("5\n"))
     wait(1m)
-    expect schedule(t) == "a@600" and plan_text().contains("half-written")
+    expect table_in_minutes(t) == "a@10" and plan_text().contains("half-written")
     write_file("in/a", edited)
     wait(1s)
-    expect schedule(t) == "a@900" and not plan_text().contains("half-written")
+    expect table_in_minutes(t) == "a@15" and not plan_text().contains("half-written")
   })
 }
 
@@ -145,7 +144,7 @@ test "a block that started while the scheduler was down stays, and twilight can'
     }
 
     _ = start_scheduler(twilight: t + 2h)
-    expect schedule(t) == "a@600 b@1200"
+    expect table_in_minutes(t) == "a@10 b@20"
   })
 }
 
@@ -156,7 +155,7 @@ test "a restart whose twilight is a day late still keeps what has started" with 
     start_scheduler(twilight: t + 2h).signal(:kill)
     wait(11m)
     _ = start_scheduler(twilight: t + 26h)
-    expect schedule(t) == "a@600"
+    expect table_in_minutes(t) == "a@10"
   })
 }
 
@@ -198,7 +197,7 @@ test "a new block waits for the notice, which is a minute unless it's given" wit
     write_file("in/a", block_text("star", t, t + 50m, length: 10m))
     (option, minutes) = each(("", 1), ("--notice 5m", 5), ("--notice 0s", 0))
     _ = start_scheduler(option, t + 2h)
-    expect outline(t) == "a=star@{minutes}"
+    expect plan_in_minutes(t) == "a=star@{minutes}"
   })
 }
 
@@ -212,7 +211,7 @@ test "a restart with another twilight moves what it has to, and says why" with s
     start_scheduler(twilight: t + 2h).signal(:kill)
     remove_file("in/a")
     scheduler = start_scheduler(twilight: t + 1501s)
-    expect schedule(t) == "b@900" and scheduler.stdout().contains("twilight was changed")
+    expect table_in_minutes(t) == "b@15" and scheduler.stdout().contains("twilight was changed")
   })
 }
 
@@ -243,9 +242,9 @@ test "astronomers who submit at the same time each get a slot" with scenarios {
       wait(10s)
     })
 
-    expect schedule(t).words().map(word => word.cut('@').0).sorted() == ["0", "1", "2", "3"]
-    expect schedule(t).words().map(word => word.cut('@').1 else "")
-      == ["600", "1200", "1800", "2400"]
+    expect table_in_minutes(t).words().map(word => word.cut('@').0).sorted() == ["0", "1", "2", "3"]
+    expect table_in_minutes(t).words().map(word => word.cut('@').1 else "")
+      == ["10", "20", "30", "40"]
   })
 }
 
@@ -260,7 +259,7 @@ test "a block that starts while a slow disk is saving its replacement isn't move
     wait(10s)
     set_disk_fault(:ok)
     wait(1m)
-    expect schedule(t) == "a@600" and plan_text().contains("no room")
+    expect table_in_minutes(t) == "a@10" and plan_text().contains("no room")
   })
 }
 
@@ -274,9 +273,9 @@ test "a start that the operator has seen go by stands, whenever a slow disk gets
     write_file("in/b", block_text("star", t + 15m, t + 15m, length: 10m, priority: 9))
     set_disk_fault(:slow(each(1s, 3s)))
     wait(t + 10m + 100ms - Clock.now())
-    was_started = schedule(t) == "a@600"
+    was_started = table_in_minutes(t) == "a@10"
     wait(5m)
-    expect schedule(t) == if was_started { "a@600" } else { "b@900 a@1500" }
+    expect table_in_minutes(t) == if was_started { "a@10" } else { "b@15 a@25" }
   })
 }
 
@@ -289,7 +288,7 @@ test "a block stays started when the clock is set back" with scenarios {
     move_clock(-10m)
     remove_file("in/a")
     wait(1s)
-    expect schedule(t) == "a@600" and plan_text().contains("withdrawn")
+    expect table_in_minutes(t) == "a@10" and plan_text().contains("withdrawn")
   })
 }
 
@@ -301,10 +300,10 @@ test "the old plan stands while the disk is full, and catches up afterward" with
     write_file("in/b", block_text("star", t + 15m, t + 20m, length: 10m, priority: 9))
     set_disk_fault(:full)
     wait(11m)
-    expect schedule(t) == "a@600" and scheduler.stderr().contains("the plan wasn't saved")
+    expect table_in_minutes(t) == "a@10" and scheduler.stderr().contains("the plan wasn't saved")
     set_disk_fault(:ok)
     wait(10s)
-    expect schedule(t) == "a@600 b@1200"
+    expect table_in_minutes(t) == "a@10 b@20"
   })
 }
 
@@ -324,7 +323,7 @@ test "whatever fails during a replan, a restart keeps the block that has started
     _ = first.wait_for_exit(1m)
     write_file("in/b", block_text("star", t + 10m, t + 50m, length: 10m, priority: 9))
     _ = start_scheduler(twilight: t + 2h)
-    expect schedule(t) == "a@600 b@1200"
+    expect table_in_minutes(t) == "a@10 b@20"
   })
 }
 
@@ -338,9 +337,9 @@ fn rename(from: Str, to: Str) {
   main_host().run_function(() => io.Folder.open_to_edit("in").rename(from, to))
 }
 
-// The blocks in plan.txt, each as "name=target@minutes after `t`", and then the names that are
-// under "Not taken", each with a question mark.
-fn outline(t: Moment) -> Text {
+// The plan in the last line of plan.txt. Its blocks come in order of arrival, each as
+// "name=target@minutes after `t`", and then each name that's not taken, with a question mark.
+fn plan_in_minutes(t: Moment) -> Text {
   record = plan_text().lines().last() else panic("there's no plan")
   plan = json.decode_saved<Plan>(record) catch e { panic("{e}") }
   blocks = plan.entries.map(entry => {
@@ -376,11 +375,11 @@ test "two files that are saved slowly in turn keep their blocks, started or not"
     }
 
     save([("a.txt", "")])
-    expect outline(t) == "a.txt=A@0 b.txt=B@20 a.txt?"
+    expect plan_in_minutes(t) == "a.txt=A@0 b.txt=B@20 a.txt?"
     save([("a.txt", block_text("A", t)), ("b.txt", "")])
-    expect outline(t) == "a.txt=A@0 b.txt=B@20 b.txt?"
+    expect plan_in_minutes(t) == "a.txt=A@0 b.txt=B@20 b.txt?"
     save([("b.txt", block_text("B", t))])
-    expect outline(t) == "a.txt=A@0 b.txt=B@20" and reports(scheduler).is_empty()
+    expect plan_in_minutes(t) == "a.txt=A@0 b.txt=B@20" and reports(scheduler).is_empty()
   })
 }
 
@@ -389,7 +388,7 @@ test "a stray empty file doesn't take a block that's saved slowly" with scenario
     save([("notes.txt", "")])
     save([("a.txt", "")])
     save([("a.txt", block_text("A", t))])
-    expect outline(t) == "a.txt=A@0 notes.txt?" and reports(scheduler).is_empty()
+    expect plan_in_minutes(t) == "a.txt=A@0 notes.txt?" and reports(scheduler).is_empty()
   })
 }
 
@@ -397,9 +396,9 @@ test "a file that's made as a slow save ends is a new block" with scenarios {
   with_a_planned((t, scheduler) => {
     save([("a.txt", "")])
     save([("a.txt", block_text("A", t)), ("b.txt", "")])
-    expect outline(t) == "a.txt=A@0 b.txt?"
+    expect plan_in_minutes(t) == "a.txt=A@0 b.txt?"
     save([("b.txt", block_text("B", t))])
-    expect outline(t) == "a.txt=A@0 b.txt=B@20" and reports(scheduler).is_empty()
+    expect plan_in_minutes(t) == "a.txt=A@0 b.txt=B@20" and reports(scheduler).is_empty()
     expect scheduler.stdout()
       .lines()
       .any(line => line.contains("b.txt") and line.contains("newly submitted"))
@@ -412,7 +411,7 @@ test "a block whose empty file is removed doesn't live on in a stray one" with s
     save([("a.txt", "")])
     remove_file("in/a.txt")
     wait(1s)
-    expect outline(t) == "notes.txt?"
+    expect plan_in_minutes(t) == "notes.txt?"
     expect reports(scheduler) == ["withdrawn a.txt was at {time_of_day(t)} its file is gone"]
   })
 }
@@ -424,7 +423,7 @@ test "a block follows its empty file through a rename" with scenarios {
     rename("a.txt", "z.txt")
     wait(1s)
     save([("z.txt", block_text("A", t))])
-    expect outline(t) == "z.txt=A@0 notes.txt?"
+    expect plan_in_minutes(t) == "z.txt=A@0 notes.txt?"
     expect reports(scheduler) == ["renamed z.txt it was a.txt"]
   })
 }
@@ -436,7 +435,7 @@ test "valid files that swap names keep their blocks" with scenarios {
     rename("b.txt", "a.txt")
     rename("swap.tmp", "b.txt")
     wait(1s)
-    expect outline(t) == "b.txt=A@0 a.txt=B@20"
+    expect plan_in_minutes(t) == "b.txt=A@0 a.txt=B@20"
     expect reports(scheduler) == ["renamed b.txt it was a.txt", "renamed a.txt it was b.txt"]
   })
 }
@@ -448,7 +447,7 @@ test "a slow save that ends while the scheduler is down keeps its block" with sc
     first.signal(:kill)
     save([("a.txt", block_text("A", t))])
     second = start_scheduler(twilight: t + 4h)
-    expect outline(t) == "a.txt=A@0 notes.txt?" and reports(second).is_empty()
+    expect plan_in_minutes(t) == "a.txt=A@0 notes.txt?" and reports(second).is_empty()
   })
 }
 
@@ -460,12 +459,12 @@ test "a started block whose empty file is removed doesn't take the next slow sav
     wait(1s)
     save([("b.txt", "")])
     save([("b.txt", block_text("B", t))])
-    expect outline(t) == "a.txt=A@0 b.txt=B@20"
+    expect plan_in_minutes(t) == "a.txt=A@0 b.txt=B@20"
 
     // Nor is it observed again if its file comes back.
     save([("a.txt", "")])
     save([("a.txt", block_text("A", t))])
-    expect outline(t) == "a.txt=A@0 b.txt=B@20"
+    expect plan_in_minutes(t) == "a.txt=A@0 b.txt=B@20"
   })
 }
 
@@ -489,7 +488,7 @@ test "a running block that an editor saves in a busy folder isn't observed again
     })
 
     wait(1s)
-    expect reports(scheduler).is_empty() and outline(t) == "a.txt=A@0 a.txt? log?"
+    expect reports(scheduler).is_empty() and plan_in_minutes(t) == "a.txt=A@0 a.txt? log?"
   })
 }
 
@@ -538,7 +537,7 @@ test "no run of saves withdraws a block, in a quiet folder or a busy one" (
 
     remove_file("in/log")
     wait(1s)
-    expect reports(scheduler).is_empty() and outline(t) == "a.txt=A@0 b.txt=B@20"
+    expect reports(scheduler).is_empty() and plan_in_minutes(t) == "a.txt=A@0 b.txt=B@20"
   })
 }
 
@@ -548,7 +547,7 @@ test "the night goes on when standard output is closed" with scenarios {
     save([("b.txt", block_text("B", t))])
     remove_file("in/a.txt")
     wait(1s)
-    expect outline(t) == "b.txt=B@20" and scheduler.stderr().contains("its file is gone")
+    expect plan_in_minutes(t) == "b.txt=B@20" and scheduler.stderr().contains("its file is gone")
     expect scheduler.wait_for_exit(6h) == 0
   })
 }
@@ -559,7 +558,7 @@ test "a scheduler whose plan folder is replaced doesn't share the new one" with 
     second = start_scheduler(twilight: t + 4h)
     save([("b.txt", block_text("B", t))])
     expect first.exit_code() == 1 and first.stderr().contains("another scheduler")
-    expect second.exit_code() is none and outline(t) == "a.txt=A@0 b.txt=B@20"
+    expect second.exit_code() is none and plan_in_minutes(t) == "a.txt=A@0 b.txt=B@20"
   })
 }
 
@@ -586,7 +585,7 @@ test "however the plan folder is replaced, the first to use the new one keeps it
     (kept, refused) = if is_first_sooner { (first, second) } else { (second, first) }
     expect kept.exit_code() is none
     expect refused.exit_code() == 1 and refused.stderr().contains("another scheduler")
-    expect outline(t) == if is_first_sooner { "a.txt=A@0 b.txt=B@20" } else { "b.txt=B@2" }
+    expect plan_in_minutes(t) == if is_first_sooner { "a.txt=A@0 b.txt=B@20" } else { "b.txt=B@2" }
   })
 }
 
@@ -603,7 +602,7 @@ test "the backup that patch leaves doesn't take the block" with scenarios {
   with_m31_planned((t, scheduler) => {
     rename("m31.txt", "m31.txt.orig")
     save([("m31.txt", block_text("M31", t, priority: 6))])
-    expect outline(t) == "m31.txt=M31@0" and reports(scheduler).is_empty()
+    expect plan_in_minutes(t) == "m31.txt=M31@0" and reports(scheduler).is_empty()
     expect plan_text().contains("m31.txt  M31     6")
   })
 }
@@ -614,10 +613,10 @@ test "a running block that a script saves through a temporary file isn't observe
     wait(1h)
     save([("tmpwm7mg4z1", block_text("M31", t, priority: 6))])
     wait(1s)
-    expect outline(t) == "m31.txt=M31@0 tmpwm7mg4z1?"
+    expect plan_in_minutes(t) == "m31.txt=M31@0 tmpwm7mg4z1?"
     rename("tmpwm7mg4z1", "m31.txt")
     wait(1s)
-    expect outline(t) == "m31.txt=M31@0 m31.txt?" and reports(scheduler).is_empty()
+    expect plan_in_minutes(t) == "m31.txt=M31@0 m31.txt?" and reports(scheduler).is_empty()
     expect plan_text().contains("running") and plan_text().contains("the edit is ignored")
   })
 }
@@ -634,7 +633,7 @@ test "a saved block whose file has a temporary name is withdrawn" with scenarios
     expect reports(second).size == 1 and reports(second)[0].starts_with("withdrawn {name}")
     block = if has_started { "{name}=M31@0" } else { "" }
     row = if name == "tmpwm7mg4z1" { "{name}?" } else { "" }
-    expect outline(t) == "{block} {row}".trim()
+    expect plan_in_minutes(t) == "{block} {row}".trim()
   })
 }
 
@@ -656,7 +655,7 @@ test "a file whose name may be a block's isn't passed over without a word" with 
     ])
     for is_restart in [false, true] {
       scheduler = start_scheduler("--notice 0s")
-      expect outline(t)
+      expect plan_in_minutes(t)
         == "original=M31@0 tmpk3x9a_b=M31@20 tmpk3x9a_b2.txt=M31@40 4913? sedna2003? tmpk3x9a_b2?"
       expect rows("Not taken") == listed.map(name => "{name} {looks_temporary}")
       expect scheduler.stderr().count(looks_temporary) == if is_restart { 0 } else { 3 }
@@ -670,22 +669,23 @@ test "the row for a temporary name comes and goes with its file" with scenarios 
     t = now() + 1h
     scheduler = start_scheduler("--notice 0s")
     save([("sedna2003", block_text("M31", t))])
-    expect outline(t) == "sedna2003?"
+    expect plan_in_minutes(t) == "sedna2003?"
     expect scheduler.stdout().contains("ignored  sedna2003    {looks_temporary}")
 
     rename("sedna2003", "sedna2003.txt")
     wait(1s)
-    expect outline(t) == "sedna2003.txt=M31@0" and scheduler.stdout().contains("newly submitted")
+    expect plan_in_minutes(t) == "sedna2003.txt=M31@0"
+      and scheduler.stdout().contains("newly submitted")
 
     rename("sedna2003.txt", "sedna2003")
     wait(1s)
-    expect outline(t) == "sedna2003?"
+    expect plan_in_minutes(t) == "sedna2003?"
     expect reports(scheduler)
       == ["withdrawn sedna2003.txt was at {time_of_day(t)} its file is gone"]
 
     remove_file("in/sedna2003")
     wait(1s)
-    expect outline(t) == "" and rows("Not taken").is_empty()
+    expect plan_in_minutes(t) == "" and rows("Not taken").is_empty()
   })
 }
 
@@ -709,19 +709,19 @@ test "an edit that isn't reported moves its block before the old start" with sce
     t = now() + 31s
     save([("m31.txt", block_text("M31", t))])
     scheduler = start_scheduler("--notice 0s")
-    expect outline(t) == "m31.txt=M31@0"
+    expect plan_in_minutes(t) == "m31.txt=M31@0"
     write_unreported("m31.txt", block_text("M31", t + 2h, t + 2h))
     wait(15s)
-    expect outline(t) == "m31.txt=M31@120"
+    expect plan_in_minutes(t) == "m31.txt=M31@120"
     wait(1m)
-    expect outline(t) == "m31.txt=M31@120" and not scheduler.stdout().contains("started")
+    expect plan_in_minutes(t) == "m31.txt=M31@120" and not scheduler.stdout().contains("started")
   })
 }
 
 test "while nothing changes, nothing is printed, logged or saved" with scenarios {
   with_m31_planned((t, scheduler) => {
     save([("mistake", "target: M31\n"), ("sedna2003", block_text("M31", t))])
-    expect outline(t) == "m31.txt=M31@0 mistake? sedna2003?"
+    expect plan_in_minutes(t) == "m31.txt=M31@0 mistake? sedna2003?"
     before = (scheduler.stdout(), scheduler.stderr(), plan_text(), plan_stat())
     wait(40s)
     expect (scheduler.stdout(), scheduler.stderr(), plan_text(), plan_stat()) == before
@@ -753,7 +753,7 @@ test "whatever changes unreported, the plan agrees with the folder within 15 sec
     for acts in rounds {
       for act in acts { act.make_unreported(t) }
       wait(15s)
-      rows = outline(t).words().list()
+      rows = plan_in_minutes(t).words().list()
       for name in Name.all {
         contents = read_file("in/{name.name}") else {
           expect not rows.any(row => row.starts_with(name.name))
@@ -799,7 +799,7 @@ test "no run of unreported saves withdraws a block, whatever else is reported" (
 
     remove_file("in/log")
     wait(15s)
-    expect reports(scheduler).is_empty() and outline(t) == "a.txt=A@0 b.txt=B@20"
+    expect reports(scheduler).is_empty() and plan_in_minutes(t) == "a.txt=A@0 b.txt=B@20"
   })
 }
 
@@ -826,7 +826,7 @@ test "the night goes on through each outage of the submission folder, which is l
     }
 
     save([("b.txt", block_text("B", t))])
-    expect outline(t) == "m31.txt=M31@0 b.txt=B@20"
+    expect plan_in_minutes(t) == "m31.txt=M31@0 b.txt=B@20"
   })
 }
 
@@ -837,7 +837,7 @@ test "what changed during an outage reaches the plan after it" with scenarios {
     wait(1m)
     deny([])
     wait(6s)
-    expect outline(t) == "m31.txt=M31@0 b.txt=B@20"
+    expect plan_in_minutes(t) == "m31.txt=M31@0 b.txt=B@20"
   })
 }
 
@@ -897,16 +897,16 @@ test "a closure moves the block in its way, which stays there when it's lifted" 
   before_the_night(t => {
     save([("a.txt", block_text("X", t)), ("b.txt", block_text("X", t + 180m, t + 180m))])
     scheduler = start_scheduler("--notice 0s")
-    expect outline(t) == "a.txt=X@0 b.txt=X@180" and read_file("out/closed.txt") is none
+    expect plan_in_minutes(t) == "a.txt=X@0 b.txt=X@180" and read_file("out/closed.txt") is none
 
     save_closed(closure(t + 10m, t + 60m))
     expect closures_shown() == closure(t + 10m, t + 60m) and told(scheduler, "closed") == 1
-    expect outline(t) == "a.txt=X@60 b.txt=X@180" and note("a.txt") == "the dome is closed"
+    expect plan_in_minutes(t) == "a.txt=X@60 b.txt=X@180" and note("a.txt") == "the dome is closed"
 
     remove_file("out/closed.txt")
     wait(1s)
     expect told(scheduler, "lifted") == 1 and not plan_text().contains("Dome closed")
-    expect outline(t) == "a.txt=X@60 b.txt=X@180"
+    expect plan_in_minutes(t) == "a.txt=X@60 b.txt=X@180"
   })
 }
 
@@ -922,7 +922,7 @@ test "closures are there from the first plan, and reordering them prints nothing
     save([("c.txt", block_text("X", t + 1m, t + 69m, priority: 99))])
     scheduler = start_scheduler("--notice 0s")
     expect closures_shown() == lines.reversed().join("") and told(scheduler, "closed") == 3
-    expect outline(t) == "a.txt=X@0 b.txt=X@70 c.txt=X@none"
+    expect plan_in_minutes(t) == "a.txt=X@0 b.txt=X@70 c.txt=X@none"
     expect note("c.txt") == "the dome is closed"
 
     before = (scheduler.stdout(), scheduler.stderr())
@@ -941,9 +941,10 @@ test "a block in a closure's way only pushes out a lower priority" with scenario
     _ = start_scheduler("--notice 0s")
     save_closed(closure(t, t + 60m))
     if priority == 4 {
-      expect outline(t) == "a.txt=X@60 b.txt=X@none" and note("b.txt") == "to make room for a.txt"
+      expect plan_in_minutes(t) == "a.txt=X@60 b.txt=X@none"
+        and note("b.txt") == "to make room for a.txt"
     } else {
-      expect outline(t) == "a.txt=X@none b.txt=X@60"
+      expect plan_in_minutes(t) == "a.txt=X@none b.txt=X@60"
     }
 
     expect note("a.txt") == "the dome is closed"
@@ -955,24 +956,25 @@ test "a running block keeps its times, and says how much of it is lost" with sce
     save([("m31.txt", block_text("X", s, s)), ("m42.txt", block_text("X", s, s + 180m))])
     scheduler = start_scheduler("--notice 0s")
     wait(1h)
-    expect outline(s) == "m31.txt=X@0 m42.txt=X@20" and note("m31.txt") == "running"
+    expect plan_in_minutes(s) == "m31.txt=X@0 m42.txt=X@20" and note("m31.txt") == "running"
 
     for lines in [closure(s + 8m, none), closure(s + 8m, none) + closure(s + 10m, s + 15m)] {
       save_closed(lines)
-      expect outline(s) == "m31.txt=X@0 m42.txt=X@none" and told(scheduler, "interrupted") == 1
+      expect plan_in_minutes(s) == "m31.txt=X@0 m42.txt=X@none"
+        and told(scheduler, "interrupted") == 1
       expect note("m31.txt") == "running, dome closed for 00:12:00 of it"
     }
 
     save_closed(closure(s + 8m, s + 12m) + closure(s + 10m, s + 15m))
     expect note("m31.txt") == "running, dome closed for 00:07:00 of it"
-    expect outline(s) == "m31.txt=X@0 m42.txt=X@20" and note("m42.txt") == "room opened up"
+    expect plan_in_minutes(s) == "m31.txt=X@0 m42.txt=X@20" and note("m42.txt") == "room opened up"
     expect told(scheduler, "interrupted") == 2
 
     wait(21m)
     save_closed(closure(s - 5m, s + 1m))
     expect note("m31.txt") == "over, dome closed for 00:01:00 of it"
     save([("again.txt", block_text("X", s, s + 180m))])
-    expect outline(s) == "m31.txt=X@0 m42.txt=X@20 again.txt=X@40"
+    expect plan_in_minutes(s) == "m31.txt=X@0 m42.txt=X@20 again.txt=X@40"
   })
 }
 
@@ -983,15 +985,15 @@ test "a closure that isn't reported moves a block that's due within the notice" 
     save([("a.txt", block_text("X", t, t + 60m))])
     scheduler = start_scheduler(twilight: t + 8h)
     wait(58s)
-    expect outline(t) == "a.txt=X@0"
+    expect plan_in_minutes(t) == "a.txt=X@0"
     main_host().edit_disk(disk => {
       disk.files["out/closed.txt"] = closure(t - 5m, t + 10m).bytes
     })
 
     wait(15s)
-    expect outline(t) == "a.txt=X@10"
+    expect plan_in_minutes(t) == "a.txt=X@10"
     wait(1m)
-    expect outline(t) == "a.txt=X@10" and told(scheduler, "started") == 0
+    expect plan_in_minutes(t) == "a.txt=X@10" and told(scheduler, "started") == 0
   })
 }
 
@@ -1015,17 +1017,17 @@ test "an empty or mistaken closed.txt leaves the dome closed, even after a resta
       save_closed(contents)
       save([("b.txt", block_text("X", t + 30m, t + 30m))])
       expect trouble()?.starts_with(start) == true and told(first, "ignored") == index + 1
-      expect closures_shown() == closure(t, t + 60m) and outline(t) == "b.txt=X@none"
+      expect closures_shown() == closure(t, t + 60m) and plan_in_minutes(t) == "b.txt=X@none"
     }
 
     first.signal(:kill)
     second = start_scheduler("--notice 0s")
     expect trouble() == "line 2: until should be later than from; its last good version stands"
-    expect closures_shown() == closure(t, t + 60m) and outline(t) == "b.txt=X@none"
+    expect closures_shown() == closure(t, t + 60m) and plan_in_minutes(t) == "b.txt=X@none"
     expect told(second, "ignored") == 0 and told(second, "closed") == 0
 
     save_closed("# Fog\n")
-    expect trouble() is none and outline(t) == "b.txt=X@30"
+    expect trouble() is none and plan_in_minutes(t) == "b.txt=X@30"
   })
 }
 
@@ -1088,7 +1090,7 @@ test "whatever becomes of closed.txt, its last good version stands, and is never
       if is_stopped { scheduler = start_scheduler("--notice 0s") }
       wait(if is_reported { 1s } else { 15s })
       expect closures_shown() == good and read_file("out/closed.txt") == contents
-      expect outline(t) == if is_clear { "b.txt=X@30" } else { "b.txt=X@none" }
+      expect plan_in_minutes(t) == if is_clear { "b.txt=X@30" } else { "b.txt=X@none" }
       expect (trouble() is not none) == (version is :emptied | :blank | :cut_short | :mistaken)
     }
   })
@@ -1108,12 +1110,12 @@ test "a closed.txt of only blank lines leaves the dome closed" with scenarios {
   with_b_kept_out((t, _) => {
     for contents in ["\n", "  \n  \n"] {
       save_closed(contents)
-      expect closures_shown() == closure(t, t + 60m) and outline(t) == "b.txt=X@none"
+      expect closures_shown() == closure(t, t + 60m) and plan_in_minutes(t) == "b.txt=X@none"
       expect trouble() == "it's empty; its last good version stands"
     }
 
     save_closed("# Open\n")
-    expect trouble() is none and outline(t) == "b.txt=X@30"
+    expect trouble() is none and plan_in_minutes(t) == "b.txt=X@30"
   })
 }
 
@@ -1122,10 +1124,10 @@ test "a closed.txt that can't be read leaves the dome closed" with scenarios {
     deny(["out/closed.txt"])
     wait(15s)
     expect trouble() == "it can't be read: access is denied; its last good version stands"
-    expect outline(t) == "b.txt=X@none"
+    expect plan_in_minutes(t) == "b.txt=X@none"
     deny([])
     wait(15s)
-    expect trouble() is none and outline(t) == "b.txt=X@none"
+    expect trouble() is none and plan_in_minutes(t) == "b.txt=X@none"
   })
 }
 
@@ -1152,7 +1154,7 @@ test "a busy folder holds up a closure no longer than it would a block" with sce
       _ = tasks.sleep(500ms * each(1..6))
       write_file("out/closed.txt", closure(t, t + 60m))
       _ = tasks.sleep(2500ms)
-      expect outline(t) == "m31.txt=M31@60 log?"
+      expect plan_in_minutes(t) == "m31.txt=M31@60 log?"
     })
   })
 }
@@ -1166,7 +1168,7 @@ test "a good version that's read while the disk is full is the one that stands" 
     wait(10s)
     set_disk_fault(:ok)
     wait(10s)
-    expect outline(t) == "m31.txt=M31@60" and trouble() is not none
+    expect plan_in_minutes(t) == "m31.txt=M31@60" and trouble() is not none
   })
 }
 
@@ -1178,7 +1180,7 @@ test "a plan folder that's away for a while doesn't open the dome" with scenario
     wait(10s)
     main_host().run_function(() => io.rename("away", "out"))
     wait(10s)
-    expect outline(t) == "b.txt=X@none c.txt=X@90" and told(scheduler, "lifted") == 0
+    expect plan_in_minutes(t) == "b.txt=X@none c.txt=X@90" and told(scheduler, "lifted") == 0
   })
 }
 
@@ -1223,7 +1225,7 @@ test "a new night that begins with a bad closed.txt keeps the old plan's closure
       scheduler = start_scheduler("--notice 0s", now() + 20h)
       expect closures_shown() == closure(t, none) and trouble()?.starts_with(problem) == true
       expect told(scheduler, "closed") == 1 and told(scheduler, "ignored") == 1
-      expect outline(t) == "a.txt=X@none" and note("a.txt") == "the dome is closed"
+      expect plan_in_minutes(t) == "a.txt=X@none" and note("a.txt") == "the dome is closed"
       scheduler.signal(:kill)
       wait(24h)
       save([("a.txt", block_text("X", t, t + 72h))])
@@ -1236,7 +1238,9 @@ test "a new night that begins with a good closed.txt, or none, forgets the old c
   after_a_closed_night(t => {
     change_closed(each(none, "# Open\n"), true)
     scheduler = start_scheduler("--notice 0s", now() + 20h)
-    expect closures_shown() == "" and outline(t) == "a.txt=X@0" and told(scheduler, "lifted") == 0
+    expect closures_shown() == ""
+      and plan_in_minutes(t) == "a.txt=X@0"
+      and told(scheduler, "lifted") == 0
   })
 }
 
@@ -1260,7 +1264,8 @@ test "astronomers who submit as the operator closes the dome each get a slot aft
       wait(10s)
     })
 
-    expect outline(t).words().map(word => word.cut('@').1 else "").sorted() == ["100", "60", "80"]
+    expect plan_in_minutes(t).words().map(word => word.cut('@').1 else "").sorted()
+      == ["100", "60", "80"]
   })
 }
 
@@ -1290,10 +1295,10 @@ test "files that are alike in different subfolders are different blocks, given t
     ])
     if each(true, false) {
       _ = start_scheduler("--subfolders --notice 0s")
-      expect schedule(t) == "ann/m31.txt@0 bob/m31.txt@1200 m31.txt@2400"
+      expect table_in_minutes(t) == "ann/m31.txt@0 bob/m31.txt@20 m31.txt@40"
     } else {
       _ = start_scheduler("--notice 0s")
-      expect outline(t) == "m31.txt=M31@0"
+      expect plan_in_minutes(t) == "m31.txt=M31@0"
     }
   })
 }
@@ -1303,7 +1308,8 @@ test "a subfolder may come and go during the night" with scenarios {
     scheduler = start_scheduler("--subfolders --notice 0s")
     main_host().run_function(() => io.make_folders("in/cy"))
     save([("cy/a.txt", block_text("M31", t))])
-    expect schedule(t) == "cy/a.txt@0" and scheduler.stdout().contains("scheduled  cy/a.txt")
+    expect table_in_minutes(t) == "cy/a.txt@0"
+      and scheduler.stdout().contains("scheduled  cy/a.txt")
     expect scheduler.stderr().contains(`"file":"cy/a.txt"`)
 
     write_unreported("cy/a.txt", block_text("M31", t, priority: 6))
@@ -1312,7 +1318,9 @@ test "a subfolder may come and go during the night" with scenarios {
 
     remove_subfolder("cy")
     wait(1s)
-    expect told(scheduler, "withdrawn") == 1 and outline(t) == "" and scheduler.exit_code() is none
+    expect told(scheduler, "withdrawn") == 1
+      and plan_in_minutes(t) == ""
+      and scheduler.exit_code() is none
   })
 }
 
@@ -1324,7 +1332,8 @@ test "moving a file into a subfolder is a rename, and so is renaming the subfold
     wait(3s)
     rename("ann", "anna")
     wait(1s)
-    expect outline(t) == "anna/a.txt=M31@0 anna/b.txt=X@20" and told(scheduler, "renamed") == 3
+    expect plan_in_minutes(t) == "anna/a.txt=M31@0 anna/b.txt=X@20"
+      and told(scheduler, "renamed") == 3
     expect told(scheduler, "withdrawn") == 0 and told(scheduler, "scheduled") == 2
   })
 }
@@ -1358,7 +1367,7 @@ test "after a restart without the option, the files in subfolders count as remov
     times_of_a = rows("Scheduled")[0].first_bytes(17)
     first.signal(:kill)
     _ = start_scheduler("--notice 0s")
-    expect outline(t) == "ann/a.txt=X@0"
+    expect plan_in_minutes(t) == "ann/a.txt=X@0"
     expect rows("Scheduled") == ["{times_of_a} ann/a.txt X 5 running, withdrawn after it started"]
   })
 }
@@ -1378,7 +1387,7 @@ test "a subfolder that's never gone for a quarter of a second withdraws nothing"
     )
 
     wait(1s)
-    expect reports(scheduler).is_empty() and outline(t) == "ann/a.txt=M31@0 log?"
+    expect reports(scheduler).is_empty() and plan_in_minutes(t) == "ann/a.txt=M31@0 log?"
   })
 }
 
@@ -1395,7 +1404,7 @@ test "the blocks of a subfolder that can't be listed stand until it can be" with
     is_reported = each(true, false)
     if is_reported { set_mode("ann", 0) } else { deny(["in/ann"]) }
     wait(if is_reported { 1s } else { 15s })
-    expect rows("Not taken") == [unlisted] and outline(t) == "ann/a.txt=M31@0 ann/?"
+    expect rows("Not taken") == [unlisted] and plan_in_minutes(t) == "ann/a.txt=M31@0 ann/?"
     expect told(scheduler, "ignored") == 1
 
     if each(false, true) {
@@ -1406,7 +1415,7 @@ test "the blocks of a subfolder that can't be listed stand until it can be" with
     // It has the same contents, and is in the plan as soon as ever.
     write_file("in/bob/b.txt", block_text("M31", t))
     wait(500ms)
-    expect outline(t) == "ann/a.txt=M31@0 bob/b.txt=M31@20 ann/?"
+    expect plan_in_minutes(t) == "ann/a.txt=M31@0 bob/b.txt=M31@20 ann/?"
 
     before = plan_stat()
     wait(15s)
@@ -1414,10 +1423,11 @@ test "the blocks of a subfolder that can't be listed stand until it can be" with
 
     if is_reported { set_mode("ann", 0o755) } else { deny([]) }
     wait(if is_reported { 1s } else { 15s })
-    expect outline(t) == "ann/a.txt=M31@0 bob/b.txt=M31@20" and reports(scheduler).is_empty()
+    expect plan_in_minutes(t) == "ann/a.txt=M31@0 bob/b.txt=M31@20"
+      and reports(scheduler).is_empty()
 
     save([("ann/c.txt", block_text("M31", t))])
-    expect outline(t) == "ann/a.txt=M31@0 bob/b.txt=M31@20 ann/c.txt=M31@40"
+    expect plan_in_minutes(t) == "ann/a.txt=M31@0 bob/b.txt=M31@20 ann/c.txt=M31@40"
   })
 }
 
@@ -1442,7 +1452,7 @@ test "the rows of a subfolder that can't be listed stand too, and its blocks sta
     set_mode("ann", 0o755)
     wait(1s)
     expect rows("Not taken") == before and told(scheduler, "ignored") == complaints + 1
-    expect schedule(t) == "ann/a@0 ann/b@1200 ann/c@2400" and reports(scheduler).is_empty()
+    expect table_in_minutes(t) == "ann/a@0 ann/b@20 ann/c@40" and reports(scheduler).is_empty()
   })
 }
 
@@ -1461,7 +1471,7 @@ test "a subfolder that can't be listed keeps no blocks once it's gone, or the op
       _ = start_scheduler("--notice 0s")
     }
 
-    expect outline(t) == ""
+    expect plan_in_minutes(t) == ""
   })
 }
 
@@ -1479,11 +1489,11 @@ test "subfolders that Linux has no watches for are still looked at" with scenari
     save(files)
     save([("d/x", block_text("M31", t))])
     wait(14s)
-    expect schedule(t) == "a/x@0 b/x@1200 c/x@2400 d/x@3600"
+    expect table_in_minutes(t) == "a/x@0 b/x@20 c/x@40 d/x@60"
     expect scheduler.stderr().count("the subfolders can't all be watched") == 1
 
     save([("x", block_text("M31", t))])
-    expect schedule(t).ends_with(" x@4800")
+    expect table_in_minutes(t).ends_with(" x@80")
   })
 }
 
@@ -1503,9 +1513,9 @@ test "astronomers who make their subfolders at the same time each get a slot" wi
       wait(10s)
     })
 
-    slots = schedule(t).words().list()
+    slots = table_in_minutes(t).words().list()
     expect slots.map(slot => slot.cut('@').0).sorted() == ["0/m31.txt", "1/m31.txt", "2/m31.txt"]
-    expect slots.map(slot => slot.cut('@').1 else "") == ["0", "1200", "2400"]
+    expect slots.map(slot => slot.cut('@').1 else "") == ["0", "20", "40"]
     expect reports(scheduler).is_empty()
   })
 }
@@ -1582,7 +1592,7 @@ test "whatever is done with subfolders, each block stays with its own file" (ste
       wait(1s)
       blocks = slots.map(slot => "{slot.owner.name}/{slot.own.name}=M31@{slot.minute}")
       unlistable = Owner.all.filter(owner => locked.has(owner)).map(owner => "{owner.name}/?")
-      expect outline(t) == (blocks + unlistable).join(" ")
+      expect plan_in_minutes(t) == (blocks + unlistable).join(" ")
     }
   })
 }
@@ -1635,7 +1645,7 @@ test "a closure and a withdrawal reach the plan while 300 files are removed" wit
     )
 
     wait(15s)
-    expect outline(t) == "next.txt=X@none" and told(scheduler, "started") == 0
+    expect plan_in_minutes(t) == "next.txt=X@none" and told(scheduler, "started") == 0
   })
 }
 
@@ -1646,7 +1656,7 @@ test "a closure reaches the plan while 300 files are renamed, and none is withdr
     submit_300(t)
     scheduler = start_scheduler("--notice 0s")
     wait(2s)
-    before = outline(t)
+    before = plan_in_minutes(t)
     is_reported = each(true, false)
     during_300(
       n => {
@@ -1661,7 +1671,7 @@ test "a closure reaches the plan while 300 files are renamed, and none is withdr
     )
 
     wait(15s)
-    expect outline(t) == before.replace("s", "r")
+    expect plan_in_minutes(t) == before.replace("s", "r")
     expect told(scheduler, "renamed") == 300 and told(scheduler, "withdrawn") == 0
   })
 }
@@ -1766,14 +1776,15 @@ fn shuffle_through_other_changes(shuffles: [Shuffle], pause: Duration, is_alike:
         remove_file("in/pulled")
         rename("renamed", "kept")
         _ = tasks.sleep(until - Clock.monotonic())
-        blocks = outline(t).words().list()
-        expect closures_shown() == closure(t + 200m, t + 210m) and not outline(t).contains("pulled")
+        blocks = plan_in_minutes(t).words().list()
+        expect closures_shown() == closure(t + 200m, t + 210m)
+          and not plan_in_minutes(t).contains("pulled")
         expect ["edited=E@60", "kept=renamed@62", "new=N@30"].all(block => blocks.has(block))
       },
     )
 
     wait(6s)
-    blocks = outline(t).words().filter(block => block.contains("=S"))
+    blocks = plan_in_minutes(t).words().filter(block => block.contains("=S"))
     expect blocks.map(block => block.cut('@').1?.to_int()) == [0, 1, 2, 3, 4, 5]
     paths = blocks.map(block => copy block.cut('=').0)
     expect if is_alike {
@@ -1826,7 +1837,7 @@ test "a file that's always being renamed doesn't keep a new one from its old nam
       _ = tasks.sleep(190ms)
     }
 
-    expect outline(t).ends_with("=A@0 a.txt=B@20") and told(scheduler, "withdrawn") == 0
+    expect plan_in_minutes(t).ends_with("=A@0 a.txt=B@20") and told(scheduler, "withdrawn") == 0
   })
 }
 
@@ -1874,7 +1885,7 @@ test "a new plan folder gets the plan, though there's no closed.txt" with scenar
     for loss in [Loss.folder_moved, :folder_removed] {
       loss.make()
       wait(15s)
-      expect schedule(t) == "a.txt@0"
+      expect table_in_minutes(t) == "a.txt@0"
     }
   })
 }
@@ -1920,11 +1931,11 @@ test "a started block that's withdrawn only comes back in its own subfolder" wit
     remove_file("in/ann/m31.txt")
     wait(2s)
     save([("bob/m31.txt", contents)])
-    expect outline(began) == "ann/m31.txt=X@0 bob/m31.txt=X@20"
+    expect plan_in_minutes(began) == "ann/m31.txt=X@0 bob/m31.txt=X@20"
     expect note("ann/m31.txt") == "running, withdrawn after it started"
 
     save([("ann/back.txt", contents)])
-    expect outline(began) == "ann/back.txt=X@0 bob/m31.txt=X@20"
+    expect plan_in_minutes(began) == "ann/back.txt=X@0 bob/m31.txt=X@20"
       and note("ann/back.txt") == "running"
   })
 }
@@ -1941,12 +1952,12 @@ test "it only comes back with the contents that it started with, even after a re
     remove_file("in/a.txt")
     wait(2s)
     save([("m42.txt", m42)])
-    expect outline(t) == "a.txt=X@-59 m42.txt=M42@0"
+    expect plan_in_minutes(t) == "a.txt=X@-59 m42.txt=M42@0"
 
     first.signal(:kill)
     _ = start_scheduler("--notice 0s")
     save([("a.txt", original)])
-    expect outline(t) == "a.txt=X@-59 m42.txt=M42@0" and note("a.txt") == "over"
+    expect plan_in_minutes(t) == "a.txt=X@-59 m42.txt=M42@0" and note("a.txt") == "over"
   })
 }
 
@@ -1959,15 +1970,15 @@ test "a backup or an unfinished upload of a subfolder isn't observed" with scena
     }
 
     wait(6s)
-    expect outline(t) == "ann/a.txt=M31@0 tmpk3x9a_b2/?"
+    expect plan_in_minutes(t) == "ann/a.txt=M31@0 tmpk3x9a_b2/?"
     expect rows("Not taken") == ["tmpk3x9a_b2/ {looks_temporary}"]
 
     rename("ann.PART", "cy")
     wait(2s)
-    expect schedule(t) == "ann/a.txt@0 cy/a.txt@1200"
+    expect table_in_minutes(t) == "ann/a.txt@0 cy/a.txt@20"
     rename("ann", each("ann.orig", "sedna2003"))
     wait(1s)
-    expect schedule(t) == "cy/a.txt@1200" and told(scheduler, "withdrawn") == 1
+    expect table_in_minutes(t) == "cy/a.txt@20" and told(scheduler, "withdrawn") == 1
   })
 }
 
@@ -1979,6 +1990,6 @@ test "a saved block in a subfolder that's now ruled out is withdrawn" with scena
     rename("ann", name)
     write_file("out/plan.txt", plan_text().replace("ann/", "{name}/"))
     _ = start_scheduler("--subfolders --notice 0s")
-    expect outline(t) == row
+    expect plan_in_minutes(t) == row
   })
 }
