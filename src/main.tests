@@ -1,82 +1,22 @@
 // These tests run the real main on a simulated machine.
 import file_details
-import json
 import sim
 import tasks
-import scheduling/plans { Plan }
 import server/scenarios {
-  CommandResult, HostProcess, main_host, move_clock, set_disk_fault, read_file, remove_file,
-  run_command, start_command, wait, write_file,
+  CommandResult, HostProcess, main_host, move_clock, read_file, remove_file, run_command,
+  set_disk_fault, wait, write_file,
+}
+import ./scenes/observatory {
+  Editor, arguments, before_the_night, block_text, closure, closures_shown, deny, in_a_busy_folder,
+  looks_temporary, note, now, plan_in_minutes, plan_stat, plan_text, remove_unreported, rename,
+  rename_unreported, reports, rows, run_and_read_log, save, save_closed, start_scheduler,
+  submit_ten_minutes, table_in_minutes, time_of_day, told, with_a_planned, with_m31_planned,
+  write_unreported, written,
 }
 
-fn at_observatory(scene: fn()) {
+// Plays the scene on a machine whose submission folder is in/. Nothing is running yet.
+pub fn at_observatory(scene: fn()) {
   scenarios.run(main, autostart: false, files: [("in/.keep", "")], scene)
-}
-
-// A plan's times are whole seconds.
-fn now() -> Moment { Clock.now().round_down(1s) }
-
-fn written(moment: Moment) -> Text {
-  times.date_and_clock(Second(moment.seconds())).replace(" ", "T")
-}
-
-fn time_of_day(moment: Moment) -> Text { times.clock(Second(moment.seconds())) }
-
-// With no twilight, that's eight hours off.
-fn arguments(options: Str = "", twilight: Moment? = none, plan_folder: Str = "out") -> Text {
-  "{options} in {plan_folder} --twilight {written(twilight else (now() + 8h))}"
-}
-
-// Gives the program a second to write its first plan.
-fn start_scheduler(
-  options: Str = "",
-  twilight: Moment? = none,
-  plan_folder: Str = "out",
-) -> HostProcess {
-  process = start_command(arguments(options, twilight, plan_folder))
-  wait(1s)
-  process
-}
-
-// With no latest start, that's two hours after the earliest.
-fn block_text(
-  target: Str,
-  earliest: Moment,
-  latest: Moment? = none,
-  length: Duration = 20m,
-  priority: Int = 5,
-) -> Text {
-  window = "earliest: {written(earliest)}\nlatest: {written(latest else (earliest + 2h))}"
-  "target: {target}\nlength: {length}\n{window}\npriority: {priority}\n"
-}
-
-fn submit_ten_minutes(name: Str, earliest: Moment, latest: Moment, priority: Int = 5) {
-  save([(name, block_text("star", earliest, latest, 10m, priority))])
-}
-
-fn plan_text() -> Text { read_file("out/plan.txt") else "" }
-
-// The starts that the operator's table shows in the two hours from `t`, each as
-// "name@minutes after `t`".
-fn table_in_minutes(t: Moment) -> Text {
-  minutes = Map.of_pairs(List.filled_by(121, minute => (time_of_day(t + 1m * minute), minute)))
-  rows("Scheduled")
-    .filter_map(row => {
-      [start, _, name, ..] = row.words().list() else panic("{row}")
-      "{name}@{try minutes.get(start)}"
-    })
-    .join(" ")
-}
-
-data Record { msg: Text }
-
-Record is json.Json
-
-// In the result, each of the log's records is replaced by its message.
-fn run_and_read_log(arguments: Str) -> CommandResult {
-  ended = run_command(arguments)
-  records = ended.stderr.lines().map(line => json.decode<Record>(line) catch e { panic("{e}") })
-  CommandResult { ..ended, stderr: records.map(record => "{record.msg}\n").join("") }
 }
 
 test "a night, from the first block to twilight" with scenarios {
@@ -327,45 +267,6 @@ test "whatever fails during a replan, a restart keeps the block that has started
   })
 }
 
-// Writes the files at once, and then lets the folder rest.
-fn save(files: [(Str, Str)]) {
-  for (name, contents) in files { write_file("in/{name}", contents) }
-  wait(1s)
-}
-
-fn rename(from: Str, to: Str) {
-  main_host().run_function(() => io.Folder.open_to_edit("in").rename(from, to))
-}
-
-// The plan in the last line of plan.txt. Its blocks come in order of arrival, each as
-// "name=target@minutes after `t`", and then each name that's not taken, with a question mark.
-fn plan_in_minutes(t: Moment) -> Text {
-  record = plan_text().lines().last() else panic("there's no plan")
-  plan = json.decode_saved<Plan>(record) catch e { panic("{e}") }
-  blocks = plan.entries.map(entry => {
-    "{entry.name}={entry.block.target}@{entry.start.map(start => "{(start - t.seconds()) / 60}") else "none"}"
-  })
-
-  (blocks + plan.rejected.map(file => "{file.name}?")).join(" ")
-}
-
-// The renames and withdrawals that the operator has been shown.
-fn reports(scheduler: HostProcess) -> List<Text> {
-  scheduler.stdout()
-    .lines()
-    .filter(line => line.starts_with("renamed") or line.starts_with("withdrawn"))
-    .map(line => line.words().list().join(" "))
-}
-
-// Starts a night on which a.txt holds A, and passes the scene A's start, which is an hour ahead.
-fn with_a_planned(scene: fn(Moment, HostProcess)) {
-  at_observatory(() => {
-    t = now() + 1h
-    save([("a.txt", block_text("A", t))])
-    scene(t, start_scheduler(twilight: t + 4h))
-  })
-}
-
 test "two files that are saved slowly in turn keep their blocks, started or not" with scenarios {
   with_a_planned((t, scheduler) => {
     save([("b.txt", block_text("B", t))])
@@ -468,13 +369,6 @@ test "a started block whose empty file is removed doesn't take the next slow sav
   })
 }
 
-// Runs the scene while another program writes in/log ten times a second.
-fn in_a_busy_folder(scene: fn()) {
-  tasks.cancel_when(scene, () => {
-    while tasks.sleep(100ms) is :woke { write_file("in/log", "x") }
-  })
-}
-
 test "a running block that an editor saves in a busy folder isn't observed again" with scenarios {
   with_a_planned((t, scheduler) => {
     wait(61m)
@@ -490,25 +384,6 @@ test "a running block that an editor saves in a busy folder isn't observed again
     wait(1s)
     expect reports(scheduler).is_empty() and plan_in_minutes(t) == "a.txt=A@0 a.txt? log?"
   })
-}
-
-type Editor = in_place | through_a_copy | moving_away_first | removing_first
-
-fn Editor.begin(self, name: Str, contents: Str) {
-  match self {
-    :in_place => write_file("in/{name}", "")
-    :through_a_copy => write_file("in/{name}.tmp", contents)
-    :moving_away_first => rename(name, "{name}~")
-    :removing_first => remove_file("in/{name}")
-  }
-}
-
-fn Editor.finish(self, name: Str, contents: Str) {
-  if self is :through_a_copy {
-    rename("{name}.tmp", name)
-  } else {
-    write_file("in/{name}", contents)
-  }
 }
 
 // A save takes up to 240 ms, and the next one begins up to 255 ms later.
@@ -589,15 +464,6 @@ test "however the plan folder is replaced, the first to use the new one keeps it
   })
 }
 
-// Starts a night with m31.txt, and passes the scene its start, which is an hour ahead.
-fn with_m31_planned(scene: fn(Moment, HostProcess)) {
-  at_observatory(() => {
-    t = now() + 1h
-    save([("m31.txt", block_text("M31", t))])
-    scene(t, start_scheduler("--notice 0s"))
-  })
-}
-
 test "the backup that patch leaves doesn't take the block" with scenarios {
   with_m31_planned((t, scheduler) => {
     rename("m31.txt", "m31.txt.orig")
@@ -636,8 +502,6 @@ test "a saved block whose file has a temporary name is withdrawn" with scenarios
     expect plan_in_minutes(t) == "{block} {row}".trim()
   })
 }
-
-const looks_temporary = "its name looks temporary, so it wasn't read: rename it"
 
 test "a file whose name may be a block's isn't passed over without a word" with scenarios {
   at_observatory(() => {
@@ -689,21 +553,6 @@ test "the row for a temporary name comes and goes with its file" with scenarios 
   })
 }
 
-// These change the folder as another machine would, with no report from the watch.
-fn write_unreported(name: Str, contents: Str) {
-  main_host().edit_disk(disk => { disk.files["in/{name}"] = contents.bytes })
-}
-
-fn remove_unreported(name: Str) {
-  main_host().edit_disk(disk => { _ = disk.files.swap_remove("in/{name}") })
-}
-
-fn rename_unreported(from: Str, to: Str) {
-  main_host().edit_disk(disk => {
-    if disk.files.swap_remove("in/{from}") is some(contents) { disk.files["in/{to}"] = contents }
-  })
-}
-
 test "an edit that isn't reported moves its block before the old start" with scenarios {
   at_observatory(() => {
     t = now() + 31s
@@ -727,8 +576,6 @@ test "while nothing changes, nothing is printed, logged or saved" with scenarios
     expect (scheduler.stdout(), scheduler.stderr(), plan_text(), plan_stat()) == before
   })
 }
-
-fn plan_stat() -> io.Stat? { main_host().run_function(() => io.stat("out/plan.txt")) }
 
 type Name = a | b | sedna2003
 type Star = vega | rigel | deneb
@@ -805,11 +652,6 @@ test "no run of unreported saves withdraws a block, whatever else is reported" (
 
 const outage = "the submission folder can't be listed"
 
-// Linux reports nothing, as when the folder above loses its permissions.
-fn deny(paths: List<Text>) {
-  main_host().edit_disk(disk => { disk.denied = paths })
-}
-
 test "the night goes on through each outage of the submission folder, which is logged once"
     with scenarios {
   with_m31_planned((t, scheduler) => {
@@ -849,49 +691,6 @@ test "a replan that can't list the submission folder exits, and leaves the plan"
     expect scheduler.wait_for_exit(2m) == 1 and plan_text() == before
   })
 }
-
-// A line of closed.txt.
-fn closure(from: Moment, until: Moment?) -> Text {
-  "{written(from)}, {until.map(written) else "further notice"}, rain\n"
-}
-
-fn save_closed(contents: Str) {
-  write_file("out/closed.txt", contents)
-  wait(1s)
-}
-
-// The rows of one of the plan's tables, with single spaces.
-fn rows(title: Str) -> List<Text> {
-  text = plan_text()
-  rest = text.cut_text("\n{title}:\n").1 else return []
-  rest.cut_text("\n\n").0.lines()[1..].map(row => row.words().list().join(" "))
-}
-
-// The lines of closed.txt that the plan's table stands for.
-fn closures_shown() -> Text {
-  rows("Dome closed")
-    .map(row => {
-      [day, hour, a, b, why] = row.words().list() else panic("{row}")
-      "{day}T{hour}, {a}{if a == "further" { " " } else { "T" }}{b}, {why}\n"
-    })
-    .join("")
-}
-
-// A block's note, or why it's unscheduled.
-fn note(name: Str) -> Text {
-  row = (rows("Scheduled") + rows("Unscheduled")).first_where(one => one.contains("{name} X "))
-  (row else panic("no {name}")).cut_text("{name} X ").1?.cut(' ').1 else ""
-}
-
-// How often the action has been printed, which has to be as often as it's been logged.
-fn told(scheduler: HostProcess, action: Str) -> Int {
-  printed = scheduler.stdout().lines().count(line => line.starts_with("{action} "))
-  expect scheduler.stderr().count(`"msg":"ACTION"`.replace("ACTION", action)) == printed
-  printed
-}
-
-// Passes the scene a time that's an hour ahead.
-fn before_the_night(scene: fn(Moment)) { at_observatory(() => scene(now() + 1h)) }
 
 test "a closure moves the block in its way, which stays there when it's lifted" with scenarios {
   before_the_night(t => {
