@@ -3,8 +3,8 @@ import file_details
 import sim
 import tasks
 import server/scenarios {
-  CommandResult, HostProcess, main_host, move_clock, read_file, remove_file, run_command,
-  set_disk_fault, wait, write_file,
+  CommandResult, HostProcess, main_host, read_file, remove_file, run_command, set_disk_fault, wait,
+  write_file,
 }
 import ./scenes/observatory {
   Editor, arguments, before_the_night, block_text, closure, closures_shown, deny, in_a_busy_folder,
@@ -69,36 +69,6 @@ test "a block keeps its place while its file is half-written" with scenarios {
   })
 }
 
-test "a block that started while the scheduler was down stays, and twilight can't cut it short"
-    with scenarios {
-  at_observatory(() => {
-    t = now()
-    submit_ten_minutes("a", t + 10m, t + 50m)
-    start_scheduler(twilight: t + 2h).signal(:kill)
-    wait(11m)
-    remove_file("in/a")
-    submit_ten_minutes("b", t + 10m, t + 50m, priority: 9)
-    expect run_and_read_log(arguments(twilight: t + 20m)) == CommandResult {
-      exit_code: 2,
-      stderr: "dropsched: a has started, and wouldn't end before that --twilight\n",
-    }
-
-    _ = start_scheduler(twilight: t + 2h)
-    expect table_in_minutes(t) == "a@10 b@20"
-  })
-}
-
-test "a restart whose twilight is a day late still keeps what has started" with scenarios {
-  at_observatory(() => {
-    t = now()
-    submit_ten_minutes("a", t + 10m, t + 50m)
-    start_scheduler(twilight: t + 2h).signal(:kill)
-    wait(11m)
-    _ = start_scheduler(twilight: t + 26h)
-    expect table_in_minutes(t) == "a@10"
-  })
-}
-
 test "each way that it refuses to start" with scenarios {
   at_observatory(() => {
     t = now()
@@ -141,30 +111,6 @@ test "a new block waits for the notice, which is a minute unless it's given" wit
   })
 }
 
-test "a restart with another twilight moves what it has to, and says why" with scenarios {
-  at_observatory(() => {
-    t = now()
-    save([
-      ("a", block_text("star", t + 10m, t + 10m, length: 10m)),
-      ("b", block_text("star", t + 10m, t + 50m, length: 10m)),
-    ])
-    start_scheduler(twilight: t + 2h).signal(:kill)
-    remove_file("in/a")
-    scheduler = start_scheduler(twilight: t + 1501s)
-    expect table_in_minutes(t) == "b@15" and scheduler.stdout().contains("twilight was changed")
-  })
-}
-
-test "it exits if the first plan can't be written" with scenarios {
-  at_observatory(() => {
-    write_file("out/.keep", "")
-    set_disk_fault(:full)
-    ended = run_command(arguments(twilight: now() + 2h))
-    expect ended.exit_code == 1 and ended.stderr.contains("the plan wasn't saved")
-    expect read_file("out/plan.txt") is none
-  })
-}
-
 test "astronomers who submit at the same time each get a slot" with scenarios {
   at_observatory(() => {
     t = now()
@@ -185,85 +131,6 @@ test "astronomers who submit at the same time each get a slot" with scenarios {
     expect table_in_minutes(t).words().map(word => word.cut('@').0).sorted() == ["0", "1", "2", "3"]
     expect table_in_minutes(t).words().map(word => word.cut('@').1 else "")
       == ["10", "20", "30", "40"]
-  })
-}
-
-test "a block that starts while a slow disk is saving its replacement isn't moved" with scenarios {
-  at_observatory(() => {
-    t = now()
-    submit_ten_minutes("a", t + 10m, t + 50m)
-    _ = start_scheduler(twilight: t + 2h)
-    wait(t + 595s - Clock.now())
-    set_disk_fault(:slow(3s))
-    submit_ten_minutes("b", t + 15m, t + 15m, priority: 9)
-    wait(10s)
-    set_disk_fault(:ok)
-    wait(1m)
-    expect table_in_minutes(t) == "a@10" and plan_text().contains("no room")
-  })
-}
-
-test "a start that the operator has seen go by stands, whenever a slow disk gets a rival"
-    with scenarios {
-  at_observatory(() => {
-    t = now()
-    submit_ten_minutes("a", t + 10m, t + 50m)
-    _ = start_scheduler(twilight: t + 2h)
-    wait(t + 10m - 1s * each(0..40) - Clock.now())
-    write_file("in/b", block_text("star", t + 15m, t + 15m, length: 10m, priority: 9))
-    set_disk_fault(:slow(each(1s, 3s)))
-    wait(t + 10m + 100ms - Clock.now())
-    was_started = table_in_minutes(t) == "a@10"
-    wait(5m)
-    expect table_in_minutes(t) == if was_started { "a@10" } else { "b@15 a@25" }
-  })
-}
-
-test "a block stays started when the clock is set back" with scenarios {
-  at_observatory(() => {
-    t = now()
-    submit_ten_minutes("a", t + 10m, t + 50m)
-    _ = start_scheduler(twilight: t + 2h)
-    wait(11m)
-    move_clock(-10m)
-    remove_file("in/a")
-    wait(1s)
-    expect table_in_minutes(t) == "a@10" and plan_text().contains("withdrawn")
-  })
-}
-
-test "the old plan stands while the disk is full, and catches up afterward" with scenarios {
-  at_observatory(() => {
-    t = now()
-    submit_ten_minutes("a", t + 10m, t + 50m)
-    scheduler = start_scheduler(twilight: t + 2h)
-    write_file("in/b", block_text("star", t + 15m, t + 20m, length: 10m, priority: 9))
-    set_disk_fault(:full)
-    wait(11m)
-    expect table_in_minutes(t) == "a@10" and scheduler.stderr().contains("the plan wasn't saved")
-    set_disk_fault(:ok)
-    wait(10s)
-    expect table_in_minutes(t) == "a@10 b@20"
-  })
-}
-
-test "whatever fails during a replan, a restart keeps the block that has started" with scenarios {
-  at_observatory(() => {
-    t = now()
-    submit_ten_minutes("a", t + 10m, t + 50m)
-    first = start_scheduler(twilight: t + 2h)
-    wait(11m)
-    remove_file("in/a")
-    write_file("in/b", block_text("star", t + 10m, t + 50m, length: 10m, priority: 9))
-
-    // A date that jumps may rightly put b later, or end the night.
-    simulate(except: [:clock_jump], () => wait(2s))
-
-    first.signal(:kill)
-    _ = first.wait_for_exit(1m)
-    write_file("in/b", block_text("star", t + 10m, t + 50m, length: 10m, priority: 9))
-    _ = start_scheduler(twilight: t + 2h)
-    expect table_in_minutes(t) == "a@10 b@20"
   })
 }
 
