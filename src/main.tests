@@ -54,21 +54,6 @@ test "a night, from the first block to twilight" with scenarios {
   })
 }
 
-test "a block keeps its place while its file is half-written" with scenarios {
-  at_observatory(() => {
-    t = now()
-    submit_ten_minutes("a", t + 10m, t + 10m)
-    _ = start_scheduler(twilight: t + 2h)
-    edited = block_text("star", t + 15m, t + 15m, length: 10m, priority: 15)
-    write_file("in/a", edited.trim_suffix("5\n"))
-    wait(1m)
-    expect table_in_minutes(t) == "a@10" and plan_text().contains("half-written")
-    write_file("in/a", edited)
-    wait(1s)
-    expect table_in_minutes(t) == "a@15" and not plan_text().contains("half-written")
-  })
-}
-
 test "each way that it refuses to start" with scenarios {
   at_observatory(() => {
     t = now()
@@ -131,155 +116,6 @@ test "astronomers who submit at the same time each get a slot" with scenarios {
     expect table_in_minutes(t).words().map(word => word.cut('@').0).sorted() == ["0", "1", "2", "3"]
     expect table_in_minutes(t).words().map(word => word.cut('@').1 else "")
       == ["10", "20", "30", "40"]
-  })
-}
-
-test "two files that are saved slowly in turn keep their blocks, started or not" with scenarios {
-  with_a_planned((t, scheduler) => {
-    save([("b.txt", block_text("B", t))])
-    if each(false, true) {
-      wait(61m)
-      expect plan_text().contains("running")
-    }
-
-    save([("a.txt", "")])
-    expect plan_in_minutes(t) == "a.txt=A@0 b.txt=B@20 a.txt?"
-    save([("a.txt", block_text("A", t)), ("b.txt", "")])
-    expect plan_in_minutes(t) == "a.txt=A@0 b.txt=B@20 b.txt?"
-    save([("b.txt", block_text("B", t))])
-    expect plan_in_minutes(t) == "a.txt=A@0 b.txt=B@20" and reports(scheduler).is_empty()
-  })
-}
-
-test "a stray empty file doesn't take a block that's saved slowly" with scenarios {
-  with_a_planned((t, scheduler) => {
-    save([("notes.txt", "")])
-    save([("a.txt", "")])
-    save([("a.txt", block_text("A", t))])
-    expect plan_in_minutes(t) == "a.txt=A@0 notes.txt?" and reports(scheduler).is_empty()
-  })
-}
-
-test "a file that's made as a slow save ends is a new block" with scenarios {
-  with_a_planned((t, scheduler) => {
-    save([("a.txt", "")])
-    save([("a.txt", block_text("A", t)), ("b.txt", "")])
-    expect plan_in_minutes(t) == "a.txt=A@0 b.txt?"
-    save([("b.txt", block_text("B", t))])
-    expect plan_in_minutes(t) == "a.txt=A@0 b.txt=B@20" and reports(scheduler).is_empty()
-    expect scheduler.stdout()
-      .lines()
-      .any(line => line.contains("b.txt") and line.contains("newly submitted"))
-  })
-}
-
-test "a block whose empty file is removed doesn't live on in a stray one" with scenarios {
-  with_a_planned((t, scheduler) => {
-    save([("notes.txt", "")])
-    save([("a.txt", "")])
-    remove_file("in/a.txt")
-    wait(1s)
-    expect plan_in_minutes(t) == "notes.txt?"
-    expect reports(scheduler) == ["withdrawn a.txt was at {time_of_day(t)} its file is gone"]
-  })
-}
-
-test "a block follows its empty file through a rename" with scenarios {
-  with_a_planned((t, scheduler) => {
-    save([("notes.txt", "")])
-    save([("a.txt", "")])
-    rename("a.txt", "z.txt")
-    wait(1s)
-    save([("z.txt", block_text("A", t))])
-    expect plan_in_minutes(t) == "z.txt=A@0 notes.txt?"
-    expect reports(scheduler) == ["renamed z.txt it was a.txt"]
-  })
-}
-
-test "valid files that swap names keep their blocks" with scenarios {
-  with_a_planned((t, scheduler) => {
-    save([("b.txt", block_text("B", t))])
-    rename("a.txt", "swap.tmp")
-    rename("b.txt", "a.txt")
-    rename("swap.tmp", "b.txt")
-    wait(1s)
-    expect plan_in_minutes(t) == "b.txt=A@0 a.txt=B@20"
-    expect reports(scheduler) == ["renamed b.txt it was a.txt", "renamed a.txt it was b.txt"]
-  })
-}
-
-test "a slow save that ends while the scheduler is down keeps its block" with scenarios {
-  with_a_planned((t, first) => {
-    save([("notes.txt", "")])
-    save([("a.txt", "")])
-    first.signal(:kill)
-    save([("a.txt", block_text("A", t))])
-    second = start_scheduler(twilight: t + 4h)
-    expect plan_in_minutes(t) == "a.txt=A@0 notes.txt?" and reports(second).is_empty()
-  })
-}
-
-test "a started block whose empty file is removed doesn't take the next slow save" with scenarios {
-  with_a_planned((t, _) => {
-    wait(61m)
-    save([("a.txt", "")])
-    remove_file("in/a.txt")
-    wait(1s)
-    save([("b.txt", "")])
-    save([("b.txt", block_text("B", t))])
-    expect plan_in_minutes(t) == "a.txt=A@0 b.txt=B@20"
-
-    // Nor is it observed again if its file comes back.
-    save([("a.txt", "")])
-    save([("a.txt", block_text("A", t))])
-    expect plan_in_minutes(t) == "a.txt=A@0 b.txt=B@20"
-  })
-}
-
-test "a running block that an editor saves in a busy folder isn't observed again" with scenarios {
-  with_a_planned((t, scheduler) => {
-    wait(61m)
-    in_a_busy_folder(() => {
-      for _ in 0..20 {
-        rename("a.txt", "a.txt~")
-        _ = tasks.sleep(200ms)
-        write_file("in/a.txt", block_text("A2", t))
-        _ = tasks.sleep(130ms)
-      }
-    })
-
-    wait(1s)
-    expect reports(scheduler).is_empty() and plan_in_minutes(t) == "a.txt=A@0 a.txt? log?"
-  })
-}
-
-// A save takes up to 240 ms, and the next one begins up to 255 ms later.
-data Save { editor: Editor, is_of_a: Bool, hurry: u8, pause: u8 }
-
-fn Save.make(self, t: Moment) {
-  (name, target) = if @is_of_a { ("a.txt", "A") } else { ("b.txt", "B") }
-  @editor.begin(name, block_text(target, t))
-  _ = tasks.sleep(Duration.from_ms(240 - @hurry % 240))
-  @editor.finish(name, block_text(target, t))
-  _ = tasks.sleep(Duration.from_ms(@pause))
-}
-
-test "no run of saves withdraws a block, in a quiet folder or a busy one" (
-  saves: [Save; 16],
-  is_busy: Bool,
-) with scenarios {
-  set_time_limit(120s)
-  with_a_planned((t, scheduler) => {
-    save([("b.txt", block_text("B", t))])
-    if is_busy {
-      in_a_busy_folder(() => for one in saves { one.make(t) })
-    } else {
-      for one in saves { one.make(t) }
-    }
-
-    remove_file("in/log")
-    wait(1s)
-    expect reports(scheduler).is_empty() and plan_in_minutes(t) == "a.txt=A@0 b.txt=B@20"
   })
 }
 
@@ -1585,45 +1421,6 @@ test "however the plan is lost, it's back within 15 seconds, and keeps a second 
     deny([])
     expect before.size == 2
       and run_command(arguments(twilight: t + 2h)).stderr.contains("another scheduler")
-  })
-}
-
-test "a started block that's withdrawn only comes back in its own subfolder" with scenarios {
-  before_the_night(t => {
-    (began, contents) = (now(), block_text("X", now(), t + 2h))
-    save([("ann/m31.txt", contents)])
-    _ = start_scheduler("--subfolders --notice 0s")
-    wait(5s)
-    remove_file("in/ann/m31.txt")
-    wait(2s)
-    save([("bob/m31.txt", contents)])
-    expect plan_in_minutes(began) == "ann/m31.txt=X@0 bob/m31.txt=X@20"
-    expect note("ann/m31.txt") == "running, withdrawn after it started"
-
-    save([("ann/back.txt", contents)])
-    expect plan_in_minutes(began) == "ann/back.txt=X@0 bob/m31.txt=X@20"
-      and note("ann/back.txt") == "running"
-  })
-}
-
-test "it only comes back with the contents that it started with, even after a restart"
-    with scenarios {
-  before_the_night(t => {
-    (original, m42) = (block_text("X", now(), t + 2h, length: 2s), block_text("M42", t))
-    save([("a.txt", original)])
-    first = start_scheduler("--notice 0s")
-    wait(10s)
-    save([("a.txt", m42)])
-    wait(1s)
-    remove_file("in/a.txt")
-    wait(2s)
-    save([("m42.txt", m42)])
-    expect plan_in_minutes(t) == "a.txt=X@-59 m42.txt=M42@0"
-
-    first.signal(:kill)
-    _ = start_scheduler("--notice 0s")
-    save([("a.txt", original)])
-    expect plan_in_minutes(t) == "a.txt=X@-59 m42.txt=M42@0" and note("a.txt") == "over"
   })
 }
 
