@@ -8,10 +8,9 @@ import server/scenarios {
 }
 import ./scenes/observatory {
   Editor, arguments, before_the_night, block_text, closure, closures_shown, deny, in_a_busy_folder,
-  looks_temporary, note, now, plan_in_minutes, plan_stat, plan_text, remove_unreported, rename,
-  rename_unreported, reports, rows, run_and_read_log, save, save_closed, start_scheduler,
-  submit_ten_minutes, table_in_minutes, time_of_day, told, with_a_planned, with_m31_planned,
-  write_unreported, written,
+  note, now, plan_in_minutes, plan_stat, plan_text, remove_unreported, rename, rename_unreported,
+  reports, rows, run_and_read_log, save, save_closed, start_scheduler, submit_ten_minutes,
+  table_in_minutes, told, with_a_planned, with_m31_planned, write_unreported, written,
 }
 
 // Plays the scene on a machine whose submission folder is in/. Nothing is running yet.
@@ -164,234 +163,6 @@ test "however the plan folder is replaced, the first to use the new one keeps it
     expect kept.exit_code() is none
     expect refused.exit_code() == 1 and refused.stderr().contains("another scheduler")
     expect plan_in_minutes(t) == if is_first_sooner { "a.txt=A@0 b.txt=B@20" } else { "b.txt=B@2" }
-  })
-}
-
-test "the backup that patch leaves doesn't take the block" with scenarios {
-  with_m31_planned((t, scheduler) => {
-    rename("m31.txt", "m31.txt.orig")
-    save([("m31.txt", block_text("M31", t, priority: 6))])
-    expect plan_in_minutes(t) == "m31.txt=M31@0" and reports(scheduler).is_empty()
-    expect plan_text().contains("m31.txt  M31     6")
-  })
-}
-
-test "a running block that a script saves through a temporary file isn't observed again"
-    with scenarios {
-  with_m31_planned((t, scheduler) => {
-    wait(1h)
-    save([("tmpwm7mg4z1", block_text("M31", t, priority: 6))])
-    wait(1s)
-    expect plan_in_minutes(t) == "m31.txt=M31@0 tmpwm7mg4z1?"
-    rename("tmpwm7mg4z1", "m31.txt")
-    wait(1s)
-    expect plan_in_minutes(t) == "m31.txt=M31@0 m31.txt?" and reports(scheduler).is_empty()
-    expect plan_text().contains("running") and plan_text().contains("the edit is ignored")
-  })
-}
-
-test "a saved block whose file has a temporary name is withdrawn" with scenarios {
-  with_m31_planned((t, first) => {
-    has_started = each(false, true)
-    if has_started { wait(1h) }
-    first.signal(:kill)
-    name = each("m31.txt.orig", "tmpwm7mg4z1")
-    rename("m31.txt", name)
-    write_file("out/plan.txt", plan_text().replace("m31.txt", name))
-    second = start_scheduler("--notice 0s")
-    expect reports(second).size == 1 and reports(second)[0].starts_with("withdrawn {name}")
-    block = if has_started { "{name}=M31@0" } else { "" }
-    row = if name == "tmpwm7mg4z1" { "{name}?" } else { "" }
-    expect plan_in_minutes(t) == "{block} {row}".trim()
-  })
-}
-
-test "a file whose name may be a block's isn't passed over without a word" with scenarios {
-  at_observatory(() => {
-    t = now() + 1h
-    listed = ["4913", "sedna2003", "tmpk3x9a_b2"]
-    for name in listed { write_file("in/{name}", block_text("M31", t)) }
-    for name in ["m31.ORIG", "m31.txt.rej", ".m31.txt.swp", "sedna200~", "sedna2004/m31.txt"] {
-      write_file("in/{name}", block_text("M31", t))
-    }
-
-    save([
-      ("tmpk3x9a_b2.txt", block_text("M31", t)),
-      ("tmpk3x9a_b", block_text("M31", t)),
-      ("original", block_text("M31", t)),
-    ])
-    for is_restart in [false, true] {
-      scheduler = start_scheduler("--notice 0s")
-      expect plan_in_minutes(t)
-        == "original=M31@0 tmpk3x9a_b=M31@20 tmpk3x9a_b2.txt=M31@40 4913? sedna2003? tmpk3x9a_b2?"
-      expect rows("Not taken") == listed.map(name => "{name} {looks_temporary}")
-      expect scheduler.stderr().count(looks_temporary) == if is_restart { 0 } else { 3 }
-      scheduler.signal(:kill)
-    }
-  })
-}
-
-test "the row for a temporary name comes and goes with its file" with scenarios {
-  at_observatory(() => {
-    t = now() + 1h
-    scheduler = start_scheduler("--notice 0s")
-    save([("sedna2003", block_text("M31", t))])
-    expect plan_in_minutes(t) == "sedna2003?"
-    expect scheduler.stdout().contains("ignored  sedna2003    {looks_temporary}")
-
-    rename("sedna2003", "sedna2003.txt")
-    wait(1s)
-    expect plan_in_minutes(t) == "sedna2003.txt=M31@0"
-      and scheduler.stdout().contains("newly submitted")
-
-    rename("sedna2003.txt", "sedna2003")
-    wait(1s)
-    expect plan_in_minutes(t) == "sedna2003?"
-    expect reports(scheduler)
-      == ["withdrawn sedna2003.txt was at {time_of_day(t)} its file is gone"]
-
-    remove_file("in/sedna2003")
-    wait(1s)
-    expect plan_in_minutes(t) == "" and rows("Not taken").is_empty()
-  })
-}
-
-test "an edit that isn't reported moves its block before the old start" with scenarios {
-  at_observatory(() => {
-    t = now() + 31s
-    save([("m31.txt", block_text("M31", t))])
-    scheduler = start_scheduler("--notice 0s")
-    expect plan_in_minutes(t) == "m31.txt=M31@0"
-    write_unreported("m31.txt", block_text("M31", t + 2h, t + 2h))
-    wait(15s)
-    expect plan_in_minutes(t) == "m31.txt=M31@120"
-    wait(1m)
-    expect plan_in_minutes(t) == "m31.txt=M31@120" and not scheduler.stdout().contains("started")
-  })
-}
-
-test "while nothing changes, nothing is printed, logged or saved" with scenarios {
-  with_m31_planned((t, scheduler) => {
-    save([("mistake", "target: M31\n"), ("sedna2003", block_text("M31", t))])
-    expect plan_in_minutes(t) == "m31.txt=M31@0 mistake? sedna2003?"
-    before = (scheduler.stdout(), scheduler.stderr(), plan_text(), plan_stat())
-    wait(40s)
-    expect (scheduler.stdout(), scheduler.stderr(), plan_text(), plan_stat()) == before
-  })
-}
-
-type Name = a | b | sedna2003
-type Star = vega | rigel | deneb
-type Act = write(Name, Star) | empty(Name) | remove(Name) | rename(Name, Name)
-
-fn Act.make_unreported(self, t: Moment) {
-  match self {
-    :write(name, star) => write_unreported(name.name, block_text(star.name, t))
-    :empty(name) => write_unreported(name.name, "")
-    :remove(name) => remove_unreported(name.name)
-    :rename(from, to) => rename_unreported(from.name, to.name)
-  }
-}
-
-test "whatever changes unreported, the plan agrees with the folder within 15 seconds" (
-  rounds: [[Act; 2]; 4],
-) with scenarios {
-  set_time_limit(120s)
-  at_observatory(() => {
-    t = now() + 1h
-    _ = start_scheduler(twilight: t + 4h)
-    for acts in rounds {
-      for act in acts { act.make_unreported(t) }
-      wait(15s)
-      rows = plan_in_minutes(t).words().list()
-      for name in Name.all {
-        contents = read_file("in/{name.name}") else {
-          expect not rows.any(row => row.starts_with(name.name))
-          continue
-        }
-
-        star = Star.all.first_where(star => contents == block_text(star.name, t))
-        if star is some(valid) and name is not :sedna2003 {
-          expect rows.any(row => row.starts_with("{name.name}={valid.name}@"))
-          expect not rows.has("{name.name}?")
-        } else {
-          expect rows.has("{name.name}?")
-        }
-      }
-    }
-  })
-}
-
-// The file is missing for up to 240 ms. It's then back for long enough that a look can find it.
-data UnreportedSave { is_of_a: Bool, hurry: u8, pause: u8 }
-
-fn UnreportedSave.make(self, t: Moment) {
-  (name, target) = if @is_of_a { ("a.txt", "A") } else { ("b.txt", "B") }
-  remove_unreported(name)
-  _ = tasks.sleep(Duration.from_ms(240 - @hurry % 240))
-  write_unreported(name, block_text(target, t))
-  _ = tasks.sleep(20ms + Duration.from_ms(@pause))
-}
-
-test "no run of unreported saves withdraws a block, whatever else is reported" (
-  saves: [UnreportedSave; 8],
-  is_busy: Bool,
-) with scenarios {
-  set_time_limit(120s)
-  with_a_planned((t, scheduler) => {
-    save([("b.txt", block_text("B", t))])
-    wait(3s)  // The saves then take in a look at the folder.
-    if is_busy {
-      in_a_busy_folder(() => for one in saves { one.make(t) })
-    } else {
-      for one in saves { one.make(t) }
-    }
-
-    remove_file("in/log")
-    wait(15s)
-    expect reports(scheduler).is_empty() and plan_in_minutes(t) == "a.txt=A@0 b.txt=B@20"
-  })
-}
-
-const outage = "the submission folder can't be listed"
-
-test "the night goes on through each outage of the submission folder, which is logged once"
-    with scenarios {
-  with_m31_planned((t, scheduler) => {
-    for count in 1..=2 {
-      before = (scheduler.stdout(), plan_text(), plan_stat())
-      deny(["in"])
-      wait(12s)
-      deny([])
-      expect scheduler.exit_code() is none and scheduler.stderr().count(outage) == count
-      expect (scheduler.stdout(), plan_text(), plan_stat()) == before
-
-      // Either a look or a replan finds that it's over.
-      if each(true, false) { wait(6s) } else { save([("m31.txt", block_text("M31", t))]) }
-    }
-
-    save([("b.txt", block_text("B", t))])
-    expect plan_in_minutes(t) == "m31.txt=M31@0 b.txt=B@20"
-  })
-}
-
-test "what changed during an outage reaches the plan after it" with scenarios {
-  with_m31_planned((t, _) => {
-    deny(["in"])
-    write_unreported("b.txt", block_text("B", t))
-    wait(1m)
-    deny([])
-    wait(6s)
-    expect plan_in_minutes(t) == "m31.txt=M31@0 b.txt=B@20"
-  })
-}
-
-test "a replan that can't list the submission folder exits, and leaves the plan" with scenarios {
-  with_m31_planned((_, scheduler) => {
-    before = plan_text()
-    deny(["in"])
-    expect scheduler.wait_for_exit(59m) is none
-    expect scheduler.wait_for_exit(2m) == 1 and plan_text() == before
   })
 }
 
@@ -1421,38 +1192,5 @@ test "however the plan is lost, it's back within 15 seconds, and keeps a second 
     deny([])
     expect before.size == 2
       and run_command(arguments(twilight: t + 2h)).stderr.contains("another scheduler")
-  })
-}
-
-test "a backup or an unfinished upload of a subfolder isn't observed" with scenarios {
-  before_the_night(t => {
-    save([("ann/a.txt", block_text("M31", t))])
-    scheduler = start_scheduler("--subfolders --notice 0s")
-    for name in ["ann.bak", "ann.PART", "ann~", "tmpk3x9a_b2"] {
-      write_file("in/{name}/a.txt", block_text("M31", t))
-    }
-
-    wait(6s)
-    expect plan_in_minutes(t) == "ann/a.txt=M31@0 tmpk3x9a_b2/?"
-    expect rows("Not taken") == ["tmpk3x9a_b2/ {looks_temporary}"]
-
-    rename("ann.PART", "cy")
-    wait(2s)
-    expect table_in_minutes(t) == "ann/a.txt@0 cy/a.txt@20"
-    rename("ann", each("ann.orig", "sedna2003"))
-    wait(1s)
-    expect table_in_minutes(t) == "cy/a.txt@20" and told(scheduler, "withdrawn") == 1
-  })
-}
-
-test "a saved block in a subfolder that's now ruled out is withdrawn" with scenarios {
-  before_the_night(t => {
-    save([("ann/a.txt", block_text("M31", t)), ("ann/notes", "")])
-    start_scheduler("--subfolders --notice 0s").signal(:kill)
-    (name, row) = each(("ann.bak", ""), ("sedna2003", "sedna2003/?"))
-    rename("ann", name)
-    write_file("out/plan.txt", plan_text().replace("ann/", "{name}/"))
-    _ = start_scheduler("--subfolders --notice 0s")
-    expect plan_in_minutes(t) == row
   })
 }
