@@ -2,10 +2,12 @@
 // options, and scenes/ has a file for each other subject.
 import sim
 import tasks
-import server/scenarios { CommandResult, main_host, remove_file, run_command, wait, write_file }
+import server/scenarios {
+  CommandResult, main_host, read_file, remove_file, run_command, wait, write_file,
+}
 import ./scenes/observatory {
-  arguments, block_text, now, plan_in_minutes, plan_text, run_and_read_log, save, start_scheduler,
-  submit_ten_minutes, table_in_minutes, with_a_planned, written,
+  arguments, before_the_night, block_text, now, plan_in_minutes, plan_text, rows, run_and_read_log,
+  save, start_scheduler, submit_ten_minutes, table_in_minutes, with_a_planned, written,
 }
 
 // Plays the scene on a machine whose submission folder is in/. Nothing is running yet.
@@ -101,6 +103,19 @@ test "a new block waits for the notice, which is a minute unless it's given" wit
     (option, minutes) = each(("", 1), ("--notice 5m", 5), ("--notice 0s", 0))
     _ = start_scheduler(option, t + 2h)
     expect plan_in_minutes(t) == "a=star@{minutes}"
+  })
+}
+
+test "the notice may be a day, and no longer" with scenarios {
+  before_the_night(t => {
+    save([("a.txt", block_text("X", t))])
+    refused = run_command(arguments("--notice 24h1s"))
+    expect refused.exit_code == 2 and refused.stderr.contains("from 0s to 24h")
+    expect read_file("out/plan.txt") is none
+
+    scheduler = start_scheduler("--notice 24h")
+    expect scheduler.exit_code() is none
+    expect rows("Unscheduled") == ["a.txt X 5 too late for its latest start"]
   })
 }
 

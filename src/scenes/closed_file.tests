@@ -63,6 +63,22 @@ test "an empty or mistaken closed.txt leaves the dome closed, even after a resta
   })
 }
 
+test "closures that begin together are listed by until and why, and Further Notice is a mistake"
+    with scenarios {
+  before_the_night(t => {
+    cloud = closure(t, none, "cloud")
+    (wind, fog) = (closure(t, t + 30m, "wind"), closure(t, t + 30m, "fog"))
+    save_closed(cloud + wind + fog)
+    _ = start_scheduler("--notice 0s")
+    expect closures_shown() == fog + wind + cloud and trouble() is none
+
+    save_closed(cloud.replace("further notice", "Further Notice") + wind + fog)
+    expect closures_shown() == fog + wind + cloud
+    expect trouble()
+      == "line 1: until should be a date and a time, or further notice; its last good version stands"
+  })
+}
+
 test "a closed.txt of only blank lines leaves the dome closed" with scenarios {
   with_b_kept_out((t, _) => {
     for contents in ["\n", "  \n  \n"] {
@@ -171,6 +187,24 @@ test "a plan folder that's away for a while doesn't open the dome" with scenario
     main_host().run_function(() => io.rename("away", "out"))
     wait(10s)
     expect plan_in_minutes(t) == "b.txt=X@none c.txt=X@90" and told(scheduler, "lifted") == 0
+  })
+}
+
+test "a new plan folder with no closed.txt opens the dome" with scenarios {
+  before_the_night(t => {
+    save_closed(closure(t, t + 60m))
+    save([("a.txt", block_text("X", t + 30m, t + 30m))])
+    scheduler = start_scheduler("--notice 0s")
+    expect plan_in_minutes(t) == "a.txt=X@none"
+
+    main_host().run_function(() => io.rename("out", "away"))
+    wait(10s)
+    expect told(scheduler, "lifted") == 0
+
+    main_host().run_function(() => io.make_folders("out"))
+    wait(15s)
+    expect closures_shown() == "" and told(scheduler, "lifted") == 1
+    expect plan_in_minutes(t) == "a.txt=X@30" and note("a.txt") == "room opened up"
   })
 }
 

@@ -35,8 +35,8 @@ pub fn block_text(
 }
 
 // A line of closed.txt.
-pub fn closure(from: Moment, until: Moment?) -> Text {
-  "{written(from)}, {until.map(written) else "further notice"}, rain\n"
+pub fn closure(from: Moment, until: Moment?, why: Str = "rain") -> Text {
+  "{written(from)}, {until.map(written) else "further notice"}, {why}\n"
 }
 
 // Starting the program
@@ -158,13 +158,13 @@ pub fn Editor.finish(self, name: Str, contents: Str) {
 
 // Reading the plan
 
-pub fn plan_text() -> Text { read_file("out/plan.txt") else "" }
+pub fn plan_text(plan_folder: Str = "out") -> Text { read_file("{plan_folder}/plan.txt") else "" }
 
 pub fn plan_stat() -> io.Stat? { main_host().run_function(() => io.stat("out/plan.txt")) }
 
 // The rows of one of the plan's tables, with single spaces.
-pub fn rows(title: Str) -> List<Text> {
-  text = plan_text()
+pub fn rows(title: Str, plan_folder: Str = "out") -> List<Text> {
+  text = plan_text(plan_folder)
   rest = text.cut_text("\n{title}:\n").1 else return []
   rest.cut_text("\n\n").0.lines()[1..].map(row => row.words().list().join(" "))
 }

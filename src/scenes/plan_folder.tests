@@ -1,10 +1,10 @@
 // Losing plan.txt or its folder during the night.
 import io
 import tasks
-import server/scenarios { main_host, remove_file, run_command, wait }
+import server/scenarios { main_host, remove_file, run_command, wait, write_file }
 import ./observatory {
   arguments, before_the_night, block_text, deny, in_a_busy_folder, note, now, plan_in_minutes,
-  plan_stat, rows, save, start_scheduler, table_in_minutes, with_a_planned,
+  plan_stat, plan_text, rows, save, start_scheduler, table_in_minutes, with_a_planned,
 }
 
 test "a plan.txt that's removed is written again, so a restart knows what's running"
@@ -26,6 +26,24 @@ test "a plan.txt that's removed is written again, so a restart knows what's runn
     first.signal(:kill)
     _ = start_scheduler("--notice 0s")
     expect rows("Scheduled") == before
+  })
+}
+
+test "an edit to plan.txt's table is left alone, and isn't in the plan that's written again"
+    with scenarios {
+  before_the_night(t => {
+    save([("a.txt", block_text("A", t))])
+    scheduler = start_scheduler("--notice 0s")
+    (original, printed) = (plan_text(), scheduler.stdout())
+    edited = original.replace(" a.txt ", " z.txt ")
+    write_file("out/plan.txt", edited)
+    wait(15s)
+    expect plan_text() == edited and table_in_minutes(t) == "z.txt@0"
+
+    remove_file("out/plan.txt")
+    wait(15s)
+    expect plan_text() == original and scheduler.stdout() == printed
+    expect scheduler.stderr().count("plan.txt was missing, and has been written again") == 1
   })
 }
 

@@ -1,7 +1,9 @@
 // Which file brings back a block that was withdrawn after it started.
 import server/scenarios { remove_file, wait }
+import /src/main { at_observatory }
 import ./observatory {
-  before_the_night, block_text, note, now, plan_in_minutes, save, start_scheduler, with_a_planned,
+  before_the_night, block_text, note, now, plan_in_minutes, rows, save, start_scheduler,
+  with_a_planned,
 }
 
 test "a started block that's withdrawn only comes back in its own subfolder" with scenarios {
@@ -40,6 +42,24 @@ test "it only comes back with the contents that it started with, even after a re
     _ = start_scheduler("--notice 0s")
     save([("a.txt", original)])
     expect plan_in_minutes(t) == "a.txt=X@-59 m42.txt=M42@0" and note("a.txt") == "over"
+  })
+}
+
+test "a # line makes a withdrawn block's text a new block" with scenarios {
+  at_observatory(() => {
+    t = now()
+    save([("a.txt", block_text("X", t))])
+    _ = start_scheduler("--notice 0s")
+    wait(2s)
+    running = rows("Scheduled")[0]
+    expect note("a.txt") == "running"
+
+    remove_file("in/a.txt")
+    wait(2s)
+    save([("again.txt", "{block_text("X", t)}# again\n")])
+    expect rows("Scheduled")[0] == "{running}, withdrawn after it started"
+    expect rows("Scheduled")[1].starts_with(running.words().list()[1])  // That's when a.txt ends.
+    expect plan_in_minutes(t) == "a.txt=X@0 again.txt=X@20"
   })
 }
 

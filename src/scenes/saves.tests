@@ -3,8 +3,9 @@ import tasks
 import server/scenarios { remove_file, wait, write_file }
 import /src/main { at_observatory }
 import ./observatory {
-  Editor, block_text, in_a_busy_folder, now, plan_in_minutes, plan_text, rename, reports, save,
-  start_scheduler, submit_ten_minutes, table_in_minutes, time_of_day, with_a_planned,
+  Editor, before_the_night, block_text, in_a_busy_folder, now, plan_in_minutes, plan_text, rename,
+  reports, rows, save, start_scheduler, submit_ten_minutes, table_in_minutes, time_of_day,
+  with_a_planned,
 }
 
 test "a block keeps its place while its file is half-written" with scenarios {
@@ -19,6 +20,19 @@ test "a block keeps its place while its file is half-written" with scenarios {
     write_file("in/a", edited)
     wait(1s)
     expect table_in_minutes(t) == "a@15" and not plan_text().contains("half-written")
+  })
+}
+
+test "a file may have exactly 1 MiB, and keeps its place if it grows past that" with scenarios {
+  before_the_night(t => {
+    padded = "{block_text("A", t)}#".pad_end(1_048_575, 'x')
+    save([("a.txt", "{padded}\n")])
+    _ = start_scheduler("--notice 0s")
+    expect table_in_minutes(t) == "a.txt@0" and rows("Not taken").is_empty()
+
+    save([("a.txt", "{padded}x\n")])
+    expect table_in_minutes(t) == "a.txt@0"
+    expect rows("Not taken") == ["a.txt it's too large; its last good version stands"]
   })
 }
 

@@ -1,5 +1,6 @@
 // Files and subfolders whose names rule them out.
-import server/scenarios { remove_file, wait, write_file }
+import io
+import server/scenarios { main_host, remove_file, wait, write_file }
 import /src/main { at_observatory }
 import ./observatory {
   before_the_night, block_text, looks_temporary, now, plan_in_minutes, plan_text, rename, reports,
@@ -113,6 +114,24 @@ test "a backup or an unfinished upload of a subfolder isn't observed" with scena
     rename("ann", each("ann.orig", "sedna2003"))
     wait(1s)
     expect table_in_minutes(t) == "cy/a.txt@20" and told(scheduler, "withdrawn") == 1
+  })
+}
+
+test "an empty subfolder with a temporary name has a row, unless it's the plan folder"
+    with scenarios {
+  at_observatory(() => {
+    plans = "in/sedna2003"
+    _ = start_scheduler("--subfolders --notice 0s", plan_folder: plans)
+    wait(6s)
+    expect plan_text(plans).contains("Scheduled: none") and rows("Not taken", plans).is_empty()
+
+    main_host().run_function(() => io.make_folders("in/sedna2004"))
+    wait(15s)
+    expect rows("Not taken", plans) == ["sedna2004/ {looks_temporary}"]
+
+    main_host().run_function(() => io.remove("in/sedna2004"))
+    wait(15s)
+    expect rows("Not taken", plans).is_empty()
   })
 }
 
