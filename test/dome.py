@@ -22,7 +22,7 @@ with night("weather") as scheduler:
     os.link("out/closed.txt", "linked")
     time.sleep(1)
     write("linked", closure(t, t + HOUR))
-    scheduler.wait_for("a has moved again", lambda: scheduler.starts() == {"a": t + HOUR}, within=15)
+    scheduler.wait_for("it moved again", lambda: scheduler.starts() == {"a": t + HOUR}, within=15)
 
     os.remove("out/closed.txt")
     scheduler.wait_for("both closures were lifted", lambda: scheduler.times_logged("lifted") == 2)

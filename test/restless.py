@@ -58,7 +58,8 @@ for step, pause in itertools.product([rename_each, rename_one, rename_subfolder]
                     and "pulled" not in blocks_by_target(scheduler)))
                 print(f"{title}: the changes took {took:.1f} s")
 
-            expected = {f"{block}": (before[f"{block}"][0], name) for block, name in enumerate(names)}
+            expected = {f"{block}": (before[f"{block}"][0], name)
+                        for block, name in enumerate(names)}
             scheduler.wait_for("each block has its new name",
                                lambda: blocks_by_target(scheduler) == expected)
             assert scheduler.times_logged("withdrawn") == 1

@@ -17,7 +17,8 @@ def blocks_by_id(scheduler):
 # Root may read any folder, unless it gives up CAP_DAC_OVERRIDE and CAP_DAC_READ_SEARCH.
 def obey_permissions():
     if os.geteuid() == 0:
-        for capability in [1, 2]: ctypes.CDLL(None).prctl(24, capability, 0, 0, 0)  # PR_CAPBSET_DROP
+        for capability in [1, 2]:
+            ctypes.CDLL(None).prctl(24, capability, 0, 0, 0)  # PR_CAPBSET_DROP
 
 @contextlib.contextmanager
 def night():
@@ -65,7 +66,8 @@ with in_new_folder("changes"):
             scheduler.wait_for("anna can't be listed", lambda: not_taken(scheduler) == ["anna/"])
             write(f"in/{name}", m31)
             planned[name] = 20 * len(planned)
-            scheduler.wait_for(f"{name} is planned", lambda: starts_in_minutes(scheduler) == planned)
+            scheduler.wait_for(f"{name} is planned",
+                               lambda: starts_in_minutes(scheduler) == planned)
             os.chmod("in/anna", 0o700)
             scheduler.wait_for("anna can be listed", lambda: not_taken(scheduler) == [])
         assert starts_in_minutes(scheduler) == planned and scheduler.times_logged("withdrawn") == 1
