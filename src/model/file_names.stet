@@ -10,7 +10,7 @@ pub fn subfolder(name: Str) -> Str {
 }
 
 // Such as "ann", or "" for a file at the top.
-pub fn folder_name(name: Str) -> Str {
+pub fn subfolder_without_slash(name: Str) -> Str {
   claim name.starts_with(result) and result.size == max(name.size - own_name(name).size - 1, 0)
 
   (before, some(_)) = name.cut_last('/') else return ""
@@ -28,5 +28,5 @@ pub fn own_name(name: Str) -> Str {
 test "a name's two parts" {
   (folder, own) = each(("", "m31.txt"), ("ann/", "m31.txt"), ("ann/", ""), ("η/", "η"))
   expect subfolder(folder + own) == folder and own_name(folder + own) == own
-  expect folder_name(folder + own) == folder.trim_suffix("/")
+  expect subfolder_without_slash(folder + own) == folder.trim_suffix("/")
 }

@@ -2,18 +2,20 @@
 pub module
 
 import system
-import model/file_names { folder_name, own_name }
+import model/file_names { subfolder_without_slash, own_name }
 
 // The files that aren't read or mentioned. A path like "ann/" is a subfolder itself.
 pub spec fn is_passed_over(path: Str) -> Bool {
   is_hidden(own_name(path))
-    or is_hidden(folder_name(path))
-    or (looks_temporary(folder_name(path)) and own_name(path) != "")
+    or is_hidden(subfolder_without_slash(path))
+    or (looks_temporary(subfolder_without_slash(path)) and own_name(path) != "")
 }
 
 // Whether any of the three rules applies to the file's name, or to its subfolder's.
 pub spec fn is_ruled_out(path: Str) -> Bool {
-  any name in [folder_name(path), own_name(path)] { is_hidden(name) or looks_temporary(name) }
+  any name in [subfolder_without_slash(path), own_name(path)] {
+    is_hidden(name) or looks_temporary(name)
+  }
 }
 
 // In the words that README.md gives to astronomers.
@@ -64,7 +66,8 @@ pub fn treatment(path: Str) -> Treatment {
     result is :pass_over
   }
 
-  claim if folder_name(path).ends_with(".part") or folder_name(path).ends_with(".bak") {
+  claim if subfolder_without_slash(path).ends_with(".part")
+      or subfolder_without_slash(path).ends_with(".bak") {
     result is :pass_over
   }
 
@@ -73,8 +76,8 @@ pub fn treatment(path: Str) -> Treatment {
     result is :read
       or name.lower_ascii().starts_with("tmp.")
       or name.lower_ascii().contains(".tmp.")
-      or is_hidden(folder_name(path))
-      or looks_temporary(folder_name(path))
+      or is_hidden(subfolder_without_slash(path))
+      or looks_temporary(subfolder_without_slash(path))
   }
 
   // So is a name of letters and digits, such as m31, unless it could be Vim's, sed's or Python's.
@@ -82,7 +85,7 @@ pub fn treatment(path: Str) -> Treatment {
     result is :read or (result is :only_list and looks_temporary(path))
   }
 
-  match by_spelling(folder_name(path)) {
+  match by_spelling(subfolder_without_slash(path)) {
     :read => by_spelling(own_name(path))
     :only_list if own_name(path) == "" => :only_list
     else => :pass_over
