@@ -74,7 +74,7 @@ test "a new plan folder gets the plan, though there's no closed.txt" with scenar
   })
 }
 
-type Submissions = quiet | busy | out_of_reach
+type Submissions = quiet | busy | in_outage
 
 test "however the plan is lost, it's back within 15 seconds, and keeps a second copy out" (
   losses: [(Loss, u8, Submissions); 3],
@@ -88,7 +88,7 @@ test "however the plan is lost, it's back within 15 seconds, and keeps a second 
     wait(1s)
     before = rows("Scheduled")
     for (loss, seconds, submissions) in losses {
-      deny(if submissions is :out_of_reach { ["in"] } else { [] })
+      deny(if submissions is :in_outage { ["in"] } else { [] })
       loss.make(1s * (seconds % 8))
       if submissions is :busy {
         in_a_busy_folder(() => { _ = tasks.sleep(15s) })

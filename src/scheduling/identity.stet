@@ -14,7 +14,7 @@ pub data Submission {
   name: Text,
   digest: Text?,
   reading: Reading,
-  old_problem: Text? = none,  // Its row under "Not taken", if it's out of reach and that stands.
+  old_problem: Text? = none,  // Its row under "Not taken", if it stands as the last plan had it.
 }
 
 pub type Reading = block(Block) | problem(Text)

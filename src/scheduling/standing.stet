@@ -1,5 +1,5 @@
-// While a file is on the move, or its subfolder can't be listed, it's taken to be as the last plan
-// found it.
+// While a file is on the move, or its subfolder can't be listed, it "stands": it's taken to be as
+// the last plan had it.
 pub module
 
 import model/file_names { subfolder }
@@ -12,7 +12,7 @@ import ./replanning { Night }
 // `listed` has every name in the listing. `standing` has files, and subfolders like "ann/".
 pub data Sight { listed: Set<Text>, standing: Set<Text> }
 
-pub fn is_out_of_reach(name: Str, sight: Sight) -> Bool {
+pub fn is_standing(name: Str, sight: Sight) -> Bool {
   (sight.standing.has(name) or sight.standing.has(subfolder(name))) and not sight.listed.has(name)
 }
 
@@ -20,29 +20,29 @@ spec fn stands_for(file: Submission, was: Entry) -> Bool {
   ownership.is_untouched(file, was) and if file.reading is :block(block) { block == was.block }
 }
 
-spec fn are_out_of_reach(found: Map<Text, Submission>, sight: Sight) -> Bool {
+spec fn are_standing(found: Map<Text, Submission>, sight: Sight) -> Bool {
   every name, file in found {
     file.name == name
-      and is_out_of_reach(name, sight)
+      and is_standing(name, sight)
       and (file.digest is not none or not ownership.is_valid(file))
   }
 }
 
-// The files that the plan knows of, and that are now out of reach.
+// The files that the plan knows of, and that now stand as it had them.
 pub fn files(plan: Plan, sight: Sight) -> List<Submission> {
   claim ownership.is_listing(result)
-  claim every file in result { is_out_of_reach(file.name, sight) }
+  claim every file in result { is_standing(file.name, sight) }
   claim every was in plan.entries {
-    if not was.is_withdrawn and is_out_of_reach(was.name, sight) {
+    if not was.is_withdrawn and is_standing(was.name, sight) {
       any file in result { stands_for(file, was) }
     }
   }
 
   var found = Map<Text, Submission>()
   for row in plan.rejected {
-    invariant are_out_of_reach(found, sight)
+    invariant are_standing(found, sight)
 
-    if not is_out_of_reach(row.name, sight) { continue }
+    if not is_standing(row.name, sight) { continue }
     found[row.name] = Submission {
       name: row.name,
       digest: row.digest,
@@ -52,15 +52,15 @@ pub fn files(plan: Plan, sight: Sight) -> List<Submission> {
   }
 
   for done, entry in plan.entries {
-    invariant are_out_of_reach(found, sight)
+    invariant are_standing(found, sight)
     invariant every i in 0..done {
       was = plan.entries[i]
-      if not was.is_withdrawn and is_out_of_reach(was.name, sight) {
+      if not was.is_withdrawn and is_standing(was.name, sight) {
         found.get(was.name) is some(file) and stands_for(file, was)
       }
     }
 
-    if entry.is_withdrawn or not is_out_of_reach(entry.name, sight) { continue }
+    if entry.is_withdrawn or not is_standing(entry.name, sight) { continue }
     was_valid = entry.last_good_digest is none
     found[entry.name] = Submission {
       name: entry.name,
@@ -88,7 +88,7 @@ pub proof fn blocks_stand(
   require files(plan, sight) returns _ and all == seen + files(plan, sight)
   claim if replanning.replan(plan, all, night, now, unread) returns next {
     every was in plan.entries {
-      if not was.is_withdrawn and is_out_of_reach(was.name, sight) {
+      if not was.is_withdrawn and is_standing(was.name, sight) {
         any entry in next.entries {
           entry.id == was.id and plans.is_block_of(entry, was.name) and entry.block == was.block
         }

@@ -11,7 +11,7 @@ import model/file_names { own_name, subfolder }
 import ./listing { Listing, Reach }
 import ./looks { Look }
 import ./names
-import ./trails { Trails, name_in }
+import ./trails { Omissions, Trails, name_in }
 
 // Some editors move the old file away before they write the new one. Waiting for this much quiet
 // keeps that from looking like a withdrawal.
@@ -35,7 +35,7 @@ pub type Inbox {
   watched: Reach,
   last_look: Look,
   is_stale: Bool = false,           // The folder may have changed since the last look began.
-  is_out_of_reach: Bool = false,    // The last look couldn't list the folder.
+  is_in_outage: Bool = false,       // The last look couldn't list the folder.
   reports: List<unix.Change> = [],  // Since the listing that was last returned.
   trails: Trails = Trails.new(),
 }
@@ -74,15 +74,15 @@ pub fn Inbox.wait_for_change(edit self) {
 
     // A canceled read would pass for a file that has become unreadable.
     listed = tasks.uncanceled(forever, () => listing.read_folder(@path, @reach)) catch e {
-      if not @is_out_of_reach {
+      if not @is_in_outage {
         logging.warn("the submission folder can't be listed", [("cause", "{e}")])
       }
 
-      @is_out_of_reach = true
+      @is_in_outage = true
       continue
     }
 
-    @is_out_of_reach = false
+    @is_in_outage = false
     @is_stale = Look(listed) != @last_look
   }
 }
@@ -94,11 +94,13 @@ pub fn Inbox.read_at_rest(edit self, expected: Map<Text, Text>) -> Listing {
   claim if succeeds {
     last listing.read_folder returned listed
       and (result == listed
-        or (last Trails.put_off returned names
+        or (last Trails.let_stand returned omitted
           and result.unread == listed.unread
-          and result.unsettled == names.1
+          and result.standing_files == omitted.standing
           and (every file in result.files { listed.files.has(file) })
-          and every file in listed.files { result.files.has(file) or names.0.has(file.name) }))
+          and every file in listed.files {
+            result.files.has(file) or omitted.left_out.has(file.name)
+          }))
   }
 
   claim if succeeds { result.has_no_repeats() }
@@ -120,7 +122,7 @@ pub fn Inbox.read_at_rest(edit self, expected: Map<Text, Text>) -> Listing {
     if should_rest and not @changes_within(quiet_time).is_empty() { continue }
 
     listed = listing.read_folder(@path, @reach)
-    @is_out_of_reach = false
+    @is_in_outage = false
     meanwhile = @changes_within(10ms)
     earlier = replace(edit @last_look, Look(listed))
     reported = Map.of(@reports, change => (name_in(change), change.kind))
@@ -156,9 +158,9 @@ pub fn Inbox.read_at_rest(edit self, expected: Map<Text, Text>) -> Listing {
     if is_overdue and cut_off_at is none { cut_off_at = Clock.monotonic() + overtime }
     if cut_off_at is some(cut_off) and began >= cut_off {
       (@reports, @is_stale) = (meanwhile, true)
-      (left_out, unsettled) = @trails.put_off(lately, @last_look, missing)
+      Omissions { left_out, standing } = @trails.let_stand(lately, @last_look, missing)
       files = listed.files.filter(file => not left_out.has(file.name))
-      return Listing { ..listed, files, unsettled }
+      return Listing { ..listed, files, standing_files: standing }
     }
   }
 }

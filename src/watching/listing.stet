@@ -18,7 +18,7 @@ pub data Listing {
   files: List<File>,
   unread: List<Text>,
   plan_folder: Text? = none,  // The subfolder that was left out for being that, as in "tonight/".
-  unsettled: Set<Text> = Set(),  // Files that are left out until they've settled, and haven't gone.
+  standing_files: Set<Text> = Set(),  // They're left out for being on the move, and haven't gone.
 }
 
 // Whether the files directly inside each subfolder are submissions too.
@@ -26,10 +26,11 @@ pub type Reach = top_only | subfolders(plan_folder: Path)
 
 pub fn Listing.names(self) -> Set<Text> { Set.of(@files.map(file => copy file.name) + @unread) }
 
-// The files, and the subfolders that can't be listed, which stand as the last plan found them.
+// All that stands as the last plan had it: the files that are on the move, and the subfolders that
+// can't be listed.
 pub fn Listing.standing(self) -> Set<Text> {
   unlisted = @files.filter(file => file.name.ends_with("/"))
-  @unsettled.union(Set.of(unlisted.map(file => copy file.name)))
+  @standing_files.union(Set.of(unlisted.map(file => copy file.name)))
 }
 
 pub spec fn Listing.has_no_repeats(self) -> Bool {

@@ -23,7 +23,7 @@ data Trail {
   is_gone: Bool = false,  // It was reported to have left `place`, and hasn't turned up since.
   is_replaced: Bool = false,  // Another block's file has been renamed to `place`.
   is_untraced: Bool = false,  // Reports were lost while it was on the move.
-  is_put_off: Bool = false,  // It stood in the last plan, and hasn't been back under its name.
+  is_standing: Bool = false,  // It stood in the last plan, and hasn't been back under its name.
   misses: Int = 0,  // How many listings in a row haven't had it.
   lost_at: MonotonicTime? = none,  // The last sign of it, while they haven't.
   written_at: MonotonicTime? = none,  // When a save was last reported, if it hasn't moved since.
@@ -38,7 +38,7 @@ internal fn Trails.begin(edit self, expected: Map<Text, Text>) {
   for name, digest in expected {
     mark = Mark.digest(digest)
     @by_name[name] = match earlier.by_name.get(name) {
-      some(was) if was.is_put_off => Trail { ..was, mark, misses: 0, lost_at: none }
+      some(was) if was.is_standing => Trail { ..was, mark, misses: 0, lost_at: none }
       else => Trail { mark, place: name }
     }
   }
@@ -154,7 +154,7 @@ internal fn Trails.find_in(edit self, look: Look, now: MonotonicTime) {
       _ = spare[trail.mark].swap_remove(place)
       trail.move_to(place)
       (trail.misses, trail.lost_at, trail.is_gone, trail.is_untraced) = (0, none, false, false)
-      if place == name { trail.is_put_off = false }
+      if place == name { trail.is_standing = false }
     } else {
       trail.misses += 1
       trail.lost_at = trail.lost_at else now
@@ -189,15 +189,23 @@ fn Trails.holders(self) -> Map<Text, Text> {
   Map.of_pairs(listed.map((name, trail) => (copy trail.place, copy name)))
 }
 
-// Returns the names to leave out of the last listing, which are those of the blocks in `missing`
-// and of whatever has changed since that time. It also returns those of them that should stand as
-// the plan has them, which is all but the ones whose blocks are listed under other names.
-internal fn Trails.put_off(
+// The names that can't be judged yet.
+internal data Omissions {
+  // The listing's files with these names aren't passed on.
+  left_out: Set<Text>,
+
+  // These stand as the last plan had them. They're the names that are left out, apart from those
+  // whose blocks are listed under other names.
+  standing: Set<Text>,
+}
+
+// Leaves out of the last listing the blocks in `missing`, and whatever has changed since that time.
+internal fn Trails.let_stand(
   edit self,
   since: MonotonicTime,
   look: Look,
   missing: Set<Text>,
-) -> (Set<Text>, Set<Text>) {
+) -> Omissions {
   var holders = @holders()
   just_made = @created.filter((_, at) => at > since).keys()
 
@@ -208,7 +216,7 @@ internal fn Trails.put_off(
     // A file that never settles mustn't go on keeping another from its old name. But if one has
     // just been made, this may be only an editor's backup of it.
     is_in_the_way = holders.get(path) is some(name)
-      and @by_name[name].is_put_off
+      and @by_name[name].is_standing
       and look.mark_of(name) is not none
       and just_made.is_empty()
     if at > since and not is_in_the_way { pending.push(path) }
@@ -226,6 +234,6 @@ internal fn Trails.put_off(
   }
 
   standing = left_out.difference(Set.of(holders.values()))
-  for name, edit trail in @by_name { trail.is_put_off = standing.has(name) }
-  (left_out, standing)
+  for name, edit trail in @by_name { trail.is_standing = standing.has(name) }
+  Omissions { left_out, standing }
 }

@@ -24,5 +24,6 @@ test "a subfolder that moves too fast to be listed keeps its block, unless that'
     trails.find_in(nothing, now)
   }
 
-  expect trails.put_off(now - 250ms, nothing, Set()).1.has("d0/a") == (kind is :metadata_changed)
+  expect trails.let_stand(now - 250ms, nothing, Set()).standing.has("d0/a")
+    == (kind is :metadata_changed)
 }
