@@ -209,15 +209,15 @@ fn update(previous: Plan, listed: Listing, dome: Dome, config: Config) -> Plan {
     before == previous
       and given == dome
       and unread == listed.unread
-      and submissions.size >= listed.files.size
-      and (every i in 0..listed.files.size { is_read_from(submissions[i], listed.files[i]) })
-      and submissions[listed.files.size..] == standing.files(previous, sight_of(listed))
+      and submissions.size >= listed.items.size
+      and (every i in 0..listed.items.size { is_read_from(submissions[i], listed.items[i]) })
+      and submissions[listed.items.size..] == standing.files(previous, sight_of(listed))
   }
 
   claim if succeeds { last publish_next returned plan and result == plan }
   claim if fails NotSaved(_) { plan_file.publish_staged never called }
 
-  files = listed.files.map(submission) + standing.files(previous, sight_of(listed))
+  files = listed.items.map(submission) + standing.files(previous, sight_of(listed))
   plan = publish_next(previous, files, listed.unread, dome, config)
   found = changes.between(previous, plan)
   if not found.is_empty() {
@@ -290,9 +290,9 @@ fn second_at(moment: Moment) -> Second {
 }
 
 // A file counts as a block exactly if it parses as one, and is known by all of its bytes.
-spec fn is_read_from(read: Submission, file: listing.File) -> Bool {
-  read.name == file.name
-    and if file.contents is :bytes(bytes) {
+spec fn is_read_from(read: Submission, item: listing.Item) -> Bool {
+  read.name == item.name
+    and if item.contents is :bytes(bytes) {
       read.digest == codec.hex(sha256.sha256(bytes))
         and if block_file.parse(bytes) returns block {
           read.reading == :block(block)
@@ -304,14 +304,18 @@ spec fn is_read_from(read: Submission, file: listing.File) -> Bool {
     }
 }
 
-fn submission(file: listing.File) -> Submission {
-  claim is_read_from(result, file)
+fn submission(item: listing.Item) -> Submission {
+  claim is_read_from(result, item)
 
-  match file.contents {
-    :unreadable(reason) => Submission { name: file.name, digest: none, reading: :problem(reason) }
+  match item.contents {
+    :unreadable(reason) | :unlisted_subfolder(reason) => Submission {
+      name: item.name,
+      digest: none,
+      reading: :problem(reason),
+    }
     :bytes(bytes) => {
       reading: identity.Reading = :block(block_file.parse(bytes)) catch e { :problem(e.message()) }
-      Submission { name: file.name, digest: codec.hex(sha256.sha256(bytes)), reading }
+      Submission { name: item.name, digest: codec.hex(sha256.sha256(bytes)), reading }
     }
   }
 }

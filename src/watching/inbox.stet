@@ -97,9 +97,9 @@ pub fn Inbox.read_at_rest(edit self, expected: Map<Text, Text>) -> Listing {
         or (last Trails.let_stand returned omitted
           and result.unread == listed.unread
           and result.standing_files == omitted.standing
-          and (every file in result.files { listed.files.has(file) })
-          and every file in listed.files {
-            result.files.has(file) or omitted.left_out.has(file.name)
+          and (every item in result.items { listed.items.has(item) })
+          and every item in listed.items {
+            result.items.has(item) or omitted.left_out.has(item.name)
           }))
   }
 
@@ -130,7 +130,7 @@ pub fn Inbox.read_at_rest(edit self, expected: Map<Text, Text>) -> Listing {
       .all(name => reported.has(name) or was_reported_gone(name, reported))
     @is_stale = not (meanwhile.is_empty() and was_all_reported)
 
-    gone_since = absences(block_names, listed.files, meanwhile, gone_since)
+    gone_since = absences(block_names, listed.items, meanwhile, gone_since)
     if should_rest {
       // These were reported gone before the rest began.
       gone_since.retain((name, _) => not was_reported_gone(name, reported))
@@ -159,8 +159,8 @@ pub fn Inbox.read_at_rest(edit self, expected: Map<Text, Text>) -> Listing {
     if cut_off_at is some(cut_off) and began >= cut_off {
       (@reports, @is_stale) = (meanwhile, true)
       Omissions { left_out, standing } = @trails.let_stand(lately, @last_look, missing)
-      files = listed.files.filter(file => not left_out.has(file.name))
-      return Listing { ..listed, files, standing_files: standing }
+      items = listed.items.filter(item => not left_out.has(item.name))
+      return Listing { ..listed, items, standing_files: standing }
     }
   }
 }
@@ -174,11 +174,11 @@ fn was_reported_gone(name: Str, reported: Map<Text, unix.ChangeKind>) -> Bool {
 // subfolder can't be listed hasn't gone.
 fn absences(
   expected: Set<Text>,
-  files: [listing.File],
+  items: [listing.Item],
   meanwhile: [unix.Change],
   earlier: Map<Text, MonotonicTime>,
 ) -> Map<Text, MonotonicTime> {
-  listed = Set.of(files.map(file => copy file.name))
+  listed = Set.of(items.map(item => copy item.name))
   gone = expected.keys().filter(name => not listed.has(name) and not listed.has(subfolder(name)))
   changed = Set.of(meanwhile.map(name_in))
   Map.of(gone, name => {

@@ -29,10 +29,10 @@ fn next_listing(edit inbox: Inbox, meanwhile: concurrent fn() fails io.Error) ->
     },
   )
 
-  listed.files
-    .map(file => {
-      :bytes(bytes) = file.contents else panic("{file.name} wasn't read")
-      "{file.name}={bytes.utf8_lossy()}"
+  listed.items
+    .map(item => {
+      :bytes(bytes) = item.contents else panic("{item.name} wasn't read")
+      "{item.name}={bytes.utf8_lossy()}"
     })
     .join(" ")
 }

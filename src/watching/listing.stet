@@ -8,14 +8,14 @@ import ./names
 // Far more than any block needs. It keeps a stray image from being loaded at every change.
 const max_file_bytes = 1 << 20
 
-pub data File { name: Text, contents: Contents }
-pub type Contents = bytes(List<u8>) | unreadable(reason: Text)
+// A file, or a subfolder that can't be listed.
+pub data Item { name: Text, contents: Contents }
+pub type Contents = bytes(List<u8>) | unreadable(reason: Text) | unlisted_subfolder(reason: Text)
 
 // `unread` has the files and subfolders whose names look temporary. Both lists are in order of
-// name, where a subfolder's is like "ann/". One that can't be listed is among `files`, as
-// unreadable.
+// name, where a subfolder's is like "ann/".
 pub data Listing {
-  files: List<File>,
+  items: List<Item>,
   unread: List<Text>,
   plan_folder: Text? = none,  // The subfolder that was left out for being that, as in "tonight/".
   standing_files: Set<Text> = Set(),  // They're left out for being on the move, and haven't gone.
@@ -24,17 +24,17 @@ pub data Listing {
 // Whether the files directly inside each subfolder are submissions too.
 pub type Reach = top_only | subfolders(plan_folder: Path)
 
-pub fn Listing.names(self) -> Set<Text> { Set.of(@files.map(file => copy file.name) + @unread) }
+pub fn Listing.names(self) -> Set<Text> { Set.of(@items.map(item => copy item.name) + @unread) }
 
 // All that stands as the last plan had it: the files that are on the move, and the subfolders that
 // can't be listed.
 pub fn Listing.standing(self) -> Set<Text> {
-  unlisted = @files.filter(file => file.name.ends_with("/"))
-  @standing_files.union(Set.of(unlisted.map(file => copy file.name)))
+  unlisted = @items.filter(item => item.contents is :unlisted_subfolder(_))
+  @standing_files.union(Set.of(unlisted.map(item => copy item.name)))
 }
 
 pub spec fn Listing.has_no_repeats(self) -> Bool {
-  @files.all_distinct(file => file.name) and every file in @files { not @unread.has(file.name) }
+  @items.all_distinct(item => item.name) and every item in @items { not @unread.has(item.name) }
 }
 
 spec fn is_file(stat: io.Stat?) -> Bool { stat is some(known) and known.kind is not :folder }
@@ -62,16 +62,16 @@ pub fn read_folder(path: Path, reach: Reach = :top_only) -> Listing {
   claim if succeeds and reach is :top_only {
     last io.Folder.list_names(_, below) returned top
       and below == ""
-      and every file in result.files { top.has(file.name) }
+      and every item in result.items { top.has(item.name) }
   }
 
   // Each file is returned once, with what was read under its own name.
   claim if succeeds { result.has_no_repeats() }
   claim if succeeds {
-    every file in result.files {
-      names.should_read(file.name)
-        and if file.contents is :bytes(bytes) {
-          any io.Folder.read(_, name, _) returned read { name == file.name and read == bytes }
+    every item in result.items {
+      names.should_read(item.name)
+        and if item.contents is :bytes(bytes) {
+          any io.Folder.read(_, name, _) returned read { name == item.name and read == bytes }
         }
     }
   }
@@ -84,7 +84,7 @@ pub fn read_folder(path: Path, reach: Reach = :top_only) -> Listing {
   claim if succeeds {
     last survey returned listed and every name in listed.names {
       names.is_passed_over(name)
-        or result.files.any(file => file.name == name)
+        or result.items.any(item => item.name == name)
         or result.unread.has(name)
         or (any io.Folder.stat(_, tried) returned stat { tried == name and not is_file(stat) })
         or any io.Folder.read(_, tried, _) failed e {
@@ -94,7 +94,7 @@ pub fn read_folder(path: Path, reach: Reach = :top_only) -> Listing {
   }
 
   folder = io.Folder.open_to_read(path)
-  var found = List<File>(), unread = List<Text>()
+  var found = List<Item>(), unread = List<Text>()
 
   // A file that's replaced while the folder is being listed may be listed twice.
   surveyed = survey(folder, reach)
@@ -103,7 +103,7 @@ pub fn read_folder(path: Path, reach: Reach = :top_only) -> Listing {
     invariant every done in listed {
       _rest.has(done)
         or names.is_passed_over(done)
-        or found.any(file => file.name == done)
+        or found.any(item => item.name == done)
         or unread.has(done)
         or (any io.Folder.stat(_, tried) returned stat { tried == done and not is_file(stat) })
         or any io.Folder.read(_, tried, _) failed e {
@@ -111,8 +111,8 @@ pub fn read_folder(path: Path, reach: Reach = :top_only) -> Listing {
         }
     }
 
-    invariant found.all_distinct(file => file.name),
-      every file in found { not _rest.has(file.name) }
+    invariant found.all_distinct(item => item.name),
+      every item in found { not _rest.has(item.name) }
 
     match names.treatment(name) {
       :pass_over => {}
@@ -126,20 +126,20 @@ pub fn read_folder(path: Path, reach: Reach = :top_only) -> Listing {
         if stat is some(known) and known.kind is not :folder { unread.push(name) }
       }
       :read if surveyed.unlisted.get(name) is some(reason) =>
-        found.push(File { name, contents: :unreadable("it can't be listed: {reason}") })
+        found.push(Item { name, contents: :unlisted_subfolder("it can't be listed: {reason}") })
       :read => {
         bytes = folder.read(name, max_file_bytes) catch e {
           if e.reason is :missing | :is_folder { continue }
-          found.push(File { name, contents: :unreadable("{e.reason}") })
+          found.push(Item { name, contents: :unreadable("{e.reason}") })
           continue
         }
 
-        found.push(File { name, contents: :bytes(bytes) })
+        found.push(Item { name, contents: :bytes(bytes) })
       }
     }
   }
 
-  Listing { files: found, unread, plan_folder: surveyed.plan_folder }
+  Listing { items: found, unread, plan_folder: surveyed.plan_folder }
 }
 
 // The names that may be submissions, in order. They include those in `unlisted`, which says why

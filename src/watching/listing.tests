@@ -8,9 +8,9 @@ test "only files with ordinary names are read, and not those in subfolders" {
     Fs.files["in/{name}"] = name.bytes
   }
 
-  expect read_folder("in").files == [
-    File { name: "a.txt", contents: :bytes("a.txt".bytes) },
-    File { name: "b", contents: :bytes("b".bytes) },
+  expect read_folder("in").items == [
+    Item { name: "a.txt", contents: :bytes("a.txt".bytes) },
+    Item { name: "b", contents: :bytes("b".bytes) },
   ]
 }
 
@@ -20,10 +20,10 @@ test "a link, a huge file and a forbidden one are listed with the reason" {
   Fs.files["in/image"] = List.filled(max_file_bytes + 1, u8(0))
   file_details.make_symlink("../secret", "in/link")
   Fs.denied = ["in/forbidden"]
-  expect read_folder("in").files == [
-    File { name: "forbidden", contents: :unreadable("access is denied") },
-    File { name: "image", contents: :unreadable("it's too large") },
-    File { name: "link", contents: :unreadable("it's a symbolic link, which isn't followed") },
+  expect read_folder("in").items == [
+    Item { name: "forbidden", contents: :unreadable("access is denied") },
+    Item { name: "image", contents: :unreadable("it's too large") },
+    Item { name: "link", contents: :unreadable("it's a symbolic link, which isn't followed") },
   ]
 }
 
@@ -31,7 +31,7 @@ test "a name that looks temporary is listed unread, unless it's a subfolder's" {
   for name in ["sedna2003", "4913", "sedna200~", "sedna2004/a"] { Fs.files["in/{name}"] = [] }
   file_details.make_symlink("sedna2004", "in/sedna2005")
   Fs.denied = ["in/4913"]
-  expect read_folder("in") == Listing { files: [], unread: ["4913", "sedna2003", "sedna2005"] }
+  expect read_folder("in") == Listing { items: [], unread: ["4913", "sedna2003", "sedna2005"] }
 }
 
 test "a missing folder isn't taken for an empty one" {
@@ -47,13 +47,13 @@ fn make_files(paths: [Str]) {
   for path in paths { Fs.files["in/{path}"] = path.bytes }
 }
 
-fn names_in(listed: Listing) -> Text { listed.files.map(file => copy file.name).join(" ") }
+fn names_in(listed: Listing) -> Text { listed.items.map(item => copy item.name).join(" ") }
 
 test "the files directly inside subfolders are read, in order of path" {
   make_files(["m31", "bob/m31", "ann/m31", "ann/a", "ann.txt", "ann-b/z", "anna", "ann/old/a"])
   listed = read_folder("in", with_subfolders)
   expect names_in(listed) == "ann-b/z ann.txt ann/a ann/m31 anna bob/m31 m31"
-  expect listed.files.all(file => file.contents == :bytes(file.name.bytes))
+  expect listed.items.all(item => item.contents == :bytes(item.name.bytes))
 }
 
 test "temporary names in a subfolder aren't read, and nor is a hidden or temporary subfolder" {
@@ -70,8 +70,8 @@ test "no link is followed, to a folder or from a subfolder" {
   file_details.make_symlink("a", "in/ann/link")
   listed = read_folder("in", with_subfolders)
   expect names_in(listed) == "ann/a ann/link bob cy"
-  expect listed.files[1..].all(
-    file => file.contents == :unreadable("it's a symbolic link, which isn't followed")
+  expect listed.items[1..].all(
+    item => item.contents == :unreadable("it's a symbolic link, which isn't followed")
   )
 }
 
@@ -94,7 +94,7 @@ test "a subfolder that can't be listed, or even looked up, is named with the rea
 
   listed = read_folder("in", with_subfolders)
   expect names_in(listed) == "ann/ bob/b forbidden"
-  expect listed.files[0].contents == :unreadable("it can't be listed: access is denied")
+  expect listed.items[0].contents == :unlisted_subfolder("it can't be listed: access is denied")
 }
 
 test "subfolders are found on a disk whose listings don't give kinds" {

@@ -9,10 +9,10 @@ internal type Mark = digest(Text) | unreadable(reason: Text) | unread
 
 internal fn Look.new(listed: Listing) -> Look {
   var marks = Map.of(listed.unread, name => (copy name, Mark.unread))
-  for file in listed.files {
-    marks[file.name] = match file.contents {
+  for item in listed.items {
+    marks[item.name] = match item.contents {
       :bytes(bytes) => :digest(codec.hex(sha256.sha256(bytes)))
-      :unreadable(reason) => :unreadable(reason)
+      :unreadable(reason) | :unlisted_subfolder(reason) => :unreadable(reason)
     }
   }
 

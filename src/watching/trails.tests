@@ -17,7 +17,7 @@ test "a subfolder that moves too fast to be listed keeps its block, unless that'
   trails.begin(Map.of_pairs([("d0/a", "A")]))
   kind = each(unix.ChangeKind.metadata_changed, :removed, :moved_away)
   trails.follow([unix.Change { id: 1, kind, name: "d0/a".bytes }], now)
-  nothing = Look(Listing { files: [], unread: [] })
+  nothing = Look(Listing { items: [], unread: [] })
   for n in 0..20 by 2 {
     now += 100ms
     trails.follow(subfolder_renamed(n) + subfolder_renamed(n + 1), now)
