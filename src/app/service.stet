@@ -315,7 +315,7 @@ fn submission(item: listing.Item) -> Submission {
     }
     :bytes(bytes) => {
       reading: identity.Reading = :block(block_file.parse(bytes)) catch e { :problem(e.message()) }
-      Submission { name: item.name, digest: codec.hex(sha256.sha256(bytes)), reading }
+      Submission { name: item.name, digest: listing.digest(bytes), reading }
     }
   }
 }

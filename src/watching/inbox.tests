@@ -1,6 +1,4 @@
 import clock
-import codec
-import sha256
 import system { Disks, FakeDisk }
 import unix { FakeWatch }
 
@@ -18,7 +16,7 @@ fn next_listing(edit inbox: Inbox, meanwhile: concurrent fn() fails io.Error) ->
     () => {
       inbox.wait_for_change()
       name: Text = if inbox.reach is :top_only { "a" } else { "ann/a" }
-      inbox.read_at_rest(Map.of_pairs([(name, codec.hex(sha256.sha256("old")))]))
+      inbox.read_at_rest(Map.of_pairs([(name, listing.digest("old"))]))
     },
     () => {
       meanwhile() catch e {

@@ -1,7 +1,9 @@
 // Reads the submission folder, without knowing what its files mean.
 pub module
 
+import codec
 import io
+import sha256
 import unix
 import ./names
 
@@ -11,6 +13,10 @@ const max_file_bytes = 1 << 20
 // A file, or a subfolder that can't be listed.
 pub data Item { name: Text, contents: Contents }
 pub type Contents = bytes(List<u8>) | unreadable(reason: Text) | unlisted_subfolder(reason: Text)
+
+// What a file's contents are known by. The plan and the looks both have to use this, since Trails
+// finds a block's file by searching a look for the plan's digest.
+pub fn digest(bytes: [u8]) -> Text { codec.hex(sha256.sha256(bytes)) }
 
 // `unread` has the files and subfolders whose names look temporary. Both lists are in order of
 // name, where a subfolder's is like "ann/".

@@ -1,7 +1,5 @@
 // What a look at the folder found, kept so that the next can tell what has changed. A file's time
 // of change can be put back, or be too coarse, so it's the contents that are compared.
-import codec
-import sha256
 import ./listing { Listing }
 
 internal type Look { marks: Map<Text, Mark>, internal plan_folder: Text? }
@@ -11,7 +9,7 @@ internal fn Look.new(listed: Listing) -> Look {
   var marks = Map.of(listed.unread, name => (copy name, Mark.unread))
   for item in listed.items {
     marks[item.name] = match item.contents {
-      :bytes(bytes) => :digest(codec.hex(sha256.sha256(bytes)))
+      :bytes(bytes) => :digest(listing.digest(bytes))
       :unreadable(reason) | :unlisted_subfolder(reason) => :unreadable(reason)
     }
   }
