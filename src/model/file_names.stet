@@ -2,7 +2,7 @@
 pub module
 
 // Such as "ann/", or "" for a file at the top.
-pub fn subfolder(name: Str) -> Str {
+pub fn subfolder_with_slash(name: Str) -> Str {
   claim name.starts_with(result) and result.size + own_name(name).size == name.size
 
   (before, some(_)) = name.cut_last('/') else return ""
@@ -27,6 +27,6 @@ pub fn own_name(name: Str) -> Str {
 
 test "a name's two parts" {
   (folder, own) = each(("", "m31.txt"), ("ann/", "m31.txt"), ("ann/", ""), ("η/", "η"))
-  expect subfolder(folder + own) == folder and own_name(folder + own) == own
+  expect subfolder_with_slash(folder + own) == folder and own_name(folder + own) == own
   expect subfolder_without_slash(folder + own) == folder.trim_suffix("/")
 }

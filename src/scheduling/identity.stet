@@ -39,8 +39,8 @@ type Kept = subfolder | own_name | nothing
 fn Clue.key(self, name: Str, digest: Text?, kept: Kept) -> (Text, Text?) {
   name_part = match kept {
     _ if @uses_name => name
-    _ if self is :put_back => file_names.subfolder(name)
-    :subfolder => file_names.subfolder(name)
+    _ if self is :put_back => file_names.subfolder_with_slash(name)
+    :subfolder => file_names.subfolder_with_slash(name)
     :own_name => file_names.own_name(name)
     :nothing => ""
   }

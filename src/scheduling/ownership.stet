@@ -2,7 +2,7 @@
 // with identity.stet, which has to keep them.
 pub module
 
-import model/file_names { subfolder }
+import model/file_names { subfolder_with_slash }
 import model/times { Second }
 import ./identity { Submission }
 import ./plans { Entry, Reason, Rejected, has_started, is_block_of }
@@ -23,7 +23,7 @@ pub spec fn Folder.may_keep(self, file: Submission, was: Entry, as_of: Second) -
   is_put_back = has_started(was, as_of)
     and is_valid(file)
     and file.digest == started_with(was)
-    and subfolder(file.name) == subfolder(was.name)
+    and subfolder_with_slash(file.name) == subfolder_with_slash(was.name)
   is_block_of(was, file.name) or (not @has_sat(file) and (is_moved or is_put_back))
 }
 

@@ -2,7 +2,7 @@
 // the last plan had it.
 pub module
 
-import model/file_names { subfolder }
+import model/file_names { subfolder_with_slash }
 import model/times { Second }
 import ./identity { Submission }
 import ./ownership
@@ -13,7 +13,8 @@ import ./replanning { Night }
 pub data Sight { listed: Set<Text>, standing: Set<Text> }
 
 pub fn is_standing(name: Str, sight: Sight) -> Bool {
-  (sight.standing.has(name) or sight.standing.has(subfolder(name))) and not sight.listed.has(name)
+  (sight.standing.has(name) or sight.standing.has(subfolder_with_slash(name)))
+    and not sight.listed.has(name)
 }
 
 spec fn stands_for(file: Submission, was: Entry) -> Bool {

@@ -38,8 +38,8 @@ test "a subfolder that can't be listed gives the plan that it would if it hadn't
   }
 
   row = Submission { name: "ann/", digest: none, reading: :problem("it can't be listed") }
-  seen = folder(others).filter(file => subfolder(file.name) != "ann/") + [row]
-  hidden = folder(history[2]).filter(file => subfolder(file.name) == "ann/")
+  seen = folder(others).filter(file => subfolder_with_slash(file.name) != "ann/") + [row]
+  hidden = folder(history[2]).filter(file => subfolder_with_slash(file.name) == "ann/")
   sight = Sight { listed: Set.of(seen.map(file => copy file.name)), standing: Set.of(["ann/"]) }
   for now in [plan.as_of + 1, plan.as_of + 20] {
     standing = files(plan, sight)

@@ -7,7 +7,7 @@ import logging
 import system
 import tasks
 import unix
-import model/file_names { own_name, subfolder }
+import model/file_names { own_name, subfolder_with_slash }
 import ./listing { Listing, Reach }
 import ./looks { Look }
 import ./names
@@ -167,7 +167,7 @@ pub fn Inbox.read_at_rest(edit self, expected: Map<Text, Text>) -> Listing {
 
 // When a subfolder goes, one report stands for all of its files.
 fn was_reported_gone(name: Str, reported: Map<Text, unix.ChangeKind>) -> Bool {
-  [name, subfolder(name)].any(path => reported.get(path) is some(:moved_away | :removed))
+  [name, subfolder_with_slash(name)].any(path => reported.get(path) is some(:moved_away | :removed))
 }
 
 // Since when each expected file that isn't in the listing has been gone without a break. One whose
@@ -179,7 +179,8 @@ fn absences(
   earlier: Map<Text, MonotonicTime>,
 ) -> Map<Text, MonotonicTime> {
   listed = Set.of(items.map(item => copy item.name))
-  gone = expected.keys().filter(name => not listed.has(name) and not listed.has(subfolder(name)))
+  gone = expected.keys()
+    .filter(name => not listed.has(name) and not listed.has(subfolder_with_slash(name)))
   changed = Set.of(meanwhile.map(name_in))
   Map.of(gone, name => {
     since = if changed.has(name) { none } else { earlier.get(name) }
@@ -203,7 +204,7 @@ fn Inbox.names_taken_by(self, expected: Set<Text>) -> Set<Text> {
     }
   }
 
-  followed.extend(followed.keys().map(name => copy subfolder(name)))
+  followed.extend(followed.keys().map(name => copy subfolder_with_slash(name)))
   followed
 }
 
@@ -233,7 +234,7 @@ fn Inbox.next_changes(edit self) -> List<unix.Change> {
 
     // Otherwise, saving one plan would bring another.
     if @last_look.plan_folder is some(plans) {
-      changes.retain(change => subfolder(name_in(change)) != plans)
+      changes.retain(change => subfolder_with_slash(name_in(change)) != plans)
     }
 
     @reports.extend(changes)

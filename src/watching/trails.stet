@@ -2,7 +2,7 @@
 // Linux reports. In a folder that never rests, that tells which files can't be judged yet.
 import system
 import unix
-import model/file_names { own_name, subfolder }
+import model/file_names { own_name, subfolder_with_slash }
 import ./looks { Look, Mark }
 
 internal type Trails {
@@ -110,7 +110,7 @@ internal fn Trails.follow(edit self, changes: [unix.Change], now: MonotonicTime)
 fn blocks_at(path: Str, holders: Map<Text, Text>) -> List<Text> {
   if holders.get(path) is some(name) { return [name] }
   if not path.ends_with("/") { return [] }
-  holders.filter((place, _) => subfolder(place) == path).values()
+  holders.filter((place, _) => subfolder_with_slash(place) == path).values()
 }
 
 fn Trail.move_to(edit self, place: Str) { (@place, @move_id, @is_replaced) = (place, none, false) }
