@@ -11,7 +11,8 @@ import model/file_names { own_name, subfolder_with_slash }
 import ./listing { Listing, Reach }
 import ./looks { Look }
 import ./names
-import ./trails { Omissions, Trails, name_in }
+import ./reports { LastReports, Renames, is_departure, name_in }
+import ./trails { Omissions, Trails }
 
 // Some editors move the old file away before they write the new one. Waiting for this much quiet
 // keeps that from looking like a withdrawal.
@@ -125,15 +126,14 @@ pub fn Inbox.read_at_rest(edit self, expected: Map<Text, Text>) -> Listing {
     @is_in_outage = false
     meanwhile = @changes_within(10ms)
     earlier = replace(edit @last_look, Look(listed))
-    reported = Map.of(@reports, change => (name_in(change), change.kind))
-    was_all_reported = @last_look.changes_since(earlier)
-      .all(name => reported.has(name) or was_reported_gone(name, reported))
+    reported = LastReports(@reports)
+    was_all_reported = @last_look.changes_since(earlier).all(name => reported.has_changed(name))
     @is_stale = not (meanwhile.is_empty() and was_all_reported)
 
     gone_since = absences(block_names, listed.items, meanwhile, gone_since)
     if should_rest {
       // These were reported gone before the rest began.
-      gone_since.retain((name, _) => not was_reported_gone(name, reported))
+      gone_since.retain((name, _) => not reported.has_gone(name))
     }
 
     @trails.find_in(@last_look, Clock.monotonic())
@@ -165,11 +165,6 @@ pub fn Inbox.read_at_rest(edit self, expected: Map<Text, Text>) -> Listing {
   }
 }
 
-// When a subfolder goes, one report stands for all of its files.
-fn was_reported_gone(name: Str, reported: Map<Text, unix.ChangeKind>) -> Bool {
-  [name, subfolder_with_slash(name)].any(path => reported.get(path) is some(:moved_away | :removed))
-}
-
 // Since when each expected file that isn't in the listing has been gone without a break. One whose
 // subfolder can't be listed hasn't gone.
 fn absences(
@@ -190,15 +185,16 @@ fn absences(
 
 // These names, all that their files have since been renamed to, and the subfolders of both.
 fn Inbox.names_taken_by(self, expected: Set<Text>) -> Set<Text> {
-  var followed = copy expected, move_ids = Set<Int>()
+  var followed = copy expected, renames = Renames()
   var own_names = Set.of(expected.keys().map(name => copy own_name(name)))
   for move in @reports {
     name = name_in(move)
-    if move.kind is :moved_away and followed.has(name) { move_ids.add(move.move_id) }
+    if move.kind is :moved_away and followed.has(name) { renames.begin(move.move_id, name) }
 
     // The files in a subfolder that has just arrived are reported with no word of their old names.
     may_have_moved = move.was_listed and own_names.has(own_name(name))
-    if may_have_moved or (move.kind is :moved_here and move_ids.has(move.move_id)) {
+    has_moved = move.kind is :moved_here and not renames.end(move.move_id).is_empty()
+    if may_have_moved or has_moved {
       followed.add(name)
       own_names.add(own_name(name))
     }
@@ -211,8 +207,7 @@ fn Inbox.names_taken_by(self, expected: Set<Text>) -> Set<Text> {
 // A file that's renamed during a listing may be missed under both of its names. If it isn't a
 // block's, the next listing is soon enough for it.
 fn may_hide(change: unix.Change, followed: Set<Text>) -> Bool {
-  change.kind is :events_lost
-    or (change.kind is :moved_away | :removed and followed.has(name_in(change)))
+  change.kind is :events_lost or (is_departure(change.kind) and followed.has(name_in(change)))
 }
 
 fn Inbox.changes_within(edit self, time: Duration) -> List<unix.Change> {

@@ -1,9 +1,9 @@
 // Follows the blocks' files from one listing to the next, by their contents and by the renames that
 // Linux reports. In a folder that never rests, that tells which files can't be judged yet.
-import system
 import unix
 import model/file_names { own_name, subfolder_with_slash }
 import ./looks { Look, Mark }
+import ./reports { Renames, is_departure, name_in }
 
 internal type Trails {
   // By the name that the block has in the plan.
@@ -44,34 +44,26 @@ internal fn Trails.begin(edit self, expected: Map<Text, Text>) {
   }
 }
 
-// A subfolder's name ends with a slash.
-internal fn name_in(change: unix.Change) -> Text {
-  name = system.decode_file_name(change.name)
-  if change.is_folder { name + "/" } else { name }
-}
-
 internal fn Trails.follow(edit self, changes: [unix.Change], now: MonotonicTime) {
-  var holders = Map<Text, Text>(), moving = Map<Int, List<Text>>()
+  var holders = Map<Text, Text>(), renames = Renames()
   for name, trail in @by_name {
     if not trail.is_replaced { holders[trail.place] = name }
-    if trail.move_id is some(id) { moving.get_or_insert(id, []).push(name) }
+    if trail.move_id is some(id) { renames.begin(id, name) }
   }
 
   var carried = Set<Text>()  // The blocks whose subfolders have moved.
   for change in changes {
     path = name_in(change)
-    if holders.get(path) is some(name) {
-      @by_name[name].is_gone = change.kind is :moved_away | :removed
-    }
+    if holders.get(path) is some(name) { @by_name[name].is_gone = is_departure(change.kind) }
 
     if change.kind is :created and not change.was_listed { @created[path] = now }
     match change.kind {
       :moved_away => for name in blocks_at(path, holders) {
         edit trail = @by_name[name]
         (trail.move_id, trail.written_at) = (change.move_id, none)
-        moving.get_or_insert(change.move_id, []).push(name)
+        renames.begin(change.move_id, name)
       }
-      :moved_here => for name in moving.swap_remove(change.move_id) else [] {
+      :moved_here => for name in renames.end(change.move_id) {
         edit trail = @by_name[name]
         _ = holders.swap_remove(trail.place)
         place = if change.is_folder { path + own_name(trail.place) } else { copy path }
