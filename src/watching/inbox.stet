@@ -7,12 +7,13 @@ import logging
 import system
 import tasks
 import unix
-import model/file_names { own_name, subfolder_with_slash }
+import model/file_names { subfolder_with_slash }
 import ./listing { Listing, Reach }
 import ./looks { Look }
+import ./motion { Attempt, Motion }
 import ./names
-import ./reports { LastReports, Renames, is_departure, name_in }
-import ./trails { Omissions, Trails }
+import ./reports { LastReports, name_in }
+import ./trails { Trails }
 
 // Some editors move the old file away before they write the new one. Waiting for this much quiet
 // keeps that from looking like a withdrawal.
@@ -38,7 +39,7 @@ pub type Inbox {
   is_stale: Bool = false,           // The folder may have changed since the last look began.
   is_in_outage: Bool = false,       // The last look couldn't list the folder.
   reports: List<unix.Change> = [],  // Since the listing that was last returned.
-  trails: Trails = Trails.new(),
+  motion: Motion = Motion(),
 }
 
 pub fn Inbox.open(path: Path, reach: Reach = :top_only) -> Inbox {
@@ -107,107 +108,68 @@ pub fn Inbox.read_at_rest(edit self, expected: Map<Text, Text>) -> Listing {
   claim if succeeds { result.has_no_repeats() }
 
   give_up_at = Clock.monotonic() + longest_wait
-  block_names = Set.of(expected.keys())
-  blocks = @last_look.marks_of(block_names)
-  @trails.begin(expected)
-  var gone_since = Map<Text, MonotonicTime>(), may_come_back = false
-  var followed_count = 0, cut_off_at: MonotonicTime? = none
+  @motion.begin(expected, @last_look)
+  @read_when_quiet(give_up_at) else @read_while_busy()
+}
+
+// Returns none if the folder hasn't rested by that time.
+fn Inbox.read_when_quiet(edit self, give_up_at: MonotonicTime) -> Listing? {
   loop {
     began = Clock.monotonic()
-    is_overdue = began >= give_up_at
-    @trails.follow(@reports[followed_count..], began)
-    followed_count = @reports.size
+    if began >= give_up_at { return none }
+    @motion.follow(@reports, began)
 
     // A missing file is looked for again and again, since its return may not be reported.
-    should_rest = not is_overdue and not may_come_back
-    if should_rest and not @changes_within(quiet_time).is_empty() { continue }
-
-    listed = listing.read_folder(@path, @reach)
-    @is_in_outage = false
-    meanwhile = @changes_within(10ms)
-    earlier = replace(edit @last_look, Look(listed))
-    reported = LastReports(@reports)
-    was_all_reported = @last_look.changes_since(earlier).all(name => reported.has_changed(name))
-    @is_stale = not (meanwhile.is_empty() and was_all_reported)
-
-    gone_since = absences(block_names, listed.items, meanwhile, gone_since)
-    if should_rest {
-      // These were reported gone before the rest began.
-      gone_since.retain((name, _) => not reported.has_gone(name))
-    }
-
-    @trails.find_in(@last_look, Clock.monotonic())
-    lately = began - quiet_time
-    missing = Set.of(gone_since.filter((_, since) => since > lately).keys())
-    may_come_back = not missing.is_empty()
-    is_good = if is_overdue {
-      // An unreported rename can hide a block's contents from one listing, or show them twice.
-      followed = @names_taken_by(block_names)
-      not meanwhile.any(change => may_hide(change, followed))
-        and (was_all_reported or @last_look.count(blocks) == earlier.count(blocks))
-        and not @trails.has_any_moved(lately, @last_look, meanwhile)
-    } else {
-      should_rest and not @is_stale
-    }
-
-    if is_good and not may_come_back {
-      @reports = meanwhile
-      return listed
-    }
-
-    if is_overdue and cut_off_at is none { cut_off_at = Clock.monotonic() + overtime }
-    if cut_off_at is some(cut_off) and began >= cut_off {
-      (@reports, @is_stale) = (meanwhile, true)
-      Omissions { left_out, standing } = @trails.let_stand(lately, @last_look, missing)
-      items = listed.items.filter(item => not left_out.has(item.name))
-      return Listing { ..listed, items, standing_files: standing }
+    if @motion.is_any_missing() {
+      _ = @list(began, has_rested: false)
+    } else if @changes_within(quiet_time).is_empty() {
+      attempt = @list(began, has_rested: true)
+      if not @is_stale and not @motion.is_any_missing() { return @accept(attempt) }
     }
   }
 }
 
-// Since when each expected file that isn't in the listing has been gone without a break. One whose
-// subfolder can't be listed hasn't gone.
-fn absences(
-  expected: Set<Text>,
-  items: [listing.Item],
-  meanwhile: [unix.Change],
-  earlier: Map<Text, MonotonicTime>,
-) -> Map<Text, MonotonicTime> {
-  listed = Set.of(items.map(item => copy item.name))
-  gone = expected.keys()
-    .filter(name => not listed.has(name) and not listed.has(subfolder_with_slash(name)))
-  changed = Set.of(meanwhile.map(name_in))
-  Map.of(gone, name => {
-    since = if changed.has(name) { none } else { earlier.get(name) }
-    (copy name, since else Clock.monotonic())
-  })
-}
-
-// These names, all that their files have since been renamed to, and the subfolders of both.
-fn Inbox.names_taken_by(self, expected: Set<Text>) -> Set<Text> {
-  var followed = copy expected, renames = Renames()
-  var own_names = Set.of(expected.keys().map(name => copy own_name(name)))
-  for move in @reports {
-    name = name_in(move)
-    if move.kind is :moved_away and followed.has(name) { renames.begin(move.move_id, name) }
-
-    // The files in a subfolder that has just arrived are reported with no word of their old names.
-    may_have_moved = move.was_listed and own_names.has(own_name(name))
-    has_moved = move.kind is :moved_here and not renames.end(move.move_id).is_empty()
-    if may_have_moved or has_moved {
-      followed.add(name)
-      own_names.add(own_name(name))
-    }
+// Lists the folder until no block's file is on the move, or the overtime is up.
+fn Inbox.read_while_busy(edit self) -> Listing {
+  var cut_off_at: MonotonicTime? = none  // The overtime begins after the first listing.
+  loop {
+    began = Clock.monotonic()
+    @motion.follow(@reports, began)
+    attempt = @list(began, has_rested: false)
+    if not @motion.is_any_on_the_move(attempt, @last_look, @reports) { return @accept(attempt) }
+    if cut_off_at is some(cut_off) and began >= cut_off { return @accept_in_part(attempt) }
+    cut_off_at = cut_off_at else (Clock.monotonic() + overtime)
   }
-
-  followed.extend(followed.keys().map(name => copy subfolder_with_slash(name)))
-  followed
 }
 
-// A file that's renamed during a listing may be missed under both of its names. If it isn't a
-// block's, the next listing is soon enough for it.
-fn may_hide(change: unix.Change, followed: Set<Text>) -> Bool {
-  change.kind is :events_lost or (is_departure(change.kind) and followed.has(name_in(change)))
+fn Inbox.list(edit self, began: MonotonicTime, has_rested: Bool) -> Attempt {
+  listed = listing.read_folder(@path, @reach)
+  @is_in_outage = false
+  meanwhile = @changes_within(10ms)
+  earlier = replace(edit @last_look, Look(listed))
+  reported = LastReports(@reports)
+  was_all_reported = @last_look.changes_since(earlier).all(name => reported.has_changed(name))
+  @is_stale = not (meanwhile.is_empty() and was_all_reported)
+
+  attempt = Attempt { listed, began, has_rested, earlier, meanwhile, reported, was_all_reported }
+  @motion.take_in(attempt, @last_look, Clock.monotonic())
+  attempt
+}
+
+// The listing may have missed what was reported meanwhile, so that's kept for the next wait.
+fn Inbox.accept(edit self, take attempt: Attempt) -> Listing {
+  Attempt { listed, meanwhile, .. } = take attempt
+  @reports = meanwhile
+  listed
+}
+
+// Leaves the files that are on the move for another replan, which will follow at once.
+fn Inbox.accept_in_part(edit self, take attempt: Attempt) -> Listing {
+  omitted = @motion.let_stand(attempt, @last_look)
+  listed = @accept(attempt)
+  @is_stale = true
+  items = listed.items.filter(item => not omitted.left_out.has(item.name))
+  Listing { ..listed, items, standing_files: omitted.standing }
 }
 
 fn Inbox.changes_within(edit self, time: Duration) -> List<unix.Change> {
