@@ -2,13 +2,13 @@
 // or a copy. There are four signs, and each catches something that the others miss:
 //
 // 1. `is_any_missing`: a block's name has just gone. An editor may be about to save under it, even
-//    though the old contents are in plain sight under another name.
+//    if the old contents are safe in a backup that has been there for a while.
 // 2. `has_any_left_meanwhile`: Linux reported a rename or a removal during the listing. The listing
 //    may look right, and already be out of date.
 // 3. `has_count_changed`: two listings in a row have a block's contents a different number of
 //    times, and some change wasn't reported. Then the listings are all that there is to go by.
 // 4. `Trails.has_any_moved`: a block's contents have just been lost or copied, under whatever name.
-//    Only this waits for a file that was renamed a while ago, and is now being saved.
+//    Only this follows a file whose old name has been taken, or has had its quiet time.
 //
 // A folder that has rested only needs the first.
 import unix
