@@ -139,7 +139,7 @@ test "a long night's way to make room keeps the same blocks as the usual way" (s
     if rng.below(2) == 0 { continue }  // It arrives with the next one.
 
     starts = arrange(requests).starts
-    expect arrange(requests, long_night: 0).starts.keys().sorted() == starts.keys().sorted()
+    expect arrange(requests, max_short_places: 0).starts.keys().sorted() == starts.keys().sorted()
     for edit one in requests {
       one.job.home = starts.get(one.job.id).map(start => Second(start))
     }
