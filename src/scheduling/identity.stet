@@ -23,29 +23,43 @@ pub type Reading = block(Block) | problem(Text)
 // follows its file even if another file takes its old name. Unfinished contents come after names,
 // since every slow save passes through the same ones. A new file with a withdrawn block's name is a
 // new block, but one in its folder with the contents that it started with is that block again.
-table Clue    | uses_name: Bool | uses_digest: Bool {
-  unchanged   | true            | true   // It has its last good contents.
-  renamed     | false           | true   // It's valid, and its old name was vacated.
-  saved_again | true            | false  // It was unfinished.
-  displaced   | false           | true   // It's valid, and a new file has its old name.
-  edited      | true            | false  // It was valid.
-  left_over   | false           | true   // It was renamed while unfinished.
-  put_back    | false           | true   // What it started with is back in its folder.
+// A file has to share `name_part` with the block's name, and hold that version of its contents.
+table Clue    | name_part: NamePart | version: Version {
+  unchanged   | :whole              | :last_good  // It has its last good contents.
+  renamed     | :nothing            | :last_read  // It's valid, and its old name was vacated.
+  saved_again | :whole              | :any        // It was unfinished.
+  displaced   | :nothing            | :last_read  // It's valid, and a new file has its old name.
+  edited      | :whole              | :any        // It was valid.
+  left_over   | :nothing            | :last_read  // It was renamed while unfinished.
+  put_back    | :subfolder          | :at_start   // What it started with is back in its folder.
 }
 
-// What a rename has left of a file's name. It decides among files with the same contents.
-type Kept = subfolder | own_name | nothing
+type NamePart = whole | subfolder | own_name | nothing
+type Version = last_read | last_good | at_start | any
 
-fn Clue.key(self, name: Str, digest: Text?, kept: Kept) -> (Text, Text?) {
-  name_part = match kept {
-    _ if @uses_name => name
-    _ if self is :put_back => file_names.subfolder_with_slash(name)
+fn NamePart.of(self, name: Str) -> Text {
+  match self {
+    :whole => name
     :subfolder => file_names.subfolder_with_slash(name)
     :own_name => file_names.own_name(name)
     :nothing => ""
   }
+}
 
-  (copy name_part, if @uses_digest { digest } else { none })
+// An entry and a file match if they have the same key.
+fn Clue.entry_key(self, entry: Entry, kept: NamePart) -> (Text, Text?) {
+  digest: Text? = match @version {
+    :last_read => entry.digest
+    :last_good => entry.good_digest()
+    :at_start => entry.digest_at_start()
+    :any => none
+  }
+
+  (kept.of(entry.name), digest)
+}
+
+fn Clue.file_key(self, file: Submission, kept: NamePart) -> (Text, Text?) {
+  (kept.of(file.name), if @version is :any { none } else { file.digest })
 }
 
 fn Clue.is_for_entry(self, entry: Entry, vacated: Set<Text>, as_of: Second) -> Bool {
@@ -69,14 +83,6 @@ fn Clue.is_for_file(self, submission: Submission, strays: Map<Text, Text?>) -> B
       some(was) => was is not none and was != submission.digest
     }
     :saved_again | :edited => true
-  }
-}
-
-fn Clue.digest_of(self, entry: Entry) -> Text {
-  match self {
-    :unchanged => entry.good_digest()
-    :put_back => entry.digest_at_start()
-    else => entry.digest
   }
 }
 
@@ -118,7 +124,7 @@ data Traces { vacated: Set<Text>, strays: Map<Text, Text?>, as_of: Second }
 spec fn Clue.fits(self, entry: Entry, file: Submission, traces: Traces) -> Bool {
   @is_for_entry(entry, traces.vacated, traces.as_of)
     and @is_for_file(file, traces.strays)
-    and @key(entry.name, @digest_of(entry), :nothing) == @key(file.name, file.digest, :nothing)
+    and @entry_key(entry, @name_part) == @file_key(file, @name_part)
 }
 
 // For each file, the position of the entry that it has been given so far.
@@ -144,11 +150,12 @@ internal spec fn is_one_to_one(matches: [Size?]) -> Bool {
 fn Matching.pair_by(
   edit self,
   clue: Clue,
-  kept: Kept,
+  kept: NamePart,
   entries: [Entry],
   submissions: [Submission],
   traces: Traces,
 ) {
+  proved require kept == clue.name_part or clue.name_part is :nothing
   proved require @matches.size == submissions.size and @is_taken.size == entries.size
   claim @matches.size == submissions.size and @is_taken.size == entries.size
   claim every p in 0..submissions.size {
@@ -161,7 +168,7 @@ fn Matching.pair_by(
 
   claim every p in 0..submissions.size {
     every i in 0..entries.size {
-      if kept is :nothing and clue.fits(entries[i], submissions[p], traces) {
+      if kept == clue.name_part and clue.fits(entries[i], submissions[p], traces) {
         @matches[p] is not none or @is_taken[i]
       }
     }
@@ -173,7 +180,7 @@ fn Matching.pair_by(
     invariant holds_every_free(candidates, clue, kept, entries, @is_taken, traces, index)
 
     if @is_taken[index] or not clue.is_for_entry(entry, traces.vacated, traces.as_of) { continue }
-    candidates.get_or_insert(clue.key(entry.name, clue.digest_of(entry), kept), []).push(index)
+    candidates.get_or_insert(clue.entry_key(entry, kept), []).push(index)
   }
 
   for position, submission in submissions {
@@ -201,7 +208,7 @@ fn Matching.pair_by(
 
     invariant every p in 0..position {
       every i in 0..entries.size {
-        if kept is :nothing and clue.fits(entries[i], submissions[p], traces) {
+        if kept == clue.name_part and clue.fits(entries[i], submissions[p], traces) {
           @matches[p] is not none or @is_taken[i]
         }
       }
@@ -211,7 +218,7 @@ fn Matching.pair_by(
       continue
     }
 
-    edit alike = candidates.get(clue.key(submission.name, submission.digest, kept)) else continue
+    edit alike = candidates.get(clue.file_key(submission, kept)) else continue
     index = alike.pop() else continue
     @matches[position] = index
     @is_taken[index] = true
@@ -230,12 +237,13 @@ fn surest_matches(entries: [Entry], submissions: [Submission], traces: Traces) -
     invariant matching.is_taken.size == entries.size
     invariant is_surest(matching.matches, entries, submissions, traces, count)
 
-    if not clue.uses_name {
+    // Among files with the same contents, what a rename has left of the name decides.
+    if clue.name_part is :nothing {
       matching.pair_by(clue, :subfolder, entries, submissions, traces)
       matching.pair_by(clue, :own_name, entries, submissions, traces)
     }
 
-    matching.pair_by(clue, :nothing, entries, submissions, traces)
+    matching.pair_by(clue, clue.name_part, entries, submissions, traces)
   }
 
   matching.matches

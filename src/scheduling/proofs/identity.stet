@@ -5,7 +5,7 @@ part of identity
 spec fn holds_only_free(
   candidates: Map<(Text, Text?), List<Size>>,
   clue: Clue,
-  kept: Kept,
+  kept: NamePart,
   entries: [Entry],
   is_taken: [Bool],
   traces: Traces,
@@ -18,7 +18,7 @@ spec fn holds_only_free(
         and i < is_taken.size
         and not is_taken[i]
         and clue.is_for_entry(entries[i], traces.vacated, traces.as_of)
-        and clue.key(entries[i].name, clue.digest_of(entries[i]), kept) == key
+        and clue.entry_key(entries[i], kept) == key
         and every m in 0..n { alike[m] > i }
     }
   }
@@ -27,7 +27,7 @@ spec fn holds_only_free(
 spec fn holds_every_free(
   candidates: Map<(Text, Text?), List<Size>>,
   clue: Clue,
-  kept: Kept,
+  kept: NamePart,
   entries: [Entry],
   is_taken: [Bool],
   traces: Traces,
@@ -37,8 +37,7 @@ spec fn holds_every_free(
     if from <= i < is_taken.size
         and not is_taken[i]
         and clue.is_for_entry(entries[i], traces.vacated, traces.as_of) {
-      candidates.get(clue.key(entries[i].name, clue.digest_of(entries[i]), kept)) is some(alike)
-        and alike.has(i)
+      candidates.get(clue.entry_key(entries[i], kept)) is some(alike) and alike.has(i)
     }
   }
 }
