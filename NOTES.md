@@ -3,53 +3,43 @@
 None.
 
 ## Rules that always hold
-1. A block that has started keeps its start time and length, whatever arrives. It runs to its end even if it's withdrawn or the program is restarted.
-2. No two blocks overlap.
-3. Every block starts within its own window, and ends before morning twilight.
+1. A block that has started keeps its start time and length, whatever arrives and whatever is closed. It runs to its end even if it's withdrawn or the program is restarted.
+2. No two blocks overlap, and each starts within its own window and ends strictly before morning twilight.
+3. No block is planned to run while the dome is closed, unless it had started before that closure was noticed, which is when the first plan that has it takes effect.
 4. No block goes missing: one that can't fit is listed as unscheduled.
-5. A file with a temporary name, a dot prefix or a part suffix is never opened, not even to list it, and never gets or takes a block. Nothing is read from a subfolder with such a name. Half a file is never taken for a block.
+5. A planned block moves only when it has to, loses its place only to a higher priority, and the operator is told why.
 6. Renaming a file, with its contents unchanged, changes nothing but the block's name. But its replan tries the unscheduled blocks, as any does. With more than nine blocks still to start, that can find a fit that the last try missed, and move blocks for it.
-7. A planned block moves only when it has to, loses its place only to a higher priority, and the operator is told why.
-8. Saving a file, however slowly, never hands its block to another file, takes another's, or puts a block in the plan twice. A block whose file is removed doesn't live on in another. README.md gives the changes that can't be told from a rename.
-9. A file that has sat in the folder with the same name and contents takes over no block.
-10. Nothing that happens to standard output or standard error holds up the plan.
-11. Every change to the folder reaches the plan, reported or not. It's noticed within 15 seconds, if the folder can be listed. So is every change to closed.txt. A run of withdrawals or renames never keeps another change out of the plan for longer.
-12. No block is planned to run while the dome is closed, unless it had started before that closure was noticed, which is when the first plan that has it takes effect.
-13. A closure never changes the start or length of a block that has started.
-14. An empty or mistaken closed.txt never opens the dome, on any night. One of only blank lines is empty.
-15. Files in different subfolders never share a block, even with the same name and contents.
-16. Without `--subfolders`, no block is read from a subfolder.
-17. While the program runs, a plan folder that lacks plan.txt gets it within 15 seconds, if it can be written. One that's there stays untouched while nothing changes.
-18. A withdrawn block only comes back in its own folder, with the contents that it started with.
+7. A block belongs to its own file alone, even if another subfolder has one with the same name and contents. No file takes over a block by sitting unchanged, and no save, however slow, hands its block to another file, takes another's, or puts one in the plan twice. A block whose file is removed doesn't live on in another. README.md gives the changes that can't be told from a rename.
+8. A withdrawn block only comes back in its own folder, with the contents that it started with.
+9. A file with a temporary name, a dot prefix or a part suffix is never opened, not even to list it, and never gets or takes a block. Nothing is read from a subfolder with such a name, or from any without `--subfolders`.
+10. Half a file is never taken for a block.
+11. Every change to the folder or to closed.txt reaches the plan, reported or not. It's noticed within 15 seconds, if the folder can be listed, and a run of withdrawals or renames never keeps it out for longer. README.md gives the known limits.
+12. An empty or mistaken closed.txt never opens the dome, on any night.
+13. While the program runs, a plan folder that lacks plan.txt gets it within 15 seconds, if it can be written.
+14. Nothing that happens to standard output or standard error holds up the plan.
 
 ## Other rules
 Scheduling:
-- A block may not end exactly at twilight.
 - There's no evening twilight, so only a block's own earliest start keeps it out of the afternoon.
-- A block has started once the clock reaches its start in the plan file, even if the program isn't running then.
-- A block whose latest start is sooner than the operator's notice is unscheduled.
+- A block has started once the clock reaches its start in the plan file, even if the program isn't running then. So has one that's due before a new plan takes effect, which is a second or two after it's made, or later if the disk or the replan is slow.
+- A block whose latest start is sooner than the operator's notice is unscheduled. But one that's already due within the notice may stay there or be put later, and is never brought forward.
 - A new block takes the earliest free gap. If there's none, others move within their windows, whatever their priority, and the way that's found to move the fewest is taken. Only then are lower priorities dropped, the lowest first.
 - With up to nine blocks still to start, no block moves if it could have stayed along with all those that did. Another choice might still have moved fewer.
 - One block outranks any number of lower ones. Among equals, one that has a place keeps it, and then the first to arrive wins, or the first by name if they arrive together.
 - With up to nine blocks still to start, a fit is always found if there is one, however many closures there are. With more, one that needs a wide reshuffle can be missed, but a free gap never is.
 - A withdrawal doesn't pull later blocks forward, but unscheduled blocks are tried again at every replan.
 - A block can also lose its place through a closure, an earlier twilight, or an edit of its own that rules out its old start. One that grows into the next block only pushes it out if it has the higher priority.
-- A block that's already due within the notice may stay there or be put later, but is never brought forward.
 - A block is never said to give way to one that the same replan leaves unscheduled. Its reason keeps the name that the other file had then, even if that's later withdrawn. An unscheduled block's own edit clears that reason.
 - Why a block is unscheduled can change at any replan, as when it becomes too late for its latest start.
 - Times are whole seconds, and there's no time for slewing between blocks.
-- A plan takes effect a second or two after it's made, or later if the disk or the replan is slow. A block that's due by then counts as started.
 
 Files:
-- An edit to a block that has started is ignored, and listed under "Not taken", even once the block is over. To observe again, copy the file to a new name. A copy is always another block.
-- If a block's file becomes invalid or unreadable, its last good version stays in the plan.
-- Copying a valid file and at once saving over the original is a rename: the copy keeps the block, and the original is new.
-- Files aren't followed while the plan can't be saved, but only compared with the last saved plan. So one that's renamed and later edited in that time is a new block, and is observed again if it had started.
-- A file that's renamed and edited at once is a withdrawal and a new block. So is one that's renamed while it can't be read, and one that's gone for more than a quarter of a second and then comes back, unless the block has started and is put back, by rule 18.
-- Links, pipes and files over 1 MiB are listed under "Not taken".
-- Lines that are blank or begin with # are skipped, and a field's name may have capitals. An unknown or repeated field is a mistake.
+- An edit to a block that has started is ignored, and listed under "Not taken", even once the block is over. A copy of its file is always another block.
+- A file that's renamed and edited at once is a withdrawal and a new block, which is observed again if it had started. So is one that's renamed while it can't be read, and one that's gone for more than a quarter of a second and then comes back, unless the block has started and is put back, by rule 8.
+- Links, pipes, files over 1 MiB and others that can't be read are listed under "Not taken". If a block's file becomes one of those, its last good version stands.
+- Blank lines are skipped, and a field's name may have capitals. An unknown or repeated field is a mistake.
 - The tables cut a target short at 300 bytes, and a file's name at 556. The last line of plan.txt has it in full.
-- The folder is read after a quarter of a second of quiet, or after two seconds if it stays busy. Even then, it waits until any block's file that's missing has been gone for a quarter of a second, but for only half a second in all. A block whose file has just gone or moved by then stands as it was until the next replan, and may start meanwhile.
+- The folder is read after a quarter of a second of quiet, or after two seconds if it stays busy. Even then, it waits until any block's file that's missing has been gone for a quarter of a second, but for only half a second in all. A block whose file has just gone or moved by then may start while it waits for the next replan.
 - For changes that Linux doesn't report, the files are also read and compared every five seconds. What that finds gets the same wait, in which a block's missing file is looked for about every 10 ms. A look that finds nothing changed prints nothing, logs nothing and leaves plan.txt untouched.
 
 Subfolders, with `--subfolders`:
@@ -69,18 +59,17 @@ Closures:
 - `further notice` is in lower case. The tables cut why short at 300 bytes.
 - A closed.txt that's a link, a pipe or a folder can't be read. Only the first mistake is named, and it's printed and logged as `ignored`, again only if the complaint changes.
 - A changed closed.txt is read after a quarter of a second of quiet, or after two seconds if it keeps changing.
-- A plan folder that has gone doesn't count as removing closed.txt, but a new one that lacks the file does.
 
 Restarts and failures:
-- A restart keeps the saved plan if its twilight is still ahead, or is within 12 hours of the new one. Otherwise it's a new night: plan.txt is replaced, and every file still in the folder is a new block. If closed.txt is then empty, unreadable or mistaken, the old plan's closures are kept, and printed and logged as `closed`.
+- A restart keeps the saved plan if its twilight is still ahead, or is within 12 hours of the new one. Otherwise it's a new night: plan.txt is replaced, and every file still in the folder is a new block. Any closures that it keeps are printed and logged as `closed`.
 - It refuses to start with a twilight that has passed or would cut short a started block, with a damaged plan.txt, with the plan in the submission folder itself, or while another copy uses the same plan folder.
 - If the saved plan has a block under a name that isn't read, its file counts as removed.
 - Setting the clock back doesn't undo a start. Nothing new is planned before the latest time that a plan was made for.
 - If a new plan can't be written, the old one stands, and it tries again every five seconds. At startup, it exits. It also exits if it has written the plan and then can't put it in place, since either plan may be there.
 - A missing plan.txt is looked for every five seconds, and written again just as it was, with no replan. That's logged, and so is each try that fails.
-- If the plan folder is moved or removed, it keeps trying, and writes its plan in a new one with that name. If another copy has started there by then, it exits. A copy that finds no plan.txt doesn't know what has started.
+- If the plan folder is moved or removed, it keeps trying, and writes its plan in a new one with that name. Losing the folder doesn't count as removing closed.txt, but a new one that lacks the file does. If another copy has started there by then, it exits. A copy that finds no plan.txt doesn't know what has started.
 - If Linux reports that the submission folder is moved or removed, or a replan can't list that folder itself, it exits and leaves the plan. A block's start or end brings a replan, and so does a change to closed.txt.
-- A look that can't list the submission folder is logged, once for each outage, and the looks go on.
+- An outage of the submission folder is logged once, however many looks it lasts for.
 - If standard output or standard error is paused, its lines wait for it, and come out whole and in order. They get five seconds after twilight, or after a failure that ends the program, and are lost if it's killed. Standard output that's cut off partway gets two seconds more, and then the exit code is 101, unless it shares the log's terminal, pipe or file.
 - If standard output is closed or full, the log says that the changes were lost. If standard error is, its lines are lost in silence, and it's tried again for each new one.
-- Editing the tables in plan.txt changes nothing. Each plan is a new file, so a `chmod` of plan.txt only lasts until the next replan.
+- The tables in plan.txt are never read back. Each plan is a new file, so an edit to them or a `chmod` only lasts until it's next written.
